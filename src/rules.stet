@@ -1,0 +1,24 @@
+// The rules that every change has to obey, whichever mutation, job or sign-up makes it. If one is
+// broken, nothing is saved. Each `proved require` has `stet prove` show that no mutation breaks it.
+part of state
+
+pub State is saved_state.Stored {
+  keeps_members = true
+  keeps_jobs = true
+  staff_role = Role.researcher.rank()  // An export that takes `Staff` is for researchers.
+
+  fn rules(before: State, after: State, edit tx: saved_state.Tx) {
+    // A new table won't compile until it's listed here.
+    State { names, expressions } = after
+    is_researcher = tx.role >= Role.researcher.rank()
+
+    only_own_name = names.all_changes(before.names, (id, _, _) => id == tx.user_id)
+    tx.guard_rule("only a researcher sets someone else's name", only_own_name or is_researcher)
+
+    kept_expressions = tx.keeps_rule(
+      "only a researcher lists or changes an expression",
+      is_researcher or expressions.all_changes(before.expressions, (_, _, _) => false),
+    )
+    proved require kept_expressions
+  }
+}

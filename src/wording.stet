@@ -1,0 +1,17 @@
+// An expression as it's put to volunteers. A form shows the message that follows each `where`.
+
+pub type Phrase = Text
+  where not it.is_blank() and it.char_count() <= 60, "Enter an expression of up to 60 characters."
+
+pub type Example = Text where it.char_count() <= 200, "Keep the example to 200 characters."
+
+pub type MeaningText = Text
+  where not it.is_blank() and it.char_count() <= 120, "Enter a meaning of up to 120 characters."
+
+pub data Meaning { key id: Int, text: MeaningText }
+
+// With only two meanings, a volunteer who found the expression on their discussion list would know
+// which one their partner had chosen.
+pub type Meanings = List<Meaning> where 3 <= it.size <= 12, "Give from 3 to 12 meanings."
+
+pub data Wording { phrase: Phrase, example: Example, meanings: Meanings }
