@@ -14,7 +14,7 @@
 
 /* What several screens share. */
 main { overflow-wrap: anywhere }
-.reading-width { width: 100%; max-width: 40rem }
+.reading-width { width: 100%; max-width: 42rem; margin-inline: auto }
 .cards { display: grid; grid-template-columns: repeat(auto-fill, minmax(min(100%, 21rem), 1fr)); gap: 1rem }
 .phrase { font: 600 1.4rem/1.2 var(--font-heading) }
 .person { display: inline-flex; align-items: center; gap: 0.5rem; color: inherit; text-decoration: none }

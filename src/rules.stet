@@ -9,7 +9,7 @@ pub State is saved_state.Stored {
 
   fn rules(before: State, after: State, edit tx: saved_state.Tx) {
     // A new table won't compile until it's listed here.
-    State { names, expressions } = after
+    State { names, expressions, volunteers } = after
     is_researcher = tx.role >= Role.researcher.rank()
 
     only_own_name = names.all_changes(before.names, (id, _, _) => id == tx.user_id)
@@ -20,5 +20,13 @@ pub State is saved_state.Stored {
       is_researcher or expressions.all_changes(before.expressions, (_, _, _) => false),
     )
     proved require kept_expressions
+
+    kept_adults = tx.keeps_rule(
+      "a volunteer declares for themselves that they're an adult",
+      volunteers.all_changes(before.volunteers, (id, was, _) => {
+        was is not none or (id == tx.user_id and not is_researcher)
+      }),
+    )
+    proved require kept_adults
   }
 }

@@ -14,10 +14,13 @@ pub type UserName = Text
 // A retired expression keeps its answers, but isn't asked about and counts for no pair.
 pub data Expression { wording: Wording, is_retired: Bool = false }
 
+pub data Volunteer { declared_adult_at: Moment }
+
 pub type State {
   // By user id. Show these to others, and not email addresses.
   pub names: store.Table<Text, UserName> = store.Table(),
   pub expressions: store.Table<Text, Expression> = store.Table(),  // by id, oldest first
+  pub volunteers: store.Table<Text, Volunteer> = store.Table(),    // by user id
 }
 
 pub State is store.Tables

@@ -9,6 +9,10 @@ fn sample_state() -> State {
   db
 }
 
+fn enroll(edit db: State, id: Str) {
+  db.volunteers.put(id, Volunteer { declared_adult_at: Moment.epoch() })
+}
+
 // Returns the rule that this edit by `user_id` would break, or "" if it's allowed.
 fn broken_rule(user_id: Str, make_edit: fn(edit State)) -> Text {
   before = sample_state()
@@ -29,4 +33,10 @@ test "only a researcher lists or changes an expression" {
   expect broken_rule("rae", db => db.expressions.put("bet", expression)) == ""
   expect broken_rule("ann", db => db.expressions.put("bet", expression))
     .contains("researcher lists")
+}
+
+test "a volunteer declares for themselves that they're an adult" {
+  expect broken_rule("di", db => enroll(edit db, "di")) == ""
+  expect broken_rule(each("ann", "rae"), db => enroll(edit db, "di")).contains("an adult")
+  expect broken_rule("rae", db => enroll(edit db, "rae")).contains("an adult")
 }

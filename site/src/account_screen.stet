@@ -6,7 +6,7 @@ view AccountScreen() at "/account" in Shell {
   var is_changed = false
 
   <title>"Your account"</title>
-  <h1>"Your account"</h1>
+  <h1 class="reading-width">"Your account"</h1>
   <form
     class="card reading-width"
     on.submit={

@@ -2,9 +2,10 @@
 import calls { CallError }
 import router
 import site
-import ../../src/account
+import ../../src/account { Me }
 import ./layout { Layout, Shell }
 import ./account_screen
+import ./enroll_screen
 import ./expression_form
 import ./expressions_screen
 import ./people_screen
@@ -17,9 +18,12 @@ const config = site.Config {}
 view Home() at "/" in Shell {
   live me = await Server.account.me()
 
-  task go_on {
-    router.replace(if @me.role is :volunteer { "/account" } else { "/expressions" })
-  }
+  task go_on { router.replace(first_screen(@me)) }
+}
+
+fn first_screen(me: Me) -> Href {
+  if me.role is not :volunteer { return "/expressions" }
+  if me.is_enrolled { "/account" } else { "/take-part" }
 }
 
 // This takes a screen's place if there's no such address, or if a query that the screen awaits is

@@ -12,7 +12,6 @@ view NewExpression() at "/expressions/new" in Shell {
   })
 
   <title>"Add an expression"</title>
-  <h1>"Add an expression"</h1>
   <form
     class="card reading-width"
     edits={edit @draft}
@@ -22,6 +21,7 @@ view NewExpression() at "/expressions/new" in Shell {
       router.push("/expressions")
     }
   >
+    <h1>"Add an expression"</h1>
     <WordingFields draft={edit @draft}/>
   </form>
 }
