@@ -17,6 +17,9 @@ main { overflow-wrap: anywhere }
 .reading-width { width: 100%; max-width: 42rem; margin-inline: auto }
 .cards { display: grid; grid-template-columns: repeat(auto-fill, minmax(min(100%, 21rem), 1fr)); gap: 1rem }
 .phrase { font: 600 1.4rem/1.2 var(--font-heading) }
+.example { color: var(--muted-foreground); font-style: italic }
+.progress-line { display: flex; flex-wrap: wrap; align-items: center; gap: 0.5rem 1rem }
+.progress-line progress { width: 14rem; max-width: 40% }
 .person { display: inline-flex; align-items: center; gap: 0.5rem; color: inherit; text-decoration: none }
 .meaning-field { display: grid; grid-template-columns: 1fr auto; gap: 0.25rem }
 .meaning-field input { width: 100% }

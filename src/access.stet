@@ -1,9 +1,11 @@
 // Who may see and do what. Queries and mutations get their rows from these functions, and don't
 // test the caller themselves. The server only supplies a `Staff` for a researcher or an admin.
 import calls
-import server/backend { Staff, Tx }
+import server/backend { Staff, Tx, User }
+import server/private_rows { Private }
 import ./roles { Role }
 import ./state { Expression, State }
+import ../share/wording { Wording }
 
 // ## Volunteers
 
@@ -11,6 +13,39 @@ pub fn check_may_enroll(tx: Tx) {
   if tx.role >= Role.researcher.rank() {
     fail calls.forbidden("Researchers see everyone's answers, so they can't take part.")
   }
+}
+
+// A caller who has declared that they're an adult. Only this module can make one.
+pub check Participant { pub readonly id: Text }
+
+pub fn participant(db: State, user: User) -> Participant {
+  claim succeeds == db.volunteers.has(user.id)
+  claim if succeeds { result.id == user.id }
+
+  if not db.volunteers.has(user.id) {
+    fail calls.forbidden("This is for volunteers who have declared that they're 18 or older.")
+  }
+
+  Participant { id: user.id }
+}
+
+// Returns none if the row is missing, or is someone else's.
+pub fn read_own<T: Copy + Owned>(me: Participant, stored: Private<T>?) -> T? {
+  claim if result is not none { stored?.owner == me.id }
+
+  (try stored).read(private_rows.read_as(me.id))
+}
+
+pub fn asked_expressions(db: State, _me: Participant) -> List<(Text, Expression)> {
+  db.current_expressions()
+}
+
+pub fn asked_wording(db: State, _me: Participant, id: Str) -> Wording {
+  if db.expressions.get(id) is some(expression) and not expression.is_retired {
+    return expression.wording
+  }
+
+  fail calls.not_found("The researchers are no longer asking about that expression.")
 }
 
 // ## Researchers

@@ -4,7 +4,7 @@ import unicode
 import server/backend { Staff, Tx }
 import ./access
 import ./state { Expression, State }
-import ./wording { Wording }
+import ../share/wording { Wording }
 
 pub data Entry { key id: Text, wording: Wording, is_retired: Bool }
 

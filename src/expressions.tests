@@ -2,7 +2,7 @@ import test_tabs { css }
 import server/scenarios { anonymous }
 import ./account { joined, signed_in }
 import ./main { play }
-import ./wording { worded }
+import ../share/wording { worded }
 
 with scenarios
 

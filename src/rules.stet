@@ -9,7 +9,7 @@ pub State is saved_state.Stored {
 
   fn rules(before: State, after: State, edit tx: saved_state.Tx) {
     // A new table won't compile until it's listed here.
-    State { names, expressions, volunteers } = after
+    State { names, expressions, volunteers, answers } = after
     is_researcher = tx.role >= Role.researcher.rank()
 
     only_own_name = names.all_changes(before.names, (id, _, _) => id == tx.user_id)
@@ -28,5 +28,24 @@ pub State is saved_state.Stored {
       }),
     )
     proved require kept_adults
+
+    kept_own_answers = tx.keeps_rule(
+      "only you give your answers, and only as a volunteer",
+      answers.all_changes(before.answers, (key, _, answer) => {
+        key.1 == tx.user_id
+          and (answer is none or (answer?.owner == tx.user_id and volunteers.has(tx.user_id)))
+      }),
+    )
+    proved require kept_own_answers
+
+    kept_offered = tx.keeps_rule(
+      "an answer is one that its expression offers",
+      answers.all_changes(before.answers, (key, _, stored) => {
+        row = stored else return true
+        answer = row.read(private_rows.read_as(row.owner)) else return false
+        expressions.get(key.0) is some(expression) and expression.wording.offers(answer)
+      }),
+    )
+    proved require kept_offered
   }
 }

@@ -3,10 +3,11 @@
 part rules
 
 import server/members
+import server/private_rows { Private }
 import server/saved_state
 import server/store
 import ./roles { Role }
-import ./wording { Wording }
+import ../share/wording { Answer, Wording }
 
 pub type UserName = Text
   where not it.is_blank() and it.char_count() <= 100, "Enter a name of up to 100 characters."
@@ -21,6 +22,9 @@ pub type State {
   pub names: store.Table<Text, UserName> = store.Table(),
   pub expressions: store.Table<Text, Expression> = store.Table(),  // by id, oldest first
   pub volunteers: store.Table<Text, Volunteer> = store.Table(),    // by user id
+
+  // By expression and volunteer. Each belongs to the volunteer who gave it.
+  pub answers: store.Table<(Text, Text), Private<Answer>> = store.Table(),
 }
 
 pub State is store.Tables
@@ -34,4 +38,9 @@ pub const store_options: saved_state.Options = saved_state.Options {
     names: :confirmed_emails,
     top_role: Role.admin.rank(),  // so that an admin who leaves can be removed by another
   },
+}
+
+// The expressions that aren't retired, with their ids, oldest first.
+pub fn State.current_expressions(self) -> List<(Text, Expression)> {
+  @expressions.all().to_list().filter(((_, expression)) => not expression.is_retired)
 }

@@ -1,12 +1,19 @@
 // These tests break each rule in rules.stet on purpose. The mutations never do, so nothing else
 // would notice if a rule were weakened or removed.
-import ./wording { worded }
+import ../share/wording { worded }
 
-// Rae is the researcher.
+// Rae is the researcher, and Ann, Bo and Cy are volunteers.
 fn sample_state() -> State {
   var db = State {}
   db.expressions.insert("salty", Expression { wording: worded("salty") })
+  for id in ["ann", "bo", "cy"] { enroll(edit db, id) }
+  put_answer(edit db, "ann", :means(1))
+  put_answer(edit db, "bo", :means(2))
   db
+}
+
+fn put_answer(edit db: State, id: Str, answer: Answer) {
+  db.answers.put(("salty", id), Private(id, answer))
 }
 
 fn enroll(edit db: State, id: Str) {
@@ -39,4 +46,19 @@ test "a volunteer declares for themselves that they're an adult" {
   expect broken_rule("di", db => enroll(edit db, "di")) == ""
   expect broken_rule(each("ann", "rae"), db => enroll(edit db, "di")).contains("an adult")
   expect broken_rule("rae", db => enroll(edit db, "rae")).contains("an adult")
+}
+
+test "only you give your answers, and only as a volunteer" {
+  rule = "only you give your answers"
+  expect broken_rule("ann", db => put_answer(edit db, "ann", :not_used)) == ""
+  expect broken_rule(each("bo", "rae"), db => put_answer(edit db, "ann", :not_used)).contains(rule)
+  expect broken_rule("bo", db => db.answers.remove(("salty", "ann"))).contains(rule)
+  expect broken_rule("di", db => put_answer(edit db, "di", :not_used)).contains(rule)
+  expect broken_rule("ann", db => db.answers.put(("salty", "ann"), Private("bo", Answer.not_used)))
+    .contains(rule)
+}
+
+test "an answer is one that its expression offers" {
+  expect broken_rule("ann", db => put_answer(edit db, "ann", :means(3))) == ""
+  expect broken_rule("ann", db => put_answer(edit db, "ann", :means(4))).contains("offers")
 }

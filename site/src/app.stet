@@ -11,6 +11,7 @@ import ./expressions_screen
 import ./people_screen
 import ./reset_screens
 import ./welcome { Welcome }
+import ./words_screen
 
 const config = site.Config {}
 
@@ -23,7 +24,7 @@ view Home() at "/" in Shell {
 
 fn first_screen(me: Me) -> Href {
   if me.role is not :volunteer { return "/expressions" }
-  if me.is_enrolled { "/account" } else { "/take-part" }
+  if me.is_enrolled { "/my-words" } else { "/take-part" }
 }
 
 // This takes a screen's place if there's no such address, or if a query that the screen awaits is

@@ -3,7 +3,7 @@ import editing { Draft }
 import icons { Icon }
 import router
 import ../../src/expressions
-import ../../src/wording { Wording }
+import ../../share/wording { Wording }
 import ./layout { Field, Shell }
 
 view NewExpression() at "/expressions/new" in Shell {

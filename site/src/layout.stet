@@ -37,6 +37,7 @@ pub view Shell(children: view()) in Layout {
       <a class="brand" href="/"><Icon name={icons.messages_square}/>"Same Word"</a>
       <nav>
         if @me.role is not :volunteer { <ResearcherLinks/> }
+        if @me.is_enrolled { <VolunteerLinks/> }
       </nav>
       <div class="row">
         <a class="person" href="/account" aria-label="Your account">
@@ -53,6 +54,10 @@ pub view Shell(children: view()) in Layout {
 view ResearcherLinks() {
   <NavLink section="expressions"><Icon name={icons.book_a}/>"Expressions"</NavLink>
   <NavLink section="people"><Icon name={icons.users}/>"People"</NavLink>
+}
+
+view VolunteerLinks() {
+  <NavLink section="my-words"><Icon name={icons.book_a}/>"My words"</NavLink>
 }
 
 view NavLink(section: Str, children: view()) {

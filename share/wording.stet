@@ -15,3 +15,17 @@ pub data Meaning { key id: Int, text: MeaningText }
 pub type Meanings = List<Meaning> where 3 <= it.size <= 12, "Give from 3 to 12 meanings."
 
 pub data Wording { phrase: Phrase, example: Example, meanings: Meanings }
+
+// What a volunteer says about an expression. `means` has a meaning's id.
+pub type Answer = means(Int) | not_used
+
+pub fn Wording.offers(self, answer: Answer) -> Bool {
+  :means(id) = answer else return true
+  @meanings.any(meaning => meaning.id == id)
+}
+
+// Returns none unless a meaning was chosen.
+pub fn Wording.meaning_of(self, answer: Answer?) -> Text? {
+  some(:means(id)) = answer else return none
+  @meanings.first_where(meaning => meaning.id == id)?.text
+}

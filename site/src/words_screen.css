@@ -1,0 +1,18 @@
+article { align-content: start; scroll-margin-block: 5rem }
+.choices { display: grid; gap: 0.4rem }
+
+.choice {
+  display: flex;
+  align-items: center;
+  gap: 0.6rem;
+  width: 100%;
+  padding: 0.6rem 0.75rem;
+  border: 1px solid var(--border);
+  border-radius: var(--radius);
+  cursor: pointer;
+}
+
+.choice input { flex: none; margin: 0 }
+.choice.not-used { border-style: dashed; color: var(--muted-foreground) }
+.choice:hover { border-color: var(--primary) }
+.choice:has(:checked) { border-color: var(--primary); background: var(--first-voice); color: inherit }

@@ -1,0 +1,84 @@
+// Where a volunteer says what they mean by each expression.
+import calls { Seen }
+import icons { Icon }
+import ../../src/answers { Question }
+import ../../share/wording { Answer }
+import ./layout { Shell }
+
+view WordsScreen() at "/my-words" in Shell {
+  live questions = await Server.answers.questions()
+
+  <title>"My words"</title>
+  <hgroup>
+    <h1>"What do you mean by these?"</h1>
+    <p>
+      "Pick the meaning that you use most. Each choice is saved at once, and only the researchers see it."
+    </p>
+  </hgroup>
+  if @questions.is_empty() {
+    <p class="empty">
+      "The researchers haven't listed any expressions yet. Please come back soon."
+    </p>
+  } else {
+    <Progress questions={@questions}/>
+  }
+  <div class="cards">
+    for question in @questions { <QuestionCard question={question}/> }
+  </div>
+}
+
+view Progress(questions: [Question]) {
+  live answered = questions.count(question => question.answer is not none)
+
+  <div class="progress-line">
+    <progress aria-label="Answered" value={@answered} max={questions.size}></progress>
+    <strong role="status">"{@answered} of {questions.size} answered"</strong>
+    if questions.first_where(question => question.answer is none) is some(next) {
+      <a href="#word-{next.id}">"Next: {next.wording.phrase}"</a>
+    } else {
+      <span class="muted">"Thank you! Any invitation will be under My interviews."</span>
+    }
+  </div>
+}
+
+view QuestionCard(question: Question) {
+  // A choice shows while it's being saved, and goes back if it's refused.
+  live chosen: Answer? = if Server.answers.give.pending_for(question.id) is some(call) {
+    call.answer
+  } else {
+    question.answer
+  }
+
+  <article class="card stack" id="word-{question.id}">
+    <div>
+      <div class="row">
+        <h2 class="phrase">{question.wording.phrase}</h2>
+        if question.answer is not none {
+          <span class="badge success end"><Icon name={icons.check}/>"Saved"</span>
+        }
+      </div>
+      if not question.wording.example.is_blank() {
+        <q class="example">{question.wording.example}</q>
+      }
+    </div>
+    <div class="choices" role="radiogroup" aria-label={question.wording.phrase}>
+      for meaning in question.wording.meanings {
+        <Choice question={question} answer={:means(meaning.id)} chosen={@chosen}/>
+      }
+      <Choice question={question} answer={:not_used} chosen={@chosen}/>
+    </div>
+  </article>
+}
+
+view Choice(question: Question, answer: Answer, chosen: Answer?) {
+  <label class="choice" class.not-used={answer is :not_used}>
+    <input
+      type="radio"
+      name="answer-{question.id}"
+      data-never-store=""
+      checked={chosen == answer}
+      on.change={Server.answers.give(question.id, Seen.of(question.wording), answer)}
+    />
+    {question.wording.meaning_of(answer) else "I don't use “{question.wording.phrase}”"}
+  </label>
+}

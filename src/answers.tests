@@ -1,0 +1,84 @@
+import test_tabs { css }
+import server/scenarios { TestClient, kill, start, wait }
+import ./account { joined, signed_in }
+import ./expressions
+import ./main { play }
+import ./volunteering { enrolled }
+import ../share/wording { worded }
+
+with scenarios
+
+pub fn question_about(volunteer: TestClient, phrase: Str) -> Question {
+  asked = volunteer.send(Server.answers.questions())
+  copy (asked.first_where(question => question.wording.phrase == phrase) else panic("not asked"))
+}
+
+pub fn choose(volunteer: TestClient, phrase: Str, answer: Answer) {
+  question = question_about(volunteer, phrase)
+  volunteer.send(Server.answers.give(question.id, Seen.of(question.wording), answer))
+}
+
+fn list_two_expressions() {
+  admin = signed_in("admin")
+  _ = admin.send(Server.expressions.add(worded("salty", ["bitter", "crude", "pricey"])))
+  _ = admin.send(Server.expressions.add(worded("bet", ["okay", "I doubt it", "watch me"])))
+}
+
+test "a volunteer answers, changes their mind, and finds it all there after a restart"
+    with test_tabs {
+  play(() => {
+    tab = enrolled("ann").open_tab("/")
+    expect tab.has_text(css(".empty"), "haven't listed any expressions yet")
+    list_two_expressions()
+    tab.reload()
+    expect tab.is_visible("0 of 2 answered")
+    tab.click("bitter")
+    tab.click("crude")
+    expect tab.is_visible("1 of 2 answered") and tab.is_visible("Next: bet")
+    tab.click("I don't use “bet”")
+
+    kill()
+    start([])
+    tab.reload()
+    expect tab.is_visible("2 of 2 answered")
+    expect tab.is_checked("crude") and not tab.is_checked("bitter")
+    expect tab.is_checked("I don't use “bet”")
+    expect question_about(enrolled("bo"), "salty").answer is none
+  })
+}
+
+test "a choice shows at once, and goes back if it can't be saved" with test_tabs {
+  play(() => {
+    list_two_expressions()
+    tab = enrolled("ann").open_tab("/my-words")
+    tab.click("bitter")
+    tab.set_network(:offline)
+    tab.click("crude")
+    expect tab.is_checked("crude")
+    wait(1m)
+    expect tab.is_checked("bitter") and tab.has_text(css("body"), "The server can't be reached")
+  })
+}
+
+test "an answer has to be one of the meanings that were shown" {
+  play(() => {
+    list_two_expressions()
+    ann = enrolled("ann")
+    expect choose(ann, "salty", :means(4)) fails e and e.message.contains("isn't one of")
+    stale =
+      Server.answers.give(question_about(ann, "salty").id, Seen.of(worded("salty")), :means(1))
+    expect ann.send(stale) fails e and e.message.contains("has just been edited")
+  })
+}
+
+test "someone who hasn't declared that they're an adult can't see the expressions or answer" {
+  play(() => {
+    list_two_expressions()
+    salty = question_about(enrolled("ann"), "salty")
+    for outsider in [joined("kid"), signed_in("admin")] {
+      expect outsider.send(Server.answers.questions()) fails e and e.kind is :forbidden
+      expect outsider.send(Server.answers.give(salty.id, Seen.of(salty.wording), :not_used)) fails e
+        and e.kind is :forbidden
+    }
+  })
+}
