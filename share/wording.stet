@@ -16,6 +16,13 @@ pub type Meanings = List<Meaning> where 3 <= it.size <= 12, "Give from 3 to 12 m
 
 pub data Wording { phrase: Phrase, example: Example, meanings: Meanings }
 
+// Whether every answer to the `earlier` wording still says what it did.
+pub fn Wording.only_adds_to(self, earlier: Wording) -> Bool {
+  @phrase == earlier.phrase
+    and @example == earlier.example
+    and earlier.meanings.all(meaning => @meanings.has(meaning))
+}
+
 // What a volunteer says about an expression. `means` has a meaning's id.
 pub type Answer = means(Int) | not_used
 

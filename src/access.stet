@@ -5,7 +5,7 @@ import server/backend { Staff, Tx, User }
 import server/private_rows { Private }
 import ./roles { Role }
 import ./state { Expression, State }
-import ../share/wording { Wording }
+import ../share/wording { Answer, Wording }
 
 // ## Volunteers
 
@@ -52,4 +52,18 @@ pub fn asked_wording(db: State, _me: Participant, id: Str) -> Wording {
 
 pub fn all_expressions(db: State, _researcher: Staff) -> List<(Text, Expression)> {
   db.expressions.all().to_list()
+}
+
+pub fn expression(db: State, _researcher: Staff, id: Str) -> Expression {
+  db.expressions.get(id) else fail calls.not_found("That expression has been deleted.")
+}
+
+// A researcher may look inside anyone's private row.
+pub fn read_any<T: Copy + Owned>(_researcher: Staff, stored: Private<T>?) -> T? {
+  row = try stored
+  row.read(private_rows.read_as(row.owner))
+}
+
+pub fn answers_to(db: State, researcher: Staff, expression_id: Text) -> List<Answer> {
+  db.answers.all().under(expression_id).values().filter_map(row => read_any(researcher, some(row)))
 }

@@ -1,16 +1,42 @@
 // The researchers' list of expressions.
-import calls
+import calls { Edit, Seen }
 import unicode
 import server/backend { Staff, Tx }
 import ./access
 import ./state { Expression, State }
-import ../share/wording { Wording }
+import ../share/wording { Meaning, Wording }
 
 pub data Entry { key id: Text, wording: Wording, is_retired: Bool }
 
-export query list(staff: Staff, db: State) -> List<Entry> {
-  access.all_expressions(db, staff)
-    .map(((id, saved)) => Entry { id, wording: saved.wording, is_retired: saved.is_retired })
+// How many volunteers chose a meaning.
+pub data Tally { meaning: Meaning, count: Int }
+
+// `answered` includes those who don't use it.
+pub data Results { entry: Entry, tallies: List<Tally>, not_used: Int, answered: Int }
+
+fn Entry.new(id: Str, saved: Expression) -> Entry {
+  Entry { id, wording: saved.wording, is_retired: saved.is_retired }
+}
+
+fn results(db: State, staff: Staff, entry: Entry) -> Results {
+  given = access.answers_to(db, staff, entry.id)
+  Results {
+    entry,
+    tallies: entry.wording.meanings.map(meaning => Tally {
+      meaning,
+      count: given.count(answer => answer == :means(meaning.id)),
+    }),
+    not_used: given.count(answer => answer is :not_used),
+    answered: given.size,
+  }
+}
+
+export query list(staff: Staff, db: State) -> List<Results> {
+  access.all_expressions(db, staff).map(((id, saved)) => results(db, staff, Entry(id, saved)))
+}
+
+export query one(staff: Staff, db: State, id: Text) -> Results {
+  results(db, staff, Entry(id, access.expression(db, staff, id)))
 }
 
 export mutation add(staff: Staff, edit db: State, edit tx: Tx, wording: Wording) -> Text {
@@ -18,6 +44,34 @@ export mutation add(staff: Staff, edit db: State, edit tx: Tx, wording: Wording)
   check_wording(db, staff, id, wording)
   db.expressions.insert(id, Expression { wording })
   id
+}
+
+export mutation reword(staff: Staff, edit db: State, id: Text, change: Edit<Wording>) -> Wording {
+  saved = access.expression(db, staff, id)
+  wording = change.over(saved.wording)
+  if db.is_answered(id) and not wording.only_adds_to(saved.wording) {
+    fail calls.invalid("A volunteer has answered this, so you can only add meanings to it.")
+  }
+
+  check_wording(db, staff, id, wording)
+  db.expressions.put(id, Expression { ..saved, wording })
+  wording
+}
+
+export mutation set_retired(staff: Staff, edit db: State, id: Text, is_retired: Bool) {
+  saved = access.expression(db, staff, id)
+  if not is_retired { check_wording(db, staff, id, saved.wording) }
+  db.expressions.put(id, Expression { ..saved, is_retired })
+}
+
+export mutation delete(staff: Staff, edit db: State, seen: Seen<Entry>) {
+  id = seen.value.id
+  seen.check_unchanged(Entry(id, access.expression(db, staff, id)))
+  if db.is_answered(id) {
+    fail calls.invalid("A volunteer has answered this, so it can be retired but not deleted.")
+  }
+
+  db.expressions.remove(id)
 }
 
 // An expression that was listed twice would count twice, and two people who chose twin meanings

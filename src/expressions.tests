@@ -1,8 +1,10 @@
 import test_tabs { css }
 import server/scenarios { anonymous }
 import ./account { joined, signed_in }
+import ./answers { choose }
 import ./main { play }
-import ../share/wording { worded }
+import ./volunteering { enrolled }
+import ../share/wording { Answer, worded }
 
 with scenarios
 
@@ -27,7 +29,7 @@ test "a researcher lists an expression, and is told of each mistake" with test_t
     tab.click("Remove meaning 3")
     tab.click("Save")
     expect tab.texts(css(".phrase")) == ["salty"]
-    expect tab.texts(css("article li")) == ["bitter", "crude", "pricey"]
+    expect tab.texts(css("article li span")) == ["bitter", "crude", "pricey", "Don't use it"]
   })
 }
 
@@ -46,5 +48,82 @@ test "only a researcher sees the list or adds to it" {
     expect ann.send(Server.expressions.add(worded("bet"))) fails e and e.kind is :forbidden
     expect ann.send(Server.expressions.list()) fails e and e.kind is :forbidden
     expect anonymous().send(Server.expressions.list()) fails e and e.kind is :signed_out
+  })
+}
+
+test "each meaning shows how many chose it" with test_tabs {
+  play(() => {
+    admin = signed_in("admin")
+    for phrase in ["salty", "bet"] { _ = admin.send(Server.expressions.add(worded(phrase))) }
+    given: [Answer] = [:means(3), :means(1), :means(3), :not_used]
+    for i, answer in given { choose(enrolled("person{i}"), "salty", answer) }
+    tab = admin.open_tab("/expressions")
+    expect tab.texts(css("li strong")) == ["1", "0", "2", "1", "0", "0", "0", "0"]
+    expect tab.texts(css("footer small")) == ["4 answers", "0 answers"]
+    third_bar = css("article:first-child li:nth-child(3) .bar")
+    expect (tab.attribute(third_bar, "style") else "").contains("50%")
+  })
+}
+
+test "an expression can be reworded or deleted until it's answered" with test_tabs {
+  play(() => {
+    admin = signed_in("admin")
+    _ = admin.send(Server.expressions.add(worded("slaty")))
+    tab = admin.open_tab("/expressions")
+    tab.click("Edit slaty")
+    tab.type("Expression", "salty")
+    tab.click("Save")
+    tab.click("Delete salty")
+    tab.click("Delete it")
+    expect admin.send(Server.expressions.list()).is_empty()
+  })
+}
+
+test "once it's answered, an expression can only gain meanings" with test_tabs {
+  play(() => {
+    admin = signed_in("admin")
+    id = admin.send(Server.expressions.add(worded("salty")))
+    entry = admin.send(Server.expressions.one(id)).entry
+    choose(enrolled("ann"), "salty", :means(1))
+    for wording in [worded("sweet"), worded("salty", ["bad", "good", "odd"])] {
+      expect admin.send(Server.expressions.reword(id, Edit.of(entry.wording, wording))) fails e
+        and e.message.contains("only add meanings")
+    }
+
+    expect admin.send(Server.expressions.delete(Seen.of(entry))) fails e
+      and e.message.contains("retired but not deleted")
+
+    tab = admin.open_tab("/expressions/{id}/edit")
+    tab.click("Add a meaning")
+    tab.type("Meaning 4", "pricey")
+    tab.click("Save")
+    expect tab.texts(css("li strong")) == ["1", "0", "0", "0", "0"]
+  })
+}
+
+test "a retired expression isn't asked about, and keeps its answers" with test_tabs {
+  play(() => {
+    (admin, ann) = (signed_in("admin"), enrolled("ann"))
+    id = admin.send(Server.expressions.add(worded("salty")))
+    choose(ann, "salty", :means(2))
+    tab = admin.open_tab("/expressions")
+    tab.click("Retire salty")
+    expect ann.send(Server.answers.questions()).is_empty()
+    expect ann.send(Server.answers.give(id, Seen.of(worded("salty")), :means(1))) fails e
+      and e.message.contains("no longer asking")
+
+    tab.click("Restore salty")
+    expect ann.send(Server.answers.questions())[0].answer == :means(2)
+  })
+}
+
+test "an expression isn't restored beside the one that replaced it" {
+  play(() => {
+    admin = signed_in("admin")
+    id = admin.send(Server.expressions.add(worded("salty")))
+    admin.send(Server.expressions.set_retired(id, true))
+    _ = admin.send(Server.expressions.add(worded("salty")))
+    expect admin.send(Server.expressions.set_retired(id, false)) fails e
+      and e.message.contains("already on the list")
   })
 }

@@ -21,6 +21,16 @@ pub State is saved_state.Stored {
     )
     proved require kept_expressions
 
+    kept_wording = tx.keeps_rule(
+      "an expression that has been answered can only gain meanings",
+      expressions.all_changes(before.expressions, (id, was, now) => {
+        earlier = was else return true
+        not before.is_answered(id)
+          or (now is some(edited) and edited.wording.only_adds_to(earlier.wording))
+      }),
+    )
+    proved require kept_wording
+
     kept_adults = tx.keeps_rule(
       "a volunteer declares for themselves that they're an adult",
       volunteers.all_changes(before.volunteers, (id, was, _) => {

@@ -44,3 +44,7 @@ pub const store_options: saved_state.Options = saved_state.Options {
 pub fn State.current_expressions(self) -> List<(Text, Expression)> {
   @expressions.all().to_list().filter(((_, expression)) => not expression.is_retired)
 }
+
+pub fn State.is_answered(self, expression_id: Text) -> Bool {
+  @answers.count_under(expression_id) > 0
+}

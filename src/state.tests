@@ -62,3 +62,11 @@ test "an answer is one that its expression offers" {
   expect broken_rule("ann", db => put_answer(edit db, "ann", :means(3))) == ""
   expect broken_rule("ann", db => put_answer(edit db, "ann", :means(4))).contains("offers")
 }
+
+test "an expression that has been answered can only gain meanings" {
+  longer = Expression { wording: worded("salty", ["good", "bad", "odd", "new"]) }
+  expect broken_rule("rae", db => db.expressions.put("salty", longer)) == ""
+  swapped = Expression { wording: worded("salty", ["bad", "good", "odd"]) }
+  expect broken_rule("rae", db => db.expressions.put("salty", swapped)).contains("only gain")
+  expect broken_rule("rae", db => db.expressions.remove("salty")).contains("only gain")
+}

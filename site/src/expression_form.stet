@@ -26,12 +26,46 @@ view NewExpression() at "/expressions/new" in Shell {
   </form>
 }
 
-view WordingFields(edit draft: Draft<Wording>) {
-  <Field label="Expression" value={edit @draft.phrase} autocomplete="off" autofocus/>
+view EditExpression(id: Text) at "/expressions/{id}/edit" in Shell {
+  live results = await Server.expressions.one(id)
+  live saved = @results.entry.wording
+  var draft = Draft.of(@saved)
+
+  <title>"Edit an expression"</title>
+  <form
+    class="card reading-width"
+    edits={edit @draft}
+    key={id}
+    on.submit={
+      await Server.expressions.reword(id, form)
+      router.push("/expressions")
+    }
+  >
+    <h1>"Edit an expression"</h1>
+    if @results.answered > 0 {
+      <p class="alert">
+        "This has been answered, so you can only add meanings. To reword it, retire it and add it again."
+      </p>
+    }
+    <WordingFields draft={edit @draft} locked={if @results.answered > 0 { @saved } else { none }}/>
+  </form>
+}
+
+// `locked` is the wording that volunteers have answered. A field that had already been changed when
+// the first answer came stays open, so that it can be put back.
+view WordingFields(edit draft: Draft<Wording>, locked: Wording? = none) {
+  <Field
+    label="Expression"
+    value={edit @draft.phrase}
+    readonly={locked?.phrase == @draft.phrase.text()}
+    autocomplete="off"
+    autofocus
+  />
   <Field
     label="Example (optional)"
     placeholder="A sentence that fits every meaning"
     value={edit @draft.example}
+    readonly={locked?.example == @draft.example.text()}
   />
   <fieldset class="stack">
     <legend>"Possible meanings"</legend>
@@ -39,13 +73,21 @@ view WordingFields(edit draft: Draft<Wording>) {
       "Give at least three. With two, a discussion list would tell each volunteer what the other chose."
     </small>
     for i, meaning in @draft.meanings {
+      is_locked =
+        locked is some(answered) and meaning.value() is some(typed) and answered.meanings.has(typed)
       <div class="meaning-field">
-        <div><input aria-label="Meaning {i + 1}" value={edit @draft.meanings[i].text}/></div>
+        <div>
+          <input
+            aria-label="Meaning {i + 1}"
+            value={edit @draft.meanings[i].text}
+            readonly={is_locked}
+          />
+        </div>
         <button
           type="button"
           class="ghost icon"
           aria-label="Remove meaning {i + 1}"
-          disabled={@draft.meanings.size <= 3}
+          disabled={is_locked or @draft.meanings.size <= 3}
           on.click={_ = @draft.meanings.remove(i)}
         >
           <Icon name={icons.x}/>

@@ -1,5 +1,5 @@
 // Where a volunteer says what they mean by each expression.
-import calls { Seen }
+import calls
 import icons { Icon }
 import ../../src/answers { Question }
 import ../../share/wording { Answer }
@@ -42,12 +42,16 @@ view Progress(questions: [Question]) {
 }
 
 view QuestionCard(question: Question) {
+  live decision = calls.deciding_on(question.wording)
+
   // A choice shows while it's being saved, and goes back if it's refused.
   live chosen: Answer? = if Server.answers.give.pending_for(question.id) is some(call) {
     call.answer
   } else {
     question.answer
   }
+
+  fn choose(answer: Answer) { Server.answers.give(question.id, @decision.seen, answer) }
 
   <article class="card stack" id="word-{question.id}">
     <div>
@@ -63,21 +67,26 @@ view QuestionCard(question: Question) {
     </div>
     <div class="choices" role="radiogroup" aria-label={question.wording.phrase}>
       for meaning in question.wording.meanings {
-        <Choice question={question} answer={:means(meaning.id)} chosen={@chosen}/>
+        <Choice
+          question={question}
+          answer={:means(meaning.id)}
+          chosen={@chosen}
+          on.choose={choose(value)}
+        />
       }
-      <Choice question={question} answer={:not_used} chosen={@chosen}/>
+      <Choice question={question} answer={:not_used} chosen={@chosen} on.choose={choose(value)}/>
     </div>
   </article>
 }
 
-view Choice(question: Question, answer: Answer, chosen: Answer?) {
+view Choice(question: Question, answer: Answer, chosen: Answer?, on.choose: Answer) {
   <label class="choice" class.not-used={answer is :not_used}>
     <input
       type="radio"
       name="answer-{question.id}"
       data-never-store=""
       checked={chosen == answer}
-      on.change={Server.answers.give(question.id, Seen.of(question.wording), answer)}
+      on.change={on.choose(answer)}
     />
     {question.wording.meaning_of(answer) else "I don't use “{question.wording.phrase}”"}
   </label>
