@@ -21,6 +21,7 @@ main { overflow-wrap: anywhere }
 .progress-line { display: flex; flex-wrap: wrap; align-items: center; gap: 0.5rem 1rem }
 .progress-line progress { width: 14rem; max-width: 40% }
 .person { display: inline-flex; align-items: center; gap: 0.5rem; color: inherit; text-decoration: none }
+.pair-avatars { display: inline-flex; flex: none; gap: 2px }
 .meaning-field { display: grid; grid-template-columns: 1fr auto; gap: 0.25rem }
 .meaning-field input { width: 100% }
 

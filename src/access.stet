@@ -1,8 +1,11 @@
 // Who may see and do what. Queries and mutations get their rows from these functions, and don't
 // test the caller themselves. The server only supplies a `Staff` for a researcher or an admin.
 import calls
+import extra/text_order
 import server/backend { Staff, Tx, User }
 import server/private_rows { Private }
+import ./account { name_of }
+import ./matching { Sheet }
 import ./roles { Role }
 import ./state { Expression, State }
 import ../share/wording { Answer, Wording }
@@ -66,4 +69,22 @@ pub fn read_any<T: Copy + Owned>(_researcher: Staff, stored: Private<T>?) -> T? 
 
 pub fn answers_to(db: State, researcher: Staff, expression_id: Text) -> List<Answer> {
   db.answers.all().under(expression_id).values().filter_map(row => read_any(researcher, some(row)))
+}
+
+// The sheet has their answer to each current expression.
+pub data Respondent { id: Text, name: Text, sheet: Sheet }
+
+// The volunteers who can be paired, in order of name.
+pub fn respondents(db: State, researcher: Staff) -> List<Respondent> {
+  expressions = db.current_expressions()
+  var people = db.volunteers.all().keys().map(id => Respondent {
+    id,
+    name: name_of(db, id),
+    sheet: expressions.map(
+      ((expression_id, _)) => read_any(researcher, db.answers.get((expression_id, id)))
+    ),
+  })
+
+  text_order.sort_by(edit people, person => person.name)
+  people
 }

@@ -8,6 +8,7 @@ import ./account_screen
 import ./enroll_screen
 import ./expression_form
 import ./expressions_screen
+import ./pairs_screen
 import ./people_screen
 import ./reset_screens
 import ./welcome { Welcome }
@@ -23,7 +24,7 @@ view Home() at "/" in Shell {
 }
 
 fn first_screen(me: Me) -> Href {
-  if me.role is not :volunteer { return "/expressions" }
+  if me.role is not :volunteer { return "/pairs" }
   if me.is_enrolled { "/my-words" } else { "/take-part" }
 }
 

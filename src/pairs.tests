@@ -1,0 +1,52 @@
+import test_tabs { css }
+import server/scenarios { becomes_true, wait }
+import ./account { signed_in }
+import ./answers { choose, question_about }
+import ./expressions
+import ./main { play }
+import ./sample_study { Study }
+
+with scenarios
+
+test "pairs are ranked by their differences, and ties share a place" with test_tabs {
+  play(() => {
+    tab = Study().admin.open_tab("/")
+    expect tab.texts(css("td strong")) == ["Bo & Cy", "Ann & Cy", "Ann & Bo", "Cy & Di", "Bo & Di"]
+    expect tab.texts(css(".score")) == ["4", "3", "2", "2", "1"]
+    expect tab.texts(css(".place")) == ["1", "2", "3", "3", "5"]
+    expect tab.texts(css("tr:nth-child(4) .phrases .badge")) == ["salty", "extra"]
+    expect tab.texts(css(".stats dd")) == ["4", "4", "5"]
+  })
+}
+
+test "a pair keeps its place in a search, and on a later page" with test_tabs {
+  play(() => {
+    admin = Study().admin
+    tab = admin.open_tab("/pairs")
+    tab.type(css("input[type=search]"), "di")
+    wait(2s)
+    expect tab.texts(css("td strong")) == ["Cy & Di", "Bo & Di"]
+    expect tab.texts(css(".place")) == ["3", "5"]
+
+    page = admin.send(Server.pairs.ranking(Query { page: 2, page_size: 3 })).page
+    expect page.total == 5 and page.rows.map(pair => pair.place) == [3, 5]
+  })
+}
+
+test "an open ranking follows new answers, and leaves out a retired expression" with test_tabs {
+  play(() => {
+    study = Study()
+    tab = study.admin.open_tab("/pairs")
+    study.admin.send(Server.expressions.set_retired(question_about(study.di, "salty").id, true))
+    choose(study.cy, "bet", :not_used)
+    expect becomes_true(15s, () => tab.texts(css(".score")) == ["2", "1", "1", "1"])
+    expect tab.texts(css("td strong")) == ["Bo & Cy", "Ann & Bo", "Ann & Cy", "Cy & Di"]
+    expect tab.texts(css(".stats dd")) == ["3", "4", "4"]
+  })
+}
+
+test "an empty study says where to begin" with test_tabs {
+  play(() => {
+    expect signed_in("admin").open_tab("/").has_text(css(".empty"), "Begin by listing the slang")
+  })
+}

@@ -1,0 +1,53 @@
+// A small study for the scenes to start from. Each number is a meaning, - is "I don't use it", and
+// a gap is no answer.
+//
+//          salty  bet  dead  extra
+//     Ann    1     1    1      -
+//     Bo     2     2    1      1
+//     Cy     3     3    2      2
+//     Di     1     -           1
+import server/scenarios { TestClient }
+import ../share/wording { Answer, worded }
+import ./account { signed_in }
+import ./answers { choose }
+import ./expressions
+import ./people { id_of }
+import ./volunteering { enrolled }
+
+pub data Study {
+  admin: TestClient,
+  ann: TestClient,
+  bo: TestClient,
+  cy: TestClient,
+  di: TestClient,
+}
+
+pub fn Study.new() -> Study {
+  admin = signed_in("admin")
+  for wording in [
+    worded("salty", ["bitter", "crude", "pricey"]),
+    worded("bet", ["okay", "I doubt it", "watch me"]),
+    worded("dead", ["hilarious", "deserted", "exhausted"]),
+    worded("extra", ["dramatic", "excellent", "unwanted"]),
+  ] {
+    _ = admin.send(Server.expressions.add(wording))
+  }
+
+  // They join out of order, so that their ids don't sort as their names do.
+  di = answered("Di", [:means(1), :not_used, none, :means(1)])
+  bo = answered("Bo", [:means(2), :means(2), :means(1), :means(1)])
+  ann = answered("Ann", [:means(1), :means(1), :means(1), :not_used])
+  cy = answered("Cy", [:means(3), :means(3), :means(2), :means(2)])
+  Study { admin, ann, bo, cy, di }
+}
+
+fn answered(name: Str, sheet: [Answer?]) -> TestClient {
+  volunteer = enrolled(name)
+  for i, phrase in ["salty", "bet", "dead", "extra"] {
+    if sheet[i] is some(answer) { choose(volunteer, phrase, answer) }
+  }
+
+  volunteer
+}
+
+pub fn Study.id(self, name: Str) -> Text { id_of(@admin, name.lower_ascii()) }
