@@ -1,0 +1,14 @@
+// When and where an interview is held, and how far it has got.
+
+pub type Place = Text
+  where not it.is_blank() and it.char_count() <= 300, "Say where they'll talk, in up to 300 characters."
+
+// The time is none while it's still to be arranged.
+pub data Plan { starts_at: Moment?, place: Place }
+
+pub fn Plan.has_passed(self, now: Moment) -> Bool { @starts_at is some(start) and start < now }
+
+// An invitation lapses if both accept it when nothing counts for them any more.
+pub type Stage = invited | agreed | finished | declined | canceled | lapsed
+
+pub fn Stage.is_open(self) -> Bool { self is :invited | :agreed }
