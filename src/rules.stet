@@ -9,7 +9,7 @@ pub State is saved_state.Stored {
 
   fn rules(before: State, after: State, edit tx: saved_state.Tx) {
     // A new table won't compile until it's listed here.
-    State { names, expressions, volunteers, answers } = after
+    State { names, expressions, volunteers, answers, interviews } = after
     is_researcher = tx.role >= Role.researcher.rank()
 
     only_own_name = names.all_changes(before.names, (id, _, _) => id == tx.user_id)
@@ -51,11 +51,66 @@ pub State is saved_state.Stored {
     kept_offered = tx.keeps_rule(
       "an answer is one that its expression offers",
       answers.all_changes(before.answers, (key, _, stored) => {
-        row = stored else return true
-        answer = row.read(private_rows.read_as(row.owner)) else return false
+        if stored is none { return true }
+        answer = after.answer_of(key.0, key.1) else return false
         expressions.get(key.0) is some(expression) and expression.wording.offers(answer)
       }),
     )
     proved require kept_offered
+
+    kept_invitations = tx.keeps_rule(
+      "only a researcher invites, and only volunteers who are available",
+      interviews.all_changes(before.interviews, (_, was, now) => {
+        (none, some(new)) = (was, now) else return true
+        is_researcher and before.is_available(new.first.id) and before.is_available(new.second.id)
+      }),
+    )
+    proved require kept_invitations
+
+    kept_replies = tx.keeps_rule(
+      "nobody accepts or declines for someone else",
+      interviews.all_changes(before.interviews, (_, was, now) => {
+        new = now else return true
+        is_own_reply(was?.first, new.first, tx.user_id)
+          and is_own_reply(was?.second, new.second, tx.user_id)
+      }),
+    )
+    proved require kept_replies
+
+    kept_right_list = tx.keeps_rule(
+      "a list has just the expressions that counted when both had accepted",
+      interviews.all_changes(before.interviews, (_, was, now) => {
+        new = now else return true
+        if not new.both_accepted() or (was is some(earlier) and earlier.both_accepted()) {
+          return true
+        }
+
+        new.topics == before.topics_for(new.first.id, new.second.id)
+      }),
+    )
+    proved require kept_right_list
+
+    kept_fixed_list = tx.keeps_rule(
+      "once both have accepted, the list never changes",
+      interviews.all_changes(before.interviews, (_, was, now) => {
+        earlier = was else return true
+        not earlier.both_accepted()
+          or (now is some(new) and new.both_accepted() and new.topics == earlier.topics)
+      }),
+    )
+    proved require kept_fixed_list
+
+    kept_ticks = tx.keeps_rule(
+      "only a researcher ticks off an expression",
+      is_researcher
+        or interviews.all_changes(before.interviews, (_, was, now) => was?.covered == now?.covered),
+    )
+    proved require kept_ticks
   }
+}
+
+// A guest starts with no reply, is never replaced, and is the only one who can reply.
+fn is_own_reply(was: Guest?, now: Guest, user_id: Str) -> Bool {
+  earlier = was else Guest { id: now.id }
+  now == earlier or (now.id == earlier.id and now.id == user_id)
 }

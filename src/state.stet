@@ -6,6 +6,8 @@ import server/members
 import server/private_rows { Private }
 import server/saved_state
 import server/store
+import ./interview { Guest, Interview, Topic }
+import ./matching { counts_for_pair }
 import ./roles { Role }
 import ../share/wording { Answer, Wording }
 
@@ -15,7 +17,32 @@ pub type UserName = Text
 // A retired expression keeps its answers, but isn't asked about and counts for no pair.
 pub data Expression { wording: Wording, is_retired: Bool = false }
 
-pub data Volunteer { declared_adult_at: Moment }
+// A volunteer who is taking a break isn't ranked or invited.
+pub data Volunteer { declared_adult_at: Moment, is_on_break: Bool = false }
+
+pub data InterviewIndexes {
+  guest: store.Index<Text>,
+  pair: store.Index<(Text, Text)>,
+  open_pair: store.Index<(Text, Text)>,
+}
+
+pub InterviewIndexes is store.Indexes<Text, Interview> {
+  fn add_keys(edit self, _id: Text, saved: Interview) {
+    @guest.add(saved.first.id)
+    @guest.add(saved.second.id)
+    @pair.add(pair_key(saved.first.id, saved.second.id))
+
+    // A pair has at most one open invitation or interview.
+    if saved.stage.is_open() {
+      @open_pair.add_unique(pair_key(saved.first.id, saved.second.id))
+    }
+  }
+}
+
+// This is the same whichever of the two is named first.
+pub fn pair_key(a: Str, b: Str) -> (Text, Text) {
+  if a < b { (a, b) } else { (b, a) }
+}
 
 pub type State {
   // By user id. Show these to others, and not email addresses.
@@ -25,6 +52,9 @@ pub type State {
 
   // By expression and volunteer. Each belongs to the volunteer who gave it.
   pub answers: store.Table<(Text, Text), Private<Answer>> = store.Table(),
+
+  // By id, oldest first.
+  pub interviews: store.Table<Text, Interview, store.InMemory, InterviewIndexes> = store.Table(),
 }
 
 pub State is store.Tables
@@ -47,4 +77,33 @@ pub fn State.current_expressions(self) -> List<(Text, Expression)> {
 
 pub fn State.is_answered(self, expression_id: Text) -> Bool {
   @answers.count_under(expression_id) > 0
+}
+
+pub fn State.is_available(self, id: Str) -> Bool {
+  @volunteers.get(id) is some(volunteer) and not volunteer.is_on_break
+}
+
+// The expressions that count for a pair now. This reads both of their answers, and gives out
+// neither.
+pub fn State.topics_for(self, first_id: Str, second_id: Str) -> List<Topic> {
+  claim every topic: Topic {
+    result.has(topic)
+      == (@expressions.row(topic.expression_id) is some(expression)
+        and not expression.is_retired
+        and topic.phrase == expression.wording.phrase
+        and @differ_on(topic.expression_id, first_id, second_id))
+  }
+
+  @current_expressions()
+    .filter(((id, _)) => @differ_on(id, first_id, second_id))
+    .map(((id, expression)) => Topic { expression_id: id, phrase: expression.wording.phrase })
+}
+
+fn State.differ_on(self, expression_id: Str, first_id: Str, second_id: Str) -> Bool {
+  counts_for_pair(@answer_of(expression_id, first_id), @answer_of(expression_id, second_id))
+}
+
+fn State.answer_of(self, expression_id: Str, volunteer_id: Str) -> Answer? {
+  stored = try @answers.get((expression_id, volunteer_id))
+  stored.read(private_rows.read_as(volunteer_id))
 }

@@ -1,15 +1,28 @@
 // These tests break each rule in rules.stet on purpose. The mutations never do, so nothing else
 // would notice if a rule were weakened or removed.
 import ../share/wording { worded }
+import ./interview { in_room_four }
 
-// Rae is the researcher, and Ann, Bo and Cy are volunteers.
+// Rae is the researcher, and Ann, Bo and Cy are volunteers. Ann has accepted a talk with Bo, and
+// has agreed on one with Cy.
 fn sample_state() -> State {
   var db = State {}
   db.expressions.insert("salty", Expression { wording: worded("salty") })
   for id in ["ann", "bo", "cy"] { enroll(edit db, id) }
   put_answer(edit db, "ann", :means(1))
   put_answer(edit db, "bo", :means(2))
+  db.interviews.insert("halfway", halfway())
+  db.interviews.insert("agreed", agreed())
   db
+}
+
+const salty = Topic { expression_id: "salty", phrase: "salty" }
+const bet = Topic { expression_id: "bet", phrase: "bet" }
+
+fn halfway() -> Interview { Interview("ann", "bo", in_room_four).accepted_by("ann", []) }
+
+fn agreed() -> Interview {
+  Interview("ann", "cy", in_room_four).accepted_by("ann", []).accepted_by("cy", [salty])
 }
 
 fn put_answer(edit db: State, id: Str, answer: Answer) {
@@ -69,4 +82,39 @@ test "an expression that has been answered can only gain meanings" {
   swapped = Expression { wording: worded("salty", ["bad", "good", "odd"]) }
   expect broken_rule("rae", db => db.expressions.put("salty", swapped)).contains("only gain")
   expect broken_rule("rae", db => db.expressions.remove("salty")).contains("only gain")
+}
+
+fn broken_by_saving(user_id: Str, id: Str, saved: Interview) -> Text {
+  broken_rule(user_id, db => db.interviews.put(id, saved))
+}
+
+test "only a researcher invites, and only volunteers who are available" {
+  expect broken_by_saving("rae", "new", Interview("bo", "cy", in_room_four)) == ""
+  expect broken_by_saving("bo", "new", Interview("bo", "cy", in_room_four)).contains("invites")
+  expect broken_by_saving("rae", "new", Interview("bo", "di", in_room_four)).contains("invites")
+}
+
+test "nobody accepts or declines for someone else" {
+  replied = each(halfway().accepted_by("bo", [salty]), halfway().declined_by("bo"))
+  expect broken_by_saving("bo", "halfway", replied) == ""
+  expect broken_by_saving(each("ann", "rae"), "halfway", replied).contains("for someone else")
+  presumed = Interview("bo", "cy", in_room_four).accepted_by("bo", [])
+  expect broken_by_saving("rae", "new", presumed).contains("for someone else")
+}
+
+test "a list has just the expressions that counted when both had accepted" {
+  expect broken_by_saving("bo", "halfway", halfway().accepted_by("bo", [salty, bet]))
+    .contains("just the")
+  expect broken_by_saving("bo", "halfway", halfway().accepted_by("bo", [])).contains("just the")
+}
+
+test "once both have accepted, the list never changes" {
+  longer = Interview { ..agreed(), topics: [salty, bet] }
+  expect broken_by_saving(each("ann", "rae"), "agreed", longer).contains("never changes")
+  expect broken_rule("rae", db => db.interviews.remove("agreed")).contains("never changes")
+}
+
+test "only a researcher ticks off an expression" {
+  expect broken_by_saving("rae", "agreed", agreed().with_tick("salty", true)) == ""
+  expect broken_by_saving("ann", "agreed", agreed().with_tick("salty", true)).contains("ticks off")
 }
