@@ -1,7 +1,8 @@
 // When and where an interview is held, and how far it has got.
 
 pub type Place = Text
-  where not it.is_blank() and it.char_count() <= 300, "Say where they'll talk, in up to 300 characters."
+  where not it.is_blank() and it.char_count() <= 300,
+    "Say where they'll talk, in up to 300 characters."
 
 // The time is none while it's still to be arranged.
 pub data Plan { starts_at: Moment?, place: Place }

@@ -24,6 +24,20 @@ main { overflow-wrap: anywhere }
 .pair-avatars { display: inline-flex; flex: none; gap: 2px }
 .meaning-field { display: grid; grid-template-columns: 1fr auto; gap: 0.25rem }
 .meaning-field input { width: 100% }
+.with-sidebar { display: grid; align-items: start; gap: 1.5rem }
+
+/* An expression, with each of a pair's meanings in a speech bubble. */
+.usage { display: grid; align-items: center; gap: 0.6rem 1rem; padding: 0.9rem 1.1rem }
+.voices { display: grid; grid-template-columns: 1fr 1fr; gap: 0.6rem }
+.voice { padding: 0.55rem 0.9rem; border-radius: 1rem }
+.voice small { display: block; font-weight: 600 }
+.voice:first-child { border-end-start-radius: 0.2rem; background: var(--first-voice) }
+.voice:last-child { border-end-end-radius: 0.2rem; background: var(--second-voice) }
+
+@media (min-width: 60rem) {
+  .with-sidebar { grid-template-columns: minmax(0, 1fr) 21rem }
+  .usage { grid-template-columns: 10rem 1fr }
+}
 
 /* Signing in. */
 .sign-in { width: 100%; max-width: 24rem; margin-inline: auto }

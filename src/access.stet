@@ -5,9 +5,10 @@ import extra/text_order
 import server/backend { Staff, Tx, User }
 import server/private_rows { Private }
 import ./account { name_of }
+import ./interview { Interview }
 import ./matching { Sheet }
 import ./roles { Role }
-import ./state { Expression, State }
+import ./state { Expression, State, pair_key }
 import ../share/wording { Answer, Wording }
 
 // ## Volunteers
@@ -67,6 +68,10 @@ pub fn read_any<T: Copy + Owned>(_researcher: Staff, stored: Private<T>?) -> T? 
   row.read(private_rows.read_as(row.owner))
 }
 
+pub fn answer(db: State, researcher: Staff, expression_id: Str, volunteer_id: Str) -> Answer? {
+  read_any(researcher, db.answers.get((expression_id, volunteer_id)))
+}
+
 pub fn answers_to(db: State, researcher: Staff, expression_id: Text) -> List<Answer> {
   db.answers.all().under(expression_id).values().filter_map(row => read_any(researcher, some(row)))
 }
@@ -80,11 +85,50 @@ pub fn respondents(db: State, researcher: Staff) -> List<Respondent> {
   var people = db.volunteers.all().keys().map(id => Respondent {
     id,
     name: name_of(db, id),
-    sheet: expressions.map(
-      ((expression_id, _)) => read_any(researcher, db.answers.get((expression_id, id)))
-    ),
+    sheet: expressions.map(((expression_id, _)) => answer(db, researcher, expression_id, id)),
   })
 
   text_order.sort_by(edit people, person => person.name)
   people
+}
+
+pub fn volunteer_name(db: State, _researcher: Staff, id: Str) -> Text {
+  if not db.volunteers.has(id) {
+    fail calls.not_found("That person isn't taking part in the study.")
+  }
+
+  name_of(db, id)
+}
+
+pub fn all_interviews(db: State, _researcher: Staff) -> List<(Text, Interview)> {
+  db.interviews.all().to_list()
+}
+
+// The oldest is first.
+pub fn interviews_of_pair(
+  db: State,
+  _researcher: Staff,
+  first_id: Str,
+  second_id: Str,
+) -> List<(Text, Interview)> {
+  db.interviews.all_with_key(it => it.pair, pair_key(first_id, second_id)).to_list()
+}
+
+// Returns why a pair can't be invited, or none if they can. The page is told this too, so it only
+// offers what the server would allow.
+pub fn invitation_refusal(db: State, _researcher: Staff, first_id: Str, second_id: Str) -> Text? {
+  if first_id == second_id { return "It takes two different volunteers to make a pair." }
+  if not db.is_available(first_id) or not db.is_available(second_id) {
+    return "One of them isn't open to invitations right now."
+  }
+
+  if db.interviews.count_by(it => it.open_pair, pair_key(first_id, second_id)) > 0 {
+    return "They already have an open invitation or interview."
+  }
+
+  if db.topics_for(first_id, second_id).is_empty() {
+    return "They don't use any expression differently, so there's nothing to discuss."
+  }
+
+  none
 }

@@ -17,8 +17,14 @@ import ./people
 import ./routes
 import ./state { database }
 
-// No other code can look inside a private row.
-claim never uses private_rows.read_as except [access.read_own, access.read_any, state.State.rules]
+// No other code can look inside a private row. `topics_for` gives out a discussion list, and no
+// answer.
+claim never uses private_rows.read_as except [
+  access.read_own,
+  access.read_any,
+  state.State.topics_for,
+  state.State.rules,
+]
 
 fn main() {
   system.private_file_modes()  // so that this machine's other users can't read what it saves

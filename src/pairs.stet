@@ -3,17 +3,19 @@ import fields
 import text_search
 import extra/data_table { Query, ServerPage }
 import server/backend { Staff }
+import ../share/plan { Stage }
 import ./access { Respondent }
 import ./matching { Pair }
 import ./state { State }
 
-// Pairs that tie share a place.
+// Pairs that tie share a place. `stage` is that of their latest interview.
 pub data RankedPair {
   place: Int,
   first: Named,
   second: Named,
   differences: Int,
   phrases: List<Text>,
+  stage: Stage? = none,
 }
 
 pub RankedPair is fields.Fields
@@ -32,7 +34,11 @@ export query ranking(staff: Staff, db: State, query: Query) -> Ranking {
   words = query.search_words()
   found =
     query.page_of(ranked.filter(pair => has_names(people[pair.first], people[pair.second], words)))
-  rows = found.rows.map(pair => described(pair, place_of(pair, ranked), people, phrases))
+  var rows = found.rows.map(pair => described(pair, place_of(pair, ranked), people, phrases))
+  for edit row in rows {
+    row.stage = access.interviews_of_pair(db, staff, row.first.id, row.second.id).last()?.1.stage
+  }
+
   Ranking {
     page: ServerPage { rows, total: found.total, query: found.query },
     expressions: phrases.size,

@@ -4,7 +4,9 @@ import server/http
 import ./account
 import ./account_mail
 import ./answers
+import ./comparison
 import ./expressions
+import ./interviews
 import ./pairs
 import ./people
 import ./reset
@@ -22,7 +24,9 @@ pub fn config() -> http.Config {
 pub fn add(edit router: backend.Router) {
   account.add_routes(edit router)
   answers.add_routes(edit router)
+  comparison.add_routes(edit router)
   expressions.add_routes(edit router)
+  interviews.add_routes(edit router)
   pairs.add_routes(edit router)
   people.add_routes(edit router)
   reset.add_routes(edit router)

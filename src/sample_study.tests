@@ -7,10 +7,13 @@
 //     Cy     3     3    2      2
 //     Di     1     -           1
 import server/scenarios { TestClient }
+import ../share/plan { Plan }
 import ../share/wording { Answer, worded }
 import ./account { signed_in }
 import ./answers { choose }
 import ./expressions
+import ./interview { in_room_four }
+import ./interviews
 import ./people { id_of }
 import ./volunteering { enrolled }
 
@@ -50,4 +53,9 @@ fn answered(name: Str, sheet: [Answer?]) -> TestClient {
   volunteer
 }
 
-pub fn Study.id(self, name: Str) -> Text { id_of(@admin, name.lower_ascii()) }
+pub fn Study.id(self, name: Str) -> Text { id_of(@admin, name) }
+
+// Returns the interview's id.
+pub fn Study.invite(self, first: Str, second: Str, plan: Plan = in_room_four) -> Text {
+  @admin.send(Server.interviews.invite(@id(first), @id(second), plan))
+}

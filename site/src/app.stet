@@ -8,6 +8,8 @@ import ./account_screen
 import ./enroll_screen
 import ./expression_form
 import ./expressions_screen
+import ./interviews_screen
+import ./pair_screen
 import ./pairs_screen
 import ./people_screen
 import ./reset_screens

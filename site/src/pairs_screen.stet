@@ -2,7 +2,7 @@
 import extra/data_table { DataTable, Query }
 import ../../src/pairs { RankedPair, Ranking }
 import ./layout { Shell }
-import ./parts { PairAvatars }
+import ./parts { PairAvatars, StageBadge }
 
 view PairsScreen(
   edit search: Text = "",
@@ -16,6 +16,7 @@ view PairsScreen(
     data_table.column("pair", "Pair", sortable: false),
     data_table.column("differences", "Differences", sortable: false),
     data_table.column("phrases", "Used differently", sortable: false, cell_class: "wrap"),
+    data_table.column("stage", "Interview", sortable: false),
   ]
   live table = data_table.table(
     @ranking.page.rows,
@@ -68,10 +69,17 @@ view PairCell(pair: RankedPair, field: Str) {
       <span class="person">
         <span class="place">"{pair.place}"</span>
         <PairAvatars first={pair.first.name} second={pair.second.name}/>
-        <strong>"{pair.first.name} & {pair.second.name}"</strong>
+        <a class="row-link" href="/pairs/{pair.first.id}/{pair.second.id}">
+          <strong>"{pair.first.name} & {pair.second.name}"</strong>
+        </a>
       </span>
     }
     "differences" => <span class="score">"{pair.differences}"</span>
+    "stage" => if pair.stage is some(stage) {
+      <StageBadge stage={stage}/>
+    } else {
+      <span class="muted">"Not invited"</span>
+    }
     else => {
       <div class="phrases">
         for i, phrase in pair.phrases if i < most_phrases_shown key i {

@@ -1,6 +1,41 @@
 // Small views that several screens draw.
 import avatar { Avatar }
+import locale
+import ../../share/plan { Plan, Stage }
+import ../../src/comparison { Usage }
 
 pub view PairAvatars(first: Str, second: Str) {
   <span class="pair-avatars" aria-hidden="true"><Avatar name={first}/><Avatar name={second}/></span>
+}
+
+// What each of a pair means by an expression, as two speech bubbles.
+pub view Voices(usage: Usage, first_name: Str, second_name: Str) {
+  <div class="voices">
+    <p class="voice"><small>{first_name}</small><span>{usage.first else "(erased)"}</span></p>
+    <p class="voice"><small>{second_name}</small><span>{usage.second else "(erased)"}</span></p>
+  </div>
+}
+
+pub table stage_label(stage: Stage) -> Str {
+  :invited  => "Awaiting replies"
+  :agreed   => "Ready to talk"
+  :finished => "Finished"
+  :declined => "Declined"
+  :canceled => "Canceled"
+  :lapsed   => "Lapsed"
+}
+
+pub view StageBadge(stage: Stage) {
+  <span
+    class="badge stage"
+    class.warning={stage is :invited}
+    class.primary={stage is :agreed}
+    class.success={stage is :finished}
+  >
+    {stage_label(stage)}
+  </span>
+}
+
+pub fn when_text(plan: Plan) -> Text {
+  if plan.starts_at is some(start) { locale.date_time(start) } else { "No time set" }
 }

@@ -1,0 +1,70 @@
+// One pair's meanings side by side, and the form that invites them.
+import router
+import widgets/toasts
+import ../../src/comparison { Comparison }
+import ../../src/interviews
+import ./layout { Field, Shell }
+import ./parts { StageBadge, Voices, when_text }
+
+view PairScreen(first_id: Text, second_id: Text) at "/pairs/{first_id}/{second_id}" in Shell {
+  live pair = await Server.comparison.of_pair(first_id, second_id)
+
+  <title>"{@pair.first_name} & {@pair.second_name}"</title>
+  <hgroup>
+    <h1>"{@pair.first_name} & {@pair.second_name}"</h1>
+    <p>"They use {@pair.differing.size.with_noun("expression", "expressions")} differently."</p>
+  </hgroup>
+  <div class="with-sidebar">
+    <Meanings pair={@pair}/>
+    <aside class="card stack">
+      <h2>"Invite them to talk"</h2>
+      if @pair.refusal is some(reason) {
+        <p class="muted">{reason}</p>
+      } else {
+        <InviteForm first_id={first_id} second_id={second_id}/>
+      }
+      for interview in @pair.interviews.reversed() {
+        <p class="row">
+          <StageBadge stage={interview.stage}/>
+          {when_text(interview.plan)}
+        </p>
+      }
+    </aside>
+  </div>
+}
+
+view Meanings(pair: Comparison) {
+  <div class="stack">
+    for usage in pair.differing {
+      <div class="card usage">
+        <h2 class="phrase">{usage.phrase}</h2>
+        <Voices usage={usage} first_name={pair.first_name} second_name={pair.second_name}/>
+      </div>
+    }
+    if not pair.agreeing.is_empty() {
+      <h2>"They agree on these, which don't count"</h2>
+      <ul class="list">
+        for usage in pair.agreeing {
+          <li><strong>{usage.phrase}</strong><span class="muted">{usage.first else ""}</span></li>
+        }
+      </ul>
+    }
+  </div>
+}
+
+view InviteForm(first_id: Str, second_id: Str) {
+  <form
+    on.submit={
+      _ = await Server.interviews.invite(first_id, second_id, form)
+      toasts.show("They've been invited.", kind: :success)
+      router.push("/interviews")
+    }
+  >
+    <p class="muted">
+      "They'll see each other's names now, and the list once they've both accepted."
+    </p>
+    <Field label="Where" name="place" placeholder="A room, or a link to a call"/>
+    <Field label="When (optional)" name="starts_at" type="datetime-local"/>
+    <button class="primary">"Send the invitation"</button>
+  </form>
+}

@@ -1,0 +1,69 @@
+// What researchers see of interviews, and do with them.
+import calls
+import fields
+import server/backend { Staff, Tx }
+import ../share/plan { Plan, Stage }
+import ./access
+import ./account { name_of }
+import ./interview { Guest, Interview }
+import ./state { State }
+
+pub data NamedGuest { name: Text, has_accepted: Bool, has_dropped_out: Bool }
+
+pub data Summary {
+  key id: Text,
+  first: NamedGuest,
+  second: NamedGuest,
+  plan: Plan,
+  stage: Stage,
+  listed: Int,
+  covered: Int,
+}
+
+pub Summary is fields.Fields
+
+pub fn Summary.new(db: State, id: Str, saved: Interview) -> Summary {
+  Summary {
+    id,
+    first: NamedGuest(db, saved.first),
+    second: NamedGuest(db, saved.second),
+    plan: saved.plan,
+    stage: saved.stage,
+    listed: saved.topics.size,
+    covered: saved.covered.size,
+  }
+}
+
+pub fn NamedGuest.new(db: State, guest: Guest) -> NamedGuest {
+  Guest { id, has_accepted, has_dropped_out } = guest
+  NamedGuest { name: name_of(db, id), has_accepted, has_dropped_out }
+}
+
+// The newest is first.
+export query list(staff: Staff, db: State) -> List<Summary> {
+  access.all_interviews(db, staff).reversed().map(((id, saved)) => Summary(db, id, saved))
+}
+
+export mutation invite(
+  staff: Staff,
+  edit db: State,
+  edit tx: Tx,
+  first_id: Text,
+  second_id: Text,
+  plan: Plan,
+) -> Text {
+  if access.invitation_refusal(db, staff, first_id, second_id) is some(reason) {
+    fail calls.invalid(reason)
+  }
+
+  check_time(plan, tx.now)
+  id = tx.new_id()
+  db.interviews.insert(id, Interview(first_id, second_id, plan))
+  id
+}
+
+fn check_time(plan: Plan, now: Moment) {
+  if plan.has_passed(now) {
+    fail calls.invalid("That time has already passed.", field: "starts_at")
+  }
+}
