@@ -22,6 +22,8 @@ main { overflow-wrap: anywhere }
 .progress-line progress { width: 14rem; max-width: 40% }
 .person { display: inline-flex; align-items: center; gap: 0.5rem; color: inherit; text-decoration: none }
 .pair-avatars { display: inline-flex; flex: none; gap: 2px }
+.plan { display: grid; grid-template-columns: auto 1fr; align-items: center; gap: 0.35rem 0.6rem }
+.plan svg { color: var(--muted-foreground) }
 .meaning-field { display: grid; grid-template-columns: 1fr auto; gap: 0.25rem }
 .meaning-field input { width: 100% }
 .with-sidebar { display: grid; align-items: start; gap: 1.5rem }

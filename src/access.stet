@@ -52,6 +52,18 @@ pub fn asked_wording(db: State, _me: Participant, id: Str) -> Wording {
   fail calls.not_found("The researchers are no longer asking about that expression.")
 }
 
+// The oldest is first.
+pub fn own_interviews(db: State, me: Participant) -> List<(Text, Interview)> {
+  db.interviews.all_with_key(it => it.guest, me.id).to_list()
+}
+
+pub fn own_interview(db: State, me: Participant, id: Str) -> Interview {
+  claim if succeeds { result.has_guest(me.id) }
+
+  if db.interviews.get(id) is some(saved) and saved.has_guest(me.id) { return saved }
+  fail calls.not_found("You have no such invitation.")
+}
+
 // ## Researchers
 
 pub fn all_expressions(db: State, _researcher: Staff) -> List<(Text, Expression)> {

@@ -7,6 +7,7 @@ import ./answers
 import ./comparison
 import ./expressions
 import ./interviews
+import ./invitations
 import ./pairs
 import ./people
 import ./reset
@@ -27,6 +28,7 @@ pub fn add(edit router: backend.Router) {
   comparison.add_routes(edit router)
   expressions.add_routes(edit router)
   interviews.add_routes(edit router)
+  invitations.add_routes(edit router)
   pairs.add_routes(edit router)
   people.add_routes(edit router)
   reset.add_routes(edit router)

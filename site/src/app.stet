@@ -9,6 +9,7 @@ import ./enroll_screen
 import ./expression_form
 import ./expressions_screen
 import ./interviews_screen
+import ./invitations_screen
 import ./pair_screen
 import ./pairs_screen
 import ./people_screen

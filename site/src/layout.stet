@@ -5,6 +5,7 @@ import router
 import widgets/dialog
 import widgets/toasts
 import ../../src/account
+import ../../src/invitations
 import ./sign_in { SignInAgain }
 
 // Goes around every screen.
@@ -59,7 +60,17 @@ view ResearcherLinks() {
 }
 
 view VolunteerLinks() {
+  live mine = Server.invitations.mine()
+  live unanswered = @mine?.count(it => it.stage is :invited and not it.me.has_accepted) else 0
+
   <NavLink section="my-words"><Icon name={icons.book_a}/>"My words"</NavLink>
+  <NavLink section="my-interviews">
+    <Icon name={icons.mic}/>
+    "My interviews"
+    if @unanswered > 0 {
+      <span class="badge primary" title="Waiting for your reply">"{@unanswered}"</span>
+    }
+  </NavLink>
 }
 
 view NavLink(section: Str, children: view()) {

@@ -1,5 +1,6 @@
 // Small views that several screens draw.
 import avatar { Avatar }
+import icons { Icon }
 import locale
 import ../../share/plan { Plan, Stage }
 import ../../src/comparison { Usage }
@@ -34,6 +35,13 @@ pub view StageBadge(stage: Stage) {
   >
     {stage_label(stage)}
   </span>
+}
+
+pub view PlanLines(plan: Plan) {
+  <div class="plan">
+    <Icon name={icons.calendar}/><span>{when_text(plan)}</span>
+    <Icon name={icons.map_pin}/><span>{plan.place}</span>
+  </div>
 }
 
 pub fn when_text(plan: Plan) -> Text {

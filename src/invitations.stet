@@ -1,0 +1,64 @@
+// What a volunteer sees of their own interviews, and their replies. No answer is sent from here.
+import calls { Seen }
+import server/backend { Now, Tx, User }
+import ../share/plan { Plan, Stage }
+import ./access
+import ./interview { Interview }
+import ./interviews { NamedGuest }
+import ./state { State }
+
+pub data ListItem { phrase: Text, is_covered: Bool }
+
+// `list` is empty until both have accepted.
+pub data Invitation {
+  key id: Text,
+  me: NamedGuest,
+  partner: NamedGuest,
+  plan: Plan,
+  has_time_passed: Bool,
+  stage: Stage,
+  list: List<ListItem>,
+}
+
+// The newest is first.
+export query mine(user: User, db: State, now: Now) -> List<Invitation> {
+  me = access.participant(db, user)
+  access.own_interviews(db, me).reversed().map(((id, saved)) => shown_to(me.id, db, now, id, saved))
+}
+
+fn shown_to(guest_id: Str, db: State, now: Moment, id: Str, saved: Interview) -> Invitation {
+  (me, partner) = saved.seen_by(guest_id)
+  Invitation {
+    id,
+    me: NamedGuest(db, me),
+    partner: NamedGuest(db, partner),
+    plan: saved.plan,
+    has_time_passed: saved.plan.has_passed(now),
+    stage: saved.stage,
+    list: saved.topics.map(topic => ListItem {
+      phrase: topic.phrase,
+      is_covered: saved.covered.has(topic.expression_id),
+    }),
+  }
+}
+
+// `seen` is the time and place that they were shown, so that they can't accept others unread.
+export mutation accept(user: User, edit db: State, edit tx: Tx, id: Text, seen: Seen<Plan>) {
+  me = access.participant(db, user)
+  saved = access.own_interview(db, me, id)
+  saved.check_open()
+  if saved.both_accepted() { return }
+
+  seen.check_unchanged(saved.plan, "The time or place has changed. Please look at it again.")
+  if saved.plan.has_passed(tx.now) {
+    fail calls.invalid("That time has passed. You can accept once a researcher has set a new one.")
+  }
+
+  db.interviews.put(id, saved.accepted_by(me.id, db.topics_for(saved.first.id, saved.second.id)))
+}
+
+// This also withdraws from an interview that they had accepted.
+export mutation decline(user: User, edit db: State, id: Text) {
+  me = access.participant(db, user)
+  db.interviews.put(id, access.own_interview(db, me, id).declined_by(me.id))
+}

@@ -1,0 +1,133 @@
+import tasks
+import test_tabs { css }
+import server/scenarios { TestClient, becomes_true, kill, start, wait }
+import ../share/wording { worded }
+import ./answers { choose, question_about }
+import ./expressions
+import ./interview { in_room_four }
+import ./main { play }
+import ./sample_study { Study }
+
+with scenarios
+
+pub fn newest_invitation(volunteer: TestClient) -> Invitation {
+  copy volunteer.send(Server.invitations.mine())[0]
+}
+
+pub fn accept_newest(volunteer: TestClient) {
+  invitation = newest_invitation(volunteer)
+  volunteer.send(Server.invitations.accept(invitation.id, Seen.of(invitation.plan)))
+}
+
+pub fn list_of(volunteer: TestClient) -> List<Text> {
+  newest_invitation(volunteer).list.map(item => item.phrase)
+}
+
+test "a pair get their list once both accept, with nobody's meanings" with test_tabs {
+  play(() => {
+    study = Study()
+    _ = study.invite("Ann", "Bo")
+    (ann, bo) = (study.ann.open_tab("/my-interviews"), study.bo.open_tab("/my-interviews"))
+    expect ann.is_visible("You & Bo") and ann.texts(css("nav .badge")) == ["1"]
+    ann.click("Accept")
+    expect ann.is_visible("You've accepted. You'll get the list when Bo does too.")
+    expect list_of(study.ann).is_empty() and list_of(study.bo).is_empty()
+    expect ann.count(css("nav .badge")) == 0
+
+    bo.click("Accept")
+    expect bo.texts(css("ol li")) == ["salty", "bet"]
+    expect becomes_true(15s, () => ann.texts(css("ol li")) == ["salty", "bet"])
+    expect not ann.screen().contains("crude") and not bo.screen().contains("bitter")
+  })
+}
+
+test "the list follows the answers until the second acceptance, and then never changes" {
+  play(() => {
+    study = Study()
+    _ = study.invite("Ann", "Bo")
+    accept_newest(study.ann)
+    choose(study.ann, "bet", :means(2))
+    choose(study.bo, "dead", :means(3))
+    accept_newest(study.bo)
+    expect list_of(study.ann) == ["salty", "dead"]
+
+    _ = study.admin.send(Server.expressions.add(worded("mid")))
+    choose(study.ann, "mid", :means(1))
+    choose(study.bo, "mid", :means(2))
+    choose(study.bo, "dead", :not_used)
+    study.admin.send(Server.expressions.set_retired(question_about(study.bo, "salty").id, true))
+    accept_newest(study.bo)
+    kill()
+    start([])
+    expect list_of(study.ann) == ["salty", "dead"] and list_of(study.bo) == ["salty", "dead"]
+  })
+}
+
+test "two who accept at once both get the list, even if the server crashes" {
+  play(() => {
+    study = Study()
+    accepting = Server.invitations.accept(study.invite("Ann", "Bo"), Seen.of(in_room_four))
+    guests = [study.ann, study.bo]
+    replies = simulate(() => tasks.map_index(2, i => guests[i].post_call(accepting)))
+    for i, reply in replies {
+      if reply.end is not :status(200) { guests[i].send(accepting) }
+    }
+
+    expect guests.all(guest => list_of(guest) == ["salty", "bet"])
+  })
+}
+
+test "a volunteer can't find their partner's meaning by accepting with one answer after another" {
+  play(() => {
+    study = Study()
+    _ = study.invite("Bo", "Di")
+    accept_newest(study.di)
+    choose(study.bo, "salty", :means(1))
+    accept_newest(study.bo)
+    expect newest_invitation(study.bo).stage is :lapsed
+    choose(study.bo, "salty", :means(3))
+    expect accept_newest(study.bo) fails e and e.message.contains("has lapsed")
+  })
+}
+
+test "someone who accepts just after their partner declines is told that it's off" with test_tabs {
+  play(() => {
+    study = Study()
+    _ = study.invite("Ann", "Bo")
+    (ann, bo) = (study.ann.open_tab("/my-interviews"), study.bo.open_tab("/my-interviews"))
+    bo.set_network(:late_request(2s))
+    bo.click("Accept")
+    ann.click("Decline")
+    ann.click("Call it off")
+    expect ann.is_visible("You've dropped out of this interview.")
+    expect becomes_true(10s, () => bo.screen().contains("one of the pair has dropped out"))
+    expect bo.is_visible("Ann can't take part, so this interview is off.")
+    expect list_of(study.bo).is_empty()
+  })
+}
+
+test "an invitation whose time has passed can't be accepted" with test_tabs {
+  play(() => {
+    study = Study()
+    _ = study.invite("Ann", "Bo", Plan { starts_at: Clock.now() + 1h, place: "Room 4" })
+    wait(2h)
+    expect accept_newest(study.ann) fails e and e.message.contains("That time has passed")
+    tab = study.ann.open_tab("/my-interviews")
+    expect tab.is_visible("Decline") and not tab.is_visible("Accept")
+  })
+}
+
+test "nobody else can see an invitation or reply to it" {
+  play(() => {
+    study = Study()
+    id = study.invite("Ann", "Bo")
+    expect study.cy.send(Server.invitations.mine()).is_empty()
+    for reply in [
+      Server.invitations.accept(id, Seen.of(in_room_four)),
+      Server.invitations.decline(id),
+    ] {
+      expect study.cy.send(reply) fails e and e.kind is :not_found
+      expect study.admin.send(reply) fails e and e.kind is :forbidden
+    }
+  })
+}
