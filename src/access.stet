@@ -112,6 +112,22 @@ pub fn volunteer_name(db: State, _researcher: Staff, id: Str) -> Text {
   name_of(db, id)
 }
 
+pub fn interview(db: State, _researcher: Staff, id: Str) -> Interview {
+  db.interviews.get(id) else fail calls.not_found("There's no such interview.")
+}
+
+// What a volunteer meant when a list was fixed, or none if they've had their answers erased.
+pub fn agreed_meaning(
+  db: State,
+  researcher: Staff,
+  volunteer_id: Str,
+  interview_id: Str,
+  expression_id: Str,
+) -> Text? {
+  agreed = read_any(researcher, db.agreed_answers.get((volunteer_id, interview_id, expression_id)))
+  (try db.expressions.get(expression_id)).wording.meaning_of(agreed)
+}
+
 pub fn all_interviews(db: State, _researcher: Staff) -> List<(Text, Interview)> {
   db.interviews.all().to_list()
 }

@@ -1,5 +1,5 @@
 // What researchers see of interviews, and do with them.
-import calls
+import calls { Seen }
 import fields
 import server/backend { Staff, Tx }
 import ../share/plan { Plan, Stage }
@@ -60,6 +60,20 @@ export mutation invite(
   id = tx.new_id()
   db.interviews.insert(id, Interview(first_id, second_id, plan))
   id
+}
+
+export mutation cancel(staff: Staff, edit db: State, id: Text, seen: Seen<Stage>) {
+  saved = access.interview(db, staff, id)
+  canceled = saved.canceled()
+  seen.check_unchanged(
+    saved.stage,
+    "They've both just accepted. Press again if you still want to cancel.",
+  )
+  db.interviews.put(id, canceled)
+}
+
+export mutation finish(staff: Staff, edit db: State, id: Text) {
+  db.interviews.put(id, access.interview(db, staff, id).finished())
 }
 
 fn check_time(plan: Plan, now: Moment) {

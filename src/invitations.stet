@@ -54,7 +54,21 @@ export mutation accept(user: User, edit db: State, edit tx: Tx, id: Text, seen: 
     fail calls.invalid("That time has passed. You can accept once a researcher has set a new one.")
   }
 
-  db.interviews.put(id, saved.accepted_by(me.id, db.topics_for(saved.first.id, saved.second.id)))
+  accepted = saved.accepted_by(me.id, db.topics_for(saved.first.id, saved.second.id))
+  copy_answers(edit db, id, accepted)
+  db.interviews.put(id, accepted)
+}
+
+// Either of them may change an answer later, and the researcher still needs the ones that made the
+// list. The rows are copied without being opened.
+fn copy_answers(edit db: State, id: Str, accepted: Interview) {
+  for topic in accepted.topics {
+    for guest in [accepted.first, accepted.second] {
+      if db.answers.get((topic.expression_id, guest.id)) is some(answer) {
+        db.agreed_answers.put((guest.id, id, topic.expression_id), answer)
+      }
+    }
+  }
 }
 
 // This also withdraws from an interview that they had accepted.

@@ -4,6 +4,7 @@ import server/http
 import ./account
 import ./account_mail
 import ./answers
+import ./checklist
 import ./comparison
 import ./expressions
 import ./interviews
@@ -25,6 +26,7 @@ pub fn config() -> http.Config {
 pub fn add(edit router: backend.Router) {
   account.add_routes(edit router)
   answers.add_routes(edit router)
+  checklist.add_routes(edit router)
   comparison.add_routes(edit router)
   expressions.add_routes(edit router)
   interviews.add_routes(edit router)

@@ -9,7 +9,7 @@ pub State is saved_state.Stored {
 
   fn rules(before: State, after: State, edit tx: saved_state.Tx) {
     // A new table won't compile until it's listed here.
-    State { names, expressions, volunteers, answers, interviews } = after
+    State { names, expressions, volunteers, answers, interviews, agreed_answers } = after
     is_researcher = tx.role >= Role.researcher.rank()
 
     only_own_name = names.all_changes(before.names, (id, _, _) => id == tx.user_id)
@@ -106,6 +106,17 @@ pub State is saved_state.Stored {
         or interviews.all_changes(before.interviews, (_, was, now) => was?.covered == now?.covered),
     )
     proved require kept_ticks
+
+    tx.guard_rule(
+      "the answers behind a list are true copies, which only their owner can erase",
+      agreed_answers.all_changes(before.agreed_answers, (key, was, now) => {
+        if now is none {
+          key.0 == tx.user_id
+        } else {
+          was is none and now == answers.get((key.2, key.0))
+        }
+      }),
+    )
   }
 }
 

@@ -14,6 +14,7 @@ import ./answers { choose }
 import ./expressions
 import ./interview { in_room_four }
 import ./interviews
+import ./invitations { accept_newest }
 import ./people { id_of }
 import ./volunteering { enrolled }
 
@@ -58,4 +59,12 @@ pub fn Study.id(self, name: Str) -> Text { id_of(@admin, name) }
 // Returns the interview's id.
 pub fn Study.invite(self, first: Str, second: Str, plan: Plan = in_room_four) -> Text {
   @admin.send(Server.interviews.invite(@id(first), @id(second), plan))
+}
+
+// Their list is salty, bet and dead. Returns the interview's id.
+pub fn Study.agree_ann_and_cy(self) -> Text {
+  id = @invite("Ann", "Cy")
+  accept_newest(@ann)
+  accept_newest(@cy)
+  id
 }

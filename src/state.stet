@@ -55,6 +55,9 @@ pub type State {
 
   // By id, oldest first.
   pub interviews: store.Table<Text, Interview, store.InMemory, InterviewIndexes> = store.Table(),
+
+  // The answers that each list was made from, by volunteer, interview and expression.
+  pub agreed_answers: store.Table<(Text, Text, Text), Private<Answer>> = store.Table(),
 }
 
 pub State is store.Tables

@@ -13,6 +13,7 @@ fn sample_state() -> State {
   put_answer(edit db, "bo", :means(2))
   db.interviews.insert("halfway", halfway())
   db.interviews.insert("agreed", agreed())
+  db.agreed_answers.insert(("ann", "agreed", "salty"), Private("ann", Answer.means(1)))
   db
 }
 
@@ -117,4 +118,13 @@ test "once both have accepted, the list never changes" {
 test "only a researcher ticks off an expression" {
   expect broken_by_saving("rae", "agreed", agreed().with_tick("salty", true)) == ""
   expect broken_by_saving("ann", "agreed", agreed().with_tick("salty", true)).contains("ticks off")
+}
+
+test "the answers behind a list are true copies, which only their owner can erase" {
+  expect broken_rule("ann", db => db.agreed_answers.remove(("ann", "agreed", "salty"))) == ""
+  expect broken_rule("cy", db => db.agreed_answers.remove(("ann", "agreed", "salty")))
+    .contains("true copies")
+  forged = Private("bo", Answer.means(3))
+  expect broken_rule("bo", db => db.agreed_answers.put(("bo", "halfway", "salty"), forged))
+    .contains("true copies")
 }

@@ -8,6 +8,7 @@ import ./account_screen
 import ./enroll_screen
 import ./expression_form
 import ./expressions_screen
+import ./interview_screen
 import ./interviews_screen
 import ./invitations_screen
 import ./pair_screen

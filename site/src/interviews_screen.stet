@@ -47,7 +47,9 @@ view SummaryCell(summary: Summary, field: Str) {
     "first.name" => {
       <span class="person">
         <PairAvatars first={summary.first.name} second={summary.second.name}/>
-        <strong>"{summary.first.name} & {summary.second.name}"</strong>
+        <a class="row-link" href="/interviews/{summary.id}">
+          <strong>"{summary.first.name} & {summary.second.name}"</strong>
+        </a>
       </span>
     }
     "stage" => <StageBadge stage={summary.stage}/>

@@ -4,7 +4,7 @@ import widgets/toasts
 import ../../src/comparison { Comparison }
 import ../../src/interviews
 import ./layout { Field, Shell }
-import ./parts { StageBadge, Voices, when_text }
+import ./parts { StageBadge, Voices }
 
 view PairScreen(first_id: Text, second_id: Text) at "/pairs/{first_id}/{second_id}" in Shell {
   live pair = await Server.comparison.of_pair(first_id, second_id)
@@ -26,7 +26,7 @@ view PairScreen(first_id: Text, second_id: Text) at "/pairs/{first_id}/{second_i
       for interview in @pair.interviews.reversed() {
         <p class="row">
           <StageBadge stage={interview.stage}/>
-          {when_text(interview.plan)}
+          <a href="/interviews/{interview.id}">"See the interview"</a>
         </p>
       }
     </aside>
@@ -55,9 +55,9 @@ view Meanings(pair: Comparison) {
 view InviteForm(first_id: Str, second_id: Str) {
   <form
     on.submit={
-      _ = await Server.interviews.invite(first_id, second_id, form)
+      id = await Server.interviews.invite(first_id, second_id, form)
       toasts.show("They've been invited.", kind: :success)
-      router.push("/interviews")
+      router.push("/interviews/{id}")
     }
   >
     <p class="muted">

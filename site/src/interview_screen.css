@@ -1,0 +1,3 @@
+.usage label { display: flex; align-items: center; gap: 0.7rem; cursor: pointer }
+.usage input { flex: none; width: 1.3rem; height: 1.3rem; margin: 0 }
+.usage:has(:checked) { border-color: var(--primary) }

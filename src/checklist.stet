@@ -1,0 +1,35 @@
+// A pair's discussion list as a researcher sees it, with both meanings and a tick for each item.
+import server/backend { Staff }
+import ./access
+import ./comparison { Usage }
+import ./interview { Interview, Topic }
+import ./interviews { Summary }
+import ./state { State }
+
+pub data Item { usage: Usage, is_covered: Bool }
+pub data Checklist { summary: Summary, items: List<Item> }
+
+export query of_interview(staff: Staff, db: State, id: Text) -> Checklist {
+  saved = access.interview(db, staff, id)
+  Checklist {
+    summary: Summary(db, id, saved),
+    items: saved.topics.map(topic => item(db, staff, id, saved, topic)),
+  }
+}
+
+fn item(db: State, staff: Staff, id: Str, saved: Interview, topic: Topic) -> Item {
+  Topic { expression_id, phrase } = topic
+  first = access.agreed_meaning(db, staff, saved.first.id, id, expression_id)
+  second = access.agreed_meaning(db, staff, saved.second.id, id, expression_id)
+  Item {
+    usage: Usage { expression_id, phrase, first, second },
+    is_covered: saved.covered.has(expression_id),
+  }
+}
+
+pub data ItemKey { interview_id: Text, expression_id: Text }
+
+export mutation set_covered(staff: Staff, edit db: State, item_key: ItemKey, is_covered: Bool) {
+  saved = access.interview(db, staff, item_key.interview_id)
+  db.interviews.put(item_key.interview_id, saved.with_tick(item_key.expression_id, is_covered))
+}

@@ -1,0 +1,100 @@
+import calls { Seen }
+import tasks
+import test_tabs { css }
+import server/scenarios
+import ../share/plan { Stage }
+import ./answers { choose, question_about }
+import ./invitations { accept_newest, newest_invitation }
+import ./main { play }
+import ./sample_study { Study }
+
+with scenarios
+
+pub fn key_of(study: Study, interview_id: Str, phrase: Str) -> ItemKey {
+  ItemKey { interview_id, expression_id: question_about(study.di, phrase).id }
+}
+
+test "a researcher ticks off what was covered, and finishes the interview" with test_tabs {
+  play(() => {
+    study = Study()
+    _ = study.agree_ann_and_cy()
+    tab = study.admin.open_tab("/interviews")
+    tab.click("Ann & Cy")
+    expect tab.is_visible("0 of 3 covered")
+    for phrase in ["salty", "bet", "dead", "bet"] { tab.click(phrase) }
+    expect tab.is_visible("2 of 3 covered")
+    tab.click("Mark as finished")
+    tab.click("Yes, finish")
+    tab.reload()
+    expect tab.is_checked("salty") and not tab.is_checked("bet")
+    tab.click("Interviews")
+    expect tab.has_text(css("tbody"), "2 of 3") and tab.texts(css(".stats dd")) == ["0", "0", "1"]
+
+    cy = study.cy.open_tab("/my-interviews")
+    expect cy.texts(css("ol li")).map(text => text.contains("Covered")) == [true, false, true]
+    expect cy.is_visible("Thank you for taking part.") and not cy.is_visible("Withdraw")
+    expect study.cy.send(Server.invitations.decline(newest_invitation(study.cy).id)) fails e
+      and e.message.contains("already been held")
+  })
+}
+
+test "a checklist keeps the meanings that were held when it was fixed" with test_tabs {
+  play(() => {
+    study = Study()
+    id = study.agree_ann_and_cy()
+    choose(study.cy, "salty", :means(1))
+    accept_newest(study.cy)
+    expect study.admin.open_tab("/interviews/{id}").texts(css(".voice span"))
+      == ["bitter", "pricey", "okay", "watch me", "hilarious", "deserted"]
+  })
+}
+
+test "ticks that are made at once are all kept" {
+  play(() => {
+    study = Study()
+    id = study.agree_ann_and_cy()
+    ticks = ["salty", "dead", "salty"].map(
+      phrase => Server.checklist.set_covered(key_of(study, id, phrase), true)
+    )
+    _ = simulate(only: [], () => tasks.map_index(3, i => study.admin.post_call(ticks[i])))
+    list = study.admin.send(Server.checklist.of_interview(id))
+    expect list.items.map(it => it.is_covered) == [true, false, true] and list.summary.covered == 2
+  })
+}
+
+test "only a researcher ticks, and only what's on the list" {
+  play(() => {
+    study = Study()
+    id = study.agree_ann_and_cy()
+    expect study.admin.send(Server.checklist.set_covered(key_of(study, id, "extra"), true)) fails e
+      and e.message.contains("isn't on this pair's discussion list")
+    expect study.ann.send(Server.checklist.set_covered(key_of(study, id, "bet"), true)) fails e
+      and e.kind is :forbidden
+    expect study.ann.send(Server.checklist.of_interview(id)) fails e and e.kind is :forbidden
+  })
+}
+
+test "a researcher follows the replies, and can cancel and invite again" with test_tabs {
+  play(() => {
+    study = Study()
+    id = study.invite("Ann", "Bo")
+    accept_newest(study.bo)
+    tab = study.admin.open_tab("/interviews/{id}")
+    expect tab.texts(css(".status")) == ["No reply", "Accepted"]
+    expect study.admin.send(Server.interviews.finish(id)) fails e
+      and e.message.contains("accept first")
+    tab.click("Cancel the interview")
+    tab.click("Cancel it")
+    expect accept_newest(study.ann) fails e and e.message.contains("has canceled")
+    _ = study.invite("Ann", "Bo")
+    expect not newest_invitation(study.bo).me.has_accepted
+  })
+}
+
+test "an interview isn't canceled from a screen that doesn't show that both have accepted" {
+  play(() => {
+    study = Study()
+    canceling = Server.interviews.cancel(study.agree_ann_and_cy(), Seen.of(Stage.invited))
+    expect study.admin.send(canceling) fails e and e.code == "changed_elsewhere"
+  })
+}
