@@ -8,7 +8,7 @@ import ./account { name_of }
 import ./interview { Interview }
 import ./matching { Sheet }
 import ./roles { Role }
-import ./state { Expression, State, pair_key }
+import ./state { Expression, Notes, State, pair_key }
 import ../share/wording { Answer, Wording }
 
 // ## Volunteers
@@ -114,6 +114,10 @@ pub fn volunteer_name(db: State, _researcher: Staff, id: Str) -> Text {
 
 pub fn interview(db: State, _researcher: Staff, id: Str) -> Interview {
   db.interviews.get(id) else fail calls.not_found("There's no such interview.")
+}
+
+pub fn notes(db: State, researcher: Staff, interview_id: Str) -> Notes {
+  read_any(researcher, db.notes.get(interview_id)) else ""
 }
 
 // What a volunteer meant when a list was fixed, or none if they've had their answers erased.

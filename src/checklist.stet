@@ -1,19 +1,25 @@
 // A pair's discussion list as a researcher sees it, with both meanings and a tick for each item.
-import server/backend { Staff }
+import calls { Edit }
+import server/backend { Now, Staff }
+import server/private_rows { Private }
 import ./access
 import ./comparison { Usage }
 import ./interview { Interview, Topic }
 import ./interviews { Summary }
-import ./state { State }
+import ./state { State, researchers }
+
+pub type Notes = state.Notes
 
 pub data Item { usage: Usage, is_covered: Bool }
-pub data Checklist { summary: Summary, items: List<Item> }
+pub data Checklist { summary: Summary, items: List<Item>, notes: Notes, needs_new_time: Bool }
 
-export query of_interview(staff: Staff, db: State, id: Text) -> Checklist {
+export query of_interview(staff: Staff, db: State, now: Now, id: Text) -> Checklist {
   saved = access.interview(db, staff, id)
   Checklist {
     summary: Summary(db, id, saved),
     items: saved.topics.map(topic => item(db, staff, id, saved, topic)),
+    notes: access.notes(db, staff, id),
+    needs_new_time: saved.stage is :invited and saved.plan.has_passed(now),
   }
 }
 
@@ -32,4 +38,11 @@ pub data ItemKey { interview_id: Text, expression_id: Text }
 export mutation set_covered(staff: Staff, edit db: State, item_key: ItemKey, is_covered: Bool) {
   saved = access.interview(db, staff, item_key.interview_id)
   db.interviews.put(item_key.interview_id, saved.with_tick(item_key.expression_id, is_covered))
+}
+
+export mutation save_notes(staff: Staff, edit db: State, id: Text, change: Edit<Notes>) -> Notes {
+  _ = access.interview(db, staff, id)
+  notes = change.over(access.notes(db, staff, id))
+  db.notes.put(id, Private(researchers, notes))
+  notes
 }

@@ -98,3 +98,17 @@ test "an interview isn't canceled from a screen that doesn't show that both have
     expect study.admin.send(canceling) fails e and e.code == "changed_elsewhere"
   })
 }
+
+test "one researcher's notes don't overwrite another's unseen" with test_tabs {
+  play(() => {
+    study = Study()
+    id = study.agree_ann_and_cy()
+    tab = study.admin.open_tab("/interviews/{id}")
+    tab.type("Notes", "Cy got salty from a sailor.")
+    tab.click("Save notes")
+    expect study.admin.send(Server.checklist.save_notes(id, Edit.of("", "Dull."))) fails e
+      and e.code == "changed_elsewhere"
+    expect study.admin.open_tab("/interviews/{id}", browser: "phone").value("Notes")
+      == "Cy got salty from a sailor."
+  })
+}

@@ -1,5 +1,5 @@
 // What researchers see of interviews, and do with them.
-import calls { Seen }
+import calls { Edit, Seen }
 import fields
 import server/backend { Staff, Tx }
 import ../share/plan { Plan, Stage }
@@ -60,6 +60,22 @@ export mutation invite(
   id = tx.new_id()
   db.interviews.insert(id, Interview(first_id, second_id, plan))
   id
+}
+
+// An acceptance stands, since it's to talk. Someone who can't make the new time can withdraw.
+export mutation rearrange(
+  staff: Staff,
+  edit db: State,
+  edit tx: Tx,
+  id: Text,
+  change: Edit<Plan>,
+) -> Plan {
+  saved = access.interview(db, staff, id)
+  saved.check_open()
+  plan = change.over(saved.plan)
+  if plan.starts_at != saved.plan.starts_at { check_time(plan, tx.now) }
+  db.interviews.put(id, Interview { ..saved, plan })
+  plan
 }
 
 export mutation cancel(staff: Staff, edit db: State, id: Text, seen: Seen<Stage>) {

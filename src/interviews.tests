@@ -2,6 +2,7 @@ import tasks
 import test_tabs { css }
 import server/scenarios { wait }
 import ./interview { in_room_four }
+import ./invitations { accept_newest, list_of }
 import ./main { play }
 import ./people { invited }
 import ./sample_study { Study }
@@ -72,5 +73,42 @@ test "a pair is invited once, whatever the network does" with test_tabs {
     wait(45s)
     expect study.admin.send(Server.interviews.list()).size == 1
     expect tab.address().starts_with("/interviews")
+  })
+}
+
+test "a researcher gives a new time, which can't be accepted unread" with test_tabs {
+  play(() => {
+    study = Study()
+    first_plan = Plan { starts_at: Clock.now() + 1h, place: "Room 4" }
+    id = study.invite("Ann", "Bo", first_plan)
+    accept_newest(study.ann)
+    wait(2h)
+    tab = study.admin.open_tab("/interviews/{id}")
+    expect tab.has_text(css(".alert"), "The time has passed")
+    tab.click("Rearrange")
+    tab.type("When (optional)", "2027-02-26T14:00")
+    tab.click("Save")
+    expect tab.is_visible("That time has already passed.")
+    tab.type("When (optional)", "2027-03-05T14:00")
+    tab.click("Save")
+    expect tab.has_text(css(".plan"), "Mar 5, 2027") and tab.count(css(".alert")) == 0
+
+    expect study.bo.send(Server.invitations.accept(id, Seen.of(first_plan))) fails e
+      and e.message.contains("time or place has changed")
+    accept_newest(study.bo)
+    expect list_of(study.ann) == ["salty", "bet"]
+  })
+}
+
+test "an interview that's over can't be rearranged or canceled" {
+  play(() => {
+    study = Study()
+    id = study.agree_ann_and_cy()
+    study.admin.send(Server.interviews.finish(id))
+    moving =
+      Server.interviews.rearrange(id, Edit.of(in_room_four, Plan { ..in_room_four, place: "Hall" }))
+    expect study.admin.send(moving) fails e and e.message.contains("already been held")
+    expect study.admin.send(Server.interviews.cancel(id, Seen.of(Stage.finished))) fails e
+      and e.message.contains("already been held")
   })
 }

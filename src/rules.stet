@@ -9,7 +9,7 @@ pub State is saved_state.Stored {
 
   fn rules(before: State, after: State, edit tx: saved_state.Tx) {
     // A new table won't compile until it's listed here.
-    State { names, expressions, volunteers, answers, interviews, agreed_answers } = after
+    State { names, expressions, volunteers, answers, interviews, agreed_answers, notes } = after
     is_researcher = tx.role >= Role.researcher.rank()
 
     only_own_name = names.all_changes(before.names, (id, _, _) => id == tx.user_id)
@@ -106,6 +106,12 @@ pub State is saved_state.Stored {
         or interviews.all_changes(before.interviews, (_, was, now) => was?.covered == now?.covered),
     )
     proved require kept_ticks
+
+    kept_notes = tx.keeps_rule(
+      "only researchers write notes, and only for themselves",
+      notes.all_changes(before.notes, (_, _, now) => is_researcher and now?.owner == researchers),
+    )
+    proved require kept_notes
 
     tx.guard_rule(
       "the answers behind a list are true copies, which only their owner can erase",

@@ -14,6 +14,8 @@ import ../share/wording { Answer, Wording }
 pub type UserName = Text
   where not it.is_blank() and it.char_count() <= 100, "Enter a name of up to 100 characters."
 
+pub type Notes = Text where it.char_count() <= 20_000, "Keep the notes to 20,000 characters."
+
 // A retired expression keeps its answers, but isn't asked about and counts for no pair.
 pub data Expression { wording: Wording, is_retired: Bool = false }
 
@@ -58,9 +60,15 @@ pub type State {
 
   // The answers that each list was made from, by volunteer, interview and expression.
   pub agreed_answers: store.Table<(Text, Text, Text), Private<Answer>> = store.Table(),
+
+  // The researchers' notes, by interview.
+  pub notes: store.Table<Text, Private<Notes>> = store.Table(),
 }
 
 pub State is store.Tables
+
+// The owner of the private rows that are no volunteer's. No account has this id.
+pub const researchers = "researchers"
 
 pub const database = saved_state.Database<State>.new()
 

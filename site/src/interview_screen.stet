@@ -2,7 +2,7 @@
 import widgets/dialog
 import ../../src/checklist { Checklist, Item, ItemKey }
 import ../../src/interviews { Summary }
-import ./interview_sidebar { Arrangements }
+import ./interview_sidebar { Arrangements, NotesForm }
 import ./layout { Shell }
 import ./parts { StageBadge, Voices }
 
@@ -18,9 +18,16 @@ view InterviewScreen(id: Text) at "/interviews/{id}" in Shell {
     </hgroup>
     if @summary.stage is :agreed { <FinishButton summary={@summary}/> }
   </header>
+  if @list.needs_new_time {
+    <p class="alert warning">
+      "The time has passed, so they can't accept until you rearrange this."
+    </p>
+  }
   <div class="with-sidebar">
     if @list.items.is_empty() { <NoList summary={@summary}/> } else { <Items list={@list}/> }
-    <aside class="stack"><Arrangements summary={@summary}/></aside>
+    <aside class="stack">
+      <Arrangements summary={@summary}/><NotesForm id={id} notes={@list.notes}/>
+    </aside>
   </div>
 }
 

@@ -1,20 +1,53 @@
 // What's beside a researcher's checklist.
 import avatar { Avatar }
 import calls
+import editing { Draft }
 import widgets/dialog
+import widgets/toasts
+import ../../src/checklist { Notes }
 import ../../src/interviews { NamedGuest, Summary }
+import ./layout { Field }
 import ./parts { PlanLines }
 
 pub view Arrangements(summary: Summary) {
+  var is_editing = false
+
   <div class="card stack">
     <h2>"Arrangements"</h2>
     <GuestLine guest={summary.first}/>
     <GuestLine guest={summary.second}/>
-    <PlanLines plan={summary.plan}/>
-    if summary.stage.is_open() {
-      <div class="row"><CancelButton summary={summary}/></div>
+    if @is_editing {
+      <PlanForm summary={summary} on.close={@is_editing = false}/>
+    } else {
+      <PlanLines plan={summary.plan}/>
+      if summary.stage.is_open() {
+        <div class="row">
+          <button class="small" on.click={@is_editing = true}>"Rearrange"</button>
+          <CancelButton summary={summary}/>
+        </div>
+      }
     }
   </div>
+}
+
+view PlanForm(summary: Summary, on.close) {
+  var draft = Draft.of(summary.plan)
+
+  <form
+    edits={edit @draft}
+    key={summary.id}
+    on.submit={
+      await Server.interviews.rearrange(summary.id, form)
+      on.close()
+    }
+  >
+    <Field label="Where" value={edit @draft.place} autofocus/>
+    <Field label="When (optional)" type="datetime-local" value={edit @draft.starts_at}/>
+    <div class="row">
+      <button class="primary">"Save"</button>
+      <button type="button" on.click={on.close()}>"Cancel"</button>
+    </div>
+  </form>
 }
 
 view GuestLine(guest: NamedGuest) {
@@ -47,4 +80,25 @@ view CancelButton(summary: Summary) {
   }
 
   <button class="ghost small" on.click={await cancel()}>"Cancel the interview"</button>
+}
+
+pub view NotesForm(id: Str, notes: Notes) {
+  var draft = Draft.of(notes)
+
+  <form
+    class="card"
+    edits={edit @draft}
+    key={id}
+    on.submit={
+      await Server.checklist.save_notes(id, form)
+      toasts.show("Your notes are saved.", kind: :success)
+    }
+  >
+    <label>
+      "Notes"
+      <textarea aria-label="Notes" rows="5" value={edit @draft}></textarea>
+      <small>"Only researchers see these."</small>
+    </label>
+    <button>"Save notes"</button>
+  </form>
 }
