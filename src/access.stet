@@ -94,7 +94,7 @@ pub data Respondent { id: Text, name: Text, sheet: Sheet }
 // The volunteers who can be paired, in order of name.
 pub fn respondents(db: State, researcher: Staff) -> List<Respondent> {
   expressions = db.current_expressions()
-  var people = db.volunteers.all().keys().map(id => Respondent {
+  var people = db.volunteers.all().keys().filter(id => db.is_available(id)).map(id => Respondent {
     id,
     name: name_of(db, id),
     sheet: expressions.map(((expression_id, _)) => answer(db, researcher, expression_id, id)),

@@ -10,13 +10,15 @@ pub type UserName = state.UserName
 
 pub fn name_of(db: State, user_id: Str) -> Text { db.names.get(user_id) else "" }
 
-pub data Me { name: Text, role: Role, is_enrolled: Bool }
+pub data Me { name: Text, role: Role, is_enrolled: Bool, is_on_break: Bool }
 
 export query me(user: User, db: State) -> Me {
+  volunteer = db.volunteers.get(user.id)
   Me {
     name: name_of(db, user.id),
     role: roles.with_rank(user.role),
-    is_enrolled: db.volunteers.has(user.id),
+    is_enrolled: volunteer is not none,
+    is_on_break: volunteer?.is_on_break else false,
   }
 }
 

@@ -128,3 +128,11 @@ test "the answers behind a list are true copies, which only their owner can eras
   expect broken_rule("bo", db => db.agreed_answers.put(("bo", "halfway", "salty"), forged))
     .contains("true copies")
 }
+
+test "only researchers write notes, and only for themselves" {
+  note: Notes = "Lively."
+  expect broken_rule("rae", db => db.notes.put("agreed", Private(researchers, note))) == ""
+  expect broken_rule("ann", db => db.notes.put("agreed", Private(researchers, note)))
+    .contains("notes")
+  expect broken_rule("rae", db => db.notes.put("agreed", Private("ann", note))).contains("notes")
+}

@@ -1,7 +1,13 @@
-import test_tabs { open_tab }
+import test_tabs { css, open_tab }
+import extra/data_table { Query }
 import server/scenarios { TestClient }
 import ./account { join_by_form, joined, signed_in }
+import ./answers { question_about }
+import ./checklist
+import ./invitations { list_of, newest_invitation }
 import ./main { play }
+import ./pairs
+import ./sample_study { Study }
 
 with scenarios
 
@@ -31,5 +37,38 @@ test "a researcher can't take part" {
   play(() => {
     expect signed_in("admin").send(Server.volunteering.enroll(true)) fails e
       and e.kind is :forbidden
+  })
+}
+
+test "a volunteer who is on a break isn't ranked or invited" with test_tabs {
+  play(() => {
+    study = Study()
+    tab = study.cy.open_tab("/account")
+    tab.click("Take a break")
+    ranking = study.admin.send(Server.pairs.ranking(Query {}))
+    expect ranking.volunteers == 3 and ranking.pairs == 2
+    expect study.invite("Bo", "Cy") fails e and e.message.contains("isn't open to invitations")
+    tab.click("End my break")
+    _ = study.invite("Bo", "Cy")
+  })
+}
+
+test "leaving erases a volunteer's answers and nobody else's, and a fixed list stays"
+    with test_tabs {
+  play(() => {
+    study = Study()
+    id = study.agree_ann_and_cy()
+    tab = study.cy.open_tab("/account")
+    tab.click("Leave the study")
+    tab.click("Erase and leave")
+    expect tab.address() == "/take-part"
+
+    expect newest_invitation(study.ann).stage is :declined
+    expect list_of(study.ann) == ["salty", "bet", "dead"]
+    items = study.admin.send(Server.checklist.of_interview(id)).items
+    expect items[0].usage.first == "bitter" and items.all(item => item.usage.second is none)
+    study.cy.send(Server.volunteering.enroll(true))
+    expect question_about(study.cy, "salty").answer is none
+    expect question_about(study.ann, "salty").answer == :means(1)
   })
 }

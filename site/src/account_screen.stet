@@ -1,12 +1,59 @@
 // A user's own account.
+import router
+import widgets/dialog
+import widgets/toasts
 import ../../src/account
+import ../../src/volunteering
 import ./layout { Field, Shell }
 
 view AccountScreen() at "/account" in Shell {
-  var is_changed = false
+  live me = await Server.account.me()
 
   <title>"Your account"</title>
   <h1 class="reading-width">"Your account"</h1>
+  if @me.is_enrolled { <TakingPart is_on_break={@me.is_on_break}/> }
+  <PasswordForm/>
+}
+
+view TakingPart(is_on_break: Bool) {
+  fn leave() {
+    detail = "Your answers will be erased for good, and your open interviews called off."
+    if await dialog.confirm(
+      "Leave the study?",
+      detail: detail,
+      accept: "Erase and leave",
+      is_destructive: true,
+    ) {
+      await Server.volunteering.leave()
+      toasts.show("You've left the study, and your answers are erased.")
+      router.push("/")
+    }
+  }
+
+  <div class="card stack reading-width">
+    <h2>"Taking part"</h2>
+    <div class="row">
+      <p>
+        if is_on_break {
+          "You're on a break, so you'll get no new invitations."
+        } else {
+          "You're open to invitations."
+        }
+      </p>
+      <button class="end" on.click={await Server.volunteering.set_on_break(not is_on_break)}>
+        if is_on_break { "End my break" } else { "Take a break" }
+      </button>
+    </div>
+    <p class="muted">
+      "If you leave, your answers are erased. Your name, your past discussion lists and the researchers' notes stay."
+    </p>
+    <div><button on.click={await leave()}>"Leave the study"</button></div>
+  </div>
+}
+
+view PasswordForm() {
+  var is_changed = false
+
   <form
     class="card reading-width"
     on.submit={
@@ -16,6 +63,7 @@ view AccountScreen() at "/account" in Shell {
       @is_changed = true
     }
   >
+    <h2>"Password"</h2>
     <Field
       label="Current password"
       name="old_password"
