@@ -11,13 +11,28 @@ import ./roles { Role }
 import ./state { Expression, Notes, State, pair_key }
 import ../share/wording { Answer, Wording }
 
-// ## Volunteers
+// ## Keeping the roles apart
 
 pub fn check_may_enroll(tx: Tx) {
-  if tx.role >= Role.researcher.rank() {
+  // They may have been given a role since this request began.
+  saved_role = tx.members.get(tx.user_id)?.role else 0
+  if max(tx.role, saved_role) >= Role.researcher.rank() {
     fail calls.forbidden("Researchers see everyone's answers, so they can't take part.")
   }
 }
+
+pub fn check_may_have_role(db: State, id: Text, role: Role) {
+  if role is :volunteer { return }
+  if db.interviews.count_by(it => it.guest, id) > 0 {
+    fail calls.invalid("They've been invited to talk, so they mustn't see their partner's answers.")
+  }
+
+  if db.volunteers.has(id) {
+    fail calls.invalid("They have to leave the study before they can be a researcher.")
+  }
+}
+
+// ## Volunteers
 
 // A caller who has declared that they're an adult. Only this module can make one.
 pub check Participant { pub readonly id: Text }

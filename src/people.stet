@@ -4,9 +4,11 @@
 //
 // Nothing here sets a password or an address, since whoever can do that can sign in as anyone, and
 // read what's private to them. People choose their own passwords, by a link that's mailed to them.
+import fields
 import server/backend { After, Staff, Tx }
 import server/members
 import server/password_reset
+import ./access
 import ./account
 import ./account { UserName }
 import ./account_mail
@@ -26,24 +28,38 @@ pub fn add_first_admin() {
   )
 }
 
+pub type Standing = taking_part | on_a_break | not_taking_part | invited | disabled
+
+// `answered` counts their answers to the current expressions.
 pub data Person {
   key id: Text,
   name: Text,
   email: Text,
   role: Role,
-  is_invited: Bool,
-  is_disabled: Bool,
+  standing: Standing,
+  answered: Int,
   may_change: Bool,
 }
 
+pub Person is fields.Fields
+
+fn standing_of(db: State, member: members.Member) -> Standing {
+  if member.disabled { return :disabled }
+  if member.invited { return :invited }
+  volunteer = db.volunteers.get(member.id) else return :not_taking_part
+  if volunteer.is_on_break { :on_a_break } else { :taking_part }
+}
+
 export query list(staff: Staff) -> List<Person> {
+  db = database.state()
+  expressions = db.current_expressions()
   database.members().list().items.map(member => Person {
     id: member.id,
-    name: account.name_of(database.state(), member.id),
+    name: account.name_of(db, member.id),
     email: member.name,
     role: roles.with_rank(member.role),
-    is_invited: member.invited,
-    is_disabled: member.disabled,
+    standing: standing_of(db, member),
+    answered: expressions.count(((id, _)) => db.answers.has((id, member.id))),
     may_change: member.role < staff.role
       or (member.role == staff.role and staff.role >= Role.admin.rank() and member.id != staff.id),
   })
@@ -74,22 +90,32 @@ export mutation withdraw(staff: Staff, edit db: State, edit tx: Tx, id: Text) {
   db.names.remove(id)
 }
 
-export mutation set_role(staff: Staff, edit _db: State, edit tx: Tx, id: Text, role: Role) {
+export mutation set_role(staff: Staff, edit db: State, edit tx: Tx, id: Text, role: Role) {
   roles.check_at_least(staff.role, :admin)
+  access.check_may_have_role(db, id, role)
   members.set_role(edit tx, id, role.rank(), members.as_staff(staff), database)
 }
 
 // For someone who has left. They're signed out and can't sign in, and their rows stay.
 export mutation set_disabled(
   staff: Staff,
-  edit _db: State,
+  edit db: State,
   edit tx: Tx,
   id: Text,
   is_disabled: Bool,
 ) {
   if is_disabled {
     members.disable(edit tx, id, members.as_staff(staff), database)
+    stop_pairing(edit db, id)
   } else {
     members.enable(edit tx, id, members.as_staff(staff), database)
+  }
+}
+
+// Nobody should be left waiting for a partner who can't sign in.
+fn stop_pairing(edit db: State, volunteer_id: Text) {
+  _ = db.volunteers.update(volunteer_id, volunteer => { volunteer.is_on_break = true })
+  for (id, saved) in db.interviews.all_with_key(it => it.guest, volunteer_id).to_list() {
+    if saved.stage.is_open() { db.interviews.put(id, saved.canceled()) }
   }
 }

@@ -1,10 +1,13 @@
-import test_tabs { open_tab }
+import test_tabs { css }
 import server/scenarios { TestClient, anonymous, checkpoint }
 import ./account { mailed_code, signed_in }
+import ./invitations { newest_invitation }
 import ./main { play }
 import ./people
 import ./reset
 import ./roles { Role }
+import ./sample_study { Study }
+import ./volunteering
 
 // Returns someone whom the admin has invited, and their account's id.
 pub fn invited(name: Str, role: Role = :volunteer) -> (TestClient, Text) {
@@ -24,6 +27,7 @@ test "an admin invites someone as a researcher, demotes them, and disables them"
   play(() => {
     (office, since) = (signed_in("admin").open_tab("/account"), checkpoint())
     office.click("People")
+    office.click("Invite someone")
     office.type("Their name", "ann")
     office.type("Their email", "ann@example.com")
     office.type("Their role", "researcher")
@@ -32,9 +36,10 @@ test "an admin invites someone as a researcher, demotes them, and disables them"
 
     ann = signed_in("ann")
     expect ann.send(Server.people.list()).size == 2
-    office.click("Make ann@example.com volunteer")
+    office.click("Manage ann@example.com")
+    office.click("Make volunteer")
     expect ann.send(Server.people.list()) fails e and e.kind is :forbidden
-    office.click("Disable ann@example.com")
+    office.click("Disable")
     expect ann.send(Server.people.list()) fails e and e.kind is :signed_out
   })
 }
@@ -56,5 +61,35 @@ test "an admin can disable another, even the first, but not themselves" with sce
     ann.send(Server.people.set_disabled(id_of(ann, "admin"), true))
     expect first.send(Server.people.list()) fails e and e.kind is :signed_out
     expect ann.send(Server.people.set_disabled(ann_id, true)) fails e and e.kind is :forbidden
+  })
+}
+
+test "a disabled volunteer's interviews are canceled, and they can't be invited"
+    with scenarios, test_tabs {
+  play(() => {
+    study = Study()
+    _ = study.agree_ann_and_cy()
+    study.admin.send(Server.people.set_disabled(study.id("Cy"), true))
+    expect newest_invitation(study.ann).stage is :canceled
+    expect study.invite("Bo", "Cy") fails e and e.message.contains("isn't open to invitations")
+
+    tab = study.admin.open_tab("/people")
+    expect tab.texts(css("td strong")) == ["Admin", "Ann", "Bo", "Cy", "Di"]
+    expect tab.texts(css(".status"))
+      == ["Not taking part", "Taking part", "Taking part", "Disabled", "Taking part"]
+    expect tab.texts(css("tbody tr > :nth-child(5)")) == ["0", "4", "4", "4", "3"]
+  })
+}
+
+test "a volunteer can't be made a researcher, and so see their partner's answers" with scenarios {
+  play(() => {
+    study = Study()
+    _ = study.agree_ann_and_cy()
+    study.ann.send(Server.volunteering.leave())
+    expect study.admin.send(Server.people.set_role(study.id("Ann"), :researcher)) fails e
+      and e.message.contains("their partner's answers")
+    expect study.admin.send(Server.people.set_role(study.id("Bo"), :admin)) fails e
+      and e.message.contains("leave the study")
+    expect study.admin.send(Server.people.invite("Cy", "Cy@example.com", :researcher)) fails _
   })
 }

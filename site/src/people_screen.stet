@@ -1,4 +1,9 @@
-// The staff's list of accounts. For anyone else the query is refused, and they get the error page.
+// The researchers' table of accounts.
+import avatar { Avatar }
+import icons { Icon }
+import extra/data_table { DataTable }
+import widgets/dialog
+import widgets/toasts
 import ../../src/account
 import ../../src/people { Person }
 import ../../src/roles { Role }
@@ -7,71 +12,112 @@ import ./layout { Field, Shell }
 view PeopleScreen() at "/people" in Shell {
   live everyone = await Server.people.list()
   live me = await Server.account.me()
-  live is_admin = @me.role is :admin
+  live columns = [
+    data_table.column("name", "Name"),
+    data_table.column("email", "Email"),
+    data_table.column("role", "Role", filter: true),
+    data_table.column("standing", "Status", filter: true),
+    data_table.column("answered", "Answers"),
+    data_table.actions_column("Actions", width: 104),
+  ]
+  live table = data_table.table(@everyone, person => person.id, @columns, default_sort: "name")
+  var is_inviting = false
+  var managed_id = ""
 
   <title>"People"</title>
-  <h1>"People"</h1>
-  <ul class="list">
-    for person in @everyone { <PersonRow person={person} is_admin={@is_admin}/> }
-  </ul>
-  <h2>"Invite someone"</h2>
-  <form
-    class="card"
-    on.submit={
-      await Server.people.invite(form)
-      form.reset()
-    }
-  >
-    <Field label="Their name" name="name" required autocomplete="off"/>
-    <Field label="Their email" name="email" type="email" required autocomplete="off"/>
-    <label>
-      "Their role"
-      <select name="role">
-        for role in Role.all.filter(it => @is_admin or it is :volunteer) key role {
-          <option value={role}>{role.name}</option>
+  <header>
+    <hgroup>
+      <h1>"People"</h1>
+      <p>"Volunteers can sign up by themselves, or you can invite them by email."</p>
+    </hgroup>
+    <button class="primary" on.click={@is_inviting = true}>
+      <Icon name={icons.user_plus}/>"Invite someone"
+    </button>
+  </header>
+  <DataTable table={@table} label="People">
+    view cell(person, field) {
+      match field {
+        "name" => <span class="person">
+          <Avatar name={person.name}/><strong>{person.name}</strong>
+        </span>
+        "standing" => <span class="status" class.success={person.standing is :taking_part}>
+          {@table.cell_text(person, field)}
+        </span>
+        "actions" => if person.may_change {
+          <button
+            class="ghost small"
+            aria-label="Manage {person.email}"
+            on.click={@managed_id = person.id}
+          >
+            "Manage"
+          </button>
         }
-      </select>
-    </label>
-    if @is_admin {
-      <p class="muted">"An admin can demote or disable any other admin, including you."</p>
+        else => "{@table.cell_text(person, field)}"
+      }
     }
-    <button class="primary">"Invite"</button>
-  </form>
+  </DataTable>
+  if @is_inviting {
+    <InviteDialog is_admin={@me.role is :admin} on.close={@is_inviting = false}/>
+  }
+  if @everyone.first_where(it => it.id == @managed_id) is some(person) {
+    <ManageDialog person={person} is_admin={@me.role is :admin} on.close={@managed_id = ""}/>
+  }
 }
 
-view PersonRow(person: Person, is_admin: Bool) {
-  <li tabindex="-1">
-    <div>
-      "{person.name} ({person.email})"
-      <small>
-        {person.role.name}
-        if person.is_invited { ", invited" }
-      </small>
+view InviteDialog(is_admin: Bool, on.close) {
+  <dialog.Dialog aria-label="Invitation" on.close={on.close()}>
+    <form
+      on.submit={
+        await Server.people.invite(form)
+        toasts.show("Their invitation is on its way.", kind: :success)
+        on.close()
+      }
+    >
+      <h2>"Invite someone"</h2>
+      <Field label="Their name" name="name" required autocomplete="off"/>
+      <Field label="Their email" name="email" type="email" required autocomplete="off"/>
+      <label>
+        "Their role"
+        <select name="role">
+          for role in Role.all.filter(it => is_admin or it is :volunteer) key role {
+            <option value={role}>{role.name}</option>
+          }
+        </select>
+      </label>
+      if is_admin {
+        <p class="muted">
+          "Researchers see every answer. An admin can also demote or disable you."
+        </p>
+      }
+      <footer>
+        <button class="primary">"Invite"</button>
+        <button type="button" on.click={on.close()}>"Cancel"</button>
+      </footer>
+    </form>
+  </dialog.Dialog>
+}
+
+view ManageDialog(person: Person, is_admin: Bool, on.close) {
+  live is_disabled = person.standing is :disabled
+
+  <dialog.Dialog aria-label={person.name} on.close={on.close()}>
+    <div class="stack">
+      <hgroup><h2>{person.name}</h2><p>"{person.email}, {person.role.name}"</p></hgroup>
+      <p class="muted">"Disabling an account signs it out, and cancels its open interviews."</p>
+      <div class="row">
+        for role in Role.all.filter(it => is_admin and it != person.role) key role {
+          <button on.click={await Server.people.set_role(person.id, role)}>
+            "Make {role.name}"
+          </button>
+        }
+        <button on.click={await Server.people.set_disabled(person.id, not @is_disabled)}>
+          if @is_disabled { "Enable" } else { "Disable" }
+        </button>
+        if person.standing is :invited {
+          <button on.click={await Server.people.withdraw(person.id)}>"Delete"</button>
+        }
+        <button class="ghost end" autofocus on.click={on.close()}>"Close"</button>
+      </div>
     </div>
-    if person.may_change {
-      for role in Role.all.filter(it => is_admin and it != person.role) key role {
-        <button
-          aria-label="Make {person.email} {role.name}"
-          on.click={await Server.people.set_role(person.id, role)}
-        >
-          "Make {role.name}"
-        </button>
-      }
-      verb = if person.is_disabled { "Enable" } else { "Disable" }
-      <button
-        aria-label="{verb} {person.email}"
-        on.click={await Server.people.set_disabled(person.id, not person.is_disabled)}
-      >
-        {verb}
-      </button>
-      if person.is_invited {
-        <button
-          aria-label="Delete {person.email}"
-          on.click={await Server.people.withdraw(person.id)}
-        >
-          "Delete"
-        </button>
-      }
-    }
-  </li>
+  </dialog.Dialog>
 }
