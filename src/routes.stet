@@ -7,6 +7,7 @@ import ./answers
 import ./checklist
 import ./comparison
 import ./expressions
+import ./interview_mail
 import ./interviews
 import ./invitations
 import ./pairs
@@ -38,6 +39,7 @@ pub fn add(edit router: backend.Router) {
   backend.add_sign_out(edit router, database)
   router.background(() => account_mail.send_codes(database))
   router.background(() => account_mail.send_links(database))
+  router.background(() => interview_mail.send_queued())
 }
 
 // Says who sent each request.

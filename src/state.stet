@@ -7,6 +7,7 @@ import server/private_rows { Private }
 import server/saved_state
 import server/store
 import ./interview { Guest, Interview, Topic }
+import ./interview_mail
 import ./matching { counts_for_pair }
 import ./roles { Role }
 import ../share/wording { Answer, Wording }

@@ -1,0 +1,38 @@
+import calls { Edit }
+import server/scenarios { checkpoint, last_as_reply, wait }
+import ../share/plan { Plan }
+import ./interview { in_room_four }
+import ./interviews
+import ./invitations { accept_newest, newest_invitation }
+import ./main { play }
+import ./sample_study { Study }
+
+// Returns the first line of the mail that `step` sends to Ann and to Bo, or "" for none.
+fn mail_from(step: fn()) -> List<Text> {
+  since = checkpoint()
+  step()
+  wait(20s)
+  ["Ann", "Bo"].map(name => {
+    sent = since.outgoing_calls("MAIL {name}@example.com")
+    expect sent.size <= 1
+    if sent.is_empty() { "" } else { Text(last_as_reply(sent).body.lines()[0]) }
+  })
+}
+
+test "volunteers are mailed about each step that someone else takes" with scenarios {
+  play(() => {
+    study = Study()
+    expect mail_from(() => { _ = study.invite("Ann", "Bo") })
+      .all(line => line == "You're invited to talk about slang.")
+    expect mail_from(() => accept_newest(study.ann)) == ["", ""]
+    expect mail_from(() => accept_newest(study.bo)) == ["Your discussion list is ready.", ""]
+
+    id = newest_invitation(study.ann).id
+    moving =
+      Server.interviews.rearrange(id, Edit.of(in_room_four, Plan { ..in_room_four, place: "Hall" }))
+    expect mail_from(() => { _ = study.admin.send(moving) })
+      .all(line => line.contains("a new time or place"))
+    expect mail_from(() => study.ann.send(Server.invitations.decline(id)))
+      == ["", "Your interview is off."]
+  })
+}
