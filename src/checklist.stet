@@ -17,10 +17,14 @@ export query of_interview(staff: Staff, db: State, now: Now, id: Text) -> Checkl
   saved = access.interview(db, staff, id)
   Checklist {
     summary: Summary(db, id, saved),
-    items: saved.topics.map(topic => item(db, staff, id, saved, topic)),
+    items: items(db, staff, id, saved),
     notes: access.notes(db, staff, id),
     needs_new_time: saved.stage is :invited and saved.plan.has_passed(now),
   }
+}
+
+pub fn items(db: State, staff: Staff, id: Str, saved: Interview) -> List<Item> {
+  saved.topics.map(topic => item(db, staff, id, saved, topic))
 }
 
 fn item(db: State, staff: Staff, id: Str, saved: Interview, topic: Topic) -> Item {

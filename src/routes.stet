@@ -6,6 +6,7 @@ import ./account_mail
 import ./answers
 import ./checklist
 import ./comparison
+import ./downloads
 import ./expressions
 import ./interview_mail
 import ./interviews
@@ -29,6 +30,7 @@ pub fn add(edit router: backend.Router) {
   answers.add_routes(edit router)
   checklist.add_routes(edit router)
   comparison.add_routes(edit router)
+  downloads.add_routes(edit router)
   expressions.add_routes(edit router)
   interviews.add_routes(edit router)
   invitations.add_routes(edit router)

@@ -4,6 +4,7 @@ import icons { Icon }
 import widgets/dialog
 import ../../src/expressions { Entry, Results }
 import ./layout { Shell }
+import ./parts { DownloadLink }
 
 view ExpressionsScreen() at "/expressions" in Shell {
   live listed = await Server.expressions.list()
@@ -15,6 +16,7 @@ view ExpressionsScreen() at "/expressions" in Shell {
       <h1>"Expressions"</h1>
       <p>"What volunteers are asked about, and how they've answered."</p>
     </hgroup>
+    <DownloadLink file="answers.csv"/>
     <a class="button primary" href="/expressions/new">
       <Icon name={icons.plus}/>"Add an expression"
     </a>

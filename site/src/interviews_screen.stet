@@ -3,7 +3,7 @@ import extra/data_table { DataTable, FilterOption }
 import ../../share/plan { Stage }
 import ../../src/interviews { Summary }
 import ./layout { Shell }
-import ./parts { PairAvatars, StageBadge, stage_label, when_text }
+import ./parts { DownloadLink, PairAvatars, StageBadge, stage_label, when_text }
 
 view InterviewsScreen() at "/interviews" in Shell {
   live summaries = await Server.interviews.list()
@@ -18,10 +18,13 @@ view InterviewsScreen() at "/interviews" in Shell {
   live table = data_table.table(@summaries, summary => summary.id, @columns)
 
   <title>"Interviews"</title>
-  <hgroup>
-    <h1>"Interviews"</h1>
-    <p>"Every pair that has been invited, newest first."</p>
-  </hgroup>
+  <header>
+    <hgroup>
+      <h1>"Interviews"</h1>
+      <p>"Every pair that has been invited, newest first."</p>
+    </hgroup>
+    <DownloadLink file="interviews.csv"/>
+  </header>
   if @summaries.is_empty() {
     <div class="empty">
       <p>"Nobody has been invited yet."</p>

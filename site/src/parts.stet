@@ -44,6 +44,12 @@ pub view PlanLines(plan: Plan) {
   </div>
 }
 
+pub view DownloadLink(file: Str) {
+  <a class="button ghost" href="/downloads/{file}" download="">
+    <Icon name={icons.download}/>"Download CSV"
+  </a>
+}
+
 pub fn when_text(plan: Plan) -> Text {
   if plan.starts_at is some(start) { locale.date_time(start) } else { "No time set" }
 }

@@ -1,0 +1,37 @@
+import server/scenarios { anonymous }
+import ./checklist { key_of }
+import ./main { play }
+import ./sample_study { Study }
+
+with scenarios
+
+test "a researcher downloads every answer" {
+  play(() => {
+    study = Study()
+    rows = study.admin.get("/downloads/answers.csv").body.lines().map(line => Text(line))
+    expect rows.size == 1 + 15
+    expect rows.has("{study.id("Cy")},salty,yes,pricey,no")
+    expect rows.has("{study.id("Di")},bet,no,,no")
+  })
+}
+
+test "a researcher downloads each list, with what was covered" {
+  play(() => {
+    study = Study()
+    (id, ann, cy) = (study.agree_ann_and_cy(), study.id("Ann"), study.id("Cy"))
+    study.admin.send(Server.checklist.set_covered(key_of(study, id, "bet"), true))
+    rows = study.admin.get("/downloads/interviews.csv").body.lines().map(line => Text(line))
+    expect rows.size == 1 + 3
+    expect rows[1] == "{id},agreed,salty,{ann},bitter,{cy},pricey,no"
+    expect rows[2] == "{id},agreed,bet,{ann},okay,{cy},watch me,yes"
+  })
+}
+
+test "nobody else can download anything" {
+  play(() => {
+    ann = Study().ann
+    for path in ["/downloads/answers.csv", "/downloads/interviews.csv"] {
+      expect ann.get(path).status() == 403 and anonymous().get(path).status() == 401
+    }
+  })
+}
