@@ -14,6 +14,11 @@
 
 /* What several screens share. */
 main { overflow-wrap: anywhere }
+main :is(.stack, .card, .voices) > p, .phrase { margin-block: 0 }
+.stats { grid-template-columns: repeat(3, minmax(0, 1fr)); margin-block-end: 0.75rem }
+.stats > div { align-content: space-between }
+nav .badge { background: var(--primary); color: var(--primary-foreground) }
+td .person { padding-block: 0.25rem }
 .reading-width { width: 100%; max-width: 42rem; margin-inline: auto }
 .cards { display: grid; grid-template-columns: repeat(auto-fill, minmax(min(100%, 21rem), 1fr)); gap: 1rem }
 .phrase { font: 600 1.4rem/1.2 var(--font-heading) }
@@ -29,6 +34,7 @@ main { overflow-wrap: anywhere }
 .with-sidebar { display: grid; align-items: start; gap: 1.5rem }
 
 /* An expression, with each of a pair's meanings in a speech bubble. */
+.usages { display: grid; gap: 0.6rem }
 .usage { display: grid; align-items: center; gap: 0.6rem 1rem; padding: 0.9rem 1.1rem }
 .voices { display: grid; grid-template-columns: 1fr 1fr; gap: 0.6rem }
 .voice { padding: 0.55rem 0.9rem; border-radius: 1rem }

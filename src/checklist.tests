@@ -44,8 +44,11 @@ test "a checklist keeps the meanings that were held when it was fixed" with test
     id = study.agree_ann_and_cy()
     choose(study.cy, "salty", :means(1))
     accept_newest(study.cy)
-    expect study.admin.open_tab("/interviews/{id}").texts(css(".voice span"))
+    tab = study.admin.open_tab("/interviews/{id}")
+    expect tab.texts(css(".voice span"))
       == ["bitter", "pricey", "okay", "watch me", "hilarious", "deserted"]
+    tab.click("Hide meanings")
+    expect not tab.screen().contains("bitter") and tab.is_visible("salty")
   })
 }
 

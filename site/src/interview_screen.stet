@@ -6,6 +6,9 @@ import ./interview_sidebar { Arrangements, NotesForm }
 import ./layout { Shell }
 import ./parts { StageBadge, Voices }
 
+// For a researcher whose screen the pair can see. It lasts from one interview to the next.
+var hides_meanings = false
+
 view InterviewScreen(id: Text) at "/interviews/{id}" in Shell {
   live list = await Server.checklist.of_interview(id)
   live summary = @list.summary
@@ -58,7 +61,7 @@ view NoList(summary: Summary) {
 }
 
 view Items(list: Checklist) {
-  <div class="stack">
+  <div class="usages">
     <div class="progress-line">
       <progress
         aria-label="Covered"
@@ -66,12 +69,15 @@ view Items(list: Checklist) {
         max={list.summary.listed}
       ></progress>
       <strong role="status">"{list.summary.covered} of {list.summary.listed} covered"</strong>
+      <label class="hide">
+        <input type="checkbox" role="switch" checked={edit @hides_meanings}/>"Hide meanings"
+      </label>
     </div>
     for item in list.items key item.usage.expression_id {
       <ItemRow item={item} summary={list.summary}/>
     }
     <small class="muted">
-      "These are the meanings that they held when the list was fixed. Keep this screen out of their sight."
+      "These are the meanings that they held when the list was fixed. Hide them if the pair can see your screen."
     </small>
   </div>
 }
@@ -92,6 +98,8 @@ view ItemRow(item: Item, summary: Summary) {
       />
       <span class="phrase">{item.usage.phrase}</span>
     </label>
-    <Voices usage={item.usage} first_name={summary.first.name} second_name={summary.second.name}/>
+    if not @hides_meanings {
+      <Voices usage={item.usage} first_name={summary.first.name} second_name={summary.second.name}/>
+    }
   </div>
 }

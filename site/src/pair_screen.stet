@@ -35,12 +35,14 @@ view PairScreen(first_id: Text, second_id: Text) at "/pairs/{first_id}/{second_i
 
 view Meanings(pair: Comparison) {
   <div class="stack">
-    for usage in pair.differing {
-      <div class="card usage">
-        <h2 class="phrase">{usage.phrase}</h2>
-        <Voices usage={usage} first_name={pair.first_name} second_name={pair.second_name}/>
-      </div>
-    }
+    <div class="usages">
+      for usage in pair.differing {
+        <div class="card usage">
+          <h2 class="phrase">{usage.phrase}</h2>
+          <Voices usage={usage} first_name={pair.first_name} second_name={pair.second_name}/>
+        </div>
+      }
+    </div>
     if not pair.agreeing.is_empty() {
       <h2>"They agree on these, which don't count"</h2>
       <ul class="list">

@@ -78,7 +78,7 @@ view PairCell(pair: RankedPair, field: Str) {
     "stage" => if pair.stage is some(stage) {
       <StageBadge stage={stage}/>
     } else {
-      <span class="muted">"Not invited"</span>
+      <span class="prompt">"Compare and invite →"</span>
     }
     else => {
       <div class="phrases">

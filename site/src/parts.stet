@@ -40,8 +40,17 @@ pub view StageBadge(stage: Stage) {
 pub view PlanLines(plan: Plan) {
   <div class="plan">
     <Icon name={icons.calendar}/><span>{when_text(plan)}</span>
-    <Icon name={icons.map_pin}/><span>{plan.place}</span>
+    <Icon name={icons.map_pin}/>
+    if call_link(plan.place.trim()) is some(link) {
+      <a href={link} target="_blank" rel="noreferrer">{plan.place}</a>
+    } else {
+      <span>{plan.place}</span>
+    }
   </div>
+}
+
+fn call_link(place: Str) -> Href? {
+  if place.starts_with("https://") and not place.has(' ') { safe_href(place) } else { none }
 }
 
 pub view DownloadLink(file: Str) {

@@ -116,8 +116,8 @@ view ManageDialog(person: Person, is_admin: Bool, on.close) {
         if person.standing is :invited {
           <button on.click={await Server.people.withdraw(person.id)}>"Delete"</button>
         }
-        <button class="ghost end" autofocus on.click={on.close()}>"Close"</button>
       </div>
     </div>
+    <footer><button autofocus on.click={on.close()}>"Close"</button></footer>
   </dialog.Dialog>
 }

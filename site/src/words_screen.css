@@ -12,7 +12,7 @@ article { align-content: start; scroll-margin-block: 5rem }
   cursor: pointer;
 }
 
-.choice input { flex: none; margin: 0 }
+.choice input { flex: none; width: 18px; height: 18px; margin: 0 }
 .choice.not-used { border-style: dashed; color: var(--muted-foreground) }
 .choice:hover { border-color: var(--primary) }
 .choice:has(:checked) { border-color: var(--primary); background: var(--first-voice); color: inherit }

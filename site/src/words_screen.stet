@@ -57,7 +57,7 @@ view QuestionCard(question: Question) {
     <div>
       <div class="row">
         <h2 class="phrase">{question.wording.phrase}</h2>
-        if question.answer is not none {
+        if question.answer is not none and question.answer == @chosen {
           <span class="badge success end"><Icon name={icons.check}/>"Saved"</span>
         }
       </div>
