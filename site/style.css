@@ -16,7 +16,7 @@
 main { overflow-wrap: anywhere }
 main :is(.stack, .card, .voices) > p, .phrase { margin-block: 0 }
 .stats { grid-template-columns: repeat(3, minmax(0, 1fr)); margin-block-end: 0.75rem }
-.stats > div { align-content: space-between }
+.stats > div { display: grid; align-content: space-between }
 nav .badge { background: var(--primary); color: var(--primary-foreground) }
 td .person { padding-block: 0.25rem }
 .reading-width { width: 100%; max-width: 42rem; margin-inline: auto }
