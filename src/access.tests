@@ -1,22 +1,39 @@
+import calls { Edit, Seen }
 import server/access_test { Customer }
-import server/scenarios { anonymous }
+import server/request_search
+import server/scenarios { Reply, TestClient, anonymous }
 import server/two_worlds
+import ../share/wording { worded }
 import ./account { joined, signed_in }
+import ./answers { choose, question_about }
+import ./checklist { ItemKey }
+import ./interview { in_room_four }
+import ./interviews
+import ./invitations { accept_newest }
 import ./main { play }
-import ./people { invited }
+import ./people { id_of, invited }
+import ./sample_study { Study }
+import ./volunteering { enrolled }
+import ./expressions
 
 // This finds each export by itself, and fails if a user can see or change what's another's, or use
 // what's only for researchers.
 test "each route keeps users apart" with scenarios {
   set_time_limit(5m)
-  access_test.run(play, set_up_users, [
+  access_test.run(play_with_an_expression, set_up_users, [
     :shared("/_calls/account/join"),
     :shared("/_calls/reset/*"),
   ])
 }
 
-// This plays a scene twice, changing only a secret, and fails if any route then sends an outsider
-// something different.
+test "no request breaks a rule" (seed: request_search.Seed) with scenarios {
+  set_time_limit(5m)
+  request_search.run(play_with_an_expression, seed, set_up_users)
+}
+
+// ## Secrets
+// Each of these plays a scene twice, changing only a secret, and fails if any route then sends an
+// outsider something different.
 test "only researchers can tell what a member's email address is" with scenarios {
   set_time_limit(5m)
   two_worlds.run(play, worlds => {
@@ -30,6 +47,69 @@ test "only researchers can tell what a member's email address is" with scenarios
   })
 }
 
+fn post_answer(volunteer: TestClient, phrase: Str, chosen: Answer) -> Reply {
+  question = question_about(volunteer, phrase)
+  volunteer.post_call(Server.answers.give(question.id, Seen.of(question.wording), chosen))
+}
+
+test "no volunteer can tell which other meaning Cy chose, even with the list" with scenarios {
+  set_time_limit(5m)
+  two_worlds.run(play, worlds => {
+    study = Study()
+    _ = worlds.secretly_either(
+      owner: study.cy,
+      outsiders: [study.ann, study.bo, anonymous()],
+      () => post_answer(study.cy, "salty", :means(2)),
+      () => post_answer(study.cy, "salty", :means(3)),
+    )
+    _ = study.agree_ann_and_cy()
+    for meaning in 1..=3 {
+      choose(study.ann, "salty", :means(meaning))
+      accept_newest(study.ann)
+    }
+  })
+}
+
+test "until both accept, Ann learns nothing of Cy's answers by changing her own" with scenarios {
+  set_time_limit(5m)
+  two_worlds.run(play, worlds => {
+    study = Study()
+    _ = study.invite("Ann", "Cy")
+    _ = worlds.secretly(
+      owner: study.cy,
+      outsiders: [study.ann],
+      () => post_answer(study.cy, "salty", :not_used),
+    )
+    for meaning in 1..=3 {
+      choose(study.ann, "salty", :means(meaning))
+      accept_newest(study.ann)
+    }
+  })
+}
+
+test "a pair can't tell that a researcher has written notes about them" with scenarios {
+  set_time_limit(5m)
+  two_worlds.run(play, worlds => {
+    study = Study()
+    saving = Server.checklist.save_notes(study.agree_ann_and_cy(), Edit.of("", "Lively."))
+    _ = worlds.secretly(
+      owner: study.admin,
+      outsiders: [study.ann, study.cy],
+      () => study.admin.post_call(saving),
+    )
+  })
+}
+
+// ## The users for the first two tests
+
+// Every volunteer is asked about the same expressions, so this one is neither user's.
+fn play_with_an_expression(scene: fn()) {
+  play(() => {
+    _ = signed_in("admin").send(Server.expressions.add(worded("salty")))
+    scene()
+  })
+}
+
 // List what a lower role may use after `except`, so that a route that's added later is refused too.
 const only_for_admins = """
   /_calls/people/* except /_calls/people/list /_calls/people/invite /_calls/people/withdraw
@@ -39,12 +119,13 @@ const only_for_admins = """
 // This is called for each of two users, on one server. If the test can't make an export work, it
 // prints a line to add here, and a release waits for that.
 fn set_up_users(name: Str) -> Customer {
-  (user, signed_out, admin) = (joined(name), joined("old-{name}"), signed_in("admin"))
+  (user, signed_out, admin) = (enrolled(name), joined("old-{name}"), signed_in("admin"))
   expect signed_out.post("/_calls/sign_out", "").status() == 204
   ((clerk, _), (leaver, leaver_id)) =
     (invited("clerk-{name}", :researcher), invited("left-{name}", :researcher))
+  partner = invited_partner(admin, user, name)
   Customer {
-    people: [user],
+    people: [user, partner],
     staff: [copy admin, copy clerk],  // They may see every user's data.
     staff_only: [
       "/_calls/people/*", "/_calls/expressions/*", "/_calls/pairs/*", "/_calls/comparison/*",
@@ -53,4 +134,29 @@ fn set_up_users(name: Str) -> Customer {
     refused: [(signed_out, "/_calls/account/me"), (clerk, only_for_admins)],
     leavers: [(leaver, admin.new_call(Server.people.set_disabled(leaver_id, true)))],
   }
+}
+
+// Gives a volunteer a partner, who has talked with them once and has accepted a second invitation.
+fn invited_partner(admin: TestClient, volunteer: TestClient, name: Str) -> TestClient {
+  partner = enrolled("partner-{name}")
+
+  // The test's own requests may have retired the expression before this user comes.
+  if not partner.send(Server.answers.questions()).any(it => it.wording.phrase == "salty") {
+    _ = admin.send(Server.expressions.add(worded("salty")))
+  }
+
+  choose(volunteer, "salty", :means(1))
+  choose(partner, "salty", :means(2))
+  inviting =
+    Server.interviews.invite(id_of(admin, name), id_of(admin, "partner-{name}"), in_room_four)
+  interview_id = admin.send(inviting)
+  accept_newest(partner)
+  accept_newest(volunteer)
+
+  item_key = ItemKey { interview_id, expression_id: question_about(partner, "salty").id }
+  admin.send(Server.checklist.set_covered(item_key, true))
+  admin.send(Server.interviews.finish(interview_id))
+  _ = admin.send(inviting)
+  accept_newest(partner)
+  partner
 }
