@@ -8,14 +8,14 @@ pub State is saved_state.Stored {
   staff_role = Role.researcher.rank()  // An export that takes `Staff` is for researchers.
 
   // Mail is queued here, so that no mutation can forget it.
-  fn add_to_change(before: State, edit after: State, edit tx: saved_state.Tx) {
+  fn add_to_change(before: State, edit after: State, edit tx: Tx) {
     _ = after.interviews.all_changes(before.interviews, (_, was, now) => {
       if now is some(changed) { interview_mail.announce(edit tx, was, changed) }
       true
     })
   }
 
-  fn rules(before: State, after: State, edit tx: saved_state.Tx) {
+  fn rules(before: State, after: State, edit tx: Tx) {
     // A new table won't compile until it's listed here.
     State { names, expressions, volunteers, answers, interviews, agreed_answers, notes } = after
     is_researcher = tx.role >= Role.researcher.rank()

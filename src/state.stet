@@ -4,7 +4,7 @@ part rules
 
 import server/members
 import server/private_rows { Private }
-import server/saved_state
+import server/saved_state { Tx }
 import server/store
 import ./interview { Guest, Interview, Topic }
 import ./interview_mail
@@ -84,6 +84,12 @@ pub const store_options: saved_state.Options = saved_state.Options {
 
 // The expressions that aren't retired, with their ids, oldest first.
 pub fn State.current_expressions(self) -> List<(Text, Expression)> {
+  claim every id: Text {
+    if @expressions.row(id) is some(expression) and not expression.is_retired {
+      result.has((id, expression))
+    }
+  }
+
   @expressions.all().to_list().filter(((_, expression)) => not expression.is_retired)
 }
 
