@@ -18,6 +18,10 @@ pub data Wording { phrase: Phrase, example: Example, meanings: Meanings }
 
 // Whether every answer to the `earlier` wording still says what it did.
 pub fn Wording.only_adds_to(self, earlier: Wording) -> Bool {
+  claim if result {
+    @phrase == earlier.phrase and every meaning in earlier.meanings { @meanings.has(meaning) }
+  }
+
   @phrase == earlier.phrase
     and @example == earlier.example
     and earlier.meanings.all(meaning => @meanings.has(meaning))

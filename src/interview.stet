@@ -34,7 +34,12 @@ pub fn Interview.new(first_id: Str, second_id: Str, plan: Plan) -> Interview {
 
 pub fn Interview.has_guest(self, id: Str) -> Bool { @first.id == id or @second.id == id }
 
-pub fn Interview.both_accepted(self) -> Bool { @first.has_accepted and @second.has_accepted }
+pub fn Interview.both_accepted(self) -> Bool {
+  // The rules and the code both call this, so only this claim would notice a slip in it.
+  claim result == (every guest in [@first, @second] { guest.has_accepted })
+
+  @first.has_accepted and @second.has_accepted
+}
 
 // Returns the guest who has this id, and then their partner.
 pub fn Interview.seen_by(self, id: Str) -> (Guest, Guest) {
@@ -55,6 +60,14 @@ pub fn Interview.check_open(self) {
 // the list. If there are none, the invitation lapses. A refusal would let a volunteer try one
 // answer after another until they had found their partner's.
 pub fn Interview.accepted_by(self, id: Str, topics: List<Topic>) -> Interview {
+  claim succeeds == @stage.is_open()
+  claim if @stage is :invited and @has_guest(id) and @seen_by(id).1.has_accepted {
+    succeeds
+      and result.first.has_accepted
+      and result.second.has_accepted
+      and result.topics == topics
+  }
+
   @check_open()
   if @both_accepted() { return self }
 
@@ -89,6 +102,13 @@ pub fn Interview.finished(self) -> Interview {
 
 // Ticks can be changed at any later stage, as when a researcher goes back over a recording.
 pub fn Interview.with_tick(self, expression_id: Str, is_covered: Bool) -> Interview {
+  claim succeeds == (any topic in @topics { topic.expression_id == expression_id })
+  claim if succeeds {
+    every id: Text {
+      result.covered.has(id) == if id == expression_id { is_covered } else { @covered.has(id) }
+    }
+  }
+
   if not @topics.any(topic => topic.expression_id == expression_id) {
     fail calls.invalid("That expression isn't on this pair's discussion list.")
   }

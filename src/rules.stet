@@ -15,6 +15,7 @@ pub State is saved_state.Stored {
     })
   }
 
+  // The rules are written out here, since the prover can't follow a mutation's loops into helpers.
   fn rules(before: State, after: State, edit tx: Tx) {
     // A new table won't compile until it's listed here.
     State { names, expressions, volunteers, answers, interviews, agreed_answers, notes } = after
@@ -89,10 +90,8 @@ pub State is saved_state.Stored {
       "a list has just the expressions that counted when both had accepted",
       interviews.all_changes(before.interviews, (_, was, now) => {
         new = now else return true
-        if not new.both_accepted() or (was is some(earlier) and earlier.both_accepted()) {
-          return true
-        }
-
+        if not new.both_accepted() { return new.topics.is_empty() }
+        if was is some(earlier) and earlier.both_accepted() { return true }
         new.topics == before.topics_for(new.first.id, new.second.id)
       }),
     )

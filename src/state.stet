@@ -122,6 +122,11 @@ fn State.differ_on(self, expression_id: Str, first_id: Str, second_id: Str) -> B
 }
 
 fn State.answer_of(self, expression_id: Str, volunteer_id: Str) -> Answer? {
+  claim every answer: Answer {
+    (result == answer)
+      == (@answers.row((expression_id, volunteer_id)) == Private(volunteer_id, answer))
+  }
+
   stored = try @answers.get((expression_id, volunteer_id))
   stored.read(private_rows.read_as(volunteer_id))
 }
