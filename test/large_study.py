@@ -1,0 +1,114 @@
+#!/usr/bin/env python3
+"""Fills the built server with a large study, and checks its ranking against one worked out here."""
+import http.client
+import itertools
+import json
+import os
+import random
+import re
+import subprocess
+import tempfile
+import time
+import uuid
+from concurrent.futures import ThreadPoolExecutor
+
+VOLUNTEERS = int(os.environ.get("VOLUNTEERS", 300))
+EXPRESSIONS = 30
+PASSWORD = "a-long-test-password"
+
+
+class Client:
+    def __init__(self, number):
+        # Sign-ups are limited by address, so each person calls from a loopback address of their own.
+        self.address = f"127.1.{number // 250}.{number % 250 + 1}"
+        self.cookie = ""
+
+    def call(self, export, **arguments):
+        server = http.client.HTTPConnection(
+            "127.0.0.1", int(os.environ["PORT"]), timeout=60, source_address=(self.address, 0)
+        )
+        headers = {
+            "content-type": "application/json",
+            "cookie": self.cookie,
+            "idempotency-key": str(uuid.uuid4()),
+        }
+        server.request("POST", f"/_calls/{export}", json.dumps(arguments), headers)
+        reply = server.getresponse()
+        body = reply.read()
+        server.close()
+        assert reply.status < 300, (export, reply.status, body)
+        if cookies := reply.headers.get_all("set-cookie"):
+            self.cookie = "; ".join(cookie.split(";")[0] for cookie in cookies)
+        return json.loads(body) if body else None
+
+
+def wait_for_log(pattern):
+    for _ in range(1200):
+        with open("server.log") as log:
+            if found := re.search(pattern, log.read(), re.DOTALL):
+                return found
+        time.sleep(0.05)
+    raise TimeoutError(pattern)
+
+
+def list_expressions(admin):
+    for number in range(EXPRESSIONS):
+        meanings = [{"id": id, "text": f"meaning {id}"} for id in (1, 2, 3)]
+        wording = {"phrase": f"slang {number}", "example": "", "meanings": meanings}
+        admin.call("expressions/add", wording=wording)
+
+
+def volunteer(number):
+    """Has someone join and answer. Returns their name and choices, with 0 for "I don't use it"."""
+    client, name = Client(number), f"v{number:04}"
+    account = {"name": name, "email": f"{name}@example.com", "password": PASSWORD}
+    client.call("account/join", **account)
+    code = wait_for_log(rf'to "{name}@example.com".*?mail:   (\w+-\w+-\w+)')[1]
+    client.call("account/join", **account, code=code)
+    client.call("volunteering/enroll", is_adult=True)
+
+    choices = random.Random(number).choices(range(4), k=EXPRESSIONS)
+    for question, choice in zip(client.call("answers/questions"), choices):
+        answer = {"means": choice} if choice else "not_used"
+        client.call("answers/give", id=question["id"], seen=question["wording"], answer=answer)
+    return name, choices
+
+
+def expected_ranking(people):
+    pairs = [
+        (first, second, sum(0 not in (a, b) and a != b for a, b in zip(ours, theirs)))
+        for (first, ours), (second, theirs) in itertools.combinations(people, 2)
+    ]
+    return sorted((pair for pair in pairs if pair[2] > 0), key=lambda pair: -pair[2])
+
+
+def check_ranking(admin, search, expected):
+    start = time.monotonic()
+    page = admin.call("pairs/ranking", query={"search": search})["page"]
+    print(f"{page['total']} pairs for {search!r} in {time.monotonic() - start:.3f} s")
+    shown = [(row["first"]["name"], row["second"]["name"], row["differences"]) for row in page["rows"]]
+    assert (page["total"], shown) == (len(expected), expected[:25])
+
+
+def main():
+    wait_for_log(r"ready \d+")
+    admin = Client(0)
+    admin.call("account/sign_in", email="admin@example.com", password=PASSWORD)
+    list_expressions(admin)
+    with ThreadPoolExecutor(8) as pool:
+        ranking = expected_ranking(list(pool.map(volunteer, range(1, VOLUNTEERS + 1))))
+    check_ranking(admin, "", ranking)
+    check_ranking(admin, "v0042", [pair for pair in ranking if "v0042" in pair])
+
+
+settings = {"SMTP": "log", "ADMIN_EMAIL": "admin@example.com", "ADMIN_PASSWORD": PASSWORD}
+with tempfile.TemporaryDirectory() as folder:
+    program = os.path.abspath(os.environ["PROGRAM"])
+    os.chdir(folder)
+    with open("server.log", "w") as log:
+        process = subprocess.Popen([program], env=os.environ | settings, stdout=log, stderr=log)
+    try:
+        main()
+    finally:
+        process.terminate()
+        process.wait()
