@@ -48,6 +48,8 @@ test "a volunteer who is on a break isn't ranked or invited" with test_tabs {
     ranking = study.admin.send(Server.pairs.ranking(Query {}))
     expect ranking.volunteers == 3 and ranking.pairs == 2
     expect study.invite("Bo", "Cy") fails e and e.message.contains("isn't open to invitations")
+    tab.click("My interviews")
+    tab.click("Change that")
     tab.click("End my break")
     _ = study.invite("Bo", "Cy")
   })
@@ -61,7 +63,7 @@ test "leaving erases a volunteer's answers and nobody else's, and a fixed list s
     tab = study.cy.open_tab("/account")
     tab.click("Leave the study")
     tab.click("Erase and leave")
-    expect tab.address() == "/take-part"
+    expect tab.address() == "/take-part" and not tab.screen().contains("This is for volunteers")
 
     expect newest_invitation(study.ann).stage is :declined
     expect list_of(study.ann) == ["salty", "bet", "dead"]

@@ -2,19 +2,25 @@
 import calls
 import icons { Icon }
 import widgets/dialog
+import ../../src/account
 import ../../src/invitations { Invitation, ListItem }
 import ./layout { Shell }
 import ./parts { PairAvatars, PlanLines, StageBadge }
 
 view InvitationsScreen() at "/my-interviews" in Shell {
   live mine = await Server.invitations.mine()
+  live account_holder = await Server.account.me()
 
   <title>"My interviews"</title>
   <hgroup class="reading-width">
     <h1>"My interviews"</h1>
     <p>"Talks with people who use your words to mean something else."</p>
   </hgroup>
-  if @mine.is_empty() {
+  if @account_holder.is_on_break {
+    <div class="alert reading-width">
+      <p>"You're on a break, so you'll get no new invitations. " <a href="/account">"Change that"</a></p>
+    </div>
+  } else if @mine.is_empty() {
     <div class="empty reading-width">
       <p>"You have no invitations yet. The more that you answer, the likelier a match is."</p>
       <a class="button" href="/my-words">"Go to my words"</a>
