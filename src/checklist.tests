@@ -91,6 +91,8 @@ test "a researcher follows the replies, and can cancel and invite again" with te
     expect accept_newest(study.ann) fails e and e.message.contains("has canceled")
     _ = study.invite("Ann", "Bo")
     expect not newest_invitation(study.bo).me.has_accepted
+    tab.click("Pairs")
+    expect tab.texts(css(".stage")) == ["Awaiting replies"]
   })
 }
 

@@ -1,6 +1,7 @@
 import tasks
 import test_tabs { css }
 import server/scenarios { wait }
+import ./answers { choose }
 import ./interview { in_room_four }
 import ./invitations { accept_newest, list_of }
 import ./main { play }
@@ -34,6 +35,15 @@ test "a researcher compares a pair, and invites them" with test_tabs {
       and tab.count(css(".stage")) == 1
     tab.click("Ann & Bo")
     expect not tab.is_visible("Send the invitation")
+  })
+}
+
+test "a pair aren't said to agree on an expression that neither uses" with test_tabs {
+  play(() => {
+    study = Study()
+    choose(study.bo, "extra", :not_used)
+    tab = study.admin.open_tab("/pairs/{study.id("Ann")}/{study.id("Bo")}")
+    expect tab.texts(css(".list strong")) == ["dead"]
   })
 }
 
