@@ -8,6 +8,7 @@ Each has the answer that the app goes by today.
 3. **How is a volunteer known to be an adult?** They declare that they're 18 or older. No birth date or document is asked for.
 4. **Does a fixed list outlive a volunteer who leaves the study?** Yes. Their answers are erased, but their name, the lists and the researchers' notes stay. An ethics board may want more erased.
 5. **Is there more than one study?** No. A server holds one, which all of its researchers share.
+6. **How much may a list give away?** It has to show that your partner uses each expression, and not as you do. Someone who changed their answers between several interviews with one partner could narrow a meaning down, so only a researcher can invite a pair again.
 
 ## Rules that must always hold
 
@@ -39,5 +40,19 @@ Each has the answer that the app goes by today.
 
 ### Secrets
 - A volunteer is never shown another's chosen meaning, or a researcher's notes.
-- Before both accept, a volunteer learns nothing about the other's answers, not even how many differ. Otherwise they could find them out by changing their own.
+- Before both accept, a volunteer isn't told which expressions differ, or how many. Otherwise they could find them out by changing their own.
 - Someone who is a volunteer, or has ever been invited to talk, can't be made a researcher.
+
+## Other rules that a user would notice
+- An expression has at most 12 meanings. Two current expressions, or two meanings of one, can't differ only in case or spacing.
+- An expression can be reworded or deleted until it's answered, and retired after that. A retired one keeps its answers, counts for no pair, and stays on lists that are fixed.
+- A pair with no differences isn't ranked, and can't be invited. Pairs that tie share a place, and are in order of name.
+- An invitation needs a place, and may have a time, which can't be in the past. Once that time passes, nobody can accept until a researcher changes it.
+- An acceptance stands when the time or place changes.
+- Either of a pair can withdraw, and a researcher can cancel, until the interview is finished. The pair can then be invited again.
+- Ticks and notes can be changed after an interview is over. The pair see the ticks.
+- Volunteers are mailed when they're invited, their list is ready, or the interview is rearranged or off, unless they did it themselves. The mail names nobody.
+- A volunteer on a break isn't ranked or invited, and keeps the invitations that they have. Leaving calls those off.
+- Disabling a volunteer's account cancels their open interviews and puts them on a break.
+- A researcher who is demoted can take part, though they may remember others' answers.
+- The downloads give volunteers' ids and not their names, and leave out the notes.

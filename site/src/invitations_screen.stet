@@ -18,7 +18,9 @@ view InvitationsScreen() at "/my-interviews" in Shell {
   </hgroup>
   if @account_holder.is_on_break {
     <div class="alert reading-width">
-      <p>"You're on a break, so you'll get no new invitations. " <a href="/account">"Change that"</a></p>
+      <p>
+        "You're on a break, so you'll get no new invitations. " <a href="/account">"Change that"</a>
+      </p>
     </div>
   } else if @mine.is_empty() {
     <div class="empty reading-width">
