@@ -19,10 +19,12 @@ Proved for every mutation (src/rules.stet):
 - Only a researcher changes expressions, invites, ticks or writes notes, and only available volunteers are invited.
 - An answer is one that its expression offers, and an answered expression keeps its phrase and its meanings.
 
+The helpers that decide "available", "offers" and "answered" serve both those rules and the code, and are only tested.
+
 Proved of single functions:
 - The ranking has every pair with a difference and no other, with the right counts, most first. Gathering the answers, ties, listing a pair only once, searching and paging are only tested.
 - The second acceptance of an open invitation makes the list, and a tick changes just that item. That the mutations then save this is only tested.
-- Another person's answer makes no difference to the two queries that give a volunteer their questions and interviews (src/secrecy.stet). That no other call or write gives away a meaning or a note is only tested, by playing scenes with and without the secret.
+- Changing another person's answer makes no difference to the two queries that give a volunteer their questions and interviews (src/secrecy.stet). That no other call or write gives away a meaning or a note is only tested, by playing scenes with and without the secret.
 
 Checked on every change, and tested: an expression has at least three meanings, and a pair has at most one open interview.
 
