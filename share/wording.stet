@@ -18,9 +18,9 @@ pub data Wording { phrase: Phrase, example: Example, meanings: Meanings }
 
 // Whether every answer to the `earlier` wording still says what it did.
 pub fn Wording.only_adds_to(self, earlier: Wording) -> Bool {
-  claim if result {
-    @phrase == earlier.phrase and every meaning in earlier.meanings { @meanings.has(meaning) }
-  }
+  claim result
+    == (Wording { ..self, meanings: earlier.meanings } == earlier
+      and every meaning in earlier.meanings { @meanings.has(meaning) })
 
   @phrase == earlier.phrase
     and @example == earlier.example
@@ -31,6 +31,8 @@ pub fn Wording.only_adds_to(self, earlier: Wording) -> Bool {
 pub type Answer = means(Int) | not_used
 
 pub fn Wording.offers(self, answer: Answer) -> Bool {
+  claim result == (answer is :not_used or any meaning in @meanings { answer == :means(meaning.id) })
+
   :means(id) = answer else return true
   @meanings.any(meaning => meaning.id == id)
 }

@@ -93,11 +93,16 @@ pub fn State.current_expressions(self) -> List<(Text, Expression)> {
   @expressions.all().to_list().filter(((_, expression)) => not expression.is_retired)
 }
 
+// The rules and the code both call these two, so only their claims would notice a slip in them.
 pub fn State.is_answered(self, expression_id: Text) -> Bool {
+  claim result == (any id: Text { @answers.row((expression_id, id)) is not none })
+
   @answers.count_under(expression_id) > 0
 }
 
 pub fn State.is_available(self, id: Str) -> Bool {
+  claim result == (@volunteers.row(id)?.is_on_break == false)
+
   @volunteers.get(id) is some(volunteer) and not volunteer.is_on_break
 }
 
