@@ -15,126 +15,160 @@ pub State is saved_state.Stored {
     })
   }
 
-  // The rules are written out here, since the prover can't follow a mutation's loops into helpers.
+  // The helpers are inline, since the prover can't follow a mutation's loops into other functions.
   fn rules(before: State, after: State, edit tx: Tx) {
     // A new table won't compile until it's listed here.
-    State { names, expressions, volunteers, answers, interviews, agreed_answers, notes } = after
-    is_researcher = tx.role >= Role.researcher.rank()
+    State {
+      names,
+      notes,
+      expressions: _,
+      volunteers: _,
+      answers: _,
+      interviews: _,
+      agreed_answers: _,
+    } = after
 
     only_own_name = names.all_changes(before.names, (id, _, _) => id == tx.user_id)
-    tx.guard_rule("only a researcher sets someone else's name", only_own_name or is_researcher)
+    tx.guard_rule("only a researcher sets someone else's name", only_own_name or is_researcher(tx))
 
-    kept_expressions = tx.keeps_rule(
-      "only a researcher lists or changes an expression",
-      is_researcher or expressions.all_changes(before.expressions, (_, _, _) => false),
-    )
-    proved require kept_expressions
-
-    kept_wording = tx.keeps_rule(
-      "an expression that has been answered can only gain meanings",
-      expressions.all_changes(before.expressions, (id, was, now) => {
-        earlier = was else return true
-        not before.is_answered(id)
-          or (now is some(edited) and edited.wording.only_adds_to(earlier.wording))
-      }),
-    )
-    proved require kept_wording
-
-    kept_adults = tx.keeps_rule(
-      "a volunteer declares for themselves that they're an adult",
-      volunteers.all_changes(before.volunteers, (id, was, _) => {
-        was is not none or (id == tx.user_id and not is_researcher)
-      }),
-    )
-    proved require kept_adults
-
-    kept_own_answers = tx.keeps_rule(
-      "only you give your answers, and only as a volunteer",
-      answers.all_changes(before.answers, (key, _, answer) => {
-        key.1 == tx.user_id
-          and (answer is none or (answer?.owner == tx.user_id and volunteers.has(tx.user_id)))
-      }),
-    )
-    proved require kept_own_answers
-
-    kept_offered = tx.keeps_rule(
-      "an answer is one that its expression offers",
-      answers.all_changes(before.answers, (key, _, stored) => {
-        if stored is none { return true }
-        answer = after.answer_of(key.0, key.1) else return false
-        expressions.get(key.0) is some(expression) and expression.wording.offers(answer)
-      }),
-    )
-    proved require kept_offered
-
-    kept_invitations = tx.keeps_rule(
-      "only a researcher invites, and only volunteers who are available",
-      interviews.all_changes(before.interviews, (_, was, now) => {
-        (none, some(new)) = (was, now) else return true
-        is_researcher and before.is_available(new.first.id) and before.is_available(new.second.id)
-      }),
-    )
-    proved require kept_invitations
-
-    kept_replies = tx.keeps_rule(
-      "nobody accepts or declines for someone else",
-      interviews.all_changes(before.interviews, (_, was, now) => {
-        new = now else return true
-        is_own_reply(was?.first, new.first, tx.user_id)
-          and is_own_reply(was?.second, new.second, tx.user_id)
-      }),
-    )
-    proved require kept_replies
-
-    kept_right_list = tx.keeps_rule(
-      "a list has just the expressions that counted when both had accepted",
-      interviews.all_changes(before.interviews, (_, was, now) => {
-        new = now else return true
-        if not new.both_accepted() { return new.topics.is_empty() }
-        if was is some(earlier) and earlier.both_accepted() { return true }
-        new.topics == before.topics_for(new.first.id, new.second.id)
-      }),
-    )
-    proved require kept_right_list
-
-    kept_fixed_list = tx.keeps_rule(
-      "once both have accepted, the list never changes",
-      interviews.all_changes(before.interviews, (_, was, now) => {
-        earlier = was else return true
-        not earlier.both_accepted()
-          or (now is some(new) and new.both_accepted() and new.topics == earlier.topics)
-      }),
-    )
-    proved require kept_fixed_list
-
-    kept_ticks = tx.keeps_rule(
-      "only a researcher ticks off an expression",
-      is_researcher
-        or interviews.all_changes(before.interviews, (_, was, now) => was?.covered == now?.covered),
-    )
-    proved require kept_ticks
+    expression_rules(before, after, edit tx)
+    volunteer_rules(before, after, edit tx)
+    answer_rules(before, after, edit tx)
+    invitation_rules(before, after, edit tx)
+    list_rules(before, after, edit tx)
+    copy_rules(before, after, edit tx)
 
     kept_notes = tx.keeps_rule(
       "only researchers write notes, and only for themselves",
-      notes.all_changes(before.notes, (_, _, now) => is_researcher and now?.owner == researchers),
+      notes.all_changes(
+        before.notes,
+        (_, _, now) => is_researcher(tx) and now?.owner == researchers,
+      ),
     )
     proved require kept_notes
-
-    tx.guard_rule(
-      "the answers behind a list are true copies, which only their owner can erase",
-      agreed_answers.all_changes(before.agreed_answers, (key, was, now) => {
-        if now is none {
-          key.0 == tx.user_id
-        } else {
-          was is none and now == answers.get((key.2, key.0))
-        }
-      }),
-    )
   }
+}
+
+fn is_researcher(tx: Tx) -> Bool { tx.role >= Role.researcher.rank() }
+
+inline fn expression_rules(before: State, after: State, edit tx: Tx) {
+  kept_expressions = tx.keeps_rule(
+    "only a researcher lists or changes an expression",
+    is_researcher(tx) or after.expressions.all_changes(before.expressions, (_, _, _) => false),
+  )
+  proved require kept_expressions
+
+  kept_wording = tx.keeps_rule(
+    "an expression that has been answered can only gain meanings",
+    after.expressions.all_changes(before.expressions, (id, was, now) => {
+      earlier = was else return true
+      not before.is_answered(id)
+        or (now is some(edited) and edited.wording.only_adds_to(earlier.wording))
+    }),
+  )
+  proved require kept_wording
+}
+
+inline fn volunteer_rules(before: State, after: State, edit tx: Tx) {
+  kept_adults = tx.keeps_rule(
+    "a volunteer declares for themselves that they're an adult",
+    after.volunteers.all_changes(before.volunteers, (id, was, _) => {
+      was is not none or (id == tx.user_id and not is_researcher(tx))
+    }),
+  )
+  proved require kept_adults
+}
+
+inline fn answer_rules(before: State, after: State, edit tx: Tx) {
+  kept_own_answers = tx.keeps_rule(
+    "only you give your answers, and only as a volunteer",
+    after.answers.all_changes(before.answers, (key, _, answer) => {
+      key.1 == tx.user_id
+        and (answer is none or (answer?.owner == tx.user_id and after.volunteers.has(tx.user_id)))
+    }),
+  )
+  proved require kept_own_answers
+
+  kept_offered = tx.keeps_rule(
+    "an answer is one that its expression offers",
+    after.answers.all_changes(before.answers, (key, _, stored) => {
+      if stored is none { return true }
+      answer = after.answer_of(key.0, key.1) else return false
+      after.expressions.get(key.0) is some(expression) and expression.wording.offers(answer)
+    }),
+  )
+  proved require kept_offered
+}
+
+inline fn invitation_rules(before: State, after: State, edit tx: Tx) {
+  kept_invitations = tx.keeps_rule(
+    "only a researcher invites, and only volunteers who are available",
+    after.interviews.all_changes(before.interviews, (_, was, now) => {
+      (none, some(new)) = (was, now) else return true
+      is_researcher(tx) and before.is_available(new.first.id) and before.is_available(new.second.id)
+    }),
+  )
+  proved require kept_invitations
+
+  kept_replies = tx.keeps_rule(
+    "nobody accepts or declines for someone else",
+    after.interviews.all_changes(before.interviews, (_, was, now) => {
+      new = now else return true
+      is_own_reply(was?.first, new.first, tx.user_id)
+        and is_own_reply(was?.second, new.second, tx.user_id)
+    }),
+  )
+  proved require kept_replies
 }
 
 // A guest starts with no reply, is never replaced, and is the only one who can reply.
 fn is_own_reply(was: Guest?, now: Guest, user_id: Str) -> Bool {
   earlier = was else Guest { id: now.id }
   now == earlier or (now.id == earlier.id and now.id == user_id)
+}
+
+inline fn list_rules(before: State, after: State, edit tx: Tx) {
+  kept_right_list = tx.keeps_rule(
+    "a list has just the expressions that counted when both had accepted",
+    after.interviews.all_changes(before.interviews, (_, was, now) => {
+      new = now else return true
+      if not new.both_accepted() { return new.topics.is_empty() }
+      if was is some(earlier) and earlier.both_accepted() { return true }
+      new.topics == before.topics_for(new.first.id, new.second.id)
+    }),
+  )
+  proved require kept_right_list
+
+  kept_fixed_list = tx.keeps_rule(
+    "once both have accepted, the list never changes",
+    after.interviews.all_changes(before.interviews, (_, was, now) => {
+      earlier = was else return true
+      not earlier.both_accepted()
+        or (now is some(new) and new.both_accepted() and new.topics == earlier.topics)
+    }),
+  )
+  proved require kept_fixed_list
+
+  kept_ticks = tx.keeps_rule(
+    "only a researcher ticks off an expression",
+    is_researcher(tx)
+      or after.interviews.all_changes(
+        before.interviews,
+        (_, was, now) => was?.covered == now?.covered,
+      ),
+  )
+  proved require kept_ticks
+}
+
+inline fn copy_rules(before: State, after: State, edit tx: Tx) {
+  tx.guard_rule(
+    "the answers behind a list are true copies, which only their owner can erase",
+    after.agreed_answers.all_changes(before.agreed_answers, (key, was, now) => {
+      if now is none {
+        key.0 == tx.user_id
+      } else {
+        was is none and now == after.answers.get((key.2, key.0))
+      }
+    }),
+  )
 }
