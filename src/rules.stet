@@ -36,6 +36,7 @@ pub State is saved_state.Stored {
     answer_rules(before, after, edit tx)
     invitation_rules(before, after, edit tx)
     list_rules(before, after, edit tx)
+    progress_rules(before, after, edit tx)
     copy_rules(before, after, edit tx)
 
     kept_notes = tx.keeps_rule(
@@ -148,6 +149,34 @@ inline fn list_rules(before: State, after: State, edit tx: Tx) {
     }),
   )
   proved require kept_fixed_list
+}
+
+inline fn progress_rules(before: State, after: State, edit tx: Tx) {
+  kept_interviews = tx.keeps_rule(
+    "an invitation or interview is never deleted",
+    after.interviews.all_changes(before.interviews, (_, _, now) => now is not none),
+  )
+  proved require kept_interviews
+
+  kept_closed = tx.keeps_rule(
+    "once an interview is over or off, only its ticks change",
+    after.interviews.all_changes(before.interviews, (_, was, now) => {
+      (some(earlier), some(new)) = (was, now) else return true
+      earlier.stage is :invited | :agreed
+        or (new.stage == earlier.stage
+          and new.plan == earlier.plan
+          and new.first == earlier.first
+          and new.second == earlier.second)
+    }),
+  )
+  proved require kept_closed
+
+  kept_plans = tx.keeps_rule(
+    "only a researcher rearranges an interview",
+    is_researcher(tx)
+      or after.interviews.all_changes(before.interviews, (_, was, now) => was?.plan == now?.plan),
+  )
+  proved require kept_plans
 
   kept_ticks = tx.keeps_rule(
     "only a researcher ticks off an expression",
@@ -158,6 +187,31 @@ inline fn list_rules(before: State, after: State, edit tx: Tx) {
       ),
   )
   proved require kept_ticks
+
+  kept_stages = tx.keeps_rule(
+    "a stage follows from the pair's replies, unless a researcher cancels or finishes",
+    after.interviews.all_changes(before.interviews, (_, was, now) => {
+      new = now else return true
+      earlier = was else return new.stage is :invited
+      is_proper_step(earlier, new, is_researcher(tx))
+    }),
+  )
+  proved require kept_stages
+}
+
+fn is_proper_step(was: Interview, now: Interview, by_researcher: Bool) -> Bool {
+  if now.stage is :declined { return has_dropout(now) or was.stage is :declined }
+  if has_dropout(now) and not has_dropout(was) { return false }
+  if now.both_accepted() and not was.both_accepted() {
+    return if now.topics.is_empty() { now.stage is :lapsed } else { now.stage is :agreed }
+  }
+
+  if now.stage == was.stage { return true }
+  by_researcher and (now.stage is :canceled or (now.stage is :finished and was.both_accepted()))
+}
+
+fn has_dropout(saved: Interview) -> Bool {
+  saved.first.has_dropped_out or saved.second.has_dropped_out
 }
 
 inline fn copy_rules(before: State, after: State, edit tx: Tx) {

@@ -1,10 +1,11 @@
 // These tests break each rule in rules.stet on purpose. The mutations never do, so nothing else
 // would notice if a rule were weakened or removed.
+import ../share/plan { Plan, Stage }
 import ../share/wording { worded }
 import ./interview { in_room_four }
 
 // Rae is the researcher, and Ann, Bo and Cy are volunteers. Ann has accepted a talk with Bo, and
-// has agreed on one with Cy.
+// has agreed on one with Cy. She has an earlier one with Cy at each of the closed stages.
 fn sample_state() -> State {
   var db = State {}
   db.expressions.insert("salty", Expression { wording: worded("salty") })
@@ -13,6 +14,7 @@ fn sample_state() -> State {
   put_answer(edit db, "bo", :means(2))
   db.interviews.insert("halfway", halfway())
   db.interviews.insert("agreed", agreed())
+  for saved in closed() { db.interviews.insert(saved.stage.name, saved) }
   db.agreed_answers.insert(("ann", "agreed", "salty"), Private("ann", Answer.means(1)))
   db
 }
@@ -24,6 +26,16 @@ fn halfway() -> Interview { Interview("ann", "bo", in_room_four).accepted_by("an
 
 fn agreed() -> Interview {
   Interview("ann", "cy", in_room_four).accepted_by("ann", []).accepted_by("cy", [salty])
+}
+
+fn closed() -> List<Interview> {
+  offered = Interview("ann", "cy", in_room_four).accepted_by("cy", [])
+  [
+    agreed().finished(),
+    offered.canceled(),
+    offered.declined_by("ann"),
+    offered.accepted_by("ann", []),
+  ]
 }
 
 fn put_answer(edit db: State, id: Str, answer: Answer) {
@@ -118,6 +130,52 @@ test "once both have accepted, the list never changes" {
 test "only a researcher ticks off an expression" {
   expect broken_by_saving("rae", "agreed", agreed().with_tick("salty", true)) == ""
   expect broken_by_saving("ann", "agreed", agreed().with_tick("salty", true)).contains("ticks off")
+}
+
+test "an invitation or interview is never deleted" {
+  id = each("halfway", "canceled", "declined")
+  expect broken_rule(each("ann", "rae"), db => db.interviews.remove(id)).contains("never deleted")
+}
+
+const in_the_cafe = Plan { starts_at: none, place: "The cafe" }
+
+test "once an interview is over or off, only its ticks change" {
+  (user_id, saved) = (each("ann", "rae"), closed()[each(0..4)])
+  reopened = Interview { ..saved, stage: if saved.both_accepted() { :agreed } else { :invited } }
+  moved = Interview { ..saved, plan: in_the_cafe }
+  expect broken_by_saving(user_id, saved.stage.name, each(reopened, moved)).contains("over or off")
+
+  first = Guest { ..saved.first, has_dropped_out: not saved.first.has_dropped_out }
+  expect broken_by_saving("ann", saved.stage.name, Interview { ..saved, first })
+    .contains("over or off")
+  expect broken_by_saving("rae", "finished", agreed().finished().with_tick("salty", true)) == ""
+}
+
+test "only a researcher rearranges an interview" {
+  moved = Interview { ..agreed(), plan: in_the_cafe }
+  expect broken_by_saving("rae", "agreed", moved) == ""
+  expect broken_by_saving(each("ann", "bo"), "agreed", moved).contains("rearranges")
+}
+
+test "only a researcher cancels or finishes, and only an agreed interview is finished" {
+  ended = each(agreed().canceled(), agreed().finished())
+  expect broken_by_saving("rae", "agreed", ended) == ""
+  expect broken_by_saving(each("ann", "bo"), "agreed", ended).contains("a stage follows")
+  expect broken_by_saving("rae", "halfway", Interview { ..halfway(), stage: :finished })
+    .contains("a stage follows")
+}
+
+test "any other stage follows from the pair's replies" {
+  (rule, stage) = ("a stage follows", each(Stage.agreed, :declined, :lapsed))
+  expect broken_by_saving(each("ann", "rae"), "halfway", Interview { ..halfway(), stage })
+    .contains(rule)
+  expect broken_by_saving("rae", "new", Interview { ..Interview("bo", "cy", in_room_four), stage })
+    .contains(rule)
+
+  still_on = Interview { ..agreed().declined_by("ann"), stage: :agreed }
+  expect broken_by_saving("ann", "agreed", still_on).contains(rule)
+  lapsed_with_list = Interview { ..halfway().accepted_by("bo", [salty]), stage: :lapsed }
+  expect broken_by_saving("bo", "halfway", lapsed_with_list).contains(rule)
 }
 
 test "the answers behind a list are true copies, which only their owner can erase" {
