@@ -69,6 +69,11 @@ pub fn asked_wording(db: State, _me: Participant, id: Str) -> Wording {
 
 // The oldest is first.
 pub fn own_interviews(db: State, me: Participant) -> List<(Text, Interview)> {
+  claim every (id, saved) in result { db.interviews.row(id) == saved and saved.has_guest(me.id) }
+  claim every id: Text {
+    if db.interviews.row(id) is some(saved) and saved.has_guest(me.id) { result.has((id, saved)) }
+  }
+
   db.interviews.all_with_key(it => it.guest, me.id).to_list()
 }
 

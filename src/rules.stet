@@ -48,7 +48,51 @@ pub State is saved_state.Stored {
     )
     proved require kept_notes
   }
+
+  // These are true of all the rows, so a release also tests them on the data that it starts with.
+  fn invariants(before: State, after: State, edit checks: saved_state.Checks) {
+    State { expressions, volunteers, answers, .. } = after
+
+    kept_sources = checks.keeps_rule(
+      "an answer is an enrolled volunteer's, to a listed expression",
+      answers.all_changes(before.answers, (key, _, now) => {
+        now is none or (expressions.has(key.0) and volunteers.has(key.1) and now?.owner == key.1)
+      }),
+    )
+    proved require kept_sources
+
+    kept_answered = checks.keeps_rule(
+      "an expression outlasts its answers",
+      expressions.all_changes(before.expressions, (id, _, now) => {
+        now is not none or not after.is_answered(id)
+      }),
+    )
+    proved require kept_answered
+
+    kept_answers_erased = checks.keeps_rule(
+      "leaving erases all of a volunteer's answers",
+      volunteers.all_changes(before.volunteers, (id, _, now) => {
+        now is not none or expressions.all().keys().all(asked => not answers.has((asked, id)))
+      }),
+    )
+    proved require kept_answers_erased
+
+    proved require if before.is_valid() and checks.have_passed() { after.is_valid() }
+  }
 }
+
+// No answer is kept for someone who has left or never enrolled, or under another's name.
+pub spec fn State.is_valid(self) -> Bool {
+  every key: (Text, Text) {
+    if @answers.row(key) is some(answer) {
+      @expressions.row(key.0) is not none
+        and @volunteers.row(key.1) is not none
+        and answer.owner == key.1
+    }
+  }
+}
+
+pub proof fn new_state_is_valid() { claim State {}.is_valid() }
 
 fn is_researcher(tx: Tx) -> Bool { tx.role >= Role.researcher.rank() }
 
@@ -78,6 +122,42 @@ inline fn volunteer_rules(before: State, after: State, edit tx: Tx) {
     }),
   )
   proved require kept_adults
+
+  // A researcher puts someone on a break by disabling their account.
+  kept_standing = tx.keeps_rule(
+    "only you end your break or take yourself out of the study",
+    after.volunteers.all_changes(before.volunteers, (id, was, now) => {
+      earlier = was else return true
+      id == tx.user_id or (is_researcher(tx) and now == Volunteer { ..earlier, is_on_break: true })
+    }),
+  )
+  proved require kept_standing
+
+  kept_called_off = tx.keeps_rule(
+    "leaving calls off a volunteer's open interviews",
+    after.volunteers.all_changes(before.volunteers, (id, _, now) => {
+      now is not none or not after.has_open_interview(id)
+    }),
+  )
+  proved require kept_called_off
+
+  kept_copies_erased = tx.keeps_rule(
+    "leaving erases the copies of a volunteer's answers",
+    after.volunteers.all_changes(before.volunteers, (id, _, now) => {
+      now is not none or after.agreed_answers.count_under(id) == 0
+    }),
+  )
+  proved require kept_copies_erased
+}
+
+pub fn State.has_open_interview(self, id: Text) -> Bool {
+  claim result == (any key: Text {
+    @interviews.row(key) is some(saved)
+      and (saved.first.id == id or saved.second.id == id)
+      and saved.stage is :invited | :agreed
+  })
+
+  @interviews.all_with_key(it => it.guest, id).to_list().any(((_, saved)) => saved.stage.is_open())
 }
 
 inline fn answer_rules(before: State, after: State, edit tx: Tx) {

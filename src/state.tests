@@ -5,11 +5,13 @@ import ../share/wording { worded }
 import ./interview { in_room_four }
 
 // Rae is the researcher, and Ann, Bo and Cy are volunteers. Ann has accepted a talk with Bo, and
-// has agreed on one with Cy. She has an earlier one with Cy at each of the closed stages.
+// has agreed on one with Cy. She has an earlier one with Cy at each of the closed stages. Eve is a
+// volunteer who is on a break.
 fn sample_state() -> State {
   var db = State {}
   db.expressions.insert("salty", Expression { wording: worded("salty") })
   for id in ["ann", "bo", "cy"] { enroll(edit db, id) }
+  set_on_break(edit db, "eve", true)
   put_answer(edit db, "ann", :means(1))
   put_answer(edit db, "bo", :means(2))
   db.interviews.insert("halfway", halfway())
@@ -74,6 +76,39 @@ test "a volunteer declares for themselves that they're an adult" {
   expect broken_rule("rae", db => enroll(edit db, "rae")).contains("an adult")
 }
 
+fn set_on_break(edit db: State, id: Str, is_on_break: Bool) {
+  db.volunteers.put(id, Volunteer { declared_adult_at: Moment.epoch(), is_on_break })
+}
+
+test "only you end your break or take yourself out of the study" {
+  rule = "only you end your break"
+  expect broken_rule("eve", db => set_on_break(edit db, "eve", false)) == ""
+  expect broken_rule(each("ann", "rae"), db => set_on_break(edit db, "eve", false)).contains(rule)
+  expect broken_rule(each("bo", "rae"), db => set_on_break(edit db, "bo", true)) == ""
+  expect broken_rule("ann", db => set_on_break(edit db, "bo", true)).contains(rule)
+  expect broken_rule("eve", db => db.volunteers.remove("eve")) == ""
+  expect broken_rule(each("ann", "rae"), db => db.volunteers.remove("eve")).contains(rule)
+}
+
+type Leftover = interview | answer | copied_answer
+
+fn broken_by_leaving(leftover: Leftover?) -> Text {
+  broken_rule("ann", db => {
+    db.volunteers.remove("ann")
+    db.interviews.put("halfway", halfway().declined_by("ann"))
+    if leftover != :interview { db.interviews.put("agreed", agreed().declined_by("ann")) }
+    if leftover != :answer { db.answers.remove(("salty", "ann")) }
+    if leftover != :copied_answer { db.agreed_answers.remove(("ann", "agreed", "salty")) }
+  })
+}
+
+test "someone who leaves has no open interview, answer or copy of one left" {
+  expect broken_by_leaving(none) == ""
+  expect broken_by_leaving(:interview).contains("calls off")
+  expect broken_by_leaving(:answer).contains("erases all")
+  expect broken_by_leaving(:copied_answer).contains("erases the copies")
+}
+
 test "only you give your answers, and only as a volunteer" {
   rule = "only you give your answers"
   expect broken_rule("ann", db => put_answer(edit db, "ann", :not_used)) == ""
@@ -104,7 +139,9 @@ fn broken_by_saving(user_id: Str, id: Str, saved: Interview) -> Text {
 test "only a researcher invites, and only volunteers who are available" {
   expect broken_by_saving("rae", "new", Interview("bo", "cy", in_room_four)) == ""
   expect broken_by_saving("bo", "new", Interview("bo", "cy", in_room_four)).contains("invites")
-  expect broken_by_saving("rae", "new", Interview("bo", "di", in_room_four)).contains("invites")
+  absent = each("di", "eve")
+  expect broken_by_saving("rae", "new", Interview("bo", absent, in_room_four)).contains("invites")
+  expect broken_by_saving("rae", "new", Interview(absent, "bo", in_room_four)).contains("invites")
 }
 
 test "nobody accepts or declines for someone else" {

@@ -1,7 +1,7 @@
 // Taking part in the study.
 import calls
 import server/backend { Tx, User }
-import ./access
+import ./access { Participant }
 import ./state { State, Volunteer }
 
 export mutation enroll(edit db: State, edit tx: Tx, is_adult: Bool) {
@@ -22,12 +22,40 @@ export mutation set_on_break(user: User, edit db: State, is_on_break: Bool) {
 
 // Erases their answers, and drops out of their open interviews. Lists that are fixed stay.
 export mutation leave(user: User, edit db: State) {
-  me = access.participant(db, user)
-  for (id, saved) in access.own_interviews(db, me) {
-    if saved.stage.is_open() { db.interviews.put(id, saved.declined_by(me.id)) }
+  claim succeeds == (old db).volunteers.has(user.id)
+  claim if succeeds {
+    not db.volunteers.has(user.id) and not db.has_open_interview(user.id)
   }
 
-  for id in db.expressions.all().keys() { db.answers.remove((id, me.id)) }
-  for key in db.agreed_answers.all().under(me.id).keys() { db.agreed_answers.remove(key) }
+  claim if (old db).is_valid() { db.is_valid() }
+
+  me = access.participant(db, user)
+  drop_out(edit db, me)
+  erase_answers(edit db, me)
   db.volunteers.remove(me.id)
+}
+
+// These two are inline, so that the proofs of the saved rules can follow their loops.
+inline fn drop_out(edit db: State, me: Participant) {
+  own = access.own_interviews(db, me)
+  for done, (id, saved) in own {
+    invariant every key: Text {
+      if db.interviews.row(key) is some(row) and row.has_guest(me.id) and row.stage.is_open() {
+        own[done..].has((key, row))
+      }
+    }
+
+    if saved.stage.is_open() { db.interviews.put(id, saved.declined_by(me.id)) }
+  }
+}
+
+inline fn erase_answers(edit db: State, me: Participant) {
+  listed = db.expressions.all().keys()
+  for done, id in listed {
+    invariant every erased in listed[..done] { db.answers.row((erased, me.id)) is none }
+
+    db.answers.remove((id, me.id))
+  }
+
+  _ = db.agreed_answers.remove_range(:under(me.id))
 }
