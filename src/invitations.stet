@@ -3,7 +3,7 @@ import calls { Seen }
 import server/backend { Now, Tx, User }
 import ../share/plan { Plan, Stage }
 import ./access
-import ./interview { Interview }
+import ./interview { Interview, Topic }
 import ./interviews { NamedGuest }
 import ./state { State }
 
@@ -55,18 +55,28 @@ export mutation accept(user: User, edit db: State, edit tx: Tx, id: Text, seen: 
   }
 
   accepted = saved.accepted_by(me.id, db.topics_for(saved.first.id, saved.second.id))
-  copy_answers(edit db, id, accepted)
+  copy_answers(edit db, accepted.first.id, id, accepted.topics)
+  copy_answers(edit db, accepted.second.id, id, accepted.topics)
+  prove db.has_copies_for(id, accepted)
   db.interviews.put(id, accepted)
 }
 
 // Either of them may change an answer later, and the researcher still needs the ones that made the
 // list. The rows are copied without being opened.
-fn copy_answers(edit db: State, id: Str, accepted: Interview) {
-  for topic in accepted.topics {
-    for guest in [accepted.first, accepted.second] {
-      if db.answers.get((topic.expression_id, guest.id)) is some(answer) {
-        db.agreed_answers.put((guest.id, id, topic.expression_id), answer)
+inline fn copy_answers(edit db: State, guest_id: Text, id: Text, topics: [Topic]) {
+  for done, topic in topics {
+    invariant every key: (Text, Text, Text) {
+      if (old db).agreed_answers.has(key) { db.agreed_answers.has(key) }
+    }
+
+    invariant every copied in topics[..done] {
+      if db.answers.has((copied.expression_id, guest_id)) {
+        db.agreed_answers.has((guest_id, id, copied.expression_id))
       }
+    }
+
+    if db.answers.get((topic.expression_id, guest_id)) is some(answer) {
+      db.agreed_answers.put((guest_id, id, topic.expression_id), answer)
     }
   }
 }

@@ -296,13 +296,40 @@ fn has_dropout(saved: Interview) -> Bool {
 
 inline fn copy_rules(before: State, after: State, edit tx: Tx) {
   tx.guard_rule(
-    "the answers behind a list are true copies, which only their owner can erase",
-    after.agreed_answers.all_changes(before.agreed_answers, (key, was, now) => {
-      if now is none {
-        key.0 == tx.user_id
-      } else {
-        was is none and now == after.answers.get((key.2, key.0))
-      }
+    "a copy of an answer is never replaced",
+    after.agreed_answers.all_changes(
+      before.agreed_answers,
+      (_, was, now) => was is none or now is none,
+    ),
+  )
+
+  kept_true_copies = tx.keeps_rule(
+    "the answers behind a list are true copies, made with it, which only their owner can erase",
+    after.agreed_answers.all_changes(before.agreed_answers, (key, _, now) => {
+      if now is none { return key.0 == tx.user_id }
+      now == after.answers.get((key.2, key.0))
+        and makes_list(before.interviews.get(key.1), after.interviews.get(key.1))
     }),
   )
+  proved require kept_true_copies
+
+  kept_all_copies = tx.keeps_rule(
+    "each item on a new list gets a copy of both answers",
+    after.interviews.all_changes(before.interviews, (id, was, now) => {
+      new = now else return true
+      not makes_list(was, now) or after.has_copies_for(id, new)
+    }),
+  )
+  proved require kept_all_copies
+}
+
+fn makes_list(was: Interview?, now: Interview?) -> Bool {
+  now?.both_accepted() == true and was?.both_accepted() != true
+}
+
+pub fn State.has_copies_for(self, id: Text, saved: Interview) -> Bool {
+  saved.topics.all(topic => {
+    @agreed_answers.has((saved.first.id, id, topic.expression_id))
+      and @agreed_answers.has((saved.second.id, id, topic.expression_id))
+  })
 }

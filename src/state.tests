@@ -144,9 +144,20 @@ test "only a researcher invites, and only volunteers who are available" {
   expect broken_by_saving("rae", "new", Interview(absent, "bo", in_room_four)).contains("invites")
 }
 
+// Replaces the halfway interview, and copies these volunteers' answers to what's on its list.
+fn save_with_copies(edit db: State, saved: Interview, volunteer_ids: [Str]) {
+  db.interviews.put("halfway", saved)
+  for topic in saved.topics {
+    for id in volunteer_ids {
+      answer = db.answers.get((topic.expression_id, id)) else panic("they've answered")
+      db.agreed_answers.put((id, "halfway", topic.expression_id), answer)
+    }
+  }
+}
+
 test "nobody accepts or declines for someone else" {
   replied = each(halfway().accepted_by("bo", [salty]), halfway().declined_by("bo"))
-  expect broken_by_saving("bo", "halfway", replied) == ""
+  expect broken_rule("bo", db => save_with_copies(edit db, replied, ["ann", "bo"])) == ""
   expect broken_by_saving(each("ann", "rae"), "halfway", replied).contains("for someone else")
   presumed = Interview("bo", "cy", in_room_four).accepted_by("bo", [])
   expect broken_by_saving("rae", "new", presumed).contains("for someone else")
@@ -222,6 +233,33 @@ test "the answers behind a list are true copies, which only their owner can eras
   forged = Private("bo", Answer.means(3))
   expect broken_rule("bo", db => db.agreed_answers.put(("bo", "halfway", "salty"), forged))
     .contains("true copies")
+}
+
+test "a copy is made with its list, of the answer that's saved, and is never replaced" {
+  accepted = halfway().accepted_by("bo", [salty])
+  with_forgery = broken_rule("bo", db => {
+    save_with_copies(edit db, accepted, ["ann"])
+    db.agreed_answers.put(("bo", "halfway", "salty"), Private("bo", Answer.means(3)))
+  })
+
+  expect with_forgery.contains("true copies")
+
+  true_copy = Private("bo", Answer.means(2))
+  expect broken_rule("bo", db => db.agreed_answers.put(("bo", "halfway", "salty"), true_copy))
+    .contains("made with it")
+
+  with_update = broken_rule("ann", db => {
+    put_answer(edit db, "ann", :means(3))
+    db.agreed_answers.put(("ann", "agreed", "salty"), Private("ann", Answer.means(3)))
+  })
+
+  expect with_update.contains("never replaced")
+}
+
+test "each item on a new list gets a copy of both answers" {
+  (accepted, copied) = (halfway().accepted_by("bo", [salty]), each("ann", "bo"))
+  expect broken_rule("bo", db => save_with_copies(edit db, accepted, [copied]))
+    .contains("both answers")
 }
 
 test "only researchers write notes, and only for themselves" {

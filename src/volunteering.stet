@@ -39,6 +39,7 @@ export mutation leave(user: User, edit db: State) {
 inline fn drop_out(edit db: State, me: Participant) {
   own = access.own_interviews(db, me)
   for done, (id, saved) in own {
+    invariant every key: Text { db.interviews.row(key)?.both_accepted() == (old db).interviews.row(key)?.both_accepted() }
     invariant every key: Text {
       if db.interviews.row(key) is some(row) and row.has_guest(me.id) and row.stage.is_open() {
         own[done..].has((key, row))
