@@ -22,8 +22,10 @@ pub fn check_may_enroll(tx: Tx) {
 }
 
 pub fn check_may_have_role(db: State, id: Text, role: Role) {
+  claim succeeds == (role is :volunteer or not (db.volunteers.has(id) or db.was_ever_invited(id)))
+
   if role is :volunteer { return }
-  if db.interviews.count_by(it => it.guest, id) > 0 {
+  if db.was_ever_invited(id) {
     fail calls.invalid("They've been invited to talk, so they mustn't see their partner's answers.")
   }
 

@@ -79,7 +79,7 @@ Invitation is backend.Change {
   fn save(self, staff: Staff, edit db: State, edit tx: Tx) {
     if @role is not :volunteer { roles.check_at_least(staff.role, :admin) }
     member = password_reset.invite(edit tx, @email, members.as_staff(staff), database)
-    members.set_role(edit tx, member.id, @role.rank(), members.as_staff(staff), database)
+    give_role(staff, db, edit tx, member.id, @role)
     db.names.put(member.id, @name)
   }
 }
@@ -92,6 +92,19 @@ export mutation withdraw(staff: Staff, edit db: State, edit tx: Tx, id: Text) {
 
 export mutation set_role(staff: Staff, edit db: State, edit tx: Tx, id: Text, role: Role) {
   roles.check_at_least(staff.role, :admin)
+  give_role(staff, db, edit tx, id, role)
+}
+
+// main.stet claims that nothing else changes an account's role.
+pub fn give_role(staff: Staff, db: State, edit tx: Tx, id: Text, role: Role) {
+  claim before members.set_role(_, given_id, rank, _, _) {
+    rank < Role.researcher.rank()
+      or (staff.role >= Role.admin.rank()
+        and not db.volunteers.has(given_id)
+        and not db.was_ever_invited(given_id))
+  }
+
+  if role is not :volunteer { roles.check_at_least(staff.role, :admin) }
   access.check_may_have_role(db, id, role)
   members.set_role(edit tx, id, role.rank(), members.as_staff(staff), database)
 }

@@ -1,6 +1,7 @@
+import tasks
 import test_tabs { css }
-import server/scenarios { TestClient, anonymous, checkpoint }
-import ./account { mailed_code, signed_in }
+import server/scenarios { TestClient, anonymous, checkpoint, start }
+import ./account { joined, mailed_code, signed_in }
 import ./invitations { newest_invitation }
 import ./main { play }
 import ./people
@@ -91,5 +92,31 @@ test "a volunteer can't be made a researcher, and so see their partner's answers
     expect study.admin.send(Server.people.set_role(study.id("Bo"), :admin)) fails e
       and e.message.contains("leave the study")
     expect study.admin.send(Server.people.invite("Cy", "Cy@example.com", :researcher)) fails _
+  })
+}
+
+test "someone who enrolls just as they're promoted gets one or the other" with scenarios {
+  play(() => {
+    (admin, ann) = (signed_in("admin"), joined("ann"))
+    promoting = Server.people.set_role(id_of(admin, "ann"), :researcher)
+    replies = simulate(only: [], () => tasks.map_index(2, i => {
+      if i == 0 {
+        admin.post_call(promoting)
+      } else {
+        ann.post_call(Server.volunteering.enroll(true))
+      }
+    }))
+
+    me = ann.send(Server.account.me())
+    expect me.is_enrolled == (me.role is :volunteer)
+    expect replies.map(reply => reply.end is :status(200)) == [not me.is_enrolled, me.is_enrolled]
+  })
+}
+
+test "ADMIN_EMAIL doesn't make a volunteer an admin" with scenarios {
+  play(() => {
+    ann = volunteering.enrolled("ann")
+    start(["ADMIN_EMAIL=ann@example.com"])
+    expect ann.send(Server.account.me()).role is :volunteer
   })
 }

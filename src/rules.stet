@@ -32,6 +32,7 @@ pub State is saved_state.Stored {
     tx.guard_rule("only a researcher sets someone else's name", only_own_name or is_researcher(tx))
 
     expression_rules(before, after, edit tx)
+    role_rules(before, after, edit tx)
     volunteer_rules(before, after, edit tx)
     answer_rules(before, after, edit tx)
     invitation_rules(before, after, edit tx)
@@ -112,6 +113,31 @@ inline fn expression_rules(before: State, after: State, edit tx: Tx) {
     }),
   )
   proved require kept_wording
+}
+
+// A researcher sees every answer, so these are what keep a partner's meanings secret.
+inline fn role_rules(before: State, after: State, edit tx: Tx) {
+  kept_out = tx.keeps_rule(
+    "someone whose saved role is a researcher's doesn't enroll",
+    after.volunteers.all_changes(before.volunteers, (id, was, _) => {
+      was is not none or (tx.members.get(id)?.role else 0) < Role.researcher.rank()
+    }),
+  )
+  proved require kept_out
+
+  // The prover doesn't know that `new_roles` starts out empty, so these two are only guarded here.
+  // They're proved of people.give_role.
+  promoted = tx.members.new_roles().filter(given => given.role >= Role.researcher.rank())
+  tx.guard_rule(
+    "someone who is a volunteer, or has been invited to talk, isn't made a researcher",
+    promoted.all(
+      given => not after.volunteers.has(given.id) and not after.was_ever_invited(given.id)
+    ),
+  )
+  tx.guard_rule(
+    "only an admin makes someone a researcher",
+    promoted.is_empty() or tx.role >= Role.admin.rank(),
+  )
 }
 
 inline fn volunteer_rules(before: State, after: State, edit tx: Tx) {

@@ -93,7 +93,7 @@ pub fn State.current_expressions(self) -> List<(Text, Expression)> {
   @expressions.all().to_list().filter(((_, expression)) => not expression.is_retired)
 }
 
-// The rules and the code both call these two, so only their claims would notice a slip in them.
+// The rules and the code both call these three, so only their claims would notice a slip in them.
 pub fn State.is_answered(self, expression_id: Text) -> Bool {
   claim result == (any id: Text { @answers.row((expression_id, id)) is not none })
 
@@ -104,6 +104,14 @@ pub fn State.is_available(self, id: Str) -> Bool {
   claim result == (@volunteers.row(id)?.is_on_break == false)
 
   @volunteers.get(id) is some(volunteer) and not volunteer.is_on_break
+}
+
+pub fn State.was_ever_invited(self, id: Text) -> Bool {
+  claim result == (any key: Text {
+    @interviews.row(key) is some(saved) and (saved.first.id == id or saved.second.id == id)
+  })
+
+  @interviews.count_by(it => it.guest, id) > 0
 }
 
 // The expressions that count for a pair now. This reads both of their answers, and gives out

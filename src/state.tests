@@ -54,6 +54,10 @@ fn broken_rule(user_id: Str, make_edit: fn(edit State)) -> Text {
   role: Role = if user_id == "rae" { :researcher } else { :volunteer }
   var after = copy before, tx = saved_state.fake_tx(user_id, Moment.epoch(), role.rank())
   make_edit(edit after)
+  rule_broken_by(before, after, edit tx)
+}
+
+fn rule_broken_by(before: State, after: State, edit tx: Tx) -> Text {
   saved_state.run_rules(before, after, edit tx)
   if tx.broken_rule is some(rule) { "{rule.text()}" } else { "" }
 }
@@ -268,4 +272,50 @@ test "only researchers write notes, and only for themselves" {
   expect broken_rule("ann", db => db.notes.put("agreed", Private(researchers, note)))
     .contains("notes")
   expect broken_rule("rae", db => db.notes.put("agreed", Private("ann", note))).contains("notes")
+}
+
+// ## Roles
+
+// Adds an account, and returns its id.
+fn add_with_role(edit tx: Tx, role: Role) -> Text {
+  id = members.add_account(edit tx, "di@example.com", members.no_password(), database).id
+  members.set_role(edit tx, id, role.rank(), members.allowed_by_app(), database)
+  id
+}
+
+// `add_past` saves what the account had done before it was given the role.
+fn broken_by_giving(giver: Role, role: Role, add_past: fn(edit State, Str)) -> Text {
+  var db = sample_state(), tx = saved_state.fake_tx("rae", Moment.epoch(), giver.rank())
+  add_past(edit db, add_with_role(edit tx, role))
+  rule_broken_by(db, db, edit tx)
+}
+
+test "only an admin makes someone a researcher" {
+  role = each(Role.researcher, :admin)
+  expect broken_by_giving(:admin, role, (_, _) => {}) == ""
+  expect broken_by_giving(:researcher, role, (_, _) => {}).contains("only an admin")
+}
+
+test "someone who is a volunteer, or has been invited to talk, isn't made a researcher" {
+  (rule, role) = ("isn't made a researcher", each(Role.researcher, :admin))
+  expect broken_by_giving(:admin, :volunteer, enroll) == ""
+  expect broken_by_giving(:admin, role, enroll).contains(rule)
+
+  was_first = each(true, false)
+  once_invited = broken_by_giving(:admin, role, (db, id) => {
+    (first, second) = if was_first { (id, "bo") } else { ("bo", id) }
+    db.interviews.insert("old", Interview(first, second, in_room_four).canceled())
+  })
+
+  expect once_invited.contains(rule)
+}
+
+test "someone who was made a researcher after their request began doesn't enroll" {
+  (before, role) = (sample_state(), each(Role.volunteer, :researcher))
+  var after = copy before, tx = saved_state.fake_tx("", Moment.epoch())
+  id = add_with_role(edit tx, role)
+  saved_state.act_as(edit tx, id)
+  enroll(edit after, id)
+  broken = rule_broken_by(before, after, edit tx)
+  expect if role is :volunteer { broken == "" } else { broken.contains("saved role") }
 }
