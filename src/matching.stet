@@ -16,7 +16,7 @@ spec fn is_used(answer: Answer?) -> Bool { answer is not none and answer != some
 // One volunteer's answers. Sheets that are compared have their expressions in the same order.
 pub type Sheet = List<Answer?>
 
-spec fn number_that_count(a: [Answer?], b: [Answer?]) -> Int {
+pub spec fn number_that_count(a: [Answer?], b: [Answer?]) -> Int {
   range_list(0, min(a.size, b.size)).count(i => counts_for_pair(a[i], b[i]))
 }
 
@@ -34,6 +34,8 @@ fn count_differences(a: [Answer?], b: [Answer?]) -> Size {
 // `first` and `second` are positions in a list of sheets.
 pub data Pair { first: Size, second: Size, differences: Size }
 
+pub spec fn Pair.positions(self) -> (Int, Int) { (@first, @second) }
+
 spec fn is_right(pair: Pair, sheets: [Sheet]) -> Bool {
   pair.first < pair.second < sheets.size
     and pair.differences == number_that_count(sheets[pair.first], sheets[pair.second])
@@ -46,6 +48,7 @@ spec fn belongs(pair: Pair, sheets: [Sheet]) -> Bool {
 // Pairs that tie stay in the order of their sheets.
 pub fn rank(sheets: [Sheet]) -> List<Pair> {
   claim every pair in result { is_right(pair, sheets) }
+  claim result.all_distinct(Pair.positions)
   claim every i in 1..result.size { result[i - 1].differences >= result[i].differences }
 
   // Nobody is offered a talk about nothing, and no pair with something to discuss is overlooked.
@@ -56,13 +59,17 @@ pub fn rank(sheets: [Sheet]) -> List<Pair> {
 
   var pairs = List<Pair>()
   for first in 0..sheets.size {
+    invariant pairs.all_distinct(Pair.positions)
+    invariant every pair in pairs { belongs(pair, sheets) and pair.first < first }
     invariant every pair: Pair {
       if belongs(pair, sheets) and pair.first < first { pairs.has(pair) }
     }
 
     for second in first + 1..sheets.size {
+      invariant pairs.all_distinct(Pair.positions)
+      invariant every pair in pairs { belongs(pair, sheets) and pair.positions() < (first, second) }
       invariant every pair: Pair {
-        if belongs(pair, sheets) and (pair.first, pair.second) < (first, second) { pairs.has(pair) }
+        if belongs(pair, sheets) and pair.positions() < (first, second) { pairs.has(pair) }
       }
 
       differences = count_differences(sheets[first], sheets[second])

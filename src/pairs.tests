@@ -3,6 +3,7 @@ import server/scenarios { becomes_true, wait }
 import ./account { signed_in }
 import ./answers { choose, question_about }
 import ./expressions
+import ./invitations { accept_newest, list_of }
 import ./main { play }
 import ./sample_study { Study }
 
@@ -16,6 +17,21 @@ test "pairs are ranked by their differences, and ties share a place" with test_t
     expect tab.texts(css(".place")) == ["1", "2", "3", "3", "5"]
     expect tab.texts(css("tr:nth-child(4) .phrases .badge")) == ["salty", "extra"]
     expect tab.texts(css(".stats dd")) == ["4", "4", "5"]
+  })
+}
+
+test "each ranked pair gets the list that the ranking showed" {
+  play(() => {
+    study = Study()
+    rows = study.admin.send(Server.pairs.ranking(Query {})).page.rows
+    expect rows.size == 5
+    for row in rows {
+      _ = study.invite(row.first.name, row.second.name)
+      (first, second) = (signed_in(row.first.name), signed_in(row.second.name))
+      accept_newest(first)
+      accept_newest(second)
+      expect list_of(first) == row.phrases and row.phrases.size == row.differences
+    }
   })
 }
 

@@ -89,6 +89,7 @@ pub fn State.current_expressions(self) -> List<(Text, Expression)> {
       result.has((id, expression))
     }
   }
+  claim result.all_distinct(((id, _)) => id)
 
   @expressions.all().to_list().filter(((_, expression)) => not expression.is_retired)
 }
@@ -124,10 +125,25 @@ pub fn State.topics_for(self, first_id: Str, second_id: Str) -> List<Topic> {
         and topic.phrase == expression.wording.phrase
         and @differ_on(topic.expression_id, first_id, second_id))
   }
+  claim result.all_distinct(topic => topic.expression_id)
 
   @current_expressions()
     .filter(((id, _)) => @differ_on(id, first_id, second_id))
     .map(((id, expression)) => Topic { expression_id: id, phrase: expression.wording.phrase })
+}
+
+// A volunteer's saved answer to each current expression.
+pub spec fn State.sheet_of(self, id: Str) -> List<Answer?> {
+  @current_expressions().map(((expression_id, _)) => @answer_of(expression_id, id))
+}
+
+pub spec fn State.number_differing(self, first_id: Str, second_id: Str) -> Int {
+  matching.number_that_count(@sheet_of(first_id), @sheet_of(second_id))
+}
+
+// The ranking counts a pair's differences on their sheets, and their list is made from the tables.
+pub proof fn count_is_size_of_list(db: State, first_id: Str, second_id: Str) {
+  claim db.number_differing(first_id, second_id) == db.topics_for(first_id, second_id).size
 }
 
 fn State.differ_on(self, expression_id: Str, first_id: Str, second_id: Str) -> Bool {
