@@ -116,9 +116,16 @@ pub data Respondent { id: Text, name: Text, sheet: Sheet }
 // The volunteers who can be paired, in order of name.
 pub fn respondents(db: State, researcher: Staff) -> List<Respondent> {
   claim every person in result { db.is_available(person.id) }
-  claim every id: Text { if db.is_available(id) { any person in result { person.id == id } } }
+  claim every id: Text {
+    if db.is_available(id) {
+      any person in result { person.id == id }
+    }
+  }
+
   claim result.all_distinct(person => person.id)
-  claim if db.is_valid() { every person in result { person.sheet == db.sheet_of(person.id) } }
+  claim if db.is_valid() {
+    every person in result { person.sheet == db.sheet_of(person.id) }
+  }
 
   expressions = db.current_expressions()
   var people = db.volunteers.all().keys().filter(id => db.is_available(id)).map(id => Respondent {
@@ -127,7 +134,12 @@ pub fn respondents(db: State, researcher: Staff) -> List<Respondent> {
     sheet: expressions.map(((expression_id, _)) => answer(db, researcher, expression_id, id)),
   })
 
-  prove every id: Text { if db.is_available(id) { any person in people { person.id == id } } }
+  prove every id: Text {
+    if db.is_available(id) {
+      any person in people { person.id == id }
+    }
+  }
+
   prove people.all_distinct(person => person.id)
   spec unsorted = people
   text_order.sort_by(edit people, person => person.name)

@@ -89,6 +89,7 @@ pub fn State.current_expressions(self) -> List<(Text, Expression)> {
       result.has((id, expression))
     }
   }
+
   claim result.all_distinct(((id, _)) => id)
 
   @expressions.all().to_list().filter(((_, expression)) => not expression.is_retired)
@@ -125,6 +126,7 @@ pub fn State.topics_for(self, first_id: Str, second_id: Str) -> List<Topic> {
         and topic.phrase == expression.wording.phrase
         and @differ_on(topic.expression_id, first_id, second_id))
   }
+
   claim result.all_distinct(topic => topic.expression_id)
 
   @current_expressions()
@@ -146,7 +148,7 @@ pub proof fn count_is_size_of_list(db: State, first_id: Str, second_id: Str) {
   claim db.number_differing(first_id, second_id) == db.topics_for(first_id, second_id).size
 }
 
-fn State.differ_on(self, expression_id: Str, first_id: Str, second_id: Str) -> Bool {
+pub fn State.differ_on(self, expression_id: Str, first_id: Str, second_id: Str) -> Bool {
   counts_for_pair(@answer_of(expression_id, first_id), @answer_of(expression_id, second_id))
 }
 

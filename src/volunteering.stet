@@ -2,6 +2,7 @@
 import calls
 import server/backend { Tx, User }
 import ./access { Participant }
+import ./interview { Interview }
 import ./state { State, Volunteer }
 
 export mutation enroll(edit db: State, edit tx: Tx, is_adult: Bool) {
@@ -27,6 +28,19 @@ export mutation leave(user: User, edit db: State) {
     not db.volunteers.has(user.id) and not db.has_open_interview(user.id)
   }
 
+  claim if succeeds {
+    every id: Text {
+      db.interviews.row(id) == after_leaving((old db).interviews.row(id), user.id)
+    }
+  }
+
+  claim if succeeds {
+    every id: Text {
+      db.answers.row((id, user.id))
+        == if db.expressions.has(id) { none } else { (old db).answers.row((id, user.id)) }
+    }
+  }
+
   claim if (old db).is_valid() { db.is_valid() }
 
   me = access.participant(db, user)
@@ -35,15 +49,31 @@ export mutation leave(user: User, edit db: State) {
   db.volunteers.remove(me.id)
 }
 
+spec fn after_leaving(saved: Interview?, id: Str) -> Interview? {
+  if saved is some(own) and own.has_guest(id) and own.stage.is_open() {
+    own.declined_by(id) catch _ { own }
+  } else {
+    saved
+  }
+}
+
 // These two are inline, so that the proofs of the saved rules can follow their loops.
 inline fn drop_out(edit db: State, me: Participant) {
   own = access.own_interviews(db, me)
   for done, (id, saved) in own {
-    invariant every key: Text { db.interviews.row(key)?.both_accepted() == (old db).interviews.row(key)?.both_accepted() }
+    invariant every key: Text {
+      db.interviews.row(key)?.both_accepted() == (old db).interviews.row(key)?.both_accepted()
+    }
+
     invariant every key: Text {
       if db.interviews.row(key) is some(row) and row.has_guest(me.id) and row.stage.is_open() {
         own[done..].has((key, row))
       }
+    }
+
+    invariant every key: Text {
+      db.interviews.row(key) == (old db).interviews.row(key)
+        or db.interviews.row(key) == after_leaving((old db).interviews.row(key), me.id)
     }
 
     if saved.stage.is_open() { db.interviews.put(id, saved.declined_by(me.id)) }
@@ -54,6 +84,10 @@ inline fn erase_answers(edit db: State, me: Participant) {
   listed = db.expressions.all().keys()
   for done, id in listed {
     invariant every erased in listed[..done] { db.answers.row((erased, me.id)) is none }
+    invariant every other: Text {
+      db.expressions.has(other)
+        or db.answers.row((other, me.id)) == (old db).answers.row((other, me.id))
+    }
 
     db.answers.remove((id, me.id))
   }
