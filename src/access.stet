@@ -192,6 +192,20 @@ pub fn interviews_of_pair(
 // Returns why a pair can't be invited, or none if they can. The page is told this too, so it only
 // offers what the server would allow.
 pub fn invitation_refusal(db: State, _researcher: Staff, first_id: Str, second_id: Str) -> Text? {
+  spec has_open_one = any id: Text {
+    db.interviews.row(id) is some(saved)
+      and saved.stage is :invited | :agreed
+      and saved.has_guest(first_id)
+      and saved.has_guest(second_id)
+  }
+
+  claim (result is none)
+    == (first_id != second_id
+      and db.is_available(first_id)
+      and db.is_available(second_id)
+      and not has_open_one
+      and db.topics_for(first_id, second_id).size > 0)
+
   if first_id == second_id { return "It takes two different volunteers to make a pair." }
   if not db.is_available(first_id) or not db.is_available(second_id) {
     return "One of them isn't open to invitations right now."

@@ -20,6 +20,14 @@ export query questions(user: User, db: State) -> List<Question> {
 // `seen` is the wording that they were shown, so that they can't choose a meaning that has been
 // reworded since.
 export mutation give(user: User, edit db: State, id: Text, seen: Seen<Wording>, answer: Answer) {
+  claim succeeds
+    == (db.volunteers.has(user.id)
+      and db.expressions.row(id) is some(asked)
+      and not asked.is_retired
+      and asked.wording == seen.value
+      and asked.wording.offers(answer))
+  claim if succeeds { db.answers.row((id, user.id)) == Private(user.id, answer) }
+
   me = access.participant(db, user)
   wording = access.asked_wording(db, me, id)
   seen.check_unchanged(wording, "This expression has just been edited. Please answer it again.")

@@ -40,6 +40,15 @@ fn item(db: State, staff: Staff, id: Str, saved: Interview, topic: Topic) -> Ite
 pub data ItemKey { interview_id: Text, expression_id: Text }
 
 export mutation set_covered(staff: Staff, edit db: State, item_key: ItemKey, is_covered: Bool) {
+  claim succeeds
+    == ((old db).interviews.row(item_key.interview_id) is some(was)
+      and was.topics.any(topic => topic.expression_id == item_key.expression_id))
+  claim if succeeds {
+    db.interviews.row(item_key.interview_id)
+      == (old db).interviews.row(item_key.interview_id)
+        ?.with_tick(item_key.expression_id, is_covered)
+  }
+
   saved = access.interview(db, staff, item_key.interview_id)
   db.interviews.put(item_key.interview_id, saved.with_tick(item_key.expression_id, is_covered))
 }

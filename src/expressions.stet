@@ -77,6 +77,8 @@ export mutation delete(staff: Staff, edit db: State, seen: Seen<Entry>) {
 // An expression that was listed twice would count twice, and two people who chose twin meanings
 // would seem to differ.
 fn check_wording(db: State, staff: Staff, id: Str, wording: Wording) {
+  claim if succeeds { wording.meanings.all_distinct(meaning => meaning.id) }
+
   for (other_id, other) in access.all_expressions(db, staff) {
     if other_id != id and not other.is_retired and is_same(other.wording.phrase, wording.phrase) {
       fail calls.invalid("“{other.wording.phrase}” is already on the list.", field: "phrase")

@@ -52,6 +52,16 @@ export mutation invite(
   second_id: Text,
   plan: Plan,
 ) -> Text {
+  claim succeeds
+    == (access.invitation_refusal(old db, staff, first_id, second_id) is none
+      and not plan.has_passed(tx.now))
+  claim if succeeds {
+    db.interviews.row(result) is some(saved)
+      and saved.first.id == first_id
+      and saved.second.id == second_id
+      and saved.plan == plan
+  }
+
   if access.invitation_refusal(db, staff, first_id, second_id) is some(reason) {
     fail calls.invalid(reason)
   }

@@ -44,6 +44,14 @@ fn shown_to(guest_id: Str, db: State, now: Moment, id: Str, saved: Interview) ->
 
 // `seen` is the time and place that they were shown, so that they can't accept others unread.
 export mutation accept(user: User, edit db: State, edit tx: Tx, id: Text, seen: Seen<Plan>) {
+  claim succeeds
+    == (may_reply(old db, user, id)
+      and (old db).interviews.row(id) is some(was)
+      and (was.both_accepted() or (was.plan == seen.value and not was.plan.has_passed(tx.now))))
+  claim if succeeds {
+    db.interviews.row(id)?.seen_by(user.id).0.has_accepted == true
+  }
+
   me = access.participant(db, user)
   saved = access.own_interview(db, me, id)
   saved.check_open()
@@ -83,6 +91,16 @@ inline fn copy_answers(edit db: State, guest_id: Text, id: Text, topics: [Topic]
 
 // This also withdraws from an interview that they had accepted.
 export mutation decline(user: User, edit db: State, id: Text) {
+  claim succeeds == may_reply(old db, user, id)
+  claim if succeeds { db.interviews.row(id)?.stage == :declined }
+
   me = access.participant(db, user)
   db.interviews.put(id, access.own_interview(db, me, id).declined_by(me.id))
+}
+
+spec fn may_reply(db: State, user: User, id: Text) -> Bool {
+  db.volunteers.has(user.id)
+    and db.interviews.row(id) is some(saved)
+    and saved.has_guest(user.id)
+    and saved.stage.is_open()
 }

@@ -6,6 +6,8 @@ import ./interview { Interview }
 import ./state { State, Volunteer }
 
 export mutation enroll(edit db: State, edit tx: Tx, is_adult: Bool) {
+  claim if succeeds { is_adult and db.volunteers.has(tx.user_id) }
+
   access.check_may_enroll(tx)
   if not is_adult {
     fail calls.invalid("You have to be 18 or older to take part.", field: "is_adult")
@@ -17,6 +19,9 @@ export mutation enroll(edit db: State, edit tx: Tx, is_adult: Bool) {
 
 // A break stops new invitations, and leaves the ones that they have.
 export mutation set_on_break(user: User, edit db: State, is_on_break: Bool) {
+  claim succeeds == (old db).volunteers.has(user.id)
+  claim if succeeds { db.is_available(user.id) == not is_on_break }
+
   me = access.participant(db, user)
   _ = db.volunteers.update(me.id, volunteer => { volunteer.is_on_break = is_on_break })
 }
