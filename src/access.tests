@@ -12,9 +12,10 @@ import ./interviews
 import ./invitations { accept_newest }
 import ./main { play }
 import ./people { id_of, invited }
+import ./roles { Role }
 import ./sample_study { Study }
 import ./volunteering { enrolled }
-import ./expressions
+import ./expressions { Entry }
 
 // This finds each export by itself, and fails if a user can see or change what's another's, or use
 // what's only for researchers.
@@ -37,13 +38,27 @@ test "no request breaks a rule" (seed: request_search.Seed) with scenarios {
 test "only researchers can tell what a member's email address is" with scenarios {
   set_time_limit(5m)
   two_worlds.run(play, worlds => {
-    (admin, (bo, _)) = (signed_in("admin"), invited("bo"))
+    (admin, (bo, bo_id)) = (signed_in("admin"), invited("bo"))
     _ = worlds.secretly_either(
       owner: admin,
       outsiders: [bo, anonymous()],
       () => admin.post_call(Server.people.invite("Ann", "ann@example.com", :volunteer)),
       () => admin.post_call(Server.people.invite("Ann", "amy@example.com", :volunteer)),
     )
+    wording = worded("salty")
+    id = admin.send(Server.expressions.add(wording))
+    bo.send(Server.volunteering.enroll(true))
+    for outsider in [bo, anonymous()] {
+      _ = outsider.post_call(Server.answers.give(id, Seen.of(wording), :means(1)))
+      _ = outsider.post_call(Server.expressions.reword(id, Edit.of(wording, worded("sweet"))))
+      _ = outsider.post_call(Server.expressions.delete(Seen.of(Entry {
+        id,
+        wording,
+        is_retired: false,
+      })))
+
+      _ = outsider.post_call(Server.interviews.invite(bo_id, id_of(admin, "admin"), in_room_four))
+    }
   })
 }
 
@@ -51,6 +66,9 @@ fn post_answer(volunteer: TestClient, phrase: Str, chosen: Answer) -> Reply {
   question = question_about(volunteer, phrase)
   volunteer.post_call(Server.answers.give(question.id, Seen.of(question.wording), chosen))
 }
+
+// two_worlds can't make up a mailed code, so this gives it a real one to try.
+fn use_a_mailed_link() { _ = invited("eve") }
 
 test "no volunteer can tell which other meaning Cy chose, even with the list" with scenarios {
   set_time_limit(5m)
@@ -67,6 +85,8 @@ test "no volunteer can tell which other meaning Cy chose, even with the list" wi
       choose(study.ann, "salty", :means(meaning))
       accept_newest(study.ann)
     }
+
+    use_a_mailed_link()
   })
 }
 
@@ -84,6 +104,8 @@ test "until both accept, Ann learns nothing of Cy's answers by changing her own"
       choose(study.ann, "salty", :means(meaning))
       accept_newest(study.ann)
     }
+
+    use_a_mailed_link()
   })
 }
 
@@ -97,6 +119,10 @@ test "a pair can't tell that a researcher has written notes about them" with sce
       outsiders: [study.ann, study.cy],
       () => study.admin.post_call(saving),
     )
+    deleting =
+      Server.expressions.delete(Seen.of(study.admin.send(Server.expressions.list())[0].entry))
+    for outsider in [study.ann, study.cy] { _ = outsider.post_call(deleting) }
+    use_a_mailed_link()
   })
 }
 
@@ -123,7 +149,10 @@ fn set_up_users(name: Str) -> Customer {
   expect signed_out.post("/_calls/sign_out", "").status() == 204
   ((clerk, _), (leaver, leaver_id)) =
     (invited("clerk-{name}", :researcher), invited("left-{name}", :researcher))
-  partner = invited_partner(admin, user, name)
+  partner = enrolled("partner-{name}")
+  reword_and_delete(admin, name)
+  manage_invitees(admin, name)
+  pair_up(admin, user, partner, name)
   Customer {
     people: [user, partner],
     staff: [copy admin, copy clerk],  // They may see every user's data.
@@ -137,14 +166,13 @@ fn set_up_users(name: Str) -> Customer {
 }
 
 // Gives a volunteer a partner, who has talked with them once and has accepted a second invitation.
-fn invited_partner(admin: TestClient, volunteer: TestClient, name: Str) -> TestClient {
-  partner = enrolled("partner-{name}")
-
+fn pair_up(admin: TestClient, volunteer: TestClient, partner: TestClient, name: Str) {
   // The test's own requests may have retired the expression before this user comes.
   if not partner.send(Server.answers.questions()).any(it => it.wording.phrase == "salty") {
     _ = admin.send(Server.expressions.add(worded("salty")))
   }
 
+  choose(volunteer, "salty", :not_used)
   choose(volunteer, "salty", :means(1))
   choose(partner, "salty", :means(2))
   inviting =
@@ -158,5 +186,22 @@ fn invited_partner(admin: TestClient, volunteer: TestClient, name: Str) -> TestC
   admin.send(Server.interviews.finish(interview_id))
   _ = admin.send(inviting)
   accept_newest(partner)
-  partner
+}
+
+fn reword_and_delete(admin: TestClient, name: Str) {
+  (mistaken, mended) = (worded("tpyo-{name}"), worded("typo-{name}"))
+  id = admin.send(Server.expressions.add(mistaken))
+  _ = admin.send(Server.expressions.reword(id, Edit.of(mistaken, mended)))
+  admin.send(Server.expressions.delete(Seen.of(admin.send(Server.expressions.one(id)).entry)))
+}
+
+// Invites two people. One is withdrawn, and the other is given each role in turn.
+fn manage_invitees(admin: TestClient, name: Str) {
+  for invitee in ["withdrawn-{name}", "spare-{name}"] {
+    admin.send(Server.people.invite(invitee, "{invitee}@example.com", :volunteer))
+  }
+
+  admin.send(Server.people.withdraw(id_of(admin, "withdrawn-{name}")))
+  id = id_of(admin, "spare-{name}")
+  for role in [Role.researcher, :admin, :volunteer] { admin.send(Server.people.set_role(id, role)) }
 }

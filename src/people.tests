@@ -56,6 +56,22 @@ test "a researcher can't give a role, or change their equals or an admin" with s
   })
 }
 
+test "withdrawing an invitee ends their link, and can't remove someone who has joined"
+    with scenarios {
+  play(() => {
+    (admin, since) = (signed_in("admin"), checkpoint())
+    admin.send(Server.people.invite("ann", "ann@example.com", :researcher))
+    code = mailed_code("ann", since)
+    admin.send(Server.people.withdraw(id_of(admin, "ann")))
+    expect anonymous().send(Server.reset.set_password(code, "a-password")) fails e
+      and e.message.contains("has expired")
+
+    (_, bo_id) = invited("bo")
+    expect admin.post_call(Server.people.withdraw(bo_id)).status() == 409
+    expect admin.send(Server.people.list()).map(person => person.name) == ["Admin", "bo"]
+  })
+}
+
 test "an admin can disable another, even the first, but not themselves" with scenarios {
   play(() => {
     ((ann, ann_id), first) = (invited("ann", :admin), signed_in("admin"))
