@@ -7,7 +7,11 @@ pub type Place = Text
 // The time is none while it's still to be arranged.
 pub data Plan { starts_at: Moment?, place: Place }
 
-pub fn Plan.has_passed(self, now: Moment) -> Bool { @starts_at is some(start) and start < now }
+pub fn Plan.has_passed(self, now: Moment) -> Bool {
+  claim result == ((@starts_at else now) < now)
+
+  @starts_at is some(start) and start < now
+}
 
 // An invitation lapses if both accept it when nothing counts for them any more.
 pub type Stage = invited | agreed | finished | declined | canceled | lapsed

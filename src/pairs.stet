@@ -28,6 +28,13 @@ pub Named is fields.Fields
 pub data Ranking { page: ServerPage<RankedPair>, expressions: Int, volunteers: Int, pairs: Int }
 
 export query ranking(staff: Staff, db: State, query: Query) -> Ranking {
+  spec whole = standings(db, staff)
+  claim succeeds and result.pairs == whole.ranked.size
+  claim if succeeds and query.search_words().is_empty() {
+    result.page.rows.map(row => (row.first.id, row.second.id))
+      == query.page_of(whole.ranked).rows.map(pair => whole.ids(pair))
+  }
+
   claim if succeeds and db.is_valid() {
     every row in result.page.rows { is_right(row, db) }
   }

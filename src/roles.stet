@@ -11,6 +11,9 @@ pub table Role.rank(self) -> Int {
   :admin      => 5
 }
 
+// A new account has rank 0. The rules and the code both go by these ranks.
+claim 0 == Role.volunteer.rank() and 0 < Role.researcher.rank() < Role.admin.rank()
+
 pub fn with_rank(rank: Int) -> Role {
   Role.all.filter(role => role.rank() <= rank).max_by(role => role.rank()) else :volunteer
 }
