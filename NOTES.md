@@ -25,10 +25,12 @@ Each has the answer that the app goes by today.
 - Nobody's answer is reworded under them: an expression that has been answered can only gain meanings.
 - Nobody takes part without declaring, themselves, that they're an adult.
 - Only you give your answers, and each is one of the expression's meanings or "I don't use this".
+- Only you end your break or take yourself out of the study.
+- Leaving erases all of your answers, including the copies behind lists, and calls off your open interviews.
 
 ### Pairs
 - An expression counts for a pair only when both use it and their meanings differ. An unanswered one never counts.
-- Pairs are ranked by how many expressions count for them, most first.
+- Pairs are ranked by how many expressions count for them, most first. Each pair of available volunteers with a difference is listed once, and its count is the size of the list that it would get.
 
 ### Interviews
 - Only a researcher invites, and only two different volunteers who are open to invitations.
@@ -36,7 +38,10 @@ Each has the answer that the app goes by today.
 - Nobody accepts or declines for someone else.
 - There's no discussion list until both have accepted. It then has just the expressions that count for the pair.
 - Once both have accepted, the list never changes, whatever happens to answers, expressions or the interview.
+- Each item on a list keeps a copy of both answers for the researchers, until its owner leaves.
 - Only a researcher ticks off an expression, and only one that's on the list.
+- Only a researcher rearranges, cancels or finishes an interview, and only one that both have accepted is finished.
+- An interview that's over or off is never reopened or rearranged, and no invitation is ever deleted.
 
 ### Secrets
 - A volunteer is never shown another's chosen meaning, or a researcher's notes.
@@ -52,7 +57,7 @@ Each has the answer that the app goes by today.
 - Either of a pair can withdraw, and a researcher can cancel, until the interview is finished. The pair can then be invited again.
 - Ticks and notes can be changed after an interview is over. The pair see the ticks.
 - Volunteers are mailed when they're invited, their list is ready, or the interview is rearranged or off, unless they did it themselves. The mail names nobody.
-- A volunteer on a break isn't ranked or invited, and keeps the invitations that they have. Leaving calls those off.
+- A volunteer on a break isn't ranked or invited, and keeps the invitations that they have.
 - Disabling a volunteer's account cancels their open interviews and puts them on a break.
 - A researcher who is demoted can take part, though they may remember others' answers.
 - The downloads give volunteers' ids and not their names, and leave out the notes.

@@ -13,22 +13,32 @@ These need Node 22.15 or later, and one script needs Python 3.9. Sign in as that
 
 ## What's proved and what's tested
 
-Proved for every mutation (src/rules.stet):
-- There's no discussion list until both accept. It then has exactly the current expressions that both use with different meanings, and it never changes afterward.
-- Nobody enrolls, answers, accepts or declines for someone else, and only an enrolled volunteer answers.
-- Only a researcher changes expressions, invites, ticks or writes notes, and only available volunteers are invited.
-- An answer is one that its expression offers, and an answered expression keeps its phrase and its meanings.
+The proofs trust Stet's store, and trust its sign-in to say who is calling and with what role. They say nothing of a call that panics, or of what the page does with a reply.
 
-The helpers that decide "available", "offers" and "answered" serve both those rules and the code, and are only tested.
+### Proved for every mutation (src/rules.stet)
+- There's no discussion list until both accept. It then has exactly the current expressions that both use with different meanings, each once, and it never changes afterward.
+- Each item on a new list gets a true copy of both answers, which only its owner can erase.
+- Nobody enrolls, answers, accepts, declines, ends a break or leaves for someone else. Only an enrolled volunteer answers, and a researcher can't enroll.
+- Leaving erases all of a volunteer's answers and their copies from the tables, and calls off their open interviews. That doesn't cover the store's log or a backup.
+- Only a researcher changes expressions, invites, rearranges, cancels, finishes, ticks or writes notes. Only volunteers who aren't on a break are invited.
+- An interview is only agreed or finished once both have accepted, and only declined if one of them drops out. Once it's over or off, only its ticks and notes change. None is ever deleted.
+- An answer is one that its expression offers, and an answered expression keeps its phrase, its example and its meanings.
 
-Proved of single functions:
-- The ranking has every pair with a difference and no other, with the right counts, most first. Gathering the answers, ties, listing a pair only once, searching and paging are only tested.
-- The second acceptance of an open invitation makes the list, and a tick changes just that item. That the mutations then save this is only tested.
-- Changing another person's answer makes no difference to the two queries that give a volunteer their questions and interviews (src/secrecy.stet). That no other call or write gives away a meaning or a note is only tested, by playing scenes with and without the secret.
+### Proved of particular calls
+- **Secrets** (src/secrecy.stet). Other people's answers, the copies behind lists and researchers' notes make no difference to what a volunteer's three queries and six mutations reply or refuse, or to what those save where a volunteer can read it. The one exception is that the second acceptance depends on which expressions count for the pair, though not on which other meaning the partner chose. The proofs cover one call at a time, and a new export has to be added to them by hand. That the routes for signing in and those for researchers tell a volunteer nothing is only tested. Nothing checks how long a reply takes.
+- **The ranking** (src/pairs.stet). It has every pair of available volunteers whose saved answers have a difference, once each, and no other pair, most first. A pair's count is the size of the list that they'd get now. Which pairs a search finds, where a page is cut, the order of ties, and the place, names, phrases and stage on a row are only tested.
+- **Roles** (src/people.stet). Only `give_role` changes an account's role. It only makes a researcher or an admin at an admin's request, and never of someone who is a volunteer or has ever been invited to talk. That ADMIN_EMAIL can't promote a volunteer is only tested.
+- **Valid requests work.** Answering, inviting, accepting, declining, ticking, taking a break and leaving each succeed exactly when they're allowed, and save what was asked. Inviting is refused if the pair has an open interview or nothing to discuss, and enrolling is refused without the declaration of age. That enrolling and the other mutations ever succeed is only tested.
 
-Checked on every change, and tested: an expression has at least three meanings, and a pair has at most one open interview.
+### Checked on every change, and tested
+- An expression has at least three meanings, and a pair has at most one open interview.
+- A copy of an answer is never replaced, and only a researcher sets someone else's name.
+- The rule about roles above, whichever code gives one.
 
-Only tested: the declaration of age, erasing answers, roles, times, mail, the downloads and all that the page shows. The tests include stale screens, people acting at once, lost replies, crashes, and the built server with 300 volunteers. The ranking compares every pair on each request, which took 0.2 s for 1,000 volunteers and 30 expressions.
+### Only tested
+Accounts and disabling them, mail, the new time of a rearranged interview, duplicate phrases and meanings, the tallies, the downloads and all that the page shows. The tests include stale screens, people acting at once, lost replies, crashes, and the built server with 300 volunteers. The ranking compares every pair on each request, which took 0.2 s for 1,000 volunteers and 30 expressions.
+
+A thorough run still prints "not tested" for two calls. Enrolling without the declaration is never allowed, and the search for bad requests can't read a mailed code, so scenes test choosing a password.
 
 ## Reading the code
 

@@ -33,6 +33,7 @@ export mutation leave(user: User, edit db: State) {
     not db.volunteers.has(user.id) and not db.has_open_interview(user.id)
   }
 
+  // These two give each row exactly, so that secrecy.stet can compare two calls.
   claim if succeeds {
     every id: Text {
       db.interviews.row(id) == after_leaving((old db).interviews.row(id), user.id)
