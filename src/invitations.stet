@@ -52,6 +52,15 @@ export mutation accept(user: User, edit db: State, edit tx: Tx, id: Text, seen: 
     db.interviews.row(id)?.seen_by(user.id).0.has_accepted == true
   }
 
+  // The proofs of the rules about copies rest on this.
+  claim if succeeds and state.makes_list((old db).interviews.row(id), db.interviews.row(id)) {
+    db.interviews.row(id) is some(agreed)
+      and db.has_copies_for(id, agreed)
+      and every key: (Text, Text, Text) { is_kept_or_copied(old db, db, id, key) }
+  } else {
+    identical(db.agreed_answers, (old db).agreed_answers)
+  }
+
   me = access.participant(db, user)
   saved = access.own_interview(db, me, id)
   saved.check_open()
@@ -73,9 +82,8 @@ export mutation accept(user: User, edit db: State, edit tx: Tx, id: Text, seen: 
 // list. The rows are copied without being opened.
 inline fn copy_answers(edit db: State, guest_id: Text, id: Text, topics: [Topic]) {
   for done, topic in topics {
-    invariant every key: (Text, Text, Text) {
-      if (old db).agreed_answers.has(key) { db.agreed_answers.has(key) }
-    }
+    invariant every key: (Text, Text, Text) { is_kept_or_copied(old db, db, id, key) }
+    invariant done > 0 or identical(db.agreed_answers, (old db).agreed_answers)
 
     invariant every copied in topics[..done] {
       if db.answers.has((copied.expression_id, guest_id)) {
@@ -87,6 +95,13 @@ inline fn copy_answers(edit db: State, guest_id: Text, id: Text, topics: [Topic]
       db.agreed_answers.put((guest_id, id, topic.expression_id), answer)
     }
   }
+}
+
+// Whether this row is as it was, or is now a true copy for the interview that has this id.
+spec fn is_kept_or_copied(before: State, after: State, id: Text, key: (Text, Text, Text)) -> Bool {
+  row = after.agreed_answers.row(key)
+  row == before.agreed_answers.row(key)
+    or (key.1 == id and row is not none and row == after.answers.row((key.2, key.0)))
 }
 
 // This also withdraws from an interview that they had accepted.

@@ -349,7 +349,7 @@ inline fn copy_rules(before: State, after: State, edit tx: Tx) {
   proved require kept_all_copies
 }
 
-fn makes_list(was: Interview?, now: Interview?) -> Bool {
+pub fn makes_list(was: Interview?, now: Interview?) -> Bool {
   now?.both_accepted() == true and was?.both_accepted() != true
 }
 
