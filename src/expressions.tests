@@ -42,6 +42,18 @@ test "an expression isn't listed twice, however it's typed" {
   })
 }
 
+test "a no-break space, as in pasted text, doesn't make a new expression or meaning" {
+  play(() => {
+    admin = signed_in("admin")
+    _ = admin.send(Server.expressions.add(worded("no cap")))
+    expect admin.send(Server.expressions.add(worded("no\u{a0}cap"))) fails e
+      and e.message == "“no cap” is already on the list."
+    twins = worded("bet", ["I doubt it", "I\u{a0}doubt it", "okay"])
+    expect admin.send(Server.expressions.add(twins)) fails e
+      and e.message == "That meaning is listed twice."
+  })
+}
+
 test "only a researcher sees the list or adds to it" {
   play(() => {
     ann = joined("ann")
