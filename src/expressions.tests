@@ -54,6 +54,29 @@ test "a no-break space, as in pasted text, doesn't make a new expression or mean
   })
 }
 
+// All of Unicode's White_Space, and then its spaces that have no width.
+const spaces = "\t\n\u{b}\u{c}\r \u{85}\u{a0}\u{1680}\u{2000}\u{2001}\u{2002}\u{2003}\u{2004}"
+  + "\u{2005}\u{2006}\u{2007}\u{2008}\u{2009}\u{200a}\u{2028}\u{2029}\u{202f}\u{205f}\u{3000}"
+
+const unseen_spaces = "\u{200b}\u{2060}\u{feff}"
+
+test "texts are the same if they have the same words, however those are spaced" {
+  (gap, unseen) = (each(spaces.chars.list()), each(unseen_spaces.chars.list()))
+  typed = each(
+    "no{gap}cap",
+    "{gap}No {gap}CAP{gap}",
+    "{unseen}no{gap}{unseen}{gap}cap{unseen}",
+    "no{gap}c{unseen}ap",
+  )
+  expect is_same(typed, "no cap")
+  expect not is_same(typed, "nocap") and not is_same(typed, "no cap fr")
+}
+
+test "emoji that differ only in unseen characters are different expressions" {
+  (bear, snowflake) = ("\u{1f43b}", "\u{2744}\u{fe0f}")
+  expect not is_same("{bear}\u{200d}{snowflake}", "{bear}{snowflake}")
+}
+
 test "only a researcher sees the list or adds to it" {
   play(() => {
     ann = joined("ann")
