@@ -52,6 +52,18 @@ test "a checklist keeps the meanings that were held when it was fixed" with test
   })
 }
 
+test "hidden meanings don't come back when the page is reloaded" with test_tabs {
+  play(() => {
+    study = Study()
+    tab = study.admin.open_tab("/interviews/{study.agree_ann_and_cy()}")
+    tab.click("Hide meanings")
+    tab.reload()
+    expect not tab.screen().contains("bitter") and tab.is_visible("salty")
+    tab.click("Hide meanings")
+    expect tab.is_visible("bitter")
+  })
+}
+
 test "ticks that are made at once are all kept" {
   play(() => {
     study = Study()
