@@ -3,6 +3,7 @@ import tasks
 import test_tabs { css }
 import server/scenarios
 import ../share/plan { Stage }
+import ./account { sign_in_by_form }
 import ./answers { choose, question_about }
 import ./invitations { accept_newest, newest_invitation }
 import ./main { play }
@@ -61,6 +62,41 @@ test "hidden meanings don't come back when the page is reloaded" with test_tabs 
     expect not tab.screen().contains("bitter") and tab.is_visible("salty")
     tab.click("Hide meanings")
     expect tab.is_visible("bitter")
+  })
+}
+
+type Return = by_link | in_new_tab | after_signing_in
+
+test "once they're hidden, no screen shows what a pair mean, however it's reached" with test_tabs {
+  play(() => {
+    study = Study()
+    choose(study.cy, "dead", :means(1))
+    interview = "/interviews/{study.agree_ann_and_cy()}"
+    screens = [interview, "/pairs/{study.id("Ann")}/{study.id("Cy")}", "/pairs", "/interviews"]
+    var tab = study.admin.open_tab(interview)
+    tab.click("Hide meanings")
+    match each(Return.all) {
+      :by_link => {
+        tab.click("Pairs")
+        tab.click("Ann & Cy")
+      }
+      :in_new_tab => tab = study.admin.open_tab("/account")
+      :after_signing_in => {
+        tab.click("Sign out")
+        sign_in_by_form(tab, "admin", "a-password")
+      }
+    }
+
+    chosen = ["bitter", "pricey", "okay", "watch me", "hilarious"]
+    always(
+      () => not chosen.any(meaning => tab.screen().contains(meaning)),
+      () => {
+        for address in screens {
+          tab.visit(address)
+          expect tab.screen().contains("Ann & Cy")
+        }
+      },
+    )
   })
 }
 
