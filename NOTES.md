@@ -55,6 +55,7 @@ Each has the answer that the app goes by today.
 - An invitation needs a place, and may have a time, which can't be in the past. Once that time passes, nobody can accept until a researcher changes it.
 - An acceptance stands when the time or place changes.
 - Either of a pair can withdraw, and a researcher can cancel, until the interview is finished. The pair can then be invited again.
+- "Hide meanings" hides what a named person chose on every screen, and stays on in that browser until it's switched off. It doesn't hide the notes.
 - Ticks and notes can be changed after an interview is over. The pair see the ticks.
 - Volunteers are mailed when they're invited, their list is ready, or the interview is rearranged or off, unless they did it themselves. The mail names nobody.
 - A volunteer on a break isn't ranked or invited, and keeps the invitations that they have.

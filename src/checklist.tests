@@ -65,9 +65,10 @@ test "hidden meanings don't come back when the page is reloaded" with test_tabs 
   })
 }
 
-type Return = by_link | in_new_tab | after_signing_in
+type Return = by_link | by_going_back | in_new_tab | after_signing_in
 
 test "once they're hidden, no screen shows what a pair mean, however it's reached" with test_tabs {
+  set_time_limit(3m)
   play(() => {
     study = Study()
     choose(study.cy, "dead", :means(1))
@@ -80,6 +81,14 @@ test "once they're hidden, no screen shows what a pair mean, however it's reache
         tab.click("Pairs")
         tab.click("Ann & Cy")
       }
+      :by_going_back => {
+        tab.click("Hide meanings")
+        tab.click("Pairs")
+        tab.click("Ann & Cy")
+        tab.click("Hide meanings")
+        tab.back()
+        tab.back()
+      }
       :in_new_tab => tab = study.admin.open_tab("/account")
       :after_signing_in => {
         tab.click("Sign out")
@@ -87,7 +96,8 @@ test "once they're hidden, no screen shows what a pair mean, however it's reache
       }
     }
 
-    chosen = ["bitter", "pricey", "okay", "watch me", "hilarious"]
+    // To be told that you agree is to be told what your partner chose.
+    chosen = ["bitter", "pricey", "okay", "watch me", "hilarious", "They agree"]
     always(
       () => not chosen.any(meaning => tab.screen().contains(meaning)),
       () => {

@@ -4,10 +4,7 @@ import ../../src/checklist { Checklist, Item, ItemKey }
 import ../../src/interviews { Summary }
 import ./interview_sidebar { Arrangements, NotesForm }
 import ./layout { Shell }
-import ./parts { StageBadge, Voices }
-
-// For a researcher whose screen the pair can see. It lasts from one interview to the next.
-var hides_meanings = false
+import ./parts { HideMeaningsSwitch, StageBadge, Voices }
 
 view InterviewScreen(id: Text) at "/interviews/{id}" in Shell {
   live list = await Server.checklist.of_interview(id)
@@ -19,6 +16,7 @@ view InterviewScreen(id: Text) at "/interviews/{id}" in Shell {
       <h1>"{@summary.first.name} & {@summary.second.name}"</h1>
       <p><StageBadge stage={@summary.stage}/></p>
     </hgroup>
+    <HideMeaningsSwitch/>
     if @summary.stage is :agreed { <FinishButton summary={@summary}/> }
   </header>
   if @list.needs_new_time {
@@ -69,9 +67,6 @@ view Items(list: Checklist) {
         max={list.summary.listed}
       ></progress>
       <strong role="status">"{list.summary.covered} of {list.summary.listed} covered"</strong>
-      <label class="hide">
-        <input type="checkbox" role="switch" checked={edit @hides_meanings}/>"Hide meanings"
-      </label>
     </div>
     for item in list.items key item.usage.expression_id {
       <ItemRow item={item} summary={list.summary}/>
@@ -98,8 +93,6 @@ view ItemRow(item: Item, summary: Summary) {
       />
       <span class="phrase">{item.usage.phrase}</span>
     </label>
-    if not @hides_meanings {
-      <Voices usage={item.usage} first_name={summary.first.name} second_name={summary.second.name}/>
-    }
+    <Voices usage={item.usage} first_name={summary.first.name} second_name={summary.second.name}/>
   </div>
 }

@@ -4,16 +4,19 @@ import widgets/toasts
 import ../../src/comparison { Comparison }
 import ../../src/interviews
 import ./layout { Field, Shell }
-import ./parts { StageBadge, Voices }
+import ./parts { HideMeaningsSwitch, StageBadge, UnlessHidden, Voices }
 
 view PairScreen(first_id: Text, second_id: Text) at "/pairs/{first_id}/{second_id}" in Shell {
   live pair = await Server.comparison.of_pair(first_id, second_id)
 
   <title>"{@pair.first_name} & {@pair.second_name}"</title>
-  <hgroup>
-    <h1>"{@pair.first_name} & {@pair.second_name}"</h1>
-    <p>"They use {@pair.differing.size.with_noun("expression", "expressions")} differently."</p>
-  </hgroup>
+  <header>
+    <hgroup>
+      <h1>"{@pair.first_name} & {@pair.second_name}"</h1>
+      <p>"They use {@pair.differing.size.with_noun("expression", "expressions")} differently."</p>
+    </hgroup>
+    <HideMeaningsSwitch/>
+  </header>
   <div class="with-sidebar">
     <Meanings pair={@pair}/>
     <aside class="card stack">
@@ -44,12 +47,14 @@ view Meanings(pair: Comparison) {
       }
     </div>
     if not pair.agreeing.is_empty() {
-      <h2>"They agree on these, which don't count"</h2>
-      <ul class="list">
-        for usage in pair.agreeing {
-          <li><strong>{usage.phrase}</strong><span class="muted">{usage.first else ""}</span></li>
-        }
-      </ul>
+      <UnlessHidden>
+        <h2>"They agree on these, which don't count"</h2>
+        <ul class="list">
+          for usage in pair.agreeing {
+            <li><strong>{usage.phrase}</strong><span class="muted">{usage.first else ""}</span></li>
+          }
+        </ul>
+      </UnlessHidden>
     }
   </div>
 }

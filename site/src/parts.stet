@@ -2,6 +2,7 @@
 import avatar { Avatar }
 import icons { Icon }
 import locale
+import storage
 import ../../share/plan { Plan, Stage }
 import ../../src/comparison { Usage }
 
@@ -9,12 +10,35 @@ pub view PairAvatars(first: Str, second: Str) {
   <span class="pair-avatars" aria-hidden="true"><Avatar name={first}/><Avatar name={second}/></span>
 }
 
+// For a researcher whose screen the pair can see. It's kept on the device, so that no reload, new
+// tab or sign-in shows them each other's choices.
+live hides_meanings = storage.slot("hides-meanings", false, area: :device)
+
+pub view HideMeaningsSwitch() {
+  <label>
+    <input
+      type="checkbox"
+      role="switch"
+      checked={@hides_meanings.value}
+      on.change={@hides_meanings.set(checked)}
+    />
+    "Hide meanings"
+  </label>
+}
+
+// Goes around anything that tells which meaning a named person chose.
+pub view UnlessHidden(children: view()) {
+  if not @hides_meanings.value { children() }
+}
+
 // What each of a pair means by an expression, as two speech bubbles.
 pub view Voices(usage: Usage, first_name: Str, second_name: Str) {
-  <div class="voices">
-    <p class="voice"><small>{first_name}</small><span>{usage.first else "(erased)"}</span></p>
-    <p class="voice"><small>{second_name}</small><span>{usage.second else "(erased)"}</span></p>
-  </div>
+  <UnlessHidden>
+    <div class="voices">
+      <p class="voice"><small>{first_name}</small><span>{usage.first else "(erased)"}</span></p>
+      <p class="voice"><small>{second_name}</small><span>{usage.second else "(erased)"}</span></p>
+    </div>
+  </UnlessHidden>
 }
 
 pub table stage_label(stage: Stage) -> Str {
