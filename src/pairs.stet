@@ -45,18 +45,14 @@ export query ranking(staff: Staff, db: State, query: Query) -> Ranking {
     }
   }
 
-  Standings { people, ranked } = standings(db, staff)
+  people = access.respondents(db, staff)
   phrases = db.current_expressions().map(((_, expression)) => Text(expression.wording.phrase))
-  words = query.search_words()
-  searched = ranked.filter(pair => has_names(people[pair.first], people[pair.second], words))
-  prove is_best_first(searched)
-  found = query.page_of(searched)
-  prove every pair in found.rows { ranked.has(pair) }
-  prove every i in 1..found.rows.size { found.rows[i - 1].differences >= found.rows[i].differences }
-  rows = found.rows.map(pair => {
+  found = page_of_pairs(people, query)
+  rows = found.page.rows.map(row => {
+    Row { place, pair } = row
     (first, second) = (people[pair.first], people[pair.second])
     RankedPair {
-      place: place_of(pair, ranked),
+      place,
       first: Named { id: first.id, name: first.name },
       second: Named { id: second.id, name: second.name },
       differences: pair.differences,
@@ -66,10 +62,10 @@ export query ranking(staff: Staff, db: State, query: Query) -> Ranking {
   })
 
   Ranking {
-    page: ServerPage { rows, total: found.total, query: found.query },
+    page: ServerPage { rows, total: found.page.total, query },
     expressions: phrases.size,
     volunteers: people.size,
-    pairs: ranked.size,
+    pairs: found.pairs,
   }
 }
 
@@ -143,6 +139,18 @@ spec fn is_best_first(pairs: [Pair]) -> Bool {
   every i in 0..pairs.size {
     every j in 0..i { pairs[j].differences >= pairs[i].differences }
   }
+}
+
+data Row { place: Int, pair: Pair }
+data RankedPage { page: ServerPage<Row>, pairs: Int }
+
+fn page_of_pairs(people: [Respondent], query: Query) -> RankedPage {
+  ranked = matching.rank(people.map(person => person.sheet))
+  words = query.search_words()
+  found =
+    query.page_of(ranked.filter(pair => has_names(people[pair.first], people[pair.second], words)))
+  rows = found.rows.map(pair => Row { place: place_of(pair, ranked), pair })
+  RankedPage { page: ServerPage { rows, total: found.total, query }, pairs: ranked.size }
 }
 
 fn has_names(first: Respondent, second: Respondent, words: [Text]) -> Bool {

@@ -1,5 +1,8 @@
+import random
+import tasks
 import test_tabs { css }
 import server/scenarios { becomes_true, wait }
+import ../share/wording { Answer }
 import ./account { signed_in }
 import ./answers { choose, question_about }
 import ./expressions
@@ -65,4 +68,22 @@ test "an empty study says where to begin" with test_tabs {
   play(() => {
     expect signed_in("admin").open_tab("/").has_text(css(".empty"), "Begin by listing the slang")
   })
+}
+
+// Each answers four expressions at random.
+fn crowd(size: Size) -> List<Respondent> {
+  var rng = random.new(1)
+  List.filled_by(size, number => Respondent {
+    id: "{number}",
+    name: "Person {number}",
+    sheet: List.filled_by(4, _ => some(Answer.means(rng.below(3)))),
+  })
+}
+
+test "any page of any search takes memory for each volunteer, and not for each pair" {
+  set_time_limit(2m)
+  people = crowd(each(300, 600))
+  query = Query { search: each("", "person", "42"), page: each(1, 900, 1_000_000) }
+  limits = tasks.Limits { memory: people.size * 2048 }
+  expect tasks.isolated(limits: limits, () => page_of_pairs(people, query)).page.rows.size > 0
 }
