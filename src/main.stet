@@ -14,6 +14,7 @@ import server/members
 import server/private_rows
 import server/saved_state
 import ./access
+import ./matching
 import ./people
 import ./routes
 import ./secrecy  // so that its claims are proved
@@ -30,6 +31,9 @@ claim never uses private_rows.read_as except [
 
 // So what's proved of give_role covers every change of role. The first admin is a new account.
 claim never uses members.set_role except [people.give_role]
+
+// It holds every pair at once, which a large study has no room for.
+claim never uses matching.rank
 
 fn main() {
   system.private_file_modes()  // so that this machine's other users can't read what it saves

@@ -20,7 +20,7 @@ pub spec fn number_that_count(a: [Answer?], b: [Answer?]) -> Int {
   range_list(0, min(a.size, b.size)).count(i => counts_for_pair(a[i], b[i]))
 }
 
-fn count_differences(a: [Answer?], b: [Answer?]) -> Size {
+pub fn count_differences(a: [Answer?], b: [Answer?]) -> Size {
   claim result == number_that_count(a, b)
 
   var count = 0
@@ -41,15 +41,22 @@ spec fn is_right(pair: Pair, sheets: [Sheet]) -> Bool {
     and pair.differences == number_that_count(sheets[pair.first], sheets[pair.second])
 }
 
-spec fn belongs(pair: Pair, sheets: [Sheet]) -> Bool {
+pub spec fn belongs(pair: Pair, sheets: [Sheet]) -> Bool {
   is_right(pair, sheets) and pair.differences > 0
 }
 
 // Pairs that tie stay in the order of their sheets.
+pub spec fn is_ahead(a: Pair, b: Pair) -> Bool {
+  (-a.differences, a.first, a.second) < (-b.differences, b.first, b.second)
+}
+
+// The plain model of the ranking, for claims and tests. It holds every pair at once, so a request
+// uses ranked_page.stet.
 pub fn rank(sheets: [Sheet]) -> List<Pair> {
   claim every pair in result { is_right(pair, sheets) }
   claim result.all_distinct(Pair.positions)
   claim every i in 1..result.size { result[i - 1].differences >= result[i].differences }
+  claim result.strictly_sorted(is_ahead)
 
   // Nobody is offered a talk about nothing, and no pair with something to discuss is overlooked.
   claim every pair in result { pair.differences > 0 }
@@ -77,6 +84,6 @@ pub fn rank(sheets: [Sheet]) -> List<Pair> {
     }
   }
 
-  pairs.sort_by(pair => -pair.differences)
+  pairs.sort_by(pair => (-pair.differences, pair.first, pair.second))
   pairs
 }

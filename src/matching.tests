@@ -19,9 +19,9 @@ test "the pair with most differences is first, and ties keep their order" {
 }
 
 // 0 is no answer, 1 is "I don't use it", and the rest are meanings.
-type Code = Int where 0 <= it <= 4
+pub type Code = Int where 0 <= it <= 4
 
-fn decoded(code: Code) -> Answer? {
+pub fn decoded(code: Code) -> Answer? {
   match code {
     0 => none
     1 => :not_used

@@ -6,6 +6,7 @@ import server/backend { Staff }
 import ../share/plan { Stage }
 import ./access { Respondent }
 import ./matching { Pair }
+import ./ranked_page { RankedPage, Row, Search, asked_for }
 import ./state { State }
 
 // Pairs that tie share a place. `stage` is that of their latest interview.
@@ -32,7 +33,7 @@ export query ranking(staff: Staff, db: State, query: Query) -> Ranking {
   claim succeeds and result.pairs == whole.ranked.size
   claim if succeeds and query.search_words().is_empty() {
     result.page.rows.map(row => (row.first.id, row.second.id))
-      == query.page_of(whole.ranked).rows.map(pair => whole.ids(pair))
+      == asked_for(query, whole.ranked).map(pair => whole.ids(pair))
   }
 
   claim if succeeds and db.is_valid() {
@@ -78,7 +79,7 @@ spec fn should_rank(db: State, a: Str, b: Str) -> Bool {
   a != b and db.is_available(a) and db.is_available(b) and db.number_differing(a, b) > 0
 }
 
-// The whole ranking, before it's searched or cut into pages.
+// The whole ranking, before it's searched or cut into pages. Only claims use this.
 data Standings { people: List<Respondent>, ranked: List<Pair> }
 
 spec fn Standings.ids(self, pair: Pair) -> (Text, Text) {
@@ -141,29 +142,10 @@ spec fn is_best_first(pairs: [Pair]) -> Bool {
   }
 }
 
-data Row { place: Int, pair: Pair }
-data RankedPage { page: ServerPage<Row>, pairs: Int }
-
 fn page_of_pairs(people: [Respondent], query: Query) -> RankedPage {
-  ranked = matching.rank(people.map(person => person.sheet))
-  words = query.search_words()
-  found =
-    query.page_of(ranked.filter(pair => has_names(people[pair.first], people[pair.second], words)))
-  rows = found.rows.map(pair => Row { place: place_of(pair, ranked), pair })
-  RankedPage { page: ServerPage { rows, total: found.total, query }, pairs: ranked.size }
-}
-
-fn has_names(first: Respondent, second: Respondent, words: [Text]) -> Bool {
-  words.all(
-    word => text_search.contains(first.name, word) or text_search.contains(second.name, word)
-  )
-}
-
-fn place_of(pair: Pair, ranked: [Pair]) -> Int {
-  proved require is_best_first(ranked)
-  claim result == 1 + ranked.count(other => other.differences > pair.differences)
-
-  ranked.partition_point(other => other.differences > pair.differences) + 1
+  words =
+    query.search_words().map(word => people.map(person => text_search.contains(person.name, word)))
+  RankedPage(people.map(person => person.sheet), Search { words }, query)
 }
 
 fn differing(phrases: [Text], first: Respondent, second: Respondent) -> List<Text> {

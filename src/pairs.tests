@@ -47,6 +47,9 @@ test "a pair keeps its place in a search, and on a later page" with test_tabs {
     expect tab.texts(css("td strong")) == ["Cy & Di", "Bo & Di"]
     expect tab.texts(css(".place")) == ["3", "5"]
 
+    by_both = admin.send(Server.pairs.ranking(Query { search: "DI bo" })).page
+    expect by_both.rows.map(pair => "{pair.first.name} {pair.second.name}") == ["Bo Di"]
+
     page = admin.send(Server.pairs.ranking(Query { page: 2, page_size: 3 })).page
     expect page.total == 5 and page.rows.map(pair => pair.place) == [3, 5]
   })
