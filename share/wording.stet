@@ -16,6 +16,16 @@ pub type Meanings = List<Meaning> where 3 <= it.size <= 12, "Give from 3 to 12 m
 
 pub data Wording { phrase: Phrase, example: Example, meanings: Meanings }
 
+pub fn Wording.has_distinct_ids(self) -> Bool {
+  claim result == @meanings.all_distinct(meaning => meaning.id)
+
+  for i, meaning in @meanings {
+    if @meanings[..i].any(earlier => earlier.id == meaning.id) { return false }
+  }
+
+  true
+}
+
 // Whether every answer to the `earlier` wording still says what it did.
 pub fn Wording.only_adds_to(self, earlier: Wording) -> Bool {
   claim result

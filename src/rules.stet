@@ -113,6 +113,17 @@ inline fn expression_rules(before: State, after: State, edit tx: Tx) {
     }),
   )
   proved require kept_wording
+
+  // An answer has only a meaning's id, so a second meaning with that id would reword it.
+  kept_meaning_ids = tx.keeps_rule(
+    "each of an expression's meanings has its own id",
+    after.expressions.all_new_values(
+      before.expressions,
+      expression => expression.wording,
+      wording => wording.has_distinct_ids(),
+    ),
+  )
+  proved require kept_meaning_ids
 }
 
 // A researcher sees every answer, so these are what keep a partner's meanings secret.

@@ -1,7 +1,7 @@
 // These tests break each rule in rules.stet on purpose. The mutations never do, so nothing else
 // would notice if a rule were weakened or removed.
 import ../share/plan { Plan, Stage }
-import ../share/wording { worded }
+import ../share/wording { Meaning, worded }
 import ./interview { in_room_four }
 
 // Rae is the researcher, and Ann, Bo and Cy are volunteers. Ann has accepted a talk with Bo, and
@@ -134,6 +134,13 @@ test "an expression that has been answered can only gain meanings" {
   swapped = Expression { wording: worded("salty", ["bad", "good", "odd"]) }
   expect broken_rule("rae", db => db.expressions.put("salty", swapped)).contains("only gain")
   expect broken_rule("rae", db => db.expressions.remove("salty")).contains("only gain")
+}
+
+test "an answer isn't reworded by a new meaning that takes its id" {
+  salty_wording = worded("salty")
+  meanings = [Meaning { id: 1, text: "new" }] + salty_wording.meanings
+  shadowed = Expression { wording: Wording { ..salty_wording, meanings } }
+  expect broken_rule("rae", db => db.expressions.put("salty", shadowed)).contains("its own id")
 }
 
 fn broken_by_saving(user_id: Str, id: Str, saved: Interview) -> Text {
