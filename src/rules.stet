@@ -216,6 +216,17 @@ inline fn answer_rules(before: State, after: State, edit tx: Tx) {
     }),
   )
   proved require kept_offered
+
+  kept_until_leaving = tx.keeps_rule(
+    "answers and their copies are kept until their owner leaves",
+    not after.volunteers.has(tx.user_id)
+      or (after.answers.all_changes(before.answers, (_, _, now) => now is not none)
+        and after.agreed_answers.all_changes(
+          before.agreed_answers,
+          (_, _, now) => now is not none,
+        )),
+  )
+  proved require kept_until_leaving
 }
 
 inline fn invitation_rules(before: State, after: State, edit tx: Tx) {

@@ -123,6 +123,13 @@ test "only you give your answers, and only as a volunteer" {
     .contains(rule)
 }
 
+test "answers and their copies are kept until their owner leaves" {
+  rule = "kept until their owner leaves"
+  expect broken_rule("ann", db => db.answers.remove(("salty", "ann"))).contains(rule)
+  expect broken_rule(each("ann", "cy"), db => db.agreed_answers.remove(("ann", "agreed", "salty")))
+    .contains(rule)
+}
+
 test "an answer is one that its expression offers" {
   expect broken_rule("ann", db => put_answer(edit db, "ann", :means(3))) == ""
   expect broken_rule("ann", db => put_answer(edit db, "ann", :means(4))).contains("offers")
@@ -238,8 +245,7 @@ test "any other stage follows from the pair's replies" {
 }
 
 test "the answers behind a list are true copies, which only their owner can erase" {
-  expect broken_rule("ann", db => db.agreed_answers.remove(("ann", "agreed", "salty"))) == ""
-  expect broken_rule("cy", db => db.agreed_answers.remove(("ann", "agreed", "salty")))
+  expect broken_rule("rae", db => db.agreed_answers.remove(("ann", "agreed", "salty")))
     .contains("true copies")
   forged = Private("bo", Answer.means(3))
   expect broken_rule("bo", db => db.agreed_answers.put(("bo", "halfway", "salty"), forged))
