@@ -22,6 +22,25 @@ pub data Invitation {
 
 // The newest is first.
 export query mine(user: User, db: State, now: Now) -> List<Invitation> {
+  claim succeeds == db.volunteers.has(user.id)
+
+  // Other pairs' lists would help them to work out what their partner means.
+  claim if succeeds {
+    every shown in result {
+      db.interviews.row(shown.id) is some(saved)
+        and saved.has_guest(user.id)
+        and shown.list.map(item => item.phrase) == saved.topics.map(topic => topic.phrase)
+    }
+  }
+
+  claim if succeeds {
+    every id: Text {
+      if db.interviews.row(id)?.has_guest(user.id) == true {
+        any shown in result { shown.id == id }
+      }
+    }
+  }
+
   me = access.participant(db, user)
   access.own_interviews(db, me).reversed().map(((id, saved)) => shown_to(me.id, db, now, id, saved))
 }
