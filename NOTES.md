@@ -6,9 +6,13 @@ Each has the answer that the app goes by today.
 1. **How many meanings is "several"?** At least three. With two, finding an expression on your discussion list would tell you which meaning your partner chose.
 2. **Whose answers make the list, if they change after the invitation?** Those that the two hold at the moment that the second accepts. If nothing differs by then, the invitation lapses.
 3. **How is a volunteer known to be an adult?** They declare that they're 18 or older. No birth date or document is asked for.
-4. **Does a fixed list outlive a volunteer who leaves the study?** Yes. Their answers are erased, but their name, the lists and the researchers' notes stay. An ethics board may want more erased.
+4. **Does a fixed list outlive a volunteer who leaves the study?** Yes. Their answers are erased, but their name, their account, the lists and the researchers' notes stay. The answers can remain in the server's files for a day, and in any backup or download. An ethics board may want more erased.
 5. **Is there more than one study?** No. A server holds one, which all of its researchers share.
-6. **How much may a list give away?** It has to show that your partner uses each expression, and not as you do. Someone who changed their answers between several interviews with one partner could narrow a meaning down, so only a researcher can invite a pair again.
+6. **How much may a list give away?** It has to show that your partner uses each expression, and not as you do. Someone who changes their answer between two lists with one partner can work out which of three meanings the partner chose. Only a researcher can invite a pair again, and isn't warned of this. The alternative is one list for each pair, ever.
+7. **May a researcher who is demoted take part?** Yes, though they may have seen or downloaded their partner's meanings. The alternative is to bar anyone who has been a researcher, which a second account would get around.
+8. **What becomes of a disabled volunteer's answers?** They stay in the tallies and the downloads. Only the volunteer can erase them, and they can't sign in, so a researcher can't remove the answers of someone who turns out to be under 18. The alternative is to let an admin take someone out of the study.
+9. **How large is a study, and may strangers join it?** Anyone may join, and there's no limit on volunteers or on how fast one of them may call. So a stranger with many addresses could skew the tallies, or slow the ranking until it stops, and one account can add megabytes a second to the log. The alternatives are invitations only, and a limit on each account's calls.
+10. **Do names have to differ?** No, and nobody can change theirs. Two volunteers called Sam look alike in the ranking. The alternative is to show researchers the email address too.
 
 ## Rules that must always hold
 
@@ -60,5 +64,4 @@ Each has the answer that the app goes by today.
 - Volunteers are mailed when they're invited, their list is ready, or the interview is rearranged or off, unless they did it themselves. The mail names nobody.
 - A volunteer on a break isn't ranked or invited, and keeps the invitations that they have.
 - Disabling a volunteer's account cancels their open interviews and puts them on a break.
-- A researcher who is demoted can take part, though they may remember others' answers.
 - The downloads give volunteers' ids and not their names, and leave out the notes.

@@ -17,16 +17,17 @@ The proofs trust Stet's store, and trust its sign-in to say who is calling and w
 
 ### Proved for every mutation (src/rules.stet)
 - There's no discussion list until both accept. It then has exactly the current expressions that both use with different meanings, each once, and it never changes afterward.
-- Each item on a new list gets a true copy of both answers, which only its owner can erase.
+- Each item on a new list gets a true copy of both answers. Answers and copies are kept until their owner leaves.
 - Nobody enrolls, answers, accepts, declines, ends a break or leaves for someone else. Only an enrolled volunteer answers, and a researcher can't enroll.
-- Leaving erases all of a volunteer's answers and their copies from the tables, and calls off their open interviews. That doesn't cover the store's log or a backup.
+- Leaving erases all of a volunteer's answers and their copies from the tables, and calls off their open interviews. That doesn't cover the store's files, which can have them for another day, or a backup.
 - Only a researcher changes expressions, invites, rearranges, cancels, finishes, ticks or writes notes. Only volunteers who aren't on a break are invited.
 - An interview is only agreed or finished once both have accepted, and only declined if one of them drops out. Once it's over or off, only its ticks and notes change. None is ever deleted.
-- An answer is one that its expression offers, and an answered expression keeps its phrase, its example and its meanings.
+- An answer is one that its expression offers, and an answered expression keeps its phrase, its example and its meanings. No new meaning can take the place of one that was chosen.
 
 ### Proved of particular calls
 - **Secrets** (src/secrecy.stet). Other people's answers, the copies behind lists and researchers' notes make no difference to what a volunteer's three queries and six mutations reply or refuse, or to what those save where a volunteer can read it. The one exception is that the second acceptance depends on which expressions count for the pair, though not on which other meaning the partner chose. The proofs cover one call at a time, and a new export has to be added to them by hand. That the routes for signing in and those for researchers tell a volunteer nothing is only tested. Nothing checks how long a reply takes.
-- **The ranking** (src/pairs.stet). It has every pair of available volunteers whose saved answers have a difference, once each, and no other pair, most first. A pair's count is the size of the list that they'd get now. Which pairs a search finds, where a page is cut, the order of ties, and the place, names, phrases and stage on a row are only tested.
+- **A volunteer's lists** (src/invitations.stet). A volunteer is sent all of their own interviews and nobody else's, each with just the phrases on its saved list. The names, plan, stage and ticks that go with it are only tested.
+- **The ranking** (src/pairs.stet). It has every pair of available volunteers whose saved answers have a difference, once each, and no other pair, most first. A pair's count is the size of the list that they'd get now. With no search, each page is the right part of that ranking. Which pairs a search finds, the order of ties, and the place, names, phrases and stage on a row are only tested.
 - **Roles** (src/people.stet). Only `give_role` changes an account's role. It only makes a researcher or an admin at an admin's request, and never of someone who is a volunteer or has ever been invited to talk. That ADMIN_EMAIL can't promote a volunteer is only tested.
 - **Valid requests work.** Answering, inviting, accepting, declining, ticking, taking a break and leaving each succeed exactly when they're allowed, and save what was asked. Inviting is refused if the pair has an open interview or nothing to discuss, and enrolling is refused without the declaration of age. That enrolling and the other mutations ever succeed is only tested.
 
@@ -36,13 +37,15 @@ The proofs trust Stet's store, and trust its sign-in to say who is calling and w
 - The rule about roles above, whichever code gives one.
 
 ### Only tested
-Accounts and disabling them, mail, the new time of a rearranged interview, duplicate phrases and meanings, the tallies, the downloads and all that the page shows. The tests include stale screens, people acting at once, lost replies, crashes, and the built server with 300 volunteers. The ranking compares every pair on each request, which took 0.2 s for 1,000 volunteers and 30 expressions.
+Accounts and disabling them, mail, the new time of a rearranged interview, duplicate phrases and meanings, the tallies, the downloads and all that the page shows, including that hidden meanings stay hidden. The tests include stale screens, people acting at once, lost replies, crashes, and the built server with 300 volunteers. slow/crowded_study.sh, which the gate leaves out, tries 3,000.
+
+The ranking compares every pair on each request. With 30 expressions that took 0.15 s for 1,000 volunteers and 1.9 s for 4,000, and twice as long with a search that finds nearly everyone. A request is stopped after 10 s, so expect such a search to fail at about 6,500 volunteers, and the ranking itself at about 9,000.
 
 A thorough run still prints "not tested" for two calls. Enrolling without the declaration is never allowed, and the search for bad requests can't read a mailed code, so scenes test choosing a password.
 
 ## Reading the code
 
-Start with src/matching.stet and src/interview.stet, which are plain functions. src/state.stet has the saved data, src/rules.stet its rules, and src/access.stet says who may see what. Most other files in src/ export what a screen in site/src/ calls. share/ has the types that both sides use.
+Start with src/matching.stet and src/interview.stet, which are plain functions. src/ranked_page.stet is proved to give a page of the first one's ranking, in far less memory. src/state.stet has the saved data, src/rules.stet its rules, and src/access.stet says who may see what. Most other files in src/ export what a screen in site/src/ calls. share/ has the types that both sides use.
 
 The page uses Stet's look, data tables, dialogs, toasts, avatars and icons. It leaves out tabs, since each screen has its own address; the combobox, since the table's search finds people; and sortable lists, since the answers decide the only order that matters. The tallies' bars are plain CSS, as there's no part for charts.
 
