@@ -1,12 +1,15 @@
 import tasks
 import test_tabs { css }
-import server/scenarios { wait }
+import extra/data_table { Query }
+import server/scenarios { kill, start, wait }
 import ./answers { choose }
 import ./interview { in_room_four }
-import ./invitations { accept_newest, list_of }
+import ./invitations { accept_newest, list_of, newest_invitation }
 import ./main { play }
 import ./people { invited }
-import ./sample_study { Study }
+import ./pairs
+import ./sample_study { Study, fill_in, meanings }
+import ./volunteering
 
 with scenarios
 
@@ -120,5 +123,68 @@ test "an interview that's over can't be rearranged or canceled" {
     expect study.admin.send(moving) fails e and e.message.contains("already been held")
     expect study.admin.send(Server.interviews.cancel(id, Seen.of(Stage.finished))) fails e
       and e.message.contains("already been held")
+  })
+}
+
+// ## One list for each pair
+
+fn expect_ann_and_bo_refused(study: Study) {
+  for (first, second) in [("Ann", "Bo"), ("Bo", "Ann")] {
+    expect study.invite(first, second) fails e and e.message.contains("invited together again")
+  }
+}
+
+test "a pair who have had a list aren't invited again, even after leaving and rejoining"
+    with test_tabs {
+  play(() => {
+    study = Study.of_three_words()
+    id = study.agree_ann_and_bo()
+    expect list_of(study.ann) == ["salty", "dead"]
+    study.ann.send(Server.invitations.decline(id))
+    choose(study.ann, "bet", :means(2))
+    expect_ann_and_bo_refused(study)
+
+    best = study.admin.send(Server.pairs.ranking(Query {})).page.rows[0]
+    expect (best.first.name, best.second.name, best.differences) == ("Ann", "Bo", 3)
+    tab = study.admin.open_tab("/pairs")
+    tab.click("Ann & Bo")
+    expect tab.has_text(css("aside"), "can't be invited together again")
+    expect not tab.is_visible("Send the invitation")
+    _ = study.invite("Ann", "Cy")
+
+    study.ann.send(Server.volunteering.leave())
+    study.ann.send(Server.volunteering.enroll(true))
+    fill_in(study.ann, meanings([1, 1, 1]))
+    expect_ann_and_bo_refused(study)
+    kill()
+    start([])
+    expect_ann_and_bo_refused(study)
+  })
+}
+
+test "a pair whose invitation has lapsed aren't invited again" {
+  play(() => {
+    study = Study.of_three_words()
+    _ = study.invite("Ann", "Bo")
+    accept_newest(study.bo)
+    fill_in(study.ann, meanings([2, 1, 3]))
+    accept_newest(study.ann)
+    expect newest_invitation(study.ann).stage is :lapsed
+    fill_in(study.ann, meanings([1, 1, 1]))
+    expect_ann_and_bo_refused(study)
+  })
+}
+
+test "an invitation that ended before both had accepted doesn't count" {
+  play(() => {
+    study = Study.of_three_words()
+    declined = study.invite("Ann", "Bo")
+    accept_newest(study.ann)
+    study.bo.send(Server.invitations.decline(declined))
+    canceled = study.invite("Ann", "Bo")
+    accept_newest(study.bo)
+    study.admin.send(Server.interviews.cancel(canceled, Seen.of(Stage.invited)))
+    _ = study.agree_ann_and_bo()
+    expect list_of(study.ann) == ["salty", "dead"] and list_of(study.bo) == ["salty", "dead"]
   })
 }

@@ -27,15 +27,7 @@ pub data Study {
 }
 
 pub fn Study.new() -> Study {
-  admin = signed_in("admin")
-  for wording in [
-    worded("salty", ["bitter", "crude", "pricey"]),
-    worded("bet", ["okay", "I doubt it", "watch me"]),
-    worded("dead", ["hilarious", "deserted", "exhausted"]),
-    worded("extra", ["dramatic", "excellent", "unwanted"]),
-  ] {
-    _ = admin.send(Server.expressions.add(wording))
-  }
+  admin = list_expressions(4)
 
   // They join out of order, so that their ids don't sort as their names do.
   di = answered("Di", [:means(1), :not_used, none, :means(1)])
@@ -45,13 +37,41 @@ pub fn Study.new() -> Study {
   Study { admin, ann, bo, cy, di }
 }
 
+// A smaller study, which has only salty, bet and dead, and in which Di has answered nothing.
+pub fn Study.of_three_words() -> Study {
+  admin = list_expressions(3)
+  bo = answered("Bo", meanings([2, 1, 3]))
+  ann = answered("Ann", meanings([1, 1, 1]))
+  cy = answered("Cy", meanings([3, 2, 1]))
+  Study { admin, ann, bo, cy, di: enrolled("Di") }
+}
+
+// Returns the admin who listed them.
+fn list_expressions(count: Size) -> TestClient {
+  admin = signed_in("admin")
+  wordings = [
+    worded("salty", ["bitter", "crude", "pricey"]),
+    worded("bet", ["okay", "I doubt it", "watch me"]),
+    worded("dead", ["hilarious", "deserted", "exhausted"]),
+    worded("extra", ["dramatic", "excellent", "unwanted"]),
+  ]
+  for wording in wordings[..count] { _ = admin.send(Server.expressions.add(wording)) }
+  admin
+}
+
 fn answered(name: Str, sheet: [Answer?]) -> TestClient {
   volunteer = enrolled(name)
-  for i, phrase in ["salty", "bet", "dead", "extra"] {
-    if sheet[i] is some(answer) { choose(volunteer, phrase, answer) }
-  }
-
+  fill_in(volunteer, sheet)
   volunteer
+}
+
+pub fn meanings(ids: [Int]) -> List<Answer?> { ids.map(id => some(Answer.means(id))) }
+
+pub fn fill_in(volunteer: TestClient, sheet: [Answer?]) {
+  phrases = ["salty", "bet", "dead", "extra"]
+  for i, given in sheet {
+    if given is some(answer) { choose(volunteer, phrases[i], answer) }
+  }
 }
 
 pub fn Study.id(self, name: Str) -> Text { id_of(@admin, name) }
@@ -66,5 +86,13 @@ pub fn Study.agree_ann_and_cy(self) -> Text {
   id = @invite("Ann", "Cy")
   accept_newest(@ann)
   accept_newest(@cy)
+  id
+}
+
+// Returns the interview's id.
+pub fn Study.agree_ann_and_bo(self) -> Text {
+  id = @invite("Ann", "Bo")
+  accept_newest(@ann)
+  accept_newest(@bo)
   id
 }
