@@ -239,6 +239,15 @@ inline fn invitation_rules(before: State, after: State, edit tx: Tx) {
   )
   proved require kept_invitations
 
+  kept_apart = tx.keeps_rule(
+    "a pair who have both accepted are never invited again",
+    after.interviews.all_changes(before.interviews, (_, was, now) => {
+      (none, some(new)) = (was, now) else return true
+      not before.have_both_accepted(new.first.id, new.second.id)
+    }),
+  )
+  proved require kept_apart
+
   kept_replies = tx.keeps_rule(
     "nobody accepts or declines for someone else",
     after.interviews.all_changes(before.interviews, (_, was, now) => {
@@ -277,6 +286,17 @@ inline fn list_rules(before: State, after: State, edit tx: Tx) {
     }),
   )
   proved require kept_fixed_list
+
+  // Someone who changed their answers between two lists could work out their partner's, and a lapse
+  // is an empty list. This isn't an invariant, since older data may have repeats.
+  kept_one_list = tx.keeps_rule(
+    "a pair gets one list at most, and none after a lapse",
+    after.interviews.all_changes(before.interviews, (_, was, now) => {
+      new = now else return true
+      not makes_list(was, now) or not before.have_both_accepted(new.first.id, new.second.id)
+    }),
+  )
+  proved require kept_one_list
 }
 
 inline fn progress_rules(before: State, after: State, edit tx: Tx) {

@@ -95,7 +95,7 @@ pub fn State.current_expressions(self) -> List<(Text, Expression)> {
   @expressions.all().to_list().filter(((_, expression)) => not expression.is_retired)
 }
 
-// The rules and the code both call these three, so only their claims would notice a slip in them.
+// The rules and the code both call these four, so only their claims would notice a slip in them.
 pub fn State.is_answered(self, expression_id: Text) -> Bool {
   claim result == (any id: Text { @answers.row((expression_id, id)) is not none })
 
@@ -114,6 +114,21 @@ pub fn State.was_ever_invited(self, id: Text) -> Bool {
   })
 
   @interviews.count_by(it => it.guest, id) > 0
+}
+
+// Whether a pair have ever both accepted an invitation, whatever became of it.
+pub fn State.have_both_accepted(self, a: Str, b: Str) -> Bool {
+  claim result == (any key: Text {
+    @interviews.row(key) is some(saved)
+      and saved.both_accepted()
+      and ((saved.first.id == a and saved.second.id == b)
+        or (saved.first.id == b and saved.second.id == a))
+  })
+
+  @interviews
+    .all_with_key(it => it.pair, pair_key(a, b))
+    .to_list()
+    .any(((_, saved)) => saved.both_accepted())
 }
 
 // The expressions that count for a pair now. This reads both of their answers, and gives out

@@ -50,7 +50,10 @@ fn enroll(edit db: State, id: Str) {
 
 // Returns the rule that this edit by `user_id` would break, or "" if it's allowed.
 fn broken_rule(user_id: Str, make_edit: fn(edit State)) -> Text {
-  before = sample_state()
+  broken_from(sample_state(), user_id, make_edit)
+}
+
+fn broken_from(before: State, user_id: Str, make_edit: fn(edit State)) -> Text {
   role: Role = if user_id == "rae" { :researcher } else { :volunteer }
   var after = copy before, tx = saved_state.fake_tx(user_id, Moment.epoch(), role.rank())
   make_edit(edit after)
@@ -191,6 +194,44 @@ test "once both have accepted, the list never changes" {
   longer = Interview { ..agreed(), topics: [salty, bet] }
   expect broken_by_saving(each("ann", "rae"), "agreed", longer).contains("never changes")
   expect broken_rule("rae", db => db.interviews.remove("agreed")).contains("never changes")
+}
+
+// Adds an earlier invitation of Ann and Bo, named in either order, and ended in each possible way.
+// Returns whether both had accepted it.
+fn add_past_of_ann_and_bo(edit db: State) -> Bool {
+  (first, second) = each(("ann", "bo"), ("bo", "ann"))
+  offered = Interview(first, second, in_room_four).accepted_by("bo", [])
+  listed = offered.accepted_by("ann", [salty])
+  (past, counts) = each(
+    (offered.canceled(), false),
+    (offered.declined_by("ann"), false),
+    (offered.declined_by("bo"), false),
+    (offered.accepted_by("ann", []), true),
+    (listed.canceled(), true),
+    (listed.declined_by("ann"), true),
+    (listed.finished(), true),
+  )
+  db.interviews.insert("past", past)
+  counts
+}
+
+test "a pair who have both accepted are never invited again" {
+  var before = sample_state()
+  before.interviews.remove("halfway")
+  counts = add_past_of_ann_and_bo(edit before)
+  broken = broken_from(before, "rae", db => {
+    db.interviews.put("new", Interview("ann", "bo", in_room_four))
+  })
+
+  expect if counts { broken.contains("never invited again") } else { broken == "" }
+}
+
+test "a pair gets one list at most, and none after a lapse" {
+  var before = sample_state()
+  counts = add_past_of_ann_and_bo(edit before)
+  accepted = halfway().accepted_by("bo", [salty])
+  broken = broken_from(before, "bo", db => save_with_copies(edit db, accepted, ["ann", "bo"]))
+  expect if counts { broken.contains("one list at most") } else { broken == "" }
 }
 
 test "only a researcher ticks off an expression" {
