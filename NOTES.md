@@ -8,7 +8,7 @@ Each has the answer that the app goes by today.
 3. **How is a volunteer known to be an adult?** They declare that they're 18 or older. No birth date or document is asked for.
 4. **Does a fixed list outlive a volunteer who leaves the study?** Yes. Their answers are erased, but their name, their account, the lists and the researchers' notes stay. The answers can remain in the server's files for a day, and in any backup or download. An ethics board may want more erased.
 5. **Is there more than one study?** No. A server holds one, which all of its researchers share.
-6. **How much may a list give away?** It has to show that your partner uses each expression, and not as you do. Someone who changes their answer between two lists with one partner can work out which of three meanings the partner chose. Only a researcher can invite a pair again, and isn't warned of this. The alternative is one list for each pair, ever.
+6. **How much may a list give away?** Only that your partner uses each expression, and not as you do. So a pair gets one list, ever.
 7. **May a researcher who is demoted take part?** Yes, though they may have seen or downloaded their partner's meanings. The alternative is to bar anyone who has been a researcher, which a second account would get around.
 8. **What becomes of a disabled volunteer's answers?** They stay in the tallies and the downloads. Only the volunteer can erase them, and they can't sign in, so a researcher can't remove the answers of someone who turns out to be under 18. The alternative is to let an admin take someone out of the study.
 9. **How large is a study, and may strangers join it?** Anyone may join, and there's no limit on volunteers or on how fast one of them may call. So a stranger with many addresses could skew the tallies, or slow the ranking until it stops, and one account can add megabytes a second to the log. The alternatives are invitations only, and a limit on each account's calls.
@@ -39,6 +39,7 @@ Each has the answer that the app goes by today.
 ### Interviews
 - Only a researcher invites, and only two different volunteers who are open to invitations.
 - A pair has at most one open invitation or interview.
+- A pair gets one discussion list at most, and none after a lapse. So once both have accepted an invitation, they're never invited together again, even after leaving and rejoining. One that ended before both accepted doesn't count.
 - Nobody accepts or declines for someone else.
 - There's no discussion list until both have accepted. It then has just the expressions that count for the pair.
 - Once both have accepted, the list never changes, whatever happens to answers, expressions or the interview.
@@ -58,7 +59,9 @@ Each has the answer that the app goes by today.
 - A pair with no differences isn't ranked, and can't be invited. Pairs that tie share a place, and are in order of name.
 - An invitation needs a place, and may have a time, which can't be in the past. Once that time passes, nobody can accept until a researcher changes it.
 - An acceptance stands when the time or place changes.
-- Either of a pair can withdraw, and a researcher can cancel, until the interview is finished. The pair can then be invited again.
+- Either of a pair can withdraw, and a researcher can cancel, until the interview is finished.
+- A pair who have both accepted stay in the ranking, and their screen says why they can't be invited.
+- Repeat lists in older data stay. A repeat invitation that's still waiting says why it can't be accepted, and can be declined or canceled.
 - "Hide meanings" hides what a named person chose on every screen, and stays on in that browser until it's switched off. It doesn't hide the notes.
 - Ticks and notes can be changed after an interview is over. The pair see the ticks.
 - Volunteers are mailed when they're invited, their list is ready, or the interview is rearranged or off, unless they did it themselves. The mail names nobody.

@@ -201,12 +201,17 @@ pub fn invitation_refusal(db: State, _researcher: Staff, first_id: Str, second_i
 
   claim (result is none)
     == (first_id != second_id
+      and not db.have_both_accepted(first_id, second_id)
       and db.is_available(first_id)
       and db.is_available(second_id)
       and not has_open_one
       and db.topics_for(first_id, second_id).size > 0)
 
   if first_id == second_id { return "It takes two different volunteers to make a pair." }
+  if db.have_both_accepted(first_id, second_id) {
+    return "They've both accepted an invitation, so they can't be invited together again. Another list could give away their meanings."
+  }
+
   if not db.is_available(first_id) or not db.is_available(second_id) {
     return "One of them isn't open to invitations right now."
   }

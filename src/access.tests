@@ -149,12 +149,12 @@ fn set_up_users(name: Str) -> Customer {
   expect signed_out.post("/_calls/sign_out", "").status() == 204
   ((clerk, _), (leaver, leaver_id)) =
     (invited("clerk-{name}", :researcher), invited("left-{name}", :researcher))
-  partner = enrolled("partner-{name}")
+  (former, partner) = (enrolled("former-{name}"), enrolled("partner-{name}"))
   reword_and_delete(admin, name)
   manage_invitees(admin, name)
-  pair_up(admin, user, partner, name)
+  pair_up(admin, user, former, partner, name)
   Customer {
-    people: [user, partner],
+    people: [user, former, partner],
     staff: [copy admin, copy clerk],  // They may see every user's data.
     staff_only: [
       "/_calls/people/*", "/_calls/expressions/*", "/_calls/pairs/*", "/_calls/comparison/*",
@@ -165,8 +165,14 @@ fn set_up_users(name: Str) -> Customer {
   }
 }
 
-// Gives a volunteer a partner, who has talked with them once and has accepted a second invitation.
-fn pair_up(admin: TestClient, volunteer: TestClient, partner: TestClient, name: Str) {
+// Gives a volunteer a former partner, who has talked with them, and a new one, who has accepted.
+fn pair_up(
+  admin: TestClient,
+  volunteer: TestClient,
+  former: TestClient,
+  partner: TestClient,
+  name: Str,
+) {
   // The test's own requests may have retired the expression before this user comes.
   if not partner.send(Server.answers.questions()).any(it => it.wording.phrase == "salty") {
     _ = admin.send(Server.expressions.add(worded("salty")))
@@ -174,18 +180,21 @@ fn pair_up(admin: TestClient, volunteer: TestClient, partner: TestClient, name: 
 
   choose(volunteer, "salty", :not_used)
   choose(volunteer, "salty", :means(1))
-  choose(partner, "salty", :means(2))
-  inviting =
-    Server.interviews.invite(id_of(admin, name), id_of(admin, "partner-{name}"), in_room_four)
-  interview_id = admin.send(inviting)
-  accept_newest(partner)
+  choose(former, "salty", :means(2))
+  choose(partner, "salty", :means(3))
+  (id, former_id, partner_id) =
+    (id_of(admin, name), id_of(admin, "former-{name}"), id_of(admin, "partner-{name}"))
+  interview_id = admin.send(Server.interviews.invite(id, former_id, in_room_four))
+  accept_newest(former)
   accept_newest(volunteer)
-
+  _ = admin.send(Server.interviews.invite(id, partner_id, in_room_four))
+  accept_newest(partner)
   item_key = ItemKey { interview_id, expression_id: question_about(partner, "salty").id }
   admin.send(Server.checklist.set_covered(item_key, true))
+
+  // These only work once, so they come last, where the test has everyone else try them first.
   admin.send(Server.interviews.finish(interview_id))
-  _ = admin.send(inviting)
-  accept_newest(partner)
+  _ = admin.send(Server.interviews.invite(former_id, partner_id, in_room_four))
 }
 
 fn reword_and_delete(admin: TestClient, name: Str) {

@@ -11,7 +11,14 @@ import ./state { State, researchers }
 pub type Notes = state.Notes
 
 pub data Item { usage: Usage, is_covered: Bool }
-pub data Checklist { summary: Summary, items: List<Item>, notes: Notes, needs_new_time: Bool }
+
+pub data Checklist {
+  summary: Summary,
+  items: List<Item>,
+  notes: Notes,
+  needs_new_time: Bool,
+  is_repeat: Bool,
+}
 
 export query of_interview(staff: Staff, db: State, now: Now, id: Text) -> Checklist {
   saved = access.interview(db, staff, id)
@@ -20,6 +27,7 @@ export query of_interview(staff: Staff, db: State, now: Now, id: Text) -> Checkl
     items: items(db, staff, id, saved),
     notes: access.notes(db, staff, id),
     needs_new_time: saved.stage is :invited and saved.plan.has_passed(now),
+    is_repeat: db.is_waiting_repeat(saved),
   }
 }
 

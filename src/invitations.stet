@@ -9,13 +9,14 @@ import ./state { State }
 
 pub data ListItem { phrase: Text, is_covered: Bool }
 
-// `list` is empty until both have accepted.
+// `list` is empty until both have accepted. A repeat can't be accepted.
 pub data Invitation {
   key id: Text,
   me: NamedGuest,
   partner: NamedGuest,
   plan: Plan,
   has_time_passed: Bool,
+  is_repeat: Bool,
   stage: Stage,
   list: List<ListItem>,
 }
@@ -53,6 +54,7 @@ fn shown_to(guest_id: Str, db: State, now: Moment, id: Str, saved: Interview) ->
     partner: NamedGuest(db, partner),
     plan: saved.plan,
     has_time_passed: saved.plan.has_passed(now),
+    is_repeat: db.is_waiting_repeat(saved),
     stage: saved.stage,
     list: saved.topics.map(topic => ListItem {
       phrase: topic.phrase,
@@ -66,7 +68,10 @@ export mutation accept(user: User, edit db: State, edit tx: Tx, id: Text, seen: 
   claim succeeds
     == (may_reply(old db, user, id)
       and (old db).interviews.row(id) is some(was)
-      and (was.both_accepted() or (was.plan == seen.value and not was.plan.has_passed(tx.now))))
+      and (was.both_accepted()
+        or (not (old db).have_both_accepted(was.first.id, was.second.id)
+          and was.plan == seen.value
+          and not was.plan.has_passed(tx.now))))
   claim if succeeds {
     db.interviews.row(id)?.seen_by(user.id).0.has_accepted == true
   }
@@ -84,6 +89,10 @@ export mutation accept(user: User, edit db: State, edit tx: Tx, id: Text, seen: 
   saved = access.own_interview(db, me, id)
   saved.check_open()
   if saved.both_accepted() { return }
+
+  if db.have_both_accepted(saved.first.id, saved.second.id) {
+    fail calls.invalid("You've both accepted an earlier invitation, so this one can't be accepted.")
+  }
 
   seen.check_unchanged(saved.plan, "The time or place has changed. Please look at it again.")
   if saved.plan.has_passed(tx.now) {

@@ -2,10 +2,12 @@ import tasks
 import test_tabs { css }
 import server/scenarios { TestClient, becomes_true, kill, start, wait }
 import ../share/wording { worded }
+import ./account { signed_in }
 import ./answers { choose, question_about }
 import ./expressions
 import ./interview { in_room_four }
 import ./main { play }
+import ./older_data { start_on_repeats }
 import ./sample_study { Study }
 
 with scenarios
@@ -129,5 +131,27 @@ test "nobody else can see an invitation or reply to it" {
       expect study.cy.send(reply) fails e and e.kind is :not_found
       expect study.admin.send(reply) fails e and e.kind is :forbidden
     }
+  })
+}
+
+test "repeat lists that were already saved stay, but a waiting repeat can't be accepted"
+    with test_tabs {
+  play(() => {
+    start_on_repeats()
+    (ann, bo) = (signed_in("Ann"), signed_in("Bo"))
+    why = "accepted an earlier invitation, so this one can't be accepted"
+    for guest in [ann, bo] {
+      expect accept_newest(guest) fails e and e.message.contains(why)
+      expect guest.send(Server.invitations.mine()).map(it => it.list.size) == [0, 1, 1]
+    }
+
+    id = newest_invitation(bo).id
+    expect signed_in("admin").open_tab("/interviews/{id}").has_text(css(".empty"), why)
+    tab = bo.open_tab("/my-interviews")
+    expect tab.screen().contains(why) and not tab.is_visible("Accept")
+    expect tab.count(css("nav .badge")) == 0
+    tab.click("Decline")
+    tab.click("Call it off")
+    expect newest_invitation(ann).stage is :declined
   })
 }

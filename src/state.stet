@@ -131,6 +131,11 @@ pub fn State.have_both_accepted(self, a: Str, b: Str) -> Bool {
     .any(((_, saved)) => saved.both_accepted())
 }
 
+// Data from before a pair had only one list may have a repeat invitation that's still waiting.
+pub fn State.is_waiting_repeat(self, saved: Interview) -> Bool {
+  saved.stage is :invited and @have_both_accepted(saved.first.id, saved.second.id)
+}
+
 // The expressions that count for a pair now. This reads both of their answers, and gives out
 // neither.
 pub fn State.topics_for(self, first_id: Str, second_id: Str) -> List<Topic> {

@@ -19,13 +19,13 @@ view InterviewScreen(id: Text) at "/interviews/{id}" in Shell {
     <HideMeaningsSwitch/>
     if @summary.stage is :agreed { <FinishButton summary={@summary}/> }
   </header>
-  if @list.needs_new_time {
+  if @list.needs_new_time and not @list.is_repeat {
     <p class="alert warning">
       "The time has passed, so they can't accept until you rearrange this."
     </p>
   }
   <div class="with-sidebar">
-    if @list.items.is_empty() { <NoList summary={@summary}/> } else { <Items list={@list}/> }
+    if @list.items.is_empty() { <NoList list={@list}/> } else { <Items list={@list}/> }
     <aside class="stack">
       <Arrangements summary={@summary}/><NotesForm id={id} notes={@list.notes}/>
     </aside>
@@ -48,9 +48,11 @@ view FinishButton(summary: Summary) {
   <button class="primary" on.click={await finish()}>"Mark as finished"</button>
 }
 
-view NoList(summary: Summary) {
+view NoList(list: Checklist) {
   <p class="empty">
-    match summary.stage {
+    match list.summary.stage {
+      :invited
+        if list.is_repeat => "They've both accepted an earlier invitation, so this one can't be accepted. Another list could give away their meanings."
       :invited => "The discussion list is made once both have accepted."
       :lapsed => "Both accepted, but by then no expression counted for them."
       else => "This was called off before both had accepted, so it has no list."

@@ -50,6 +50,7 @@ view InvitationCard(invitation: Invitation) {
 fn explanation(invitation: Invitation) -> Text {
   Invitation { me, partner, .. } = invitation
   match invitation.stage {
+    :invited if invitation.is_repeat => "You've both accepted an earlier invitation, so this one can't be accepted. Another list could give away your meanings."
     :invited if invitation.has_time_passed =>
       "That time has passed. A researcher can set a new one."
     :invited if me.has_accepted =>
@@ -98,7 +99,7 @@ view Replies(invitation: Invitation) {
   }
 
   <div class="row">
-    if not invitation.me.has_accepted and not invitation.has_time_passed {
+    if not (invitation.me.has_accepted or invitation.has_time_passed or invitation.is_repeat) {
       <button
         class="primary"
         on.click={await Server.invitations.accept(invitation.id, @decision.seen)}

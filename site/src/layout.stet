@@ -61,7 +61,8 @@ view ResearcherLinks() {
 
 view VolunteerLinks() {
   live mine = Server.invitations.mine()
-  live unanswered = @mine?.count(it => it.stage is :invited and not it.me.has_accepted) else 0
+  live unanswered =
+    @mine?.count(it => it.stage is :invited and not it.me.has_accepted and not it.is_repeat) else 0
 
   <NavLink section="my-words"><Icon name={icons.book_a}/>"My words"</NavLink>
   <NavLink section="my-interviews">
