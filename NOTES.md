@@ -59,7 +59,7 @@ Each has the answer that the app goes by today.
 - A pair with no differences isn't ranked, and can't be invited. Pairs that tie share a place, and are in order of name.
 - An invitation needs a place, and may have a time, which can't be in the past. Once that time passes, nobody can accept until a researcher changes it.
 - An acceptance stands when the time or place changes.
-- Either of a pair can withdraw, and a researcher can cancel, until the interview is finished.
+- Either of a pair can withdraw, and a researcher can cancel, until the interview is finished. If both have accepted, the page first says that it's final for the pair, and that a researcher can rearrange it instead. It says so before leaving or disabling too, since those call off interviews.
 - A pair who have both accepted stay in the ranking, and their screen says why they can't be invited.
 - Repeat lists in older data stay. A repeat invitation that's still waiting says why it can't be accepted, and can be declined or canceled.
 - "Hide meanings" hides what a named person chose on every screen, and stays on in that browser until it's switched off. It doesn't hide the notes.

@@ -5,7 +5,7 @@ import server/scenarios
 import ../share/plan { Stage }
 import ./account { sign_in_by_form }
 import ./answers { choose, question_about }
-import ./invitations { accept_newest, newest_invitation }
+import ./invitations { accept_newest, decline_newest, newest_invitation }
 import ./main { play }
 import ./sample_study { Study }
 
@@ -34,8 +34,7 @@ test "a researcher ticks off what was covered, and finishes the interview" with 
     cy = study.cy.open_tab("/my-interviews")
     expect cy.texts(css("ol li")).map(text => text.contains("Covered")) == [true, false, true]
     expect cy.is_visible("Thank you for taking part.") and not cy.is_visible("Withdraw")
-    expect study.cy.send(Server.invitations.decline(newest_invitation(study.cy).id)) fails e
-      and e.message.contains("already been held")
+    expect decline_newest(study.cy) fails e and e.message.contains("already been held")
   })
 }
 

@@ -3,7 +3,7 @@ import server/scenarios { checkpoint, last_as_reply, wait }
 import ../share/plan { Plan }
 import ./interview { in_room_four }
 import ./interviews
-import ./invitations { accept_newest, newest_invitation }
+import ./invitations { accept_newest, decline_newest, newest_invitation }
 import ./main { play }
 import ./sample_study { Study }
 
@@ -32,7 +32,6 @@ test "volunteers are mailed about each step that someone else takes" with scenar
       Server.interviews.rearrange(id, Edit.of(in_room_four, Plan { ..in_room_four, place: "Hall" }))
     expect mail_from(() => { _ = study.admin.send(moving) })
       .all(line => line.contains("a new time or place"))
-    expect mail_from(() => study.ann.send(Server.invitations.decline(id)))
-      == ["", "Your interview is off."]
+    expect mail_from(() => decline_newest(study.ann)) == ["", "Your interview is off."]
   })
 }

@@ -1,10 +1,10 @@
 import tasks
-import test_tabs { css }
+import test_tabs { BrowserTab, css }
 import extra/data_table { Query }
 import server/scenarios { kill, start, wait }
 import ./answers { choose }
 import ./interview { in_room_four }
-import ./invitations { accept_newest, list_of, newest_invitation }
+import ./invitations { accept_newest, decline_newest, list_of, newest_invitation }
 import ./main { play }
 import ./people { invited }
 import ./pairs
@@ -134,13 +134,22 @@ fn expect_ann_and_bo_refused(study: Study) {
   }
 }
 
+fn warns_that_it_is_final(tab: BrowserTab) -> Bool {
+  ["is final", "can't be invited together again", "researcher can rearrange it instead"].all(
+    words => tab.has_text(css("dialog"), words)
+  )
+}
+
 test "a pair who have had a list aren't invited again, even after leaving and rejoining"
     with test_tabs {
   play(() => {
     study = Study.of_three_words()
-    id = study.agree_ann_and_bo()
+    _ = study.agree_ann_and_bo()
     expect list_of(study.ann) == ["salty", "dead"]
-    study.ann.send(Server.invitations.decline(id))
+    ann = study.ann.open_tab("/my-interviews")
+    ann.click("Withdraw")
+    expect warns_that_it_is_final(ann)
+    ann.click("Call it off")
     choose(study.ann, "bet", :means(2))
     expect_ann_and_bo_refused(study)
 
@@ -178,13 +187,63 @@ test "a pair whose invitation has lapsed aren't invited again" {
 test "an invitation that ended before both had accepted doesn't count" {
   play(() => {
     study = Study.of_three_words()
-    declined = study.invite("Ann", "Bo")
+    _ = study.invite("Ann", "Bo")
     accept_newest(study.ann)
-    study.bo.send(Server.invitations.decline(declined))
+    decline_newest(study.bo)
     canceled = study.invite("Ann", "Bo")
     accept_newest(study.bo)
     study.admin.send(Server.interviews.cancel(canceled, Seen.of(Stage.invited)))
     _ = study.agree_ann_and_bo()
     expect list_of(study.ann) == ["salty", "dead"] and list_of(study.bo) == ["salty", "dead"]
+  })
+}
+
+table WayOut  | first_press: Str         | last_press: Str {
+  withdrawing | "Withdraw"               | "Call it off"
+  canceling   | "Cancel the interview"   | "Cancel it"
+  leaving     | "Leave the study"        | "Erase and leave"
+  disabling   | "Manage Ann@example.com" | "Disable"
+}
+
+fn screen_for(way: WayOut, study: Study, id: Str) -> BrowserTab {
+  match way {
+    :withdrawing => study.ann.open_tab("/my-interviews")
+    :canceling => study.admin.open_tab("/interviews/{id}")
+    :leaving => study.ann.open_tab("/account")
+    :disabling => study.admin.open_tab("/people")
+  }
+}
+
+test "however an agreed interview is called off, the page first says that it's final"
+    with test_tabs {
+  play(() => {
+    (study, way) = (Study.of_three_words(), each(WayOut.all))
+    tab = screen_for(way, study, study.agree_ann_and_bo())
+    tab.click(way.first_press)
+    expect warns_that_it_is_final(tab) and newest_invitation(study.bo).stage is :agreed
+    tab.click(way.last_press)
+    expect not newest_invitation(study.bo).stage.is_open()
+  })
+}
+
+test "an interview that's agreed while someone is confirming isn't called off unwarned"
+    with test_tabs {
+  play(() => {
+    (study, way) = (Study.of_three_words(), each(WayOut.withdrawing, :canceling))
+    id = study.invite("Ann", "Bo")
+    accept_newest(study.ann)
+    tab = screen_for(way, study, id)
+    tab.click(way.first_press)
+    expect not tab.screen().contains("final")
+    accept_newest(study.bo)
+    wait(each(0s, 10s))  // so that the page has or hasn't heard of it
+    tab.click(way.last_press)
+    wait(2s)
+    expect newest_invitation(study.bo).stage is :agreed
+
+    tab.click(way.first_press)
+    expect warns_that_it_is_final(tab)
+    tab.click(way.last_press)
+    expect not newest_invitation(study.bo).stage.is_open()
   })
 }

@@ -132,13 +132,21 @@ spec fn is_kept_or_copied(before: State, after: State, id: Text, key: (Text, Tex
     or (key.1 == id and row is not none and row == after.answers.row((key.2, key.0)))
 }
 
-// This also withdraws from an interview that they had accepted.
-export mutation decline(user: User, edit db: State, id: Text) {
-  claim succeeds == may_reply(old db, user, id)
+// This also withdraws from an interview that they had accepted. That's final once it's agreed, and
+// `seen` is the stage that they were shown, so that they can't do it unwarned.
+export mutation decline(user: User, edit db: State, id: Text, seen: Seen<Stage>) {
+  claim succeeds
+    == (may_reply(old db, user, id) and (old db).interviews.row(id)?.stage == seen.value)
   claim if succeeds { db.interviews.row(id)?.stage == :declined }
 
   me = access.participant(db, user)
-  db.interviews.put(id, access.own_interview(db, me, id).declined_by(me.id))
+  saved = access.own_interview(db, me, id)
+  declined = saved.declined_by(me.id)
+  seen.check_unchanged(
+    saved.stage,
+    "You've both just accepted. Press again if you still want to withdraw.",
+  )
+  db.interviews.put(id, declined)
 }
 
 spec fn may_reply(db: State, user: User, id: Text) -> Bool {

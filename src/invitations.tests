@@ -21,6 +21,11 @@ pub fn accept_newest(volunteer: TestClient) {
   volunteer.send(Server.invitations.accept(invitation.id, Seen.of(invitation.plan)))
 }
 
+pub fn decline_newest(volunteer: TestClient) {
+  invitation = newest_invitation(volunteer)
+  volunteer.send(Server.invitations.decline(invitation.id, Seen.of(invitation.stage)))
+}
+
 pub fn list_of(volunteer: TestClient) -> List<Text> {
   newest_invitation(volunteer).list.map(item => item.phrase)
 }
@@ -126,7 +131,7 @@ test "nobody else can see an invitation or reply to it" {
     expect study.cy.send(Server.invitations.mine()).is_empty()
     for reply in [
       Server.invitations.accept(id, Seen.of(in_room_four)),
-      Server.invitations.decline(id),
+      Server.invitations.decline(id, Seen.of(Stage.invited)),
     ] {
       expect study.cy.send(reply) fails e and e.kind is :not_found
       expect study.admin.send(reply) fails e and e.kind is :forbidden

@@ -5,7 +5,7 @@
 // Add each new export here, if a volunteer can call it and it takes the State.
 import calls { Seen }
 import server/backend { Now, Tx, User }
-import ../share/plan { Plan }
+import ../share/plan { Plan, Stage }
 import ../share/wording { Answer, Wording }
 import ./account
 import ./answers
@@ -76,7 +76,7 @@ pub type Write =
   | set_on_break(is_on_break: Bool)
   | leave
   | give(id: Text, seen: Seen<Wording>, answer: Answer)
-  | decline(id: Text)
+  | decline(id: Text, seen: Seen<Stage>)
 
 inline fn send(user: User, edit db: State, edit tx: Tx, write: Write) {
   match write {
@@ -84,7 +84,7 @@ inline fn send(user: User, edit db: State, edit tx: Tx, write: Write) {
     :set_on_break(is_on_break) => volunteering.set_on_break(user, edit db, is_on_break)
     :leave => volunteering.leave(user, edit db)
     :give(id, seen, answer) => answers.give(user, edit db, id, seen, answer)
-    :decline(id) => invitations.decline(user, edit db, id)
+    :decline(id, seen) => invitations.decline(user, edit db, id, seen)
   }
 }
 

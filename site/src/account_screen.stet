@@ -5,6 +5,7 @@ import widgets/toasts
 import ../../src/account
 import ../../src/volunteering
 import ./layout { Field, Shell }
+import ./parts { calling_off_is_final }
 
 view AccountScreen() at "/account" in Shell {
   live me = await Server.account.me()
@@ -17,7 +18,7 @@ view AccountScreen() at "/account" in Shell {
 
 view TakingPart(is_on_break: Bool) {
   fn leave() {
-    detail = "Your answers will be erased for good, and your open interviews called off."
+    detail = "Your answers will be erased for good, and your open interviews called off. {calling_off_is_final}"
     if await dialog.confirm(
       "Leave the study?",
       detail: detail,

@@ -69,8 +69,10 @@ view CancelButton(summary: Summary) {
   live decision = calls.deciding_on(summary.stage)
 
   fn cancel() {
+    warning = "This is final: they can't be invited together again. You or another researcher can rearrange it instead."
     if await dialog.confirm(
       "Cancel this interview?",
+      detail: if summary.stage is :agreed { warning } else { "" },
       accept: "Cancel it",
       decline: "Keep it",
       is_destructive: true,

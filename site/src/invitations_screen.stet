@@ -1,5 +1,5 @@
 // A volunteer's invitations, and the discussion list of each that both have accepted.
-import calls
+import calls { Seen }
 import icons { Icon }
 import widgets/dialog
 import ../../src/account
@@ -86,7 +86,14 @@ view Replies(invitation: Invitation) {
 
   fn decline() {
     question = "Call off your talk with {invitation.partner.name}?"
-    detail = "Only a researcher can invite you again."
+
+    // The warning is for this stage, so the server refuses if that changes while they read it.
+    seen = Seen.of(invitation.stage)
+    detail = match invitation.stage {
+      :agreed => "This is final: you two can't be invited together again. A researcher can rearrange it instead."
+      else => if invitation.is_repeat { "" } else { "Only a researcher can invite you again." }
+    }
+
     if await dialog.confirm(
       question,
       detail: detail,
@@ -94,7 +101,7 @@ view Replies(invitation: Invitation) {
       decline: "Keep it",
       is_destructive: true,
     ) {
-      await Server.invitations.decline(invitation.id)
+      await Server.invitations.decline(invitation.id, seen)
     }
   }
 

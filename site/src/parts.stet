@@ -41,6 +41,9 @@ pub view Voices(usage: Usage, first_name: Str, second_name: Str) {
   </UnlessHidden>
 }
 
+// For the steps that call off all of someone's open interviews.
+pub const calling_off_is_final = "Calling off an interview that both have accepted is final: that pair can't be invited together again. A researcher can rearrange it instead."
+
 pub table stage_label(stage: Stage) -> Str {
   :invited  => "Awaiting replies"
   :agreed   => "Ready to talk"

@@ -8,6 +8,7 @@ import ../../src/account
 import ../../src/people { Person }
 import ../../src/roles { Role }
 import ./layout { Field, Shell }
+import ./parts { calling_off_is_final }
 
 view PeopleScreen() at "/people" in Shell {
   live everyone = await Server.people.list()
@@ -103,7 +104,9 @@ view ManageDialog(person: Person, is_admin: Bool, on.close) {
   <dialog.Dialog aria-label={person.name} on.close={on.close()}>
     <div class="stack">
       <hgroup><h2>{person.name}</h2><p>"{person.email}, {person.role.name}"</p></hgroup>
-      <p class="muted">"Disabling an account signs it out, and cancels its open interviews."</p>
+      <p class="muted">
+        "Disabling an account signs it out, and cancels its open interviews. {calling_off_is_final}"
+      </p>
       <div class="row">
         for role in Role.all.filter(it => is_admin and it != person.role) key role {
           <button on.click={await Server.people.set_role(person.id, role)}>
