@@ -74,3 +74,26 @@ test "leaving erases a volunteer's answers and nobody else's, and a fixed list s
     expect question_about(study.ann, "salty").answer == :means(1)
   })
 }
+
+// Whether this says all that taking someone out of the study does and doesn't erase.
+pub fn tells_what_stays(text: Str) -> Bool {
+  facts = [
+    "answers leave the study at once",
+    "remain in the server's files for a day",
+    "stay in backups and downloads already made",
+    "name, past discussion lists and the researchers' notes stay",
+  ]
+  facts.all(fact => text.contains(fact)) and not text.contains("for good")
+}
+
+test "before leaving, a volunteer is told what stays, and can back out" with test_tabs {
+  play(() => {
+    study = Study.of_three_words()
+    tab = study.ann.open_tab("/account")
+    tab.click("Leave the study")
+    expect not tab.screen().contains("for good")
+    expect tells_what_stays(tab.texts(css("dialog"))[0])
+    tab.click("Cancel")
+    expect study.ann.send(Server.answers.questions()).count(it => it.answer is not none) == 3
+  })
+}
