@@ -97,3 +97,19 @@ test "before leaving, a volunteer is told what stays, and can back out" with tes
     expect study.ann.send(Server.answers.questions()).count(it => it.answer is not none) == 3
   })
 }
+
+test "at no step of leaving does the page speak of answers without saying what stays"
+    with test_tabs {
+  play(() => {
+    tab = Study.of_three_words().ann.open_tab("/account")
+    for press in ["Your account", "Leave the study", "Erase and leave"] {
+      tab.click(press)
+      for line in tab.screen().lines() {
+        if line.contains("erased") or line.contains("our answers") { expect tells_what_stays(line) }
+      }
+    }
+  })
+}
+
+// The page promises this.
+expect state.store_options.erase_within <= 24h
