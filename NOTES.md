@@ -6,7 +6,7 @@ Each has the answer that the app goes by today.
 1. **How many meanings is "several"?** At least three. With two, finding an expression on your discussion list would tell you which meaning your partner chose.
 2. **Whose answers make the list, if they change after the invitation?** Those that the two hold at the moment that the second accepts. If nothing differs by then, the invitation lapses.
 3. **How is a volunteer known to be an adult?** They declare that they're 18 or older. No birth date or document is asked for.
-4. **Does a fixed list outlive a volunteer who leaves the study?** Yes. Their answers are erased, but their name, their account, the lists and the researchers' notes stay. The answers can remain in the server's files for a day, and in any backup or download. An ethics board may want more erased.
+4. **Does a fixed list outlive a volunteer who leaves the study?** Yes. Their answers leave the study at once, can remain in the server's files for a day, and stay in backups and downloads already made. Their name, their account, the lists and the researchers' notes stay. The page says so before they confirm.
 5. **Is there more than one study?** No. A server holds one, which all of its researchers share.
 6. **How much may a list give away?** Only that your partner uses each expression, and not as you do. So a pair gets one list, ever.
 7. **May a researcher who is demoted take part?** Yes, though they may have seen or downloaded their partner's meanings. The alternative is to bar anyone who has been a researcher, which a second account would get around.

@@ -5,7 +5,7 @@ import widgets/toasts
 import ../../src/account
 import ../../src/volunteering
 import ./layout { Field, Shell }
-import ./parts { calling_off_is_final }
+import ./parts { calling_off_is_final, what_leaving_erases }
 
 view AccountScreen() at "/account" in Shell {
   live me = await Server.account.me()
@@ -18,7 +18,7 @@ view AccountScreen() at "/account" in Shell {
 
 view TakingPart(is_on_break: Bool) {
   fn leave() {
-    detail = "Your answers will be erased for good, and your open interviews called off. {calling_off_is_final}"
+    detail = "{what_leaving_erases("Your")} Your open interviews are called off. {calling_off_is_final}"
     if await dialog.confirm(
       "Leave the study?",
       detail: detail,
@@ -26,7 +26,7 @@ view TakingPart(is_on_break: Bool) {
       is_destructive: true,
     ) {
       await Server.volunteering.leave()
-      toasts.show("You've left the study, and your answers are erased.")
+      toasts.show("You've left the study.")
       router.push("/")
     }
   }
@@ -46,7 +46,7 @@ view TakingPart(is_on_break: Bool) {
       </button>
     </div>
     <p class="muted">
-      "If you leave, your answers are erased. Your name, your past discussion lists and the researchers' notes stay."
+      "You can leave at any time. {what_leaving_erases("Your")}"
     </p>
     <div><button on.click={await leave()}>"Leave the study"</button></div>
   </div>
