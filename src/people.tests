@@ -2,13 +2,16 @@ import tasks
 import test_tabs { css }
 import server/scenarios { TestClient, anonymous, checkpoint, start }
 import ./account { joined, mailed_code, signed_in }
+import ./checklist { key_of }
+import ./expressions
+import ./interviews
 import ./invitations { newest_invitation }
 import ./main { play }
 import ./people
 import ./reset
 import ./roles { Role }
 import ./sample_study { Study }
-import ./volunteering
+import ./volunteering { tells_what_stays }
 
 // Returns someone whom the admin has invited, and their account's id.
 pub fn invited(name: Str, role: Role = :volunteer) -> (TestClient, Text) {
@@ -134,5 +137,45 @@ test "ADMIN_EMAIL doesn't make a volunteer an admin" with scenarios {
     ann = volunteering.enrolled("ann")
     start(["ADMIN_EMAIL=ann@example.com"])
     expect ann.send(Server.account.me()).role is :volunteer
+  })
+}
+
+// ## Taking a volunteer out
+
+test "an admin takes a disabled volunteer out of the study, which erases what leaving does"
+    with scenarios, test_tabs {
+  play(() => {
+    study = Study.of_three_words()
+    (id, bo_id) = (study.agree_ann_and_bo(), study.id("Bo"))
+    study.admin.send(Server.checklist.set_covered(key_of(study, id, "salty"), true))
+    study.admin.send(Server.interviews.finish(id))
+
+    office = study.admin.open_tab("/people")
+    office.click("Manage Bo@example.com")
+    expect not office.is_visible("Take out of the study")
+    office.click("Disable")
+    office.click("Take out of the study")
+    expect office.texts(css("dialog")).any(text => tells_what_stays(text))
+    office.click("Cancel")
+    expect study.admin.send(Server.expressions.list()).map(it => it.answered) == [3, 3, 3]
+    office.click("Take out of the study")
+    office.click("Erase and take out")
+    expect office.is_visible("Enable") and not office.is_visible("Take out of the study")
+    expect anonymous().send(Server.account.sign_in("Bo@example.com", "a-password")) fails _
+
+    expect study.admin.send(Server.expressions.list()).map(it => it.answered) == [2, 2, 2]
+    download = study.admin.get("/downloads/answers.csv")
+    expect download.body.lines().size == 1 + 6 and not download.contains(bo_id)
+    expect newest_invitation(study.ann).list.map(it => (it.phrase, it.is_covered))
+      == [("salty", true), ("dead", false)]
+    expect study.admin.open_tab("/interviews/{id}").texts(css(".voice span"))
+      == ["bitter", "(erased)", "hilarious", "(erased)"]
+
+    office.click("Enable")
+    bo = signed_in("Bo").open_tab("/")
+    expect bo.address() == "/take-part"
+    bo.click("I'm 18 or older")
+    bo.click("Take part")
+    expect bo.is_visible("0 of 3 answered")
   })
 }
