@@ -97,6 +97,14 @@ pub proof fn new_state_is_valid() { claim State {}.is_valid() }
 
 fn is_researcher(tx: Tx) -> Bool { tx.role >= Role.researcher.rank() }
 
+// The one exception to the rules that only you take yourself out, and that only you erase your
+// answers.
+fn is_taken_out(after: State, tx: Tx, id: Text) -> Bool {
+  tx.role >= Role.admin.rank()
+    and tx.members.get(id)?.disabled == true
+    and not after.volunteers.has(id)
+}
+
 inline fn expression_rules(before: State, after: State, edit tx: Tx) {
   kept_expressions = tx.keeps_rule(
     "only a researcher lists or changes an expression",
@@ -165,7 +173,9 @@ inline fn volunteer_rules(before: State, after: State, edit tx: Tx) {
     "only you end your break or take yourself out of the study",
     after.volunteers.all_changes(before.volunteers, (id, was, now) => {
       earlier = was else return true
-      id == tx.user_id or (is_researcher(tx) and now == Volunteer { ..earlier, is_on_break: true })
+      id == tx.user_id
+        or (is_researcher(tx) and now == Volunteer { ..earlier, is_on_break: true })
+        or is_taken_out(after, tx, id)
     }),
   )
   proved require kept_standing
@@ -201,8 +211,8 @@ inline fn answer_rules(before: State, after: State, edit tx: Tx) {
   kept_own_answers = tx.keeps_rule(
     "only you give your answers, and only as a volunteer",
     after.answers.all_changes(before.answers, (key, _, answer) => {
-      key.1 == tx.user_id
-        and (answer is none or (answer?.owner == tx.user_id and after.volunteers.has(tx.user_id)))
+      if answer is none { return key.1 == tx.user_id or is_taken_out(after, tx, key.1) }
+      key.1 == tx.user_id and answer?.owner == tx.user_id and after.volunteers.has(tx.user_id)
     }),
   )
   proved require kept_own_answers
@@ -218,13 +228,15 @@ inline fn answer_rules(before: State, after: State, edit tx: Tx) {
   proved require kept_offered
 
   kept_until_leaving = tx.keeps_rule(
-    "answers and their copies are kept until their owner leaves",
-    not after.volunteers.has(tx.user_id)
-      or (after.answers.all_changes(before.answers, (_, _, now) => now is not none)
-        and after.agreed_answers.all_changes(
-          before.agreed_answers,
-          (_, _, now) => now is not none,
-        )),
+    "answers and their copies are kept until their owner leaves or is taken out",
+    after.answers.all_changes(
+      before.answers,
+      (key, _, now) => now is not none or not after.volunteers.has(key.1),
+    )
+      and after.agreed_answers.all_changes(
+        before.agreed_answers,
+        (key, _, now) => now is not none or not after.volunteers.has(key.0),
+      ),
   )
   proved require kept_until_leaving
 }
@@ -374,7 +386,7 @@ inline fn copy_rules(before: State, after: State, edit tx: Tx) {
   kept_true_copies = tx.keeps_rule(
     "the answers behind a list are true copies, made with it, which only their owner can erase",
     after.agreed_answers.all_changes(before.agreed_answers, (key, _, now) => {
-      if now is none { return key.0 == tx.user_id }
+      if now is none { return key.0 == tx.user_id or is_taken_out(after, tx, key.0) }
       now == after.answers.get((key.2, key.0))
         and makes_list(before.interviews.get(key.1), after.interviews.get(key.1))
     }),

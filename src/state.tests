@@ -287,6 +287,11 @@ test "any other stage follows from the pair's replies" {
 
 test "the answers behind a list are true copies, which only their owner can erase" {
   expect broken_rule("rae", db => db.agreed_answers.remove(("ann", "agreed", "salty")))
+    .contains("kept until their owner leaves")
+  var with_stray = sample_state()
+  stray = ("di", "agreed", "salty")
+  with_stray.agreed_answers.insert(stray, Private("di", Answer.means(1)))
+  expect broken_from(with_stray, "rae", db => db.agreed_answers.remove(stray))
     .contains("true copies")
   forged = Private("bo", Answer.means(3))
   expect broken_rule("bo", db => db.agreed_answers.put(("bo", "halfway", "salty"), forged))
@@ -372,4 +377,65 @@ test "someone who was made a researcher after their request began doesn't enroll
   enroll(edit after, id)
   broken = rule_broken_by(before, after, edit tx)
   expect if role is :volunteer { broken == "" } else { broken.contains("saved role") }
+}
+
+// ## Taking a volunteer out
+
+// Di is a volunteer with an answer and a copy of it. `make_edit` is given her id.
+fn broken_by_editing_di(role: Role, is_disabled: Bool, make_edit: fn(edit State, Str)) -> Text {
+  var before = sample_state(), tx = saved_state.fake_tx("rae", Moment.epoch(), role.rank())
+  id = add_with_role(edit tx, :volunteer)
+  if is_disabled {
+    members.disable(edit tx, id, members.allowed_by_app(), database)
+  }
+
+  enroll(edit before, id)
+  put_answer(edit before, id, :means(1))
+  before.agreed_answers.insert((id, "past", "salty"), Private(id, Answer.means(1)))
+  var after = copy before
+  make_edit(edit after, id)
+  rule_broken_by(before, after, edit tx)
+}
+
+fn take_out(edit db: State, id: Str) {
+  db.volunteers.remove(id)
+  db.answers.remove(("salty", id))
+  db.agreed_answers.remove((id, "past", "salty"))
+}
+
+test "only an admin takes someone else out, and only if they're disabled" {
+  (role, is_disabled) = (each(Role.all), each(true, false))
+  broken = broken_by_editing_di(role, is_disabled, take_out)
+  expect if role is :admin and is_disabled {
+    broken == ""
+  } else {
+    broken.contains("take yourself out")
+  }
+}
+
+test "an admin can't change a disabled volunteer's answers, or erase just some" {
+  expect broken_by_editing_di(:admin, true, (db, id) => put_answer(edit db, id, :means(2)))
+    .contains("only you give")
+  expect broken_by_editing_di(:admin, true, (db, id) => db.answers.remove(("salty", id)))
+    .contains("only you give")
+  expect broken_by_editing_di(
+    :admin,
+    true,
+    (db, id) => db.agreed_answers.remove((id, "past", "salty")),
+  ).contains("kept until")
+  expect broken_by_editing_di(:admin, true, (db, id) => db.volunteers.remove(id)).contains("erases")
+}
+
+test "taking someone out erases nobody else's answer or copy" {
+  is_copy = each(true, false)
+  broken = broken_by_editing_di(:admin, true, (db, id) => {
+    take_out(edit db, id)
+    if is_copy {
+      db.agreed_answers.remove(("ann", "agreed", "salty"))
+    } else {
+      db.answers.remove(("salty", "ann"))
+    }
+  })
+
+  expect broken.contains(if is_copy { "kept until" } else { "only you give" })
 }
