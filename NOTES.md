@@ -10,7 +10,7 @@ Each has the answer that the app goes by today.
 5. **Is there more than one study?** No. A server holds one, which all of its researchers share.
 6. **How much may a list give away?** Only that your partner uses each expression, and not as you do. So a pair gets one list, ever.
 7. **May a researcher who is demoted take part?** Yes, though they may have seen or downloaded their partner's meanings. The alternative is to bar anyone who has been a researcher, which a second account would get around.
-8. **What becomes of a disabled volunteer's answers?** They stay in the tallies and the downloads. Only the volunteer can erase them, and they can't sign in, so a researcher can't remove the answers of someone who turns out to be under 18. The alternative is to let an admin take someone out of the study.
+8. **What becomes of a disabled volunteer's answers?** They stay in the tallies and the downloads until an admin takes that volunteer out of the study.
 9. **How large is a study, and may strangers join it?** Anyone may join, and there's no limit on volunteers or on how fast one of them may call. So a stranger with many addresses could skew the tallies, or slow the ranking until it stops, and one account can add megabytes a second to the log. The alternatives are invitations only, and a limit on each account's calls.
 10. **Do names have to differ?** No, and nobody can change theirs. Two volunteers called Sam look alike in the ranking. The alternative is to show researchers the email address too.
 
@@ -21,7 +21,7 @@ Each has the answer that the app goes by today.
 - **Someone with a new account** sees nothing of the study until they declare that they're an adult, which makes them a volunteer.
 - **A volunteer** sees the expressions, their own answers, and their own interviews with the other person's name. They answer, accept, decline, withdraw, take a break or leave.
 - **A researcher** sees every answer, pair and interview. They list expressions, invite pairs, tick off what was covered and keep notes. They can't take part.
-- **An admin** is a researcher who also gives out roles.
+- **An admin** is a researcher who also gives out roles, and can take a disabled volunteer out of the study.
 
 ### Expressions and answers
 - Only a researcher lists or changes an expression.
@@ -29,8 +29,9 @@ Each has the answer that the app goes by today.
 - Nobody's answer is reworded under them: an expression that has been answered can only gain meanings.
 - Nobody takes part without declaring, themselves, that they're an adult.
 - Only you give your answers, and each is one of the expression's meanings or "I don't use this".
-- Only you end your break or take yourself out of the study.
-- Leaving erases all of your answers, including the copies behind lists, and calls off your open interviews.
+- Only you end your break or take yourself out of the study, except that an admin can take out a volunteer whose account is disabled.
+- Answers are erased only by their owner leaving or being taken out. Nobody else's answers, and no fixed list, change then.
+- Leaving erases all of your answers, including the copies behind lists, and calls off your open interviews. Being taken out erases just the same.
 
 ### Pairs
 - An expression counts for a pair only when both use it and their meanings differ. An unanswered one never counts.
@@ -43,7 +44,7 @@ Each has the answer that the app goes by today.
 - Nobody accepts or declines for someone else.
 - There's no discussion list until both have accepted. It then has just the expressions that count for the pair.
 - Once both have accepted, the list never changes, whatever happens to answers, expressions or the interview.
-- Each item on a list keeps a copy of both answers for the researchers, until its owner leaves.
+- Each item on a list keeps a copy of both answers for the researchers, until its owner leaves or is taken out.
 - Only a researcher ticks off an expression, and only one that's on the list.
 - Only a researcher rearranges, cancels or finishes an interview, and only one that both have accepted is finished.
 - An interview that's over or off is never reopened or rearranged, and no invitation is ever deleted.
@@ -67,4 +68,5 @@ Each has the answer that the app goes by today.
 - Volunteers are mailed when they're invited, their list is ready, or the interview is rearranged or off, unless they did it themselves. The mail names nobody.
 - A volunteer on a break isn't ranked or invited, and keeps the invitations that they have.
 - Disabling a volunteer's account cancels their open interviews and puts them on a break.
+- An admin takes a volunteer out under People, after being told what stays, as a leaver is. The account stays disabled. If it's enabled, they have to declare their age again.
 - The downloads give volunteers' ids and not their names, and leave out the notes.

@@ -34,6 +34,17 @@ pub fn check_may_have_role(db: State, id: Text, role: Role) {
   }
 }
 
+pub fn check_may_take_out(db: State, tx: Tx, id: Str) {
+  roles.check_at_least(tx.role, :admin)
+  if tx.members.get(id)?.disabled != true {
+    fail calls.invalid("Only someone whose account is disabled can be taken out of the study.")
+  }
+
+  if not db.volunteers.has(id) {
+    fail calls.invalid("That person isn't taking part in the study.")
+  }
+}
+
 // ## Volunteers
 
 // A caller who has declared that they're an adult. Only this module can make one.

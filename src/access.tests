@@ -57,6 +57,7 @@ test "only researchers can tell what a member's email address is" with scenarios
         is_retired: false,
       })))
 
+      _ = outsider.post_call(Server.people.take_out(bo_id))
       _ = outsider.post_call(Server.interviews.invite(bo_id, id_of(admin, "admin"), in_room_four))
     }
   })
@@ -121,7 +122,11 @@ test "a pair can't tell that a researcher has written notes about them" with sce
     )
     deleting =
       Server.expressions.delete(Seen.of(study.admin.send(Server.expressions.list())[0].entry))
-    for outsider in [study.ann, study.cy] { _ = outsider.post_call(deleting) }
+    for outsider in [study.ann, study.cy] {
+      _ = outsider.post_call(deleting)
+      _ = outsider.post_call(Server.people.take_out(study.id("Cy")))
+    }
+
     use_a_mailed_link()
   })
 }
@@ -152,7 +157,10 @@ fn set_up_users(name: Str) -> Customer {
   (former, partner) = (enrolled("former-{name}"), enrolled("partner-{name}"))
   reword_and_delete(admin, name)
   manage_invitees(admin, name)
+  _ = disabled_volunteer(admin, "barred-{name}")  // for the search to take out
+  minor_id = disabled_volunteer(admin, "minor-{name}")
   pair_up(admin, user, former, partner, name)
+  admin.send(Server.people.take_out(minor_id))
   Customer {
     people: [user, former, partner],
     staff: [copy admin, copy clerk],  // They may see every user's data.
@@ -195,6 +203,14 @@ fn pair_up(
   // These only work once, so they come last, where the test has everyone else try them first.
   admin.send(Server.interviews.finish(interview_id))
   _ = admin.send(Server.interviews.invite(former_id, partner_id, in_room_four))
+}
+
+// Returns their id.
+fn disabled_volunteer(admin: TestClient, name: Str) -> Text {
+  _ = enrolled(name)
+  id = id_of(admin, name)
+  admin.send(Server.people.set_disabled(id, true))
+  id
 }
 
 fn reword_and_delete(admin: TestClient, name: Str) {

@@ -15,6 +15,7 @@ import ./account_mail
 import ./roles
 import ./roles { Role }
 import ./state { database, State }
+import ./volunteering
 
 // If the role went to whoever joined first, a stranger could take over a new server. If no admin
 // can sign in, a new ADMIN_EMAIL adds another, who can then disable the old ones.
@@ -39,6 +40,7 @@ pub data Person {
   standing: Standing,
   answered: Int,
   may_change: Bool,
+  may_take_out: Bool,
 }
 
 pub Person is fields.Fields
@@ -62,6 +64,9 @@ export query list(staff: Staff) -> List<Person> {
     answered: expressions.count(((id, _)) => db.answers.has((id, member.id))),
     may_change: member.role < staff.role
       or (member.role == staff.role and staff.role >= Role.admin.rank() and member.id != staff.id),
+    may_take_out: staff.role >= Role.admin.rank()
+      and member.disabled
+      and db.volunteers.has(member.id),
   })
 }
 
@@ -123,6 +128,31 @@ export mutation set_disabled(
   } else {
     members.enable(edit tx, id, members.as_staff(staff), database)
   }
+}
+
+// A disabled volunteer can't sign in to leave, as when they've turned out to be under 18. Their
+// account stays disabled.
+export mutation take_out(_: Staff, edit db: State, edit tx: Tx, id: Text) {
+  claim succeeds
+    == (tx.role >= Role.admin.rank()
+      and tx.members.get(id)?.disabled == true
+      and (old db).volunteers.has(id))
+  claim if succeeds { not db.volunteers.has(id) }
+
+  // Nobody else loses anything.
+  claim every key: (Text, Text) {
+    key.1 == id or db.answers.row(key) == (old db).answers.row(key)
+  }
+
+  claim every key: (Text, Text, Text) {
+    key.0 == id or db.agreed_answers.row(key) == (old db).agreed_answers.row(key)
+  }
+
+  claim identical(db.interviews, (old db).interviews)
+
+  access.check_may_take_out(db, tx, id)
+  if db.has_open_interview(id) { panic("disabling an account cancels its open interviews") }
+  volunteering.erase(edit db, id)
 }
 
 // Nobody should be left waiting for a partner who can't sign in.

@@ -179,3 +179,44 @@ test "an admin takes a disabled volunteer out of the study, which erases what le
     expect bo.is_visible("0 of 3 answered")
   })
 }
+
+test "only an admin takes a volunteer out, and only one who is disabled" with scenarios, test_tabs {
+  play(() => {
+    (study, (rae, _)) = (Study.of_three_words(), invited("rae", :researcher))
+    taking_out = Server.people.take_out(study.id("Bo"))
+    expect study.admin.send(taking_out) fails e and e.message.contains("account is disabled")
+    rae.send(Server.people.set_disabled(study.id("Bo"), true))
+    for outsider in [rae, study.ann] {
+      expect outsider.send(taking_out) fails e and e.kind is :forbidden
+    }
+
+    tab = rae.open_tab("/people")
+    tab.click("Manage Bo@example.com")
+    expect tab.is_visible("Enable") and not tab.is_visible("Take out of the study")
+
+    study.admin.send(taking_out)
+    expect study.admin.send(taking_out) fails e and e.message.contains("isn't taking part")
+  })
+}
+
+test "a volunteer who is taken out just as they're enabled keeps all of their answers or none"
+    with scenarios {
+  play(() => {
+    study = Study.of_three_words()
+    _ = study.agree_ann_and_bo()
+    (id, (rae, _)) = (study.id("Bo"), invited("rae", :researcher))
+    rae.send(Server.people.set_disabled(id, true))
+    replies = simulate(only: [], () => tasks.map_index(2, i => {
+      if i == 0 {
+        study.admin.post_call(Server.people.take_out(id))
+      } else {
+        rae.post_call(Server.people.set_disabled(id, false))
+      }
+    }))
+
+    is_out = replies[0].end is :status(200)
+    expect is_out or replies[0].contains("account is disabled")
+    expect signed_in("Bo").send(Server.account.me()).is_enrolled == not is_out
+    expect rae.send(Server.expressions.list()).all(it => it.answered == if is_out { 2 } else { 3 })
+  })
+}

@@ -33,7 +33,8 @@ export mutation leave(user: User, edit db: State) {
     not db.volunteers.has(user.id) and not db.has_open_interview(user.id)
   }
 
-  // These two give each row exactly, so that secrecy.stet can compare two calls.
+  // These three give each row exactly, so that secrecy.stet can compare two calls.
+  claim every id: Text { id == user.id or db.volunteers.row(id) == (old db).volunteers.row(id) }
   claim if succeeds {
     every id: Text {
       db.interviews.row(id) == after_leaving((old db).interviews.row(id), user.id)
@@ -51,8 +52,7 @@ export mutation leave(user: User, edit db: State) {
 
   me = access.participant(db, user)
   drop_out(edit db, me)
-  erase_answers(edit db, me)
-  db.volunteers.remove(me.id)
+  erase(edit db, me.id)
 }
 
 spec fn after_leaving(saved: Interview?, id: Str) -> Interview? {
@@ -86,17 +86,19 @@ inline fn drop_out(edit db: State, me: Participant) {
   }
 }
 
-inline fn erase_answers(edit db: State, me: Participant) {
+// All that's erased when a volunteer leaves, or is taken out.
+pub inline fn erase(edit db: State, volunteer_id: Text) {
   listed = db.expressions.all().keys()
   for done, id in listed {
-    invariant every erased in listed[..done] { db.answers.row((erased, me.id)) is none }
+    invariant every erased in listed[..done] { db.answers.row((erased, volunteer_id)) is none }
     invariant every other: Text {
       db.expressions.has(other)
-        or db.answers.row((other, me.id)) == (old db).answers.row((other, me.id))
+        or db.answers.row((other, volunteer_id)) == (old db).answers.row((other, volunteer_id))
     }
 
-    db.answers.remove((id, me.id))
+    db.answers.remove((id, volunteer_id))
   }
 
-  _ = db.agreed_answers.remove_range(:under(me.id))
+  _ = db.agreed_answers.remove_range(:under(volunteer_id))
+  db.volunteers.remove(volunteer_id)
 }

@@ -18,7 +18,8 @@ view AccountScreen() at "/account" in Shell {
 
 view TakingPart(is_on_break: Bool) {
   fn leave() {
-    detail = "{what_leaving_erases("Your")} Your open interviews are called off. {calling_off_is_final}"
+    detail =
+      "{what_leaving_erases("Your")} Your open interviews are called off. {calling_off_is_final}"
     if await dialog.confirm(
       "Leave the study?",
       detail: detail,
@@ -45,9 +46,7 @@ view TakingPart(is_on_break: Bool) {
         if is_on_break { "End my break" } else { "Take a break" }
       </button>
     </div>
-    <p class="muted">
-      "You can leave at any time. {what_leaving_erases("Your")}"
-    </p>
+    <p class="muted">"You can leave at any time. {what_leaving_erases("Your")}"</p>
     <div><button on.click={await leave()}>"Leave the study"</button></div>
   </div>
 }

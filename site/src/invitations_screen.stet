@@ -88,6 +88,7 @@ view Replies(invitation: Invitation) {
     question = "Call off your talk with {invitation.partner.name}?"
 
     // The warning is for this stage, so the server refuses if that changes while they read it.
+    // allow(unchecked-edit): the question below is worded from this same value
     seen = Seen.of(invitation.stage)
     detail = match invitation.stage {
       :agreed => "This is final: you two can't be invited together again. A researcher can rearrange it instead."

@@ -8,7 +8,7 @@ import ../../src/account
 import ../../src/people { Person }
 import ../../src/roles { Role }
 import ./layout { Field, Shell }
-import ./parts { calling_off_is_final }
+import ./parts { calling_off_is_final, what_leaving_erases }
 
 view PeopleScreen() at "/people" in Shell {
   live everyone = await Server.people.list()
@@ -101,6 +101,18 @@ view InviteDialog(is_admin: Bool, on.close) {
 view ManageDialog(person: Person, is_admin: Bool, on.close) {
   live is_disabled = person.standing is :disabled
 
+  fn take_out() {
+    if await dialog.confirm(
+      "Take {person.name} ({person.email}) out of the study?",
+      detail: "{what_leaving_erases("Their")} Their account stays disabled.",
+      accept: "Erase and take out",
+      is_destructive: true,
+    ) {
+      await Server.people.take_out(person.id)
+      toasts.show("They've been taken out of the study.")
+    }
+  }
+
   <dialog.Dialog aria-label={person.name} on.close={on.close()}>
     <div class="stack">
       <hgroup><h2>{person.name}</h2><p>"{person.email}, {person.role.name}"</p></hgroup>
@@ -116,6 +128,9 @@ view ManageDialog(person: Person, is_admin: Bool, on.close) {
         <button on.click={await Server.people.set_disabled(person.id, not @is_disabled)}>
           if @is_disabled { "Enable" } else { "Disable" }
         </button>
+        if person.may_take_out {
+          <button on.click={await take_out()}>"Take out of the study"</button>
+        }
         if person.standing is :invited {
           <button on.click={await Server.people.withdraw(person.id)}>"Delete"</button>
         }
