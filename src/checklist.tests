@@ -1,6 +1,6 @@
 import calls { Seen }
 import tasks
-import test_tabs { css }
+import test_tabs { BrowserTab, css }
 import server/scenarios
 import ../share/plan { Stage }
 import ./account { sign_in_by_form }
@@ -172,5 +172,34 @@ test "one researcher's notes don't overwrite another's unseen" with test_tabs {
       and e.code == "changed_elsewhere"
     expect study.admin.open_tab("/interviews/{id}", browser: "phone").value("Notes")
       == "Cy got salty from a sailor."
+  })
+}
+
+// ## Hiding the notes
+
+// `screen` leaves out what's in a field.
+fn shows(tab: BrowserTab, text: Str) -> Bool {
+  tab.screen().contains(text)
+    or (tab.is_visible(css("textarea")) and tab.value(css("textarea")).contains(text))
+}
+
+test "hiding the meanings hides the notes too, and loses nothing that was typed" with test_tabs {
+  play(() => {
+    (study, note) = (Study.of_three_words(), "Bo means bitter")
+    id = study.agree_ann_and_bo()
+    tab = study.admin.open_tab("/interviews/{id}")
+    tab.type("Notes", note)
+    tab.click("Hide meanings")
+    expect not shows(tab, note) and tab.screen().contains("The notes are hidden")
+    tab.click("Hide meanings")
+    expect shows(tab, note)
+    tab.click("Save notes")
+    expect study.admin.send(Server.checklist.of_interview(id)).notes == note
+
+    tab.click("Hide meanings")
+    tab.reload()
+    expect not shows(tab, note) and tab.screen().contains("The notes are hidden")
+    tab.click("Hide meanings")
+    expect shows(tab, note)
   })
 }
