@@ -1,7 +1,7 @@
 import calls { Seen }
 import tasks
-import test_tabs { BrowserTab, css }
-import server/scenarios
+import test_tabs { css }
+import server/scenarios { wait }
 import ../share/plan { Stage }
 import ./account { sign_in_by_form }
 import ./answers { choose, question_about }
@@ -177,12 +177,6 @@ test "one researcher's notes don't overwrite another's unseen" with test_tabs {
 
 // ## Hiding the notes
 
-// `screen` leaves out what's in a field.
-fn shows(tab: BrowserTab, text: Str) -> Bool {
-  tab.screen().contains(text)
-    or (tab.is_visible(css("textarea")) and tab.value(css("textarea")).contains(text))
-}
-
 test "hiding the meanings hides the notes too, and loses nothing that was typed" with test_tabs {
   play(() => {
     (study, note) = (Study.of_three_words(), "Bo means bitter")
@@ -190,16 +184,73 @@ test "hiding the meanings hides the notes too, and loses nothing that was typed"
     tab = study.admin.open_tab("/interviews/{id}")
     tab.type("Notes", note)
     tab.click("Hide meanings")
-    expect not shows(tab, note) and tab.screen().contains("The notes are hidden")
+    expect not tab.screen().contains(note) and tab.screen().contains("The notes are hidden")
     tab.click("Hide meanings")
-    expect shows(tab, note)
+    expect tab.screen().contains(note)
     tab.click("Save notes")
     expect study.admin.send(Server.checklist.of_interview(id)).notes == note
 
     tab.click("Hide meanings")
     tab.reload()
-    expect not shows(tab, note) and tab.screen().contains("The notes are hidden")
+    expect not tab.screen().contains(note) and tab.screen().contains("The notes are hidden")
     tab.click("Hide meanings")
-    expect shows(tab, note)
+    expect tab.screen().contains(note)
+  })
+}
+
+// Stet quotes a field's text in a notice if it can't put it back, or if two people's edits clash.
+type Upset =
+  | reload
+  | reload_after_dialog
+  | link_and_back
+  | two_links
+  | closed_tab
+  | other_save
+  | clash
+
+test "whatever happens to unsaved notes, no text of them shows until the switch is off"
+    with test_tabs {
+  set_time_limit(3m)
+  play(() => {
+    study = Study.of_three_words()
+    id = study.agree_ann_and_bo()
+    _ = study.admin.send(Server.checklist.save_notes(id, Edit.of("", "Secret one")))
+    var tab = study.admin.open_tab("/interviews/{id}")
+    tab.type("Notes", "Secret two")
+    (upset, hides_first) = (each(Upset.all), each(true, false))
+    if upset is :other_save | :clash {
+      _ = study.admin.send(Server.checklist.save_notes(id, Edit.of("Secret one", "Secret three")))
+    }
+
+    if upset is :clash { tab.click("Save notes") }
+    if hides_first { tab.click("Hide meanings") }
+    match upset {
+      :reload => tab.reload()
+      :reload_after_dialog => {
+        tab.click("Mark as finished")
+        tab.click("Yes, finish")
+        tab.reload()
+      }
+      :link_and_back => {
+        tab.click("Interviews")
+        tab.back()
+      }
+      :two_links => {
+        tab.click("Interviews")
+        tab.click("Ann & Bo")
+      }
+      :closed_tab => {
+        wait(2s)
+        tab.close()
+        tab = study.admin.open_tab("/interviews/{id}")
+      }
+      :other_save | :clash => {}
+    }
+
+    wait(5s)
+    if not hides_first { tab.click("Hide meanings") }
+    expect not tab.screen().contains("Secret")
+    tab.click("Hide meanings")
+    expect tab.screen().contains("Secret two")
   })
 }
