@@ -63,7 +63,8 @@ Each has the answer that the app goes by today.
 - Either of a pair can withdraw, and a researcher can cancel, until the interview is finished. If both have accepted, the page first says that it's final for the pair, and that a researcher can rearrange it instead. It says so before leaving or disabling too, since those call off interviews.
 - A pair who have both accepted stay in the ranking, and their screen says why they can't be invited.
 - Repeat lists in older data stay. A repeat invitation that's still waiting says why it can't be accepted, and can be declined or canceled.
-- "Hide meanings" hides what a named person chose on every screen, and stays on in that browser until it's switched off. It doesn't hide the notes.
+- "Hide meanings" hides what a named person chose on every screen, and stays on in that browser until it's switched off. It hides the notes too, with a line saying so, and any message that quotes unsaved text. Switching it loses nothing that was typed.
+- Unsaved notes are kept on the researcher's device until they're saved or discarded, or the researcher signs out.
 - Ticks and notes can be changed after an interview is over. The pair see the ticks.
 - Volunteers are mailed when they're invited, their list is ready, or the interview is rearranged or off, unless they did it themselves. The mail names nobody.
 - A volunteer on a break isn't ranked or invited, and keeps the invitations that they have.

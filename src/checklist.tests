@@ -207,6 +207,8 @@ type Upset =
   | closed_tab
   | other_save
   | clash
+  | failed_save
+  | save_fails_elsewhere
 
 test "whatever happens to unsaved notes, no text of them shows until the switch is off"
     with test_tabs {
@@ -222,7 +224,8 @@ test "whatever happens to unsaved notes, no text of them shows until the switch 
       _ = study.admin.send(Server.checklist.save_notes(id, Edit.of("Secret one", "Secret three")))
     }
 
-    if upset is :clash { tab.click("Save notes") }
+    if upset is :failed_save | :save_fails_elsewhere { tab.set_network(:offline) }
+    if upset is :clash | :failed_save | :save_fails_elsewhere { tab.click("Save notes") }
     if hides_first { tab.click("Hide meanings") }
     match upset {
       :reload => tab.reload()
@@ -237,6 +240,7 @@ test "whatever happens to unsaved notes, no text of them shows until the switch 
       }
       :two_links => {
         tab.click("Interviews")
+        expect not (hides_first and tab.screen().contains("Secret"))
         tab.click("Ann & Bo")
       }
       :closed_tab => {
@@ -245,6 +249,15 @@ test "whatever happens to unsaved notes, no text of them shows until the switch 
         tab = study.admin.open_tab("/interviews/{id}")
       }
       :other_save | :clash => {}
+      :failed_save => wait(1m)
+      :save_fails_elsewhere => {
+        tab.click("Interviews")
+        wait(1m)
+        tab.set_network(:ok)
+        tab.click("Interviews")
+        expect not (hides_first and tab.screen().contains("Secret"))
+        tab.click("Ann & Bo")
+      }
     }
 
     wait(5s)
@@ -252,5 +265,19 @@ test "whatever happens to unsaved notes, no text of them shows until the switch 
     expect not tab.screen().contains("Secret")
     tab.click("Hide meanings")
     expect tab.screen().contains("Secret two")
+  })
+}
+
+test "unsaved notes don't stay on the device after signing out" with test_tabs {
+  play(() => {
+    study = Study.of_three_words()
+    address = "/interviews/{study.agree_ann_and_bo()}"
+    tab = study.admin.open_tab(address)
+    tab.type("Notes", "Bo means bitter")
+    wait(2s)
+    tab.click("Sign out")
+    sign_in_by_form(tab, "admin", "a-password")
+    tab.visit(address)
+    expect tab.value("Notes") == "" and not tab.screen().contains("Bo means")
   })
 }

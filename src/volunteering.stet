@@ -34,7 +34,10 @@ export mutation leave(user: User, edit db: State) {
   }
 
   // These three give each row exactly, so that secrecy.stet can compare two calls.
-  claim every id: Text { id == user.id or db.volunteers.row(id) == (old db).volunteers.row(id) }
+  claim every id: Text {
+    id == user.id or db.volunteers.row(id) == (old db).volunteers.row(id)
+  }
+
   claim if succeeds {
     every id: Text {
       db.interviews.row(id) == after_leaving((old db).interviews.row(id), user.id)

@@ -18,7 +18,8 @@ import ./reset_screens
 import ./welcome { Welcome }
 import ./words_screen
 
-const config = site.Config {}
+// A draft of a researcher's notes shouldn't outlast their sign-in on a shared device.
+const config = site.Config { erase_unsent_at_sign_out: true }
 
 // Each kind of person starts on a screen of their own.
 view Home() at "/" in Shell {

@@ -6,6 +6,7 @@ import widgets/dialog
 import widgets/toasts
 import ../../src/account
 import ../../src/invitations
+import ./parts { HiddenQuotes }
 import ./sign_in { SignInAgain }
 
 // Goes around every screen.
@@ -48,7 +49,10 @@ pub view Shell(children: view()) in Layout {
         <button class="ghost" on.click={Server.sign_out("/")}>"Sign out"</button>
       </div>
     </header>
-    <main class="flow">children()</main>
+    <main class="flow">
+      children()
+      if @me.role is not :volunteer { <HiddenQuotes/> }
+    </main>
   </div>
 }
 

@@ -2,6 +2,7 @@
 import avatar { Avatar }
 import icons { Icon }
 import locale
+import notices { Notices }
 import storage
 import ../../share/plan { Plan, Stage }
 import ../../src/comparison { Usage }
@@ -12,7 +13,7 @@ pub view PairAvatars(first: Str, second: Str) {
 
 // For a researcher whose screen the pair can see. It's kept on the device, so that no reload, new
 // tab or sign-in shows them each other's choices.
-live hides_meanings = storage.slot("hides-meanings", false, area: :device)
+pub live hides_meanings = storage.slot("hides-meanings", false, area: :device)
 
 pub view HideMeaningsSwitch() {
   <label>
@@ -29,6 +30,23 @@ pub view HideMeaningsSwitch() {
 // Goes around anything that tells which meaning a named person chose.
 pub view UnlessHidden(children: view()) {
   if not @hides_meanings.value { children() }
+}
+
+// Stet's own notices quote the notes, on any screen, if a save fails or clashes with another's. This
+// draws those in its place, and leaves the rest to it.
+pub view HiddenQuotes() {
+  if @hides_meanings.value {
+    for is_status in [false, true] {
+      <Notices class="alert" status={is_status}>
+        view show(notice) {
+          if notice.label == "Notes" or not notice.quote.is_empty() {
+            <p>"A message about unsaved text is hidden while “Hide meanings” is on."</p>
+            <notices.Buttons notice={notice}/>
+          }
+        }
+      </Notices>
+    }
+  }
 }
 
 // What each of a pair means by an expression, as two speech bubbles.
