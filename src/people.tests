@@ -1,22 +1,22 @@
 import tasks
-import test_tabs { css }
+import test_tabs { BrowserTab, css }
 import server/scenarios { TestClient, anonymous, checkpoint, start }
 import ./account { joined, mailed_code, signed_in }
 import ./checklist { key_of }
 import ./expressions
 import ./interviews
-import ./invitations { newest_invitation }
+import ./invitations { accept_newest, newest_invitation }
 import ./main { play }
 import ./people
 import ./reset
 import ./roles { Role }
-import ./sample_study { Study }
-import ./volunteering { tells_what_stays }
+import ./sample_study { Study, fill_in, meanings }
+import ./volunteering { enrolled, tells_what_stays }
 
 // Returns someone whom the admin has invited, and their account's id.
-pub fn invited(name: Str, role: Role = :volunteer) -> (TestClient, Text) {
+pub fn invited(name: Str, role: Role = :volunteer, goes_by: Text? = none) -> (TestClient, Text) {
   (admin, since) = (signed_in("admin"), checkpoint())
-  admin.send(Server.people.invite(name, "{name}@example.com", role))
+  admin.send(Server.people.invite(goes_by else name, "{name}@example.com", role))
   anonymous().send(Server.reset.set_password(mailed_code(name, since), "a-password"))
   (signed_in(name), id_of(admin, name))
 }
@@ -134,7 +134,7 @@ test "someone who enrolls just as they're promoted gets one or the other" with s
 
 test "ADMIN_EMAIL doesn't make a volunteer an admin" with scenarios {
   play(() => {
-    ann = volunteering.enrolled("ann")
+    ann = enrolled("ann")
     start(["ADMIN_EMAIL=ann@example.com"])
     expect ann.send(Server.account.me()).role is :volunteer
   })
@@ -218,5 +218,57 @@ test "a volunteer who is taken out just as they're enabled keeps all of their an
     expect is_out or replies[0].contains("account is disabled")
     expect signed_in("Bo").send(Server.account.me()).is_enrolled == not is_out
     expect rae.send(Server.expressions.list()).all(it => it.answered == if is_out { 2 } else { 3 })
+  })
+}
+
+// ## Namesakes
+
+// Returns the addresses that are on the screen, in order.
+fn addresses(tab: BrowserTab) -> List<Text> {
+  shown = tab.texts(css(".address"))
+  expect tab.screen().contains("@example.com") == not shown.is_empty()
+  shown
+}
+
+test "researchers see the addresses of namesakes, who never get each other's"
+    with scenarios, test_tabs {
+  play(() => {
+    study = Study.of_three_words()
+    (sam1, sam2) = (enrolled("sam1", "Sam"), enrolled("sam2", "sam"))
+    fill_in(sam1, meanings([1, 1, 1]))
+    fill_in(sam2, meanings([2, 2, 2]))
+    (one, two) = ("sam1@example.com", "sam2@example.com")
+    (tab1, tab2) = (sam1.open_tab("/my-interviews"), sam2.open_tab("/my-interviews"))
+
+    office = study.admin.open_tab("/pairs")
+    rows = office.texts(css("tbody tr"))
+    sams = rows.find_where(row => row.contains(one) and row.contains(two)) else panic("no such row")
+    expect office.texts(css(".score"))[sams] == "3"
+    expect rows.count(row => row.contains("Ann & Bo") and not row.contains("@")) == 1
+
+    office.click(css("tbody tr:nth-child({sams + 1}) a"))
+    expect addresses(office)[..2].sorted() == [one, two]
+    office.click("Hide meanings")
+    expect addresses(office).is_empty()
+    office.click("Hide meanings")
+
+    _ = study.invite("sam1", "sam2")
+    accept_newest(sam1)
+    accept_newest(sam2)
+    office.click("Interviews")
+    expect addresses(office) == [one, two]
+    office.click(css("tbody a"))
+
+    // They're in the heading, beside each of three meanings, and beside the replies.
+    expect addresses(office) == [one, two, one, two, one, two, one, two, one, two]
+    office.click("Hide meanings")
+    expect addresses(office).is_empty() and not office.title().contains("@")
+
+    for tab in [tab1, tab2] { tab.reload() }
+    expect tab1.is_visible("You & sam") and not tab1.received_text().contains(two)
+    expect tab2.is_visible("You & Sam") and not tab2.received_text().contains(one)
+    for file in ["answers.csv", "interviews.csv"] {
+      expect not study.admin.get("/downloads/{file}").contains("@")
+    }
   })
 }

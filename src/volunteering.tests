@@ -12,8 +12,8 @@ import ./sample_study { Study }
 with scenarios
 
 // Returns someone who has made an account, and declared that they're an adult.
-pub fn enrolled(name: Str) -> TestClient {
-  client = joined(name)
+pub fn enrolled(name: Str, goes_by: Text? = none) -> TestClient {
+  client = joined(name, goes_by)
   client.send(Server.volunteering.enroll(true))
   client
 }
