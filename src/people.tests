@@ -272,3 +272,36 @@ test "researchers see the addresses of namesakes, who never get each other's"
     }
   })
 }
+
+type OtherAccount = not_enrolled | invitee | researcher | disabled
+
+test "a name that any other account has, however it's typed, gets its address on every screen"
+    with scenarios, test_tabs {
+  set_time_limit(3m)
+  play(() => {
+    study = Study.of_three_words()
+    fill_in(enrolled("jo1", "Jo Núñez"), meanings([2, 2, 2]))
+    id = study.invite("Ann", "jo1")
+    (name, is_same) =
+      each(("JO NÚÑEZ", true), (" jo \u{a0}Nu\u{301}ñez\u{200b}", true), ("Jo Núñez Jr", false))
+    match each(OtherAccount.all) {
+      :not_enrolled => _ = joined("jo2", name)
+      :invitee => study.admin.send(Server.people.invite(name, "jo2@example.com", :volunteer))
+      :researcher => _ = invited("jo2", :researcher, name)
+      :disabled =>
+        study.admin.send(Server.people.set_disabled(invited("jo2", goes_by: name).1, true))
+    }
+
+    tab = study.admin.open_tab("/account")
+    for screen in [
+      "/pairs",
+      "/pairs/{study.id("Ann")}/{study.id("jo1")}",
+      "/interviews",
+      "/interviews/{id}",
+    ] {
+      tab.visit(screen)
+      shown = addresses(tab)
+      expect shown.is_empty() == not is_same and shown.all(it => it == "jo1@example.com")
+    }
+  })
+}
