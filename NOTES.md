@@ -12,7 +12,7 @@ Each has the answer that the app goes by today.
 7. **May a researcher who is demoted take part?** Yes, though they may have seen or downloaded their partner's meanings. The alternative is to bar anyone who has been a researcher, which a second account would get around.
 8. **What becomes of a disabled volunteer's answers?** They stay in the tallies and the downloads until an admin takes that volunteer out of the study.
 9. **How large is a study, and may strangers join it?** Anyone may join, and there's no limit on volunteers or on how fast one of them may call. So a stranger with many addresses could skew the tallies, or slow the ranking until it stops, and one account can add megabytes a second to the log. The alternatives are invitations only, and a limit on each account's calls.
-10. **Do names have to differ?** No, and nobody can change theirs. Two volunteers called Sam look alike in the ranking. The alternative is to show researchers the email address too.
+10. **Do names have to differ?** No, and nobody can change theirs. Researchers see a namesake's email address beside their name.
 
 ## Rules that must always hold
 
@@ -50,7 +50,7 @@ Each has the answer that the app goes by today.
 - An interview that's over or off is never reopened or rearranged, and no invitation is ever deleted.
 
 ### Secrets
-- A volunteer is never shown another's chosen meaning, or a researcher's notes.
+- A volunteer is never shown another's chosen meaning or email address, or a researcher's notes.
 - Before both accept, a volunteer isn't told which expressions differ, or how many. Otherwise they could find them out by changing their own.
 - Someone who is a volunteer, or has ever been invited to talk, can't be made a researcher.
 
@@ -65,6 +65,8 @@ Each has the answer that the app goes by today.
 - Repeat lists in older data stay. A repeat invitation that's still waiting says why it can't be accepted, and can be declined or canceled.
 - "Hide meanings" hides what a named person chose on every screen, and stays on in that browser until it's switched off. It hides the notes too, with a line saying so, and any message that quotes unsaved text. Switching it loses nothing that was typed.
 - Unsaved notes are kept on the researcher's device until they're saved or discarded, or the researcher signs out.
+- If a volunteer's name differs from any other account's only in case or spacing, researchers see their address beside it in the ranking, the list of interviews, and the screens of a pair and an interview. "Hide meanings" hides it on those last two. Searches go by names, and not addresses.
+- Spacing is the kind and number of spaces between words, so "Jo  Ann" is the same as "Jo Ann", and "JoAnn" isn't.
 - Ticks and notes can be changed after an interview is over. The pair see the ticks.
 - Volunteers are mailed when they're invited, their list is ready, or the interview is rearranged or off, unless they did it themselves. The mail names nobody.
 - A volunteer on a break isn't ranked or invited, and keeps the invitations that they have.

@@ -26,6 +26,8 @@ td .person { padding-block: 0.25rem }
 .progress-line { display: flex; flex-wrap: wrap; align-items: center; gap: 0.5rem 1rem }
 .progress-line progress { width: 14rem; max-width: 40% }
 .person { display: inline-flex; align-items: center; gap: 0.5rem; color: inherit; text-decoration: none }
+.address { display: inline; color: var(--muted-foreground); font: 400 0.85rem var(--font-sans); letter-spacing: normal }
+td:has(.address) { white-space: normal }
 .pair-avatars { display: inline-flex; flex: none; gap: 2px }
 .plan { display: grid; grid-template-columns: auto 1fr; align-items: center; gap: 0.35rem 0.6rem }
 .plan svg { color: var(--muted-foreground) }
@@ -38,7 +40,7 @@ td .person { padding-block: 0.25rem }
 .usage { display: grid; align-items: center; gap: 0.6rem 1rem; padding: 0.9rem 1.1rem }
 .voices { display: grid; grid-template-columns: 1fr 1fr; gap: 0.6rem }
 .voice { padding: 0.55rem 0.9rem; border-radius: 1rem }
-.voice small { display: block; font-weight: 600 }
+.voice > small { display: block; font-weight: 600 }
 .voice:first-child { border-end-start-radius: 0.2rem; background: var(--first-voice) }
 .voice:last-child { border-end-end-radius: 0.2rem; background: var(--second-voice) }
 

@@ -35,15 +35,16 @@ test "no request breaks a rule" (seed: request_search.Seed) with scenarios {
 // ## Secrets
 // Each of these plays a scene twice, changing only a secret, and fails if any route then sends an
 // outsider something different.
-test "only researchers can tell what a member's email address is" with scenarios {
+test "only researchers can tell what a member's email address is, even a namesake's"
+    with scenarios {
   set_time_limit(5m)
   two_worlds.run(play, worlds => {
     (admin, (bo, bo_id)) = (signed_in("admin"), invited("bo"))
     _ = worlds.secretly_either(
       owner: admin,
       outsiders: [bo, anonymous()],
-      () => admin.post_call(Server.people.invite("Ann", "ann@example.com", :volunteer)),
-      () => admin.post_call(Server.people.invite("Ann", "amy@example.com", :volunteer)),
+      () => admin.post_call(Server.people.invite("Bo", "ann@example.com", :volunteer)),
+      () => admin.post_call(Server.people.invite("Bo", "amy@example.com", :volunteer)),
     )
     wording = worded("salty")
     id = admin.send(Server.expressions.add(wording))
@@ -144,7 +145,7 @@ fn play_with_an_expression(scene: fn()) {
 // List what a lower role may use after `except`, so that a route that's added later is refused too.
 const only_for_admins = """
   /_calls/people/* except /_calls/people/list /_calls/people/invite /_calls/people/withdraw
-  /_calls/people/set_disabled
+  /_calls/people/set_disabled /_calls/people/namesakes
   """
 
 // This is called for each of two users, on one server. If the test can't make an export work, it

@@ -17,7 +17,8 @@ pub fn joined(name: Str, goes_by: Text? = none) -> TestClient {
 
 // `name` makes their address, and is also their name unless they go by another.
 fn post_join(name: Str, code: Text?, goes_by: Text? = none) -> Reply {
-  anonymous().post_call(Server.account.join(goes_by else name, "{name}@example.com", "a-password", code))
+  anonymous()
+    .post_call(Server.account.join(goes_by else name, "{name}@example.com", "a-password", code))
 }
 
 // Returns the code in the newest mail to them, which starts with that or with a link that ends in

@@ -1,8 +1,8 @@
 // The researchers' list of expressions.
 import calls { Edit, Seen }
-import unicode
 import server/backend { Staff, Tx }
 import ./access
+import ./plain_text { plain_form }
 import ./state { Expression, State }
 import ../share/wording { Meaning, Wording }
 
@@ -94,10 +94,3 @@ fn check_wording(db: State, staff: Staff, id: Str, wording: Wording) {
 }
 
 fn is_same(a: Str, b: Str) -> Bool { plain_form(a) == plain_form(b) }
-
-// Leaves out differences of case and spacing, including the spaces that have no width. Other unseen
-// characters stay, since they tell one emoji from another.
-fn plain_form(text: Str) -> Text {
-  seen = text.replace("\u{200b}", "").replace("\u{2060}", "").replace("\u{feff}", "")
-  unicode.words(unicode.name_key(seen)).join(" ")
-}

@@ -14,6 +14,8 @@ pub data Summary {
   key id: Text,
   first: NamedGuest,
   second: NamedGuest,
+  first_id: Text,
+  second_id: Text,
   plan: Plan,
   stage: Stage,
   listed: Int,
@@ -27,6 +29,8 @@ pub fn Summary.new(db: State, id: Str, saved: Interview) -> Summary {
     id,
     first: NamedGuest(db, saved.first),
     second: NamedGuest(db, saved.second),
+    first_id: saved.first.id,
+    second_id: saved.second.id,
     plan: saved.plan,
     stage: saved.stage,
     listed: saved.topics.size,

@@ -12,6 +12,7 @@ import ./access
 import ./account
 import ./account { UserName }
 import ./account_mail
+import ./plain_text { plain_form }
 import ./roles
 import ./roles { Role }
 import ./state { database, State }
@@ -68,6 +69,21 @@ export query list(staff: Staff) -> List<Person> {
       and member.disabled
       and db.volunteers.has(member.id),
   })
+}
+
+// The address of each account that shares its name with another, by id. It's a query of its own, so
+// that no type which a volunteer is sent has room for an address.
+export query namesakes(_: Staff) -> Map<Text, Text> {
+  db = database.state()
+  everyone = database.members().list().items
+  names = everyone.map(member => plain_form(account.name_of(db, member.id)))
+  var counts = Map<Text, Int>(), addresses = Map<Text, Text>()
+  for name in names { counts.get_or_insert(name, 0) += 1 }
+  for i, member in everyone {
+    if counts.get(names[i]) != 1 { addresses[member.id] = member.name }
+  }
+
+  addresses
 }
 
 // Adds a member, and mails them a link. Until they've used it, inviting them again sends a new one.

@@ -2,18 +2,22 @@
 import widgets/dialog
 import ../../src/checklist { Checklist, Item, ItemKey }
 import ../../src/interviews { Summary }
+import ../../src/people
 import ./interview_sidebar { Arrangements, NotesForm }
 import ./layout { Shell }
-import ./parts { HideMeaningsSwitch, StageBadge, Voices }
+import ./parts { HideMeaningsSwitch, Label, PairNames, StageBadge, Voices, discreet_label }
 
 view InterviewScreen(id: Text) at "/interviews/{id}" in Shell {
   live list = await Server.checklist.of_interview(id)
+  live addresses = await Server.people.namesakes()
   live summary = @list.summary
+  live first = discreet_label(@summary.first.name, @addresses.get(@summary.first_id))
+  live second = discreet_label(@summary.second.name, @addresses.get(@summary.second_id))
 
   <title>"{@summary.first.name} & {@summary.second.name}"</title>
   <header>
     <hgroup>
-      <h1>"{@summary.first.name} & {@summary.second.name}"</h1>
+      <h1><PairNames first={@first} second={@second}/></h1>
       <p><StageBadge stage={@summary.stage}/></p>
     </hgroup>
     <HideMeaningsSwitch/>
@@ -25,9 +29,14 @@ view InterviewScreen(id: Text) at "/interviews/{id}" in Shell {
     </p>
   }
   <div class="with-sidebar">
-    if @list.items.is_empty() { <NoList list={@list}/> } else { <Items list={@list}/> }
+    if @list.items.is_empty() {
+      <NoList list={@list}/>
+    } else {
+      <Items list={@list} first={@first} second={@second}/>
+    }
     <aside class="stack">
-      <Arrangements summary={@summary}/><NotesForm id={id} notes={@list.notes}/>
+      <Arrangements summary={@summary} first={@first} second={@second}/>
+      <NotesForm id={id} notes={@list.notes}/>
     </aside>
   </div>
 }
@@ -60,7 +69,7 @@ view NoList(list: Checklist) {
   </p>
 }
 
-view Items(list: Checklist) {
+view Items(list: Checklist, first: Label, second: Label) {
   <div class="usages">
     <div class="progress-line">
       <progress
@@ -71,7 +80,7 @@ view Items(list: Checklist) {
       <strong role="status">"{list.summary.covered} of {list.summary.listed} covered"</strong>
     </div>
     for item in list.items key item.usage.expression_id {
-      <ItemRow item={item} summary={list.summary}/>
+      <ItemRow item={item} interview_id={list.summary.id} first={first} second={second}/>
     }
     <small class="muted">
       "These are the meanings that they held when the list was fixed. Hide them if the pair can see your screen."
@@ -79,8 +88,8 @@ view Items(list: Checklist) {
   </div>
 }
 
-view ItemRow(item: Item, summary: Summary) {
-  live item_key = ItemKey { interview_id: summary.id, expression_id: item.usage.expression_id }
+view ItemRow(item: Item, interview_id: Str, first: Label, second: Label) {
+  live item_key = ItemKey { interview_id, expression_id: item.usage.expression_id }
 
   // A tick shows while it's being saved, and goes back if it's refused.
   live is_covered =
@@ -95,6 +104,6 @@ view ItemRow(item: Item, summary: Summary) {
       />
       <span class="phrase">{item.usage.phrase}</span>
     </label>
-    <Voices usage={item.usage} first_name={summary.first.name} second_name={summary.second.name}/>
+    <Voices usage={item.usage} first={first} second={second}/>
   </div>
 }

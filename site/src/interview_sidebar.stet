@@ -8,15 +8,15 @@ import widgets/toasts
 import ../../src/checklist { Notes }
 import ../../src/interviews { NamedGuest, Summary }
 import ./layout { Field }
-import ./parts { PlanLines }
+import ./parts { Label, Name, PlanLines }
 
-pub view Arrangements(summary: Summary) {
+pub view Arrangements(summary: Summary, first: Label, second: Label) {
   var is_editing = false
 
   <div class="card stack">
     <h2>"Arrangements"</h2>
-    <GuestLine guest={summary.first}/>
-    <GuestLine guest={summary.second}/>
+    <GuestLine guest={summary.first} label={first}/>
+    <GuestLine guest={summary.second} label={second}/>
     if @is_editing {
       <PlanForm summary={summary} on.close={@is_editing = false}/>
     } else {
@@ -51,9 +51,9 @@ view PlanForm(summary: Summary, on.close) {
   </form>
 }
 
-view GuestLine(guest: NamedGuest) {
+view GuestLine(guest: NamedGuest, label: Label) {
   <div class="row">
-    <span class="person"><Avatar name={guest.name}/>{guest.name}</span>
+    <span class="person"><Avatar name={guest.name}/><span><Name label={label}/></span></span>
     if guest.has_dropped_out {
       <span class="status danger end">
         if guest.has_accepted { "Withdrew" } else { "Declined" }

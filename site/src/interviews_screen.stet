@@ -2,11 +2,13 @@
 import extra/data_table { DataTable, FilterOption }
 import ../../share/plan { Stage }
 import ../../src/interviews { Summary }
+import ../../src/people
 import ./layout { Shell }
-import ./parts { DownloadLink, PairAvatars, StageBadge, stage_label, when_text }
+import ./parts { DownloadLink, Label, PairAvatars, PairNames, StageBadge, stage_label, when_text }
 
 view InterviewsScreen() at "/interviews" in Shell {
   live summaries = await Server.interviews.list()
+  live addresses = await Server.people.namesakes()
   live stages =
     Stage.all.map(stage => FilterOption { value: stage.name, label: stage_label(stage) })
   live columns = [
@@ -40,18 +42,28 @@ view InterviewsScreen() at "/interviews" in Shell {
       }
     </dl>
     <DataTable table={@table} label="Interviews">
-      view cell(summary, field) { <SummaryCell summary={summary} field={field}/> }
+      view cell(summary, field) {
+        <SummaryCell summary={summary} field={field} addresses={@addresses}/>
+      }
     </DataTable>
   }
 }
 
-view SummaryCell(summary: Summary, field: Str) {
+view SummaryCell(summary: Summary, field: Str, addresses: Map<Text, Text>) {
   match field {
     "first.name" => {
       <span class="person">
         <PairAvatars first={summary.first.name} second={summary.second.name}/>
         <a class="row-link" href="/interviews/{summary.id}">
-          <strong>"{summary.first.name} & {summary.second.name}"</strong>
+          <strong>
+            <PairNames
+              first={Label { name: summary.first.name, address: addresses.get(summary.first_id) }}
+              second={Label {
+                name: summary.second.name,
+                address: addresses.get(summary.second_id),
+              }}
+            />
+          </strong>
         </a>
       </span>
     }

@@ -3,22 +3,28 @@ import router
 import widgets/toasts
 import ../../src/comparison { Comparison }
 import ../../src/interviews
+import ../../src/people
 import ./layout { Field, Shell }
-import ./parts { HideMeaningsSwitch, StageBadge, UnlessHidden, Voices }
+import ./parts {
+  HideMeaningsSwitch, Label, PairNames, StageBadge, UnlessHidden, Voices, discreet_label,
+}
 
 view PairScreen(first_id: Text, second_id: Text) at "/pairs/{first_id}/{second_id}" in Shell {
   live pair = await Server.comparison.of_pair(first_id, second_id)
+  live addresses = await Server.people.namesakes()
+  live first = discreet_label(@pair.first_name, @addresses.get(first_id))
+  live second = discreet_label(@pair.second_name, @addresses.get(second_id))
 
   <title>"{@pair.first_name} & {@pair.second_name}"</title>
   <header>
     <hgroup>
-      <h1>"{@pair.first_name} & {@pair.second_name}"</h1>
+      <h1><PairNames first={@first} second={@second}/></h1>
       <p>"They use {@pair.differing.size.with_noun("expression", "expressions")} differently."</p>
     </hgroup>
     <HideMeaningsSwitch/>
   </header>
   <div class="with-sidebar">
-    <Meanings pair={@pair}/>
+    <Meanings pair={@pair} first={@first} second={@second}/>
     <aside class="card stack">
       <h2>"Invite them to talk"</h2>
       if @pair.refusal is some(reason) {
@@ -36,13 +42,13 @@ view PairScreen(first_id: Text, second_id: Text) at "/pairs/{first_id}/{second_i
   </div>
 }
 
-view Meanings(pair: Comparison) {
+view Meanings(pair: Comparison, first: Label, second: Label) {
   <div class="stack">
     <div class="usages">
       for usage in pair.differing {
         <div class="card usage">
           <h2 class="phrase">{usage.phrase}</h2>
-          <Voices usage={usage} first_name={pair.first_name} second_name={pair.second_name}/>
+          <Voices usage={usage} first={first} second={second}/>
         </div>
       }
     </div>

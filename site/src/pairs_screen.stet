@@ -1,8 +1,9 @@
 // The researchers' first screen, which ranks the pairs.
 import extra/data_table { DataTable, Query }
 import ../../src/pairs { RankedPair, Ranking }
+import ../../src/people
 import ./layout { Shell }
-import ./parts { PairAvatars, StageBadge }
+import ./parts { Label, PairAvatars, PairNames, StageBadge }
 
 view PairsScreen(
   edit search: Text = "",
@@ -11,6 +12,7 @@ view PairsScreen(
 ) at "/pairs" in Shell {
   live ranking =
     await Server.pairs.ranking(Query { search: @search, page: @page, page_size: @page_size })
+  live addresses = await Server.people.namesakes()
   live query = Query { search: @search, page: @page, page_size: @page_size }
   live columns = [
     data_table.column("pair", "Pair", sortable: false),
@@ -42,7 +44,9 @@ view PairsScreen(
     <NoPairs ranking={@ranking}/>
   } else {
     <DataTable table={@table} label="Pairs">
-      view cell(pair, field) { <PairCell pair={pair} field={field}/> }
+      view cell(pair, field) {
+        <PairCell pair={pair} field={field} addresses={@addresses}/>
+      }
     </DataTable>
   }
 }
@@ -63,14 +67,19 @@ view NoPairs(ranking: Ranking) {
 
 const most_phrases_shown = 6
 
-view PairCell(pair: RankedPair, field: Str) {
+view PairCell(pair: RankedPair, field: Str, addresses: Map<Text, Text>) {
   match field {
     "pair" => {
       <span class="person">
         <span class="place">"{pair.place}"</span>
         <PairAvatars first={pair.first.name} second={pair.second.name}/>
         <a class="row-link" href="/pairs/{pair.first.id}/{pair.second.id}">
-          <strong>"{pair.first.name} & {pair.second.name}"</strong>
+          <strong>
+            <PairNames
+              first={Label { name: pair.first.name, address: addresses.get(pair.first.id) }}
+              second={Label { name: pair.second.name, address: addresses.get(pair.second.id) }}
+            />
+          </strong>
         </a>
       </span>
     }

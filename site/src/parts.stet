@@ -11,6 +11,18 @@ pub view PairAvatars(first: Str, second: Str) {
   <span class="pair-avatars" aria-hidden="true"><Avatar name={first}/><Avatar name={second}/></span>
 }
 
+// Someone as a researcher is shown them. Only a namesake has an address.
+pub data Label { name: Text, address: Text? }
+
+pub view Name(label: Label) {
+  {label.name}
+  if label.address is some(address) { " " <small class="address">{address}</small> }
+}
+
+pub view PairNames(first: Label, second: Label) {
+  <Name label={first}/> " & " <Name label={second}/>
+}
+
 // For a researcher whose screen the pair can see. It's kept on the device, so that no reload, new
 // tab or sign-in shows them each other's choices.
 pub live hides_meanings = storage.slot("hides-meanings", false, area: :device)
@@ -32,8 +44,13 @@ pub view UnlessHidden(children: view()) {
   if not @hides_meanings.value { children() }
 }
 
-// Stet's own notices quote the notes, on any screen, if a save fails or clashes with another's. This
-// draws those in its place, and leaves the rest to it.
+// For the screens that the pair may be looking at.
+pub fn discreet_label(name: Str, address: Text?) -> Label {
+  Label { name, address: if @hides_meanings.value { none } else { address } }
+}
+
+// Stet's own notices quote the notes, on any screen, if a save fails or clashes with another's.
+// This draws those in its place, and leaves the rest to it.
 pub view HiddenQuotes() {
   if @hides_meanings.value {
     for is_status in [false, true] {
@@ -50,11 +67,15 @@ pub view HiddenQuotes() {
 }
 
 // What each of a pair means by an expression, as two speech bubbles.
-pub view Voices(usage: Usage, first_name: Str, second_name: Str) {
+pub view Voices(usage: Usage, first: Label, second: Label) {
   <UnlessHidden>
     <div class="voices">
-      <p class="voice"><small>{first_name}</small><span>{usage.first else "(erased)"}</span></p>
-      <p class="voice"><small>{second_name}</small><span>{usage.second else "(erased)"}</span></p>
+      <p class="voice">
+        <small><Name label={first}/></small><span>{usage.first else "(erased)"}</span>
+      </p>
+      <p class="voice">
+        <small><Name label={second}/></small><span>{usage.second else "(erased)"}</span>
+      </p>
     </div>
   </UnlessHidden>
 }
