@@ -1,7 +1,7 @@
 # Notes
 
 ## Open questions
-Each has the answer that the app goes by today.
+None. The owner has decided all ten that were asked:
 
 1. **How many meanings is "several"?** At least three. With two, finding an expression on your discussion list would tell you which meaning your partner chose.
 2. **Whose answers make the list, if they change after the invitation?** Those that the two hold at the moment that the second accepts. If nothing differs by then, the invitation lapses.
@@ -9,9 +9,9 @@ Each has the answer that the app goes by today.
 4. **Does a fixed list outlive a volunteer who leaves the study?** Yes. Their answers leave the study at once, can remain in the server's files for a day, and stay in backups and downloads already made. Their name, their account, the lists and the researchers' notes stay. The page says so before they confirm.
 5. **Is there more than one study?** No. A server holds one, which all of its researchers share.
 6. **How much may a list give away?** Only that your partner uses each expression, and not as you do. So a pair gets one list, ever.
-7. **May a researcher who is demoted take part?** Yes, though they may have seen or downloaded their partner's meanings. The alternative is to bar anyone who has been a researcher, which a second account would get around.
+7. **May a researcher who is demoted take part?** Yes, though they may have seen or downloaded their partner's meanings. README.md gives the limit that this leaves.
 8. **What becomes of a disabled volunteer's answers?** They stay in the tallies and the downloads until an admin takes that volunteer out of the study.
-9. **How large is a study, and may strangers join it?** Anyone may join, and there's no limit on volunteers or on how fast one of them may call. So a stranger with many addresses could skew the tallies, or slow the ranking until it stops, and one account can add megabytes a second to the log. The alternatives are invitations only, and a limit on each account's calls.
+9. **How large is a study, and may strangers join it?** Anyone may join, and there's no limit on volunteers or on how fast one of them may call. README.md gives the limits that this leaves.
 10. **Do names have to differ?** No, and nobody can change theirs. Researchers see a namesake's email address beside their name.
 
 ## Rules that must always hold

@@ -1,8 +1,8 @@
 # Same Word, Different Meaning
 
-An interview matcher for slang research. A researcher lists expressions, and adult volunteers say what they mean by each. The app ranks pairs by how many expressions they both use differently, and the researcher invites a pair to talk. Once both accept, they get a fixed list to discuss, without each other's meanings, and the researcher ticks off what they cover.
+An interview matcher for slang research. A researcher lists expressions, and adult volunteers say what they mean by each. The app ranks pairs by how many expressions they both use differently, and the researcher invites a pair to talk. Once both accept, they get a fixed list to discuss, without each other's meanings, and the researcher ticks off what they cover. A pair only ever gets one list, since two could give their meanings away.
 
-Volunteers hear of invitations by mail, and can take a break or leave. Researchers also get each expression's tallies, private notes, and the data as CSV. NOTES.md has the rules and the open questions.
+Volunteers hear of invitations by mail, and can take a break or leave. Researchers also get each expression's tallies, private notes, and the data as CSV. An admin can take a disabled volunteer out of the study. NOTES.md has the rules and the owner's decisions.
 
 ## Starting it
 
@@ -11,33 +11,39 @@ Volunteers hear of invitations by mail, and can take a break or leave. Researche
 
 These need Node 22.15 or later, and one script needs Python 3.9. Sign in as that admin, who is the first researcher, and add some expressions. Volunteers create their own accounts, with a mailed code that `stet run` prints. Admins invite more researchers under People, and can demote or disable each other.
 
+## Limits that the owner has accepted
+- **A demoted researcher may take part,** though they may have seen or downloaded everyone's meanings, including their partner's. Nothing warns whoever pairs them.
+- **Anyone may join, and there's no limit on volunteers or on how fast one may call.** A stranger with many addresses could skew the tallies, or slow the ranking until it stops, at the sizes given below. One account can add about 2 MB a second to the log. The rule of one list for each pair goes by accounts, so someone with a second account could be invited with the same partner again.
+
 ## What's proved and what's tested
 
 The proofs trust Stet's store, and trust its sign-in to say who is calling and with what role. They say nothing of a call that panics, or of what the page does with a reply.
 
 ### Proved for every mutation (src/rules.stet)
 - There's no discussion list until both accept. It then has exactly the current expressions that both use with different meanings, each once, and it never changes afterward.
-- Each item on a new list gets a true copy of both answers. Answers and copies are kept until their owner leaves.
-- Nobody enrolls, answers, accepts, declines, ends a break or leaves for someone else. Only an enrolled volunteer answers, and a researcher can't enroll.
-- Leaving erases all of a volunteer's answers and their copies from the tables, and calls off their open interviews. That doesn't cover the store's files, which can have them for another day, or a backup.
+- Once both of a pair have accepted an invitation, they're never invited again, and no other invitation of theirs gets a list or lapses. Repeats in older data stay.
+- Each item on a new list gets a true copy of both answers. Answers and copies are kept until their owner leaves or is taken out.
+- Nobody enrolls, answers, accepts, declines, ends a break or leaves for someone else, except that an admin can take out a volunteer whose account is disabled. Only an enrolled volunteer answers, and a researcher can't enroll.
+- Leaving, or being taken out, erases all of a volunteer's answers and their copies from the tables, and no other volunteer's. Leaving calls off their open interviews. That doesn't cover the store's files, which can have the answers for another day, or a backup or a download.
 - Only a researcher changes expressions, invites, rearranges, cancels, finishes, ticks or writes notes. Only volunteers who aren't on a break are invited.
 - An interview is only agreed or finished once both have accepted, and only declined if one of them drops out. Once it's over or off, only its ticks and notes change. None is ever deleted.
 - An answer is one that its expression offers, and an answered expression keeps its phrase, its example and its meanings. No new meaning can take the place of one that was chosen.
 
 ### Proved of particular calls
 - **Secrets** (src/secrecy.stet). Other people's answers, the copies behind lists and researchers' notes make no difference to what a volunteer's three queries and six mutations reply or refuse, or to what those save where a volunteer can read it. The one exception is that the second acceptance depends on which expressions count for the pair, though not on which other meaning the partner chose. The proofs cover one call at a time, and a new export has to be added to them by hand. That the routes for signing in and those for researchers tell a volunteer nothing is only tested. Nothing checks how long a reply takes.
-- **A volunteer's lists** (src/invitations.stet). A volunteer is sent all of their own interviews and nobody else's, each with just the phrases on its saved list. The names, plan, stage and ticks that go with it are only tested.
+- **A volunteer's lists** (src/invitations.stet). A volunteer is sent all of their own interviews and nobody else's, each with just the phrases on its saved list. The names, plan, stage and ticks that go with it, and whether it's marked as a repeat, are only tested.
 - **The ranking** (src/pairs.stet). It has every pair of available volunteers whose saved answers have a difference, once each, and no other pair, most first. A pair's count is the size of the list that they'd get now. With no search, each page is the right part of that ranking. Which pairs a search finds, the order of ties, and the place, names, phrases and stage on a row are only tested.
 - **Roles** (src/people.stet). Only `give_role` changes an account's role. It only makes a researcher or an admin at an admin's request, and never of someone who is a volunteer or has ever been invited to talk. That ADMIN_EMAIL can't promote a volunteer is only tested.
-- **Valid requests work.** Answering, inviting, accepting, declining, ticking, taking a break and leaving each succeed exactly when they're allowed, and save what was asked. Inviting is refused if the pair has an open interview or nothing to discuss, and enrolling is refused without the declaration of age. That enrolling and the other mutations ever succeed is only tested.
+- **Valid requests work.** Answering, inviting, accepting, declining, ticking, taking a break, leaving and taking out each succeed exactly when they're allowed, and save what was asked. Inviting is refused if the pair has an open interview, has nothing to discuss or has both accepted before. Declining is refused from a screen that shows an earlier stage, and enrolling is refused without the declaration of age. That enrolling and the other mutations ever succeed is only tested.
 
 ### Checked on every change, and tested
 - An expression has at least three meanings, and a pair has at most one open interview.
 - A copy of an answer is never replaced, and only a researcher sets someone else's name.
 - The rule about roles above, whichever code gives one.
+- Someone who is taken out has no open interview, since disabling them canceled those.
 
 ### Only tested
-Accounts and disabling them, mail, the new time of a rearranged interview, duplicate phrases and meanings, the tallies, the downloads and all that the page shows, including that hidden meanings stay hidden. The tests include stale screens, people acting at once, lost replies, crashes, and the built server with 300 volunteers. slow/crowded_study.sh, which the gate leaves out, tries 3,000.
+Accounts and disabling them, mail, the new time of a rearranged interview, duplicate phrases and meanings, the tallies, the downloads and all that the page shows, including its warnings, and that hidden meanings, notes and addresses stay hidden. Finding namesakes, and that no volunteer is sent another's address, are only tested too. The tests include stale screens, older data with repeat invitations, people acting at once, lost replies, crashes, and the built server with 300 volunteers. slow/crowded_study.sh, which the gate leaves out, tries 3,000.
 
 The ranking compares every pair on each request. With 30 expressions that took 0.15 s for 1,000 volunteers and 1.9 s for 4,000, and twice as long with a search that finds nearly everyone. A request is stopped after 10 s, so expect such a search to fail at about 6,500 volunteers, and the ranking itself at about 9,000.
 
