@@ -61,6 +61,7 @@ pub fn Interview.check_open(self) {
 // answer after another until they had found their partner's.
 pub fn Interview.accepted_by(self, id: Str, topics: List<Topic>) -> Interview {
   claim succeeds == @stage.is_open()
+  claim if succeeds { result.covered == @covered }
   claim if @stage is :invited and @has_guest(id) and @seen_by(id).1.has_accepted {
     succeeds
       and result.first.has_accepted
