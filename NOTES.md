@@ -1,7 +1,9 @@
 # Notes
 
 ## Open questions
-None. The owner has decided all ten that were asked:
+- **May a new round be sent once one of its empty slots has passed?** For now it can't, since that sending is what makes the round, and a round's slots can't be in the past. The researcher removes the slot and sends again. A slot that has passed doesn't stop a saved round's other slots from being filled.
+
+The owner has decided these ten:
 
 1. **How many meanings is "several"?** At least three. With two, finding an expression on your discussion list would tell you which meaning your partner chose.
 2. **Whose answers make the list, if they change after the invitation?** Those that the two hold at the moment that the second accepts. If nothing differs by then, the invitation lapses.
@@ -48,6 +50,15 @@ None. The owner has decided all ten that were asked:
 - Only a researcher ticks off an expression, and only one that's on the list.
 - Only a researcher rearranges, cancels or finishes an interview, and only one that both have accepted is finished.
 - An interview that's over or off is never reopened or rearranged, and no invitation is ever deleted.
+- Every interview has a length of 5 to 480 whole minutes. Changing it is rearranging.
+- No invitation, and no new time or length, puts a volunteer in two open interviews that overlap, even when researchers act at once. One may start as another ends, and one with no time never clashes. Overlaps in older data stay.
+
+### Rounds
+- Only a researcher plans, sends or sees a round. A volunteer is shown nothing of one but their own invitation.
+- A round has 1 to 50 slots, which don't overlap, aren't in the past when it's saved, and never change.
+- A round has at most one open or finished interview for each slot and each volunteer. An interview keeps its slot, however it's rearranged.
+- Proposing saves nothing and mails nobody.
+- A sending makes exactly the invitations that were shown, or none. They're ordinary invitations, with all the rules above.
 
 ### Secrets
 - A volunteer is never shown another's chosen meaning or email address, or a researcher's notes.
@@ -59,13 +70,24 @@ None. The owner has decided all ten that were asked:
 - An expression can be reworded or deleted until it's answered, and retired after that. A retired one keeps its answers, counts for no pair, and stays on lists that are fixed.
 - A pair with no differences isn't ranked, and can't be invited. Pairs that tie share a place, and are in order of name.
 - An invitation needs a place, and may have a time, which can't be in the past. Once that time passes, nobody can accept until a researcher changes it.
-- An acceptance stands when the time or place changes.
+- An interview's length is 60 minutes by default, and in older data. It's shown with the time.
+- An acceptance stands when the time, length or place changes.
+- A clash is refused with the volunteer's name, and the partner and place of their other interview. Places aren't checked for clashes. An overlap in older data can be accepted, or change place.
+- A proposal goes down the ranking, and gives each pair the earliest empty slot in which neither has a clash. It skips a pair if:
+  - there's no such slot, they can't be invited together, or either ever dropped out of an invitation with the other;
+  - they have fewer differences than the minimum, which is 1 by default;
+  - either is already proposed, has an open or finished interview in this round, or dropped out of one in it;
+  - "First-timers only" is on, as it is by default, and either has any open or finished interview;
+  - that pair, or either person, has been struck out.
+- Declining, withdrawing and leaving the study are all dropping out. Having an interview canceled or lapse isn't, and nor is it for the partner of someone who drops out.
+- A proposal stays as it is on the screen until the researcher changes something or proposes again. Sending is refused, with each pair and its reason, if any would now be skipped or clash, or its slot has passed or been filled. A change in the ranking's order doesn't stop it. A proposal with no pairs can't be sent.
+- A round is saved by its first sending. Its settings and strike-outs aren't, so "Fill empty slots" starts from the defaults. That fills the slots that haven't passed, and have no open or finished interview.
 - Either of a pair can withdraw, and a researcher can cancel, until the interview is finished. If both have accepted, the page first says that it's final for the pair, and that a researcher can rearrange it instead. It says so before leaving or disabling too, since those call off interviews.
 - A pair who have both accepted stay in the ranking, and their screen says why they can't be invited.
 - Repeat lists in older data stay. A repeat invitation that's still waiting says why it can't be accepted, and can be declined or canceled.
 - "Hide meanings" hides what a named person chose on every screen, and stays on in that browser until it's switched off. It hides the notes too, with a line saying so, and any message that quotes unsaved text. Switching it loses nothing that was typed.
 - Unsaved notes are kept on the researcher's device until they're saved or discarded, or the researcher signs out.
-- If a volunteer's name differs from any other account's only in case or spacing, researchers see their address beside it in the ranking, the list of interviews, and the screens of a pair and an interview. "Hide meanings" hides it on those last two. Searches go by names, and not addresses.
+- If a volunteer's name differs from any other account's only in case or spacing, researchers see their address beside it in the ranking, the list of interviews, a proposal, a round, and the screens of a pair and an interview. "Hide meanings" hides it on those last two. Searches go by names, and not addresses.
 - Spacing is the kind and number of spaces between words, so "Jo  Ann" is the same as "Jo Ann", and "JoAnn" isn't.
 - Ticks and notes can be changed after an interview is over. The pair see the ticks.
 - Volunteers are mailed when they're invited, their list is ready, or the interview is rearranged or off, unless they did it themselves. The mail names nobody.
