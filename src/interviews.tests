@@ -126,6 +126,57 @@ test "an interview that's over can't be rearranged or canceled" {
   })
 }
 
+// ## Lengths
+
+test "an interview lasts an hour unless it's given a length, which is shown with its time"
+    with test_tabs {
+  play(() => {
+    study = Study()
+    tab = study.admin.open_tab("/pairs/{study.id("Ann")}/{study.id("Bo")}")
+    expect tab.value("Length in minutes") == "60"
+    tab.type("Where", "Room 4")
+    tab.type("When (optional)", "2027-03-05T14:00")
+    tab.type("Length in minutes", "5")
+    tab.click("Send the invitation")
+    expect tab.texts(css(".plan span"))[0] == "Mar 5, 2027, 2:00 PM · 5 minutes"
+    stale_plan = newest_invitation(study.bo).plan
+
+    tab.click("Rearrange")
+    tab.type("Length in minutes", "480")
+    tab.click("Save")
+    tab.click("Interviews")
+    for shown in [tab, study.ann.open_tab("/my-interviews")] {
+      expect shown.screen().contains("Mar 5, 2027, 2:00 PM · 480 minutes")
+    }
+
+    accepting = Server.invitations.accept(newest_invitation(study.bo).id, Seen.of(stale_plan))
+    expect study.bo.send(accepting) fails e and e.message.contains("has changed")
+
+    _ = study.invite("Cy", "Di")
+    expect study.di.open_tab("/my-interviews").is_visible("No time set · 60 minutes")
+  })
+}
+
+test "a length is 5 to 480 whole minutes" with test_tabs {
+  play(() => {
+    study = Study()
+    (ann, cy, length) = (study.id("Ann"), study.id("Cy"), each("4", "481", "30.5"))
+    (tab, is_new) = (study.admin.open_tab("/pairs/{ann}/{cy}"), each(true, false))
+    id = study.invite("Ann", "Bo")
+    if not is_new {
+      tab.visit("/interviews/{id}")
+      tab.click("Rearrange")
+    }
+
+    tab.type("Where", "Room 5")
+    tab.type("Length in minutes", length)
+    tab.click(if is_new { "Send the invitation" } else { "Save" })
+    expect tab.count(css(".field-error")) == 1
+    expect length == "30.5" or tab.is_visible("Give a length of 5 to 480 whole minutes.")
+    expect study.admin.send(Server.interviews.list()).map(it => it.plan) == [in_room_four]
+  })
+}
+
 // ## One list for each pair
 
 fn expect_ann_and_bo_refused(study: Study) {

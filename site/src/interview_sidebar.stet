@@ -44,6 +44,7 @@ view PlanForm(summary: Summary, on.close) {
   >
     <Field label="Where" value={edit @draft.place} autofocus/>
     <Field label="When (optional)" type="datetime-local" value={edit @draft.starts_at}/>
+    <Field label="Length in minutes" inputmode="numeric" value={edit @draft.minutes}/>
     <div class="row">
       <button class="primary">"Save"</button>
       <button type="button" on.click={on.close()}>"Cancel"</button>

@@ -1,6 +1,7 @@
 // One pair's meanings side by side, and the form that invites them.
 import router
 import widgets/toasts
+import ../../share/plan { usual_minutes }
 import ../../src/comparison { Comparison }
 import ../../src/interviews
 import ../../src/people
@@ -78,6 +79,7 @@ view InviteForm(first_id: Str, second_id: Str) {
     </p>
     <Field label="Where" name="place" placeholder="A room, or a link to a call"/>
     <Field label="When (optional)" name="starts_at" type="datetime-local"/>
+    <Field label="Length in minutes" name="minutes" inputmode="numeric" value={usual_minutes}/>
     <button class="primary">"Send the invitation"</button>
   </form>
 }

@@ -131,5 +131,6 @@ pub view DownloadLink(file: Str) {
 }
 
 pub fn when_text(plan: Plan) -> Text {
-  if plan.starts_at is some(start) { locale.date_time(start) } else { "No time set" }
+  time = if plan.starts_at is some(start) { locale.date_time(start) } else { "No time set" }
+  "{time} · {plan.minutes} minutes"
 }
