@@ -18,6 +18,23 @@ pub fn Plan.has_passed(self, now: Moment) -> Bool {
   @starts_at is some(start) and start < now
 }
 
+// One may start as the other ends, and one with no time overlaps nothing.
+pub fn Plan.overlaps(self, other: Plan) -> Bool {
+  // The rules and the code both call this, so only this claim would notice a slip in it.
+  claim result
+    == (@starts_at is some(ours)
+      and other.starts_at is some(theirs)
+      and max(ours.micros(), theirs.micros())
+        < min(ours.micros() + @minutes * 60_000_000, theirs.micros() + other.minutes * 60_000_000))
+
+  (some(start), some(other_start)) = (@starts_at, other.starts_at) else return false
+  other_start - start < 1m * @minutes and start - other_start < 1m * other.minutes
+}
+
+pub fn Plan.has_same_times(self, other: Plan) -> Bool {
+  @starts_at == other.starts_at and @minutes == other.minutes
+}
+
 // An invitation lapses if both accept it when nothing counts for them any more.
 pub type Stage = invited | agreed | finished | declined | canceled | lapsed
 

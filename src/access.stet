@@ -9,6 +9,7 @@ import ./interview { Interview }
 import ./matching { Sheet }
 import ./roles { Role }
 import ./state { Expression, Notes, State, pair_key }
+import ../share/plan { Plan }
 import ../share/wording { Answer, Wording }
 
 // ## Keeping the roles apart
@@ -236,4 +237,26 @@ pub fn invitation_refusal(db: State, _researcher: Staff, first_id: Str, second_i
   }
 
   none
+}
+
+// Returns why a pair can't talk at this time, or none if they can. `own_id` is the interview that's
+// being rearranged, if one is.
+pub fn clash_refusal(
+  db: State,
+  _researcher: Staff,
+  first_id: Text,
+  second_id: Text,
+  plan: Plan,
+  own_id: Text? = none,
+) -> Text? {
+  claim (result is none)
+    == (db.clash(first_id, plan, own_id) is none and db.clash(second_id, plan, own_id) is none)
+
+  if db.clash(first_id, plan, own_id) is some(other) { return clash_text(db, first_id, other) }
+  db.clash(second_id, plan, own_id).map(other => clash_text(db, second_id, other))
+}
+
+fn clash_text(db: State, volunteer_id: Str, other: Interview) -> Text {
+  (name, partner) = (name_of(db, volunteer_id), name_of(db, other.seen_by(volunteer_id).1.id))
+  "That would overlap {name}'s interview with {partner} ({other.plan.place.trim()})."
 }

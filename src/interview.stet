@@ -41,6 +41,10 @@ pub fn Interview.both_accepted(self) -> Bool {
   @first.has_accepted and @second.has_accepted
 }
 
+pub fn Interview.is_booked_during(self, plan: Plan) -> Bool {
+  @stage.is_open() and @plan.overlaps(plan)
+}
+
 // Returns the guest who has this id, and then their partner.
 pub fn Interview.seen_by(self, id: Str) -> (Guest, Guest) {
   if @first.id == id { (@first, @second) } else { (@second, @first) }

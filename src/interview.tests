@@ -1,4 +1,16 @@
+import time
+import ../share/plan { Minutes, Place }
+
 pub const in_room_four = Plan { starts_at: none, place: "Room 4" }
+
+// A time such as "09:30", on the Friday after a scene starts.
+pub fn friday(clock: Str) -> Moment {
+  time.parse("2027-03-05T{clock}:00Z") else panic("that isn't a time")
+}
+
+pub fn booked(clock: Str, minutes: Minutes = 60, place: Place = "Room 4") -> Plan {
+  Plan { starts_at: friday(clock), place, minutes }
+}
 
 fn topics_about(phrases: [Str]) -> List<Topic> {
   phrases.map(phrase => Topic { expression_id: phrase, phrase })

@@ -8,7 +8,7 @@ import ./main { play }
 import ./sample_study { Study }
 
 // Returns the first line of the mail that `step` sends to Ann and to Bo, or "" for none.
-fn mail_from(step: fn()) -> List<Text> {
+pub fn mail_from(step: fn()) -> List<Text> {
   since = checkpoint()
   step()
   wait(20s)

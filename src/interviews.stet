@@ -58,7 +58,9 @@ export mutation invite(
 ) -> Text {
   claim succeeds
     == (access.invitation_refusal(old db, staff, first_id, second_id) is none
-      and not plan.has_passed(tx.now))
+      and not plan.has_passed(tx.now)
+      and (old db).clash(first_id, plan) is none
+      and (old db).clash(second_id, plan) is none)
   claim if succeeds {
     db.interviews.row(result) is some(saved)
       and saved.first.id == first_id
@@ -71,6 +73,10 @@ export mutation invite(
   }
 
   check_time(plan, tx.now)
+  if access.clash_refusal(db, staff, first_id, second_id, plan) is some(reason) {
+    fail calls.invalid(reason)
+  }
+
   id = tx.new_id()
   db.interviews.insert(id, Interview(first_id, second_id, plan))
   id
@@ -88,6 +94,13 @@ export mutation rearrange(
   saved.check_open()
   plan = change.over(saved.plan)
   if plan.starts_at != saved.plan.starts_at { check_time(plan, tx.now) }
+
+  // An overlap in older data doesn't stop a change of place.
+  if not plan.has_same_times(saved.plan)
+      and access.clash_refusal(db, staff, saved.first.id, saved.second.id, plan, id) is some(reason) {
+    fail calls.invalid(reason)
+  }
+
   db.interviews.put(id, Interview { ..saved, plan })
   plan
 }

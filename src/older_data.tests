@@ -5,17 +5,36 @@ import server/rules
 import server/saved_state { Tx }
 import server/scenarios { kill, run_command, start }
 import server/store
+import ../share/plan { Place, Stage }
 import ../share/wording { Answer, worded }
-import ./interview { Interview, Topic, in_room_four }
+import ./interview { Guest, Interview, Topic, booked, in_room_four }
 import ./state { Expression, Notes, UserName, Volunteer }
 
-// The same tables as State, with no rules.
+// An interview as it was saved before it had a length.
+data OlderPlan { starts_at: Moment?, place: Place }
+
+data OlderInterview {
+  first: Guest,
+  second: Guest,
+  plan: OlderPlan,
+  stage: Stage = :invited,
+  topics: List<Topic> = [],
+  covered: List<Text> = [],
+}
+
+fn without_length(saved: Interview) -> OlderInterview {
+  Interview { first, second, plan, stage, topics, covered } = saved
+  older_plan = OlderPlan { starts_at: plan.starts_at, place: plan.place }
+  OlderInterview { first, second, plan: older_plan, stage, topics, covered }
+}
+
+// The tables that State had then, with no rules.
 type Unruled {
   names: store.Table<Text, UserName> = store.Table(),
   expressions: store.Table<Text, Expression> = store.Table(),
   volunteers: store.Table<Text, Volunteer> = store.Table(),
   answers: store.Table<(Text, Text), Private<Answer>> = store.Table(),
-  interviews: store.Table<Text, Interview> = store.Table(),
+  interviews: store.Table<Text, OlderInterview> = store.Table(),
   agreed_answers: store.Table<(Text, Text, Text), Private<Answer>> = store.Table(),
   notes: store.Table<Text, Private<Notes>> = store.Table(),
 }
@@ -31,21 +50,26 @@ Unruled is saved_state.Stored {
 
 // Restarts the server on data in which Ann and Bo have had two lists, and Ann has accepted a third
 // invitation.
-pub fn start_on_repeats() {
+pub fn start_on_repeats() { start_on("repeats") }
+
+// Restarts the server on data in which Ann is invited to talk with both Bo and Cy at 10:00.
+pub fn start_on_overlaps() { start_on("overlaps") }
+
+fn start_on(name: Str) {
   kill()
-  expect run_command("DATA=older", program: "older").exit_code == 0
+  expect run_command("DATA=older", program: name).exit_code == 0
   start(["DATA=older"])
 }
 
 const database = saved_state.Database<Unruled>.new()
 
 // A scene runs this as a program of its own.
-pub fn run(_name: Str) -> u8 {
-  save_repeats() catch _ { return 1 }
+pub fn run(name: Str) -> u8 {
+  save(name) catch _ { return 1 }
   0
 }
 
-fn save_repeats() {
+fn save(name: Str) {
   with saved_state.Store = database.open(state.store_options) {
     password = members.hash_password("a-password", database)
     database.change(rules.no_caller(), (db, tx) => {
@@ -56,9 +80,17 @@ fn save_repeats() {
       db.answers.insert((salty.expression_id, ann), Private(ann, Answer.means(1)))
       db.answers.insert((salty.expression_id, bo), Private(bo, Answer.means(2)))
 
-      halfway = Interview(ann, bo, in_room_four).accepted_by(ann, [])
-      held = halfway.accepted_by(bo, [salty]).finished()
-      for saved in [held, held, halfway] { db.interviews.insert(tx.new_id(), saved) }
+      interviews: List<Interview> = if name == "repeats" {
+        halfway = Interview(ann, bo, in_room_four).accepted_by(ann, [])
+        held = halfway.accepted_by(bo, [salty]).finished()
+        [held, held, halfway]
+      } else {
+        cy = add_volunteer(edit db, edit tx, "Cy", password)
+        db.answers.insert((salty.expression_id, cy), Private(cy, Answer.means(3)))
+        [Interview(ann, bo, booked("10:00")), Interview(ann, cy, booked("10:00"))]
+      }
+
+      for saved in interviews { db.interviews.insert(tx.new_id(), without_length(saved)) }
     })
   }
 }

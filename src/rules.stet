@@ -36,6 +36,7 @@ pub State is saved_state.Stored {
     volunteer_rules(before, after, edit tx)
     answer_rules(before, after, edit tx)
     invitation_rules(before, after, edit tx)
+    clash_rules(before, after, edit tx)
     list_rules(before, after, edit tx)
     progress_rules(before, after, edit tx)
     copy_rules(before, after, edit tx)
@@ -275,6 +276,22 @@ inline fn invitation_rules(before: State, after: State, edit tx: Tx) {
 fn is_own_reply(was: Guest?, now: Guest, user_id: Str) -> Bool {
   earlier = was else Guest { id: now.id }
   now == earlier or (now.id == earlier.id and now.id == user_id)
+}
+
+// This isn't an invariant, since older data may have overlaps.
+inline fn clash_rules(before: State, after: State, edit tx: Tx) {
+  kept_clear = tx.keeps_rule(
+    "no invitation, and no new time or length, double-books a volunteer",
+    after.interviews.all_changes(before.interviews, (id, was, now) => {
+      new = now else return true
+      is_as_booked = was is some(earlier)
+        and (earlier.plan.starts_at, earlier.plan.minutes) == (new.plan.starts_at, new.plan.minutes)
+      is_as_booked
+        or (after.clash(new.first.id, new.plan, id) is none
+          and after.clash(new.second.id, new.plan, id) is none)
+    }),
+  )
+  proved require kept_clear
 }
 
 inline fn list_rules(before: State, after: State, edit tx: Tx) {

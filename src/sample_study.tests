@@ -6,11 +6,13 @@
 //     Bo     2     2    1      1
 //     Cy     3     3    2      2
 //     Di     1     -           1
+import calls { Edit }
 import server/scenarios { TestClient }
 import ../share/plan { Plan }
 import ../share/wording { Answer, worded }
 import ./account { signed_in }
 import ./answers { choose }
+import ./checklist
 import ./expressions
 import ./interview { in_room_four }
 import ./interviews
@@ -46,6 +48,26 @@ pub fn Study.of_three_words() -> Study {
   Study { admin, ann, bo, cy, di: enrolled("Di") }
 }
 
+// A study for planning rounds. Ed and Fay are `signed_in("Ed")` and `signed_in("Fay")`.
+//
+//          salty  bet  dead  extra
+//     Ann    1     1    1      1
+//     Bo     2     2    2      2
+//     Cy     3     3    3      1
+//     Di     1     1    2      3
+//     Ed     2     2    -      1
+//     Fay    1     -    -      -
+pub fn Study.of_six() -> Study {
+  admin = list_expressions(4)
+  _ = answered("Fay", [:means(1), :not_used, :not_used, :not_used])
+  di = answered("Di", meanings([1, 1, 2, 3]))
+  bo = answered("Bo", meanings([2, 2, 2, 2]))
+  _ = answered("Ed", [:means(2), :means(2), :not_used, :means(1)])
+  ann = answered("Ann", meanings([1, 1, 1, 1]))
+  cy = answered("Cy", meanings([3, 3, 3, 1]))
+  Study { admin, ann, bo, cy, di }
+}
+
 // Returns the admin who listed them.
 fn list_expressions(count: Size) -> TestClient {
   admin = signed_in("admin")
@@ -79,6 +101,11 @@ pub fn Study.id(self, name: Str) -> Text { id_of(@admin, name) }
 // Returns the interview's id.
 pub fn Study.invite(self, first: Str, second: Str, plan: Plan = in_room_four) -> Text {
   @admin.send(Server.interviews.invite(@id(first), @id(second), plan))
+}
+
+pub fn Study.rearrange(self, id: Str, plan: Plan) {
+  saved = @admin.send(Server.checklist.of_interview(id)).summary.plan
+  _ = @admin.send(Server.interviews.rearrange(id, Edit.of(saved, plan)))
 }
 
 // Their list is salty, bet and dead. Returns the interview's id.

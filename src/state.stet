@@ -10,6 +10,7 @@ import ./interview { Guest, Interview, Topic }
 import ./interview_mail
 import ./matching { counts_for_pair }
 import ./roles { Role }
+import ../share/plan { Plan }
 import ../share/wording { Answer, Wording }
 
 pub type UserName = Text
@@ -129,6 +130,22 @@ pub fn State.have_both_accepted(self, a: Str, b: Str) -> Bool {
     .all_with_key(it => it.pair, pair_key(a, b))
     .to_list()
     .any(((_, saved)) => saved.both_accepted())
+}
+
+// An open interview of a volunteer's that overlaps `plan`, apart from the one that has `own_id`.
+pub fn State.clash(self, volunteer_id: Text, plan: Plan, own_id: Text? = none) -> Interview? {
+  claim (result is not none) == (any key: Text {
+    key != own_id
+      and @interviews.row(key) is some(saved)
+      and (saved.first.id == volunteer_id or saved.second.id == volunteer_id)
+      and saved.stage is :invited | :agreed
+      and saved.plan.overlaps(plan)
+  })
+
+  @interviews
+    .all_with_key(it => it.guest, volunteer_id)
+    .to_list()
+    .first_where(((id, saved)) => id != own_id and saved.is_booked_during(plan))?.1
 }
 
 // Data from before a pair had only one list may have a repeat invitation that's still waiting.

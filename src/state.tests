@@ -2,7 +2,7 @@
 // would notice if a rule were weakened or removed.
 import ../share/plan { Plan, Stage }
 import ../share/wording { Meaning, worded }
-import ./interview { in_room_four }
+import ./interview { booked, in_room_four }
 
 // Rae is the researcher, and Ann, Bo and Cy are volunteers. Ann has accepted a talk with Bo, and
 // has agreed on one with Cy. She has an earlier one with Cy at each of the closed stages. Eve is a
@@ -262,6 +262,26 @@ test "only a researcher rearranges an interview" {
   moved = Interview { ..agreed(), plan: in_the_cafe }
   expect broken_by_saving("rae", "agreed", moved) == ""
   expect broken_by_saving(each("ann", "bo"), "agreed", moved).contains("rearranges")
+}
+
+// Ann and Bo's interview is from 10:00 to 11:00.
+fn broken_beside_ten(id: Str, saved: Interview) -> Text {
+  var before = sample_state()
+  enroll(edit before, "di")
+  before.interviews.put("halfway", Interview { ..halfway(), plan: booked("10:00") })
+  before.interviews.put("agreed", Interview { ..agreed(), plan: booked("09:00") })
+  broken_from(before, "rae", db => db.interviews.put(id, saved))
+}
+
+test "no invitation, and no new time or length, double-books a volunteer" {
+  (first, second) = each(("bo", "di"), ("di", "bo"))
+  expect broken_beside_ten("new", Interview(first, second, booked("11:00"))) == ""
+  expect broken_beside_ten("new", Interview(first, second, booked("10:59")))
+    .contains("double-books")
+
+  expect broken_beside_ten("agreed", Interview { ..agreed(), plan: booked("09:01", 59) }) == ""
+  plan = each(booked("09:01"), booked("09:00", 61))
+  expect broken_beside_ten("agreed", Interview { ..agreed(), plan }).contains("double-books")
 }
 
 test "only a researcher cancels or finishes, and only an agreed interview is finished" {
