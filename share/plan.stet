@@ -39,3 +39,5 @@ pub fn Plan.has_same_times(self, other: Plan) -> Bool {
 pub type Stage = invited | agreed | finished | declined | canceled | lapsed
 
 pub fn Stage.is_open(self) -> Bool { self is :invited | :agreed }
+
+pub fn Stage.is_open_or_finished(self) -> Bool { self is :invited | :agreed | :finished }

@@ -26,6 +26,8 @@ pub State is saved_state.Stored {
       answers: _,
       interviews: _,
       agreed_answers: _,
+      rounds: _,
+      slots: _,
     } = after
 
     only_own_name = names.all_changes(before.names, (id, _, _) => id == tx.user_id)
@@ -37,6 +39,7 @@ pub State is saved_state.Stored {
     answer_rules(before, after, edit tx)
     invitation_rules(before, after, edit tx)
     clash_rules(before, after, edit tx)
+    round_rules(before, after, edit tx)
     list_rules(before, after, edit tx)
     progress_rules(before, after, edit tx)
     copy_rules(before, after, edit tx)
@@ -292,6 +295,43 @@ inline fn clash_rules(before: State, after: State, edit tx: Tx) {
     }),
   )
   proved require kept_clear
+}
+
+inline fn round_rules(before: State, after: State, edit tx: Tx) {
+  now = tx.now
+  kept_rounds = tx.keeps_rule(
+    "only a researcher saves a round, whose slots are apart, haven't passed and never change",
+    after.rounds.all_changes(before.rounds, (_, was, saved) => {
+      (none, some(new)) = (was, saved) else return false
+      is_researcher(tx) and new.refusal(now) is none
+    }),
+  )
+  proved require kept_rounds
+
+  kept_slots = tx.keeps_rule(
+    "an interview gets a round's slot as it's made, and keeps it",
+    after.slots.all_changes(before.slots, (id, was, saved) => {
+      (none, some(slot)) = (was, saved) else return false
+      round = after.rounds.get(slot.round_id) else return false
+      round.slots.has(slot.start)
+        and not before.interviews.has(id)
+        and after.interviews.get(id)?.plan == round.plan_at(slot.start)
+    }),
+  )
+  proved require kept_slots
+
+  // Only a new interview could break this, since one that's off is never reopened, and a guest is
+  // never replaced.
+  kept_one_each = tx.keeps_rule(
+    "a round has at most one open or finished interview for each slot and each volunteer",
+    after.slots.all_changes(before.slots, (id, _, saved) => {
+      (some(slot), some(new)) = (saved, after.interviews.get(id)) else return true
+      not after.is_filled(slot, id)
+        and not after.is_booked_in(slot.round_id, new.first.id, id)
+        and not after.is_booked_in(slot.round_id, new.second.id, id)
+    }),
+  )
+  proved require kept_one_each
 }
 
 inline fn list_rules(before: State, after: State, edit tx: Tx) {

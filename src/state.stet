@@ -11,6 +11,7 @@ import ./interview_mail
 import ./matching { counts_for_pair }
 import ./roles { Role }
 import ../share/plan { Plan }
+import ../share/round { Round }
 import ../share/wording { Answer, Wording }
 
 pub type UserName = Text
@@ -48,6 +49,15 @@ pub fn pair_key(a: Str, b: Str) -> (Text, Text) {
   if a < b { (a, b) } else { (b, a) }
 }
 
+// A slot of a saved round.
+pub data Slot { round_id: Text, start: Moment }
+
+pub data SlotIndexes { slot: store.Index<(Text, Moment)> }
+
+pub SlotIndexes is store.Indexes<Text, Slot> {
+  fn add_keys(edit self, _interview_id: Text, slot: Slot) { @slot.add((slot.round_id, slot.start)) }
+}
+
 pub type State {
   // By user id. Show these to others, and not email addresses.
   pub names: store.Table<Text, UserName> = store.Table(),
@@ -65,6 +75,11 @@ pub type State {
 
   // The researchers' notes, by interview.
   pub notes: store.Table<Text, Private<Notes>> = store.Table(),
+  pub rounds: store.Table<Text, Round> = store.Table(),  // by id, oldest first
+
+  // By interview, for those that a round made. It's apart from the interviews, so that secrecy.stet
+  // counts it as a secret.
+  pub slots: store.Table<Text, Slot, store.InMemory, SlotIndexes> = store.Table(),
 }
 
 pub State is store.Tables
@@ -142,10 +157,46 @@ pub fn State.clash(self, volunteer_id: Text, plan: Plan, own_id: Text? = none) -
       and saved.plan.overlaps(plan)
   })
 
-  @interviews
-    .all_with_key(it => it.guest, volunteer_id)
-    .to_list()
+  @interviews_of(volunteer_id)
     .first_where(((id, saved)) => id != own_id and saved.is_booked_during(plan))?.1
+}
+
+// The oldest is first.
+pub fn State.interviews_of(self, volunteer_id: Text) -> List<(Text, Interview)> {
+  @interviews.all_with_key(it => it.guest, volunteer_id).to_list()
+}
+
+// The ids of a slot's interviews, including those that are off. The oldest is first.
+pub fn State.interview_ids_in(self, slot: Slot) -> List<Text> {
+  @slots.all_with_key(it => it.slot, (slot.round_id, slot.start)).keys()
+}
+
+// Whether a slot has an open or finished interview, apart from the one that has `own_id`.
+pub fn State.is_filled(self, slot: Slot, own_id: Text? = none) -> Bool {
+  claim result == (any key: Text {
+    key != own_id
+      and @slots.row(key) == slot
+      and @interviews.row(key) is some(saved)
+      and saved.stage is :invited | :agreed | :finished
+  })
+
+  @interview_ids_in(slot)
+    .any(id => id != own_id and @interviews.get(id)?.stage.is_open_or_finished() == true)
+}
+
+// The same, for a volunteer in a round.
+pub fn State.is_booked_in(self, round_id: Text, volunteer_id: Text, own_id: Text? = none) -> Bool {
+  claim result == (any key: Text {
+    key != own_id
+      and @slots.row(key)?.round_id == round_id
+      and @interviews.row(key) is some(saved)
+      and (saved.first.id == volunteer_id or saved.second.id == volunteer_id)
+      and saved.stage is :invited | :agreed | :finished
+  })
+
+  @interviews_of(volunteer_id).any(((id, saved)) => {
+    id != own_id and saved.stage.is_open_or_finished() and @slots.get(id)?.round_id == round_id
+  })
 }
 
 // Data from before a pair had only one list may have a repeat invitation that's still waiting.

@@ -2,7 +2,7 @@
 // would notice if a rule were weakened or removed.
 import ../share/plan { Plan, Stage }
 import ../share/wording { Meaning, worded }
-import ./interview { booked, in_room_four }
+import ./interview { booked, friday, in_room_four, round_at }
 
 // Rae is the researcher, and Ann, Bo and Cy are volunteers. Ann has accepted a talk with Bo, and
 // has agreed on one with Cy. She has an earlier one with Cy at each of the closed stages. Eve is a
@@ -351,6 +351,82 @@ test "only researchers write notes, and only for themselves" {
   expect broken_rule("ann", db => db.notes.put("agreed", Private(researchers, note)))
     .contains("notes")
   expect broken_rule("rae", db => db.notes.put("agreed", Private("ann", note))).contains("notes")
+}
+
+// ## Rounds
+
+fn the_round() -> Round { round_at(["10:45", "10:00"]) }
+
+fn with_a_round() -> State {
+  var db = sample_state()
+  for id in ["di", "ed", "fay"] { enroll(edit db, id) }
+  db.rounds.insert("round", the_round())
+  db
+}
+
+fn put_in_slot(edit db: State, id: Str, clock: Str, saved: Interview) {
+  db.interviews.put(id, saved)
+  db.slots.put(id, Slot { round_id: "round", start: friday(clock) })
+}
+
+fn invite_to_slot(edit db: State, first: Str, second: Str, clock: Str) {
+  put_in_slot(edit db, "{first} {second}", clock, Interview(first, second, booked(clock, 45)))
+}
+
+test "only a researcher saves a round, whose slots are apart, haven't passed and never change" {
+  rule = "only a researcher saves a round"
+  expect broken_rule("rae", db => db.rounds.put("new", the_round())) == ""
+  expect broken_rule("ann", db => db.rounds.put("new", the_round())).contains(rule)
+  unsound =
+    each(round_at(["10:44", "10:00"]), Round { ..the_round(), slots: [Moment.epoch() - 1s] })
+  expect broken_rule("rae", db => db.rounds.put("new", unsound)).contains(rule)
+  expect broken_from(with_a_round(), "rae", db => db.rounds.put("round", round_at(["10:00"])))
+    .contains(rule)
+  expect broken_from(with_a_round(), "rae", db => db.rounds.remove("round")).contains(rule)
+}
+
+test "an interview gets a round's slot as it's made, and keeps it" {
+  var before = with_a_round(), rule = "as it's made, and keeps it"
+  expect broken_from(before, "rae", db => invite_to_slot(edit db, "bo", "di", "10:00")) == ""
+  expect broken_from(before, "rae", db => invite_to_slot(edit db, "bo", "di", "10:15"))
+    .contains(rule)
+  expect broken_rule("rae", db => invite_to_slot(edit db, "bo", "cy", "10:00")).contains(rule)
+  elsewhen = Interview("bo", "di", booked("10:45", 45))
+  expect broken_from(before, "rae", db => put_in_slot(edit db, "new", "10:00", elsewhen))
+    .contains(rule)
+  moved = Interview { ..halfway(), plan: booked("10:00", 45) }
+  expect broken_from(before, "rae", db => put_in_slot(edit db, "halfway", "10:00", moved))
+    .contains(rule)
+
+  invite_to_slot(edit before, "bo", "di", "10:00")
+  expect broken_from(before, "rae", db => db.interviews.put("bo di", elsewhen)) == ""
+  expect broken_from(before, "rae", db => put_in_slot(edit db, "bo di", "10:45", elsewhen))
+    .contains(rule)
+  expect broken_from(before, "rae", db => db.slots.remove("bo di")).contains(rule)
+}
+
+test "a round has at most one open or finished interview for each slot and each volunteer" {
+  var before = with_a_round(), stage = each(Stage.all)
+  put_in_slot(edit before, "earlier", "10:00", Interview {
+    ..Interview("bo", "di", in_room_four),
+    stage,
+  })
+
+  expect broken_from(before, "rae", db => invite_to_slot(edit db, "ed", "fay", "10:45")) == ""
+
+  (first, second, clock) =
+    each(("ed", "fay", "10:00"), ("bo", "ed", "10:45"), ("ed", "di", "10:45"))
+  broken = broken_from(before, "rae", db => invite_to_slot(edit db, first, second, clock))
+  expect if stage is :declined | :canceled | :lapsed {
+    broken == ""
+  } else {
+    broken.contains("at most one")
+  }
+
+  expect broken_from(with_a_round(), "rae", db => {
+    invite_to_slot(edit db, "bo", "di", "10:00")
+    invite_to_slot(edit db, first, second, clock)
+  }).contains("at most one")
 }
 
 // ## Roles
