@@ -10,6 +10,7 @@ import ./matching { Sheet }
 import ./roles { Role }
 import ./state { Expression, Notes, State, pair_key }
 import ../share/plan { Plan }
+import ../share/round { Round }
 import ../share/wording { Answer, Wording }
 
 // ## Keeping the roles apart
@@ -189,6 +190,14 @@ pub fn agreed_meaning(
 
 pub fn all_interviews(db: State, _researcher: Staff) -> List<(Text, Interview)> {
   db.interviews.all().to_list()
+}
+
+pub fn interviews_of(db: State, _researcher: Staff, volunteer_id: Text) -> List<(Text, Interview)> {
+  db.interviews_of(volunteer_id)
+}
+
+pub fn round(db: State, _researcher: Staff, id: Str) -> Round {
+  db.rounds.get(id)?.round else fail calls.not_found("There's no such round.")
 }
 
 // The oldest is first.

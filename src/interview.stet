@@ -41,6 +41,8 @@ pub fn Interview.both_accepted(self) -> Bool {
   @first.has_accepted and @second.has_accepted
 }
 
+pub fn Interview.has_dropout(self) -> Bool { @first.has_dropped_out or @second.has_dropped_out }
+
 pub fn Interview.is_booked_during(self, plan: Plan) -> Bool {
   @stage.is_open() and @plan.overlaps(plan)
 }

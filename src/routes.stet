@@ -13,6 +13,7 @@ import ./interviews
 import ./invitations
 import ./pairs
 import ./people
+import ./planning
 import ./reset
 import ./state { database }
 import ./volunteering
@@ -36,6 +37,7 @@ pub fn add(edit router: backend.Router) {
   invitations.add_routes(edit router)
   pairs.add_routes(edit router)
   people.add_routes(edit router)
+  planning.add_routes(edit router)
   reset.add_routes(edit router)
   volunteering.add_routes(edit router)
   backend.add_sign_out(edit router, database)

@@ -303,7 +303,7 @@ inline fn round_rules(before: State, after: State, edit tx: Tx) {
     "only a researcher saves a round, whose slots are apart, haven't passed and never change",
     after.rounds.all_changes(before.rounds, (_, was, saved) => {
       (none, some(new)) = (was, saved) else return false
-      is_researcher(tx) and new.refusal(now) is none
+      is_researcher(tx) and new.round.refusal(now) is none
     }),
   )
   proved require kept_rounds
@@ -312,7 +312,7 @@ inline fn round_rules(before: State, after: State, edit tx: Tx) {
     "an interview gets a round's slot as it's made, and keeps it",
     after.slots.all_changes(before.slots, (id, was, saved) => {
       (none, some(slot)) = (was, saved) else return false
-      round = after.rounds.get(slot.round_id) else return false
+      round = after.rounds.get(slot.round_id)?.round else return false
       round.slots.has(slot.start)
         and not before.interviews.has(id)
         and after.interviews.get(id)?.plan == round.plan_at(slot.start)

@@ -49,6 +49,9 @@ pub fn pair_key(a: Str, b: Str) -> (Text, Text) {
   if a < b { (a, b) } else { (b, a) }
 }
 
+// A round is saved by its first sending.
+pub data SavedRound { round: Round, sent_at: Moment }
+
 // A slot of a saved round.
 pub data Slot { round_id: Text, start: Moment }
 
@@ -75,7 +78,7 @@ pub type State {
 
   // The researchers' notes, by interview.
   pub notes: store.Table<Text, Private<Notes>> = store.Table(),
-  pub rounds: store.Table<Text, Round> = store.Table(),  // by id, oldest first
+  pub rounds: store.Table<Text, SavedRound> = store.Table(),  // by id, oldest first
 
   // By interview, for those that a round made. It's apart from the interviews, so that secrecy.stet
   // counts it as a secret.
@@ -196,6 +199,12 @@ pub fn State.is_booked_in(self, round_id: Text, volunteer_id: Text, own_id: Text
 
   @interviews_of(volunteer_id).any(((id, saved)) => {
     id != own_id and saved.stage.is_open_or_finished() and @slots.get(id)?.round_id == round_id
+  })
+}
+
+pub fn State.has_dropped_out_in(self, round_id: Text, volunteer_id: Text) -> Bool {
+  @interviews_of(volunteer_id).any(((id, saved)) => {
+    saved.seen_by(volunteer_id).0.has_dropped_out and @slots.get(id)?.round_id == round_id
   })
 }
 

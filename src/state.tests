@@ -357,10 +357,14 @@ test "only researchers write notes, and only for themselves" {
 
 fn the_round() -> Round { round_at(["10:45", "10:00"]) }
 
+fn put_round(edit db: State, id: Str, round: Round) {
+  db.rounds.put(id, SavedRound { round, sent_at: Moment.epoch() })
+}
+
 fn with_a_round() -> State {
   var db = sample_state()
   for id in ["di", "ed", "fay"] { enroll(edit db, id) }
-  db.rounds.insert("round", the_round())
+  put_round(edit db, "round", the_round())
   db
 }
 
@@ -375,12 +379,12 @@ fn invite_to_slot(edit db: State, first: Str, second: Str, clock: Str) {
 
 test "only a researcher saves a round, whose slots are apart, haven't passed and never change" {
   rule = "only a researcher saves a round"
-  expect broken_rule("rae", db => db.rounds.put("new", the_round())) == ""
-  expect broken_rule("ann", db => db.rounds.put("new", the_round())).contains(rule)
+  expect broken_rule("rae", db => put_round(edit db, "new", the_round())) == ""
+  expect broken_rule("ann", db => put_round(edit db, "new", the_round())).contains(rule)
   unsound =
     each(round_at(["10:44", "10:00"]), Round { ..the_round(), slots: [Moment.epoch() - 1s] })
-  expect broken_rule("rae", db => db.rounds.put("new", unsound)).contains(rule)
-  expect broken_from(with_a_round(), "rae", db => db.rounds.put("round", round_at(["10:00"])))
+  expect broken_rule("rae", db => put_round(edit db, "new", unsound)).contains(rule)
+  expect broken_from(with_a_round(), "rae", db => put_round(edit db, "round", round_at(["10:00"])))
     .contains(rule)
   expect broken_from(with_a_round(), "rae", db => db.rounds.remove("round")).contains(rule)
 }

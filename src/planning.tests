@@ -1,0 +1,113 @@
+import calls { Seen }
+import json
+import server/scenarios { checkpoint, wait }
+import ../share/plan { Stage }
+import ./account { signed_in }
+import ./interview { booked, friday, round_at }
+import ./interviews
+import ./invitations { accept_newest, decline_newest }
+import ./main { play }
+import ./sample_study { Study }
+import ./volunteering
+
+with scenarios
+
+pub fn the_round() -> Target { :new(round_at(["10:00", "10:45", "11:30"])) }
+
+pub const anyone = Settings { first_timers_only: false }
+
+// Each slot of a proposal, as in "10:00 Ann & Bo 4".
+pub fn proposed(study: Study, settings: Settings, target: Target = the_round()) -> List<Text> {
+  study.admin.send(Server.planning.propose(target, settings)).map(slot => {
+    use = match slot.use {
+      :proposed(pair) => "{pair.first.name} & {pair.second.name} {pair.differences}"
+      :empty => "empty"
+      :filled => "filled"
+      :passed => "passed"
+    }
+
+    "{"{slot.start}"[11..16]} {use}"
+  })
+}
+
+test "the best pairs get the earliest slots, and nothing is saved or mailed" {
+  play(() => {
+    study = Study.of_six()
+    wait(20s)
+    since = checkpoint()
+    target = each(the_round(), Target.new(round_at(["11:30", "10:45", "10:00"])))
+    expect proposed(study, Settings {}, target)
+      == ["10:00 Ann & Bo 4", "10:45 Cy & Di 4", "11:30 Ed & Fay 1"]
+    wait(20s)
+    expect study.admin.send(Server.interviews.list()).is_empty()
+    expect since.outgoing_calls("MAIL Ann@example.com").is_empty()
+  })
+}
+
+test "pairs under the minimum, and those who are struck out, are skipped" {
+  play(() => {
+    study = Study.of_six()
+    (ann, bo) = (study.id("Ann"), study.id("Bo"))
+    for minimum in [2, 4] {
+      expect proposed(study, Settings { minimum })
+        == ["10:00 Ann & Bo 4", "10:45 Cy & Di 4", "11:30 empty"]
+    }
+
+    expect proposed(study, Settings { minimum: 5 }) == ["10:00 empty", "10:45 empty", "11:30 empty"]
+    expect proposed(study, Settings { struck_people: [bo] })
+      == ["10:00 Cy & Di 4", "10:45 Ann & Ed 2", "11:30 empty"]
+    for pair in [(ann, bo), (bo, ann)] {
+      expect proposed(study, Settings { struck_pairs: [pair] })
+        == ["10:00 Bo & Cy 4", "10:45 Di & Ed 3", "11:30 empty"]
+    }
+  })
+}
+
+test "a round has 1 to 50 slots, which don't overlap and haven't passed" {
+  play(() => {
+    study = Study.of_six()
+    expect proposed(study, Settings {}, :new(round_at(["10:44", "12:00", "10:00"]))) fails e
+      and e.message == "Slots 1 and 3 overlap."
+    expect proposed(study, Settings {}, :new(round_at(["10:00", "10:00"]))) fails e
+      and e.message == "Slots 1 and 2 overlap."
+    stale = Round { ..round_at(["10:00"]), slots: [friday("10:00"), Clock.now() - 24h] }
+    expect proposed(study, Settings {}, :new(stale)) fails e
+      and e.message == "Slot 2 has already passed."
+
+    for count in [0, 1, 50, 51] {
+      slots = json.encode(List.filled_by(count, i => "{friday("10:00") + 45m * i}"))
+      round = `{"place": "Room 4", "minutes": 45, "slots": ` + slots + "}"
+      body = `{"settings": {}, "target": {"new": ` + round + "}}"
+      reply = study.admin.post("/_calls/planning/propose", body)
+      expect reply.status() == if 1 <= count <= 50 { 200 } else { 400 }
+    }
+  })
+}
+
+test "someone with an interview is skipped, or else given a slot that doesn't clash" {
+  play(() => {
+    study = Study.of_six()
+    _ = study.invite("Ann", "Ed", booked("09:30"))
+    expect proposed(study, Settings {}) == ["10:00 Bo & Cy 4", "10:45 empty", "11:30 empty"]
+    expect proposed(study, anyone) == ["10:00 Cy & Di 4", "10:45 Ann & Bo 4", "11:30 Ed & Fay 1"]
+  })
+}
+
+test "a pair who have talked or dropped out are skipped, but not one that was canceled" {
+  play(() => {
+    study = Study.of_six()
+    study.admin.send(Server.interviews.finish(study.agree_ann_and_bo()))
+    _ = study.invite("Bo", "Cy")
+    decline_newest(each(study.cy, study.bo))
+    study.admin.send(Server.interviews.cancel(study.invite("Cy", "Di"), Seen.of(Stage.invited)))
+    expect proposed(study, Settings {}) == ["10:00 Cy & Di 4", "10:45 Ed & Fay 1", "11:30 empty"]
+    expect proposed(study, anyone) == ["10:00 Cy & Di 4", "10:45 Ann & Ed 2", "11:30 Bo & Fay 1"]
+  })
+}
+
+test "a study with no volunteers has only empty slots" {
+  play(() => {
+    slots = signed_in("admin").send(Server.planning.propose(the_round(), Settings {}))
+    expect slots.map(slot => slot.use) == [:empty, :empty, :empty]
+  })
+}
