@@ -8,7 +8,7 @@ import ./account { name_of }
 import ./interview { Interview }
 import ./matching { Sheet }
 import ./roles { Role }
-import ./state { Expression, Notes, State, pair_key }
+import ./state { Expression, Notes, SavedRound, State, pair_key }
 import ../share/plan { Plan }
 import ../share/round { Round }
 import ../share/wording { Answer, Wording }
@@ -194,6 +194,11 @@ pub fn all_interviews(db: State, _researcher: Staff) -> List<(Text, Interview)> 
 
 pub fn interviews_of(db: State, _researcher: Staff, volunteer_id: Text) -> List<(Text, Interview)> {
   db.interviews_of(volunteer_id)
+}
+
+// The oldest is first.
+pub fn all_rounds(db: State, _researcher: Staff) -> List<(Text, SavedRound)> {
+  db.rounds.all().to_list()
 }
 
 pub fn round(db: State, _researcher: Staff, id: Str) -> Round {

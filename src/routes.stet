@@ -15,6 +15,8 @@ import ./pairs
 import ./people
 import ./planning
 import ./reset
+import ./rounds
+import ./sending
 import ./state { database }
 import ./volunteering
 
@@ -39,6 +41,8 @@ pub fn add(edit router: backend.Router) {
   people.add_routes(edit router)
   planning.add_routes(edit router)
   reset.add_routes(edit router)
+  rounds.add_routes(edit router)
+  sending.add_routes(edit router)
   volunteering.add_routes(edit router)
   backend.add_sign_out(edit router, database)
   router.background(() => account_mail.send_codes(database))

@@ -1,0 +1,191 @@
+import calls { ExportCall, Seen }
+import tasks
+import server/scenarios { checkpoint, wait }
+import ../share/plan { Stage }
+import ./account { signed_in }
+import ./answers { choose }
+import ./interview { booked, friday, round_at }
+import ./interviews
+import ./invitations { accept_newest, decline_newest, list_of }
+import ./main { play }
+import ./people { invited }
+import ./planning { anyone, proposed, the_round }
+import ./rounds
+import ./sample_study { Study }
+import ./volunteering
+
+with scenarios
+
+// Proposes now, and returns the call that would send that.
+pub fn prepared(
+  study: Study,
+  settings: Settings,
+  target: Target = the_round(),
+) -> ExportCall<Text> {
+  bookings = study.admin.send(Server.planning.propose(target, settings)).filter_map(slot => {
+    :proposed(pair) = slot.use else return none
+    Booking { start: slot.start, first_id: pair.first.id, second_id: pair.second.id }
+  })
+
+  Server.sending.send(target, settings, bookings)
+}
+
+// Returns how many mails `step` sends to each of the six.
+fn mails_from(step: fn()) -> List<Int> {
+  wait(20s)
+  since = checkpoint()
+  step()
+  wait(20s)
+  ["Ann", "Bo", "Cy", "Di", "Ed", "Fay"].map(
+    name => Int(since.outgoing_calls("MAIL {name}@example.com").size)
+  )
+}
+
+// Returns the refusal's message, and then each pair's reason.
+pub fn refused(study: Study, call: ExportCall<Text>) -> List<Text> {
+  var messages = List<Text>()
+  (listed, sent) =
+    (study.admin.send(Server.interviews.list()), study.admin.send(Server.rounds.list()))
+  mails = mails_from(() => {
+    _ = study.admin.send(call) catch e {
+      messages = [e.message] + (e.others else []).map(problem => problem.message)
+      ""
+    }
+  })
+
+  expect mails.sum() == 0 and study.admin.send(Server.interviews.list()) == listed
+  expect study.admin.send(Server.rounds.list()) == sent
+  messages
+}
+
+fn expect_the_three_pairs(study: Study) {
+  listed = study.admin.send(Server.interviews.list()).reversed()
+  expect listed.map(it => "{it.first.name} & {it.second.name}")
+    == ["Ann & Bo", "Cy & Di", "Ed & Fay"]
+  expect listed.map(it => it.plan) == ["10:00", "10:45", "11:30"].map(clock => booked(clock, 45))
+  expect study.admin.send(Server.rounds.list()).map(it => (it.slots, it.filled)) == [(3, 3)]
+}
+
+test "sending makes one round of ordinary invitations, and sending it again adds nothing" {
+  play(() => {
+    study = Study.of_six()
+    (call, from_another_tab) =
+      (prepared(study, Settings {}), prepared(study, each(Settings {}, anyone)))
+    expect mails_from(() => { _ = study.admin.send(call) }) == [1, 1, 1, 1, 1, 1]
+    expect refused(study, from_another_tab)[0]
+      == "Nothing was sent, because of Ann & Bo, Cy & Di, Ed & Fay."
+    expect_the_three_pairs(study)
+
+    accept_newest(study.ann)
+    accept_newest(study.bo)
+    expect list_of(study.ann) == ["salty", "bet", "dead", "extra"]
+    expect list_of(study.bo) == list_of(study.ann)
+  })
+}
+
+test "nothing is sent if someone has just taken a break" {
+  play(() => {
+    study = Study.of_six()
+    call = prepared(study, Settings {})
+    study.di.send(Server.volunteering.set_on_break(true))
+    expect refused(study, call) == [
+      "Nothing was sent, because of Cy & Di.",
+      "One of them isn't open to invitations right now.",
+    ]
+    expect proposed(study, Settings {}) == ["10:00 Ann & Bo 4", "10:45 Cy & Ed 2", "11:30 empty"]
+  })
+}
+
+test "a change in the ranking's order doesn't stop a sending, unless it passes the minimum" {
+  play(() => {
+    study = Study.of_six()
+    (call, demanding) = (prepared(study, Settings {}), prepared(study, Settings { minimum: 4 }))
+    choose(study.bo, "salty", :means(1))
+    expect proposed(study, Settings {})[0] == "10:00 Bo & Cy 4"
+    expect refused(study, demanding)[1..] == ["They have fewer than 4 differences."]
+    _ = study.admin.send(call)
+    expect_the_three_pairs(study)
+  })
+}
+
+test "nothing is sent if a pair would now be skipped, or would clash" {
+  play(() => {
+    study = Study.of_six()
+    (call, lenient) = (prepared(study, Settings {}), prepared(study, anyone))
+    id = study.invite("Bo", "Cy", booked("09:00", 61))
+    expect refused(study, call)[1..] == [
+      "Bo has an open or finished interview, so isn't a first-timer.",
+      "Cy has an open or finished interview, so isn't a first-timer.",
+    ]
+    expect refused(study, lenient)[1..] == ["That would overlap Bo's interview with Cy (Room 4)."]
+
+    study.admin.send(Server.interviews.cancel(id, Seen.of(Stage.invited)))
+    _ = study.invite("Di", "Cy")
+    decline_newest(study.di)
+    expect refused(study, call)[1..]
+      == ["One of them has dropped out of an invitation with the other."]
+  })
+}
+
+test "a new round isn't sent once a slot has passed, even an empty one" {
+  play(() => {
+    study = Study.of_six()
+    soon = Clock.now() + 1h
+    target = Target.new(Round { ..round_at(["10:00"]), slots: [soon, friday("10:00")] })
+    call = prepared(study, Settings {}, target)
+    later_only = Booking {
+      start: friday("10:00"),
+      first_id: study.id("Cy"),
+      second_id: study.id("Di"),
+    }
+
+    wait(61m)
+    expect refused(study, call)
+      == ["Nothing was sent, because of Ann & Bo.", "Their slot has passed."]
+    expect refused(study, Server.sending.send(target, Settings {}, [later_only]))
+      == ["Slot 1 has already passed."]
+  })
+}
+
+test "what no proposal could show isn't sent" {
+  play(() => {
+    study = Study.of_six()
+    (ann, bo, cy, di) = (study.id("Ann"), study.id("Bo"), study.id("Cy"), study.id("Di"))
+    best = Booking { start: friday("10:00"), first_id: ann, second_id: bo }
+    next = Booking { start: friday("10:45"), first_id: cy, second_id: di }
+    usual = Settings {}
+    expect refused(study, prepared(study, Settings { minimum: 5 }))
+      == ["There are no pairs to invite."]
+    cases: List<(Booking, Settings, Text)> = [
+      (Booking { ..next, start: best.start }, usual, "twice"),
+      (Booking { ..next, first_id: bo }, usual, "twice"),
+      (Booking { ..next, second_id: ann }, usual, "twice"),
+      (Booking { ..next, second_id: cy }, usual, "two different"),
+      (Booking { ..next, start: friday("10:50") }, usual, "no such slot"),
+      (next, Settings { struck_people: [di] }, "Di has been struck out"),
+      (next, Settings { struck_pairs: [(di, cy)] }, "They've been struck out"),
+    ]
+    for (booking, settings, reason) in cases {
+      messages = refused(study, Server.sending.send(the_round(), settings, [best, booking]))
+      expect messages.any(message => message.contains(reason))
+    }
+
+    expect refused(study, Server.sending.send(:new(round_at(["10:00", "10:44"])), usual, [best]))
+      == ["Slots 1 and 2 overlap."]
+    expect refused(study, Server.sending.send(:saved("unknown"), usual, [best]))
+      == ["There's no such round."]
+  })
+}
+
+test "of a sending and an invitation that clash and come at once, just one is made" {
+  play(() => {
+    (study, rae) = (Study.of_six(), invited("rae", :researcher).0)
+    by_hand = Server.interviews.invite(study.id("Bo"), study.id("Fay"), booked("12:00"))
+    requests = [study.admin.new_call(prepared(study, anyone)), rae.new_call(by_hand)]
+    replies = simulate(only: [], () => tasks.map_index(2, i => requests[i].send()))
+    expect replies.count(reply => reply.contains("would overlap Fay")) == 1
+    made =
+      (study.admin.send(Server.rounds.list()).size, study.admin.send(Server.interviews.list()).size)
+    expect made == if replies[0].status() == 200 { (1, 3) } else { (0, 1) }
+  })
+}
