@@ -44,7 +44,15 @@ td:has(.address) { white-space: normal }
 .voice:first-child { border-end-start-radius: 0.2rem; background: var(--first-voice) }
 .voice:last-child { border-end-end-radius: 0.2rem; background: var(--second-voice) }
 
+/* A round's slots, as they're proposed and once they're sent. */
+.timetable { margin-block: 0; padding: 0; list-style: none }
+.timetable > li { display: grid; align-items: baseline; gap: 0.25rem 1rem; padding-block: 0.7rem; border-block-start: 1px solid var(--border) }
+.timetable time { color: var(--muted-foreground); font-variant-numeric: tabular-nums }
+.timetable p { margin: 0 }
+.slot-line { display: grid; grid-template-columns: minmax(0, 1fr) auto; align-items: baseline; gap: 0.75rem }
+
 @media (min-width: 60rem) {
+  .timetable > li { grid-template-columns: 11.5rem minmax(0, 1fr) }
   .with-sidebar { grid-template-columns: minmax(0, 1fr) 21rem }
   .usage { grid-template-columns: 10rem 1fr }
 }

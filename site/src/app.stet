@@ -15,6 +15,8 @@ import ./pair_screen
 import ./pairs_screen
 import ./people_screen
 import ./reset_screens
+import ./round_screen
+import ./rounds_screen
 import ./welcome { Welcome }
 import ./words_screen
 

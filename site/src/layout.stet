@@ -58,6 +58,7 @@ pub view Shell(children: view()) in Layout {
 
 view ResearcherLinks() {
   <NavLink section="pairs"><Icon name={icons.list_ordered}/>"Pairs"</NavLink>
+  <NavLink section="rounds"><Icon name={icons.calendar_days}/>"Rounds"</NavLink>
   <NavLink section="interviews"><Icon name={icons.mic}/>"Interviews"</NavLink>
   <NavLink section="expressions"><Icon name={icons.book_a}/>"Expressions"</NavLink>
   <NavLink section="people"><Icon name={icons.users}/>"People"</NavLink>

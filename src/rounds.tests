@@ -1,0 +1,156 @@
+import calls { ExportCall, Seen }
+import tasks
+import test_tabs { BrowserTab, css }
+import server/scenarios { kill, start, wait }
+import ../share/plan { Stage }
+import ./account { signed_in }
+import ./interview { booked, friday, round_at }
+import ./interviews
+import ./invitations { accept_newest, decline_newest, newest_invitation }
+import ./main { play }
+import ./people { invited }
+import ./planning { Settings, Target, anyone, proposed, the_round }
+import ./sample_study { Study }
+import ./sending { Booking, prepared, refused }
+import ./volunteering
+
+with scenarios
+
+// What each slot says, without its date or any line breaks.
+pub fn slot_texts(tab: BrowserTab) -> List<Text> {
+  tab.texts(css(".timetable > li"))
+    .map(text => text.replace("Mar 5, 2027, ", "").words().list().join(" "))
+}
+
+test "a round is listed, shows its slots, and is the same after a restart" with test_tabs {
+  play(() => {
+    study = Study.of_six()
+    tab = study.admin.open_tab("/pairs")
+    tab.click("Rounds")
+    expect tab.is_visible("No round has been sent yet.")
+    id = study.admin.send(prepared(study, Settings {}, :new(round_at(["11:30", "10:45", "10:00"]))))
+    sent = study.admin.send(Server.rounds.one(id))
+    _ = study.admin.send(prepared(study, anyone, :new(round_at(["08:00"]))))
+    kill()
+    start([])
+    expect study.admin.send(Server.rounds.one(id)) == sent
+
+    tab.reload()
+    expect tab.texts(css("td strong")) == ["Mar 5, 2027, 8:00 AM", "Mar 5, 2027, 10:00 AM"]
+    expect tab.has_text(css("tbody tr:nth-child(2)"), "3 of 3")
+    tab.click("Mar 5, 2027, 10:00 AM")
+    expect tab.is_visible("Room 4 · 45 minutes each")
+    expect slot_texts(tab) == [
+      "10:00 AM Ann & Bo Awaiting replies",
+      "10:45 AM Cy & Di Awaiting replies",
+      "11:30 AM Ed & Fay Awaiting replies",
+    ]
+    tab.click("Cy & Di")
+    expect tab.address() == "/interviews/{newest_invitation(study.di).id}"
+  })
+}
+
+test "a volunteer is shown only their own invitation, and can't plan or read a round"
+    with test_tabs {
+  play(() => {
+    study = Study.of_six()
+    sending = prepared(study, Settings {})
+    expect study.ann.send(sending) fails e and e.kind is :forbidden
+    id = study.admin.send(sending)
+
+    tab = study.ann.open_tab("/my-interviews")
+    expect tab.is_visible("You & Bo") and not tab.is_visible("Rounds")
+    expect tab.texts(css(".plan span")) == ["Mar 5, 2027, 10:00 AM · 45 minutes", "Room 4"]
+    mine = study.ann.post_call(Server.invitations.mine())
+    for secret in [id, "salty", "differences", "10:45", "11:30", "Cy", "Fay"] {
+      expect not mine.contains(secret)
+    }
+
+    expect study.ann.send(Server.planning.propose(the_round(), anyone)) fails e
+      and e.kind is :forbidden
+    expect study.ann.send(Server.rounds.list()) fails e and e.kind is :forbidden
+    expect study.ann.send(Server.rounds.one(id)) fails e and e.kind is :forbidden
+  })
+}
+
+// Sends the round with a minimum of 2. Cy and Di accept, and Bo declines. Returns its id.
+pub fn round_that_bo_declines(study: Study) -> Text {
+  id = study.admin.send(prepared(study, Settings { minimum: 2 }))
+  accept_newest(study.cy)
+  accept_newest(study.di)
+  decline_newest(study.bo)
+  id
+}
+
+test "an empty slot is filled once, and a rearranged interview keeps its slot" with test_tabs {
+  play(() => {
+    study = Study.of_six()
+    (id, settings) = (round_that_bo_declines(study), each(Settings {}, anyone))
+    expect proposed(study, settings, :saved(id))
+      == ["10:00 Ann & Ed 2", "10:45 filled", "11:30 empty"]
+
+    researchers = [study.admin, invited("rae", :researcher).0]
+    filling = prepared(study, settings, :saved(id))
+    replies = simulate(only: [], () => tasks.map_index(2, i => researchers[i].post_call(filling)))
+    expect replies.count(reply => reply.status() == 200) == 1
+    expect replies.count(reply => reply.contains("slot has been filled")) == 1
+
+    study.rearrange(newest_invitation(study.cy).id, booked("15:00", 45))
+    expect proposed(study, anyone, :saved(id)) == ["10:00 filled", "10:45 filled", "11:30 empty"]
+    expect slot_texts(study.admin.open_tab("/rounds/{id}")) == [
+      "10:00 AM Ann & Bo Declined Ann & Ed Awaiting replies",
+      "10:45 AM Cy & Di Rearranged: 3:00 PM · 45 minutes · Room 4 Ready to talk",
+      "11:30 AM Empty",
+    ]
+  })
+}
+
+fn at_half_past_eleven(study: Study, id: Text, first: Str, second: Str) -> ExportCall<Text> {
+  booking = Booking {
+    start: friday("11:30"),
+    first_id: study.id(first),
+    second_id: study.id(second),
+  }
+
+  Server.sending.send(:saved(id), anyone, [booking])
+}
+
+test "nobody is booked twice in a round, or again after dropping out of it" {
+  play(() => {
+    study = Study.of_six()
+    id = round_that_bo_declines(study)
+    expect refused(study, at_half_past_eleven(study, id, "Cy", "Fay"))[1..]
+      == ["Cy already has an interview in this round."]
+    expect refused(study, at_half_past_eleven(study, id, "Fay", "Bo"))[1..]
+      == ["Bo has dropped out of this round."]
+
+    // Another round may have them.
+    expect proposed(study, anyone, :new(round_at(["14:00"]))) == ["14:00 Bo & Cy 4"]
+  })
+}
+
+test "a finished interview fills its slot, a canceled one doesn't, and a slot that has passed is left" {
+  play(() => {
+    study = Study.of_six()
+    soon = Clock.now() + 1h
+    round = Round { ..round_at(["10:00"]), slots: [soon, friday("10:00"), friday("10:45")] }
+    id = study.admin.send(prepared(study, Settings {}, :new(round)))
+    accept_newest(study.cy)
+    accept_newest(study.di)
+    study.admin.send(Server.interviews.finish(newest_invitation(study.cy).id))
+    for volunteer in [study.ann, signed_in("Ed")] {
+      study.admin.send(
+        Server.interviews.cancel(newest_invitation(volunteer).id, Seen.of(Stage.invited))
+      )
+    }
+
+    in_time = prepared(study, anyone, :saved(id))
+    wait(61m)
+    expect refused(study, in_time)
+      == ["Nothing was sent, because of Ann & Bo.", "Their slot has passed."]
+    expect proposed(study, anyone, :saved(id)).map(it => Text(it[6..]))
+      == ["passed", "filled", "Ann & Bo 4"]
+    _ = study.admin.send(prepared(study, anyone, :saved(id)))
+    expect study.admin.send(Server.rounds.list()).map(it => it.filled) == [2]
+  })
+}
