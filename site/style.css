@@ -33,6 +33,8 @@ td:has(.address) { white-space: normal }
 .plan svg { color: var(--muted-foreground) }
 .meaning-field { display: grid; grid-template-columns: 1fr auto; gap: 0.25rem }
 .meaning-field input { width: 100% }
+.slot-field { display: grid; grid-template-columns: minmax(0, 1fr) auto; align-items: start; gap: 0.25rem }
+.slot-field label { grid-template-columns: 3.5rem minmax(0, 1fr); align-items: center }
 .with-sidebar { display: grid; align-items: start; gap: 1.5rem }
 
 /* An expression, with each of a pair's meanings in a speech bubble. */

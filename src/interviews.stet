@@ -97,7 +97,8 @@ export mutation rearrange(
 
   // An overlap in older data doesn't stop a change of place.
   if not plan.has_same_times(saved.plan)
-      and access.clash_refusal(db, staff, saved.first.id, saved.second.id, plan, id) is some(reason) {
+      and access.clash_refusal(db, staff, saved.first.id, saved.second.id, plan, id)
+        is some(reason) {
     fail calls.invalid(reason)
   }
 

@@ -8,7 +8,6 @@ import ./interviews
 import ./invitations { accept_newest, decline_newest }
 import ./main { play }
 import ./sample_study { Study }
-import ./volunteering
 
 with scenarios
 

@@ -12,7 +12,6 @@ import ./people { invited }
 import ./planning { Settings, Target, anyone, proposed, the_round }
 import ./sample_study { Study }
 import ./sending { Booking, prepared, refused }
-import ./volunteering
 
 with scenarios
 

@@ -2,7 +2,6 @@ import calls { ExportCall, Seen }
 import tasks
 import server/scenarios { checkpoint, wait }
 import ../share/plan { Stage }
-import ./account { signed_in }
 import ./answers { choose }
 import ./interview { booked, friday, round_at }
 import ./interviews

@@ -14,6 +14,7 @@ import ./invitations_screen
 import ./pair_screen
 import ./pairs_screen
 import ./people_screen
+import ./planning_screens
 import ./reset_screens
 import ./round_screen
 import ./rounds_screen

@@ -32,7 +32,9 @@ view RoundScreen(id: Text) at "/rounds/{id}" in Shell {
             />
           }
           if not slot.is_filled {
-            <p class="muted">if slot.has_passed { "Empty, and has passed" } else { "Empty" }</p>
+            <p class="muted">
+              if slot.has_passed { "Empty, and has passed" } else { "Empty" }
+            </p>
           }
         </div>
       </li>

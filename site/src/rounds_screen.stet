@@ -20,6 +20,7 @@ view RoundsScreen() at "/rounds" in Shell {
       <h1>"Rounds"</h1>
       <p>"Interviews that were planned together, newest first."</p>
     </hgroup>
+    <a class="button primary" href="/rounds/new">"Plan a round"</a>
   </header>
   if @summaries.is_empty() {
     <p class="empty">"No round has been sent yet."</p>

@@ -1,0 +1,173 @@
+// The pairs that are proposed for a round, the settings that choose them, and the button that sends
+// them.
+import calls { CallError }
+import locale
+import router
+import widgets/dialog
+import widgets/toasts
+import ../../src/pairs { Named }
+import ../../src/planning { ProposedPair, ProposedSlot, Settings, Target }
+import ../../src/sending { Booking }
+import ./layout { Field }
+import ./parts { Label, PairNames }
+
+data Request { target: Target, settings: Settings }
+
+// `attempt` counts the presses that ask for the same proposal afresh.
+data Shown { request: Request, attempt: Int, slots: List<ProposedSlot> }
+
+fn Shown.pairs(self) -> List<(Moment, ProposedPair)> {
+  @slots.filter_map(slot => {
+    :proposed(pair) = slot.use else return none
+    (slot.start, pair)
+  })
+}
+
+// Why a pair stopped the sending.
+data Objection { start: Moment, pair: ProposedPair, reason: Text }
+
+// `target` is none while the round's form doesn't fit.
+pub view Proposal(target: Target?, addresses: Map<Text, Text>, edit attempt: Int) {
+  var minimum = Settings {}.minimum, first_timers_only = Settings {}.first_timers_only
+  var shown: Shown? = none
+  var problem: Text? = none
+  var objections: List<Objection> = []
+
+  live settings = Settings { minimum: @minimum, first_timers_only: @first_timers_only }
+  live request = target.map(it => Request { target: it, settings: @settings })
+  live is_current = @shown is some(it) and it.request == @request and it.attempt == @attempt
+
+  // This isn't a live query, since other people's changes mustn't swap the pairs that are about to
+  // be sent.
+  task work_out {
+    restart on @request, @attempt
+
+    (@problem, @objections) = (none, [])
+    asked = @request else return
+    await sleep(250ms)  // so that typing doesn't ask at each key
+    slots = await Server.planning.propose(asked.target, asked.settings) catch error {
+      (@shown, @problem) = (none, error.message)
+      return
+    }
+
+    @shown = Shown { request: asked, attempt: @attempt, slots }
+  }
+
+  fn send(proposal: Shown) {
+    pairs = proposal.pairs()
+    if not await dialog.confirm(
+      "Send {pairs.size.with_noun("invitation", "invitations")}?",
+      detail: "The {pairs.size * 2} volunteers will be mailed, and will see their partner's name.",
+      accept: "Send",
+    ) {
+      return
+    }
+
+    bookings = pairs.map(((start, pair)) => Booking {
+      start,
+      first_id: pair.first.id,
+      second_id: pair.second.id,
+    })
+
+    Request { target: sent_to, settings: sent_with } = proposal.request
+    id = await Server.sending.send(sent_to, sent_with, bookings) catch error {
+      @objections = objections_in(error, pairs)
+      @problem = if @objections.is_empty() { error.message } else { "Nothing was sent." }
+      return
+    }
+
+    toasts.show("They've been invited.", kind: :success)
+    router.push("/rounds/{id}")
+  }
+
+  <section class="stack reading-width" aria-label="Proposal">
+    <h2>"Who would talk"</h2>
+    <div class="settings">
+      <Field label="Minimum differences" type="number" min="1" value={edit @minimum}/>
+      <label>
+        <input type="checkbox" role="switch" checked={edit @first_timers_only}/>
+        "First-timers only"
+      </label>
+    </div>
+    if target is none {
+      <p class="empty">"Finish the round's details to see who would talk."</p>
+    } else if @shown is some(proposal) {
+      <ol class="timetable" aria-label="Slots" aria-busy={not @is_current}>
+        for slot in proposal.slots key slot.start {
+          <li>
+            <time>{locale.date_time(slot.start)}</time>
+            <SlotLine slot={slot} addresses={addresses}/>
+          </li>
+        }
+      </ol>
+    } else if @problem is none {
+      <p class="muted" role="status">"Going down the ranking…"</p>
+    }
+    if @problem is some(problem) {
+      <Refusal problem={problem} objections={@objections} addresses={addresses}/>
+    }
+    if target is not none {
+      <div class="row">
+        if @shown is some(proposal) {
+          count = proposal.pairs().size
+          <button
+            class="primary"
+            disabled={count == 0 or not @is_current}
+            on.click={await send(proposal)}
+          >
+            "Send {count.with_noun("invitation", "invitations")}"
+          </button>
+        }
+        <button on.click={@attempt += 1}>"Propose again"</button>
+      </div>
+    }
+  </section>
+}
+
+fn objections_in(error: CallError, pairs: [(Moment, ProposedPair)]) -> List<Objection> {
+  var found = List<Objection>()
+  for i, (start, pair) in pairs {
+    problem = (error.others else []).first_where(it => it.field == "bookings[{i}]") else continue
+    found.push(Objection { start, pair, reason: problem.message })
+  }
+
+  found
+}
+
+view Refusal(problem: Str, objections: [Objection], addresses: Map<Text, Text>) {
+  <div class="alert danger" role="alert">
+    <div class="stack">
+      <p>{problem}</p>
+      for objection in objections key objection.start {
+        <p class="objection">
+          <strong><Names pair={objection.pair} addresses={addresses}/></strong>
+          ", {locale.date_time(objection.start)}: {objection.reason}"
+        </p>
+      }
+    </div>
+  </div>
+}
+
+view SlotLine(slot: ProposedSlot, addresses: Map<Text, Text>) {
+  match slot.use {
+    :proposed(pair) => {
+      <div class="slot-line">
+        <div>
+          <strong><Names pair={pair} addresses={addresses}/></strong>
+          <p class="muted">{pair.differences.with_noun("difference", "differences")}</p>
+        </div>
+      </div>
+    }
+    :empty => <p class="muted">"Empty"</p>
+    :filled => <p class="muted">"Already filled"</p>
+    :passed => <p class="muted">"Empty, and has passed"</p>
+  }
+}
+
+view Names(pair: ProposedPair, addresses: Map<Text, Text>) {
+  <PairNames first={label_of(pair.first, addresses)} second={label_of(pair.second, addresses)}/>
+}
+
+fn label_of(person: Named, addresses: Map<Text, Text>) -> Label {
+  Label { name: person.name, address: addresses.get(person.id) }
+}
