@@ -5,8 +5,8 @@ import ./interview { booked }
 import ./interviews
 import ./main { play }
 import ./rounds { slot_texts }
-import ./sample_study { Study }
-import ./volunteering
+import ./sample_study { Study, fill_in, meanings }
+import ./volunteering { enrolled }
 
 with scenarios, test_tabs
 
@@ -98,6 +98,58 @@ test "changing a setting or the round works it out again, and nothing stale can 
     expect proposal(tab) == ["10:45 AM Ann & Bo 4 differences", "11:30 AM Cy & Di 4 differences"]
     send(tab, "Send 2 invitations")
     expect tab.is_visible("Room 5 · 45 minutes each")
+  })
+}
+
+test "striking out a person or a pair, or undoing that, works it out again" {
+  play(() => {
+    study = Study.of_six()
+    tab = planning_tab(study)
+    tab.click("Strike out Ann & Bo")
+    tab.click("Bo")
+    expect proposal(tab)
+      == ["10:00 AM Cy & Di 4 differences", "10:45 AM Ann & Ed 2 differences", "11:30 AM Empty"]
+    tab.click("Undo striking out Bo")
+    expect proposal(tab) == all_three
+
+    tab.click("Strike out Ann & Bo")
+    tab.click("Just this pair")
+    expect proposal(tab)
+      == ["10:00 AM Bo & Cy 4 differences", "10:45 AM Di & Ed 3 differences", "11:30 AM Empty"]
+    tab.click("Strike out Di & Ed")
+    tab.click("Di")
+    expect proposal(tab)[1] == "10:45 AM Ann & Ed 2 differences"
+    expect tab.texts(css(".struck del")) == ["Ann & Bo", "Di"]
+
+    // They outlast a refusal.
+    study.cy.send(Server.volunteering.set_on_break(true))
+    send(tab, "Send 2 invitations")
+    tab.click("Propose again")
+    expect proposal(tab)
+      == ["10:00 AM Ann & Ed 2 differences", "10:45 AM Bo & Fay 1 difference", "11:30 AM Empty"]
+  })
+}
+
+test "namesakes' addresses are shown wherever a round names them" {
+  play(() => {
+    study = Study.of_six()
+    fill_in(enrolled("other_bo", "bo"), meanings([1]))
+    (tab, bo) = (planning_tab(study), "Bo Bo@example.com")
+    expect proposal(tab)[0] == "10:00 AM Ann & {bo} 4 differences"
+    tab.click("Strike out Ann & {bo}")
+    tab.click(bo)
+    expect tab.texts(css(".struck del")) == [bo]
+    tab.click("Undo striking out {bo}")
+    wait(1s)
+
+    study.bo.send(Server.volunteering.set_on_break(true))
+    send(tab, "Send 3 invitations")
+    expect tab.texts(css(".objection strong")) == ["Ann & {bo}"]
+    study.bo.send(Server.volunteering.set_on_break(false))
+    wait(1s)
+    send(tab, "Send 3 invitations")
+    expect tab.texts(css(".timetable a"))
+      == ["Ann & {bo}", "Cy & Di", "bo other_bo@example.com & Ed"]
   })
 }
 

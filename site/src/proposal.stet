@@ -4,12 +4,13 @@ import calls { CallError }
 import locale
 import router
 import widgets/dialog
+import widgets/menus
 import widgets/toasts
 import ../../src/pairs { Named }
 import ../../src/planning { ProposedPair, ProposedSlot, Settings, Target }
 import ../../src/sending { Booking }
 import ./layout { Field }
-import ./parts { Label, PairNames }
+import ./parts { Label, Name, PairNames }
 
 data Request { target: Target, settings: Settings }
 
@@ -23,17 +24,27 @@ fn Shown.pairs(self) -> List<(Moment, ProposedPair)> {
   })
 }
 
+// One person, or a pair if there's a partner.
+data Struck { person: Named, partner: Named? = none }
+
 // Why a pair stopped the sending.
 data Objection { start: Moment, pair: ProposedPair, reason: Text }
 
 // `target` is none while the round's form doesn't fit.
 pub view Proposal(target: Target?, addresses: Map<Text, Text>, edit attempt: Int) {
   var minimum = Settings {}.minimum, first_timers_only = Settings {}.first_timers_only
+  var struck: List<Struck> = []
   var shown: Shown? = none
   var problem: Text? = none
   var objections: List<Objection> = []
 
-  live settings = Settings { minimum: @minimum, first_timers_only: @first_timers_only }
+  live settings = Settings {
+    minimum: @minimum,
+    first_timers_only: @first_timers_only,
+    struck_people: @struck.filter(it => it.partner is none).map(it => it.person.id),
+    struck_pairs: @struck.filter_map(it => (it.person.id, (try it.partner).id)),
+  }
+
   live request = target.map(it => Request { target: it, settings: @settings })
   live is_current = @shown is some(it) and it.request == @request and it.attempt == @attempt
 
@@ -89,6 +100,7 @@ pub view Proposal(target: Target?, addresses: Map<Text, Text>, edit attempt: Int
         "First-timers only"
       </label>
     </div>
+    if not @struck.is_empty() { <StruckOut struck={edit @struck} addresses={addresses}/> }
     if target is none {
       <p class="empty">"Finish the round's details to see who would talk."</p>
     } else if @shown is some(proposal) {
@@ -96,7 +108,11 @@ pub view Proposal(target: Target?, addresses: Map<Text, Text>, edit attempt: Int
         for slot in proposal.slots key slot.start {
           <li>
             <time>{locale.date_time(slot.start)}</time>
-            <SlotLine slot={slot} addresses={addresses}/>
+            <SlotLine
+              slot={slot}
+              addresses={addresses}
+              on.strike={if not @struck.has(value) { @struck.push(value) }}
+            />
           </li>
         }
       </ol>
@@ -148,7 +164,50 @@ view Refusal(problem: Str, objections: [Objection], addresses: Map<Text, Text>) 
   </div>
 }
 
-view SlotLine(slot: ProposedSlot, addresses: Map<Text, Text>) {
+view StruckOut(edit struck: List<Struck>, addresses: Map<Text, Text>) {
+  <ul class="list" aria-label="Struck out">
+    for it in @struck key (it.person.id, it.partner?.id else "") {
+      <li class="struck">
+        <del><StruckNames struck={it} addresses={addresses}/></del>
+        <button
+          class="ghost small end"
+          aria-label="Undo striking out {it.spoken(addresses)}"
+          on.click={@struck.retain(other => other != it)}
+        >
+          "Undo"
+        </button>
+      </li>
+    }
+  </ul>
+}
+
+view StruckNames(struck: Struck, addresses: Map<Text, Text>) {
+  <Name label={label_of(struck.person, addresses)}/>
+  if struck.partner is some(partner) { " & " <Name label={label_of(partner, addresses)}/> }
+}
+
+fn Struck.spoken(self, addresses: Map<Text, Text>) -> Text {
+  [some(@person), @partner]
+    .filter_map(it => it)
+    .map(it => if addresses.get(it.id) is some(address) { "{it.name} {address}" } else { it.name })
+    .join(" & ")
+}
+
+view StrikeMenu(pair: ProposedPair, addresses: Map<Text, Text>, on.strike: Struck) {
+  live both = Struck { person: pair.first, partner: pair.second }
+
+  <menus.Menu class="small" aria-label="Strike out {@both.spoken(addresses)}">
+    view label() { "Strike out" }
+    <menus.MenuItem on.click={on.strike(@both)}>"Just this pair"</menus.MenuItem>
+    for person in [pair.first, pair.second] key person.id {
+      <menus.MenuItem on.click={on.strike(Struck { person })}>
+        <span><Name label={label_of(person, addresses)}/></span>
+      </menus.MenuItem>
+    }
+  </menus.Menu>
+}
+
+view SlotLine(slot: ProposedSlot, addresses: Map<Text, Text>, on.strike: Struck) {
   match slot.use {
     :proposed(pair) => {
       <div class="slot-line">
@@ -156,6 +215,7 @@ view SlotLine(slot: ProposedSlot, addresses: Map<Text, Text>) {
           <strong><Names pair={pair} addresses={addresses}/></strong>
           <p class="muted">{pair.differences.with_noun("difference", "differences")}</p>
         </div>
+        <StrikeMenu pair={pair} addresses={addresses} on.strike={on.strike(value)}/>
       </div>
     }
     :empty => <p class="muted">"Empty"</p>
