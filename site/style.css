@@ -34,7 +34,7 @@ td:has(.address) { white-space: normal }
 .meaning-field { display: grid; grid-template-columns: 1fr auto; gap: 0.25rem }
 .meaning-field input { width: 100% }
 .slot-field { display: grid; grid-template-columns: minmax(0, 1fr) auto; align-items: start; gap: 0.25rem }
-.slot-field label { grid-template-columns: 3.5rem minmax(0, 1fr); align-items: center }
+.slot-field > button { margin-block-start: 1.7rem }
 .with-sidebar { display: grid; align-items: start; gap: 1.5rem }
 
 /* An expression, with each of a pair's meanings in a speech bubble. */

@@ -4,7 +4,7 @@ import server/scenarios { wait }
 import ./interview { booked }
 import ./interviews
 import ./main { play }
-import ./rounds { slot_texts }
+import ./rounds { round_that_bo_declines, slot_texts }
 import ./sample_study { Study, fill_in, meanings }
 import ./volunteering { enrolled }
 
@@ -193,5 +193,41 @@ test "the form says what's wrong with its slots, and has from 1 to 50 of them" {
     tab.click("Rounds")
     tab.click("Plan a round")
     expect tab.is_disabled("Remove slot 1")
+  })
+}
+
+test "filling empty slots starts from the default settings each time" {
+  play(() => {
+    study = Study.of_six()
+    address: Text = "/rounds/{round_that_bo_declines(study)}"
+    (tab, other) = (study.admin.open_tab(address), study.admin.open_tab("{address}/fill"))
+    at_first: List<Text> = [
+      "10:00 AM Ann & Ed 2 differences",
+      "10:45 AM Already filled",
+      "11:30 AM Empty",
+    ]
+    tab.click("Fill empty slots")
+    expect proposal(tab) == at_first
+    tab.click("Strike out Ann & Ed")
+    tab.click("Ann")
+    expect proposal(tab)[0] == "10:00 AM Ed & Fay 1 difference"
+    tab.type("Minimum differences", "2")
+    tab.click("First-timers only")
+
+    tab.click("Back to the round")
+    tab.click("Fill empty slots")
+    expect proposal(tab) == at_first
+    expect tab.value("Minimum differences") == "1" and tab.is_checked("First-timers only")
+    send(tab, "Send 1 invitation")
+    expect slot_texts(tab)[0] == "10:00 AM Ann & Bo Declined Ann & Ed Awaiting replies"
+
+    send(other, "Send 1 invitation")
+    expect other.has_text(css(".objection"), "Their slot has been filled.")
+
+    for open in [tab, other] { open.close() }
+    wait(5 * 24h)
+    later = study.admin.open_tab(address)
+    expect slot_texts(later)[2] == "11:30 AM Empty, and has passed"
+    expect not later.is_visible("Fill empty slots")
   })
 }

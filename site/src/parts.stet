@@ -5,6 +5,7 @@ import locale
 import notices { Notices }
 import storage
 import ../../share/plan { Plan, Stage }
+import ../../share/round { Round }
 import ../../src/comparison { Usage }
 
 pub view PairAvatars(first: Str, second: Str) {
@@ -134,3 +135,5 @@ pub fn when_text(plan: Plan) -> Text {
   time = if plan.starts_at is some(start) { locale.date_time(start) } else { "No time set" }
   "{time} · {plan.minutes} minutes"
 }
+
+pub fn round_text(round: Round) -> Text { "{round.place} · {round.minutes} minutes each" }

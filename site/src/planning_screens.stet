@@ -5,7 +5,9 @@ import ../../share/plan { Minutes, Place, usual_minutes }
 import ../../share/round { Round, Slots, most_slots }
 import ../../src/people
 import ../../src/planning { Target }
+import ../../src/rounds
 import ./layout { Field, Shell }
+import ./parts { round_text }
 import ./proposal { Proposal }
 
 // A round as it's typed, in which each slot has a row that can be removed.
@@ -71,4 +73,20 @@ view SlotFields(edit draft: Draft<Typed>) {
       </button>
     </div>
   </fieldset>
+}
+
+view FillRound(id: Text) at "/rounds/{id}/fill" in Shell {
+  live timetable = await Server.rounds.one(id)
+  live addresses = await Server.people.namesakes()
+  var attempt = 0
+
+  <title>"Fill empty slots"</title>
+  <header class="reading-width">
+    <hgroup>
+      <h1>"Fill empty slots"</h1>
+      <p>{round_text(@timetable.round)}</p>
+    </hgroup>
+    <a class="button ghost" href="/rounds/{id}">"Back to the round"</a>
+  </header>
+  <Proposal target={Target.saved(id)} addresses={@addresses} attempt={edit @attempt}/>
 }

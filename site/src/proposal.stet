@@ -92,7 +92,8 @@ pub view Proposal(target: Target?, addresses: Map<Text, Text>, edit attempt: Int
   }
 
   <section class="stack reading-width" aria-label="Proposal">
-    <h2>"Who would talk"</h2>
+    // The focus brings it into view, below a long form.
+    <h2 tabindex="-1" autofocus>"Who would talk"</h2>
     <div class="settings">
       <Field label="Minimum differences" type="number" min="1" value={edit @minimum}/>
       <label>

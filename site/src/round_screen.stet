@@ -1,12 +1,11 @@
 // One round, where a researcher follows what has become of each slot.
 import locale
 import ../../share/plan { Plan }
-import ../../share/round { Round }
 import ../../src/interviews { Summary }
 import ../../src/people
 import ../../src/rounds
 import ./layout { Shell }
-import ./parts { Label, PairNames, StageBadge, when_text }
+import ./parts { Label, PairNames, StageBadge, round_text, when_text }
 
 view RoundScreen(id: Text) at "/rounds/{id}" in Shell {
   live timetable = await Server.rounds.one(id)
@@ -18,6 +17,9 @@ view RoundScreen(id: Text) at "/rounds/{id}" in Shell {
       <h1>"Round of {locale.moment_date(@timetable.slots[0].start)}"</h1>
       <p>{round_text(@timetable.round)}</p>
     </hgroup>
+    if @timetable.slots.any(slot => not slot.is_filled and not slot.has_passed) {
+      <a class="button primary" href="/rounds/{id}/fill">"Fill empty slots"</a>
+    }
   </header>
   <ol class="timetable reading-width" aria-label="Slots">
     for slot in @timetable.slots key slot.start {
@@ -41,8 +43,6 @@ view RoundScreen(id: Text) at "/rounds/{id}" in Shell {
     }
   </ol>
 }
-
-fn round_text(round: Round) -> Text { "{round.place} · {round.minutes} minutes each" }
 
 view SlotInterview(summary: Summary, as_sent: Plan, addresses: Map<Text, Text>) {
   <div class="slot-line">
