@@ -1,5 +1,5 @@
 #!/usr/bin/env python3
-"""Fills the built server with a large study, and checks its ranking against one worked out here."""
+"""Fills the built server with a large study, and checks its ranking and rounds against a model."""
 import http.client
 import itertools
 import json
@@ -11,9 +11,11 @@ import tempfile
 import time
 import uuid
 from concurrent.futures import ThreadPoolExecutor
+from datetime import date, datetime, timedelta
 
 VOLUNTEERS = int(os.environ.get("VOLUNTEERS", 300))
 EXPRESSIONS = 30
+SLOTS = 50
 PASSWORD = "a-long-test-password"
 
 
@@ -90,6 +92,67 @@ def check_ranking(admin, search, expected):
     assert (page["total"], shown) == (len(expected), expected[:25])
 
 
+def expected_round(ranking, is_free):
+    chosen, taken = [None] * SLOTS, set()
+    for pair in ranking:
+        if taken.isdisjoint(pair[:2]):
+            empty = (slot for slot in range(SLOTS) if chosen[slot] is None and is_free(pair, slot))
+            if (slot := next(empty, None)) is not None:
+                chosen[slot] = pair
+                taken.update(pair[:2])
+    return chosen
+
+
+def timed(admin, export, **arguments):
+    start = time.monotonic()
+    reply = admin.call(export, **arguments)
+    print(f"{export} in {time.monotonic() - start:.3f} s")
+    return reply
+
+
+def slot_times(days_ahead):
+    first = datetime.fromisoformat(f"{date.today() + timedelta(days_ahead)}T00:00")
+    return [f"{(first + timedelta(minutes=20 * slot)).isoformat()}Z" for slot in range(SLOTS)]
+
+
+def check_round(admin, times, settings, expected):
+    """Proposes a round, sends it, and reads it back."""
+    target = {"new": {"place": "Room 4", "minutes": 20, "slots": times[::-1]}}
+    slots = timed(admin, "planning/propose", target=target, settings=settings)
+    pairs = [None if slot["use"] == "empty" else slot["use"]["proposed"] for slot in slots]
+    shown = [p and (p["first"]["name"], p["second"]["name"], p["differences"]) for p in pairs]
+    assert shown == expected
+
+    bookings = [
+        {"start": slot["start"], "first_id": pair["first"]["id"], "second_id": pair["second"]["id"]}
+        for slot, pair in zip(slots, pairs)
+        if pair
+    ]
+    id = timed(admin, "sending/send", target=target, settings=settings, bookings=bookings)
+    saved = timed(admin, "rounds/one", id=id)["slots"]
+    names = [[(it["first"]["name"], it["second"]["name"]) for it in slot["interviews"]] for slot in saved]
+    assert names == [[pair[:2]] if pair else [] for pair in expected]
+
+
+def check_rounds(admin, ranking):
+    first_round = expected_round(ranking, lambda pair, slot: True)
+    check_round(admin, slot_times(2), {}, first_round)
+
+    # Everyone is then busy in the next round's first slot, so its walk goes to the end of the ranking.
+    ids = {person["name"]: person["id"] for person in admin.call("people/list")}
+    times, invited, busy = slot_times(4), set(first_round), set()
+    for pair in reversed(ranking):
+        if busy.isdisjoint(pair[:2]) and pair not in invited:
+            plan = {"starts_at": times[0], "place": "The hall", "minutes": 20}
+            admin.call("interviews/invite", first_id=ids[pair[0]], second_id=ids[pair[1]], plan=plan)
+            invited.add(pair)
+            busy.update(pair[:2])
+    assert len(busy) == VOLUNTEERS
+    second_round = expected_round(ranking, lambda pair, slot: slot > 0 and pair not in invited)
+    check_round(admin, times, {"first_timers_only": False}, second_round)
+    assert [it["filled"] for it in timed(admin, "rounds/list")] == [SLOTS - 1, SLOTS]
+
+
 def main():
     wait_for_log(r"ready \d+")
     admin = Client(0)
@@ -99,6 +162,7 @@ def main():
         ranking = expected_ranking(list(pool.map(volunteer, range(1, VOLUNTEERS + 1))))
     check_ranking(admin, "", ranking)
     check_ranking(admin, "v0042", [pair for pair in ranking if "v0042" in pair])
+    check_rounds(admin, ranking)
 
 
 settings = {"SMTP": "log", "ADMIN_EMAIL": "admin@example.com", "ADMIN_PASSWORD": PASSWORD}
