@@ -7,15 +7,18 @@ import ../share/wording { worded }
 import ./account { joined, signed_in }
 import ./answers { choose, question_about }
 import ./checklist { ItemKey }
-import ./interview { in_room_four }
+import ./interview { friday, in_room_four, round_at }
 import ./interviews
 import ./invitations { accept_newest }
 import ./main { play }
 import ./people { id_of, invited }
+import ./planning { Target, anyone, the_round }
 import ./roles { Role }
 import ./sample_study { Study }
+import ./sending { Booking }
 import ./volunteering { enrolled }
 import ./expressions { Entry }
+import ./comparison
 
 // This finds each export by itself, and fails if a user can see or change what's another's, or use
 // what's only for researchers.
@@ -46,6 +49,7 @@ test "only researchers can tell what a member's email address is, even a namesak
       () => admin.post_call(Server.people.invite("Bo", "ann@example.com", :volunteer)),
       () => admin.post_call(Server.people.invite("Bo", "amy@example.com", :volunteer)),
     )
+    ask_about_pairs([bo, anonymous()], bo_id, id_of(admin, "admin"))
     wording = worded("salty")
     id = admin.send(Server.expressions.add(wording))
     bo.send(Server.volunteering.enroll(true))
@@ -69,6 +73,14 @@ fn post_answer(volunteer: TestClient, phrase: Str, chosen: Answer) -> Reply {
   volunteer.post_call(Server.answers.give(question.id, Seen.of(question.wording), chosen))
 }
 
+// These have too many inputs for two_worlds to try them all.
+fn ask_about_pairs(outsiders: [TestClient], first_id: Text, second_id: Text) {
+  for outsider in outsiders {
+    _ = outsider.post_call(Server.planning.propose(the_round(), anyone))
+    _ = outsider.post_call(Server.comparison.of_pair(first_id, second_id))
+  }
+}
+
 // two_worlds can't make up a mailed code, so this gives it a real one to try.
 fn use_a_mailed_link() { _ = invited("eve") }
 
@@ -82,6 +94,7 @@ test "no volunteer can tell which other meaning Cy chose, even with the list" wi
       () => post_answer(study.cy, "salty", :means(2)),
       () => post_answer(study.cy, "salty", :means(3)),
     )
+    ask_about_pairs([study.ann, study.bo, anonymous()], study.id("Ann"), study.id("Cy"))
     _ = study.agree_ann_and_cy()
     for meaning in 1..=3 {
       choose(study.ann, "salty", :means(meaning))
@@ -102,6 +115,7 @@ test "until both accept, Ann learns nothing of Cy's answers by changing her own"
       outsiders: [study.ann],
       () => post_answer(study.cy, "salty", :not_used),
     )
+    ask_about_pairs([study.ann], study.id("Ann"), study.id("Cy"))
     for meaning in 1..=3 {
       choose(study.ann, "salty", :means(meaning))
       accept_newest(study.ann)
@@ -121,6 +135,7 @@ test "a pair can't tell that a researcher has written notes about them" with sce
       outsiders: [study.ann, study.cy],
       () => study.admin.post_call(saving),
     )
+    ask_about_pairs([study.ann, study.cy], study.id("Ann"), study.id("Cy"))
     deleting =
       Server.expressions.delete(Seen.of(study.admin.send(Server.expressions.list())[0].entry))
     for outsider in [study.ann, study.cy] {
@@ -128,6 +143,25 @@ test "a pair can't tell that a researcher has written notes about them" with sce
       _ = outsider.post_call(Server.people.take_out(study.id("Cy")))
     }
 
+    use_a_mailed_link()
+  })
+}
+
+test "a volunteer can tell nothing of their round but their own invitation" with scenarios {
+  set_time_limit(5m)
+  two_worlds.run(play, worlds => {
+    study = Study()
+    ours = Booking { start: friday("10:00"), first_id: study.id("Ann"), second_id: study.id("Bo") }
+    theirs = Booking { start: friday("10:45"), first_id: study.id("Cy"), second_id: study.id("Di") }
+    smaller = Target.new(round_at(["10:00", "14:00"]))
+    _ = worlds.secretly_either(
+      owner: study.admin,
+      outsiders: [study.ann],
+      () => study.admin.post_call(Server.sending.send(the_round(), anyone, [ours, theirs])),
+      () => study.admin.post_call(Server.sending.send(smaller, anyone, [ours])),
+    )
+    ask_about_pairs([study.ann], study.id("Ann"), study.id("Cy"))
+    accept_newest(study.ann)
     use_a_mailed_link()
   })
 }
@@ -156,11 +190,20 @@ fn set_up_users(name: Str) -> Customer {
   ((clerk, _), (leaver, leaver_id)) =
     (invited("clerk-{name}", :researcher), invited("left-{name}", :researcher))
   (former, partner) = (enrolled("former-{name}"), enrolled("partner-{name}"))
+  newcomer = enrolled("new-{name}")
   reword_and_delete(admin, name)
   manage_invitees(admin, name)
   _ = disabled_volunteer(admin, "barred-{name}")  // for the search to take out
   minor_id = disabled_volunteer(admin, "minor-{name}")
+
+  // The test's own requests may have retired the expression before this user comes.
+  if not partner.send(Server.answers.questions()).any(it => it.wording.phrase == "salty") {
+    _ = admin.send(Server.expressions.add(worded("salty")))
+  }
+
+  choose(newcomer, "salty", :means(2))
   pair_up(admin, user, former, partner, name)
+  send_a_round(admin, name)
   admin.send(Server.people.take_out(minor_id))
   Customer {
     people: [user, former, partner],
@@ -183,11 +226,6 @@ fn pair_up(
   partner: TestClient,
   name: Str,
 ) {
-  // The test's own requests may have retired the expression before this user comes.
-  if not partner.send(Server.answers.questions()).any(it => it.wording.phrase == "salty") {
-    _ = admin.send(Server.expressions.add(worded("salty")))
-  }
-
   choose(volunteer, "salty", :not_used)
   choose(volunteer, "salty", :means(1))
   choose(former, "salty", :means(2))
@@ -205,6 +243,15 @@ fn pair_up(
   // These only work once, so they come last, where the test has everyone else try them first.
   admin.send(Server.interviews.finish(interview_id))
   _ = admin.send(Server.interviews.invite(former_id, partner_id, in_room_four))
+}
+
+// Sends a round that pairs a volunteer with a newcomer, and has an empty slot.
+fn send_a_round(admin: TestClient, name: Str) {
+  (first_id, second_id) = (id_of(admin, name), id_of(admin, "new-{name}"))
+  booking = Booking { start: friday("10:00"), first_id, second_id }
+  _ = admin.send(Server.planning.propose(the_round(), anyone))
+  id = admin.send(Server.sending.send(the_round(), anyone, [booking]))
+  _ = admin.send(Server.planning.propose(:saved(id), anyone))
 }
 
 // Returns their id.
