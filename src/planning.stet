@@ -36,6 +36,19 @@ pub fn Planner.is_filled(self, db: State, start: Moment) -> Bool {
 }
 
 pub fn Planner.person_refusal(self, db: State, staff: Staff, id: Text) -> Text? {
+  spec is_first_timer = every key: Text {
+    if db.interviews.row(key) is some(saved) and saved.has_guest(id) {
+      saved.stage is :declined | :canceled | :lapsed
+    }
+  }
+
+  claim (result is none)
+    == (not @settings.struck_people.has(id)
+      and (is_first_timer or not @settings.first_timers_only)
+      and if @round_id is some(round_id) {
+        not db.is_booked_in(round_id, id) and not db.has_dropped_out_in(round_id, id)
+      })
+
   name = name_of(db, id)
   if @settings.struck_people.has(id) { return "{name} has been struck out." }
   if @round_id is some(round_id) {
@@ -52,6 +65,19 @@ pub fn Planner.person_refusal(self, db: State, staff: Staff, id: Text) -> Text? 
 }
 
 pub fn Planner.pair_refusal(self, db: State, staff: Staff, a: Text, b: Text) -> Text? {
+  spec has_dropout = any key: Text {
+    db.interviews.row(key) is some(saved)
+      and ((saved.first.id == a and saved.second.id == b)
+        or (saved.first.id == b and saved.second.id == a))
+      and (saved.first.has_dropped_out or saved.second.has_dropped_out)
+  }
+
+  claim (result is none)
+    == (access.invitation_refusal(db, staff, a, b) is none
+      and not has_dropout
+      and db.topics_for(a, b).size >= @settings.minimum
+      and every pair in @settings.struck_pairs { pair != (a, b) and pair != (b, a) })
+
   if access.invitation_refusal(db, staff, a, b) is some(reason) { return reason }
   if @settings.struck_pairs.has((a, b)) or @settings.struck_pairs.has((b, a)) {
     return "They've been struck out."

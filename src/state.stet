@@ -55,10 +55,13 @@ pub data SavedRound { round: Round, sent_at: Moment }
 // A slot of a saved round.
 pub data Slot { round_id: Text, start: Moment }
 
-pub data SlotIndexes { slot: store.Index<(Text, Moment)> }
+pub data SlotIndexes { round: store.Index<Text>, slot: store.Index<(Text, Moment)> }
 
 pub SlotIndexes is store.Indexes<Text, Slot> {
-  fn add_keys(edit self, _interview_id: Text, slot: Slot) { @slot.add((slot.round_id, slot.start)) }
+  fn add_keys(edit self, _interview_id: Text, slot: Slot) {
+    @round.add(slot.round_id)
+    @slot.add((slot.round_id, slot.start))
+  }
 }
 
 pub type State {
@@ -203,6 +206,14 @@ pub fn State.is_booked_in(self, round_id: Text, volunteer_id: Text, own_id: Text
 }
 
 pub fn State.has_dropped_out_in(self, round_id: Text, volunteer_id: Text) -> Bool {
+  claim result == (any key: Text {
+    @slots.row(key)?.round_id == round_id
+      and @interviews.row(key) is some(saved)
+      and any guest in [saved.first, saved.second] {
+        guest.id == volunteer_id and guest.has_dropped_out
+      }
+  })
+
   @interviews_of(volunteer_id).any(((id, saved)) => {
     saved.seen_by(volunteer_id).0.has_dropped_out and @slots.get(id)?.round_id == round_id
   })
