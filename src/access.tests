@@ -9,7 +9,7 @@ import ./answers { choose, question_about }
 import ./checklist { ItemKey }
 import ./interview { friday, in_room_four, round_at }
 import ./interviews
-import ./invitations { accept_newest }
+import ./invitations { accept_newest, newest_invitation }
 import ./main { play }
 import ./people { id_of, invited }
 import ./planning { Target, anyone, the_round }
@@ -161,6 +161,11 @@ test "a volunteer can tell nothing of their round but their own invitation" with
       () => study.admin.post_call(Server.sending.send(smaller, anyone, [ours])),
     )
     ask_about_pairs([study.ann], study.id("Ann"), study.id("Cy"))
+    entry = study.admin.send(Server.expressions.list())[0].entry
+    item_key = ItemKey { interview_id: newest_invitation(study.ann).id, expression_id: entry.id }
+    _ = study.ann.post_call(Server.checklist.set_covered(item_key, true))
+    _ = study.ann.post_call(Server.expressions.delete(Seen.of(entry)))
+    _ = study.ann.post_call(Server.people.take_out(study.id("Cy")))
     accept_newest(study.ann)
     use_a_mailed_link()
   })
@@ -190,20 +195,11 @@ fn set_up_users(name: Str) -> Customer {
   ((clerk, _), (leaver, leaver_id)) =
     (invited("clerk-{name}", :researcher), invited("left-{name}", :researcher))
   (former, partner) = (enrolled("former-{name}"), enrolled("partner-{name}"))
-  newcomer = enrolled("new-{name}")
   reword_and_delete(admin, name)
   manage_invitees(admin, name)
   _ = disabled_volunteer(admin, "barred-{name}")  // for the search to take out
   minor_id = disabled_volunteer(admin, "minor-{name}")
-
-  // The test's own requests may have retired the expression before this user comes.
-  if not partner.send(Server.answers.questions()).any(it => it.wording.phrase == "salty") {
-    _ = admin.send(Server.expressions.add(worded("salty")))
-  }
-
-  choose(newcomer, "salty", :means(2))
   pair_up(admin, user, former, partner, name)
-  send_a_round(admin, name)
   admin.send(Server.people.take_out(minor_id))
   Customer {
     people: [user, former, partner],
@@ -226,6 +222,11 @@ fn pair_up(
   partner: TestClient,
   name: Str,
 ) {
+  // The test's own requests may have retired the expression before this user comes.
+  if not partner.send(Server.answers.questions()).any(it => it.wording.phrase == "salty") {
+    _ = admin.send(Server.expressions.add(worded("salty")))
+  }
+
   choose(volunteer, "salty", :not_used)
   choose(volunteer, "salty", :means(1))
   choose(former, "salty", :means(2))
@@ -240,18 +241,19 @@ fn pair_up(
   item_key = ItemKey { interview_id, expression_id: question_about(partner, "salty").id }
   admin.send(Server.checklist.set_covered(item_key, true))
 
+  choose(enrolled("new-{name}"), "salty", :means(2))
+  booking = Booking {
+    start: friday("10:00"),
+    first_id: partner_id,
+    second_id: id_of(admin, "new-{name}"),
+  }
+
+  _ = admin.send(Server.planning.propose(the_round(), anyone))
+
   // These only work once, so they come last, where the test has everyone else try them first.
   admin.send(Server.interviews.finish(interview_id))
   _ = admin.send(Server.interviews.invite(former_id, partner_id, in_room_four))
-}
-
-// Sends a round that pairs a volunteer with a newcomer, and has an empty slot.
-fn send_a_round(admin: TestClient, name: Str) {
-  (first_id, second_id) = (id_of(admin, name), id_of(admin, "new-{name}"))
-  booking = Booking { start: friday("10:00"), first_id, second_id }
-  _ = admin.send(Server.planning.propose(the_round(), anyone))
-  id = admin.send(Server.sending.send(the_round(), anyone, [booking]))
-  _ = admin.send(Server.planning.propose(:saved(id), anyone))
+  _ = admin.send(Server.sending.send(the_round(), anyone, [booking]))
 }
 
 // Returns their id.

@@ -10,8 +10,9 @@ import ./invitations { accept_newest, decline_newest, newest_invitation }
 import ./main { play }
 import ./people { invited }
 import ./planning { Settings, Target, anyone, proposed, the_round }
-import ./sample_study { Study }
+import ./sample_study { Study, fill_in, meanings }
 import ./sending { Booking, prepared, refused }
+import ./volunteering
 
 with scenarios
 
@@ -66,6 +67,8 @@ test "a volunteer is shown only their own invitation, and can't plan or read a r
     }
 
     expect study.ann.send(Server.planning.propose(the_round(), anyone)) fails e
+      and e.kind is :forbidden
+    expect study.ann.send(Server.planning.propose(:saved(id), anyone)) fails e
       and e.kind is :forbidden
     expect study.ann.send(Server.rounds.list()) fails e and e.kind is :forbidden
     expect study.ann.send(Server.rounds.one(id)) fails e and e.kind is :forbidden
@@ -125,6 +128,27 @@ test "nobody is booked twice in a round, or again after dropping out of it" {
 
     // Another round may have them.
     expect proposed(study, anyone, :new(round_at(["14:00"]))) == ["14:00 Bo & Cy 4"]
+  })
+}
+
+test "someone who withdraws or leaves has dropped out of a round, and a lapse isn't that" {
+  play(() => {
+    study = Study.of_six()
+    id = study.admin.send(prepared(study, Settings {}))
+    (ed, fay) = (signed_in("Ed"), signed_in("Fay"))
+    accept_newest(study.bo)
+    decline_newest(study.bo)
+    study.di.send(Server.volunteering.leave())
+    study.di.send(Server.volunteering.enroll(true))
+    fill_in(study.di, meanings([1, 1, 2, 3]))
+    accept_newest(ed)
+    fill_in(fay, meanings([2]))
+    accept_newest(fay)
+    expect newest_invitation(ed).stage is :lapsed
+    expect proposed(study, Settings {}, :saved(id))
+      == ["10:00 Ann & Cy 3", "10:45 empty", "11:30 empty"]
+    expect proposed(study, Settings { struck_people: [study.id("Cy")] }, :saved(id))[0]
+      == "10:00 Ann & Ed 2"
   })
 }
 

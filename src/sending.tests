@@ -188,3 +188,17 @@ test "of a sending and an invitation that clash and come at once, just one is ma
     expect made == if replies[0].status() == 200 { (1, 3) } else { (0, 1) }
   })
 }
+
+test "a sending makes all of its invitations or none, even if the server crashes" {
+  play(() => {
+    study = Study.of_six()
+    call = prepared(study, Settings {})
+    reply = simulate(() => study.admin.post_call(call))
+    if reply.end is not :status(200) and study.admin.send(Server.rounds.list()).is_empty() {
+      expect study.admin.send(Server.interviews.list()).is_empty()
+      _ = study.admin.send(call)
+    }
+
+    expect_the_three_pairs(study)
+  })
+}
