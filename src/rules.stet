@@ -66,6 +66,9 @@ pub State is saved_state.Stored {
     )
     proved require kept_sources
 
+    // A start has no answers before it, so that rule is all that its proof needs.
+    prove if checks.have_passed() and before.answers.size() == 0 { after.is_valid() }
+
     kept_answered = checks.keeps_rule(
       "an expression outlasts its answers",
       expressions.all_changes(before.expressions, (id, _, now) => {
