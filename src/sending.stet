@@ -233,7 +233,8 @@ fn refusal(planner: Planner, db: State, staff: Staff, now: Moment, booking: Book
   claim (result is none)
     == (planner.round.slots.has(booking.start)
       and booking.start >= now
-      and not planner.is_filled(db, booking.start)
+      and not (planner.round_id is some(round_id)
+        and db.is_filled(Slot { round_id, start: booking.start }))
       and planner.pair_refusal(db, staff, booking.first_id, booking.second_id) is none
       and every id in [booking.first_id, booking.second_id] {
         planner.person_refusal(db, staff, id) is none and db.clash(id, plan) is none
