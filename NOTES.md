@@ -73,6 +73,7 @@ The owner has decided these ten:
 - An interview's length is 60 minutes by default, and in older data. It's shown with the time.
 - An acceptance stands when the time, length or place changes.
 - A clash is refused with the volunteer's name, and the partner and place of their other interview. Places aren't checked for clashes. An overlap in older data can be accepted, or change place.
+- "Add the next slot" adds one that starts as the latest so far ends, whichever row that's in.
 - A proposal goes down the ranking, and gives each pair the earliest empty slot in which neither has a clash. It skips a pair if:
   - there's no such slot, they can't be invited together, or either ever dropped out of an invitation with the other;
   - they have fewer differences than the minimum, which is 1 by default;
