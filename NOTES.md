@@ -1,9 +1,9 @@
 # Notes
 
 ## Open questions
-- **May a new round be sent once one of its empty slots has passed?** For now it can't, since that sending is what makes the round, and a round's slots can't be in the past. The researcher removes the slot and sends again. A slot that has passed doesn't stop a saved round's other slots from being filled.
+None.
 
-The owner has decided these ten:
+The owner has decided these eleven:
 
 1. **How many meanings is "several"?** At least three. With two, finding an expression on your discussion list would tell you which meaning your partner chose.
 2. **Whose answers make the list, if they change after the invitation?** Those that the two hold at the moment that the second accepts. If nothing differs by then, the invitation lapses.
@@ -15,6 +15,7 @@ The owner has decided these ten:
 8. **What becomes of a disabled volunteer's answers?** They stay in the tallies and the downloads until an admin takes that volunteer out of the study.
 9. **How large is a study, and may strangers join it?** Anyone may join, and there's no limit on volunteers or on how fast one of them may call. README.md gives the limits that this leaves.
 10. **Do names have to differ?** No, and nobody can change theirs. Researchers see a namesake's email address beside their name.
+11. **May a new round be sent once one of its empty slots has passed?** No. The researcher removes the slot and sends again. A slot that has passed doesn't stop a saved round's other slots from being filled.
 
 ## Rules that must always hold
 
@@ -59,6 +60,8 @@ The owner has decided these ten:
 - A round has at most one open or finished interview for each slot and each volunteer. An interview keeps its slot, however it's rearranged.
 - Proposing saves nothing and mails nobody.
 - A sending makes exactly the invitations that were shown, or none. They're ordinary invitations, with all the rules above.
+- Only a researcher sees or makes the moves that push a late round back. Listing them saves nothing and mails nobody.
+- A confirmation makes exactly the moves that were shown, or none. They change nothing about an interview but its start, and they're ordinary new times, so none is in the past or double-books anyone.
 
 ### Secrets
 - A volunteer is never shown another's chosen meaning or email address, or a researcher's notes.
@@ -83,12 +86,15 @@ The owner has decided these ten:
 - Declining, withdrawing and leaving the study are all dropping out. Having an interview canceled or lapse isn't, and nor is it for the partner of someone who drops out.
 - A proposal stays as it is on the screen until the researcher changes something or proposes again. Sending is refused, with each pair and its reason, if any would now be skipped or clash, or its slot has passed or been filled. A change in the ranking's order doesn't stop it. A proposal with no pairs can't be sent.
 - A round is saved by its first sending. Its settings and strike-outs aren't, so "Fill empty slots" starts from the defaults. That fills the slots that haven't passed, and have no open or finished interview.
+- "Running late" delays one of a round's open interviews that has a time by 1 to 240 whole minutes, 15 by default. The round's other open interviews follow in order of their present start, with ties in slot order, wherever they're held. Each that would start before the previous one now ends moves to that end, until one needn't. Earlier ones, those with no time and those outside the round stay.
+- If a move's new start has passed, or would clash with a volunteer's interview outside the round, the list says so under that move, and none can be made. An old start may have passed.
+- A list of moves stays as it is on the screen until the researcher changes the delay or lists them again. If a confirmation finds that other interviews would move, or from or to other times, it's refused, and the page shows the new list. An acceptance or a new place doesn't stop it.
 - Either of a pair can withdraw, and a researcher can cancel, until the interview is finished. If both have accepted, the page first says that it's final for the pair, and that a researcher can rearrange it instead. It says so before leaving or disabling too, since those call off interviews.
 - A pair who have both accepted stay in the ranking, and their screen says why they can't be invited.
 - Repeat lists in older data stay. A repeat invitation that's still waiting says why it can't be accepted, and can be declined or canceled.
 - "Hide meanings" hides what a named person chose on every screen, and stays on in that browser until it's switched off. It hides the notes too, with a line saying so, and any message that quotes unsaved text. Switching it loses nothing that was typed.
 - Unsaved notes are kept on the researcher's device until they're saved or discarded, or the researcher signs out.
-- If a volunteer's name differs from any other account's only in case or spacing, researchers see their address beside it in the ranking, the list of interviews, a proposal, a round, and the screens of a pair and an interview. "Hide meanings" hides it on those last two. Searches go by names, and not addresses.
+- If a volunteer's name differs from any other account's only in case or spacing, researchers see their address beside it in the ranking, the list of interviews, a proposal, a round, a list of moves, and the screens of a pair and an interview. "Hide meanings" hides it on those last two. Searches go by names, and not addresses.
 - Spacing is the kind and number of spaces between words, so "Jo  Ann" is the same as "Jo Ann", and "JoAnn" isn't.
 - Ticks and notes can be changed after an interview is over. The pair see the ticks.
 - Volunteers are mailed when they're invited, their list is ready, or the interview is rearranged or off, unless they did it themselves. The mail names nobody.
