@@ -8,7 +8,7 @@ import ./account { name_of }
 import ./interview { Interview }
 import ./matching { Sheet }
 import ./roles { Role }
-import ./state { Expression, Notes, SavedRound, State, pair_key }
+import ./state { Expression, Notes, SavedRound, Slot, State, pair_key }
 import ../share/plan { Plan }
 import ../share/round { Round }
 import ../share/wording { Answer, Wording }
@@ -203,6 +203,15 @@ pub fn all_rounds(db: State, _researcher: Staff) -> List<(Text, SavedRound)> {
 
 pub fn round(db: State, _researcher: Staff, id: Str) -> Round {
   db.rounds.get(id)?.round else fail calls.not_found("There's no such round.")
+}
+
+pub fn slot_of(db: State, _researcher: Staff, interview_id: Str) -> Slot {
+  db.slots.get(interview_id) else fail calls.not_found("That interview isn't in a round.")
+}
+
+// The slot of each of a round's interviews, with its id. It includes those that are off.
+pub fn slots_in(db: State, _researcher: Staff, round_id: Text) -> List<(Text, Slot)> {
+  db.slots.all_with_key(it => it.round, round_id).to_list()
 }
 
 // The oldest is first.

@@ -207,7 +207,7 @@ fn set_up_users(name: Str) -> Customer {
     staff_only: [
       "/_calls/people/*", "/_calls/expressions/*", "/_calls/pairs/*", "/_calls/comparison/*",
       "/_calls/interviews/*", "/_calls/checklist/*", "/_calls/planning/*", "/_calls/rounds/*",
-      "/_calls/sending/*", "/downloads/*",
+      "/_calls/sending/*", "/_calls/delays/*", "/downloads/*",
     ],
     refused: [(signed_out, "/_calls/account/me"), (clerk, only_for_admins)],
     leavers: [(leaver, admin.new_call(Server.people.set_disabled(leaver_id, true)))],

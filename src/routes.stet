@@ -6,6 +6,7 @@ import ./account_mail
 import ./answers
 import ./checklist
 import ./comparison
+import ./delays
 import ./downloads
 import ./expressions
 import ./interview_mail
@@ -33,6 +34,7 @@ pub fn add(edit router: backend.Router) {
   answers.add_routes(edit router)
   checklist.add_routes(edit router)
   comparison.add_routes(edit router)
+  delays.add_routes(edit router)
   downloads.add_routes(edit router)
   expressions.add_routes(edit router)
   interviews.add_routes(edit router)

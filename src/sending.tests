@@ -30,7 +30,7 @@ pub fn prepared(
 }
 
 // Returns how many mails `step` sends to each of the six.
-fn mails_from(step: fn()) -> List<Int> {
+pub fn mails_from(step: fn()) -> List<Int> {
   wait(20s)
   since = checkpoint()
   step()
