@@ -1,9 +1,10 @@
 // Pushes a round back when one of its interviews is running late.
-import calls
-import server/backend { Now, Staff }
+import calls { Seen }
+import server/backend { Now, Staff, Tx }
 import ../share/delay { Delay }
 import ../share/plan { Plan }
 import ./access
+import ./interview { Interview }
 import ./interviews { Summary }
 import ./knock_on { Move, Turn }
 import ./state { State }
@@ -24,6 +25,30 @@ export query list_moves(
     summary: Summary(db, move.id, access.interview(db, staff, move.id)),
     refusal: refusal(db, staff, now, move),
   })
+}
+
+// `seen` has only the moves' interviews and times, so an acceptance doesn't stop them.
+export mutation push_back(
+  staff: Staff,
+  edit db: State,
+  edit tx: Tx,
+  id: Text,
+  delay: Delay,
+  seen: Seen<List<Move>>,
+) {
+  moves = moves_for(db, staff, id, delay)
+  seen.check_unchanged(moves, "The moves have changed since they were listed.")
+  for move in moves {
+    if refusal(db, staff, tx.now, move) is some(reason) { fail calls.invalid(reason) }
+  }
+
+  for move in moves {
+    saved = access.interview(db, staff, move.id)
+    db.interviews.put(move.id, Interview {
+      ..saved,
+      plan: Plan { ..saved.plan, starts_at: move.to },
+    })
+  }
 }
 
 fn moves_for(db: State, staff: Staff, id: Text, delay: Delay) -> List<Move> {

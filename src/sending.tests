@@ -41,14 +41,14 @@ pub fn mails_from(step: fn()) -> List<Int> {
 }
 
 // Returns the refusal's message, and then each pair's reason.
-pub fn refused(study: Study, call: ExportCall<Text>) -> List<Text> {
+pub fn refused<T: Owned>(study: Study, call: ExportCall<T>) -> List<Text> {
   var messages = List<Text>()
   (listed, sent) =
     (study.admin.send(Server.interviews.list()), study.admin.send(Server.rounds.list()))
   mails = mails_from(() => {
     _ = study.admin.send(call) catch e {
       messages = [e.message] + (e.others else []).map(problem => problem.message)
-      ""
+      return
     }
   })
 
