@@ -52,6 +52,8 @@ td:has(.address) { white-space: normal }
 .timetable time { color: var(--muted-foreground); font-variant-numeric: tabular-nums }
 .timetable p { margin: 0 }
 .slot-line { display: grid; grid-template-columns: minmax(0, 1fr) auto; align-items: baseline; gap: 0.75rem }
+.slot-state { display: grid; justify-items: end; gap: 0.5rem }
+.slot-state > button { border: 1px solid var(--border); background: var(--card) }
 
 @media (min-width: 60rem) {
   .timetable > li { grid-template-columns: 11.5rem minmax(0, 1fr) }

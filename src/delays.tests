@@ -2,7 +2,6 @@ import calls { ExportCall, Seen }
 import tasks
 import server/scenarios { kill, start, wait }
 import ../share/plan { Stage }
-import ./account { signed_in }
 import ./interview { booked, friday, in_room_four, round_at }
 import ./interview_mail { mail_from }
 import ./invitations { accept_newest, decline_newest, list_of, newest_invitation }

@@ -16,10 +16,11 @@ import ./volunteering
 
 with scenarios
 
-// What each slot says, without its date or any line breaks.
+// What each slot says, without its date, its "Running late" button or any line breaks.
 pub fn slot_texts(tab: BrowserTab) -> List<Text> {
-  tab.texts(css(".timetable > li"))
-    .map(text => text.replace("Mar 5, 2027, ", "").words().list().join(" "))
+  tab.texts(css(".timetable > li")).map(
+    text => text.replace("Mar 5, 2027, ", "").replace("Running late", "").words().list().join(" ")
+  )
 }
 
 test "a round is listed, shows its slots, and is the same after a restart" with test_tabs {

@@ -7,6 +7,7 @@ import storage
 import ../../share/plan { Plan, Stage }
 import ../../share/round { Round }
 import ../../src/comparison { Usage }
+import ../../src/interviews { Summary }
 
 pub view PairAvatars(first: Str, second: Str) {
   <span class="pair-avatars" aria-hidden="true"><Avatar name={first}/><Avatar name={second}/></span>
@@ -22,6 +23,13 @@ pub view Name(label: Label) {
 
 pub view PairNames(first: Label, second: Label) {
   <Name label={first}/> " & " <Name label={second}/>
+}
+
+pub view SummaryNames(summary: Summary, addresses: Map<Text, Text>) {
+  <PairNames
+    first={Label { name: summary.first.name, address: addresses.get(summary.first_id) }}
+    second={Label { name: summary.second.name, address: addresses.get(summary.second_id) }}
+  />
 }
 
 // For a researcher whose screen the pair can see. It's kept on the device, so that no reload, new

@@ -1,15 +1,18 @@
 // One round, where a researcher follows what has become of each slot.
+import icons { Icon }
 import locale
 import ../../share/plan { Plan }
 import ../../src/interviews { Summary }
 import ../../src/people
 import ../../src/rounds
 import ./layout { Shell }
-import ./parts { Label, PairNames, StageBadge, round_text, when_text }
+import ./parts { StageBadge, SummaryNames, round_text, when_text }
+import ./running_late { RunningLate }
 
 view RoundScreen(id: Text) at "/rounds/{id}" in Shell {
   live timetable = await Server.rounds.one(id)
   live addresses = await Server.people.namesakes()
+  var late: Summary? = none
 
   <title>"A round"</title>
   <header class="reading-width">
@@ -31,6 +34,7 @@ view RoundScreen(id: Text) at "/rounds/{id}" in Shell {
               summary={summary}
               as_sent={@timetable.round.plan_at(slot.start)}
               addresses={@addresses}
+              on.late={@late = summary}
             />
           }
           if not slot.is_filled {
@@ -42,23 +46,39 @@ view RoundScreen(id: Text) at "/rounds/{id}" in Shell {
       </li>
     }
   </ol>
+  if @late is some(late) {
+    <RunningLate late={late} addresses={@addresses} on.close={@late = none}/>
+  }
 }
 
-view SlotInterview(summary: Summary, as_sent: Plan, addresses: Map<Text, Text>) {
+view SlotInterview(summary: Summary, as_sent: Plan, addresses: Map<Text, Text>, on.late) {
   <div class="slot-line">
     <div>
       <a href="/interviews/{summary.id}">
-        <strong>
-          <PairNames
-            first={Label { name: summary.first.name, address: addresses.get(summary.first_id) }}
-            second={Label { name: summary.second.name, address: addresses.get(summary.second_id) }}
-          />
-        </strong>
+        <strong><SummaryNames summary={summary} addresses={addresses}/></strong>
       </a>
       if summary.plan != as_sent {
         <p class="muted">"Rearranged: {when_text(summary.plan)} · {summary.plan.place}"</p>
       }
     </div>
-    <StageBadge stage={summary.stage}/>
+    <div class="slot-state">
+      <StageBadge stage={summary.stage}/>
+      if summary.stage.is_open() and summary.plan.starts_at is not none {
+        <button
+          class="small"
+          aria-label="Running late: {spoken_pair(summary, addresses)}"
+          on.click={on.late()}
+        >
+          <Icon name={icons.clock}/>
+          "Running late"
+        </button>
+      }
+    </div>
   </div>
+}
+
+fn spoken_pair(summary: Summary, addresses: Map<Text, Text>) -> Text {
+  [(summary.first.name, summary.first_id), (summary.second.name, summary.second_id)]
+    .map(((name, id)) => if addresses.get(id) is some(address) { "{name} {address}" } else { name })
+    .join(" & ")
 }
