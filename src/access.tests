@@ -1,4 +1,4 @@
-import calls { Edit, Seen }
+import calls { Edit, ExportCall, Seen }
 import server/access_test { Customer }
 import server/request_search
 import server/scenarios { Reply, TestClient, anonymous }
@@ -7,6 +7,7 @@ import ../share/wording { worded }
 import ./account { joined, signed_in }
 import ./answers { choose, question_about }
 import ./checklist { ItemKey }
+import ./delays { Morning }
 import ./interview { friday, in_room_four, round_at }
 import ./interviews
 import ./invitations { accept_newest, newest_invitation }
@@ -14,6 +15,7 @@ import ./main { play }
 import ./people { id_of, invited }
 import ./planning { Target, anyone, the_round }
 import ./roles { Role }
+import ./rounds
 import ./sample_study { Study }
 import ./sending { Booking }
 import ./volunteering { enrolled }
@@ -24,7 +26,7 @@ import ./comparison
 // what's only for researchers.
 test "each route keeps users apart" with scenarios {
   set_time_limit(5m)
-  access_test.run(play_with_an_expression, set_up_users, [
+  access_test.run(play_with_a_round, set_up_users, [
     :shared("/_calls/account/join"),
     :shared("/_calls/reset/*"),
   ])
@@ -32,7 +34,7 @@ test "each route keeps users apart" with scenarios {
 
 test "no request breaks a rule" (seed: request_search.Seed) with scenarios {
   set_time_limit(5m)
-  request_search.run(play_with_an_expression, seed, set_up_users)
+  request_search.run(play_with_a_round, seed, set_up_users)
 }
 
 // ## Secrets
@@ -166,17 +168,52 @@ test "a volunteer can tell nothing of their round but their own invitation" with
     _ = study.ann.post_call(Server.checklist.set_covered(item_key, true))
     _ = study.ann.post_call(Server.expressions.delete(Seen.of(entry)))
     _ = study.ann.post_call(Server.people.take_out(study.id("Cy")))
+    _ = study.ann.post_call(Server.delays.push_back(item_key.interview_id, 15, Seen.of([])))
     accept_newest(study.ann)
+    use_a_mailed_link()
+  })
+}
+
+test "a volunteer who is moved can't tell who ran late, or who else has moved" with scenarios {
+  set_time_limit(5m)
+  two_worlds.run(play, worlds => {
+    morning = Morning()
+    study = copy morning.study
+    (theirs, own) =
+      (morning.confirmation(morning.ann_bo, 15), morning.confirmation(morning.cy_di, 15))
+    _ = worlds.secretly_either(
+      owner: study.admin,
+      outsiders: [study.cy],
+      () => study.admin.post_call(theirs),
+      () => study.admin.post_call(own),
+    )
+    ask_about_pairs([study.cy], study.id("Ann"), study.id("Cy"))
+    _ = study.cy.post_call(Server.delays.list_moves(morning.cy_di, 15))
+    _ = study.cy.post_call(own)
+    entry = study.admin.send(Server.expressions.list())[0].entry
+    _ = study.cy.post_call(Server.expressions.delete(Seen.of(entry)))
+    _ = study.cy.post_call(Server.people.take_out(study.id("Ann")))
     use_a_mailed_link()
   })
 }
 
 // ## The users for the first two tests
 
-// Every volunteer is asked about the same expressions, so this one is neither user's.
-fn play_with_an_expression(scene: fn()) {
+// Every volunteer is asked about the same expressions, so this one is neither user's. The round is
+// sent here, since the test can only have everyone try a sending that comes last in the set-up.
+fn play_with_a_round(scene: fn()) {
   play(() => {
-    _ = signed_in("admin").send(Server.expressions.add(worded("salty")))
+    admin = signed_in("admin")
+    _ = admin.send(Server.expressions.add(worded("salty")))
+    choose(enrolled("slow"), "salty", :means(1))
+    choose(enrolled("tardy"), "salty", :means(2))
+    booking = Booking {
+      start: friday("10:00"),
+      first_id: id_of(admin, "slow"),
+      second_id: id_of(admin, "tardy"),
+    }
+
+    _ = admin.send(Server.sending.send(the_round(), anyone, [booking]))
     scene()
   })
 }
@@ -249,11 +286,22 @@ fn pair_up(
   }
 
   _ = admin.send(Server.planning.propose(the_round(), anyone))
+  delaying = delay_of_first_round(admin)
 
   // These only work once, so they come last, where the test has everyone else try them first.
   admin.send(Server.interviews.finish(interview_id))
   _ = admin.send(Server.interviews.invite(former_id, partner_id, in_room_four))
   _ = admin.send(Server.sending.send(the_round(), anyone, [booking]))
+  admin.send(delaying)
+}
+
+// Lists the moves, and returns the call that would confirm them.
+fn delay_of_first_round(admin: TestClient) -> ExportCall<()> {
+  round_id = copy admin.send(Server.rounds.list()).reversed()[0].id
+  _ = admin.send(Server.planning.propose(:saved(round_id), anyone))
+  id = copy admin.send(Server.rounds.one(round_id)).slots[0].interviews[0].id
+  moves = admin.send(Server.delays.list_moves(id, 15)).map(it => it.move)
+  Server.delays.push_back(id, 15, Seen.of(moves))
 }
 
 // Returns their id.
