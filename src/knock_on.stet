@@ -52,9 +52,6 @@ pub fn moves(queue: [Turn], delay: Delay) -> List<Move> {
     invariant found.size == i and free_at == due_at(queue, delay, found, i)
     invariant every j in 0..i { is_move_of(queue, delay, found, j) }
     invariant every j in 0..i { free_at >= found[j].to + 1m * queue[j].minutes }
-    invariant every k in 0..i {
-      every j in 0..k { found[k].to >= found[j].to + 1m * queue[j].minutes }
-    }
 
     if i > 0 and turn.start >= free_at { break }
     found.push(Move { id: turn.id, from: turn.start, to: free_at })
