@@ -115,8 +115,12 @@ def slot_times(days_ahead):
     return [f"{(first + timedelta(minutes=20 * slot)).isoformat()}Z" for slot in range(SLOTS)]
 
 
+def moment(text):
+    return datetime.fromisoformat(text.removesuffix("Z"))
+
+
 def check_round(admin, times, settings, expected):
-    """Proposes a round, sends it, and reads it back."""
+    """Proposes a round, sends it, and reads it back. Returns its id."""
     target = {"new": {"place": "Room 4", "minutes": 20, "slots": times[::-1]}}
     slots = timed(admin, "planning/propose", target=target, settings=settings)
     pairs = [None if slot["use"] == "empty" else slot["use"]["proposed"] for slot in slots]
@@ -132,11 +136,26 @@ def check_round(admin, times, settings, expected):
     saved = timed(admin, "rounds/one", id=id)["slots"]
     names = [[(it["first"]["name"], it["second"]["name"]) for it in slot["interviews"]] for slot in saved]
     assert names == [[pair[:2]] if pair else [] for pair in expected]
+    return id
+
+
+def check_delay(admin, round_id, times):
+    """Delays the first of a full round by the most that's allowed, which moves them all."""
+    ids = [slot["interviews"][0]["id"] for slot in admin.call("rounds/one", id=round_id)["slots"]]
+    moves = [it["move"] for it in timed(admin, "delays/list_moves", id=ids[0], delay=240)]
+    expected = [(moment(start), moment(start) + timedelta(minutes=240)) for start in times]
+    assert [(moment(move["from"]), moment(move["to"])) for move in moves] == expected
+
+    timed(admin, "delays/push_back", id=ids[0], delay=240, seen=moves)
+    slots = admin.call("rounds/one", id=round_id)["slots"]
+    starts = [(slot["start"], slot["interviews"][0]["plan"]["starts_at"]) for slot in slots]
+    assert [(moment(slot), moment(start)) for slot, start in starts] == expected
 
 
 def check_rounds(admin, ranking):
     first_round = expected_round(ranking, lambda pair, slot: True)
-    check_round(admin, slot_times(2), {}, first_round)
+    times = slot_times(2)
+    check_delay(admin, check_round(admin, times, {}, first_round), times)
 
     # Everyone is then busy in the next round's first slot, so its walk goes to the end of the ranking.
     ids = {person["name"]: person["id"] for person in admin.call("people/list")}
