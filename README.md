@@ -2,7 +2,7 @@
 
 An interview matcher for slang research. A researcher lists expressions, and adult volunteers say what they mean by each. The app ranks pairs by how many expressions they both use differently, and the researcher invites a pair to talk. Once both accept, they get a fixed list to discuss, without each other's meanings, and the researcher ticks off what they cover. A pair only ever gets one list, since two could give their meanings away.
 
-A researcher can also plan a round of up to 50 slots. The app proposes pairs from the ranking, one confirmation invites them all, and slots that fall empty can be filled later. Nobody is booked for two interviews at once.
+A researcher can also plan a round of up to 50 slots. The app proposes pairs from the ranking, one confirmation invites them all, and slots that fall empty can be filled later. When an interview overruns, "Running late" lists the interviews that would have to move, and one confirmation moves them all. Nobody is booked for two interviews at once.
 
 Volunteers hear of invitations by mail, and can take a break or leave. Researchers also get each expression's tallies, private notes, and the data as CSV. An admin can take a disabled volunteer out of the study. NOTES.md has the rules and the owner's decisions.
 
@@ -38,28 +38,29 @@ The proofs trust Stet's store, and trust its sign-in to say who is calling and w
 - **A volunteer's lists** (src/invitations.stet). A volunteer is sent all of their own interviews and nobody else's, each with just the phrases on its saved list. The names, plan, stage and ticks that go with it, and whether it's marked as a repeat, are only tested.
 - **The ranking** (src/pairs.stet). It has every pair of available volunteers whose saved answers have a difference, once each, and no other pair, most first. A pair's count is the size of the list that they'd get now. With no search, each page is the right part of that ranking. Which pairs a search finds, the order of ties, and the place, names, phrases and stage on a row are only tested.
 - **Sending a round** (src/sending.stet). It invites exactly the pairs that it's given, at their slots' times with the round's place and length, and changes no other interview. It succeeds exactly when there's at least one pair, no slot or volunteer comes twice, no pair would be skipped or clash, each one's slot is empty and hasn't passed, and a new round's slots are sound. The store undoes a call that's refused. Which pairs are proposed, that the page sends the ones that it showed, and the reasons that a refusal gives are only tested.
+- **Pushing a round back** (src/delays.stet). A confirmation makes exactly the moves that it's given, and changes nothing in the study but those starts. Each is of an open interview in that round, to a later time that hasn't passed, and the first is the late interview's, by its delay. It succeeds exactly when those are the moves that would be listed now, and none is in the past, clashes or would end after the last time that can be saved, in the year 20237. The store undoes a call that's refused. Each part of choosing the moves is proved too: finding the round's open interviews that have a time, putting them in order, and passing the delay on until one needn't move (src/knock_on.stet). That those parts are put together rightly, that the page confirms the moves that it showed, and that a volunteer can't list them are only tested.
 - **Roles** (src/people.stet). Only `give_role` changes an account's role. It only makes a researcher or an admin at an admin's request, and never of someone who is a volunteer or has ever been invited to talk. That ADMIN_EMAIL can't promote a volunteer is only tested.
 - **Valid requests work.** Answering, inviting, accepting, declining, ticking, taking a break, leaving and taking out each succeed exactly when they're allowed, and save what was asked. Inviting is refused if the pair has an open interview, has nothing to discuss or has both accepted before, or if the time has passed or clashes. Declining is refused from a screen that shows an earlier stage, and enrolling is refused without the declaration of age. That enrolling and the other mutations ever succeed is only tested.
 
 ### Checked on every change, and tested
 - An expression has at least three meanings, and a pair has at most one open interview.
-- An interview lasts 5 to 480 minutes, and a round has 1 to 50 slots.
+- An interview lasts 5 to 480 minutes, a round has 1 to 50 slots, and a delay is 1 to 240 minutes.
 - A copy of an answer is never replaced, and only a researcher sets someone else's name.
 - The rule about roles above, whichever code gives one.
 - Someone who is taken out has no open interview, since disabling them canceled those.
 
 ### Only tested
-Accounts and disabling them, mail, the new time and length of a rearranged interview, a proposal, what a round's screens list, duplicate phrases and meanings, the tallies, the downloads and all that the page shows, including its warnings, and that hidden meanings, notes and addresses stay hidden. Finding namesakes, and that no volunteer is sent another's address, are only tested too. A proposal is compared with a plain walk down the whole ranking. The tests include stale screens, older data with repeat invitations or overlaps, people acting at once, lost replies, crashes, and the built server with 300 volunteers. slow/crowded_study.sh, which the gate leaves out, tries 3,000.
+Accounts and disabling them, mail, the new time and length of an interview that's rearranged by hand, a proposal, what a round's screens list, duplicate phrases and meanings, the tallies, the downloads and all that the page shows, including its warnings, and that hidden meanings, notes and addresses stay hidden. Finding namesakes, and that no volunteer is sent another's address, are only tested too. A proposal is compared with a plain walk down the whole ranking, and a delay's moves with a plain model. The tests include stale screens, older data with repeat invitations or overlaps, people acting at once, lost replies, crashes, and the built server with 300 volunteers. slow/crowded_study.sh, which the gate leaves out, tries 3,000.
 
-The ranking compares every pair on each request. With 30 expressions that took 0.15 s for 1,000 volunteers and 1.9 s for 4,000, and twice as long with a search that finds nearly everyone. A request is stopped after 10 s, so expect such a search to fail at about 6,500 volunteers, and the ranking itself at about 9,000. A proposal compares every pair too, and holds 4 bytes for each. With 3,000 volunteers, 30 expressions and 50 slots it took 1.2 s, or 1.8 s if it had to go to the end of the ranking, so expect it to fail at about 7,000.
+The ranking compares every pair on each request. With 30 expressions that took 0.15 s for 1,000 volunteers and 1.9 s for 4,000, and twice as long with a search that finds nearly everyone. A request is stopped after 10 s, so expect such a search to fail at about 6,500 volunteers, and the ranking itself at about 9,000. A proposal compares every pair too, and holds 4 bytes for each. With 3,000 volunteers, 30 expressions and 50 slots it took 1.2 s, or 1.8 s if it had to go to the end of the ranking, so expect it to fail at about 7,000. In that study, listing 50 moves and making them each took under 0.01 s.
 
-A thorough run still prints "not tested" for a few calls. Enrolling without the declaration is never allowed. The access test has no saved round to propose for, and the search for bad requests can't always replay a mailed code or a withdrawal, so scenes test those.
+A thorough run still prints "not tested" for a few calls. Enrolling without the declaration is never allowed. The search for bad requests can't always replay a mailed code, a withdrawal or a confirmation of moves, so scenes test those.
 
 ## Reading the code
 
-Start with src/matching.stet and src/interview.stet, which are plain functions. src/ranked_page.stet is proved to give a page of the first one's ranking, in far less memory. src/planning.stet says whom a round skips, src/slot_filling.stet chooses its pairs, and src/sending.stet checks them again and invites them. src/state.stet has the saved data, src/rules.stet its rules, and src/access.stet says who may see what. Most other files in src/ export what a screen in site/src/ calls. share/ has the types that both sides use.
+Start with src/matching.stet and src/interview.stet, which are plain functions. src/ranked_page.stet is proved to give a page of the first one's ranking, in far less memory. src/planning.stet says whom a round skips, src/slot_filling.stet chooses its pairs, and src/sending.stet checks them again and invites them. src/knock_on.stet passes a delay down a round, and src/delays.stet checks and makes the moves. src/state.stet has the saved data, src/rules.stet its rules, and src/access.stet says who may see what. Most other files in src/ export what a screen in site/src/ calls. share/ has the types that both sides use.
 
-The page uses Stet's look, data tables, dialogs, menus, toasts, avatars and icons. It leaves out tabs, since each screen has its own address; the combobox, since the table's search finds people; and sortable lists, since the answers decide the only order that matters. A round's slots are a plain list and not a data table, since they have one order and must all be shown at once, and a slot can have several interviews. The tallies' bars are plain CSS, as there's no part for charts.
+The page uses Stet's look, data tables, dialogs, menus, toasts, avatars and icons. It leaves out tabs, since each screen has its own address; the combobox, since the table's search finds people; and sortable lists, since the answers decide the only order that matters. A round's slots are a plain list and not a data table, since they have one order and must all be shown at once, and a slot can have several interviews. So are a delay's moves, which must all be read before they're confirmed. The tallies' bars are plain CSS, as there's no part for charts.
 
 ## Putting it online
 Stet's pages are experimental, and `stet doc KNOWN.pages` lists their known bugs.
