@@ -65,7 +65,6 @@ pub view RunningLate(late: Summary, addresses: Map<Text, Text>, on.close) {
         <p><SummaryNames summary={late} addresses={addresses}/></p>
       </hgroup>
       <form
-        class="delay"
         data-never-store=""
         edits={edit @draft}
         key={late.id}
