@@ -19,7 +19,7 @@ These need Node 22.15 or later, and one script needs Python 3.9. Sign in as that
 
 ## What's proved and what's tested
 
-The proofs trust Stet's store, and trust its sign-in to say who is calling and with what role. They say nothing of a call that panics, or of what the page does with a reply.
+The proofs trust Stet's store, and trust its sign-in to say who is calling and with what role. They also trust the store to undo a call that's refused. They're about the server, so what the page sends and shows is only tested. They say nothing of a call that panics, and a call that's proved to succeed still has to pass the checks under "Checked on every change".
 
 ### Proved for every mutation (src/rules.stet)
 - There's no discussion list until both accept. It then has exactly the current expressions that both use with different meanings, each once, and it never changes afterward.
@@ -28,17 +28,19 @@ The proofs trust Stet's store, and trust its sign-in to say who is calling and w
 - Nobody enrolls, answers, accepts, declines, ends a break or leaves for someone else, except that an admin can take out a volunteer whose account is disabled. Only an enrolled volunteer answers, and a researcher can't enroll.
 - Leaving, or being taken out, erases all of a volunteer's answers and their copies from the tables, and no other volunteer's. Leaving calls off their open interviews. That doesn't cover the store's files, which can have the answers for another day, or a backup or a download.
 - Only a researcher changes expressions, invites, rearranges, cancels, finishes, ticks or writes notes. Only volunteers who aren't on a break are invited.
-- No invitation, and no new time or length, gives a volunteer two open interviews that overlap. Overlaps in older data stay.
+- No invitation, and no new time or length, gives a volunteer two open interviews that overlap. Overlaps in older data stay. Nothing stops two pairs from being booked in one place at once.
 - Only a researcher saves a round. Its slots don't overlap, haven't passed when it's saved, and never change. An interview keeps the slot that it was made for, and a round has at most one open or finished interview for each slot and each volunteer.
 - An interview is only agreed or finished once both have accepted, and only declined if one of them drops out. Once it's over or off, only its ticks and notes change. None is ever deleted.
 - An answer is one that its expression offers, and an answered expression keeps its phrase, its example and its meanings. No new meaning can take the place of one that was chosen.
 
 ### Proved of particular calls
-- **Secrets** (src/secrecy.stet). Other people's answers, the copies behind lists, researchers' notes, the rounds and which slot an interview has make no difference to what a volunteer's three queries and six mutations reply or refuse, or to what those save where a volunteer can read it. The one exception is that the second acceptance depends on which expressions count for the pair, though not on which other meaning the partner chose. The proofs cover one call at a time, and a new export has to be added to them by hand. That the routes for signing in and those for researchers tell a volunteer nothing is only tested. Nothing checks how long a reply takes.
+- **Secrets** (src/secrecy.stet). Nothing that a volunteer is told, or saves where a volunteer can read it, depends on other people's answers, the researchers' notes or the rounds. The exception is the second acceptance, which reveals which expressions count for the pair, though not which other meaning the partner chose.
+  - **It isn't proved that a volunteer can't work out their partner's meaning, and sometimes they can.** The proofs cover one call at a time, and leave out that an invitation itself shows that the pair differ on something. Someone who uses just one expression, which has three meanings, can change their answer before accepting and so learn their partner's (REVIEWS.md).
+  - They cover a volunteer's three queries and six mutations, and a new one has to be added by hand. That signing in and the researchers' calls tell a volunteer nothing is only tested. Nothing checks how long a reply takes.
 - **A volunteer's lists** (src/invitations.stet). A volunteer is sent all of their own interviews and nobody else's, each with just the phrases on its saved list. The names, plan, stage and ticks that go with it, and whether it's marked as a repeat, are only tested.
 - **The ranking** (src/pairs.stet). It has every pair of available volunteers whose saved answers have a difference, once each, and no other pair, most first. A pair's count is the size of the list that they'd get now. With no search, each page is the right part of that ranking. Which pairs a search finds, the order of ties, and the place, names, phrases and stage on a row are only tested.
-- **Sending a round** (src/sending.stet). It invites exactly the pairs that it's given, at their slots' times with the round's place and length, and changes no other interview. It succeeds exactly when there's at least one pair, no slot or volunteer comes twice, no pair would be skipped or clash, each one's slot is empty and hasn't passed, and a new round's slots are sound. The store undoes a call that's refused. Which pairs are proposed, that the page sends the ones that it showed, and the reasons that a refusal gives are only tested.
-- **Pushing a round back** (src/delays.stet). A confirmation makes exactly the moves that it's given, and changes nothing in the study but those starts. Each is of an open interview in that round, to a later time that hasn't passed, and the first is the late interview's, by its delay. It succeeds exactly when those are the moves that would be listed now, and none is in the past, clashes or would end after the last time that can be saved, in the year 20237. The store undoes a call that's refused. Each part of choosing the moves is proved too: finding the round's open interviews that have a time, putting them in order, and passing the delay on until one needn't move (src/knock_on.stet). That those parts are put together rightly, that the page confirms the moves that it showed, and that a volunteer can't list them are only tested.
+- **Sending a round** (src/sending.stet). It invites exactly the pairs that it's given, at their slots' times with the round's place and length, and changes no other interview. It succeeds exactly when there's at least one pair, no slot or volunteer comes twice, no pair would be skipped or clash, and each one's slot is empty and hasn't passed. A new round's other slots mustn't overlap or have passed either. Which pairs are proposed, and the reasons that a refusal gives, are only tested.
+- **Pushing a round back** (src/delays.stet). A confirmation makes exactly the moves that it's given, and changes only those starts. The late interview moves by its delay, and any others are open interviews of the same round, which move to later times. It succeeds exactly when those are the moves that would be listed now, and none starts in the past, double-books a volunteer or ends too far ahead to be saved. That the list has the right later interviews, at the right times, is only tested, though each step of working it out is proved (src/knock_on.stet).
 - **Roles** (src/people.stet). Only `give_role` changes an account's role. It only makes a researcher or an admin at an admin's request, and never of someone who is a volunteer or has ever been invited to talk. That ADMIN_EMAIL can't promote a volunteer is only tested.
 - **Valid requests work.** Answering, inviting, accepting, declining, ticking, taking a break, leaving and taking out each succeed exactly when they're allowed, and save what was asked. Inviting is refused if the pair has an open interview, has nothing to discuss or has both accepted before, or if the time has passed or clashes. Declining is refused from a screen that shows an earlier stage, and enrolling is refused without the declaration of age. That enrolling and the other mutations ever succeed is only tested.
 
