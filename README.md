@@ -34,7 +34,7 @@ The proofs trust Stet's store, and trust its sign-in to say who is calling and w
 - An answer is one that its expression offers, and an answered expression keeps its phrase, its example and its meanings. No new meaning can take the place of one that was chosen.
 
 ### Proved of particular calls
-- **Secrets** (src/secrecy.stet). Nothing that a volunteer is told, or saves where a volunteer can read it, depends on other people's answers, the researchers' notes or the rounds. The exception is the second acceptance, which reveals which expressions count for the pair, though not which other meaning the partner chose.
+- **Secrets** (src/secrecy.stet). Beyond the invitations and lists that a volunteer already has, their calls reveal nothing of other people's answers, the researchers' notes or the rounds, and save none of those where a volunteer could read them. The exception is the second acceptance, which reveals which expressions count for the pair, though not which other meaning the partner chose.
   - **It isn't proved that a volunteer can't work out their partner's meaning, and sometimes they can.** The proofs cover one call at a time, and leave out that an invitation itself shows that the pair differ on something. Someone who uses just one expression, which has three meanings, can change their answer before accepting and so learn their partner's (REVIEWS.md).
   - They cover a volunteer's three queries and six mutations, and a new one has to be added by hand. That signing in and the researchers' calls tell a volunteer nothing is only tested. Nothing checks how long a reply takes.
 - **A volunteer's lists** (src/invitations.stet). A volunteer is sent all of their own interviews and nobody else's, each with just the phrases on its saved list. The names, plan, stage and ticks that go with it, and whether it's marked as a repeat, are only tested.
