@@ -234,6 +234,17 @@ inline fn answer_rules(before: State, after: State, edit tx: Tx) {
   )
   proved require kept_offered
 
+  // An invitation shows that the pair differ. With another answer, their list or its lapse could
+  // show how. Erasing is left to the next rule.
+  kept_held = tx.keeps_rule(
+    "no answer is given or changed while its owner has an invitation that's awaiting replies",
+    after.answers.all_changes(before.answers, (key, _, now) => {
+      now is none
+        or not (before.has_waiting_invitation(key.1) or after.has_waiting_invitation(key.1))
+    }),
+  )
+  proved require kept_held
+
   kept_until_leaving = tx.keeps_rule(
     "answers and their copies are kept until their owner leaves or is taken out",
     after.answers.all_changes(

@@ -117,7 +117,7 @@ pub fn State.current_expressions(self) -> List<(Text, Expression)> {
   @expressions.all().to_list().filter(((_, expression)) => not expression.is_retired)
 }
 
-// The rules and the code both call these four, so only their claims would notice a slip in them.
+// The rules and the code both call these five, so only their claims would notice a slip in them.
 pub fn State.is_answered(self, expression_id: Text) -> Bool {
   claim result == (any id: Text { @answers.row((expression_id, id)) is not none })
 
@@ -136,6 +136,17 @@ pub fn State.was_ever_invited(self, id: Text) -> Bool {
   })
 
   @interviews.count_by(it => it.guest, id) > 0
+}
+
+// Whether a volunteer has an invitation that's awaiting replies, even if only their partner's.
+pub fn State.has_waiting_invitation(self, id: Text) -> Bool {
+  claim result == (any key: Text {
+    @interviews.row(key) is some(saved)
+      and (saved.first.id == id or saved.second.id == id)
+      and saved.stage is :invited
+  })
+
+  @interviews_of(id).any(((_, saved)) => saved.stage is :invited)
 }
 
 // Whether a pair have ever both accepted an invitation, whatever became of it.

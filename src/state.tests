@@ -118,7 +118,7 @@ test "someone who leaves has no open interview, answer or copy of one left" {
 
 test "only you give your answers, and only as a volunteer" {
   rule = "only you give your answers"
-  expect broken_rule("ann", db => put_answer(edit db, "ann", :not_used)) == ""
+  expect broken_rule("cy", db => put_answer(edit db, "cy", :not_used)) == ""
   expect broken_rule(each("bo", "rae"), db => put_answer(edit db, "ann", :not_used)).contains(rule)
   expect broken_rule("bo", db => db.answers.remove(("salty", "ann"))).contains(rule)
   expect broken_rule("di", db => put_answer(edit db, "di", :not_used)).contains(rule)
@@ -134,8 +134,24 @@ test "answers and their copies are kept until their owner leaves" {
 }
 
 test "an answer is one that its expression offers" {
-  expect broken_rule("ann", db => put_answer(edit db, "ann", :means(3))) == ""
-  expect broken_rule("ann", db => put_answer(edit db, "ann", :means(4))).contains("offers")
+  expect broken_rule("cy", db => put_answer(edit db, "cy", :means(3))) == ""
+  expect broken_rule("cy", db => put_answer(edit db, "cy", :means(4))).contains("offers")
+}
+
+test "no answer is given or changed while its owner has an invitation that's awaiting replies" {
+  var before = sample_state(), rule = "awaiting replies"
+  (id, stage) = (each("ann", "bo"), each(Stage.all))
+  before.interviews.put("halfway", Interview { ..halfway(), stage })
+  if each(true, false) { before.answers.remove(("salty", id)) }
+  broken = broken_from(before, id, db => put_answer(edit db, id, :means(3)))
+  expect if stage is :invited { broken.contains(rule) } else { broken == "" }
+
+  with_reply = broken_rule("bo", db => {
+    put_answer(edit db, "bo", :means(3))
+    db.interviews.put("halfway", halfway().declined_by("bo"))
+  })
+
+  expect with_reply.contains(rule)
 }
 
 test "an expression that has been answered can only gain meanings" {
@@ -331,7 +347,9 @@ test "a copy is made with its list, of the answer that's saved, and is never rep
   expect broken_rule("bo", db => db.agreed_answers.put(("bo", "halfway", "salty"), true_copy))
     .contains("made with it")
 
-  with_update = broken_rule("ann", db => {
+  var settled = sample_state()
+  settled.interviews.remove("halfway")
+  with_update = broken_from(settled, "ann", db => {
     put_answer(edit db, "ann", :means(3))
     db.agreed_answers.put(("ann", "agreed", "salty"), Private("ann", Answer.means(3)))
   })
