@@ -6,11 +6,11 @@ None.
 The owner has decided these eleven:
 
 1. **How many meanings is "several"?** At least three. With two, finding an expression on your discussion list would tell you which meaning your partner chose.
-2. **Whose answers make the list, if they change after the invitation?** Those that the two hold at the moment that the second accepts. If nothing differs by then, the invitation lapses.
+2. **May answers change after the invitation?** Not while it's awaiting replies. The list has the expressions that count at the moment that the second accepts. If none does by then, as when they've been retired, the invitation lapses.
 3. **How is a volunteer known to be an adult?** They declare that they're 18 or older. No birth date or document is asked for.
 4. **Does a fixed list outlive a volunteer who leaves the study?** Yes. Their answers leave the study at once, can remain in the server's files for a day, and stay in backups and downloads already made. Their name, their account, the lists and the researchers' notes stay. The page says so before they confirm.
 5. **Is there more than one study?** No. A server holds one, which all of its researchers share.
-6. **How much may a list give away?** Only that your partner uses each expression, and not as you do. So a pair gets one list, ever.
+6. **How much may a list give away?** Only that your partner uses each expression, and not as you do. So a pair gets one list, ever. Inviting them again after a decline or a cancellation can reveal more, and README.md gives that limit.
 7. **May a researcher who is demoted take part?** Yes, though they may have seen or downloaded their partner's meanings. README.md gives the limit that this leaves.
 8. **What becomes of a disabled volunteer's answers?** They stay in the tallies and the downloads until an admin takes that volunteer out of the study.
 9. **How large is a study, and may strangers join it?** Anyone may join, and there's no limit on volunteers or on how fast one of them may call. README.md gives the limits that this leaves.
@@ -32,6 +32,7 @@ The owner has decided these eleven:
 - Nobody's answer is reworded under them: an expression that has been answered can only gain meanings.
 - Nobody takes part without declaring, themselves, that they're an adult.
 - Only you give your answers, and each is one of the expression's meanings or "I don't use this".
+- A volunteer's answers never change while they have an invitation that's awaiting replies, except that leaving erases them. They can't give a first answer then either.
 - Only you end your break or take yourself out of the study, except that an admin can take out a volunteer whose account is disabled.
 - Answers are erased only by their owner leaving or being taken out. Nobody else's answers, and no fixed list, change then.
 - Leaving erases all of your answers, including the copies behind lists, and calls off your open interviews. Being taken out erases just the same.
@@ -73,6 +74,7 @@ The owner has decided these eleven:
 - An expression can be reworded or deleted until it's answered, and retired after that. A retired one keeps its answers, counts for no pair, and stays on lists that are fixed.
 - A pair with no differences isn't ranked, and can't be invited. Pairs that tie share a place, and are in order of name.
 - An invitation needs a place, and may have a time, which can't be in the past. Once that time passes, nobody can accept until a researcher changes it.
+- Answers are held even if the volunteer has accepted, or the invitation's time has passed. "My words" still shows them, and says why they're held and until when. The volunteer can still decline, take a break or leave.
 - An interview's length is 60 minutes by default, and in older data. It's shown with the time.
 - An acceptance stands when the time, length or place changes.
 - A clash is refused with the volunteer's name, and the partner and place of their other interview. Places aren't checked for clashes. An overlap in older data can be accepted, or change place.

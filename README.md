@@ -1,6 +1,6 @@
 # Same Word, Different Meaning
 
-An interview matcher for slang research. A researcher lists expressions, and adult volunteers say what they mean by each. The app ranks pairs by how many expressions they both use differently, and the researcher invites a pair to talk. Once both accept, they get a fixed list to discuss, without each other's meanings, and the researcher ticks off what they cover. A pair only ever gets one list, since two could give their meanings away.
+An interview matcher for slang research. A researcher lists expressions, and adult volunteers say what they mean by each. The app ranks pairs by how many expressions they both use differently, and the researcher invites a pair to talk. Once both accept, they get a fixed list to discuss, without each other's meanings, and the researcher ticks off what they cover. A pair only ever gets one list, since two could give their meanings away. For the same reason, a volunteer's answers are held while they have an invitation that's awaiting replies.
 
 A researcher can also plan a round of up to 50 slots. The app proposes pairs from the ranking, one confirmation invites them all, and slots that fall empty can be filled later. When an interview overruns, "Running late" lists the interviews that would have to move, and one confirmation moves them all. Nobody is booked for two interviews at once.
 
@@ -15,6 +15,7 @@ These need Node 22.15 or later, and one script needs Python 3.9. Sign in as that
 
 ## Limits that the owner has accepted
 - **A demoted researcher may take part,** though they may have seen or downloaded everyone's meanings, including their partner's. Nothing warns whoever pairs them.
+- **Inviting a pair again, after a decline or a cancellation, can reveal more than one list does.** Each invitation shows that the two differ on something, and they can change their answers in between. So someone who uses few expressions may work out their partner's meaning.
 - **Anyone may join, and there's no limit on volunteers or on how fast one may call.** A stranger with many addresses could skew the tallies, or slow the ranking until it stops, at the sizes given below. One account can add about 2 MB a second to the log. The rule of one list for each pair goes by accounts, so someone with a second account could be invited with the same partner again.
 
 ## What's proved and what's tested
@@ -26,6 +27,7 @@ The proofs trust Stet's store, and trust its sign-in to say who is calling and w
 - Once both of a pair have accepted an invitation, they're never invited again, and no other invitation of theirs gets a list or lapses. Repeats in older data stay.
 - Each item on a new list gets a true copy of both answers. Answers and copies are kept until their owner leaves or is taken out.
 - Nobody enrolls, answers, accepts, declines, ends a break or leaves for someone else, except that an admin can take out a volunteer whose account is disabled. Only an enrolled volunteer answers, and a researcher can't enroll.
+- No answer is given or changed while its owner has an invitation that's awaiting replies, though leaving still erases them.
 - Leaving, or being taken out, erases all of a volunteer's answers and their copies from the tables, and no other volunteer's. Leaving calls off their open interviews. That doesn't cover the store's files, which can have the answers for another day, or a backup or a download.
 - Only a researcher changes expressions, invites, rearranges, cancels, finishes, ticks or writes notes. Only volunteers who aren't on a break are invited.
 - No invitation, and no new time or length, gives a volunteer two open interviews that overlap. Overlaps in older data stay. Nothing stops two pairs from being booked in one place at once.
@@ -35,14 +37,14 @@ The proofs trust Stet's store, and trust its sign-in to say who is calling and w
 
 ### Proved of particular calls
 - **Secrets** (src/secrecy.stet). Beyond the invitations and lists that a volunteer already has, their calls reveal nothing of other people's answers, the researchers' notes or the rounds, and save none of those where a volunteer could read them. The exception is the second acceptance, which reveals which expressions count for the pair, though not which other meaning the partner chose.
-  - **It isn't proved that a volunteer can't work out their partner's meaning, and sometimes they can.** The proofs cover one call at a time, and leave out that an invitation itself shows that the pair differ on something. Someone who uses just one expression, which has three meanings, can change their answer before accepting and so learn their partner's (REVIEWS.md).
+  - **It isn't proved that a volunteer can't work out their partner's meaning,** and with a second invitation they sometimes can (see the limits above). The proofs cover one call at a time, and leave out that an invitation itself shows that the pair differ on something. That one invitation and its list don't give a meaning away rests on the answers being held, and is only tested.
   - They cover a volunteer's three queries and six mutations, and a new one has to be added by hand. That signing in and the researchers' calls tell a volunteer nothing is only tested. Nothing checks how long a reply takes.
 - **A volunteer's lists** (src/invitations.stet). A volunteer is sent all of their own interviews and nobody else's, each with just the phrases on its saved list. The names, plan, stage and ticks that go with it, and whether it's marked as a repeat, are only tested.
 - **The ranking** (src/pairs.stet). It has every pair of available volunteers whose saved answers have a difference, once each, and no other pair, most first. A pair's count is the size of the list that they'd get now. With no search, each page is the right part of that ranking. Which pairs a search finds, the order of ties, and the place, names, phrases and stage on a row are only tested.
 - **Sending a round** (src/sending.stet). It invites exactly the pairs that it's given, at their slots' times with the round's place and length, and changes no other interview. It succeeds exactly when there's at least one pair, no slot or volunteer comes twice, no pair would be skipped or clash, and each one's slot is empty and hasn't passed. A new round's other slots mustn't overlap or have passed either. Which pairs are proposed, and the reasons that a refusal gives, are only tested.
 - **Pushing a round back** (src/delays.stet). A confirmation makes exactly the moves that it's given, and changes only those starts. The late interview moves by its delay, and any others are open interviews of the same round, which move to later times. It succeeds exactly when those are the moves that would be listed now, and none starts in the past, double-books a volunteer or ends too far ahead to be saved. That the list has the right later interviews, at the right times, is only tested, though each step of working it out is proved (src/knock_on.stet).
 - **Roles** (src/people.stet). Only `give_role` changes an account's role. It only makes a researcher or an admin at an admin's request, and never of someone who is a volunteer or has ever been invited to talk. That ADMIN_EMAIL can't promote a volunteer is only tested.
-- **Valid requests work.** Answering, inviting, accepting, declining, ticking, taking a break, leaving and taking out each succeed exactly when they're allowed, and save what was asked. Inviting is refused if the pair has an open interview, has nothing to discuss or has both accepted before, or if the time has passed or clashes. Declining is refused from a screen that shows an earlier stage, and enrolling is refused without the declaration of age. That enrolling and the other mutations ever succeed is only tested.
+- **Valid requests work.** Answering, inviting, accepting, declining, ticking, taking a break, leaving and taking out each succeed exactly when they're allowed, and save what was asked. Answering is refused while an invitation is awaiting replies. Inviting is refused if the pair has an open interview, has nothing to discuss or has both accepted before, or if the time has passed or clashes. Declining is refused from a screen that shows an earlier stage, and enrolling is refused without the declaration of age. That enrolling and the other mutations ever succeed is only tested.
 
 ### Checked on every change, and tested
 - An expression has at least three meanings, and a pair has at most one open interview.

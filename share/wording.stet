@@ -40,6 +40,8 @@ pub fn Wording.only_adds_to(self, earlier: Wording) -> Bool {
 // What a volunteer says about an expression. `means` has a meaning's id.
 pub type Answer = means(Int) | not_used
 
+pub const why_answers_are_held = "Your answers are held while you have an invitation that's awaiting replies, since changing one could reveal what your partner means. You can answer again once each invitation has been accepted by you both, declined or canceled."
+
 pub fn Wording.offers(self, answer: Answer) -> Bool {
   claim result == (answer is :not_used or any meaning in @meanings { answer == :means(meaning.id) })
 

@@ -111,18 +111,38 @@ test "until both accept, Ann learns nothing of Cy's answers by changing her own"
   set_time_limit(5m)
   two_worlds.run(play, worlds => {
     study = Study()
-    _ = study.invite("Ann", "Cy")
     _ = worlds.secretly(
       owner: study.cy,
       outsiders: [study.ann],
       () => post_answer(study.cy, "salty", :not_used),
     )
+    _ = study.invite("Ann", "Cy")
     ask_about_pairs([study.ann], study.id("Ann"), study.id("Cy"))
     for meaning in 1..=3 {
-      choose(study.ann, "salty", :means(meaning))
+      _ = post_answer(study.ann, "salty", :means(meaning))
       accept_newest(study.ann)
     }
 
+    use_a_mailed_link()
+  })
+}
+
+test "Fay, who uses one expression, can't tell which other meaning Ed chose" with scenarios {
+  set_time_limit(5m)
+  two_worlds.run(play, worlds => {
+    (study, ed, fay) = (Study.of_six(), signed_in("Ed"), signed_in("Fay"))
+    _ = worlds.secretly_either(
+      owner: ed,
+      outsiders: [fay],
+      () => post_answer(ed, "salty", :means(2)),
+      () => post_answer(ed, "salty", :means(3)),
+    )
+    _ = study.invite("Ed", "Fay")
+    ask_about_pairs([fay], study.id("Ed"), study.id("Fay"))
+    accept_newest(ed)
+    _ = post_answer(fay, "salty", :means(2))
+    accept_newest(fay)
+    choose(fay, "salty", :means(2))
     use_a_mailed_link()
   })
 }

@@ -10,7 +10,7 @@ pub type UserName = state.UserName
 
 pub fn name_of(db: State, user_id: Str) -> Text { db.names.get(user_id) else "" }
 
-pub data Me { name: Text, role: Role, is_enrolled: Bool, is_on_break: Bool }
+pub data Me { name: Text, role: Role, is_enrolled: Bool, is_on_break: Bool, are_answers_held: Bool }
 
 export query me(user: User, db: State) -> Me {
   volunteer = db.volunteers.get(user.id)
@@ -19,6 +19,7 @@ export query me(user: User, db: State) -> Me {
     role: roles.with_rank(user.role),
     is_enrolled: volunteer is not none,
     is_on_break: volunteer?.is_on_break else false,
+    are_answers_held: db.has_waiting_invitation(user.id),
   }
 }
 

@@ -4,7 +4,7 @@ import server/backend { User }
 import server/private_rows { Private }
 import ./access
 import ./state { State }
-import ../share/wording { Answer, Wording }
+import ../share/wording { Answer, Wording, why_answers_are_held }
 
 pub data Question { key id: Text, wording: Wording, answer: Answer? }
 
@@ -22,6 +22,7 @@ export query questions(user: User, db: State) -> List<Question> {
 export mutation give(user: User, edit db: State, id: Text, seen: Seen<Wording>, answer: Answer) {
   claim succeeds
     == (db.volunteers.has(user.id)
+      and not db.has_waiting_invitation(user.id)
       and db.expressions.row(id) is some(asked)
       and not asked.is_retired
       and asked.wording == seen.value
@@ -29,6 +30,8 @@ export mutation give(user: User, edit db: State, id: Text, seen: Seen<Wording>, 
   claim if succeeds { db.answers.row((id, user.id)) == Private(user.id, answer) }
 
   me = access.participant(db, user)
+  if db.has_waiting_invitation(me.id) { fail calls.invalid(why_answers_are_held) }
+
   wording = access.asked_wording(db, me, id)
   seen.check_unchanged(wording, "This expression has just been edited. Please answer it again.")
   if not wording.offers(answer) {

@@ -1,11 +1,20 @@
 // A volunteer's answers are held while they have an invitation that's awaiting replies.
 import calls { Seen }
-import server/scenarios
+import tasks
+import test_tabs { css }
+import server/scenarios { TestClient, becomes_true, wait }
+import ../share/plan { Stage }
+import ../share/wording { why_answers_are_held, worded }
 import ./account { signed_in }
 import ./answers { choose, question_about }
-import ./invitations { accept_newest, list_of }
+import ./expressions
+import ./interview { in_room_four }
+import ./interviews
+import ./invitations { accept_newest, decline_newest, list_of, newest_invitation }
 import ./main { play }
 import ./sample_study { Study }
+import ./volunteering
+import ./people
 
 with scenarios
 
@@ -19,5 +28,107 @@ test "Fay gets the same list whichever other meaning Ed chose, though she tries 
     _ = fay.post_call(Server.answers.give(salty.id, Seen.of(salty.wording), :means(2)))
     accept_newest(fay)
     expect list_of(fay) == ["salty"]
+  })
+}
+
+fn expect_held(volunteer: TestClient, phrase: Str) {
+  before = volunteer.send(Server.answers.questions())
+  expect choose(volunteer, phrase, :means(3)) fails e and e.message == why_answers_are_held
+  expect volunteer.send(Server.answers.questions()) == before
+}
+
+test "a pair's answers are held until both have accepted, and nobody else's are" {
+  play(() => {
+    (study, ed, fay) = (Study.of_six(), signed_in("Ed"), signed_in("Fay"))
+    _ = study.invite("Ed", "Fay")
+    accept_newest(ed)
+    _ = study.admin.send(Server.expressions.add(worded("mid")))
+    for phrase in ["salty", "bet", "mid"] {
+      expect_held(fay, phrase)
+      expect_held(ed, phrase)
+      choose(study.ann, phrase, :means(3))
+    }
+
+    accept_newest(fay)
+    for guest in [ed, fay] { choose(guest, "salty", :means(3)) }
+    expect list_of(ed) == ["salty"] and list_of(fay) == ["salty"]
+  })
+}
+
+test "answers are held until the last invitation is settled, however that happens" {
+  play(() => {
+    (study, ed, fay) = (Study.of_six(), signed_in("Ed"), signed_in("Fay"))
+    with_bo = study.invite("Bo", "Fay")
+    _ = study.invite("Ed", "Fay")
+    decline_newest(fay)
+    choose(ed, "salty", :means(3))
+    expect_held(fay, "bet")
+    match each("canceled", "lapsed", "left", "disabled") {
+      "canceled" => study.admin.send(Server.interviews.cancel(with_bo, Seen.of(Stage.invited)))
+      "lapsed" => {
+        fay.send(Server.invitations.accept(with_bo, Seen.of(in_room_four)))
+        study.while_retired(["salty"], () => accept_newest(study.bo))
+        expect newest_invitation(study.bo).stage is :lapsed
+      }
+      "left" => study.bo.send(Server.volunteering.leave())
+      else => study.admin.send(Server.people.set_disabled(study.id("Bo"), true))
+    }
+
+    choose(fay, "bet", :means(3))
+  })
+}
+
+test "someone whose answers are held can take a break, which doesn't free them, or leave" {
+  play(() => {
+    (study, fay) = (Study.of_six(), signed_in("Fay"))
+    _ = study.invite("Ed", "Fay")
+    fay.send(Server.volunteering.set_on_break(true))
+    expect_held(fay, "salty")
+    fay.send(Server.volunteering.leave())
+    fay.send(Server.volunteering.enroll(true))
+    expect question_about(fay, "salty").answer is none
+    choose(fay, "salty", :means(2))
+    expect accept_newest(fay) fails e and e.message.contains("dropped out")
+  })
+}
+
+test "the page shows held answers and says why, and one that's out of date is refused"
+    with test_tabs {
+  play(() => {
+    (study, fay) = (Study.of_six(), signed_in("Fay"))
+    tab = fay.open_tab("/my-words")
+    expect not tab.screen().contains("held")
+    tab.set_network(:late_request(2s))
+    tab.click("crude")
+    _ = study.invite("Ed", "Fay")
+    wait(10s)
+    tab.set_network(:ok)
+    expect tab.has_text(css("#notices"), why_answers_are_held)
+    for _ in 0..2 {
+      expect tab.is_checked("bitter") and tab.is_checked("I don't use “bet”")
+      expect tab.is_disabled("crude") and tab.is_disabled("I don't use “salty”")
+      expect tab.has_text(css("main > .alert"), why_answers_are_held)
+      tab.reload()
+    }
+
+    decline_newest(signed_in("Ed"))
+    expect becomes_true(15s, () => not tab.screen().contains("held"))
+    tab.click("crude")
+    expect question_about(fay, "salty").answer == :means(2)
+  })
+}
+
+test "of an invitation and an answer that would leave it nothing to discuss, just one is made" {
+  play(() => {
+    (study, fay) = (Study.of_six(), signed_in("Fay"))
+    salty = question_about(fay, "salty")
+    requests = [
+      study.admin.new_call(Server.interviews.invite(study.id("Ed"), study.id("Fay"), in_room_four)),
+      fay.new_call(Server.answers.give(salty.id, Seen.of(salty.wording), :means(2))),
+    ]
+    replies = simulate(only: [], () => tasks.map_index(2, i => requests[i].send()))
+    is_invited = not fay.send(Server.invitations.mine()).is_empty()
+    expect replies.map(reply => reply.status()) == if is_invited { [200, 400] } else { [400, 200] }
+    expect question_about(fay, "salty").answer == :means(if is_invited { 1 } else { 2 })
   })
 }

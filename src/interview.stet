@@ -63,8 +63,7 @@ pub fn Interview.check_open(self) {
 }
 
 // `topics` are the expressions that count for the pair now, and the second acceptance fixes them as
-// the list. If there are none, the invitation lapses. A refusal would let a volunteer try one
-// answer after another until they had found their partner's.
+// the list. If there are none, as when one has been retired since, the invitation lapses.
 pub fn Interview.accepted_by(self, id: Str, topics: List<Topic>) -> Interview {
   claim succeeds == @stage.is_open()
   claim if succeeds { result.covered == @covered }

@@ -227,10 +227,8 @@ test "a pair whose invitation has lapsed aren't invited again" {
     study = Study.of_three_words()
     _ = study.invite("Ann", "Bo")
     accept_newest(study.bo)
-    fill_in(study.ann, meanings([2, 1, 3]))
-    accept_newest(study.ann)
+    study.while_retired(["salty", "dead"], () => accept_newest(study.ann))
     expect newest_invitation(study.ann).stage is :lapsed
-    fill_in(study.ann, meanings([1, 1, 1]))
     expect_ann_and_bo_refused(study)
   })
 }

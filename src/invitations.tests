@@ -48,14 +48,13 @@ test "a pair get their list once both accept, with nobody's meanings" with test_
   })
 }
 
-test "the list follows the answers until the second acceptance, and then never changes" {
+test "the list follows the expressions until the second acceptance, and then never changes" {
   play(() => {
     study = Study()
+    choose(study.bo, "dead", :means(3))
     _ = study.invite("Ann", "Bo")
     accept_newest(study.ann)
-    choose(study.ann, "bet", :means(2))
-    choose(study.bo, "dead", :means(3))
-    accept_newest(study.bo)
+    study.while_retired(["bet"], () => accept_newest(study.bo))
     expect list_of(study.ann) == ["salty", "dead"]
 
     _ = study.admin.send(Server.expressions.add(worded("mid")))
@@ -89,8 +88,8 @@ test "a volunteer can't find their partner's meaning by accepting with one answe
     study = Study()
     _ = study.invite("Bo", "Di")
     accept_newest(study.di)
-    choose(study.bo, "salty", :means(1))
-    accept_newest(study.bo)
+    expect choose(study.bo, "salty", :means(1)) fails e and e.message.contains("are held")
+    study.while_retired(["salty"], () => accept_newest(study.bo))
     expect newest_invitation(study.bo).stage is :lapsed
     choose(study.bo, "salty", :means(3))
     expect accept_newest(study.bo) fails e and e.message.contains("has lapsed")

@@ -143,8 +143,8 @@ test "someone who withdraws or leaves has dropped out of a round, and a lapse is
     study.di.send(Server.volunteering.enroll(true))
     fill_in(study.di, meanings([1, 1, 2, 3]))
     accept_newest(ed)
+    study.while_retired(["salty"], () => accept_newest(fay))
     fill_in(fay, meanings([2]))
-    accept_newest(fay)
     expect newest_invitation(ed).stage is :lapsed
     expect proposed(study, Settings {}, :saved(id))
       == ["10:00 Ann & Cy 3", "10:45 empty", "11:30 empty"]

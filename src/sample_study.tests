@@ -108,6 +108,20 @@ pub fn Study.rearrange(self, id: Str, plan: Plan) {
   _ = @admin.send(Server.interviews.rearrange(id, Edit.of(saved, plan)))
 }
 
+// Runs `step` while these expressions are retired. An invitation lapses if its second acceptance
+// comes then, and the pair differ on no others.
+pub fn Study.while_retired(self, phrases: [Str], step: fn()) {
+  listed = @admin.send(Server.expressions.list()).filter(it => phrases.has(it.entry.wording.phrase))
+  for it in listed {
+    @admin.send(Server.expressions.set_retired(it.entry.id, true))
+  }
+
+  step()
+  for it in listed {
+    @admin.send(Server.expressions.set_retired(it.entry.id, false))
+  }
+}
+
 // Their list is salty, bet and dead. Returns the interview's id.
 pub fn Study.agree_ann_and_cy(self) -> Text {
   id = @invite("Ann", "Cy")

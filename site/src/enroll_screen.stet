@@ -16,7 +16,9 @@ view EnrollScreen() at "/take-part" in Shell {
         <Icon name={icons.list_checks}/>
         <div>
           "Say what you mean by each expression"
-          <small>"There are no wrong answers, and you can change yours at any time."</small>
+          <small>
+            "There are no wrong answers. You can change yours, except while you have an invitation that's awaiting replies."
+          </small>
         </div>
       </li>
       <li>

@@ -1,5 +1,5 @@
 article { align-content: start; scroll-margin-block: 5rem }
-.choices { display: grid; gap: 0.4rem }
+.choices { display: grid; gap: 0.4rem; min-width: 0; margin: 0; padding: 0; border: 0 }
 
 .choice {
   display: flex;
@@ -14,5 +14,6 @@ article { align-content: start; scroll-margin-block: 5rem }
 
 .choice input { flex: none; width: 18px; height: 18px; margin: 0 }
 .choice.not-used { border-style: dashed; color: var(--muted-foreground) }
-.choice:hover { border-color: var(--primary) }
+.choice:has(:enabled):hover { border-color: var(--primary) }
+.choice:has(:disabled) { cursor: not-allowed }
 .choice:has(:checked) { border-color: var(--primary); background: var(--first-voice); color: inherit }

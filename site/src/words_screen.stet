@@ -1,12 +1,14 @@
 // Where a volunteer says what they mean by each expression.
 import calls
 import icons { Icon }
+import ../../src/account
 import ../../src/answers { Question }
-import ../../share/wording { Answer }
+import ../../share/wording { Answer, why_answers_are_held }
 import ./layout { Shell }
 
 view WordsScreen() at "/my-words" in Shell {
   live questions = await Server.answers.questions()
+  live me = await Server.account.me()
 
   <title>"My words"</title>
   <hgroup>
@@ -15,6 +17,11 @@ view WordsScreen() at "/my-words" in Shell {
       "Pick the meaning that you use most. Each choice is saved at once, and only the researchers see it."
     </p>
   </hgroup>
+  if @me.are_answers_held {
+    <div class="alert">
+      <p>"{why_answers_are_held} " <a href="/my-interviews">"See your invitations"</a></p>
+    </div>
+  }
   if @questions.is_empty() {
     <p class="empty">
       "The researchers haven't listed any expressions yet. Please come back soon."
@@ -23,7 +30,9 @@ view WordsScreen() at "/my-words" in Shell {
     <Progress questions={@questions}/>
   }
   <div class="cards">
-    for question in @questions { <QuestionCard question={question}/> }
+    for question in @questions {
+      <QuestionCard question={question} is_held={@me.are_answers_held}/>
+    }
   </div>
 }
 
@@ -41,7 +50,7 @@ view Progress(questions: [Question]) {
   </div>
 }
 
-view QuestionCard(question: Question) {
+view QuestionCard(question: Question, is_held: Bool) {
   live decision = calls.deciding_on(question.wording)
 
   // A choice shows while it's being saved, and goes back if it's refused.
@@ -65,7 +74,12 @@ view QuestionCard(question: Question) {
         <q class="example">{question.wording.example}</q>
       }
     </div>
-    <div class="choices" role="radiogroup" aria-label={question.wording.phrase}>
+    <fieldset
+      class="choices"
+      role="radiogroup"
+      aria-label={question.wording.phrase}
+      disabled={is_held}
+    >
       for meaning in question.wording.meanings {
         <Choice
           question={question}
@@ -75,7 +89,7 @@ view QuestionCard(question: Question) {
         />
       }
       <Choice question={question} answer={:not_used} chosen={@chosen} on.choose={choose(value)}/>
-    </div>
+    </fieldset>
   </article>
 }
 
