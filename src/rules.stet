@@ -346,6 +346,16 @@ inline fn round_rules(before: State, after: State, edit tx: Tx) {
     }),
   )
   proved require kept_one_each
+
+  // Those that are made together can't overlap each other, since each has a slot of its own.
+  kept_free = tx.keeps_rule(
+    "nobody is put in a slot that one of its round's open interviews overlaps",
+    after.slots.all_changes(before.slots, (id, _, saved) => {
+      (some(slot), some(new)) = (saved, after.interviews.get(id)) else return true
+      not before.is_in_use(slot.round_id, new.plan)
+    }),
+  )
+  proved require kept_free
 }
 
 inline fn list_rules(before: State, after: State, edit tx: Tx) {

@@ -216,6 +216,22 @@ pub fn State.is_booked_in(self, round_id: Text, volunteer_id: Text, own_id: Text
   })
 }
 
+// Whether one of a round's open interviews overlaps `plan`, wherever it's held and whichever slot
+// it was made for.
+pub fn State.is_in_use(self, round_id: Text, plan: Plan) -> Bool {
+  claim result == (any key: Text {
+    @slots.row(key)?.round_id == round_id
+      and @interviews.row(key) is some(saved)
+      and saved.stage is :invited | :agreed
+      and saved.plan.overlaps(plan)
+  })
+
+  @slots
+    .all_with_key(it => it.round, round_id)
+    .keys()
+    .any(id => @interviews.get(id)?.is_booked_during(plan) == true)
+}
+
 pub fn State.has_dropped_out_in(self, round_id: Text, volunteer_id: Text) -> Bool {
   claim result == (any key: Text {
     @slots.row(key)?.round_id == round_id

@@ -451,6 +451,27 @@ test "a round has at most one open or finished interview for each slot and each 
   }).contains("at most one")
 }
 
+test "nobody is put in a slot that one of its round's open interviews overlaps" {
+  var before = with_a_round(), stage = each(Stage.all), round_id = each("round", "another")
+  (plan, overlaps) = each(
+    (booked("10:00", 45), false),
+    (booked("10:01", 45, "Room 5"), true),
+    (booked("11:00", 5), true),
+    (booked("09:00", 480), true),
+    (booked("11:29", 45), true),
+    (booked("11:30", 45), false),
+    (in_room_four, false),
+  )
+  before.interviews.put("moved", Interview { ..Interview("bo", "di", plan), stage })
+  before.slots.put("moved", Slot { round_id, start: friday("10:00") })
+  broken = broken_from(before, "rae", db => invite_to_slot(edit db, "ed", "fay", "10:45"))
+  expect if overlaps and round_id == "round" and stage is :invited | :agreed {
+    broken.contains("open interviews overlaps")
+  } else {
+    broken == ""
+  }
+}
+
 // ## Roles
 
 // Adds an account, and returns its id.
