@@ -59,6 +59,7 @@ The owner has decided these eleven:
 - Only a researcher plans, sends or sees a round. A volunteer is shown nothing of one but their own invitation.
 - A round has 1 to 50 slots, which don't overlap, aren't in the past when it's saved, and never change.
 - A round has at most one open or finished interview for each slot and each volunteer. An interview keeps its slot, however it's rearranged.
+- No sending puts a pair in a slot that one of the round's open interviews overlaps, wherever that's held. One may start as another ends.
 - Proposing saves nothing and mails nobody.
 - A sending makes exactly the invitations that were shown, or none. They're ordinary invitations, with all the rules above.
 - Only a researcher sees or makes the moves that push a late round back. Listing them saves nothing and mails nobody.
@@ -77,7 +78,7 @@ The owner has decided these eleven:
 - Answers are held even if the volunteer has accepted, or the invitation's time has passed. "My words" still shows them, and says why they're held and until when. The volunteer can still decline, take a break or leave.
 - An interview's length is 60 minutes by default, and in older data. It's shown with the time.
 - An acceptance stands when the time, length or place changes.
-- A clash is refused with the volunteer's name, and the partner and place of their other interview. Places aren't checked for clashes. An overlap in older data can be accepted, or change place.
+- A clash is refused with the volunteer's name, and the partner and place of their other interview. Places aren't checked for clashes, beyond the rule about a round's slots. An overlap in older data can be accepted, or change place.
 - "Add the next slot" adds one that starts as the latest so far ends, whichever row that's in.
 - A proposal goes down the ranking, and gives each pair the earliest empty slot in which neither has a clash. It skips a pair if:
   - there's no such slot, they can't be invited together, or either ever dropped out of an invitation with the other;
@@ -86,8 +87,8 @@ The owner has decided these eleven:
   - "First-timers only" is on, as it is by default, and either has any open or finished interview;
   - that pair, or either person, has been struck out.
 - Declining, withdrawing and leaving the study are all dropping out. Having an interview canceled or lapse isn't, and nor is it for the partner of someone who drops out.
-- A proposal stays as it is on the screen until the researcher changes something or proposes again. Sending is refused, with each pair and its reason, if any would now be skipped or clash, or its slot has passed or been filled. A change in the ranking's order doesn't stop it. A proposal with no pairs can't be sent.
-- A round is saved by its first sending. Its settings and strike-outs aren't, so "Fill empty slots" starts from the defaults. That fills the slots that haven't passed, and have no open or finished interview.
+- A proposal stays as it is on the screen until the researcher changes something or proposes again. Sending is refused, with each pair and its reason, if any would now be skipped or clash, or its slot has passed, been filled or is in use. A change in the ranking's order doesn't stop it. A proposal with no pairs can't be sent.
+- A round is saved by its first sending. Its settings and strike-outs aren't, so "Fill empty slots" starts from the defaults. That fills the slots that haven't passed, and have no open or finished interview. It skips one that another of the round's open interviews overlaps, and shows it as in use.
 - "Running late" delays one of a round's open interviews that has a time by 1 to 240 whole minutes, 15 by default. The round's other open interviews follow in order of their present start, with ties in slot order, wherever they're held. Each that would start before the previous one now ends moves to that end, until one needn't. Earlier ones, those with no time and those outside the round stay.
 - If a move's new start has passed, or would clash with a volunteer's interview outside the round, the list says so under that move, and none can be made. An old start may have passed.
 - A list of moves stays as it is on the screen until the researcher changes the delay or lists them again. If a confirmation finds that other interviews would move, or from or to other times, it's refused, and the page shows the new list. An acceptance or a new place doesn't stop it.

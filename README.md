@@ -30,8 +30,9 @@ The proofs trust Stet's store, and trust its sign-in to say who is calling and w
 - No answer is given or changed while its owner has an invitation that's awaiting replies, though leaving still erases them.
 - Leaving, or being taken out, erases all of a volunteer's answers and their copies from the tables, and no other volunteer's. Leaving calls off their open interviews. That doesn't cover the store's files, which can have the answers for another day, or a backup or a download.
 - Only a researcher changes expressions, invites, rearranges, cancels, finishes, ticks or writes notes. Only volunteers who aren't on a break are invited.
-- No invitation, and no new time or length, gives a volunteer two open interviews that overlap. Overlaps in older data stay. Nothing stops two pairs from being booked in one place at once.
+- No invitation, and no new time or length, gives a volunteer two open interviews that overlap. Overlaps in older data stay. Places aren't compared, so inviting or rearranging by hand, or a second round, can book two pairs in one place at once.
 - Only a researcher saves a round. Its slots don't overlap, haven't passed when it's saved, and never change. An interview keeps the slot that it was made for, and a round has at most one open or finished interview for each slot and each volunteer.
+- No pair is put in a slot that one of that round's open interviews already overlaps.
 - An interview is only agreed or finished once both have accepted, and only declined if one of them drops out. Once it's over or off, only its ticks and notes change. None is ever deleted.
 - An answer is one that its expression offers, and an answered expression keeps its phrase, its example and its meanings. No new meaning can take the place of one that was chosen.
 
@@ -41,7 +42,7 @@ The proofs trust Stet's store, and trust its sign-in to say who is calling and w
   - They cover a volunteer's three queries and six mutations, and a new one has to be added by hand. That signing in and the researchers' calls tell a volunteer nothing is only tested. Nothing checks how long a reply takes.
 - **A volunteer's lists** (src/invitations.stet). A volunteer is sent all of their own interviews and nobody else's, each with just the phrases on its saved list. The names, plan, stage and ticks that go with it, and whether it's marked as a repeat, are only tested.
 - **The ranking** (src/pairs.stet). It has every pair of available volunteers whose saved answers have a difference, once each, and no other pair, most first. A pair's count is the size of the list that they'd get now. With no search, each page is the right part of that ranking. Which pairs a search finds, the order of ties, and the place, names, phrases and stage on a row are only tested.
-- **Sending a round** (src/sending.stet). It invites exactly the pairs that it's given, at their slots' times with the round's place and length, and changes no other interview. It succeeds exactly when there's at least one pair, no slot or volunteer comes twice, no pair would be skipped or clash, and each one's slot is empty and hasn't passed. A new round's other slots mustn't overlap or have passed either. Which pairs are proposed, and the reasons that a refusal gives, are only tested.
+- **Sending a round** (src/sending.stet). It invites exactly the pairs that it's given, at their slots' times with the round's place and length, and changes no other interview. It succeeds exactly when there's at least one pair, no slot or volunteer comes twice, no pair would be skipped or clash, and each one's slot is empty, hasn't passed and isn't overlapped by one of the round's open interviews. A new round's other slots mustn't overlap or have passed either. Which pairs are proposed, and the reasons that a refusal gives, are only tested.
 - **Pushing a round back** (src/delays.stet). A confirmation makes exactly the moves that it's given, and changes only those starts. The late interview moves by its delay, and any others are open interviews of the same round, which move to later times. It succeeds exactly when those are the moves that would be listed now, and none starts in the past, double-books a volunteer or ends too far ahead to be saved. That the list has the right later interviews, at the right times, is only tested, though each step of working it out is proved (src/knock_on.stet).
 - **Roles** (src/people.stet). Only `give_role` changes an account's role. It only makes a researcher or an admin at an admin's request, and never of someone who is a volunteer or has ever been invited to talk. That ADMIN_EMAIL can't promote a volunteer is only tested.
 - **Valid requests work.** Answering, inviting, accepting, declining, ticking, taking a break, leaving and taking out each succeed exactly when they're allowed, and save what was asked. Answering is refused while an invitation is awaiting replies. Inviting is refused if the pair has an open interview, has nothing to discuss or has both accepted before, or if the time has passed or clashes. Declining is refused from a screen that shows an earlier stage, and enrolling is refused without the declaration of age. That enrolling and the other mutations ever succeed is only tested.

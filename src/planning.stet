@@ -35,6 +35,10 @@ pub fn Planner.is_filled(self, db: State, start: Moment) -> Bool {
   @round_id is some(round_id) and db.is_filled(Slot { round_id, start })
 }
 
+pub fn Planner.is_in_use(self, db: State, start: Moment) -> Bool {
+  @round_id is some(round_id) and db.is_in_use(round_id, @round.plan_at(start))
+}
+
 pub fn Planner.person_refusal(self, db: State, staff: Staff, id: Text) -> Text? {
   spec is_first_timer = every key: Text {
     if db.interviews.row(key) is some(saved) and saved.has_guest(id) {
@@ -96,8 +100,8 @@ pub fn Planner.pair_refusal(self, db: State, staff: Staff, a: Text, b: Text) -> 
 
 pub data ProposedPair { first: Named, second: Named, differences: Int }
 
-// Only a saved round has slots that are filled or have passed.
-pub type SlotUse = proposed(ProposedPair) | empty | filled | passed
+// Only a saved round has slots that are filled, have passed or are in use.
+pub type SlotUse = proposed(ProposedPair) | empty | filled | passed | in_use
 
 pub data ProposedSlot { start: Moment, use: SlotUse }
 
@@ -117,6 +121,8 @@ export query propose(
       :filled
     } else if start < now {
       :passed
+    } else if planner.is_in_use(db, start) {
+      :in_use
     } else {
       :empty
     },

@@ -23,6 +23,7 @@ pub fn proposed(study: Study, settings: Settings, target: Target = the_round()) 
       :empty => "empty"
       :filled => "filled"
       :passed => "passed"
+      :in_use => "in use"
     }
 
     "{"{slot.start}"[11..16]} {use}"

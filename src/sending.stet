@@ -234,7 +234,7 @@ fn refusal(planner: Planner, db: State, staff: Staff, now: Moment, booking: Book
     == (planner.round.slots.has(booking.start)
       and booking.start >= now
       and not (planner.round_id is some(round_id)
-        and db.is_filled(Slot { round_id, start: booking.start }))
+        and (db.is_filled(Slot { round_id, start: booking.start }) or db.is_in_use(round_id, plan)))
       and planner.pair_refusal(db, staff, booking.first_id, booking.second_id) is none
       and every id in [booking.first_id, booking.second_id] {
         planner.person_refusal(db, staff, id) is none and db.clash(id, plan) is none
@@ -244,6 +244,10 @@ fn refusal(planner: Planner, db: State, staff: Staff, now: Moment, booking: Book
   if not planner.round.slots.has(start) { return "The round has no such slot." }
   if start < now { return "Their slot has passed." }
   if planner.is_filled(db, start) { return "Their slot has been filled." }
+  if planner.is_in_use(db, start) {
+    return "Their slot is in use, since another of this round's interviews overlaps it."
+  }
+
   if planner.pair_refusal(db, staff, first_id, second_id) is some(reason) { return reason }
   if planner.person_refusal(db, staff, first_id) is some(reason) { return reason }
   if planner.person_refusal(db, staff, second_id) is some(reason) { return reason }

@@ -222,6 +222,7 @@ view SlotLine(slot: ProposedSlot, addresses: Map<Text, Text>, on.strike: Struck)
     :empty => <p class="muted">"Empty"</p>
     :filled => <p class="muted">"Already filled"</p>
     :passed => <p class="muted">"Empty, and has passed"</p>
+    :in_use => <p class="muted">"In use: another of this round's interviews overlaps it"</p>
   }
 }
 
