@@ -116,8 +116,28 @@ export mutation cancel(staff: Staff, edit db: State, id: Text, seen: Seen<Stage>
   db.interviews.put(id, canceled)
 }
 
-export mutation finish(staff: Staff, edit db: State, id: Text) {
+export mutation finish(staff: Staff, edit db: State, edit tx: Tx, id: Text) {
+  claim succeeds
+    == ((old db).interviews.row(id) is some(was) and may_finish(old db, tx.now, id, was))
+
+  // Only its stage changes, so its list, ticks and notes stay, and erased answers stay erased.
+  claim if succeeds {
+    (old db).interviews.row(id) is some(was)
+      and db.interviews.row(id) == Interview { ..was, stage: :finished }
+      and db.interviews.differs_only_at((old db).interviews, id)
+      and identical(db, State { ..old db, interviews: db.interviews })
+  }
+
   db.interviews.put(id, access.interview(db, staff, id).finished())
+}
+
+spec fn may_finish(db: State, now: Moment, id: Text, saved: Interview) -> Bool {
+  saved.both_accepted() and match saved.stage {
+    :invited | :agreed => true
+    :finished | :lapsed => false
+    :declined | :canceled => (saved.plan.starts_at is none or saved.plan.has_passed(now))
+      and not db.has_rival_in_round(id, saved)
+  }
 }
 
 fn check_time(plan: Plan, now: Moment) {

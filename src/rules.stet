@@ -334,16 +334,18 @@ inline fn round_rules(before: State, after: State, edit tx: Tx) {
   )
   proved require kept_slots
 
-  // Only a new interview could break this, since one that's off is never reopened, and a guest is
-  // never replaced.
+  // Only a new interview could break this, or one that's finished after it was off, since none is
+  // reopened, and a guest is never replaced.
   kept_one_each = tx.keeps_rule(
     "a round has at most one open or finished interview for each slot and each volunteer",
-    after.slots.all_changes(before.slots, (id, _, saved) => {
-      (some(slot), some(new)) = (saved, after.interviews.get(id)) else return true
-      not after.is_filled(slot, id)
-        and not after.is_booked_in(slot.round_id, new.first.id, id)
-        and not after.is_booked_in(slot.round_id, new.second.id, id)
-    }),
+    after.slots.all_changes(before.slots, (id, _, _) => {
+      new = after.interviews.get(id) else return true
+      not after.has_rival_in_round(id, new)
+    })
+      and after.interviews.all_changes(before.interviews, (id, was, saved) => {
+        (some(earlier), some(new)) = (was, saved) else return true
+        not (is_finished_after_all(earlier, new) and after.has_rival_in_round(id, new))
+      }),
   )
   proved require kept_one_each
 
@@ -400,17 +402,28 @@ inline fn progress_rules(before: State, after: State, edit tx: Tx) {
   proved require kept_interviews
 
   kept_closed = tx.keeps_rule(
-    "once an interview is over or off, only its ticks change",
+    "once an interview is over or off, only its ticks change, unless it's finished after all",
     after.interviews.all_changes(before.interviews, (_, was, now) => {
       (some(earlier), some(new)) = (was, now) else return true
       earlier.stage is :invited | :agreed
-        or (new.stage == earlier.stage
+        or ((new.stage == earlier.stage or is_finished_after_all(earlier, new))
           and new.plan == earlier.plan
           and new.first == earlier.first
           and new.second == earlier.second)
     }),
   )
   proved require kept_closed
+
+  changed_at = tx.now
+  kept_started = tx.keeps_rule(
+    "an interview that's off is only finished once its start has passed, or if it has none",
+    after.interviews.all_changes(before.interviews, (_, was, now) => {
+      (some(earlier), some(new)) = (was, now) else return true
+      start = earlier.plan.starts_at else return true
+      not is_finished_after_all(earlier, new) or start < changed_at
+    }),
+  )
+  proved require kept_started
 
   kept_plans = tx.keeps_rule(
     "only a researcher rearranges an interview",
@@ -438,6 +451,10 @@ inline fn progress_rules(before: State, after: State, edit tx: Tx) {
     }),
   )
   proved require kept_stages
+}
+
+fn is_finished_after_all(was: Interview, now: Interview) -> Bool {
+  was.stage is :declined | :canceled and now.stage is :finished
 }
 
 fn is_proper_step(was: Interview, now: Interview, by_researcher: Bool) -> Bool {

@@ -216,6 +216,15 @@ pub fn State.is_booked_in(self, round_id: Text, volunteer_id: Text, own_id: Text
   })
 }
 
+// Whether the slot of the interview that has this id, or either of its pair, has another open or
+// finished interview in its round.
+pub fn State.has_rival_in_round(self, id: Text, saved: Interview) -> Bool {
+  slot = @slots.get(id) else return false
+  @is_filled(slot, id)
+    or @is_booked_in(slot.round_id, saved.first.id, id)
+    or @is_booked_in(slot.round_id, saved.second.id, id)
+}
+
 // Whether one of a round's open interviews overlaps `plan`, wherever it's held and whichever slot
 // it was made for.
 pub fn State.is_in_use(self, round_id: Text, plan: Plan) -> Bool {

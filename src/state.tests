@@ -274,6 +274,30 @@ test "once an interview is over or off, only its ticks change" {
   expect broken_by_saving("rae", "finished", agreed().finished().with_tick("salty", true)) == ""
 }
 
+// Saves `saved` under this id first.
+fn broken_by_finishing(db: State, user_id: Str, id: Str, saved: Interview) -> Text {
+  var before = copy db
+  before.interviews.put(id, saved)
+  broken_from(before, user_id, it => it.interviews.put(id, Interview { ..saved, stage: :finished }))
+}
+
+fn called_off(saved: Interview) -> Interview { each(saved.canceled(), saved.declined_by("ann")) }
+
+test "only a researcher finishes an interview that's off, and only one that both accepted" {
+  (db, rule) = (sample_state(), "a stage follows")
+  expect broken_by_finishing(db, "rae", "agreed", called_off(agreed())) == ""
+  expect broken_by_finishing(db, "ann", "agreed", called_off(agreed())).contains(rule)
+  expect broken_by_finishing(db, "rae", "halfway", called_off(halfway())).contains(rule)
+  expect broken_by_finishing(db, "rae", "lapsed", closed()[3]).contains("over or off")
+}
+
+test "an interview that's off is only finished once its start has passed" {
+  starts_at = Moment.epoch() + each(-1s, 0s, 1s)
+  off = called_off(Interview { ..agreed(), plan: Plan { ..in_room_four, starts_at } })
+  broken = broken_by_finishing(sample_state(), "rae", "agreed", off)
+  expect if starts_at < Moment.epoch() { broken == "" } else { broken.contains("start has passed") }
+}
+
 test "only a researcher rearranges an interview" {
   moved = Interview { ..agreed(), plan: in_the_cafe }
   expect broken_by_saving("rae", "agreed", moved) == ""
@@ -449,6 +473,28 @@ test "a round has at most one open or finished interview for each slot and each 
     invite_to_slot(edit db, "bo", "di", "10:00")
     invite_to_slot(edit db, first, second, clock)
   }).contains("at most one")
+}
+
+test "finishing one that's off gives no slot or volunteer a second interview in its round" {
+  var before = with_a_round(), stage = each(Stage.all)
+  before.slots.put("agreed", Slot { round_id: "round", start: friday("10:00") })
+  (first, second, clock, is_rival) = each(
+    ("ed", "fay", "10:00", true),
+    ("ann", "ed", "10:45", true),
+    ("ed", "cy", "10:45", true),
+    ("ed", "fay", "10:45", false),
+  )
+  put_in_slot(edit before, "other", clock, Interview {
+    ..Interview(first, second, in_room_four),
+    stage,
+  })
+
+  broken = broken_by_finishing(before, "rae", "agreed", called_off(agreed()))
+  expect if is_rival and stage is :invited | :agreed | :finished {
+    broken.contains("at most one")
+  } else {
+    broken == ""
+  }
 }
 
 test "nobody is put in a slot that one of its round's open interviews overlaps" {
