@@ -51,7 +51,7 @@ The owner has decided these eleven:
 - Each item on a list keeps a copy of both answers for the researchers, until its owner leaves or is taken out.
 - Only a researcher ticks off an expression, and only one that's on the list.
 - Only a researcher rearranges, cancels or finishes an interview, and only one that both have accepted is finished.
-- An interview that's over or off is never reopened or rearranged, and no invitation is ever deleted.
+- An interview that's over or off is never reopened or rearranged, and no invitation is ever deleted. Apart from ticks and notes, its one change is that a declined or canceled one can be finished, once its start has passed or if it has no time. A lapsed one can't.
 - Every interview has a length of 5 to 480 whole minutes. Changing it is rearranging.
 - No invitation, and no new time or length, puts a volunteer in two open interviews that overlap, even when researchers act at once. One may start as another ends, and one with no time never clashes. Overlaps in older data stay.
 
@@ -93,6 +93,7 @@ The owner has decided these eleven:
 - If a move's new start has passed, or would clash with a volunteer's interview outside the round, the list says so under that move, and none can be made. An old start may have passed.
 - A list of moves stays as it is on the screen until the researcher changes the delay or lists them again. If a confirmation finds that other interviews would move, or from or to other times, it's refused, and the page shows the new list. An acceptance or a new place doesn't stop it.
 - Either of a pair can withdraw, and a researcher can cancel, until the interview is finished. If both have accepted, the page first says that it's final for the pair, and that a researcher can rearrange it instead. It says so before leaving or disabling too, since those call off interviews.
+- Before a declined or canceled interview is finished, the researcher confirms that it was held. It's refused, with the reason, if its slot or either volunteer now has another open or finished interview in its round. It then counts as finished everywhere. Nobody is mailed, its list, ticks and notes stay, and erased answers stay erased. Its screen still says who withdrew.
 - A pair who have both accepted stay in the ranking, and their screen says why they can't be invited.
 - Repeat lists in older data stay. A repeat invitation that's still waiting says why it can't be accepted, and can be declined or canceled.
 - "Hide meanings" hides what a named person chose on every screen, and stays on in that browser until it's switched off. It hides the notes too, with a line saying so, and any message that quotes unsaved text. Switching it loses nothing that was typed.

@@ -1,6 +1,6 @@
 # Same Word, Different Meaning
 
-An interview matcher for slang research. A researcher lists expressions, and adult volunteers say what they mean by each. The app ranks pairs by how many expressions they both use differently, and the researcher invites a pair to talk. Once both accept, they get a fixed list to discuss, without each other's meanings, and the researcher ticks off what they cover. A pair only ever gets one list, since two could give their meanings away. For the same reason, a volunteer's answers are held while they have an invitation that's awaiting replies.
+An interview matcher for slang research. A researcher lists expressions, and adult volunteers say what they mean by each. The app ranks pairs by how many expressions they both use differently, and the researcher invites a pair to talk. Once both accept, they get a fixed list to discuss, without each other's meanings, and the researcher ticks off what they cover and marks the interview as finished, even if it was called off after it was held. A pair only ever gets one list, since two could give their meanings away. For the same reason, a volunteer's answers are held while they have an invitation that's awaiting replies.
 
 A researcher can also plan a round of up to 50 slots. The app proposes pairs from the ranking, one confirmation invites them all, and slots that fall empty can be filled later. When an interview overruns, "Running late" lists the interviews that would have to move, and one confirmation moves them all. Nobody is booked for two interviews at once.
 
@@ -33,7 +33,7 @@ The proofs trust Stet's store, and trust its sign-in to say who is calling and w
 - No invitation, and no new time or length, gives a volunteer two open interviews that overlap. Overlaps in older data stay. Places aren't compared, so inviting or rearranging by hand, or a second round, can book two pairs in one place at once.
 - Only a researcher saves a round. Its slots don't overlap, haven't passed when it's saved, and never change. An interview keeps the slot that it was made for, and a round has at most one open or finished interview for each slot and each volunteer.
 - No pair is put in a slot that one of that round's open interviews already overlaps.
-- An interview is only agreed or finished once both have accepted, and only declined if one of them drops out. Once it's over or off, only its ticks and notes change. None is ever deleted.
+- An interview is only agreed or finished once both have accepted, and only declined if one of them drops out. Once it's over or off, only its ticks and notes change, except that a declined or canceled one can be finished if its start has passed or it has no time. None is ever deleted.
 - An answer is one that its expression offers, and an answered expression keeps its phrase, its example and its meanings. No new meaning can take the place of one that was chosen.
 
 ### Proved of particular calls
@@ -44,6 +44,7 @@ The proofs trust Stet's store, and trust its sign-in to say who is calling and w
 - **The ranking** (src/pairs.stet). It has every pair of available volunteers whose saved answers have a difference, once each, and no other pair, most first. A pair's count is the size of the list that they'd get now. With no search, each page is the right part of that ranking. Which pairs a search finds, the order of ties, and the place, names, phrases and stage on a row are only tested.
 - **Sending a round** (src/sending.stet). It invites exactly the pairs that it's given, at their slots' times with the round's place and length, and changes no other interview. It succeeds exactly when there's at least one pair, no slot or volunteer comes twice, no pair would be skipped or clash, and each one's slot is empty, hasn't passed and isn't overlapped by one of the round's open interviews. A new round's other slots mustn't overlap or have passed either. Which pairs are proposed, and the reasons that a refusal gives, are only tested.
 - **Pushing a round back** (src/delays.stet). A confirmation makes exactly the moves that it's given, and changes only those starts. The late interview moves by its delay, and any others are open interviews of the same round, which move to later times. It succeeds exactly when those are the moves that would be listed now, and none starts in the past, double-books a volunteer or ends too far ahead to be saved. That the list has the right later interviews, at the right times, is only tested, though each step of working it out is proved (src/knock_on.stet).
+- **Finishing** (src/interviews.stet). It changes only that interview's stage. It succeeds exactly when both have accepted, and the interview is either open, or declined or canceled with no start still ahead and no other open or finished interview for its slot or its pair in its round. That it mails nobody, the reasons that a refusal gives, and that the page first asks whether it was held are only tested.
 - **Roles** (src/people.stet). Only `give_role` changes an account's role. It only makes a researcher or an admin at an admin's request, and never of someone who is a volunteer or has ever been invited to talk. That ADMIN_EMAIL can't promote a volunteer is only tested.
 - **Valid requests work.** Answering, inviting, accepting, declining, ticking, taking a break, leaving and taking out each succeed exactly when they're allowed, and save what was asked. Answering is refused while an invitation is awaiting replies. Inviting is refused if the pair has an open interview, has nothing to discuss or has both accepted before, or if the time has passed or clashes. Declining is refused from a screen that shows an earlier stage, and enrolling is refused without the declaration of age. That enrolling and the other mutations ever succeed is only tested.
 

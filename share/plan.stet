@@ -41,3 +41,5 @@ pub type Stage = invited | agreed | finished | declined | canceled | lapsed
 pub fn Stage.is_open(self) -> Bool { self is :invited | :agreed }
 
 pub fn Stage.is_open_or_finished(self) -> Bool { self is :invited | :agreed | :finished }
+
+pub fn Stage.is_called_off(self) -> Bool { self is :declined | :canceled }

@@ -1,11 +1,22 @@
 // Marking an interview as finished after it has been called off.
-import server/scenarios { wait }
+import calls { Edit, Seen }
+import tasks
+import test_tabs { css }
+import server/scenarios { kill, start, wait }
+import ../share/plan { Stage }
+import ./account { signed_in }
+import ./checklist { key_of }
 import ./delays { Morning }
-import ./interview { friday }
+import ./interview { booked, friday, round_at }
 import ./interviews
-import ./invitations { accept_newest, newest_invitation }
+import ./invitations { accept_newest, decline_newest, newest_invitation }
 import ./main { play }
+import ./people { invited }
+import ./planning { Settings, anyone }
+import ./sample_study { Study }
+import ./sending { Booking, mails_from, refused }
 import ./volunteering
+import ./rounds
 
 with scenarios
 
@@ -24,5 +35,159 @@ test "an interview that was held can be marked as finished after Bo has left the
     morning.study.bo.send(Server.volunteering.leave())
     morning.study.admin.send(Server.interviews.finish(morning.ann_bo))
     expect newest_invitation(morning.study.ann).stage is :finished
+  })
+}
+
+type WayOff = leaving | withdrawing | disabling | canceling
+
+test "it then counts as finished everywhere, mails nobody, and keeps its list, ticks and notes"
+    with test_tabs {
+  play(() => {
+    (morning, way) = (morning_with_ann_and_bo_agreed(), each(WayOff.all))
+    (study, id) = (copy morning.study, copy morning.ann_bo)
+    (ann, bo) = (study.id("Ann"), study.id("Bo"))
+    wait_until("11:00")
+    for phrase in ["salty", "bet"] {
+      study.admin.send(Server.checklist.set_covered(key_of(study, id, phrase), true))
+    }
+
+    _ = study.admin.send(Server.checklist.save_notes(id, Edit.of("", "Lively.")))
+    match way {
+      :leaving => study.bo.send(Server.volunteering.leave())
+      :withdrawing => decline_newest(study.bo)
+      :disabling => study.admin.send(Server.people.set_disabled(bo, true))
+      :canceling => study.admin.send(Server.interviews.cancel(id, Seen.of(Stage.agreed)))
+    }
+
+    tab = study.admin.open_tab("/interviews/{id}")
+    tab.click("Mark as finished")
+    expect tab.has_text(css("dialog"), "only finish it if they did talk")
+    expect newest_invitation(study.ann).stage.is_called_off()
+    expect mails_from(() => tab.click("Yes, finish")).sum() == 0
+
+    his = if way is :leaving {
+      ["", "", "", ""]
+    } else {
+      ["crude", "I doubt it", "deserted", "excellent"]
+    }
+
+    for _ in 0..2 {
+      expect tab.texts(css(".stage")) == ["Finished"] and not tab.is_visible("Mark as finished")
+      expect tab.is_visible("2 of 4 covered") and tab.value("Notes") == "Lively."
+      rows = study.admin.get("/downloads/interviews.csv").body.lines().map(line => Text(line))
+      expect rows.filter(row => row.starts_with(id)) == [
+        "{id},finished,salty,{ann},bitter,{bo},{his[0]},yes",
+        "{id},finished,bet,{ann},okay,{bo},{his[1]},yes",
+        "{id},finished,dead,{ann},hilarious,{bo},{his[2]},no",
+        "{id},finished,extra,{ann},dramatic,{bo},{his[3]},no",
+      ]
+      expect study.ann.open_tab("/my-interviews").is_visible("Thank you for taking part.")
+      expect study.admin.send(Server.rounds.one(morning.round_id)).slots[0].is_filled
+
+      booking = Booking { start: friday("15:00"), first_id: ann, second_id: study.id("Cy") }
+      sending = Server.sending.send(:new(round_at(["15:00"])), Settings {}, [booking])
+      expect refused(study, sending)[1]
+        == "Ann has an open or finished interview, so isn't a first-timer."
+      kill()
+      start([])
+      tab.reload()
+    }
+  })
+}
+
+// Returns why it's refused, once it has seen that nothing was saved or mailed.
+fn refusal_to_finish(study: Study, id: Text) -> Text {
+  [reason] = refused(study, Server.interviews.finish(id)) else panic("it has one reason")
+  reason
+}
+
+test "one that's off isn't finished before its start, by a volunteer, or twice" with test_tabs {
+  play(() => {
+    morning = morning_with_ann_and_bo_agreed()
+    (study, finishing) = (copy morning.study, Server.interviews.finish(morning.ann_bo))
+    wait_until("09:00")
+    decline_newest(study.bo)
+    wait_until("09:30")
+    tab = study.admin.open_tab("/interviews/{morning.ann_bo}")
+    tab.click("Mark as finished")
+    tab.click("Yes, finish")
+    expect tab.screen().contains("its start hasn't passed")
+    expect tab.texts(css(".stage")) == ["Declined"]
+    tab.close()
+
+    wait_until("11:00")
+    expect study.ann.send(finishing) fails e and e.kind is :forbidden
+    study.admin.send(finishing)
+    expect refusal_to_finish(study, morning.ann_bo).contains("already been held")
+  })
+}
+
+test "one with no time is finished at once, unless it lapsed or wasn't accepted by both"
+    with test_tabs {
+  play(() => {
+    study = Study.of_six()
+    held = study.agree_ann_and_bo()
+    decline_newest(study.bo)
+    study.admin.send(Server.interviews.finish(held))
+
+    lapsed = study.invite("Bo", "Fay")
+    accept_newest(study.bo)
+    study.while_retired(["salty"], () => accept_newest(signed_in("Fay")))
+    halfway = study.invite("Ann", "Cy", booked("10:00"))
+    accept_newest(study.ann)
+    decline_newest(each(study.ann, study.cy))
+    wait_until("11:00")
+    for (id, why) in [(lapsed, "has lapsed"), (halfway, "before both had accepted")] {
+      expect refusal_to_finish(study, id).contains(why)
+      expect not study.admin.open_tab("/interviews/{id}").is_visible("Mark as finished")
+    }
+  })
+}
+
+// Bo has withdrawn from his talk with Ann, and Ed & Fay are canceled.
+fn morning_with_two_off() -> Morning {
+  morning = morning_with_ann_and_bo_agreed()
+  decline_newest(morning.study.bo)
+  morning.study.admin.send(Server.interviews.cancel(morning.ed_fay, Seen.of(Stage.invited)))
+  morning
+}
+
+fn filling(morning: Morning, clock: Str, first: Str, second: Str) -> calls.ExportCall<Text> {
+  (first_id, second_id) = (morning.study.id(first), morning.study.id(second))
+  booking = Booking { start: friday(clock), first_id, second_id }
+  Server.sending.send(:saved(morning.round_id), anyone, [booking])
+}
+
+test "one that's off isn't finished while its slot or either of its pair has another in its round" {
+  play(() => {
+    morning = morning_with_two_off()
+    study = copy morning.study
+    (clock, partner, why) = each(
+      ("10:00", "Fay", "Its slot now has another open or finished interview."),
+      ("12:00", "Ann", "Ann now has another open or finished interview in this round."),
+    )
+    _ = study.admin.send(filling(morning, clock, "Ed", partner))
+    _ = study.invite("Bo", "Di", booked("14:00"))  // This isn't in the round, so it doesn't count.
+    wait_until("11:00")
+    expect refusal_to_finish(study, morning.ann_bo) == why
+
+    decline_newest(signed_in("Ed"))
+    study.admin.send(Server.interviews.finish(morning.ann_bo))
+  })
+}
+
+test "of finishing Ann's interview and giving her another slot at once, just one is done" {
+  play(() => {
+    morning = morning_with_two_off()
+    (study, rae) = (copy morning.study, invited("rae", :researcher).0)
+    wait_until("11:00")
+    requests = [
+      study.admin.new_call(Server.interviews.finish(morning.ann_bo)),
+      rae.new_call(filling(morning, "12:00", "Ann", "Ed")),
+    ]
+    replies = simulate(only: [], () => tasks.map_index(2, i => requests[i].send()))
+    expect replies.map(reply => reply.status()).sorted() == [200, 400]
+    expect study.ann.send(Server.invitations.mine()).map(it => it.stage)
+      == if replies[0].status() == 200 { [Stage.finished] } else { [Stage.invited, :declined] }
   })
 }

@@ -100,9 +100,15 @@ pub fn Interview.canceled(self) -> Interview {
   Interview { ..self, stage: :canceled }
 }
 
+// One that's declined or canceled may have been held first, as when someone leaves the study just
+// after their talk.
 pub fn Interview.finished(self) -> Interview {
-  @check_open()
-  if not @both_accepted() { fail calls.invalid("Both volunteers have to accept first.") }
+  if not @stage.is_called_off() { @check_open() }
+  if not @both_accepted() {
+    if @stage.is_open() { fail calls.invalid("Both volunteers have to accept first.") }
+    fail calls.invalid("This was called off before both had accepted, so it can't be finished.")
+  }
+
   Interview { ..self, stage: :finished }
 }
 

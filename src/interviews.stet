@@ -128,7 +128,34 @@ export mutation finish(staff: Staff, edit db: State, edit tx: Tx, id: Text) {
       and identical(db, State { ..old db, interviews: db.interviews })
   }
 
-  db.interviews.put(id, access.interview(db, staff, id).finished())
+  saved = access.interview(db, staff, id)
+  finished = saved.finished()
+  if saved.stage.is_called_off() {
+    if saved.plan.starts_at is not none and not saved.plan.has_passed(tx.now) {
+      fail calls.invalid(
+        "This was called off, and its start hasn't passed, so it can't have been held."
+      )
+    }
+
+    check_no_rival(db, id, saved)
+  }
+
+  db.interviews.put(id, finished)
+}
+
+// Calling an interview off freed its slot and its pair, which its round may have used since.
+fn check_no_rival(db: State, id: Text, saved: Interview) {
+  slot = db.slots.get(id) else return
+  if db.is_filled(slot, id) {
+    fail calls.invalid("Its slot now has another open or finished interview.")
+  }
+
+  for guest_id in [saved.first.id, saved.second.id] {
+    if db.is_booked_in(slot.round_id, guest_id, id) {
+      name = name_of(db, guest_id)
+      fail calls.invalid("{name} now has another open or finished interview in this round.")
+    }
+  }
 }
 
 spec fn may_finish(db: State, now: Moment, id: Text, saved: Interview) -> Bool {

@@ -21,7 +21,7 @@ view InterviewScreen(id: Text) at "/interviews/{id}" in Shell {
       <p><StageBadge stage={@summary.stage}/></p>
     </hgroup>
     <HideMeaningsSwitch/>
-    if @summary.stage is :agreed { <FinishButton summary={@summary}/> }
+    if could_have_been_held(@summary) { <FinishButton summary={@summary}/> }
   </header>
   if @list.needs_new_time and not @list.is_repeat {
     <p class="alert warning">
@@ -41,10 +41,23 @@ view InterviewScreen(id: Text) at "/interviews/{id}" in Shell {
   </div>
 }
 
+// If one that's off can't be finished yet, or any more, pressing the button says why.
+fn could_have_been_held(summary: Summary) -> Bool {
+  summary.stage is :agreed
+    or (summary.stage.is_called_off()
+      and summary.first.has_accepted
+      and summary.second.has_accepted)
+}
+
 view FinishButton(summary: Summary) {
   fn finish() {
-    detail =
+    var detail =
       "{summary.covered} of {summary.listed} covered. You can still change the ticks afterward."
+    if summary.stage.is_called_off() {
+      detail =
+        "It was called off, so only finish it if they did talk. This can't be undone. {detail}"
+    }
+
     if await dialog.confirm(
       "Has this interview been held?",
       detail: detail,
@@ -54,7 +67,9 @@ view FinishButton(summary: Summary) {
     }
   }
 
-  <button class="primary" on.click={await finish()}>"Mark as finished"</button>
+  <button class.primary={summary.stage is :agreed} on.click={await finish()}>
+    "Mark as finished"
+  </button>
 }
 
 view NoList(list: Checklist) {
