@@ -7,6 +7,7 @@ import ./account { sign_in_by_form }
 import ./answers { choose, question_about }
 import ./invitations { accept_newest, decline_newest, newest_invitation }
 import ./main { play }
+import ./people { invited }
 import ./sample_study { Study }
 
 with scenarios
@@ -265,6 +266,20 @@ test "whatever happens to unsaved notes, no text of them shows until the switch 
     expect not tab.screen().contains("Secret")
     tab.click("Hide meanings")
     expect tab.screen().contains("Secret two")
+  })
+}
+
+test "hidden notes aren't quoted to a researcher who has just been made a volunteer"
+    with test_tabs {
+  play(() => {
+    (study, (rae, rae_id)) = (Study.of_three_words(), invited("rae", :researcher))
+    tab = rae.open_tab("/interviews/{study.agree_ann_and_cy()}")
+    tab.type("Notes", "Cy means pricey")
+    tab.click("Hide meanings")
+    study.admin.send(Server.people.set_role(rae_id, :volunteer))
+    wait(20s)
+    expect tab.screen().contains("You don't have permission")
+    expect not tab.screen().contains("Cy means pricey")
   })
 }
 
