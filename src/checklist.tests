@@ -1,9 +1,9 @@
 import calls { Seen }
 import tasks
-import test_tabs { css }
-import server/scenarios { wait }
+import test_tabs { BrowserTab, css }
+import server/scenarios { TestClient, becomes_true, wait }
 import ../share/plan { Stage }
-import ./account { sign_in_by_form }
+import ./account { sign_in_by_form, signed_in }
 import ./answers { choose, question_about }
 import ./invitations { accept_newest, decline_newest, newest_invitation }
 import ./main { play }
@@ -280,6 +280,76 @@ test "hidden notes aren't quoted to a researcher who has just been made a volunt
     wait(20s)
     expect tab.screen().contains("You don't have permission")
     expect not tab.screen().contains("Cy means pricey")
+  })
+}
+
+type Unsaved = typed | being_sent | failed | clashing
+
+type Replacement =
+  | demoted
+  | disabled
+  | password_changed
+  | no_such_address
+  | no_such_interview
+  | visitors_screen
+  | dialog_elsewhere
+
+// Returns the tab of a researcher who has "Secret one" unsaved in some notes, and the switch on.
+fn tab_with_hidden_notes(study: Study, researcher: TestClient, unsaved: Unsaved) -> BrowserTab {
+  id = study.agree_ann_and_cy()
+  tab = researcher.open_tab("/interviews/{id}")
+  tab.type("Notes", "Secret one")
+  match unsaved {
+    :typed => {}
+    :being_sent => tab.set_network(:late_request(3s))
+    :failed => tab.set_network(:offline)
+    :clashing => _ = study.admin.send(Server.checklist.save_notes(id, Edit.of("", "Secret two")))
+  }
+
+  if unsaved is not :typed { tab.click("Save notes") }
+  if unsaved is :failed { wait(1m) }
+  tab.set_network(:ok)
+  tab.click("Hide meanings")
+  tab
+}
+
+test "whatever takes the screen's place, unsaved notes stay hidden while the switch is on"
+    with test_tabs {
+  set_time_limit(5m)
+  play(() => {
+    (study, (rae, rae_id)) = (Study.of_three_words(), invited("rae", :researcher))
+    tab = tab_with_hidden_notes(study, rae, each(Unsaved.all))
+    always(
+      () => not tab.screen().contains("Secret"),
+      () => {
+        match each(Replacement.all) {
+          :demoted => study.admin.send(Server.people.set_role(rae_id, :volunteer))
+          :disabled => study.admin.send(Server.people.set_disabled(rae_id, true))
+          :password_changed =>
+            signed_in("rae").send(Server.account.change_password("a-password", "another-password"))
+          :no_such_address => tab.visit("/nowhere")
+          :no_such_interview => tab.visit("/interviews/unknown")
+          :visitors_screen => tab.visit("/forgot-password")
+          :dialog_elsewhere => {
+            tab.click("People")
+            expect becomes_true(10s, () => tab.is_visible("Invite someone"))
+            tab.click("Invite someone")
+          }
+        }
+
+        wait(8s)
+        if each(true, false) { tab.reload() }
+        if tab.is_visible("Go to the start") {
+          tab.click("Go to the start")
+        } else {
+          tab.visit("/")
+        }
+
+        wait(1s)
+        tab.back()
+        wait(1s)
+      },
+    )
   })
 }
 
