@@ -96,8 +96,8 @@ The owner has decided these eleven:
 - Before a declined or canceled interview is finished, the researcher confirms that it was held. It's refused, with the reason, if its slot or either volunteer now has another open or finished interview in its round. It then counts as finished everywhere. Nobody is mailed, its list, ticks and notes stay, and erased answers stay erased. Its screen still says who withdrew.
 - A pair who have both accepted stay in the ranking, and their screen says why they can't be invited.
 - Repeat lists in older data stay. A repeat invitation that's still waiting says why it can't be accepted, and can be declined or canceled.
-- "Hide meanings" hides what a named person chose on every screen, and stays on in that browser until it's switched off. It hides the notes too, with a line saying so, and any message that quotes unsaved text. Switching it loses nothing that was typed.
-- Unsaved notes are kept on the researcher's device until they're saved or discarded, or the researcher signs out.
+- "Hide meanings" hides what a named person chose on every screen, and stays on in that browser until it's switched off. It hides the notes too, with a line saying so, and any message that quotes unsaved text, whatever takes the screen's place and whoever is then signed in. Switching it loses nothing that was typed.
+- Unsaved notes are kept on the researcher's device until they're saved or discarded. Signing out erases them, and they may be erased once the session has ended in any other way, since devices get shared.
 - If a volunteer's name differs from any other account's only in case or spacing, researchers see their address beside it in the ranking, the list of interviews, a proposal, a round, a list of moves, and the screens of a pair and an interview. "Hide meanings" hides it on those last two. Searches go by names, and not addresses.
 - Spacing is the kind and number of spaces between words, so "Jo  Ann" is the same as "Jo Ann", and "JoAnn" isn't.
 - Ticks and notes can be changed after an interview is over. The pair see the ticks.

@@ -353,6 +353,22 @@ test "whatever takes the screen's place, unsaved notes stay hidden while the swi
   })
 }
 
+test "a hidden quote stays hidden on going back to a screen that has no frame" with test_tabs {
+  play(() => {
+    (study, (rae, rae_id)) = (Study.of_three_words(), invited("rae", :researcher))
+    _ = study.agree_ann_and_cy()
+    tab = rae.open_tab("/nowhere")
+    for link in ["Go to the start", "Interviews", "Ann & Cy"] { tab.click(link) }
+    tab.type("Notes", "Secret one")
+    tab.click("Hide meanings")
+    study.admin.send(Server.people.set_role(rae_id, :volunteer))
+    wait(8s)
+    for _ in 0..3 { tab.back() }
+    expect tab.address() == "/nowhere" and not tab.screen().contains("Secret")
+    expect tab.screen().contains("A message about unsaved text is hidden")
+  })
+}
+
 test "unsaved notes don't stay on the device after signing out" with test_tabs {
   play(() => {
     study = Study.of_three_words()

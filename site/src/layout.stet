@@ -21,6 +21,9 @@ pub view Layout(children: view()) {
     <toasts.ToastList/>
   </div>
 
+  // For the screens outside Shell. Stet passes over one that's hidden, as that div can be.
+  <HiddenQuotes/>
+
   // The last title wins, and the screen's may be private.
   if Server.session_ended { <title>"Sign in again"</title> }
 }
@@ -51,7 +54,7 @@ pub view Shell(children: view()) in Layout {
     </header>
     <main class="flow">
       children()
-      if @me.role is not :volunteer { <HiddenQuotes/> }
+      <HiddenQuotes/>  // Layout's would be out of sight, below this frame.
     </main>
   </div>
 }

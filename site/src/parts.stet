@@ -58,12 +58,13 @@ pub fn discreet_label(name: Str, address: Text?) -> Label {
   Label { name, address: if @hides_meanings.value { none } else { address } }
 }
 
-// Stet's own notices quote the notes, on any screen, if a save fails or clashes with another's.
-// This draws those in its place, and leaves the rest to it.
+// Stet's own notices quote the notes, on any screen, if their form goes, or a save fails or
+// clashes with another's. This draws those in its place, and leaves the rest to it. It goes by the
+// switch alone, since whoever typed the notes may have lost their role since.
 pub view HiddenQuotes() {
   if @hides_meanings.value {
     for is_status in [false, true] {
-      <Notices class="alert" status={is_status}>
+      <Notices class="alert reading-width" status={is_status}>
         view show(notice) {
           if notice.label == "Notes" or not notice.quote.is_empty() {
             <p>"A message about unsaved text is hidden while “Hide meanings” is on."</p>
