@@ -54,6 +54,15 @@ test "a no-break space, as in pasted text, doesn't make a new expression or mean
   })
 }
 
+test "a curly apostrophe doesn't make a new expression" {
+  play(() => {
+    admin = signed_in("admin")
+    _ = admin.send(Server.expressions.add(worded("it's giving")))
+    expect admin.send(Server.expressions.add(worded("It’s giving"))) fails e
+      and e.message == "“it's giving” is already on the list."
+  })
+}
+
 // All of Unicode's White_Space, and then its spaces that have no width.
 const spaces = "\t\n\u{b}\u{c}\r \u{85}\u{a0}\u{1680}\u{2000}\u{2001}\u{2002}\u{2003}\u{2004}"
   + "\u{2005}\u{2006}\u{2007}\u{2008}\u{2009}\u{200a}\u{2028}\u{2029}\u{202f}\u{205f}\u{3000}"
