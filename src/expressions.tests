@@ -81,6 +81,32 @@ test "texts are the same if they have the same words, however those are spaced" 
   expect not is_same(typed, "nocap") and not is_same(typed, "no cap fr")
 }
 
+// Each has the straight one first.
+const apostrophes = "'‘’‚‛"
+const quotation_marks = "\"“”„\u{201f}"
+
+// All of Unicode's Bidi_Control.
+const direction_marks = "\u{61c}\u{200e}\u{200f}\u{202a}\u{202b}\u{202c}\u{202d}\u{202e}"
+  + "\u{2066}\u{2067}\u{2068}\u{2069}"
+
+test "texts are the same whichever apostrophes and quotation marks they have" {
+  (apostrophe, quote) = (each(apostrophes.chars.list()), each(quotation_marks.chars.list()))
+  typed = "It{apostrophe}s {quote}giving”"
+  expect is_same(typed, `it's "giving"`)
+  expect not [`its "giving"`, "it's giving", "it's 'giving'"].any(other => is_same(typed, other))
+}
+
+test "a mark that sets the direction of text makes no difference, wherever it is" {
+  (mark, letters) = (each(direction_marks.chars.list()), " cafe\u{301}  bet ".chars.list())
+  var typed = "", at = each(0..letters.size)
+  for i, letter in letters {
+    typed.add(if i == at { "{mark}{letter}" } else { "{letter}" })
+  }
+
+  expect is_same(typed, "café bet") and is_same("{typed}{mark}", "café bet")
+  expect not is_same(typed, "cafe bet")
+}
+
 test "emoji that differ only in unseen characters are different expressions" {
   (bear, snowflake) = ("\u{1f43b}", "\u{2744}\u{fe0f}")
   expect not is_same("{bear}\u{200d}{snowflake}", "{bear}{snowflake}")
