@@ -71,7 +71,7 @@ The owner has decided these eleven:
 - Someone who is a volunteer, or has ever been invited to talk, can't be made a researcher.
 
 ## Other rules that a user would notice
-- An expression has at most 12 meanings. Two current expressions, or two meanings of one, can't differ only in case or spacing.
+- An expression has at most 12 meanings. Two current expressions, or two meanings of one, can't be look-alikes. Those in older data stay, and can be answered, gain other meanings or be retired. A retired expression can't be restored beside a current look-alike.
 - An expression can be reworded or deleted until it's answered, and retired after that. A retired one keeps its answers, counts for no pair, and stays on lists that are fixed.
 - A pair with no differences isn't ranked, and can't be invited. Pairs that tie share a place, and are in order of name.
 - An invitation needs a place, and may have a time, which can't be in the past. Once that time passes, nobody can accept until a researcher changes it.
@@ -98,8 +98,8 @@ The owner has decided these eleven:
 - Repeat lists in older data stay. A repeat invitation that's still waiting says why it can't be accepted, and can be declined or canceled.
 - "Hide meanings" hides what a named person chose on every screen, and stays on in that browser until it's switched off. It hides the notes too, with a line saying so, and any message that quotes unsaved text, whatever takes the screen's place and whoever is then signed in. Switching it loses nothing that was typed.
 - Unsaved notes are kept on the researcher's device until they're saved or discarded. Signing out erases them, and they may be erased once the session has ended in any other way, since devices get shared.
-- If a volunteer's name differs from any other account's only in case or spacing, researchers see their address beside it in the ranking, the list of interviews, a proposal, a round, a list of moves, and the screens of a pair and an interview. "Hide meanings" hides it on those last two. Searches go by names, and not addresses.
-- Spacing is the kind and number of spaces between words, so "Jo  Ann" is the same as "Jo Ann", and "JoAnn" isn't.
+- If a volunteer's name and any other account's are look-alikes, researchers see their address beside it in the ranking, the list of interviews, a proposal, a round, a list of moves, and the screens of a pair and an interview. "Hide meanings" hides it on those last two. Searches go by names, and not addresses.
+- Two texts are look-alikes if they differ only in case, spacing, straight or curly apostrophes, straight or curly quotation marks, or the unseen marks that set the direction of text. Text is still shown as it was typed. Spacing is the kind and number of spaces between words, so "Jo  Ann" is the same as "Jo Ann", and "JoAnn" isn't.
 - Ticks and notes can be changed after an interview is over. The pair see the ticks.
 - Volunteers are mailed when they're invited, their list is ready, or the interview is rearranged or off, unless they did it themselves. The mail names nobody.
 - A volunteer on a break isn't ranked or invited, and keeps the invitations that they have.

@@ -16,6 +16,7 @@ These need Node 22.15 or later, and one script needs Python 3.9. Sign in as that
 ## Limits that the owner has accepted
 - **A demoted researcher may take part,** though they may have seen or downloaded everyone's meanings, including their partner's. Nothing warns whoever pairs them.
 - **Inviting a pair again, after a decline or a cancellation, can reveal more than one list does.** Each invitation shows that the two differ on something, and they can change their answers in between. So someone who uses few expressions may work out their partner's meaning.
+- **Only some look-alikes are caught.** Expressions, meanings and names count as the same if they differ only in case, spacing, straight or curly apostrophes and quotation marks, or the unseen marks that set the direction of text. Other look-alikes aren't caught, such as a Cyrillic "а" for a Latin "a", or a dash for a hyphen. Those that were already saved stay.
 - **Anyone may join, and there's no limit on volunteers or on how fast one may call.** A stranger with many addresses could skew the tallies, or slow the ranking until it stops, at the sizes given below. One account can add about 2 MB a second to the log. The rule of one list for each pair goes by accounts, so someone with a second account could be invited with the same partner again.
 
 ## What's proved and what's tested

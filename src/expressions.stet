@@ -75,20 +75,29 @@ export mutation delete(staff: Staff, edit db: State, seen: Seen<Entry>) {
 }
 
 // An expression that was listed twice would count twice, and two people who chose twin meanings
-// would seem to differ.
+// would seem to differ. Twins in older data are let be, since an answered one can't be reworded.
 fn check_wording(db: State, staff: Staff, id: Str, wording: Wording) {
   claim if succeeds { wording.meanings.all_distinct(meaning => meaning.id) }
 
-  for (other_id, other) in access.all_expressions(db, staff) {
-    if other_id != id and not other.is_retired and is_same(other.wording.phrase, wording.phrase) {
-      fail calls.invalid("“{other.wording.phrase}” is already on the list.", field: "phrase")
+  saved = db.expressions.get(id)
+  is_listed = saved is some(it) and not it.is_retired and it.wording.phrase == wording.phrase
+  if not is_listed { check_unlisted(db, staff, id, wording.phrase) }
+
+  kept: List<Meaning> = if saved is some(it) { it.wording.meanings } else { [] }
+  for i, meaning in wording.meanings {
+    if wording.meanings[..i].any(other => {
+      other.id == meaning.id
+        or (is_same(other.text, meaning.text) and not (kept.has(other) and kept.has(meaning)))
+    }) {
+      fail calls.invalid("That meaning is listed twice.", field: "meanings[{i}].text")
     }
   }
+}
 
-  for i, meaning in wording.meanings {
-    earlier = wording.meanings[..i]
-    if earlier.any(other => other.id == meaning.id or is_same(other.text, meaning.text)) {
-      fail calls.invalid("That meaning is listed twice.", field: "meanings[{i}].text")
+fn check_unlisted(db: State, staff: Staff, id: Str, phrase: Str) {
+  for (other_id, other) in access.all_expressions(db, staff) {
+    if other_id != id and not other.is_retired and is_same(other.wording.phrase, phrase) {
+      fail calls.invalid("“{other.wording.phrase}” is already on the list.", field: "phrase")
     }
   }
 }

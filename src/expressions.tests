@@ -3,6 +3,7 @@ import server/scenarios { anonymous }
 import ./account { joined, signed_in }
 import ./answers { choose }
 import ./main { play }
+import ./older_data { start_on_look_alikes }
 import ./volunteering { enrolled }
 import ../share/wording { Answer, worded }
 
@@ -59,6 +60,53 @@ test "a curly apostrophe doesn't make a new expression" {
     admin = signed_in("admin")
     _ = admin.send(Server.expressions.add(worded("it's giving")))
     expect admin.send(Server.expressions.add(worded("It’s giving"))) fails e
+      and e.message == "“it's giving” is already on the list."
+  })
+}
+
+test "look-alikes are refused as expressions and meanings, and text is kept as it's typed" {
+  play(() => {
+    admin = signed_in("admin")
+    ids = ["it's giving", "its giving", "“y’all”"].map(
+      it => admin.send(Server.expressions.add(worded(it)))
+    )
+    marked = worded("it's\u{200e} giving")
+    expect admin.send(Server.expressions.add(marked)) fails e and e.message.contains("already on")
+    expect admin.send(
+      Server.expressions.reword(ids[1], Edit.of(worded("its giving"), marked))
+    ) fails e and e.message.contains("already on")
+    expect admin.send(Server.expressions.add(worded("bet", [
+      "it's fine", "it’s fine", "no",
+    ]))) fails e and e.message == "That meaning is listed twice."
+    expect admin.send(Server.expressions.list()).map(it => Text(it.entry.wording.phrase))
+      == ["it's giving", "its giving", "“y’all”"]
+  })
+}
+
+test "look-alikes in older data can be answered, gain meanings and be retired, but gain no more" {
+  play(() => {
+    start_on_look_alikes()
+    (admin, ann) = (signed_in("admin"), signed_in("Ann"))
+    entries = admin.send(Server.expressions.list())[1..].map(it => it.entry)
+    expect entries.size == 3
+    for entry in entries {
+      for meaning in 1..=3 { choose(ann, entry.wording.phrase, :means(meaning)) }
+      texts = entry.wording.meanings.map(it => it.text[..])
+      twinned = worded(entry.wording.phrase, texts + ["{texts[0]}\u{200e}"])
+      expect admin.send(
+        Server.expressions.reword(entry.id, Edit.of(entry.wording, twinned))
+      ) fails e and e.message == "That meaning is listed twice."
+      longer = worded(entry.wording.phrase, texts + ["new"])
+      _ = admin.send(Server.expressions.reword(entry.id, Edit.of(entry.wording, longer)))
+    }
+
+    for entry in entries { admin.send(Server.expressions.set_retired(entry.id, true)) }
+    expect ann.send(Server.answers.questions()).size == 1
+    for i in [0, 2] {
+      admin.send(Server.expressions.set_retired(entries[i].id, false))
+    }
+
+    expect admin.send(Server.expressions.set_retired(entries[1].id, false)) fails e
       and e.message == "“it's giving” is already on the list."
   })
 }

@@ -55,6 +55,10 @@ pub fn start_on_repeats() { start_on("repeats") }
 // Restarts the server on data in which Ann is invited to talk with both Bo and Cy at 10:00.
 pub fn start_on_overlaps() { start_on("overlaps") }
 
+// Restarts the server on data that also has both spellings of "it's giving", and a "bet" with both
+// spellings of "it's fine".
+pub fn start_on_look_alikes() { start_on("look-alikes") }
+
 fn start_on(name: Str) {
   kill()
   expect run_command("DATA=older", program: name).exit_code == 0
@@ -79,6 +83,15 @@ fn save(name: Str) {
       bo = add_volunteer(edit db, edit tx, "Bo", password)
       db.answers.insert((salty.expression_id, ann), Private(ann, Answer.means(1)))
       db.answers.insert((salty.expression_id, bo), Private(bo, Answer.means(2)))
+
+      if name == "look-alikes" {
+        twins = worded("bet", ["it's fine", "it’s fine", "no"])
+        for wording in [worded("it's giving"), worded("it’s giving"), twins] {
+          db.expressions.insert(tx.new_id(), Expression { wording })
+        }
+
+        return
+      }
 
       interviews: List<Interview> = if name == "repeats" {
         halfway = Interview(ann, bo, in_room_four).accepted_by(ann, [])

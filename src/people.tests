@@ -1,6 +1,6 @@
 import tasks
 import test_tabs { BrowserTab, css }
-import server/scenarios { TestClient, anonymous, checkpoint, start }
+import server/scenarios { TestClient, anonymous, becomes_true, checkpoint, start }
 import ./account { joined, mailed_code, signed_in }
 import ./checklist { key_of }
 import ./expressions
@@ -270,6 +270,23 @@ test "researchers see the addresses of namesakes, who never get each other's"
     for file in ["answers.csv", "interviews.csv"] {
       expect not study.admin.get("/downloads/{file}").contains("@")
     }
+  })
+}
+
+test "names that differ only in an apostrophe's curl or a direction mark are namesakes"
+    with scenarios, test_tabs {
+  play(() => {
+    study = Study.of_three_words()
+    for (account, name) in [("darcy1", "D'Arcy"), ("darcy2", "D’Arcy"), ("ann2", "Ann\u{200e}")] {
+      fill_in(enrolled(account, name), meanings([2, 2, 2]))
+    }
+
+    tab = study.admin.open_tab("/pairs")
+    expect Set.of(addresses(tab))
+      == Set.of(["Ann", "ann2", "darcy1", "darcy2"].map(it => Text("{it}@example.com")))
+    tab.type(css("input[type=search]"), each("d'arcy", "d’arcy"))
+    expect becomes_true(5s, () => not tab.screen().contains("ann2"))
+    expect tab.screen().contains("D'Arcy") and tab.screen().contains("D’Arcy")
   })
 }
 
