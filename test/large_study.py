@@ -119,6 +119,14 @@ def moment(text):
     return datetime.fromisoformat(text.removesuffix("Z"))
 
 
+def bookings_in(slots):
+    pairs = [(slot["start"], slot["use"]["proposed"]) for slot in slots if "proposed" in slot["use"]]
+    return [
+        {"start": start, "first_id": pair["first"]["id"], "second_id": pair["second"]["id"]}
+        for start, pair in pairs
+    ]
+
+
 def check_round(admin, times, settings, expected):
     """Proposes a round, sends it, and reads it back. Returns its id."""
     target = {"new": {"place": "Room 4", "minutes": 20, "slots": times[::-1]}}
@@ -127,12 +135,7 @@ def check_round(admin, times, settings, expected):
     shown = [p and (p["first"]["name"], p["second"]["name"], p["differences"]) for p in pairs]
     assert shown == expected
 
-    bookings = [
-        {"start": slot["start"], "first_id": pair["first"]["id"], "second_id": pair["second"]["id"]}
-        for slot, pair in zip(slots, pairs)
-        if pair
-    ]
-    id = timed(admin, "sending/send", target=target, settings=settings, bookings=bookings)
+    id = timed(admin, "sending/send", target=target, settings=settings, bookings=bookings_in(slots))
     saved = timed(admin, "rounds/one", id=id)["slots"]
     names = [[(it["first"]["name"], it["second"]["name"]) for it in slot["interviews"]] for slot in saved]
     assert names == [[pair[:2]] if pair else [] for pair in expected]
@@ -152,10 +155,24 @@ def check_delay(admin, round_id, times):
     assert [(moment(slot), moment(start)) for slot, start in starts] == expected
 
 
+def check_filling(admin, round_id):
+    """Cancels the second half of the delayed round, whose first half now overlaps 12 more slots."""
+    for slot in admin.call("rounds/one", id=round_id)["slots"][25:]:
+        admin.call("interviews/cancel", id=slot["interviews"][0]["id"], seen="invited")
+    asked = {"target": {"saved": round_id}, "settings": {"first_timers_only": False}}
+    slots = timed(admin, "planning/propose", **asked)
+    assert [slot["use"] for slot in slots[:37]] == ["filled"] * 25 + ["in_use"] * 12
+
+    timed(admin, "sending/send", **asked, bookings=bookings_in(slots))
+    filled = [slot["is_filled"] for slot in admin.call("rounds/one", id=round_id)["slots"]]
+    assert filled == [True] * 25 + [False] * 12 + [True] * 13
+
+
 def check_rounds(admin, ranking):
     first_round = expected_round(ranking, lambda pair, slot: True)
     times = slot_times(2)
-    check_delay(admin, check_round(admin, times, {}, first_round), times)
+    delayed_id = check_round(admin, times, {}, first_round)
+    check_delay(admin, delayed_id, times)
 
     # Everyone is then busy in the next round's first slot, so its walk goes to the end of the ranking.
     ids = {person["name"]: person["id"] for person in admin.call("people/list")}
@@ -170,6 +187,7 @@ def check_rounds(admin, ranking):
     second_round = expected_round(ranking, lambda pair, slot: slot > 0 and pair not in invited)
     check_round(admin, times, {"first_timers_only": False}, second_round)
     assert [it["filled"] for it in timed(admin, "rounds/list")] == [SLOTS - 1, SLOTS]
+    check_filling(admin, delayed_id)
 
 
 def main():
