@@ -61,7 +61,7 @@ Accounts and disabling them, mail, the new time and length of an interview that'
 
 The ranking compares every pair on each request. With 30 expressions that took 0.15 s for 1,000 volunteers and 1.9 s for 4,000, and twice as long with a search that finds nearly everyone. A request is stopped after 10 s, so expect such a search to fail at about 6,500 volunteers, and the ranking itself at about 9,000. A proposal compares every pair too, and holds 4 bytes for each. With 3,000 volunteers, 30 expressions and 50 slots it took 1.2 s, or 1.8 s if it had to go to the end of the ranking, so expect it to fail at about 7,000. In that study, listing 50 moves and making them each took under 0.01 s.
 
-A thorough run still prints "not tested" for a few calls. Enrolling without the declaration is never allowed. The search for bad requests can't always replay a mailed code or a withdrawal, so scenes test those.
+A thorough run still prints "not tested" for a few calls. Enrolling without the declaration is never allowed. The search for bad requests can't always replay a mailed code, a withdrawal or a sending, so scenes test those.
 
 ## Reading the code
 
