@@ -2,9 +2,9 @@ import test_tabs { css }
 import server/scenarios { TestClient, kill, start, wait }
 import ./account { joined, signed_in }
 import ./expressions
+import ./helpers/samples { worded }
 import ./main { play }
 import ./volunteering { enrolled }
-import ../share/wording { worded }
 
 with scenarios
 

@@ -5,7 +5,7 @@ import test_tabs { css }
 import server/scenarios
 import ../share/plan { Plan, Stage }
 import ./account { signed_in }
-import ./interview { booked, in_room_four }
+import ./helpers/samples { booked, in_room_four }
 import ./interview_mail { mail_from }
 import ./interviews
 import ./invitations { accept_newest, decline_newest }

@@ -2,15 +2,16 @@ import calls { ExportCall, Seen }
 import tasks
 import server/scenarios { kill, start, wait }
 import ../share/plan { Stage }
-import ./interview { booked, friday, in_room_four, round_at }
+import ./helpers/samples {
+  anyone, booked, clock_of, friday, in_room_four, meanings, move_text, round_at,
+}
 import ./interview_mail { mail_from }
 import ./invitations { accept_newest, decline_newest, list_of, newest_invitation }
-import ./knock_on { move_text }
 import ./main { play }
 import ./people { invited }
-import ./planning { Settings, anyone }
+import ./planning { Settings }
 import ./rounds
-import ./sample_study { Study, fill_in, meanings }
+import ./sample_study { Study, fill_in }
 import ./sending { mails_from, prepared }
 import ./volunteering { enrolled }
 
@@ -43,7 +44,7 @@ pub fn Morning.interviews(self) -> List<Summary> {
 }
 
 pub fn Morning.starts(self) -> List<Text> {
-  @interviews().map(it => if it.plan.starts_at is some(at) { Text("{at}"[11..16]) } else { "none" })
+  @interviews().map(it => it.plan.starts_at.map(clock_of) else "none")
 }
 
 // Lists the moves now, and returns the call that would confirm them.

@@ -1,11 +1,12 @@
 import test_tabs { css }
 import server/scenarios { anonymous }
+import ../share/wording { Answer }
 import ./account { joined, signed_in }
 import ./answers { choose }
+import ./helpers/samples { worded }
 import ./main { play }
 import ./older_data { start_on_look_alikes }
 import ./volunteering { enrolled }
-import ../share/wording { Answer, worded }
 
 with scenarios
 

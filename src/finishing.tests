@@ -7,16 +7,16 @@ import ../share/plan { Stage }
 import ./account { signed_in }
 import ./checklist { key_of }
 import ./delays { Morning }
-import ./interview { booked, friday, round_at }
+import ./helpers/samples { anyone, booked, friday, round_at }
 import ./interviews
 import ./invitations { accept_newest, decline_newest, newest_invitation }
 import ./main { play }
 import ./people { invited }
-import ./planning { Settings, anyone }
+import ./planning { Settings }
+import ./rounds
 import ./sample_study { Study }
 import ./sending { Booking, mails_from, refused }
 import ./volunteering
-import ./rounds
 
 with scenarios
 

@@ -4,17 +4,17 @@ import tasks
 import test_tabs { css }
 import server/scenarios { TestClient, becomes_true, wait }
 import ../share/plan { Stage }
-import ../share/wording { why_answers_are_held, worded }
+import ../share/wording { why_answers_are_held }
 import ./account { signed_in }
 import ./answers { choose, question_about }
 import ./expressions
-import ./interview { in_room_four }
+import ./helpers/samples { in_room_four, worded }
 import ./interviews
 import ./invitations { accept_newest, decline_newest, list_of, newest_invitation }
 import ./main { play }
+import ./people
 import ./sample_study { Study }
 import ./volunteering
-import ./people
 
 with scenarios
 

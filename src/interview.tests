@@ -1,22 +1,4 @@
-import time
-import ../share/plan { Minutes, Place }
-import ../share/round { Round, Slots }
-
-pub const in_room_four = Plan { starts_at: none, place: "Room 4" }
-
-// A time such as "09:30", on the Friday after a scene starts.
-pub fn friday(clock: Str) -> Moment {
-  time.parse("2027-03-05T{clock}:00Z") else panic("that isn't a time")
-}
-
-pub fn round_at(clocks: [Str]) -> Round {
-  slots = Slots.of(clocks.map(friday)) else panic("that's too few or too many")
-  Round { place: "Room 4", minutes: 45, slots }
-}
-
-pub fn booked(clock: Str, minutes: Minutes = 60, place: Place = "Room 4") -> Plan {
-  Plan { starts_at: friday(clock), place, minutes }
-}
+import ./helpers/samples { in_room_four }
 
 fn topics_about(phrases: [Str]) -> List<Topic> {
   phrases.map(phrase => Topic { expression_id: phrase, phrase })

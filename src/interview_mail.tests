@@ -1,7 +1,7 @@
 import calls { Edit }
 import server/scenarios { checkpoint, last_as_reply, wait }
 import ../share/plan { Plan }
-import ./interview { in_room_four }
+import ./helpers/samples { in_room_four }
 import ./interviews
 import ./invitations { accept_newest, decline_newest, newest_invitation }
 import ./main { play }

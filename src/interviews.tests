@@ -3,12 +3,12 @@ import test_tabs { BrowserTab, css }
 import extra/data_table { Query }
 import server/scenarios { kill, start, wait }
 import ./answers { choose }
-import ./interview { in_room_four }
+import ./helpers/samples { in_room_four, meanings }
 import ./invitations { accept_newest, decline_newest, list_of, newest_invitation }
 import ./main { play }
-import ./people { invited }
 import ./pairs
-import ./sample_study { Study, fill_in, meanings }
+import ./people { invited }
+import ./sample_study { Study, fill_in }
 import ./volunteering
 
 with scenarios

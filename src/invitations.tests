@@ -1,11 +1,10 @@
 import tasks
 import test_tabs { css }
 import server/scenarios { TestClient, becomes_true, kill, start, wait }
-import ../share/wording { worded }
 import ./account { signed_in }
 import ./answers { choose, question_about }
 import ./expressions
-import ./interview { in_room_four }
+import ./helpers/samples { in_room_four, worded }
 import ./main { play }
 import ./older_data { start_on_repeats }
 import ./sample_study { Study }

@@ -1,9 +1,4 @@
-import ./interview { friday }
-
-// A move as in "Ann 10:00 10:15".
-pub fn move_text(name: Str, move: Move) -> Text {
-  "{name} {"{move.from}"[11..16]} {"{move.to}"[11..16]}"
-}
+import ./helpers/samples { friday, move_text }
 
 fn turn(id: Str, start: Str, slot: Str, minutes: Minutes = 45) -> Turn {
   Turn { id, start: friday(start), minutes, slot: friday(slot) }

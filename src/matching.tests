@@ -1,3 +1,5 @@
+import ./helpers/samples { Code, decoded }
+
 test "an expression counts only when both use it and their meanings differ" {
   expect counts_for_pair(:means(1), :means(2))
   expect not counts_for_pair(:means(1), :means(1))
@@ -16,17 +18,6 @@ test "the pair with most differences is first, and ties keep their order" {
   expect rank(sheets).map(pair => (pair.first, pair.second, pair.differences))
     == [(1, 2, 2), (0, 1, 1), (0, 2, 1)]
   expect rank([]).is_empty() and rank(sheets[..1]).is_empty()
-}
-
-// 0 is no answer, 1 is "I don't use it", and the rest are meanings.
-pub type Code = Int where 0 <= it <= 4
-
-pub fn decoded(code: Code) -> Answer? {
-  match code {
-    0 => none
-    1 => :not_used
-    else => :means(code)
-  }
 }
 
 test "the ranking matches a plain model" (people: List<(Code, Code, Code)>) {

@@ -6,8 +6,9 @@ import server/saved_state { Tx }
 import server/scenarios { kill, run_command, start }
 import server/store
 import ../share/plan { Place, Stage }
-import ../share/wording { Answer, worded }
-import ./interview { Guest, Interview, Topic, booked, in_room_four }
+import ../share/wording { Answer }
+import ./helpers/samples { booked, in_room_four, worded }
+import ./interview { Guest, Interview, Topic }
 import ./state { Expression, Notes, UserName, Volunteer }
 
 // An interview as it was saved before it had a length.

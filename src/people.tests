@@ -4,13 +4,14 @@ import server/scenarios { TestClient, anonymous, becomes_true, checkpoint, start
 import ./account { joined, mailed_code, signed_in }
 import ./checklist { key_of }
 import ./expressions
+import ./helpers/samples { meanings }
 import ./interviews
 import ./invitations { accept_newest, newest_invitation }
 import ./main { play }
 import ./people
 import ./reset
 import ./roles { Role }
-import ./sample_study { Study, fill_in, meanings }
+import ./sample_study { Study, fill_in }
 import ./volunteering { enrolled, tells_what_stays }
 
 // Returns someone whom the admin has invited, and their account's id.

@@ -3,17 +3,13 @@ import json
 import server/scenarios { checkpoint, wait }
 import ../share/plan { Stage }
 import ./account { signed_in }
-import ./interview { booked, friday, round_at }
+import ./helpers/samples { anyone, booked, clock_of, friday, round_at, the_round }
 import ./interviews
 import ./invitations { accept_newest, decline_newest }
 import ./main { play }
 import ./sample_study { Study }
 
 with scenarios
-
-pub fn the_round() -> Target { :new(round_at(["10:00", "10:45", "11:30"])) }
-
-pub const anyone = Settings { first_timers_only: false }
 
 // Each slot of a proposal, as in "10:00 Ann & Bo 4".
 pub fn proposed(study: Study, settings: Settings, target: Target = the_round()) -> List<Text> {
@@ -26,7 +22,7 @@ pub fn proposed(study: Study, settings: Settings, target: Target = the_round()) 
       :in_use => "in use"
     }
 
-    "{"{slot.start}"[11..16]} {use}"
+    "{clock_of(slot.start)} {use}"
   })
 }
 

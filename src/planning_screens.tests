@@ -1,11 +1,11 @@
 // The screens on which a researcher plans a round and sends it.
 import test_tabs { BrowserTab, css }
 import server/scenarios { wait }
-import ./interview { booked }
+import ./helpers/samples { booked, meanings }
 import ./interviews
 import ./main { play }
 import ./rounds { round_that_bo_declines, slot_texts }
-import ./sample_study { Study, fill_in, meanings }
+import ./sample_study { Study, fill_in }
 import ./volunteering { enrolled }
 
 with scenarios, test_tabs

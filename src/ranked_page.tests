@@ -1,4 +1,4 @@
-import ./matching { Code, decoded }
+import ./helpers/samples { Code, decoded }
 
 type Small = Int where -1 <= it <= 6
 

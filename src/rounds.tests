@@ -4,13 +4,13 @@ import test_tabs { BrowserTab, css }
 import server/scenarios { kill, start, wait }
 import ../share/plan { Stage }
 import ./account { signed_in }
-import ./interview { booked, friday, round_at }
+import ./helpers/samples { anyone, booked, friday, meanings, round_at, the_round }
 import ./interviews
 import ./invitations { accept_newest, decline_newest, newest_invitation }
 import ./main { play }
 import ./people { invited }
-import ./planning { Settings, Target, anyone, proposed, the_round }
-import ./sample_study { Study, fill_in, meanings }
+import ./planning { Settings, Target, proposed }
+import ./sample_study { Study, fill_in }
 import ./sending { Booking, prepared, refused }
 import ./volunteering
 

@@ -2,12 +2,12 @@
 import test_tabs { BrowserTab, css }
 import server/scenarios { becomes_true, wait }
 import ./delays { Morning }
-import ./interview { booked, friday, in_room_four }
+import ./helpers/samples { booked, friday, in_room_four }
+import ./interviews
 import ./invitations { accept_newest, decline_newest }
 import ./main { play }
 import ./rounds { slot_texts }
 import ./volunteering { enrolled }
-import ./interviews
 
 with scenarios, test_tabs
 

@@ -9,12 +9,12 @@
 import calls { Edit }
 import server/scenarios { TestClient }
 import ../share/plan { Plan }
-import ../share/wording { Answer, worded }
+import ../share/wording { Answer }
 import ./account { signed_in }
 import ./answers { choose }
 import ./checklist
 import ./expressions
-import ./interview { in_room_four }
+import ./helpers/samples { in_room_four, meanings, worded }
 import ./interviews
 import ./invitations { accept_newest }
 import ./people { id_of }
@@ -86,8 +86,6 @@ fn answered(name: Str, sheet: [Answer?]) -> TestClient {
   fill_in(volunteer, sheet)
   volunteer
 }
-
-pub fn meanings(ids: [Int]) -> List<Answer?> { ids.map(id => some(Answer.means(id))) }
 
 pub fn fill_in(volunteer: TestClient, sheet: [Answer?]) {
   phrases = ["salty", "bet", "dead", "extra"]

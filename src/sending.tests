@@ -3,12 +3,12 @@ import tasks
 import server/scenarios { checkpoint, wait }
 import ../share/plan { Stage }
 import ./answers { choose }
-import ./interview { booked, friday, round_at }
+import ./helpers/samples { anyone, booked, friday, round_at, the_round }
 import ./interviews
 import ./invitations { accept_newest, decline_newest, list_of }
 import ./main { play }
 import ./people { invited }
-import ./planning { anyone, proposed, the_round }
+import ./planning { proposed }
 import ./rounds
 import ./sample_study { Study }
 import ./volunteering

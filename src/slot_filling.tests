@@ -1,7 +1,7 @@
 import random
 import tasks
 import ../share/wording { Answer }
-import ./matching { Code, decoded }
+import ./helpers/samples { Code, decoded }
 
 // Each person has three answers, and is or isn't free in each of four slots.
 data Person { answers: (Code, Code, Code), is_free: (Bool, Bool, Bool, Bool) }

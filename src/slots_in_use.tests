@@ -5,12 +5,12 @@ import test_tabs { css }
 import server/scenarios { wait }
 import ../share/plan { Stage }
 import ./delays { Morning }
-import ./interview { booked, in_room_four, round_at }
+import ./helpers/samples { anyone, booked, in_room_four, round_at }
 import ./interviews
 import ./invitations { accept_newest, decline_newest }
 import ./main { play }
 import ./people { invited }
-import ./planning { Settings, anyone, proposed }
+import ./planning { Settings, proposed }
 import ./rounds { slot_texts }
 import ./sending { prepared, refused }
 

@@ -1,8 +1,8 @@
 // These tests break each rule in rules.stet on purpose. The mutations never do, so nothing else
 // would notice if a rule were weakened or removed.
 import ../share/plan { Plan, Stage }
-import ../share/wording { Meaning, worded }
-import ./interview { booked, friday, in_room_four, round_at }
+import ../share/wording { Meaning }
+import ./helpers/samples { booked, friday, in_room_four, round_at, worded }
 
 // Rae is the researcher, and Ann, Bo and Cy are volunteers. Ann has accepted a talk with Bo, and
 // has agreed on one with Cy. She has an earlier one with Cy at each of the closed stages. Eve is a
@@ -397,7 +397,7 @@ test "only researchers write notes, and only for themselves" {
 
 // ## Rounds
 
-fn the_round() -> Round { round_at(["10:45", "10:00"]) }
+fn two_slots() -> Round { round_at(["10:45", "10:00"]) }
 
 fn put_round(edit db: State, id: Str, round: Round) {
   db.rounds.put(id, SavedRound { round, sent_at: Moment.epoch() })
@@ -406,7 +406,7 @@ fn put_round(edit db: State, id: Str, round: Round) {
 fn with_a_round() -> State {
   var db = sample_state()
   for id in ["di", "ed", "fay"] { enroll(edit db, id) }
-  put_round(edit db, "round", the_round())
+  put_round(edit db, "round", two_slots())
   db
 }
 
@@ -421,10 +421,10 @@ fn invite_to_slot(edit db: State, first: Str, second: Str, clock: Str) {
 
 test "only a researcher saves a round, whose slots are apart, haven't passed and never change" {
   rule = "only a researcher saves a round"
-  expect broken_rule("rae", db => put_round(edit db, "new", the_round())) == ""
-  expect broken_rule("ann", db => put_round(edit db, "new", the_round())).contains(rule)
+  expect broken_rule("rae", db => put_round(edit db, "new", two_slots())) == ""
+  expect broken_rule("ann", db => put_round(edit db, "new", two_slots())).contains(rule)
   unsound =
-    each(round_at(["10:44", "10:00"]), Round { ..the_round(), slots: [Moment.epoch() - 1s] })
+    each(round_at(["10:44", "10:00"]), Round { ..two_slots(), slots: [Moment.epoch() - 1s] })
   expect broken_rule("rae", db => put_round(edit db, "new", unsound)).contains(rule)
   expect broken_from(with_a_round(), "rae", db => put_round(edit db, "round", round_at(["10:00"])))
     .contains(rule)
