@@ -3,23 +3,23 @@ import server/access_test { Customer }
 import server/request_search
 import server/scenarios { Reply, TestClient, anonymous }
 import server/two_worlds
-import ./account { joined, signed_in }
-import ./answers { choose, question_about }
+import ./answers
 import ./checklist { ItemKey }
 import ./comparison
 import ./delays { Morning }
 import ./expressions { Entry }
+import ./helpers/accounts { enrolled, id_of, invited, joined, signed_in }
 import ./helpers/samples { anyone, friday, in_room_four, round_at, the_round, worded }
+import ./helpers/volunteers { accept_newest, choose, newest_invitation, question_about }
 import ./interviews
-import ./invitations { accept_newest, newest_invitation }
 import ./main { play }
-import ./people { id_of, invited }
+import ./people
 import ./planning { Target }
 import ./roles { Role }
 import ./rounds
 import ./sample_study { Study }
 import ./sending { Booking }
-import ./volunteering { enrolled }
+import ./volunteering
 
 // This finds each export by itself, and fails if a user can see or change what's another's, or use
 // what's only for researchers.

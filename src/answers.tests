@@ -1,22 +1,12 @@
 import test_tabs { css }
 import server/scenarios { TestClient, kill, start, wait }
-import ./account { joined, signed_in }
 import ./expressions
+import ./helpers/accounts { enrolled, joined, signed_in }
 import ./helpers/samples { worded }
+import ./helpers/volunteers { choose, question_about }
 import ./main { play }
-import ./volunteering { enrolled }
 
 with scenarios
-
-pub fn question_about(volunteer: TestClient, phrase: Str) -> Question {
-  asked = volunteer.send(Server.answers.questions())
-  copy (asked.first_where(question => question.wording.phrase == phrase) else panic("not asked"))
-}
-
-pub fn choose(volunteer: TestClient, phrase: Str, answer: Answer) {
-  question = question_about(volunteer, phrase)
-  volunteer.send(Server.answers.give(question.id, Seen.of(question.wording), answer))
-}
 
 fn list_two_expressions() {
   admin = signed_in("admin")

@@ -3,11 +3,13 @@ import tasks
 import test_tabs { BrowserTab, css }
 import server/scenarios { TestClient, becomes_true, wait }
 import ../share/plan { Stage }
-import ./account { sign_in_by_form, signed_in }
-import ./answers { choose, question_about }
-import ./invitations { accept_newest, decline_newest, newest_invitation }
+import ./account
+import ./helpers/accounts { invited, sign_in_by_form, signed_in }
+import ./helpers/volunteers {
+  accept_newest, choose, decline_newest, newest_invitation, question_about,
+}
 import ./main { play }
-import ./people { invited }
+import ./people
 import ./sample_study { Study }
 
 with scenarios

@@ -4,14 +4,14 @@ import tasks
 import test_tabs { css }
 import server/scenarios
 import ../share/plan { Plan, Stage }
-import ./account { signed_in }
+import ./helpers/accounts { invited, signed_in }
 import ./helpers/samples { booked, in_room_four }
+import ./helpers/volunteers { accept_newest, decline_newest }
 import ./interview_mail { mail_from }
 import ./interviews
-import ./invitations { accept_newest, decline_newest }
+import ./invitations
 import ./main { play }
 import ./older_data { start_on_overlaps }
-import ./people { invited }
 import ./sample_study { Study }
 
 with scenarios

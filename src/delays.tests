@@ -2,18 +2,17 @@ import calls { ExportCall, Seen }
 import tasks
 import server/scenarios { kill, start, wait }
 import ../share/plan { Stage }
+import ./helpers/accounts { enrolled, invited }
 import ./helpers/samples {
   anyone, booked, clock_of, friday, in_room_four, meanings, move_text, round_at,
 }
+import ./helpers/volunteers { accept_newest, decline_newest, fill_in, list_of, newest_invitation }
 import ./interview_mail { mail_from }
-import ./invitations { accept_newest, decline_newest, list_of, newest_invitation }
 import ./main { play }
-import ./people { invited }
 import ./planning { Settings }
 import ./rounds
-import ./sample_study { Study, fill_in }
+import ./sample_study { Study }
 import ./sending { mails_from, prepared }
-import ./volunteering { enrolled }
 
 with scenarios
 

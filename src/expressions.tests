@@ -1,12 +1,12 @@
 import test_tabs { css }
 import server/scenarios { anonymous }
 import ../share/wording { Answer }
-import ./account { joined, signed_in }
-import ./answers { choose }
+import ./answers
+import ./helpers/accounts { enrolled, joined, signed_in }
 import ./helpers/samples { worded }
+import ./helpers/volunteers { choose }
 import ./main { play }
 import ./older_data { start_on_look_alikes }
-import ./volunteering { enrolled }
 
 with scenarios
 

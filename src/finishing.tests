@@ -4,14 +4,15 @@ import tasks
 import test_tabs { css }
 import server/scenarios { kill, start, wait }
 import ../share/plan { Stage }
-import ./account { signed_in }
 import ./checklist { key_of }
 import ./delays { Morning }
+import ./helpers/accounts { invited, signed_in }
 import ./helpers/samples { anyone, booked, friday, round_at }
+import ./helpers/volunteers { accept_newest, decline_newest, newest_invitation }
 import ./interviews
-import ./invitations { accept_newest, decline_newest, newest_invitation }
+import ./invitations
 import ./main { play }
-import ./people { invited }
+import ./people
 import ./planning { Settings }
 import ./rounds
 import ./sample_study { Study }

@@ -5,12 +5,15 @@ import test_tabs { css }
 import server/scenarios { TestClient, becomes_true, wait }
 import ../share/plan { Stage }
 import ../share/wording { why_answers_are_held }
-import ./account { signed_in }
-import ./answers { choose, question_about }
+import ./answers
 import ./expressions
+import ./helpers/accounts { signed_in }
 import ./helpers/samples { in_room_four, worded }
+import ./helpers/volunteers {
+  accept_newest, choose, decline_newest, list_of, newest_invitation, question_about,
+}
 import ./interviews
-import ./invitations { accept_newest, decline_newest, list_of, newest_invitation }
+import ./invitations
 import ./main { play }
 import ./people
 import ./sample_study { Study }

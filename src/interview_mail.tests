@@ -2,8 +2,8 @@ import calls { Edit }
 import server/scenarios { checkpoint, last_as_reply, wait }
 import ../share/plan { Plan }
 import ./helpers/samples { in_room_four }
+import ./helpers/volunteers { accept_newest, decline_newest, newest_invitation }
 import ./interviews
-import ./invitations { accept_newest, decline_newest, newest_invitation }
 import ./main { play }
 import ./sample_study { Study }
 

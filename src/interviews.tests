@@ -2,13 +2,15 @@ import tasks
 import test_tabs { BrowserTab, css }
 import extra/data_table { Query }
 import server/scenarios { kill, start, wait }
-import ./answers { choose }
+import ./helpers/accounts { invited }
 import ./helpers/samples { in_room_four, meanings }
-import ./invitations { accept_newest, decline_newest, list_of, newest_invitation }
+import ./helpers/volunteers {
+  accept_newest, choose, decline_newest, fill_in, list_of, newest_invitation,
+}
+import ./invitations
 import ./main { play }
 import ./pairs
-import ./people { invited }
-import ./sample_study { Study, fill_in }
+import ./sample_study { Study }
 import ./volunteering
 
 with scenarios

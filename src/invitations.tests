@@ -1,33 +1,15 @@
 import tasks
 import test_tabs { css }
 import server/scenarios { TestClient, becomes_true, kill, start, wait }
-import ./account { signed_in }
-import ./answers { choose, question_about }
 import ./expressions
+import ./helpers/accounts { signed_in }
 import ./helpers/samples { in_room_four, worded }
+import ./helpers/volunteers { accept_newest, choose, list_of, newest_invitation, question_about }
 import ./main { play }
 import ./older_data { start_on_repeats }
 import ./sample_study { Study }
 
 with scenarios
-
-pub fn newest_invitation(volunteer: TestClient) -> Invitation {
-  copy volunteer.send(Server.invitations.mine())[0]
-}
-
-pub fn accept_newest(volunteer: TestClient) {
-  invitation = newest_invitation(volunteer)
-  volunteer.send(Server.invitations.accept(invitation.id, Seen.of(invitation.plan)))
-}
-
-pub fn decline_newest(volunteer: TestClient) {
-  invitation = newest_invitation(volunteer)
-  volunteer.send(Server.invitations.decline(invitation.id, Seen.of(invitation.stage)))
-}
-
-pub fn list_of(volunteer: TestClient) -> List<Text> {
-  newest_invitation(volunteer).list.map(item => item.phrase)
-}
 
 test "a pair get their list once both accept, with nobody's meanings" with test_tabs {
   play(() => {

@@ -3,10 +3,9 @@ import tasks
 import test_tabs { css }
 import server/scenarios { becomes_true, wait }
 import ../share/wording { Answer }
-import ./account { signed_in }
-import ./answers { choose, question_about }
 import ./expressions
-import ./invitations { accept_newest, list_of }
+import ./helpers/accounts { signed_in }
+import ./helpers/volunteers { accept_newest, choose, list_of, question_about }
 import ./main { play }
 import ./sample_study { Study }
 

@@ -1,31 +1,19 @@
 import tasks
 import test_tabs { BrowserTab, css }
 import server/scenarios { TestClient, anonymous, becomes_true, checkpoint, start }
-import ./account { joined, mailed_code, signed_in }
+import ./account
 import ./checklist { key_of }
 import ./expressions
+import ./helpers/accounts { enrolled, id_of, invited, joined, mailed_code, signed_in }
 import ./helpers/samples { meanings }
+import ./helpers/screens { tells_what_stays }
+import ./helpers/volunteers { accept_newest, fill_in, newest_invitation }
 import ./interviews
-import ./invitations { accept_newest, newest_invitation }
 import ./main { play }
 import ./people
 import ./reset
-import ./roles { Role }
-import ./sample_study { Study, fill_in }
-import ./volunteering { enrolled, tells_what_stays }
-
-// Returns someone whom the admin has invited, and their account's id.
-pub fn invited(name: Str, role: Role = :volunteer, goes_by: Text? = none) -> (TestClient, Text) {
-  (admin, since) = (signed_in("admin"), checkpoint())
-  admin.send(Server.people.invite(goes_by else name, "{name}@example.com", role))
-  anonymous().send(Server.reset.set_password(mailed_code(name, since), "a-password"))
-  (signed_in(name), id_of(admin, name))
-}
-
-pub fn id_of(staff: TestClient, name: Str) -> Text {
-  everyone = staff.send(Server.people.list())
-  copy (everyone.first_where(it => it.email == "{name}@example.com") else panic("not listed")).id
-}
+import ./sample_study { Study }
+import ./volunteering
 
 test "an admin invites someone as a researcher, demotes them, and disables them"
     with scenarios, test_tabs {

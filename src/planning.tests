@@ -2,10 +2,10 @@ import calls { Seen }
 import json
 import server/scenarios { checkpoint, wait }
 import ../share/plan { Stage }
-import ./account { signed_in }
+import ./helpers/accounts { signed_in }
 import ./helpers/samples { anyone, booked, clock_of, friday, round_at, the_round }
+import ./helpers/volunteers { decline_newest }
 import ./interviews
-import ./invitations { accept_newest, decline_newest }
 import ./main { play }
 import ./sample_study { Study }
 

@@ -1,12 +1,15 @@
 // The screens on which a researcher plans a round and sends it.
 import test_tabs { BrowserTab, css }
 import server/scenarios { wait }
+import ./helpers/accounts { enrolled }
 import ./helpers/samples { booked, meanings }
+import ./helpers/screens { slot_texts }
+import ./helpers/volunteers { fill_in }
 import ./interviews
 import ./main { play }
-import ./rounds { round_that_bo_declines, slot_texts }
-import ./sample_study { Study, fill_in }
-import ./volunteering { enrolled }
+import ./rounds { round_that_bo_declines }
+import ./sample_study { Study }
+import ./volunteering
 
 with scenarios, test_tabs
 

@@ -3,25 +3,19 @@ import tasks
 import test_tabs { BrowserTab, css }
 import server/scenarios { kill, start, wait }
 import ../share/plan { Stage }
-import ./account { signed_in }
+import ./helpers/accounts { invited, signed_in }
 import ./helpers/samples { anyone, booked, friday, meanings, round_at, the_round }
+import ./helpers/screens { slot_texts }
+import ./helpers/volunteers { accept_newest, decline_newest, fill_in, newest_invitation }
 import ./interviews
-import ./invitations { accept_newest, decline_newest, newest_invitation }
+import ./invitations
 import ./main { play }
-import ./people { invited }
 import ./planning { Settings, Target, proposed }
-import ./sample_study { Study, fill_in }
+import ./sample_study { Study }
 import ./sending { Booking, prepared, refused }
 import ./volunteering
 
 with scenarios
-
-// What each slot says, without its date, its "Running late" button or any line breaks.
-pub fn slot_texts(tab: BrowserTab) -> List<Text> {
-  tab.texts(css(".timetable > li")).map(
-    text => text.replace("Mar 5, 2027, ", "").replace("Running late", "").words().list().join(" ")
-  )
-}
 
 test "a round is listed, shows its slots, and is the same after a restart" with test_tabs {
   play(() => {

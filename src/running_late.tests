@@ -2,12 +2,12 @@
 import test_tabs { BrowserTab, css }
 import server/scenarios { becomes_true, wait }
 import ./delays { Morning }
+import ./helpers/accounts { enrolled }
 import ./helpers/samples { booked, friday, in_room_four }
+import ./helpers/screens { slot_texts }
+import ./helpers/volunteers { accept_newest, decline_newest }
 import ./interviews
-import ./invitations { accept_newest, decline_newest }
 import ./main { play }
-import ./rounds { slot_texts }
-import ./volunteering { enrolled }
 
 with scenarios, test_tabs
 

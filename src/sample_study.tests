@@ -10,15 +10,12 @@ import calls { Edit }
 import server/scenarios { TestClient }
 import ../share/plan { Plan }
 import ../share/wording { Answer }
-import ./account { signed_in }
-import ./answers { choose }
 import ./checklist
 import ./expressions
+import ./helpers/accounts { enrolled, id_of, signed_in }
 import ./helpers/samples { in_room_four, meanings, worded }
+import ./helpers/volunteers { accept_newest, fill_in }
 import ./interviews
-import ./invitations { accept_newest }
-import ./people { id_of }
-import ./volunteering { enrolled }
 
 pub data Study {
   admin: TestClient,
@@ -85,13 +82,6 @@ fn answered(name: Str, sheet: [Answer?]) -> TestClient {
   volunteer = enrolled(name)
   fill_in(volunteer, sheet)
   volunteer
-}
-
-pub fn fill_in(volunteer: TestClient, sheet: [Answer?]) {
-  phrases = ["salty", "bet", "dead", "extra"]
-  for i, given in sheet {
-    if given is some(answer) { choose(volunteer, phrases[i], answer) }
-  }
 }
 
 pub fn Study.id(self, name: Str) -> Text { id_of(@admin, name) }

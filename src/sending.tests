@@ -2,12 +2,11 @@ import calls { ExportCall, Seen }
 import tasks
 import server/scenarios { checkpoint, wait }
 import ../share/plan { Stage }
-import ./answers { choose }
+import ./helpers/accounts { invited }
 import ./helpers/samples { anyone, booked, friday, round_at, the_round }
+import ./helpers/volunteers { accept_newest, choose, decline_newest, list_of }
 import ./interviews
-import ./invitations { accept_newest, decline_newest, list_of }
 import ./main { play }
-import ./people { invited }
 import ./planning { proposed }
 import ./rounds
 import ./sample_study { Study }

@@ -5,13 +5,13 @@ import test_tabs { css }
 import server/scenarios { wait }
 import ../share/plan { Stage }
 import ./delays { Morning }
+import ./helpers/accounts { invited }
 import ./helpers/samples { anyone, booked, in_room_four, round_at }
+import ./helpers/screens { slot_texts }
+import ./helpers/volunteers { accept_newest, decline_newest }
 import ./interviews
-import ./invitations { accept_newest, decline_newest }
 import ./main { play }
-import ./people { invited }
 import ./planning { Settings, proposed }
-import ./rounds { slot_texts }
 import ./sending { prepared, refused }
 
 with scenarios

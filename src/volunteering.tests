@@ -1,22 +1,17 @@
 import test_tabs { css, open_tab }
 import extra/data_table { Query }
 import server/scenarios { TestClient }
-import ./account { join_by_form, joined, signed_in }
-import ./answers { question_about }
+import ./account
+import ./answers
 import ./checklist
-import ./invitations { list_of, newest_invitation }
+import ./helpers/accounts { join_by_form, signed_in }
+import ./helpers/screens { tells_what_stays }
+import ./helpers/volunteers { list_of, newest_invitation, question_about }
 import ./main { play }
 import ./pairs
 import ./sample_study { Study }
 
 with scenarios
-
-// Returns someone who has made an account, and declared that they're an adult.
-pub fn enrolled(name: Str, goes_by: Text? = none) -> TestClient {
-  client = joined(name, goes_by)
-  client.send(Server.volunteering.enroll(true))
-  client
-}
 
 test "a newcomer takes part only once they've declared that they're an adult" with test_tabs {
   play(() => {
@@ -73,17 +68,6 @@ test "leaving erases a volunteer's answers and nobody else's, and a fixed list s
     expect question_about(study.cy, "salty").answer is none
     expect question_about(study.ann, "salty").answer == :means(1)
   })
-}
-
-// Whether this says all that taking someone out of the study does and doesn't erase.
-pub fn tells_what_stays(text: Str) -> Bool {
-  facts = [
-    "answers leave the study at once",
-    "remain in the server's files for a day",
-    "stay in backups and downloads already made",
-    "name, past discussion lists and the researchers' notes stay",
-  ]
-  facts.all(fact => text.contains(fact)) and not text.contains("for good")
 }
 
 test "before leaving, a volunteer is told what stays, and can back out" with test_tabs {
