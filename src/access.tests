@@ -6,10 +6,12 @@ import server/two_worlds
 import ./answers
 import ./checklist { ItemKey }
 import ./comparison
-import ./delays { Morning }
+import ./delays
 import ./expressions { Entry }
 import ./helpers/accounts { enrolled, id_of, invited, joined, signed_in }
+import ./helpers/morning { Morning }
 import ./helpers/samples { anyone, friday, in_room_four, round_at, the_round, worded }
+import ./helpers/study { Study }
 import ./helpers/volunteers { accept_newest, choose, newest_invitation, question_about }
 import ./interviews
 import ./main { play }
@@ -17,7 +19,6 @@ import ./people
 import ./planning { Target }
 import ./roles { Role }
 import ./rounds
-import ./sample_study { Study }
 import ./sending { Booking }
 import ./volunteering
 

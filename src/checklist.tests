@@ -5,18 +5,12 @@ import server/scenarios { TestClient, becomes_true, wait }
 import ../share/plan { Stage }
 import ./account
 import ./helpers/accounts { invited, sign_in_by_form, signed_in }
-import ./helpers/volunteers {
-  accept_newest, choose, decline_newest, newest_invitation, question_about,
-}
+import ./helpers/study { Study, key_of }
+import ./helpers/volunteers { accept_newest, choose, decline_newest, newest_invitation }
 import ./main { play }
 import ./people
-import ./sample_study { Study }
 
 with scenarios
-
-pub fn key_of(study: Study, interview_id: Str, phrase: Str) -> ItemKey {
-  ItemKey { interview_id, expression_id: question_about(study.di, phrase).id }
-}
 
 test "a researcher ticks off what was covered, and finishes the interview" with test_tabs {
   play(() => {

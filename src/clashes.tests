@@ -5,14 +5,14 @@ import test_tabs { css }
 import server/scenarios
 import ../share/plan { Plan, Stage }
 import ./helpers/accounts { invited, signed_in }
+import ./helpers/inboxes { mail_from }
+import ./helpers/older_data { start_on_overlaps }
 import ./helpers/samples { booked, in_room_four }
+import ./helpers/study { Study }
 import ./helpers/volunteers { accept_newest, decline_newest }
-import ./interview_mail { mail_from }
 import ./interviews
 import ./invitations
 import ./main { play }
-import ./older_data { start_on_overlaps }
-import ./sample_study { Study }
 
 with scenarios
 

@@ -3,31 +3,16 @@ import tasks
 import server/scenarios { kill, start, wait }
 import ../share/plan { Stage }
 import ./helpers/accounts { enrolled, invited }
-import ./helpers/samples {
-  anyone, booked, clock_of, friday, in_room_four, meanings, move_text, round_at,
-}
+import ./helpers/inboxes { mail_from, mails_from }
+import ./helpers/morning { Morning, wait_until }
+import ./helpers/samples { anyone, booked, friday, in_room_four, meanings, move_text, round_at }
+import ./helpers/study { prepared, refused }
 import ./helpers/volunteers { accept_newest, decline_newest, fill_in, list_of, newest_invitation }
-import ./interview_mail { mail_from }
 import ./main { play }
 import ./planning { Settings }
 import ./rounds
-import ./sample_study { Study }
-import ./sending { mails_from, prepared }
 
 with scenarios
-
-// A round in Room 4, with 45-minute slots for Ann & Bo at 10:00, Cy & Di at 10:45 and Ed & Fay at
-// 12:00. Ann, Cy and Di have accepted. The texts are the round's id and its interviews'.
-pub data Morning { study: Study, round_id: Text, ann_bo: Text, cy_di: Text, ed_fay: Text }
-
-pub fn Morning.new() -> Morning {
-  study = Study.of_six()
-  round_id =
-    study.admin.send(prepared(study, Settings {}, :new(round_at(["10:00", "10:45", "12:00"]))))
-  for volunteer in [study.ann, study.cy, study.di] { accept_newest(volunteer) }
-  ids = study.admin.send(Server.rounds.one(round_id)).slots.map(slot => slot.interviews[0].id)
-  Morning { study, round_id, ann_bo: ids[0], cy_di: ids[1], ed_fay: ids[2] }
-}
 
 // Each move, as in "Ann & Bo 10:00 10:15", with any refusal after it.
 fn Morning.listed(self, id: Text, delay: Delay) -> List<Text> {
@@ -37,26 +22,11 @@ fn Morning.listed(self, id: Text, delay: Delay) -> List<Text> {
   })
 }
 
-// In the order that they were made, which begins with Ann & Bo, Cy & Di and Ed & Fay.
-pub fn Morning.interviews(self) -> List<Summary> {
-  @study.admin.send(Server.interviews.list()).reversed()
-}
-
-pub fn Morning.starts(self) -> List<Text> {
-  @interviews().map(it => it.plan.starts_at.map(clock_of) else "none")
-}
-
-// Lists the moves now, and returns the call that would confirm them.
-pub fn Morning.confirmation(self, id: Text, delay: Delay) -> ExportCall<()> {
-  moves = @study.admin.send(Server.delays.list_moves(id, delay)).map(it => it.move)
-  Server.delays.push_back(id, delay, Seen.of(moves))
-}
-
 fn Morning.push_back(self, id: Text, delay: Delay) { @study.admin.send(@confirmation(id, delay)) }
 
 // Returns why the call is refused, once it has seen that nothing was saved or mailed.
 fn Morning.refused(self, call: ExportCall<()>) -> Text {
-  [message] = sending.refused(@study, call) else panic("it has one reason")
+  [message] = refused(@study, call) else panic("it has one reason")
   message
 }
 
@@ -192,7 +162,7 @@ test "an old start may have passed, and a new one may not" {
   play(() => {
     morning = Morning()
     in_time = morning.confirmation(morning.ann_bo, 15)
-    wait(friday("10:20") - Clock.now())
+    wait_until("10:20")
     expect morning.listed(morning.ann_bo, 15)
       == ["Ann & Bo 10:00 10:15 The new start has already passed.", "Cy & Di 10:45 11:00"]
     expect morning.refused(in_time) == "The new start has already passed."

@@ -1,7 +1,7 @@
 import server/scenarios { anonymous }
-import ./checklist { key_of }
+import ./checklist
+import ./helpers/study { Study, key_of }
 import ./main { play }
-import ./sample_study { Study }
 
 with scenarios
 

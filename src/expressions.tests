@@ -3,10 +3,10 @@ import server/scenarios { anonymous }
 import ../share/wording { Answer }
 import ./answers
 import ./helpers/accounts { enrolled, joined, signed_in }
+import ./helpers/older_data { start_on_look_alikes }
 import ./helpers/samples { worded }
 import ./helpers/volunteers { choose }
 import ./main { play }
-import ./older_data { start_on_look_alikes }
 
 with scenarios
 

@@ -4,10 +4,12 @@ import tasks
 import test_tabs { css }
 import server/scenarios { kill, start, wait }
 import ../share/plan { Stage }
-import ./checklist { key_of }
-import ./delays { Morning }
+import ./checklist
 import ./helpers/accounts { invited, signed_in }
+import ./helpers/inboxes { mails_from }
+import ./helpers/morning { Morning, wait_until }
 import ./helpers/samples { anyone, booked, friday, round_at }
+import ./helpers/study { Study, key_of, refused }
 import ./helpers/volunteers { accept_newest, decline_newest, newest_invitation }
 import ./interviews
 import ./invitations
@@ -15,8 +17,7 @@ import ./main { play }
 import ./people
 import ./planning { Settings }
 import ./rounds
-import ./sample_study { Study }
-import ./sending { Booking, mails_from, refused }
+import ./sending { Booking }
 import ./volunteering
 
 with scenarios
@@ -26,8 +27,6 @@ fn morning_with_ann_and_bo_agreed() -> Morning {
   accept_newest(morning.study.bo)
   morning
 }
-
-fn wait_until(clock: Str) { wait(friday(clock) - Clock.now()) }
 
 test "an interview that was held can be marked as finished after Bo has left the study" {
   play(() => {

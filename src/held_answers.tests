@@ -9,6 +9,7 @@ import ./answers
 import ./expressions
 import ./helpers/accounts { signed_in }
 import ./helpers/samples { in_room_four, worded }
+import ./helpers/study { Study }
 import ./helpers/volunteers {
   accept_newest, choose, decline_newest, list_of, newest_invitation, question_about,
 }
@@ -16,7 +17,6 @@ import ./interviews
 import ./invitations
 import ./main { play }
 import ./people
-import ./sample_study { Study }
 import ./volunteering
 
 with scenarios

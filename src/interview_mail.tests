@@ -1,23 +1,12 @@
 import calls { Edit }
 import server/scenarios { checkpoint, last_as_reply, wait }
 import ../share/plan { Plan }
+import ./helpers/inboxes { mail_from }
 import ./helpers/samples { in_room_four }
+import ./helpers/study { Study }
 import ./helpers/volunteers { accept_newest, decline_newest, newest_invitation }
 import ./interviews
 import ./main { play }
-import ./sample_study { Study }
-
-// Returns the first line of the mail that `step` sends to Ann and to Bo, or "" for none.
-pub fn mail_from(step: fn()) -> List<Text> {
-  since = checkpoint()
-  step()
-  wait(20s)
-  ["Ann", "Bo"].map(name => {
-    sent = since.outgoing_calls("MAIL {name}@example.com")
-    expect sent.size <= 1
-    if sent.is_empty() { "" } else { Text(last_as_reply(sent).body.lines()[0]) }
-  })
-}
 
 test "volunteers are mailed about each step that someone else takes" with scenarios {
   play(() => {

@@ -4,13 +4,13 @@ import extra/data_table { Query }
 import server/scenarios { kill, start, wait }
 import ./helpers/accounts { invited }
 import ./helpers/samples { in_room_four, meanings }
+import ./helpers/study { Study }
 import ./helpers/volunteers {
   accept_newest, choose, decline_newest, fill_in, list_of, newest_invitation,
 }
 import ./invitations
 import ./main { play }
 import ./pairs
-import ./sample_study { Study }
 import ./volunteering
 
 with scenarios

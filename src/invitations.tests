@@ -3,11 +3,11 @@ import test_tabs { css }
 import server/scenarios { TestClient, becomes_true, kill, start, wait }
 import ./expressions
 import ./helpers/accounts { signed_in }
+import ./helpers/older_data { start_on_repeats }
 import ./helpers/samples { in_room_four, worded }
+import ./helpers/study { Study }
 import ./helpers/volunteers { accept_newest, choose, list_of, newest_invitation, question_about }
 import ./main { play }
-import ./older_data { start_on_repeats }
-import ./sample_study { Study }
 
 with scenarios
 

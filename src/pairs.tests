@@ -5,9 +5,9 @@ import server/scenarios { becomes_true, wait }
 import ../share/wording { Answer }
 import ./expressions
 import ./helpers/accounts { signed_in }
+import ./helpers/study { Study }
 import ./helpers/volunteers { accept_newest, choose, list_of, question_about }
 import ./main { play }
-import ./sample_study { Study }
 
 with scenarios
 

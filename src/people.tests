@@ -2,17 +2,17 @@ import tasks
 import test_tabs { BrowserTab, css }
 import server/scenarios { TestClient, anonymous, becomes_true, checkpoint, start }
 import ./account
-import ./checklist { key_of }
+import ./checklist
 import ./expressions
 import ./helpers/accounts { enrolled, id_of, invited, joined, mailed_code, signed_in }
 import ./helpers/samples { meanings }
 import ./helpers/screens { tells_what_stays }
+import ./helpers/study { Study, key_of }
 import ./helpers/volunteers { accept_newest, fill_in, newest_invitation }
 import ./interviews
 import ./main { play }
 import ./people
 import ./reset
-import ./sample_study { Study }
 import ./volunteering
 
 test "an admin invites someone as a researcher, demotes them, and disables them"

@@ -3,28 +3,13 @@ import json
 import server/scenarios { checkpoint, wait }
 import ../share/plan { Stage }
 import ./helpers/accounts { signed_in }
-import ./helpers/samples { anyone, booked, clock_of, friday, round_at, the_round }
+import ./helpers/samples { anyone, booked, friday, round_at, the_round }
+import ./helpers/study { Study, proposed }
 import ./helpers/volunteers { decline_newest }
 import ./interviews
 import ./main { play }
-import ./sample_study { Study }
 
 with scenarios
-
-// Each slot of a proposal, as in "10:00 Ann & Bo 4".
-pub fn proposed(study: Study, settings: Settings, target: Target = the_round()) -> List<Text> {
-  study.admin.send(Server.planning.propose(target, settings)).map(slot => {
-    use = match slot.use {
-      :proposed(pair) => "{pair.first.name} & {pair.second.name} {pair.differences}"
-      :empty => "empty"
-      :filled => "filled"
-      :passed => "passed"
-      :in_use => "in use"
-    }
-
-    "{clock_of(slot.start)} {use}"
-  })
-}
 
 test "the best pairs get the earliest slots, and nothing is saved or mailed" {
   play(() => {

@@ -4,11 +4,11 @@ import server/scenarios { wait }
 import ./helpers/accounts { enrolled }
 import ./helpers/samples { booked, meanings }
 import ./helpers/screens { slot_texts }
+import ./helpers/study { Study, round_that_bo_declines }
 import ./helpers/volunteers { fill_in }
 import ./interviews
 import ./main { play }
-import ./rounds { round_that_bo_declines }
-import ./sample_study { Study }
+import ./rounds
 import ./volunteering
 
 with scenarios, test_tabs

@@ -6,13 +6,13 @@ import ../share/plan { Stage }
 import ./helpers/accounts { invited, signed_in }
 import ./helpers/samples { anyone, booked, friday, meanings, round_at, the_round }
 import ./helpers/screens { slot_texts }
+import ./helpers/study { Study, prepared, proposed, refused, round_that_bo_declines }
 import ./helpers/volunteers { accept_newest, decline_newest, fill_in, newest_invitation }
 import ./interviews
 import ./invitations
 import ./main { play }
-import ./planning { Settings, Target, proposed }
-import ./sample_study { Study }
-import ./sending { Booking, prepared, refused }
+import ./planning { Settings, Target }
+import ./sending { Booking }
 import ./volunteering
 
 with scenarios
@@ -68,15 +68,6 @@ test "a volunteer is shown only their own invitation, and can't plan or read a r
     expect study.ann.send(Server.rounds.list()) fails e and e.kind is :forbidden
     expect study.ann.send(Server.rounds.one(id)) fails e and e.kind is :forbidden
   })
-}
-
-// Sends the round with a minimum of 2. Cy and Di accept, and Bo declines. Returns its id.
-pub fn round_that_bo_declines(study: Study) -> Text {
-  id = study.admin.send(prepared(study, Settings { minimum: 2 }))
-  accept_newest(study.cy)
-  accept_newest(study.di)
-  decline_newest(study.bo)
-  id
 }
 
 test "an empty slot is filled once, and a rearranged interview keeps its slot" with test_tabs {

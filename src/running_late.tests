@@ -1,9 +1,9 @@
 // The dialog in which a researcher pushes a round back.
 import test_tabs { BrowserTab, css }
 import server/scenarios { becomes_true, wait }
-import ./delays { Morning }
 import ./helpers/accounts { enrolled }
-import ./helpers/samples { booked, friday, in_room_four }
+import ./helpers/morning { Morning, wait_until }
+import ./helpers/samples { booked, in_room_four }
 import ./helpers/screens { slot_texts }
 import ./helpers/volunteers { accept_newest, decline_newest }
 import ./interviews
@@ -137,7 +137,7 @@ test "if the late interview is itself off, the page says so and lists nothing" {
 test "a move that can't be made says why, and there's no confirming the rest" {
   play(() => {
     morning = Morning()
-    wait(friday("10:20") - Clock.now())
+    wait_until("10:20")
     _ = morning.study.invite("Bo", "Di", booked("11:30", 15))
     tab = listing_tab(morning)
     expect moves(tab) == [

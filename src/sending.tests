@@ -3,58 +3,16 @@ import tasks
 import server/scenarios { checkpoint, wait }
 import ../share/plan { Stage }
 import ./helpers/accounts { invited }
+import ./helpers/inboxes { mails_from }
 import ./helpers/samples { anyone, booked, friday, round_at, the_round }
+import ./helpers/study { Study, prepared, proposed, refused }
 import ./helpers/volunteers { accept_newest, choose, decline_newest, list_of }
 import ./interviews
 import ./main { play }
-import ./planning { proposed }
 import ./rounds
-import ./sample_study { Study }
 import ./volunteering
 
 with scenarios
-
-// Proposes now, and returns the call that would send that.
-pub fn prepared(
-  study: Study,
-  settings: Settings,
-  target: Target = the_round(),
-) -> ExportCall<Text> {
-  bookings = study.admin.send(Server.planning.propose(target, settings)).filter_map(slot => {
-    :proposed(pair) = slot.use else return none
-    Booking { start: slot.start, first_id: pair.first.id, second_id: pair.second.id }
-  })
-
-  Server.sending.send(target, settings, bookings)
-}
-
-// Returns how many mails `step` sends to each of the six.
-pub fn mails_from(step: fn()) -> List<Int> {
-  wait(20s)
-  since = checkpoint()
-  step()
-  wait(20s)
-  ["Ann", "Bo", "Cy", "Di", "Ed", "Fay"].map(
-    name => Int(since.outgoing_calls("MAIL {name}@example.com").size)
-  )
-}
-
-// Returns the refusal's message, and then each pair's reason.
-pub fn refused<T: Owned>(study: Study, call: ExportCall<T>) -> List<Text> {
-  var messages = List<Text>()
-  (listed, sent) =
-    (study.admin.send(Server.interviews.list()), study.admin.send(Server.rounds.list()))
-  mails = mails_from(() => {
-    _ = study.admin.send(call) catch e {
-      messages = [e.message] + (e.others else []).map(problem => problem.message)
-      return
-    }
-  })
-
-  expect mails.sum() == 0 and study.admin.send(Server.interviews.list()) == listed
-  expect study.admin.send(Server.rounds.list()) == sent
-  messages
-}
 
 fn expect_the_three_pairs(study: Study) {
   listed = study.admin.send(Server.interviews.list()).reversed()

@@ -4,15 +4,15 @@ import tasks
 import test_tabs { css }
 import server/scenarios { wait }
 import ../share/plan { Stage }
-import ./delays { Morning }
 import ./helpers/accounts { invited }
+import ./helpers/morning { Morning }
 import ./helpers/samples { anyone, booked, in_room_four, round_at }
 import ./helpers/screens { slot_texts }
+import ./helpers/study { prepared, proposed, refused }
 import ./helpers/volunteers { accept_newest, decline_newest }
 import ./interviews
 import ./main { play }
-import ./planning { Settings, proposed }
-import ./sending { prepared, refused }
+import ./planning { Settings }
 
 with scenarios
 

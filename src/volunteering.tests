@@ -6,10 +6,10 @@ import ./answers
 import ./checklist
 import ./helpers/accounts { join_by_form, signed_in }
 import ./helpers/screens { tells_what_stays }
+import ./helpers/study { Study }
 import ./helpers/volunteers { list_of, newest_invitation, question_about }
 import ./main { play }
 import ./pairs
-import ./sample_study { Study }
 
 with scenarios
 

@@ -6,16 +6,20 @@
 //     Bo     2     2    1      1
 //     Cy     3     3    2      2
 //     Di     1     -           1
-import calls { Edit }
+import calls { Edit, ExportCall }
 import server/scenarios { TestClient }
-import ../share/plan { Plan }
-import ../share/wording { Answer }
-import ./checklist
-import ./expressions
-import ./helpers/accounts { enrolled, id_of, signed_in }
-import ./helpers/samples { in_room_four, meanings, worded }
-import ./helpers/volunteers { accept_newest, fill_in }
-import ./interviews
+import ../../share/plan { Plan }
+import ../../share/wording { Answer }
+import ../checklist { ItemKey }
+import ../expressions
+import ../interviews
+import ../planning { Settings, Target }
+import ../rounds
+import ../sending { Booking }
+import ./accounts { enrolled, id_of, signed_in }
+import ./inboxes { mails_from }
+import ./samples { clock_of, in_room_four, meanings, the_round, worded }
+import ./volunteers { accept_newest, decline_newest, fill_in, question_about }
 
 pub data Study {
   admin: TestClient,
@@ -124,4 +128,65 @@ pub fn Study.agree_ann_and_bo(self) -> Text {
   accept_newest(@ann)
   accept_newest(@bo)
   id
+}
+
+pub fn key_of(study: Study, interview_id: Str, phrase: Str) -> ItemKey {
+  ItemKey { interview_id, expression_id: question_about(study.di, phrase).id }
+}
+
+// ## Rounds
+
+// Each slot of a proposal, as in "10:00 Ann & Bo 4".
+pub fn proposed(study: Study, settings: Settings, target: Target = the_round()) -> List<Text> {
+  study.admin.send(Server.planning.propose(target, settings)).map(slot => {
+    use = match slot.use {
+      :proposed(pair) => "{pair.first.name} & {pair.second.name} {pair.differences}"
+      :empty => "empty"
+      :filled => "filled"
+      :passed => "passed"
+      :in_use => "in use"
+    }
+
+    "{clock_of(slot.start)} {use}"
+  })
+}
+
+// Proposes now, and returns the call that would send that.
+pub fn prepared(
+  study: Study,
+  settings: Settings,
+  target: Target = the_round(),
+) -> ExportCall<Text> {
+  bookings = study.admin.send(Server.planning.propose(target, settings)).filter_map(slot => {
+    :proposed(pair) = slot.use else return none
+    Booking { start: slot.start, first_id: pair.first.id, second_id: pair.second.id }
+  })
+
+  Server.sending.send(target, settings, bookings)
+}
+
+// Sends the round with a minimum of 2. Cy and Di accept, and Bo declines. Returns its id.
+pub fn round_that_bo_declines(study: Study) -> Text {
+  id = study.admin.send(prepared(study, Settings { minimum: 2 }))
+  accept_newest(study.cy)
+  accept_newest(study.di)
+  decline_newest(study.bo)
+  id
+}
+
+// Returns the refusal's message, and then each pair's reason.
+pub fn refused<T: Owned>(study: Study, call: ExportCall<T>) -> List<Text> {
+  var messages = List<Text>()
+  (listed, sent) =
+    (study.admin.send(Server.interviews.list()), study.admin.send(Server.rounds.list()))
+  mails = mails_from(() => {
+    _ = study.admin.send(call) catch e {
+      messages = [e.message] + (e.others else []).map(problem => problem.message)
+      return
+    }
+  })
+
+  expect mails.sum() == 0 and study.admin.send(Server.interviews.list()) == listed
+  expect study.admin.send(Server.rounds.list()) == sent
+  messages
 }

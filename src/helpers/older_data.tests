@@ -5,11 +5,11 @@ import server/rules
 import server/saved_state { Tx }
 import server/scenarios { kill, run_command, start }
 import server/store
-import ../share/plan { Place, Stage }
-import ../share/wording { Answer }
-import ./helpers/samples { booked, in_room_four, worded }
-import ./interview { Guest, Interview, Topic }
-import ./state { Expression, Notes, UserName, Volunteer }
+import ../../share/plan { Place, Stage }
+import ../../share/wording { Answer }
+import ../interview { Guest, Interview, Topic }
+import ../state { Expression, Notes, UserName, Volunteer }
+import ./samples { booked, in_room_four, worded }
 
 // An interview as it was saved before it had a length.
 data OlderPlan { starts_at: Moment?, place: Place }
