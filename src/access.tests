@@ -97,7 +97,7 @@ test "no volunteer can tell which other meaning Cy chose, even with the list" wi
       () => post_answer(study.cy, "salty", :means(3)),
     )
     ask_about_pairs([study.ann, study.bo, anonymous()], study.id("Ann"), study.id("Cy"))
-    _ = study.agree_ann_and_cy()
+    _ = study.agree("Ann", "Cy")
     for meaning in 1..=3 {
       choose(study.ann, "salty", :means(meaning))
       accept_newest(study.ann)
@@ -130,19 +130,19 @@ test "until both accept, Ann learns nothing of Cy's answers by changing her own"
 test "Fay, who uses one expression, can't tell which other meaning Ed chose" with scenarios {
   set_time_limit(5m)
   two_worlds.run(play, worlds => {
-    (study, ed, fay) = (Study.of_six(), signed_in("Ed"), signed_in("Fay"))
+    study = Study.of_six()
     _ = worlds.secretly_either(
-      owner: ed,
-      outsiders: [fay],
-      () => post_answer(ed, "salty", :means(2)),
-      () => post_answer(ed, "salty", :means(3)),
+      owner: study.ed,
+      outsiders: [study.fay],
+      () => post_answer(study.ed, "salty", :means(2)),
+      () => post_answer(study.ed, "salty", :means(3)),
     )
     _ = study.invite("Ed", "Fay")
-    ask_about_pairs([fay], study.id("Ed"), study.id("Fay"))
-    accept_newest(ed)
-    _ = post_answer(fay, "salty", :means(2))
-    accept_newest(fay)
-    choose(fay, "salty", :means(2))
+    ask_about_pairs([study.fay], study.id("Ed"), study.id("Fay"))
+    accept_newest(study.ed)
+    _ = post_answer(study.fay, "salty", :means(2))
+    accept_newest(study.fay)
+    choose(study.fay, "salty", :means(2))
     use_a_mailed_link()
   })
 }
@@ -151,7 +151,7 @@ test "a pair can't tell that a researcher has written notes about them" with sce
   set_time_limit(5m)
   two_worlds.run(play, worlds => {
     study = Study()
-    saving = Server.checklist.save_notes(study.agree_ann_and_cy(), Edit.of("", "Lively."))
+    saving = Server.checklist.save_notes(study.agree("Ann", "Cy"), Edit.of("", "Lively."))
     _ = worlds.secretly(
       owner: study.admin,
       outsiders: [study.ann, study.cy],

@@ -1,25 +1,19 @@
 import test_tabs { css }
 import server/scenarios { TestClient, kill, start, wait }
-import ./expressions
 import ./helpers/accounts { enrolled, joined, signed_in }
 import ./helpers/samples { worded }
+import ./helpers/study { list_expressions }
 import ./helpers/volunteers { choose, question_about }
 import ./main { play }
 
 with scenarios
-
-fn list_two_expressions() {
-  admin = signed_in("admin")
-  _ = admin.send(Server.expressions.add(worded("salty", ["bitter", "crude", "pricey"])))
-  _ = admin.send(Server.expressions.add(worded("bet", ["okay", "I doubt it", "watch me"])))
-}
 
 test "a volunteer answers, changes their mind, and finds it all there after a restart"
     with test_tabs {
   play(() => {
     tab = enrolled("ann").open_tab("/")
     expect tab.has_text(css(".empty"), "haven't listed any expressions yet")
-    list_two_expressions()
+    _ = list_expressions(2)
     tab.reload()
     expect tab.is_visible("0 of 2 answered")
     tab.click("bitter")
@@ -39,7 +33,7 @@ test "a volunteer answers, changes their mind, and finds it all there after a re
 
 test "a choice shows at once, and goes back if it can't be saved" with test_tabs {
   play(() => {
-    list_two_expressions()
+    _ = list_expressions(2)
     tab = enrolled("ann").open_tab("/my-words")
     tab.click("bitter")
     tab.set_network(:offline)
@@ -52,7 +46,7 @@ test "a choice shows at once, and goes back if it can't be saved" with test_tabs
 
 test "an answer has to be one of the meanings that were shown" {
   play(() => {
-    list_two_expressions()
+    _ = list_expressions(2)
     ann = enrolled("ann")
     expect choose(ann, "salty", :means(4)) fails e and e.message.contains("isn't one of")
     stale =
@@ -63,7 +57,7 @@ test "an answer has to be one of the meanings that were shown" {
 
 test "someone who hasn't declared that they're an adult can't see the expressions or answer" {
   play(() => {
-    list_two_expressions()
+    _ = list_expressions(2)
     salty = question_about(enrolled("ann"), "salty")
     for outsider in [joined("kid"), signed_in("admin")] {
       expect outsider.send(Server.answers.questions()) fails e and e.kind is :forbidden

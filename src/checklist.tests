@@ -15,7 +15,7 @@ with scenarios
 test "a researcher ticks off what was covered, and finishes the interview" with test_tabs {
   play(() => {
     study = Study()
-    _ = study.agree_ann_and_cy()
+    _ = study.agree("Ann", "Cy")
     tab = study.admin.open_tab("/interviews")
     tab.click("Ann & Cy")
     expect tab.is_visible("0 of 3 covered")
@@ -38,7 +38,7 @@ test "a researcher ticks off what was covered, and finishes the interview" with 
 test "a checklist keeps the meanings that were held when it was fixed" with test_tabs {
   play(() => {
     study = Study()
-    id = study.agree_ann_and_cy()
+    id = study.agree("Ann", "Cy")
     choose(study.cy, "salty", :means(1))
     accept_newest(study.cy)
     tab = study.admin.open_tab("/interviews/{id}")
@@ -52,7 +52,7 @@ test "a checklist keeps the meanings that were held when it was fixed" with test
 test "hidden meanings don't come back when the page is reloaded" with test_tabs {
   play(() => {
     study = Study()
-    tab = study.admin.open_tab("/interviews/{study.agree_ann_and_cy()}")
+    tab = study.admin.open_tab("/interviews/{study.agree("Ann", "Cy")}")
     tab.click("Hide meanings")
     tab.reload()
     expect not tab.screen().contains("bitter") and tab.is_visible("salty")
@@ -68,7 +68,7 @@ test "once they're hidden, no screen shows what a pair mean, however it's reache
   play(() => {
     study = Study()
     choose(study.cy, "dead", :means(1))
-    interview = "/interviews/{study.agree_ann_and_cy()}"
+    interview = "/interviews/{study.agree("Ann", "Cy")}"
     screens = [interview, "/pairs/{study.id("Ann")}/{study.id("Cy")}", "/pairs", "/interviews"]
     var tab = study.admin.open_tab(interview)
     tab.click("Hide meanings")
@@ -109,7 +109,7 @@ test "once they're hidden, no screen shows what a pair mean, however it's reache
 test "ticks that are made at once are all kept" {
   play(() => {
     study = Study()
-    id = study.agree_ann_and_cy()
+    id = study.agree("Ann", "Cy")
     ticks = ["salty", "dead", "salty"].map(
       phrase => Server.checklist.set_covered(key_of(study, id, phrase), true)
     )
@@ -122,7 +122,7 @@ test "ticks that are made at once are all kept" {
 test "only a researcher ticks, and only what's on the list" {
   play(() => {
     study = Study()
-    id = study.agree_ann_and_cy()
+    id = study.agree("Ann", "Cy")
     expect study.admin.send(Server.checklist.set_covered(key_of(study, id, "extra"), true)) fails e
       and e.message.contains("isn't on this pair's discussion list")
     expect study.ann.send(Server.checklist.set_covered(key_of(study, id, "bet"), true)) fails e
@@ -153,7 +153,7 @@ test "a researcher follows the replies, and can cancel and invite again" with te
 test "an interview isn't canceled from a screen that doesn't show that both have accepted" {
   play(() => {
     study = Study()
-    canceling = Server.interviews.cancel(study.agree_ann_and_cy(), Seen.of(Stage.invited))
+    canceling = Server.interviews.cancel(study.agree("Ann", "Cy"), Seen.of(Stage.invited))
     expect study.admin.send(canceling) fails e and e.code == "changed_elsewhere"
   })
 }
@@ -161,7 +161,7 @@ test "an interview isn't canceled from a screen that doesn't show that both have
 test "one researcher's notes don't overwrite another's unseen" with test_tabs {
   play(() => {
     study = Study()
-    id = study.agree_ann_and_cy()
+    id = study.agree("Ann", "Cy")
     tab = study.admin.open_tab("/interviews/{id}")
     tab.type("Notes", "Cy got salty from a sailor.")
     tab.click("Save notes")
@@ -177,7 +177,7 @@ test "one researcher's notes don't overwrite another's unseen" with test_tabs {
 test "hiding the meanings hides the notes too, and loses nothing that was typed" with test_tabs {
   play(() => {
     (study, note) = (Study.of_three_words(), "Bo means bitter")
-    id = study.agree_ann_and_bo()
+    id = study.agree("Ann", "Bo")
     tab = study.admin.open_tab("/interviews/{id}")
     tab.type("Notes", note)
     tab.click("Hide meanings")
@@ -212,7 +212,7 @@ test "whatever happens to unsaved notes, no text of them shows until the switch 
   set_time_limit(3m)
   play(() => {
     study = Study.of_three_words()
-    id = study.agree_ann_and_bo()
+    id = study.agree("Ann", "Bo")
     _ = study.admin.send(Server.checklist.save_notes(id, Edit.of("", "Secret one")))
     var tab = study.admin.open_tab("/interviews/{id}")
     tab.type("Notes", "Secret two")
@@ -269,7 +269,7 @@ test "hidden notes aren't quoted to a researcher who has just been made a volunt
     with test_tabs {
   play(() => {
     (study, (rae, rae_id)) = (Study.of_three_words(), invited("rae", :researcher))
-    tab = rae.open_tab("/interviews/{study.agree_ann_and_cy()}")
+    tab = rae.open_tab("/interviews/{study.agree("Ann", "Cy")}")
     tab.type("Notes", "Cy means pricey")
     tab.click("Hide meanings")
     study.admin.send(Server.people.set_role(rae_id, :volunteer))
@@ -292,7 +292,7 @@ type Replacement =
 
 // Returns the tab of a researcher who has "Secret one" unsaved in some notes, and the switch on.
 fn tab_with_hidden_notes(study: Study, researcher: TestClient, unsaved: Unsaved) -> BrowserTab {
-  id = study.agree_ann_and_cy()
+  id = study.agree("Ann", "Cy")
   tab = researcher.open_tab("/interviews/{id}")
   tab.type("Notes", "Secret one")
   match unsaved {
@@ -352,7 +352,7 @@ test "whatever takes the screen's place, unsaved notes stay hidden while the swi
 test "a hidden quote stays hidden on going back to a screen that has no frame" with test_tabs {
   play(() => {
     (study, (rae, rae_id)) = (Study.of_three_words(), invited("rae", :researcher))
-    _ = study.agree_ann_and_cy()
+    _ = study.agree("Ann", "Cy")
     tab = rae.open_tab("/nowhere")
     for link in ["Go to the start", "Interviews", "Ann & Cy"] { tab.click(link) }
     tab.type("Notes", "Secret one")
@@ -368,7 +368,7 @@ test "a hidden quote stays hidden on going back to a screen that has no frame" w
 test "unsaved notes don't stay on the device after signing out" with test_tabs {
   play(() => {
     study = Study.of_three_words()
-    address = "/interviews/{study.agree_ann_and_bo()}"
+    address = "/interviews/{study.agree("Ann", "Bo")}"
     tab = study.admin.open_tab(address)
     tab.type("Notes", "Bo means bitter")
     wait(2s)

@@ -4,7 +4,7 @@ import tasks
 import test_tabs { css }
 import server/scenarios
 import ../share/plan { Plan, Stage }
-import ./helpers/accounts { invited, signed_in }
+import ./helpers/accounts { invited }
 import ./helpers/inboxes { mail_from }
 import ./helpers/older_data { start_on_overlaps }
 import ./helpers/samples { booked, in_room_four }
@@ -100,15 +100,13 @@ test "of two researchers who book someone for the same time at once, one succeed
 test "overlaps in older data can be accepted or change place, but a new time has to be clear"
     with test_tabs {
   play(() => {
-    start_on_overlaps()
-    (admin, ann) = (signed_in("admin"), signed_in("Ann"))
-    study = Study { admin, ann, bo: signed_in("Bo"), cy: signed_in("Cy"), di: copy ann }
-    tab = ann.open_tab("/my-interviews")
+    study = start_on_overlaps()
+    tab = study.ann.open_tab("/my-interviews")
     expect tab.texts(css(".plan span")).count(it => it == "Mar 5, 2027, 10:00 AM · 60 minutes") == 2
 
-    [with_cy, with_bo] = ann.send(Server.invitations.mine()) else panic("she has two")
+    [with_cy, with_bo] = study.ann.send(Server.invitations.mine()) else panic("she has two")
     for it in [with_cy, with_bo] {
-      ann.send(Server.invitations.accept(it.id, Seen.of(it.plan)))
+      study.ann.send(Server.invitations.accept(it.id, Seen.of(it.plan)))
       study.rearrange(it.id, booked("10:00", place: "Room 5"))
     }
 

@@ -18,7 +18,7 @@ test "a researcher downloads every answer" {
 test "a researcher downloads each list, with what was covered" {
   play(() => {
     study = Study()
-    (id, ann, cy) = (study.agree_ann_and_cy(), study.id("Ann"), study.id("Cy"))
+    (id, ann, cy) = (study.agree("Ann", "Cy"), study.id("Ann"), study.id("Cy"))
     study.admin.send(Server.checklist.set_covered(key_of(study, id, "bet"), true))
     rows = study.admin.get("/downloads/interviews.csv").body.lines().map(line => Text(line))
     expect rows.size == 1 + 3

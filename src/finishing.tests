@@ -5,7 +5,7 @@ import test_tabs { css }
 import server/scenarios { kill, start, wait }
 import ../share/plan { Stage }
 import ./checklist
-import ./helpers/accounts { invited, signed_in }
+import ./helpers/accounts { invited }
 import ./helpers/inboxes { mails_from }
 import ./helpers/morning { Morning, wait_until }
 import ./helpers/samples { anyone, booked, friday, round_at }
@@ -126,13 +126,13 @@ test "one with no time is finished at once, unless it lapsed or wasn't accepted 
     with test_tabs {
   play(() => {
     study = Study.of_six()
-    held = study.agree_ann_and_bo()
+    held = study.agree("Ann", "Bo")
     decline_newest(study.bo)
     study.admin.send(Server.interviews.finish(held))
 
     lapsed = study.invite("Bo", "Fay")
     accept_newest(study.bo)
-    study.while_retired(["salty"], () => accept_newest(signed_in("Fay")))
+    study.while_retired(["salty"], () => accept_newest(study.fay))
     halfway = study.invite("Ann", "Cy", booked("10:00"))
     accept_newest(study.ann)
     decline_newest(each(study.ann, study.cy))
@@ -171,7 +171,7 @@ test "one that's off isn't finished while its slot or either of its pair has ano
     wait_until("11:00")
     expect refusal_to_finish(study, morning.ann_bo) == why
 
-    decline_newest(signed_in("Ed"))
+    decline_newest(study.ed)
     study.admin.send(Server.interviews.finish(morning.ann_bo))
   })
 }

@@ -7,7 +7,6 @@ import ../share/plan { Stage }
 import ../share/wording { why_answers_are_held }
 import ./answers
 import ./expressions
-import ./helpers/accounts { signed_in }
 import ./helpers/samples { in_room_four, worded }
 import ./helpers/study { Study }
 import ./helpers/volunteers {
@@ -23,14 +22,14 @@ with scenarios
 
 test "Fay gets the same list whichever other meaning Ed chose, though she tries one of them" {
   play(() => {
-    (study, ed, fay) = (Study.of_six(), signed_in("Ed"), signed_in("Fay"))
-    choose(ed, "salty", :means(each(2, 3)))
+    study = Study.of_six()
+    choose(study.ed, "salty", :means(each(2, 3)))
     _ = study.invite("Ed", "Fay")
-    accept_newest(ed)
-    salty = question_about(fay, "salty")
-    _ = fay.post_call(Server.answers.give(salty.id, Seen.of(salty.wording), :means(2)))
-    accept_newest(fay)
-    expect list_of(fay) == ["salty"]
+    accept_newest(study.ed)
+    salty = question_about(study.fay, "salty")
+    _ = study.fay.post_call(Server.answers.give(salty.id, Seen.of(salty.wording), :means(2)))
+    accept_newest(study.fay)
+    expect list_of(study.fay) == ["salty"]
   })
 }
 
@@ -42,34 +41,34 @@ fn expect_held(volunteer: TestClient, phrase: Str) {
 
 test "a pair's answers are held until both have accepted, and nobody else's are" {
   play(() => {
-    (study, ed, fay) = (Study.of_six(), signed_in("Ed"), signed_in("Fay"))
+    study = Study.of_six()
     _ = study.invite("Ed", "Fay")
-    accept_newest(ed)
+    accept_newest(study.ed)
     _ = study.admin.send(Server.expressions.add(worded("mid")))
     for phrase in ["salty", "bet", "mid"] {
-      expect_held(fay, phrase)
-      expect_held(ed, phrase)
+      expect_held(study.fay, phrase)
+      expect_held(study.ed, phrase)
       choose(study.ann, phrase, :means(3))
     }
 
-    accept_newest(fay)
-    for guest in [ed, fay] { choose(guest, "salty", :means(3)) }
-    expect list_of(ed) == ["salty"] and list_of(fay) == ["salty"]
+    accept_newest(study.fay)
+    for guest in [study.ed, study.fay] { choose(guest, "salty", :means(3)) }
+    expect list_of(study.ed) == ["salty"] and list_of(study.fay) == ["salty"]
   })
 }
 
 test "answers are held until the last invitation is settled, however that happens" {
   play(() => {
-    (study, ed, fay) = (Study.of_six(), signed_in("Ed"), signed_in("Fay"))
+    study = Study.of_six()
     with_bo = study.invite("Bo", "Fay")
     _ = study.invite("Ed", "Fay")
-    decline_newest(fay)
-    choose(ed, "salty", :means(3))
-    expect_held(fay, "bet")
+    decline_newest(study.fay)
+    choose(study.ed, "salty", :means(3))
+    expect_held(study.fay, "bet")
     match each("canceled", "lapsed", "left", "disabled") {
       "canceled" => study.admin.send(Server.interviews.cancel(with_bo, Seen.of(Stage.invited)))
       "lapsed" => {
-        fay.send(Server.invitations.accept(with_bo, Seen.of(in_room_four)))
+        study.fay.send(Server.invitations.accept(with_bo, Seen.of(in_room_four)))
         study.while_retired(["salty"], () => accept_newest(study.bo))
         expect newest_invitation(study.bo).stage is :lapsed
       }
@@ -77,29 +76,29 @@ test "answers are held until the last invitation is settled, however that happen
       else => study.admin.send(Server.people.set_disabled(study.id("Bo"), true))
     }
 
-    choose(fay, "bet", :means(3))
+    choose(study.fay, "bet", :means(3))
   })
 }
 
 test "someone whose answers are held can take a break, which doesn't free them, or leave" {
   play(() => {
-    (study, fay) = (Study.of_six(), signed_in("Fay"))
+    study = Study.of_six()
     _ = study.invite("Ed", "Fay")
-    fay.send(Server.volunteering.set_on_break(true))
-    expect_held(fay, "salty")
-    fay.send(Server.volunteering.leave())
-    fay.send(Server.volunteering.enroll(true))
-    expect question_about(fay, "salty").answer is none
-    choose(fay, "salty", :means(2))
-    expect accept_newest(fay) fails e and e.message.contains("dropped out")
+    study.fay.send(Server.volunteering.set_on_break(true))
+    expect_held(study.fay, "salty")
+    study.fay.send(Server.volunteering.leave())
+    study.fay.send(Server.volunteering.enroll(true))
+    expect question_about(study.fay, "salty").answer is none
+    choose(study.fay, "salty", :means(2))
+    expect accept_newest(study.fay) fails e and e.message.contains("dropped out")
   })
 }
 
 test "the page shows held answers and says why, and one that's out of date is refused"
     with test_tabs {
   play(() => {
-    (study, fay) = (Study.of_six(), signed_in("Fay"))
-    tab = fay.open_tab("/my-words")
+    study = Study.of_six()
+    tab = study.fay.open_tab("/my-words")
     expect not tab.screen().contains("held")
     tab.set_network(:late_request(2s))
     tab.click("crude")
@@ -114,24 +113,24 @@ test "the page shows held answers and says why, and one that's out of date is re
       tab.reload()
     }
 
-    decline_newest(signed_in("Ed"))
+    decline_newest(study.ed)
     expect becomes_true(15s, () => not tab.screen().contains("held"))
     tab.click("crude")
-    expect question_about(fay, "salty").answer == :means(2)
+    expect question_about(study.fay, "salty").answer == :means(2)
   })
 }
 
 test "of an invitation and an answer that would leave it nothing to discuss, just one is made" {
   play(() => {
-    (study, fay) = (Study.of_six(), signed_in("Fay"))
-    salty = question_about(fay, "salty")
+    study = Study.of_six()
+    salty = question_about(study.fay, "salty")
     requests = [
       study.admin.new_call(Server.interviews.invite(study.id("Ed"), study.id("Fay"), in_room_four)),
-      fay.new_call(Server.answers.give(salty.id, Seen.of(salty.wording), :means(2))),
+      study.fay.new_call(Server.answers.give(salty.id, Seen.of(salty.wording), :means(2))),
     ]
     replies = simulate(only: [], () => tasks.map_index(2, i => requests[i].send()))
-    is_invited = not fay.send(Server.invitations.mine()).is_empty()
+    is_invited = not study.fay.send(Server.invitations.mine()).is_empty()
     expect replies.map(reply => reply.status()) == if is_invited { [200, 400] } else { [400, 200] }
-    expect question_about(fay, "salty").answer == :means(if is_invited { 1 } else { 2 })
+    expect question_about(study.fay, "salty").answer == :means(if is_invited { 1 } else { 2 })
   })
 }

@@ -118,7 +118,7 @@ test "a researcher gives a new time, which can't be accepted unread" with test_t
 test "an interview that's over can't be rearranged or canceled" {
   play(() => {
     study = Study()
-    id = study.agree_ann_and_cy()
+    id = study.agree("Ann", "Cy")
     study.admin.send(Server.interviews.finish(id))
     moving =
       Server.interviews.rearrange(id, Edit.of(in_room_four, Plan { ..in_room_four, place: "Hall" }))
@@ -197,7 +197,7 @@ test "a pair who have had a list aren't invited again, even after leaving and re
     with test_tabs {
   play(() => {
     study = Study.of_three_words()
-    _ = study.agree_ann_and_bo()
+    _ = study.agree("Ann", "Bo")
     expect list_of(study.ann) == ["salty", "dead"]
     ann = study.ann.open_tab("/my-interviews")
     ann.click("Withdraw")
@@ -244,7 +244,7 @@ test "an invitation that ended before both had accepted doesn't count" {
     canceled = study.invite("Ann", "Bo")
     accept_newest(study.bo)
     study.admin.send(Server.interviews.cancel(canceled, Seen.of(Stage.invited)))
-    _ = study.agree_ann_and_bo()
+    _ = study.agree("Ann", "Bo")
     expect list_of(study.ann) == ["salty", "dead"] and list_of(study.bo) == ["salty", "dead"]
   })
 }
@@ -269,7 +269,7 @@ test "however an agreed interview is called off, the page first says that it's f
     with test_tabs {
   play(() => {
     (study, way) = (Study.of_three_words(), each(WayOut.all))
-    tab = screen_for(way, study, study.agree_ann_and_bo())
+    tab = screen_for(way, study, study.agree("Ann", "Bo"))
     tab.click(way.first_press)
     expect warns_that_it_is_final(tab) and newest_invitation(study.bo).stage is :agreed
     tab.click(way.last_press)

@@ -6,7 +6,7 @@ import ../share/wording { Answer }
 import ./expressions
 import ./helpers/accounts { signed_in }
 import ./helpers/study { Study }
-import ./helpers/volunteers { accept_newest, choose, list_of, question_about }
+import ./helpers/volunteers { choose, list_of, question_about }
 import ./main { play }
 
 with scenarios
@@ -28,11 +28,9 @@ test "each ranked pair gets the list that the ranking showed" {
     rows = study.admin.send(Server.pairs.ranking(Query {})).page.rows
     expect rows.size == 5
     for row in rows {
-      _ = study.invite(row.first.name, row.second.name)
-      (first, second) = (signed_in(row.first.name), signed_in(row.second.name))
-      accept_newest(first)
-      accept_newest(second)
-      expect list_of(first) == row.phrases and row.phrases.size == row.differences
+      _ = study.agree(row.first.name, row.second.name)
+      expect list_of(study.volunteer(row.first.name)) == row.phrases
+      expect row.phrases.size == row.differences
     }
   })
 }

@@ -77,7 +77,7 @@ test "a disabled volunteer's interviews are canceled, and they can't be invited"
     with scenarios, test_tabs {
   play(() => {
     study = Study()
-    _ = study.agree_ann_and_cy()
+    _ = study.agree("Ann", "Cy")
     study.admin.send(Server.people.set_disabled(study.id("Cy"), true))
     expect newest_invitation(study.ann).stage is :canceled
     expect study.invite("Bo", "Cy") fails e and e.message.contains("isn't open to invitations")
@@ -93,7 +93,7 @@ test "a disabled volunteer's interviews are canceled, and they can't be invited"
 test "a volunteer can't be made a researcher, and so see their partner's answers" with scenarios {
   play(() => {
     study = Study()
-    _ = study.agree_ann_and_cy()
+    _ = study.agree("Ann", "Cy")
     study.ann.send(Server.volunteering.leave())
     expect study.admin.send(Server.people.set_role(study.id("Ann"), :researcher)) fails e
       and e.message.contains("their partner's answers")
@@ -135,7 +135,7 @@ test "an admin takes a disabled volunteer out of the study, which erases what le
     with scenarios, test_tabs {
   play(() => {
     study = Study.of_three_words()
-    (id, bo_id) = (study.agree_ann_and_bo(), study.id("Bo"))
+    (id, bo_id) = (study.agree("Ann", "Bo"), study.id("Bo"))
     study.admin.send(Server.checklist.set_covered(key_of(study, id, "salty"), true))
     study.admin.send(Server.interviews.finish(id))
 
@@ -192,7 +192,7 @@ test "a volunteer who is taken out just as they're enabled keeps all of their an
     with scenarios {
   play(() => {
     study = Study.of_three_words()
-    _ = study.agree_ann_and_bo()
+    _ = study.agree("Ann", "Bo")
     (id, (rae, _)) = (study.id("Bo"), invited("rae", :researcher))
     rae.send(Server.people.set_disabled(id, true))
     replies = simulate(only: [], () => tasks.map_index(2, i => {

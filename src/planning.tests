@@ -77,7 +77,7 @@ test "someone with an interview is skipped, or else given a slot that doesn't cl
 test "a pair who have talked or dropped out are skipped, but not one that was canceled" {
   play(() => {
     study = Study.of_six()
-    study.admin.send(Server.interviews.finish(study.agree_ann_and_bo()))
+    study.admin.send(Server.interviews.finish(study.agree("Ann", "Bo")))
     _ = study.invite("Bo", "Cy")
     decline_newest(each(study.cy, study.bo))
     study.admin.send(Server.interviews.cancel(study.invite("Cy", "Di"), Seen.of(Stage.invited)))

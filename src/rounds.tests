@@ -3,7 +3,7 @@ import tasks
 import test_tabs { BrowserTab, css }
 import server/scenarios { kill, start, wait }
 import ../share/plan { Stage }
-import ./helpers/accounts { invited, signed_in }
+import ./helpers/accounts { invited }
 import ./helpers/samples { anyone, booked, friday, meanings, round_at, the_round }
 import ./helpers/screens { slot_texts }
 import ./helpers/study { Study, prepared, proposed, refused, round_that_bo_declines }
@@ -121,16 +121,15 @@ test "someone who withdraws or leaves has dropped out of a round, and a lapse is
   play(() => {
     study = Study.of_six()
     id = study.admin.send(prepared(study, Settings {}))
-    (ed, fay) = (signed_in("Ed"), signed_in("Fay"))
     accept_newest(study.bo)
     decline_newest(study.bo)
     study.di.send(Server.volunteering.leave())
     study.di.send(Server.volunteering.enroll(true))
     fill_in(study.di, meanings([1, 1, 2, 3]))
-    accept_newest(ed)
-    study.while_retired(["salty"], () => accept_newest(fay))
-    fill_in(fay, meanings([2]))
-    expect newest_invitation(ed).stage is :lapsed
+    accept_newest(study.ed)
+    study.while_retired(["salty"], () => accept_newest(study.fay))
+    fill_in(study.fay, meanings([2]))
+    expect newest_invitation(study.ed).stage is :lapsed
     expect proposed(study, Settings {}, :saved(id))
       == ["10:00 Ann & Cy 3", "10:45 empty", "11:30 empty"]
     expect proposed(study, Settings { struck_people: [study.id("Cy")] }, :saved(id))[0]
@@ -147,7 +146,7 @@ test "a finished interview fills its slot, a canceled one doesn't, and a slot th
     accept_newest(study.cy)
     accept_newest(study.di)
     study.admin.send(Server.interviews.finish(newest_invitation(study.cy).id))
-    for volunteer in [study.ann, signed_in("Ed")] {
+    for volunteer in [study.ann, study.ed] {
       study.admin.send(
         Server.interviews.cancel(newest_invitation(volunteer).id, Seen.of(Stage.invited))
       )

@@ -54,7 +54,7 @@ test "leaving erases a volunteer's answers and nobody else's, and a fixed list s
     with test_tabs {
   play(() => {
     study = Study()
-    id = study.agree_ann_and_cy()
+    id = study.agree("Ann", "Cy")
     tab = study.cy.open_tab("/account")
     tab.click("Leave the study")
     tab.click("Erase and leave")

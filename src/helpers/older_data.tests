@@ -3,13 +3,15 @@ import server/members { PasswordHash }
 import server/private_rows { Private }
 import server/rules
 import server/saved_state { Tx }
-import server/scenarios { kill, run_command, start }
+import server/scenarios { anonymous, kill, run_command, start }
 import server/store
 import ../../share/plan { Place, Stage }
 import ../../share/wording { Answer }
 import ../interview { Guest, Interview, Topic }
 import ../state { Expression, Notes, UserName, Volunteer }
+import ./accounts { signed_in }
 import ./samples { booked, in_room_four, worded }
+import ./study { Study }
 
 // An interview as it was saved before it had a length.
 data OlderPlan { starts_at: Moment?, place: Place }
@@ -54,7 +56,18 @@ Unruled is saved_state.Stored {
 pub fn start_on_repeats() { start_on("repeats") }
 
 // Restarts the server on data in which Ann is invited to talk with both Bo and Cy at 10:00.
-pub fn start_on_overlaps() { start_on("overlaps") }
+pub fn start_on_overlaps() -> Study {
+  start_on("overlaps")
+  Study {
+    admin: signed_in("admin"),
+    ann: signed_in("Ann"),
+    bo: signed_in("Bo"),
+    cy: signed_in("Cy"),
+    di: anonymous(),
+    ed: anonymous(),
+    fay: anonymous(),
+  }
+}
 
 // Restarts the server on data that also has both spellings of "it's giving", and a "bet" with both
 // spellings of "it's fine".

@@ -1,13 +1,6 @@
-// A small study for the scenes to start from. Each number is a meaning, - is "I don't use it", and
-// a gap is no answer.
-//
-//          salty  bet  dead  extra
-//     Ann    1     1    1      -
-//     Bo     2     2    1      1
-//     Cy     3     3    2      2
-//     Di     1     -           1
+// The studies that scenes start from, and what a researcher does in one.
 import calls { Edit, ExportCall }
-import server/scenarios { TestClient }
+import server/scenarios { TestClient, anonymous }
 import ../../share/plan { Plan }
 import ../../share/wording { Answer }
 import ../checklist { ItemKey }
@@ -21,14 +14,24 @@ import ./inboxes { mails_from }
 import ./samples { clock_of, in_room_four, meanings, the_round, worded }
 import ./volunteers { accept_newest, decline_newest, fill_in, question_about }
 
+// Anyone who isn't in a study is a visitor, so their calls are refused.
 pub data Study {
   admin: TestClient,
   ann: TestClient,
   bo: TestClient,
   cy: TestClient,
   di: TestClient,
+  ed: TestClient,
+  fay: TestClient,
 }
 
+// Each number is a meaning, - is "I don't use it", and a gap is no answer.
+//
+//          salty  bet  dead  extra
+//     Ann    1     1    1      -
+//     Bo     2     2    1      1
+//     Cy     3     3    2      2
+//     Di     1     -           1
 pub fn Study.new() -> Study {
   admin = list_expressions(4)
 
@@ -37,7 +40,7 @@ pub fn Study.new() -> Study {
   bo = answered("Bo", [:means(2), :means(2), :means(1), :means(1)])
   ann = answered("Ann", [:means(1), :means(1), :means(1), :not_used])
   cy = answered("Cy", [:means(3), :means(3), :means(2), :means(2)])
-  Study { admin, ann, bo, cy, di }
+  Study { admin, ann, bo, cy, di, ed: anonymous(), fay: anonymous() }
 }
 
 // A smaller study, which has only salty, bet and dead, and in which Di has answered nothing.
@@ -46,10 +49,10 @@ pub fn Study.of_three_words() -> Study {
   bo = answered("Bo", meanings([2, 1, 3]))
   ann = answered("Ann", meanings([1, 1, 1]))
   cy = answered("Cy", meanings([3, 2, 1]))
-  Study { admin, ann, bo, cy, di: enrolled("Di") }
+  Study { admin, ann, bo, cy, di: enrolled("Di"), ed: anonymous(), fay: anonymous() }
 }
 
-// A study for planning rounds. Ed and Fay are `signed_in("Ed")` and `signed_in("Fay")`.
+// A study for planning rounds.
 //
 //          salty  bet  dead  extra
 //     Ann    1     1    1      1
@@ -60,17 +63,17 @@ pub fn Study.of_three_words() -> Study {
 //     Fay    1     -    -      -
 pub fn Study.of_six() -> Study {
   admin = list_expressions(4)
-  _ = answered("Fay", [:means(1), :not_used, :not_used, :not_used])
+  fay = answered("Fay", [:means(1), :not_used, :not_used, :not_used])
   di = answered("Di", meanings([1, 1, 2, 3]))
   bo = answered("Bo", meanings([2, 2, 2, 2]))
-  _ = answered("Ed", [:means(2), :means(2), :not_used, :means(1)])
+  ed = answered("Ed", [:means(2), :means(2), :not_used, :means(1)])
   ann = answered("Ann", meanings([1, 1, 1, 1]))
   cy = answered("Cy", meanings([3, 3, 3, 1]))
-  Study { admin, ann, bo, cy, di }
+  Study { admin, ann, bo, cy, di, ed, fay }
 }
 
-// Returns the admin who listed them.
-fn list_expressions(count: Size) -> TestClient {
+// Lists the first few of salty, bet, dead and extra. Returns the admin who listed them.
+pub fn list_expressions(count: Size) -> TestClient {
   admin = signed_in("admin")
   wordings = [
     worded("salty", ["bitter", "crude", "pricey"]),
@@ -88,11 +91,31 @@ fn answered(name: Str, sheet: [Answer?]) -> TestClient {
   volunteer
 }
 
+pub fn Study.volunteer(self, name: Str) -> TestClient {
+  match name {
+    "Ann" => @ann
+    "Bo" => @bo
+    "Cy" => @cy
+    "Di" => @di
+    "Ed" => @ed
+    "Fay" => @fay
+    else => panic("that isn't one of the six")
+  }
+}
+
 pub fn Study.id(self, name: Str) -> Text { id_of(@admin, name) }
 
 // Returns the interview's id.
 pub fn Study.invite(self, first: Str, second: Str, plan: Plan = in_room_four) -> Text {
   @admin.send(Server.interviews.invite(@id(first), @id(second), plan))
+}
+
+// Invites a pair, who both accept. Returns the interview's id.
+pub fn Study.agree(self, first: Str, second: Str) -> Text {
+  id = @invite(first, second)
+  accept_newest(@volunteer(first))
+  accept_newest(@volunteer(second))
+  id
 }
 
 pub fn Study.rearrange(self, id: Str, plan: Plan) {
@@ -112,22 +135,6 @@ pub fn Study.while_retired(self, phrases: [Str], step: fn()) {
   for it in listed {
     @admin.send(Server.expressions.set_retired(it.entry.id, false))
   }
-}
-
-// Their list is salty, bet and dead. Returns the interview's id.
-pub fn Study.agree_ann_and_cy(self) -> Text {
-  id = @invite("Ann", "Cy")
-  accept_newest(@ann)
-  accept_newest(@cy)
-  id
-}
-
-// Returns the interview's id.
-pub fn Study.agree_ann_and_bo(self) -> Text {
-  id = @invite("Ann", "Bo")
-  accept_newest(@ann)
-  accept_newest(@bo)
-  id
 }
 
 pub fn key_of(study: Study, interview_id: Str, phrase: Str) -> ItemKey {
