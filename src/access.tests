@@ -173,8 +173,8 @@ test "a volunteer can tell nothing of their round but their own invitation" with
   set_time_limit(5m)
   two_worlds.run(play, worlds => {
     study = Study()
-    ours = Booking { start: friday("10:00"), first_id: study.id("Ann"), second_id: study.id("Bo") }
-    theirs = Booking { start: friday("10:45"), first_id: study.id("Cy"), second_id: study.id("Di") }
+    ours = study.booking("10:00", "Ann", "Bo")
+    theirs = study.booking("10:45", "Cy", "Di")
     smaller = Target.new(round_at(["10:00", "14:00"]))
     _ = worlds.secretly_either(
       owner: study.admin,

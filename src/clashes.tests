@@ -5,7 +5,7 @@ import test_tabs { css }
 import server/scenarios
 import ../share/plan { Plan, Stage }
 import ./helpers/accounts { invited }
-import ./helpers/inboxes { mail_from }
+import ./helpers/inboxes { it_is_rearranged, mail_from, told }
 import ./helpers/older_data { start_on_overlaps }
 import ./helpers/samples { booked, in_room_four }
 import ./helpers/study { Study }
@@ -31,7 +31,7 @@ test "an invitation, a new time or a new length is refused if it would double-bo
     expect study.rearrange(with_bo, booked("10:00", 61)) fails e
       and e.message.contains("Ann's interview with Cy")
     expect mail_from(() => study.rearrange(with_bo, booked("10:00", 30)))
-      .all(line => line.contains("a new time or place"))
+      == told(["Ann", "Bo"], it_is_rearranged)
 
     with_di = study.invite("Ann", "Di", in_room_four)
     expect study.rearrange(with_di, booked("10:00")) fails e and e.message == ann_with_bo

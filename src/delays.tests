@@ -3,10 +3,10 @@ import tasks
 import server/scenarios { kill, start, wait }
 import ../share/plan { Stage }
 import ./helpers/accounts { enrolled, invited }
-import ./helpers/inboxes { mail_from, mails_from }
+import ./helpers/inboxes { it_is_rearranged, mail_from, told }
 import ./helpers/morning { Morning, wait_until }
 import ./helpers/samples { anyone, booked, friday, in_room_four, meanings, move_text, round_at }
-import ./helpers/study { prepared, refused }
+import ./helpers/study { prepared }
 import ./helpers/volunteers { accept_newest, decline_newest, fill_in, list_of, newest_invitation }
 import ./main { play }
 import ./planning { Settings }
@@ -24,19 +24,14 @@ fn Morning.listed(self, id: Text, delay: Delay) -> List<Text> {
 
 fn Morning.push_back(self, id: Text, delay: Delay) { @study.admin.send(@confirmation(id, delay)) }
 
-// Returns why the call is refused, once it has seen that nothing was saved or mailed.
-fn Morning.refused(self, call: ExportCall<()>) -> Text {
-  [message] = refused(@study, call) else panic("it has one reason")
-  message
-}
-
 const changed = "The moves have changed since they were listed."
+const four_are_told = told(["Ann", "Bo", "Cy", "Di"], it_is_rearranged)
 
 test "listing the moves saves nothing and mails nobody, and a gap absorbs the delay" {
   play(() => {
     morning = Morning()
     (late, before) = (morning.ann_bo, morning.interviews())
-    mails = mails_from(() => {
+    mail = mail_from(() => {
       expect morning.listed(late, 15) == ["Ann & Bo 10:00 10:15", "Cy & Di 10:45 11:00"]
       expect morning.listed(late, 30) == ["Ann & Bo 10:00 10:30", "Cy & Di 10:45 11:15"]
       expect morning.listed(late, 31)
@@ -45,7 +40,7 @@ test "listing the moves saves nothing and mails nobody, and a gap absorbs the de
         == ["Ann & Bo 10:00 14:00", "Cy & Di 10:45 14:45", "Ed & Fay 12:00 15:30"]
     })
 
-    expect mails.sum() == 0 and morning.interviews() == before
+    expect mail.is_empty() and morning.interviews() == before
   })
 }
 
@@ -99,7 +94,7 @@ test "confirming changes just two starts and mails those four once, and outlasts
     var expected = study.admin.send(Server.rounds.one(morning.round_id))
     expected.slots[0].interviews[0].plan = booked("10:15", 45)
     expected.slots[1].interviews[0].plan = booked("11:00", 45)
-    expect mails_from(() => morning.push_back(morning.ann_bo, 15)) == [1, 1, 1, 1, 0, 0]
+    expect mail_from(() => morning.push_back(morning.ann_bo, 15)) == four_are_told
     for _ in 0..2 {
       expect study.admin.send(Server.rounds.one(morning.round_id)) == expected
       expect newest_invitation(study.ann).me.has_accepted
@@ -110,8 +105,7 @@ test "confirming changes just two starts and mails those four once, and outlasts
 
     expect expected.slots.map(slot => (slot.start, slot.is_filled))
       == ["10:00", "10:45", "12:00"].map(clock => (friday(clock), true))
-    expect mail_from(() => morning.push_back(morning.ann_bo, 1))
-      .all(line => line == "Your interview has a new time or place.")
+    expect mail_from(() => morning.push_back(morning.ann_bo, 1)) == four_are_told
   })
 }
 
@@ -165,7 +159,7 @@ test "an old start may have passed, and a new one may not" {
     wait_until("10:20")
     expect morning.listed(morning.ann_bo, 15)
       == ["Ann & Bo 10:00 10:15 The new start has already passed.", "Cy & Di 10:45 11:00"]
-    expect morning.refused(in_time) == "The new start has already passed."
+    expect morning.study.refused(in_time) == ["The new start has already passed."]
     expect accept_newest(morning.study.bo) fails e and e.message.contains("has passed")
 
     morning.push_back(morning.ann_bo, 30)
@@ -182,7 +176,7 @@ test "nothing moves if any move would double-book someone outside the round" {
     busy = each("Cy", "Di")
     _ = morning.study.invite("Bo", busy, booked("11:44", 15, "The hall"))
     reason = "That would overlap {busy}'s interview with Bo (The hall)."
-    expect morning.refused(call) == reason
+    expect morning.study.refused(call) == [reason]
     expect morning.listed(morning.ann_bo, 15)
       == ["Ann & Bo 10:00 10:15", "Cy & Di 10:45 11:00 {reason}"]
 
@@ -196,8 +190,8 @@ test "a start at the end of time isn't moved by less than was asked" {
     morning = Morning()
     last = Moment.checked_from_micros(1 << 59) else panic("that's a Moment")
     morning.study.rearrange(morning.ann_bo, Plan { starts_at: last - 5m, place: "Room 4" })
-    expect morning.refused(morning.confirmation(morning.ann_bo, 15))
-      == "The new start is too far in the future."
+    expect morning.study.refused(morning.confirmation(morning.ann_bo, 15))
+      == ["The new start is too far in the future."]
   })
 }
 
@@ -212,7 +206,7 @@ test "a confirmation is refused if the moves would now be different" {
       else => morning.study.rearrange(morning.ann_bo, booked("10:00", 40))
     }
 
-    expect morning.refused(call) == changed
+    expect morning.study.refused(call) == [changed]
   })
 }
 
@@ -228,7 +222,8 @@ test "moves that no list could show aren't made" {
       [moves[0], Move { ..moves[1], to: friday("16:00") }],
     ]
     for seen in forged {
-      expect morning.refused(Server.delays.push_back(morning.ann_bo, 15, Seen.of(seen))) == changed
+      expect morning.study.refused(Server.delays.push_back(morning.ann_bo, 15, Seen.of(seen)))
+        == [changed]
     }
   })
 }
@@ -250,13 +245,13 @@ test "of two researchers who confirm the same moves at once, one succeeds" {
     morning = Morning()
     researchers = [morning.study.admin, invited("rae", :researcher).0]
     call = morning.confirmation(morning.ann_bo, 15)
-    mails = mails_from(() => {
+    mail = mail_from(() => {
       replies = simulate(only: [], () => tasks.map_index(2, i => researchers[i].post_call(call)))
       expect replies.count(reply => reply.status() == 200) == 1
       expect replies.count(reply => reply.contains(changed)) == 1
     })
 
-    expect mails == [1, 1, 1, 1, 0, 0] and morning.starts() == ["10:15", "11:00", "12:00"]
+    expect mail == four_are_told and morning.starts() == ["10:15", "11:00", "12:00"]
   })
 }
 

@@ -6,10 +6,10 @@ import server/scenarios { kill, start, wait }
 import ../share/plan { Stage }
 import ./checklist
 import ./helpers/accounts { invited }
-import ./helpers/inboxes { mails_from }
+import ./helpers/inboxes { mail_from }
 import ./helpers/morning { Morning, wait_until }
-import ./helpers/samples { anyone, booked, friday, round_at }
-import ./helpers/study { Study, key_of, refused }
+import ./helpers/samples { booked, round_at }
+import ./helpers/study { Study, key_of }
 import ./helpers/volunteers { accept_newest, decline_newest, newest_invitation }
 import ./interviews
 import ./invitations
@@ -63,7 +63,7 @@ test "it then counts as finished everywhere, mails nobody, and keeps its list, t
     tab.click("Mark as finished")
     expect tab.has_text(css("dialog"), "only finish it if they did talk")
     expect newest_invitation(study.ann).stage.is_called_off()
-    expect mails_from(() => tab.click("Yes, finish")).sum() == 0
+    expect mail_from(() => tab.click("Yes, finish")).is_empty()
 
     his = if way is :leaving {
       ["", "", "", ""]
@@ -84,21 +84,15 @@ test "it then counts as finished everywhere, mails nobody, and keeps its list, t
       expect study.ann.open_tab("/my-interviews").is_visible("Thank you for taking part.")
       expect study.admin.send(Server.rounds.one(morning.round_id)).slots[0].is_filled
 
-      booking = Booking { start: friday("15:00"), first_id: ann, second_id: study.id("Cy") }
+      booking = study.booking("15:00", "Ann", "Cy")
       sending = Server.sending.send(:new(round_at(["15:00"])), Settings {}, [booking])
-      expect refused(study, sending)[1]
+      expect study.refused(sending)[1]
         == "Ann has an open or finished interview, so isn't a first-timer."
       kill()
       start([])
       tab.reload()
     }
   })
-}
-
-// Returns why it's refused, once it has seen that nothing was saved or mailed.
-fn refusal_to_finish(study: Study, id: Text) -> Text {
-  [reason] = refused(study, Server.interviews.finish(id)) else panic("it has one reason")
-  reason
 }
 
 test "one that's off isn't finished before its start, by a volunteer, or twice" with test_tabs {
@@ -118,7 +112,7 @@ test "one that's off isn't finished before its start, by a volunteer, or twice" 
     wait_until("11:00")
     expect study.ann.send(finishing) fails e and e.kind is :forbidden
     study.admin.send(finishing)
-    expect refusal_to_finish(study, morning.ann_bo).contains("already been held")
+    expect study.refused(finishing) == ["This interview has already been held."]
   })
 }
 
@@ -137,8 +131,11 @@ test "one with no time is finished at once, unless it lapsed or wasn't accepted 
     accept_newest(study.ann)
     decline_newest(each(study.ann, study.cy))
     wait_until("11:00")
-    for (id, why) in [(lapsed, "has lapsed"), (halfway, "before both had accepted")] {
-      expect refusal_to_finish(study, id).contains(why)
+    for (id, why) in [
+      (lapsed, "This invitation has lapsed, since nothing was left to discuss."),
+      (halfway, "This was called off before both had accepted, so it can't be finished."),
+    ] {
+      expect study.refused(Server.interviews.finish(id)) == [why]
       expect not study.admin.open_tab("/interviews/{id}").is_visible("Mark as finished")
     }
   })
@@ -152,12 +149,6 @@ fn morning_with_two_off() -> Morning {
   morning
 }
 
-fn filling(morning: Morning, clock: Str, first: Str, second: Str) -> calls.ExportCall<Text> {
-  (first_id, second_id) = (morning.study.id(first), morning.study.id(second))
-  booking = Booking { start: friday(clock), first_id, second_id }
-  Server.sending.send(:saved(morning.round_id), anyone, [booking])
-}
-
 test "one that's off isn't finished while its slot or either of its pair has another in its round" {
   play(() => {
     morning = morning_with_two_off()
@@ -166,10 +157,10 @@ test "one that's off isn't finished while its slot or either of its pair has ano
       ("10:00", "Fay", "Its slot now has another open or finished interview."),
       ("12:00", "Ann", "Ann now has another open or finished interview in this round."),
     )
-    _ = study.admin.send(filling(morning, clock, "Ed", partner))
+    _ = study.admin.send(study.filling(morning.round_id, clock, "Ed", partner))
     _ = study.invite("Bo", "Di", booked("14:00"))  // This isn't in the round, so it doesn't count.
     wait_until("11:00")
-    expect refusal_to_finish(study, morning.ann_bo) == why
+    expect study.refused(Server.interviews.finish(morning.ann_bo)) == [why]
 
     decline_newest(study.ed)
     study.admin.send(Server.interviews.finish(morning.ann_bo))
@@ -183,7 +174,7 @@ test "of finishing Ann's interview and giving her another slot at once, just one
     wait_until("11:00")
     requests = [
       study.admin.new_call(Server.interviews.finish(morning.ann_bo)),
-      rae.new_call(filling(morning, "12:00", "Ann", "Ed")),
+      rae.new_call(study.filling(morning.round_id, "12:00", "Ann", "Ed")),
     ]
     replies = simulate(only: [], () => tasks.map_index(2, i => requests[i].send()))
     expect replies.map(reply => reply.status()).sorted() == [200, 400]

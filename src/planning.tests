@@ -3,6 +3,7 @@ import json
 import server/scenarios { checkpoint, wait }
 import ../share/plan { Stage }
 import ./helpers/accounts { signed_in }
+import ./helpers/inboxes { mail_from }
 import ./helpers/samples { anyone, booked, friday, round_at, the_round }
 import ./helpers/study { Study, proposed }
 import ./helpers/volunteers { decline_newest }
@@ -14,14 +15,13 @@ with scenarios
 test "the best pairs get the earliest slots, and nothing is saved or mailed" {
   play(() => {
     study = Study.of_six()
-    wait(20s)
-    since = checkpoint()
     target = each(the_round(), Target.new(round_at(["11:30", "10:45", "10:00"])))
-    expect proposed(study, Settings {}, target)
-      == ["10:00 Ann & Bo 4", "10:45 Cy & Di 4", "11:30 Ed & Fay 1"]
-    wait(20s)
-    expect study.admin.send(Server.interviews.list()).is_empty()
-    expect since.outgoing_calls("MAIL Ann@example.com").is_empty()
+    mail = mail_from(() => {
+      expect proposed(study, Settings {}, target)
+        == ["10:00 Ann & Bo 4", "10:45 Cy & Di 4", "11:30 Ed & Fay 1"]
+    })
+
+    expect mail.is_empty() and study.admin.send(Server.interviews.list()).is_empty()
   })
 }
 

@@ -6,13 +6,12 @@ import ../share/plan { Stage }
 import ./helpers/accounts { invited }
 import ./helpers/samples { anyone, booked, friday, meanings, round_at, the_round }
 import ./helpers/screens { slot_texts }
-import ./helpers/study { Study, prepared, proposed, refused, round_that_bo_declines }
+import ./helpers/study { Study, prepared, proposed, round_that_bo_declines }
 import ./helpers/volunteers { accept_newest, decline_newest, fill_in, newest_invitation }
 import ./interviews
 import ./invitations
 import ./main { play }
 import ./planning { Settings, Target }
-import ./sending { Booking }
 import ./volunteering
 
 with scenarios
@@ -93,23 +92,13 @@ test "an empty slot is filled once, and a rearranged interview keeps its slot" w
   })
 }
 
-fn at_half_past_eleven(study: Study, id: Text, first: Str, second: Str) -> ExportCall<Text> {
-  booking = Booking {
-    start: friday("11:30"),
-    first_id: study.id(first),
-    second_id: study.id(second),
-  }
-
-  Server.sending.send(:saved(id), anyone, [booking])
-}
-
 test "nobody is booked twice in a round, or again after dropping out of it" {
   play(() => {
     study = Study.of_six()
     id = round_that_bo_declines(study)
-    expect refused(study, at_half_past_eleven(study, id, "Cy", "Fay"))[1..]
+    expect study.refused(study.filling(id, "11:30", "Cy", "Fay"))[1..]
       == ["Cy already has an interview in this round."]
-    expect refused(study, at_half_past_eleven(study, id, "Fay", "Bo"))[1..]
+    expect study.refused(study.filling(id, "11:30", "Fay", "Bo"))[1..]
       == ["Bo has dropped out of this round."]
 
     // Another round may have them.
@@ -154,7 +143,7 @@ test "a finished interview fills its slot, a canceled one doesn't, and a slot th
 
     in_time = prepared(study, anyone, :saved(id))
     wait(61m)
-    expect refused(study, in_time)
+    expect study.refused(in_time)
       == ["Nothing was sent, because of Ann & Bo.", "Their slot has passed."]
     expect proposed(study, anyone, :saved(id)).map(it => Text(it[6..]))
       == ["passed", "filled", "Ann & Bo 4"]

@@ -3,9 +3,9 @@ import tasks
 import server/scenarios { checkpoint, wait }
 import ../share/plan { Stage }
 import ./helpers/accounts { invited }
-import ./helpers/inboxes { mails_from }
+import ./helpers/inboxes { mail_from, told, you_are_invited }
 import ./helpers/samples { anyone, booked, friday, round_at, the_round }
-import ./helpers/study { Study, prepared, proposed, refused }
+import ./helpers/study { Study, prepared, proposed }
 import ./helpers/volunteers { accept_newest, choose, decline_newest, list_of }
 import ./interviews
 import ./main { play }
@@ -27,8 +27,9 @@ test "sending makes one round of ordinary invitations, and sending it again adds
     study = Study.of_six()
     (call, from_another_tab) =
       (prepared(study, Settings {}), prepared(study, each(Settings {}, anyone)))
-    expect mails_from(() => { _ = study.admin.send(call) }) == [1, 1, 1, 1, 1, 1]
-    expect refused(study, from_another_tab)[0]
+    expect mail_from(() => { _ = study.admin.send(call) })
+      == told(["Ann", "Bo", "Cy", "Di", "Ed", "Fay"], you_are_invited)
+    expect study.refused(from_another_tab)[0]
       == "Nothing was sent, because of Ann & Bo, Cy & Di, Ed & Fay."
     expect_the_three_pairs(study)
 
@@ -44,7 +45,7 @@ test "nothing is sent if someone has just taken a break" {
     study = Study.of_six()
     call = prepared(study, Settings {})
     study.di.send(Server.volunteering.set_on_break(true))
-    expect refused(study, call) == [
+    expect study.refused(call) == [
       "Nothing was sent, because of Cy & Di.",
       "One of them isn't open to invitations right now.",
     ]
@@ -58,7 +59,7 @@ test "a change in the ranking's order doesn't stop a sending, unless it passes t
     (call, demanding) = (prepared(study, Settings {}), prepared(study, Settings { minimum: 4 }))
     choose(study.bo, "salty", :means(1))
     expect proposed(study, Settings {})[0] == "10:00 Bo & Cy 4"
-    expect refused(study, demanding)[1..] == ["They have fewer than 4 differences."]
+    expect study.refused(demanding)[1..] == ["They have fewer than 4 differences."]
     _ = study.admin.send(call)
     expect_the_three_pairs(study)
   })
@@ -69,16 +70,16 @@ test "nothing is sent if a pair would now be skipped, or would clash" {
     study = Study.of_six()
     (call, lenient) = (prepared(study, Settings {}), prepared(study, anyone))
     id = study.invite("Bo", "Cy", booked("09:00", 61))
-    expect refused(study, call)[1..] == [
+    expect study.refused(call)[1..] == [
       "Bo has an open or finished interview, so isn't a first-timer.",
       "Cy has an open or finished interview, so isn't a first-timer.",
     ]
-    expect refused(study, lenient)[1..] == ["That would overlap Bo's interview with Cy (Room 4)."]
+    expect study.refused(lenient)[1..] == ["That would overlap Bo's interview with Cy (Room 4)."]
 
     study.admin.send(Server.interviews.cancel(id, Seen.of(Stage.invited)))
     _ = study.invite("Di", "Cy")
     decline_newest(study.di)
-    expect refused(study, call)[1..]
+    expect study.refused(call)[1..]
       == ["One of them has dropped out of an invitation with the other."]
   })
 }
@@ -89,16 +90,11 @@ test "a new round isn't sent once a slot has passed, even an empty one" {
     soon = Clock.now() + 1h
     target = Target.new(Round { ..round_at(["10:00"]), slots: [soon, friday("10:00")] })
     call = prepared(study, Settings {}, target)
-    later_only = Booking {
-      start: friday("10:00"),
-      first_id: study.id("Cy"),
-      second_id: study.id("Di"),
-    }
-
+    later_only = study.booking("10:00", "Cy", "Di")
     wait(61m)
-    expect refused(study, call)
+    expect study.refused(call)
       == ["Nothing was sent, because of Ann & Bo.", "Their slot has passed."]
-    expect refused(study, Server.sending.send(target, Settings {}, [later_only]))
+    expect study.refused(Server.sending.send(target, Settings {}, [later_only]))
       == ["Slot 1 has already passed."]
   })
 }
@@ -107,10 +103,9 @@ test "what no proposal could show isn't sent" {
   play(() => {
     study = Study.of_six()
     (ann, bo, cy, di) = (study.id("Ann"), study.id("Bo"), study.id("Cy"), study.id("Di"))
-    best = Booking { start: friday("10:00"), first_id: ann, second_id: bo }
-    next = Booking { start: friday("10:45"), first_id: cy, second_id: di }
+    (best, next) = (study.booking("10:00", "Ann", "Bo"), study.booking("10:45", "Cy", "Di"))
     usual = Settings {}
-    expect refused(study, prepared(study, Settings { minimum: 5 }))
+    expect study.refused(prepared(study, Settings { minimum: 5 }))
       == ["There are no pairs to invite."]
     cases: List<(Booking, Settings, Text)> = [
       (Booking { ..next, start: best.start }, usual, "twice"),
@@ -122,13 +117,13 @@ test "what no proposal could show isn't sent" {
       (next, Settings { struck_pairs: [(di, cy)] }, "They've been struck out"),
     ]
     for (booking, settings, reason) in cases {
-      messages = refused(study, Server.sending.send(the_round(), settings, [best, booking]))
+      messages = study.refused(Server.sending.send(the_round(), settings, [best, booking]))
       expect messages.any(message => message.contains(reason))
     }
 
-    expect refused(study, Server.sending.send(:new(round_at(["10:00", "10:44"])), usual, [best]))
+    expect study.refused(Server.sending.send(:new(round_at(["10:00", "10:44"])), usual, [best]))
       == ["Slots 1 and 2 overlap."]
-    expect refused(study, Server.sending.send(:saved("unknown"), usual, [best]))
+    expect study.refused(Server.sending.send(:saved("unknown"), usual, [best]))
       == ["There's no such round."]
   })
 }

@@ -8,7 +8,7 @@ import ./helpers/accounts { invited }
 import ./helpers/morning { Morning }
 import ./helpers/samples { anyone, booked, in_room_four, round_at }
 import ./helpers/screens { slot_texts }
-import ./helpers/study { prepared, proposed, refused }
+import ./helpers/study { prepared, proposed }
 import ./helpers/volunteers { accept_newest, decline_newest }
 import ./interviews
 import ./main { play }
@@ -49,7 +49,7 @@ test "a proposal shows the slots that are in use, and one may start as another i
 
     sending = prepared(morning.study, Settings {}, :saved(morning.round_id))
     if delay == 76 {
-      expect refused(morning.study, sending) == ["There are no pairs to invite."]
+      expect morning.study.refused(sending) == ["There are no pairs to invite."]
     } else {
       _ = morning.study.admin.send(sending)
     }
@@ -89,7 +89,7 @@ test "a sending is refused while its slot is in use, even in another room" {
     study = copy morning.study
     sending = prepared(study, Settings {}, :saved(morning.round_id))
     study.rearrange(morning.ann_bo, booked("10:30", 45, "Room 5"))
-    expect refused(study, sending) == ["Nothing was sent, because of Cy & Ed.", in_use]
+    expect study.refused(sending) == ["Nothing was sent, because of Cy & Ed.", in_use]
 
     study.admin.send(Server.interviews.cancel(morning.ann_bo, Seen.of(Stage.invited)))
     _ = study.admin.send(sending)

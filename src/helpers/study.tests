@@ -10,8 +10,8 @@ import ../planning { Settings, Target }
 import ../rounds
 import ../sending { Booking }
 import ./accounts { enrolled, id_of, signed_in }
-import ./inboxes { mails_from }
-import ./samples { clock_of, in_room_four, meanings, the_round, worded }
+import ./inboxes { mail_from }
+import ./samples { anyone, clock_of, friday, in_room_four, meanings, the_round, worded }
 import ./volunteers { accept_newest, decline_newest, fill_in, question_about }
 
 // Anyone who isn't in a study is a visitor, so their calls are refused.
@@ -141,6 +141,23 @@ pub fn key_of(study: Study, interview_id: Str, phrase: Str) -> ItemKey {
   ItemKey { interview_id, expression_id: question_about(study.di, phrase).id }
 }
 
+// Returns why the admin's call is refused, and then any reasons for each pair. It first sees that
+// no interview or round has changed, and that nobody was mailed.
+pub fn Study.refused<T: Owned>(self, call: ExportCall<T>) -> List<Text> {
+  var messages = List<Text>()
+  (listed, sent) = (@admin.send(Server.interviews.list()), @admin.send(Server.rounds.list()))
+  mail = mail_from(() => {
+    _ = @admin.send(call) catch e {
+      messages = [e.message] + (e.others else []).map(problem => problem.message)
+      return
+    }
+  })
+
+  expect mail.is_empty() and @admin.send(Server.interviews.list()) == listed
+  expect @admin.send(Server.rounds.list()) == sent
+  messages
+}
+
 // ## Rounds
 
 // Each slot of a proposal, as in "10:00 Ann & Bo 4".
@@ -172,6 +189,21 @@ pub fn prepared(
   Server.sending.send(target, settings, bookings)
 }
 
+pub fn Study.booking(self, clock: Str, first: Str, second: Str) -> Booking {
+  Booking { start: friday(clock), first_id: @id(first), second_id: @id(second) }
+}
+
+// Returns the call that would put this pair in a saved round's slot, whoever would be proposed.
+pub fn Study.filling(
+  self,
+  round_id: Text,
+  clock: Str,
+  first: Str,
+  second: Str,
+) -> ExportCall<Text> {
+  Server.sending.send(:saved(round_id), anyone, [@booking(clock, first, second)])
+}
+
 // Sends the round with a minimum of 2. Cy and Di accept, and Bo declines. Returns its id.
 pub fn round_that_bo_declines(study: Study) -> Text {
   id = study.admin.send(prepared(study, Settings { minimum: 2 }))
@@ -179,21 +211,4 @@ pub fn round_that_bo_declines(study: Study) -> Text {
   accept_newest(study.di)
   decline_newest(study.bo)
   id
-}
-
-// Returns the refusal's message, and then each pair's reason.
-pub fn refused<T: Owned>(study: Study, call: ExportCall<T>) -> List<Text> {
-  var messages = List<Text>()
-  (listed, sent) =
-    (study.admin.send(Server.interviews.list()), study.admin.send(Server.rounds.list()))
-  mails = mails_from(() => {
-    _ = study.admin.send(call) catch e {
-      messages = [e.message] + (e.others else []).map(problem => problem.message)
-      return
-    }
-  })
-
-  expect mails.sum() == 0 and study.admin.send(Server.interviews.list()) == listed
-  expect study.admin.send(Server.rounds.list()) == sent
-  messages
 }
