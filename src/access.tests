@@ -1,7 +1,7 @@
 import calls { Edit, ExportCall, Seen }
 import server/access_test { Customer }
 import server/request_search
-import server/scenarios { Reply, TestClient, anonymous }
+import server/scenarios { TestClient, anonymous }
 import server/two_worlds
 import ./answers
 import ./checklist { ItemKey }
@@ -9,10 +9,10 @@ import ./comparison
 import ./delays
 import ./expressions { Entry }
 import ./helpers/accounts { enrolled, id_of, invited, joined, signed_in }
-import ./helpers/morning { Morning }
+import ./helpers/morning { Morning, delaying }
 import ./helpers/samples { anyone, friday, in_room_four, round_at, the_round, worded }
 import ./helpers/study { Study }
-import ./helpers/volunteers { accept_newest, choose, newest_invitation, question_about }
+import ./helpers/volunteers { accept_newest, answering, choose, newest_invitation, question_about }
 import ./interviews
 import ./main { play }
 import ./people
@@ -70,11 +70,6 @@ test "only researchers can tell what a member's email address is, even a namesak
   })
 }
 
-fn post_answer(volunteer: TestClient, phrase: Str, chosen: Answer) -> Reply {
-  question = question_about(volunteer, phrase)
-  volunteer.post_call(Server.answers.give(question.id, Seen.of(question.wording), chosen))
-}
-
 // These have too many inputs for two_worlds to try them all.
 fn ask_about_pairs(outsiders: [TestClient], first_id: Text, second_id: Text) {
   for outsider in outsiders {
@@ -93,8 +88,8 @@ test "no volunteer can tell which other meaning Cy chose, even with the list" wi
     _ = worlds.secretly_either(
       owner: study.cy,
       outsiders: [study.ann, study.bo, anonymous()],
-      () => post_answer(study.cy, "salty", :means(2)),
-      () => post_answer(study.cy, "salty", :means(3)),
+      () => study.cy.post_call(answering(study.cy, "salty", :means(2))),
+      () => study.cy.post_call(answering(study.cy, "salty", :means(3))),
     )
     ask_about_pairs([study.ann, study.bo, anonymous()], study.id("Ann"), study.id("Cy"))
     _ = study.agree("Ann", "Cy")
@@ -114,12 +109,12 @@ test "until both accept, Ann learns nothing of Cy's answers by changing her own"
     _ = worlds.secretly(
       owner: study.cy,
       outsiders: [study.ann],
-      () => post_answer(study.cy, "salty", :not_used),
+      () => study.cy.post_call(answering(study.cy, "salty", :not_used)),
     )
     _ = study.invite("Ann", "Cy")
     ask_about_pairs([study.ann], study.id("Ann"), study.id("Cy"))
     for meaning in 1..=3 {
-      _ = post_answer(study.ann, "salty", :means(meaning))
+      _ = study.ann.post_call(answering(study.ann, "salty", :means(meaning)))
       accept_newest(study.ann)
     }
 
@@ -134,13 +129,13 @@ test "Fay, who uses one expression, can't tell which other meaning Ed chose" wit
     _ = worlds.secretly_either(
       owner: study.ed,
       outsiders: [study.fay],
-      () => post_answer(study.ed, "salty", :means(2)),
-      () => post_answer(study.ed, "salty", :means(3)),
+      () => study.ed.post_call(answering(study.ed, "salty", :means(2))),
+      () => study.ed.post_call(answering(study.ed, "salty", :means(3))),
     )
     _ = study.invite("Ed", "Fay")
     ask_about_pairs([study.fay], study.id("Ed"), study.id("Fay"))
     accept_newest(study.ed)
-    _ = post_answer(study.fay, "salty", :means(2))
+    _ = study.fay.post_call(answering(study.fay, "salty", :means(2)))
     accept_newest(study.fay)
     choose(study.fay, "salty", :means(2))
     use_a_mailed_link()
@@ -306,13 +301,13 @@ fn pair_up(
   }
 
   _ = admin.send(Server.planning.propose(the_round(), anyone))
-  delaying = delay_of_first_round(admin)
+  pushing_back = delay_of_first_round(admin)
 
   // These only work once, so they come last, where the test has everyone else try them first.
   admin.send(Server.interviews.finish(interview_id))
   _ = admin.send(Server.interviews.invite(former_id, partner_id, in_room_four))
   _ = admin.send(Server.sending.send(the_round(), anyone, [booking]))
-  admin.send(delaying)
+  admin.send(pushing_back)
 }
 
 // Lists the moves, and returns the call that would confirm them.
@@ -320,8 +315,7 @@ fn delay_of_first_round(admin: TestClient) -> ExportCall<()> {
   round_id = copy admin.send(Server.rounds.list()).reversed()[0].id
   _ = admin.send(Server.planning.propose(:saved(round_id), anyone))
   id = copy admin.send(Server.rounds.one(round_id)).slots[0].interviews[0].id
-  moves = admin.send(Server.delays.list_moves(id, 15)).map(it => it.move)
-  Server.delays.push_back(id, 15, Seen.of(moves))
+  delaying(admin, id, 15)
 }
 
 // Returns their id.

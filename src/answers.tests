@@ -1,5 +1,5 @@
 import test_tabs { css }
-import server/scenarios { TestClient, kill, start, wait }
+import server/scenarios { kill, start, wait }
 import ./helpers/accounts { enrolled, joined, signed_in }
 import ./helpers/samples { worded }
 import ./helpers/study { list_expressions }

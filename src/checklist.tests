@@ -5,7 +5,7 @@ import server/scenarios { TestClient, becomes_true, wait }
 import ../share/plan { Stage }
 import ./account
 import ./helpers/accounts { invited, sign_in_by_form, signed_in }
-import ./helpers/study { Study, key_of }
+import ./helpers/study { Study }
 import ./helpers/volunteers { accept_newest, choose, decline_newest, newest_invitation }
 import ./main { play }
 import ./people
@@ -110,9 +110,7 @@ test "ticks that are made at once are all kept" {
   play(() => {
     study = Study()
     id = study.agree("Ann", "Cy")
-    ticks = ["salty", "dead", "salty"].map(
-      phrase => Server.checklist.set_covered(key_of(study, id, phrase), true)
-    )
+    ticks = ["salty", "dead", "salty"].map(phrase => study.ticking(id, phrase))
     _ = simulate(only: [], () => tasks.map_index(3, i => study.admin.post_call(ticks[i])))
     list = study.admin.send(Server.checklist.of_interview(id))
     expect list.items.map(it => it.is_covered) == [true, false, true] and list.summary.covered == 2
@@ -123,10 +121,9 @@ test "only a researcher ticks, and only what's on the list" {
   play(() => {
     study = Study()
     id = study.agree("Ann", "Cy")
-    expect study.admin.send(Server.checklist.set_covered(key_of(study, id, "extra"), true)) fails e
+    expect study.admin.send(study.ticking(id, "extra")) fails e
       and e.message.contains("isn't on this pair's discussion list")
-    expect study.ann.send(Server.checklist.set_covered(key_of(study, id, "bet"), true)) fails e
-      and e.kind is :forbidden
+    expect study.ann.send(study.ticking(id, "bet")) fails e and e.kind is :forbidden
     expect study.ann.send(Server.checklist.of_interview(id)) fails e and e.kind is :forbidden
   })
 }

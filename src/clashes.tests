@@ -3,7 +3,7 @@ import calls { Edit, Seen }
 import tasks
 import test_tabs { css }
 import server/scenarios
-import ../share/plan { Plan, Stage }
+import ../share/plan { Stage }
 import ./helpers/accounts { invited }
 import ./helpers/inboxes { it_is_rearranged, mail_from, told }
 import ./helpers/older_data { start_on_overlaps }

@@ -1,12 +1,11 @@
-import calls { ExportCall, Seen }
+import calls { Seen }
 import tasks
-import server/scenarios { kill, start, wait }
+import server/scenarios { kill, start }
 import ../share/plan { Stage }
 import ./helpers/accounts { enrolled, invited }
 import ./helpers/inboxes { it_is_rearranged, mail_from, told }
 import ./helpers/morning { Morning, wait_until }
 import ./helpers/samples { anyone, booked, friday, in_room_four, meanings, move_text, round_at }
-import ./helpers/study { prepared }
 import ./helpers/volunteers { accept_newest, decline_newest, fill_in, list_of, newest_invitation }
 import ./main { play }
 import ./planning { Settings }
@@ -30,7 +29,7 @@ const four_are_told = told(["Ann", "Bo", "Cy", "Di"], it_is_rearranged)
 test "listing the moves saves nothing and mails nobody, and a gap absorbs the delay" {
   play(() => {
     morning = Morning()
-    (late, before) = (morning.ann_bo, morning.interviews())
+    (late, before) = (morning.ann_bo, morning.study.interviews())
     mail = mail_from(() => {
       expect morning.listed(late, 15) == ["Ann & Bo 10:00 10:15", "Cy & Di 10:45 11:00"]
       expect morning.listed(late, 30) == ["Ann & Bo 10:00 10:30", "Cy & Di 10:45 11:15"]
@@ -40,7 +39,7 @@ test "listing the moves saves nothing and mails nobody, and a gap absorbs the de
         == ["Ann & Bo 10:00 14:00", "Cy & Di 10:45 14:45", "Ed & Fay 12:00 15:30"]
     })
 
-    expect mail.is_empty() and morning.interviews() == before
+    expect mail.is_empty() and morning.study.interviews() == before
   })
 }
 
@@ -49,8 +48,7 @@ test "an interview that's over or off isn't moved, and can't be delayed" {
     morning = Morning()
     match each("withdrawn", "canceled", "finished") {
       "withdrawn" => decline_newest(morning.study.di)
-      "canceled" =>
-        morning.study.admin.send(Server.interviews.cancel(morning.cy_di, Seen.of(Stage.agreed)))
+      "canceled" => morning.study.cancel(morning.cy_di, :agreed)
       else => morning.study.admin.send(Server.interviews.finish(morning.cy_di))
     }
 
@@ -65,7 +63,7 @@ test "an interview with no time, or outside the round, isn't moved and can't be 
     morning = Morning()
     morning.study.rearrange(morning.cy_di, in_room_four)
     by_hand = morning.study.invite("Cy", "Bo", booked("12:15"))
-    _ = morning.study.admin.send(prepared(morning.study, anyone, :new(round_at(["10:45"]))))
+    _ = morning.study.admin.send(morning.study.prepared(anyone, :new(round_at(["10:45"]))))
     expect morning.listed(morning.ed_fay, 15) == ["Ed & Fay 12:00 12:15"]
     expect morning.listed(morning.ann_bo, 90) == ["Ann & Bo 10:00 11:30", "Ed & Fay 12:00 12:15"]
     expect morning.listed(morning.cy_di, 15) fails e and e.message.contains("has no time")
@@ -79,8 +77,8 @@ test "a tie goes by the slots, and not by which was invited first" {
     morning = Morning()
     decline_newest(morning.study.bo)
     fill_in(enrolled("Gus"), meanings([2]))
-    _ = morning.study.admin.send(prepared(morning.study, Settings {}, :saved(morning.round_id)))
-    ann_gus = morning.interviews()[3].id
+    _ = morning.study.admin.send(morning.study.prepared(Settings {}, :saved(morning.round_id)))
+    ann_gus = morning.study.interviews()[3].id
     morning.study.rearrange(morning.cy_di, booked("10:00", 45, "Room 5"))
     expect morning.listed(ann_gus, 5) == ["Ann & Gus 10:00 10:05", "Cy & Di 10:00 10:50"]
     expect morning.listed(morning.cy_di, 5) == ["Cy & Di 10:00 10:05"]
@@ -147,7 +145,7 @@ test "a rearranged interview follows by its present start, and keeps its length 
     )
     morning.study.rearrange(morning.cy_di, plan)
     morning.push_back(morning.ann_bo, 90)
-    expect morning.interviews().map(it => it.plan)
+    expect morning.study.interviews().map(it => it.plan)
       == [booked("11:30", 45), expected, booked("12:15", 45)]
   })
 }
@@ -235,7 +233,7 @@ test "an acceptance or a new place doesn't stop a confirmation, and isn't undone
     accept_newest(morning.study.bo)
     morning.study.rearrange(morning.cy_di, booked("10:45", 45, "Room 5"))
     morning.study.admin.send(call)
-    expect morning.interviews()[..2].map(it => (it.plan, it.stage))
+    expect morning.study.interviews()[..2].map(it => (it.plan, it.stage))
       == [(booked("10:15", 45), Stage.agreed), (booked("11:00", 45, "Room 5"), Stage.agreed)]
   })
 }

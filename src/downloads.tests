@@ -1,6 +1,5 @@
 import server/scenarios { anonymous }
-import ./checklist
-import ./helpers/study { Study, key_of }
+import ./helpers/study { Study }
 import ./main { play }
 
 with scenarios
@@ -8,7 +7,7 @@ with scenarios
 test "a researcher downloads every answer" {
   play(() => {
     study = Study()
-    rows = study.admin.get("/downloads/answers.csv").body.lines().map(line => Text(line))
+    rows = study.download("answers.csv")
     expect rows.size == 1 + 15
     expect rows.has("{study.id("Cy")},salty,yes,pricey,no")
     expect rows.has("{study.id("Di")},bet,no,,no")
@@ -19,8 +18,8 @@ test "a researcher downloads each list, with what was covered" {
   play(() => {
     study = Study()
     (id, ann, cy) = (study.agree("Ann", "Cy"), study.id("Ann"), study.id("Cy"))
-    study.admin.send(Server.checklist.set_covered(key_of(study, id, "bet"), true))
-    rows = study.admin.get("/downloads/interviews.csv").body.lines().map(line => Text(line))
+    study.admin.send(study.ticking(id, "bet"))
+    rows = study.download("interviews.csv")
     expect rows.size == 1 + 3
     expect rows[1] == "{id},agreed,salty,{ann},bitter,{cy},pricey,no"
     expect rows[2] == "{id},agreed,bet,{ann},okay,{cy},watch me,yes"

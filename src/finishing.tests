@@ -1,15 +1,15 @@
 // Marking an interview as finished after it has been called off.
-import calls { Edit, Seen }
+import calls { Edit }
 import tasks
 import test_tabs { css }
-import server/scenarios { kill, start, wait }
+import server/scenarios { kill, start }
 import ../share/plan { Stage }
 import ./checklist
 import ./helpers/accounts { invited }
 import ./helpers/inboxes { mail_from }
 import ./helpers/morning { Morning, wait_until }
 import ./helpers/samples { booked, round_at }
-import ./helpers/study { Study, key_of }
+import ./helpers/study { Study }
 import ./helpers/volunteers { accept_newest, decline_newest, newest_invitation }
 import ./interviews
 import ./invitations
@@ -17,7 +17,7 @@ import ./main { play }
 import ./people
 import ./planning { Settings }
 import ./rounds
-import ./sending { Booking }
+import ./sending
 import ./volunteering
 
 with scenarios
@@ -47,16 +47,14 @@ test "it then counts as finished everywhere, mails nobody, and keeps its list, t
     (study, id) = (copy morning.study, copy morning.ann_bo)
     (ann, bo) = (study.id("Ann"), study.id("Bo"))
     wait_until("11:00")
-    for phrase in ["salty", "bet"] {
-      study.admin.send(Server.checklist.set_covered(key_of(study, id, phrase), true))
-    }
+    for phrase in ["salty", "bet"] { study.admin.send(study.ticking(id, phrase)) }
 
     _ = study.admin.send(Server.checklist.save_notes(id, Edit.of("", "Lively.")))
     match way {
       :leaving => study.bo.send(Server.volunteering.leave())
       :withdrawing => decline_newest(study.bo)
       :disabling => study.admin.send(Server.people.set_disabled(bo, true))
-      :canceling => study.admin.send(Server.interviews.cancel(id, Seen.of(Stage.agreed)))
+      :canceling => study.cancel(id, :agreed)
     }
 
     tab = study.admin.open_tab("/interviews/{id}")
@@ -74,7 +72,7 @@ test "it then counts as finished everywhere, mails nobody, and keeps its list, t
     for _ in 0..2 {
       expect tab.texts(css(".stage")) == ["Finished"] and not tab.is_visible("Mark as finished")
       expect tab.is_visible("2 of 4 covered") and tab.value("Notes") == "Lively."
-      rows = study.admin.get("/downloads/interviews.csv").body.lines().map(line => Text(line))
+      rows = study.download("interviews.csv")
       expect rows.filter(row => row.starts_with(id)) == [
         "{id},finished,salty,{ann},bitter,{bo},{his[0]},yes",
         "{id},finished,bet,{ann},okay,{bo},{his[1]},yes",
@@ -145,7 +143,7 @@ test "one with no time is finished at once, unless it lapsed or wasn't accepted 
 fn morning_with_two_off() -> Morning {
   morning = morning_with_ann_and_bo_agreed()
   decline_newest(morning.study.bo)
-  morning.study.admin.send(Server.interviews.cancel(morning.ed_fay, Seen.of(Stage.invited)))
+  morning.study.cancel(morning.ed_fay, :invited)
   morning
 }
 

@@ -3,14 +3,13 @@ import calls { Seen }
 import tasks
 import test_tabs { css }
 import server/scenarios { TestClient, becomes_true, wait }
-import ../share/plan { Stage }
 import ../share/wording { why_answers_are_held }
 import ./answers
 import ./expressions
 import ./helpers/samples { in_room_four, worded }
 import ./helpers/study { Study }
 import ./helpers/volunteers {
-  accept_newest, choose, decline_newest, list_of, newest_invitation, question_about,
+  accept_newest, answering, choose, decline_newest, list_of, newest_invitation, question_about,
 }
 import ./interviews
 import ./invitations
@@ -26,8 +25,7 @@ test "Fay gets the same list whichever other meaning Ed chose, though she tries 
     choose(study.ed, "salty", :means(each(2, 3)))
     _ = study.invite("Ed", "Fay")
     accept_newest(study.ed)
-    salty = question_about(study.fay, "salty")
-    _ = study.fay.post_call(Server.answers.give(salty.id, Seen.of(salty.wording), :means(2)))
+    _ = study.fay.post_call(answering(study.fay, "salty", :means(2)))
     accept_newest(study.fay)
     expect list_of(study.fay) == ["salty"]
   })
@@ -66,7 +64,7 @@ test "answers are held until the last invitation is settled, however that happen
     choose(study.ed, "salty", :means(3))
     expect_held(study.fay, "bet")
     match each("canceled", "lapsed", "left", "disabled") {
-      "canceled" => study.admin.send(Server.interviews.cancel(with_bo, Seen.of(Stage.invited)))
+      "canceled" => study.cancel(with_bo, :invited)
       "lapsed" => {
         study.fay.send(Server.invitations.accept(with_bo, Seen.of(in_room_four)))
         study.while_retired(["salty"], () => accept_newest(study.bo))
@@ -123,10 +121,9 @@ test "the page shows held answers and says why, and one that's out of date is re
 test "of an invitation and an answer that would leave it nothing to discuss, just one is made" {
   play(() => {
     study = Study.of_six()
-    salty = question_about(study.fay, "salty")
     requests = [
       study.admin.new_call(Server.interviews.invite(study.id("Ed"), study.id("Fay"), in_room_four)),
-      study.fay.new_call(Server.answers.give(salty.id, Seen.of(salty.wording), :means(2))),
+      study.fay.new_call(answering(study.fay, "salty", :means(2))),
     ]
     replies = simulate(only: [], () => tasks.map_index(2, i => requests[i].send()))
     is_invited = not study.fay.send(Server.invitations.mine()).is_empty()

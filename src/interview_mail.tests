@@ -1,4 +1,4 @@
-import server/scenarios { checkpoint, last_as_reply, wait }
+import server/scenarios
 import ../share/plan { Plan }
 import ./helpers/inboxes { it_is_rearranged, mail_from, told, you_are_invited }
 import ./helpers/samples { in_room_four }

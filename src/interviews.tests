@@ -123,8 +123,7 @@ test "an interview that's over can't be rearranged or canceled" {
     moving =
       Server.interviews.rearrange(id, Edit.of(in_room_four, Plan { ..in_room_four, place: "Hall" }))
     expect study.admin.send(moving) fails e and e.message.contains("already been held")
-    expect study.admin.send(Server.interviews.cancel(id, Seen.of(Stage.finished))) fails e
-      and e.message.contains("already been held")
+    expect study.cancel(id, :finished) fails e and e.message.contains("already been held")
   })
 }
 
@@ -243,7 +242,7 @@ test "an invitation that ended before both had accepted doesn't count" {
     decline_newest(study.bo)
     canceled = study.invite("Ann", "Bo")
     accept_newest(study.bo)
-    study.admin.send(Server.interviews.cancel(canceled, Seen.of(Stage.invited)))
+    study.cancel(canceled, :invited)
     _ = study.agree("Ann", "Bo")
     expect list_of(study.ann) == ["salty", "dead"] and list_of(study.bo) == ["salty", "dead"]
   })

@@ -1,6 +1,6 @@
 import tasks
 import test_tabs { css }
-import server/scenarios { TestClient, becomes_true, kill, start, wait }
+import server/scenarios { becomes_true, kill, start, wait }
 import ./expressions
 import ./helpers/accounts { signed_in }
 import ./helpers/older_data { start_on_repeats }

@@ -1,13 +1,12 @@
 import tasks
 import test_tabs { BrowserTab, css }
-import server/scenarios { TestClient, anonymous, becomes_true, checkpoint, start }
+import server/scenarios { anonymous, becomes_true, checkpoint, start }
 import ./account
-import ./checklist
 import ./expressions
 import ./helpers/accounts { enrolled, id_of, invited, joined, mailed_code, signed_in }
 import ./helpers/samples { meanings }
 import ./helpers/screens { tells_what_stays }
-import ./helpers/study { Study, key_of }
+import ./helpers/study { Study }
 import ./helpers/volunteers { accept_newest, fill_in, newest_invitation }
 import ./interviews
 import ./main { play }
@@ -136,7 +135,7 @@ test "an admin takes a disabled volunteer out of the study, which erases what le
   play(() => {
     study = Study.of_three_words()
     (id, bo_id) = (study.agree("Ann", "Bo"), study.id("Bo"))
-    study.admin.send(Server.checklist.set_covered(key_of(study, id, "salty"), true))
+    study.admin.send(study.ticking(id, "salty"))
     study.admin.send(Server.interviews.finish(id))
 
     office = study.admin.open_tab("/people")
@@ -153,8 +152,8 @@ test "an admin takes a disabled volunteer out of the study, which erases what le
     expect anonymous().send(Server.account.sign_in("Bo@example.com", "a-password")) fails _
 
     expect study.admin.send(Server.expressions.list()).map(it => it.answered) == [2, 2, 2]
-    download = study.admin.get("/downloads/answers.csv")
-    expect download.body.lines().size == 1 + 6 and not download.contains(bo_id)
+    rows = study.download("answers.csv")
+    expect rows.size == 1 + 6 and not rows.any(row => row.contains(bo_id))
     expect newest_invitation(study.ann).list.map(it => (it.phrase, it.is_covered))
       == [("salty", true), ("dead", false)]
     expect study.admin.open_tab("/interviews/{id}").texts(css(".voice span"))
@@ -257,7 +256,7 @@ test "researchers see the addresses of namesakes, who never get each other's"
     expect tab1.is_visible("You & sam") and not tab1.received_text().contains(two)
     expect tab2.is_visible("You & Sam") and not tab2.received_text().contains(one)
     for file in ["answers.csv", "interviews.csv"] {
-      expect not study.admin.get("/downloads/{file}").contains("@")
+      expect not study.download(file).any(row => row.contains("@"))
     }
   })
 }

@@ -4,7 +4,7 @@ import server/scenarios { wait }
 import ./helpers/accounts { enrolled }
 import ./helpers/samples { booked, meanings }
 import ./helpers/screens { slot_texts }
-import ./helpers/study { Study, round_that_bo_declines }
+import ./helpers/study { Study }
 import ./helpers/volunteers { fill_in }
 import ./interviews
 import ./main { play }
@@ -202,7 +202,7 @@ test "the form says what's wrong with its slots, and has from 1 to 50 of them" {
 test "filling empty slots starts from the default settings each time" {
   play(() => {
     study = Study.of_six()
-    address: Text = "/rounds/{round_that_bo_declines(study)}"
+    address: Text = "/rounds/{study.round_that_bo_declines()}"
     (tab, other) = (study.admin.open_tab(address), study.admin.open_tab("{address}/fill"))
     at_first: List<Text> = [
       "10:00 AM Ann & Ed 2 differences",

@@ -4,7 +4,7 @@ import server/scenarios { becomes_true, wait }
 import ./helpers/accounts { enrolled }
 import ./helpers/morning { Morning, wait_until }
 import ./helpers/samples { booked, in_room_four }
-import ./helpers/screens { slot_texts }
+import ./helpers/screens { move_texts, slot_texts }
 import ./helpers/volunteers { accept_newest, decline_newest }
 import ./interviews
 import ./main { play }
@@ -23,12 +23,6 @@ fn listing_tab(morning: Morning) -> BrowserTab {
   tab
 }
 
-// Each move that's listed, without that day's date or any line breaks.
-fn moves(tab: BrowserTab) -> List<Text> {
-  tab.texts(css("dialog li"))
-    .map(text => text.replace("Mar 5, 2027, ", "").words().list().join(" "))
-}
-
 fn offers_to_move(tab: BrowserTab) -> Bool { tab.screen().contains("Move ") }
 
 const first_two: List<Text> = [
@@ -40,7 +34,9 @@ test "a researcher lists the moves and confirms them, and the round shows the ne
   play(() => {
     morning = Morning()
     tab = listing_tab(morning)
-    expect tab.value("Delay in minutes") == "15" and moves(tab) == first_two and offers_to_move(tab)
+    expect tab.value("Delay in minutes") == "15"
+      and move_texts(tab) == first_two
+      and offers_to_move(tab)
     expect morning.starts() == ["10:00", "10:45", "12:00"]
 
     tab.set_network(each(:ok, :lost_reply(1)))
@@ -62,18 +58,18 @@ test "a new delay takes the old list away, and canceling leaves nothing behind" 
       tab.type("Delay in minutes", delay)
       tab.click("List the moves")
       expect tab.attribute("Delay in minutes", "aria-invalid") == "true"
-      expect moves(tab).is_empty() and not offers_to_move(tab)
+      expect move_texts(tab).is_empty() and not offers_to_move(tab)
     }
 
     tab.type("Delay in minutes", "31")
     tab.click("List the moves")
-    expect moves(tab)[2] == "Ed & Fay 12:00 PM moves to 12:01 PM"
+    expect move_texts(tab)[2] == "Ed & Fay 12:00 PM moves to 12:01 PM"
     tab.type("Delay in minutes", "30")
-    expect moves(tab).is_empty() and not offers_to_move(tab)
+    expect move_texts(tab).is_empty() and not offers_to_move(tab)
 
     tab.click("Cancel")
     tab.click(each("Running late: Ann & Bo", "Running late: Cy & Di"))
-    expect tab.value("Delay in minutes") == "15" and moves(tab).is_empty()
+    expect tab.value("Delay in minutes") == "15" and move_texts(tab).is_empty()
     expect not tab.screen().contains("unsaved")
     expect morning.starts() == ["10:00", "10:45", "12:00"]
   })
@@ -101,11 +97,11 @@ test "if Di withdraws, confirming moves nothing, and the page shows the new list
     tab = listing_tab(morning)
     decline_newest(morning.study.di)
     wait(15s)
-    expect moves(tab) == first_two
+    expect move_texts(tab) == first_two
     tab.click("Move 2 interviews")
     expect tab.is_visible("Nothing was moved. The moves have changed since they were listed.")
     expect tab.screen().lines().count(line => line.contains("have changed")) == 1
-    expect moves(tab) == first_two[..1] and morning.starts() == ["10:00", "10:45", "12:00"]
+    expect move_texts(tab) == first_two[..1] and morning.starts() == ["10:00", "10:45", "12:00"]
     tab.click("Move 1 interview")
     expect morning.starts() == ["10:15", "10:45", "12:00"]
   })
@@ -130,7 +126,7 @@ test "if the late interview is itself off, the page says so and lists nothing" {
     wait(15s)
     tab.click("Move 2 interviews")
     expect tab.has_text(css("dialog"), "Nothing was moved. This interview is off")
-    expect moves(tab).is_empty() and morning.starts() == ["10:00", "10:45", "12:00"]
+    expect move_texts(tab).is_empty() and morning.starts() == ["10:00", "10:45", "12:00"]
   })
 }
 
@@ -140,7 +136,7 @@ test "a move that can't be made says why, and there's no confirming the rest" {
     wait_until("10:20")
     _ = morning.study.invite("Bo", "Di", booked("11:30", 15))
     tab = listing_tab(morning)
-    expect moves(tab) == [
+    expect move_texts(tab) == [
       "{first_two[0]} The new start has already passed.",
       "{first_two[1]} That would overlap Di's interview with Bo (Room 4).",
     ]
@@ -156,7 +152,7 @@ test "a confirmation whose fate isn't known keeps its list, and isn't made twice
     tab.click("Move 2 interviews")
     wait(2m)
     tab.set_network(:ok)
-    expect moves(tab) == first_two and not tab.screen().contains("Nothing was moved")
+    expect move_texts(tab) == first_two and not tab.screen().contains("Nothing was moved")
     tab.click("Move 2 interviews")
     wait(20s)
     expect morning.starts() == ["10:15", "11:00", "12:00"]
@@ -171,6 +167,6 @@ test "the list has namesakes' addresses, and the date of a start on the next day
     tab = round_tab(morning)
     tab.click("Running late: Ann Ann@example.com & Bo")
     tab.click("List the moves")
-    expect moves(tab) == ["Ann Ann@example.com & Bo 11:50 PM moves to Mar 6, 2027, 12:05 AM"]
+    expect move_texts(tab) == ["Ann Ann@example.com & Bo 11:50 PM moves to Mar 6, 2027, 12:05 AM"]
   })
 }

@@ -1,11 +1,9 @@
-import calls { ExportCall, Seen }
 import tasks
-import server/scenarios { checkpoint, wait }
-import ../share/plan { Stage }
+import server/scenarios { wait }
 import ./helpers/accounts { invited }
 import ./helpers/inboxes { mail_from, told, you_are_invited }
 import ./helpers/samples { anyone, booked, friday, round_at, the_round }
-import ./helpers/study { Study, prepared, proposed }
+import ./helpers/study { Study }
 import ./helpers/volunteers { accept_newest, choose, decline_newest, list_of }
 import ./interviews
 import ./main { play }
@@ -15,7 +13,7 @@ import ./volunteering
 with scenarios
 
 fn expect_the_three_pairs(study: Study) {
-  listed = study.admin.send(Server.interviews.list()).reversed()
+  listed = study.interviews()
   expect listed.map(it => "{it.first.name} & {it.second.name}")
     == ["Ann & Bo", "Cy & Di", "Ed & Fay"]
   expect listed.map(it => it.plan) == ["10:00", "10:45", "11:30"].map(clock => booked(clock, 45))
@@ -26,7 +24,7 @@ test "sending makes one round of ordinary invitations, and sending it again adds
   play(() => {
     study = Study.of_six()
     (call, from_another_tab) =
-      (prepared(study, Settings {}), prepared(study, each(Settings {}, anyone)))
+      (study.prepared(Settings {}), study.prepared(each(Settings {}, anyone)))
     expect mail_from(() => { _ = study.admin.send(call) })
       == told(["Ann", "Bo", "Cy", "Di", "Ed", "Fay"], you_are_invited)
     expect study.refused(from_another_tab)[0]
@@ -43,22 +41,22 @@ test "sending makes one round of ordinary invitations, and sending it again adds
 test "nothing is sent if someone has just taken a break" {
   play(() => {
     study = Study.of_six()
-    call = prepared(study, Settings {})
+    call = study.prepared(Settings {})
     study.di.send(Server.volunteering.set_on_break(true))
     expect study.refused(call) == [
       "Nothing was sent, because of Cy & Di.",
       "One of them isn't open to invitations right now.",
     ]
-    expect proposed(study, Settings {}) == ["10:00 Ann & Bo 4", "10:45 Cy & Ed 2", "11:30 empty"]
+    expect study.proposed(Settings {}) == ["10:00 Ann & Bo 4", "10:45 Cy & Ed 2", "11:30 empty"]
   })
 }
 
 test "a change in the ranking's order doesn't stop a sending, unless it passes the minimum" {
   play(() => {
     study = Study.of_six()
-    (call, demanding) = (prepared(study, Settings {}), prepared(study, Settings { minimum: 4 }))
+    (call, demanding) = (study.prepared(Settings {}), study.prepared(Settings { minimum: 4 }))
     choose(study.bo, "salty", :means(1))
-    expect proposed(study, Settings {})[0] == "10:00 Bo & Cy 4"
+    expect study.proposed(Settings {})[0] == "10:00 Bo & Cy 4"
     expect study.refused(demanding)[1..] == ["They have fewer than 4 differences."]
     _ = study.admin.send(call)
     expect_the_three_pairs(study)
@@ -68,7 +66,7 @@ test "a change in the ranking's order doesn't stop a sending, unless it passes t
 test "nothing is sent if a pair would now be skipped, or would clash" {
   play(() => {
     study = Study.of_six()
-    (call, lenient) = (prepared(study, Settings {}), prepared(study, anyone))
+    (call, lenient) = (study.prepared(Settings {}), study.prepared(anyone))
     id = study.invite("Bo", "Cy", booked("09:00", 61))
     expect study.refused(call)[1..] == [
       "Bo has an open or finished interview, so isn't a first-timer.",
@@ -76,7 +74,7 @@ test "nothing is sent if a pair would now be skipped, or would clash" {
     ]
     expect study.refused(lenient)[1..] == ["That would overlap Bo's interview with Cy (Room 4)."]
 
-    study.admin.send(Server.interviews.cancel(id, Seen.of(Stage.invited)))
+    study.cancel(id, :invited)
     _ = study.invite("Di", "Cy")
     decline_newest(study.di)
     expect study.refused(call)[1..]
@@ -89,7 +87,7 @@ test "a new round isn't sent once a slot has passed, even an empty one" {
     study = Study.of_six()
     soon = Clock.now() + 1h
     target = Target.new(Round { ..round_at(["10:00"]), slots: [soon, friday("10:00")] })
-    call = prepared(study, Settings {}, target)
+    call = study.prepared(Settings {}, target)
     later_only = study.booking("10:00", "Cy", "Di")
     wait(61m)
     expect study.refused(call)
@@ -105,7 +103,7 @@ test "what no proposal could show isn't sent" {
     (ann, bo, cy, di) = (study.id("Ann"), study.id("Bo"), study.id("Cy"), study.id("Di"))
     (best, next) = (study.booking("10:00", "Ann", "Bo"), study.booking("10:45", "Cy", "Di"))
     usual = Settings {}
-    expect study.refused(prepared(study, Settings { minimum: 5 }))
+    expect study.refused(study.prepared(Settings { minimum: 5 }))
       == ["There are no pairs to invite."]
     cases: List<(Booking, Settings, Text)> = [
       (Booking { ..next, start: best.start }, usual, "twice"),
@@ -132,7 +130,7 @@ test "of a sending and an invitation that clash and come at once, just one is ma
   play(() => {
     (study, rae) = (Study.of_six(), invited("rae", :researcher).0)
     by_hand = Server.interviews.invite(study.id("Bo"), study.id("Fay"), booked("12:00"))
-    requests = [study.admin.new_call(prepared(study, anyone)), rae.new_call(by_hand)]
+    requests = [study.admin.new_call(study.prepared(anyone)), rae.new_call(by_hand)]
     replies = simulate(only: [], () => tasks.map_index(2, i => requests[i].send()))
     expect replies.count(reply => reply.contains("would overlap Fay")) == 1
     made =
@@ -144,7 +142,7 @@ test "of a sending and an invitation that clash and come at once, just one is ma
 test "a sending makes all of its invitations or none, even if the server crashes" {
   play(() => {
     study = Study.of_six()
-    call = prepared(study, Settings {})
+    call = study.prepared(Settings {})
     reply = simulate(() => study.admin.post_call(call))
     if reply.end is not :status(200) and study.admin.send(Server.rounds.list()).is_empty() {
       expect study.admin.send(Server.interviews.list()).is_empty()

@@ -1,14 +1,11 @@
 // A slot can't be filled while one of its round's open interviews overlaps it.
-import calls { Seen }
 import tasks
 import test_tabs { css }
 import server/scenarios { wait }
-import ../share/plan { Stage }
 import ./helpers/accounts { invited }
 import ./helpers/morning { Morning }
 import ./helpers/samples { anyone, booked, in_room_four, round_at }
 import ./helpers/screens { slot_texts }
-import ./helpers/study { prepared, proposed }
 import ./helpers/volunteers { accept_newest, decline_newest }
 import ./interviews
 import ./main { play }
@@ -20,7 +17,7 @@ with scenarios
 fn morning_with_empty_slots() -> Morning {
   morning = Morning()
   decline_newest(morning.study.di)
-  morning.study.admin.send(Server.interviews.cancel(morning.ed_fay, Seen.of(Stage.invited)))
+  morning.study.cancel(morning.ed_fay, :invited)
   morning
 }
 
@@ -28,8 +25,8 @@ test "filling doesn't send Cy & Ed to the room that Ann & Bo have been delayed i
   play(() => {
     morning = morning_with_empty_slots()
     morning.study.admin.send(morning.confirmation(morning.ann_bo, 30))
-    _ = morning.study.admin.send(prepared(morning.study, Settings {}, :saved(morning.round_id)))
-    expect morning.interviews().filter(it => it.stage.is_open()).map(it => it.plan)
+    _ = morning.study.admin.send(morning.study.prepared(Settings {}, :saved(morning.round_id)))
+    expect morning.study.interviews().filter(it => it.stage.is_open()).map(it => it.plan)
       == [booked("10:30", 45), booked("12:00", 45)]
   })
 }
@@ -44,10 +41,10 @@ test "a proposal shows the slots that are in use, and one may start as another i
       (90, "Cy & Ed 2", "in use"),
     )
     morning.study.admin.send(morning.confirmation(morning.ann_bo, delay))
-    expect proposed(morning.study, Settings {}, :saved(morning.round_id))
+    expect morning.study.proposed(Settings {}, :saved(morning.round_id))
       == ["10:00 filled", "10:45 {second}", "12:00 {third}"]
 
-    sending = prepared(morning.study, Settings {}, :saved(morning.round_id))
+    sending = morning.study.prepared(Settings {}, :saved(morning.round_id))
     if delay == 76 {
       expect morning.study.refused(sending) == ["There are no pairs to invite."]
     } else {
@@ -71,13 +68,13 @@ test "an interview that's finished, has no time or isn't in the round leaves a s
           _ = study.invite("Bo", "Di", booked("10:45"))
         } else {
           settings = Settings { ..anyone, struck_people: [study.id("Cy"), study.id("Ed")] }
-          _ = study.admin.send(prepared(study, settings, :new(round_at(["10:45"]))))
+          _ = study.admin.send(study.prepared(settings, :new(round_at(["10:45"]))))
         }
       }
     }
 
-    expect proposed(study, Settings {}, :saved(morning.round_id))[1] == "10:45 Cy & Ed 2"
-    _ = study.admin.send(prepared(study, Settings {}, :saved(morning.round_id)))
+    expect study.proposed(Settings {}, :saved(morning.round_id))[1] == "10:45 Cy & Ed 2"
+    _ = study.admin.send(study.prepared(Settings {}, :saved(morning.round_id)))
   })
 }
 
@@ -87,13 +84,13 @@ test "a sending is refused while its slot is in use, even in another room" {
   play(() => {
     morning = morning_with_empty_slots()
     study = copy morning.study
-    sending = prepared(study, Settings {}, :saved(morning.round_id))
+    sending = study.prepared(Settings {}, :saved(morning.round_id))
     study.rearrange(morning.ann_bo, booked("10:30", 45, "Room 5"))
     expect study.refused(sending) == ["Nothing was sent, because of Cy & Ed.", in_use]
 
-    study.admin.send(Server.interviews.cancel(morning.ann_bo, Seen.of(Stage.invited)))
+    study.cancel(morning.ann_bo, :invited)
     _ = study.admin.send(sending)
-    expect morning.interviews()[3].plan == booked("10:45", 45)
+    expect morning.study.interviews()[3].plan == booked("10:45", 45)
   })
 }
 
@@ -123,13 +120,13 @@ test "of a sending and a delay over its slot that come at once, just one is made
     morning = morning_with_empty_slots()
     (study, rae) = (copy morning.study, invited("rae", :researcher).0)
     requests = [
-      study.admin.new_call(prepared(study, Settings {}, :saved(morning.round_id))),
+      study.admin.new_call(study.prepared(Settings {}, :saved(morning.round_id))),
       rae.new_call(morning.confirmation(morning.ann_bo, 30)),
     ]
     replies = simulate(only: [], () => tasks.map_index(2, i => requests[i].send()))
     is_sent = replies[0].status() == 200
     expect is_sent or replies[0].contains("is in use")
-    expect morning.interviews().filter(it => it.stage.is_open()).map(it => it.plan)
+    expect morning.study.interviews().filter(it => it.stage.is_open()).map(it => it.plan)
       == if is_sent { [booked("10:00", 45), booked("10:45", 45)] } else { [booked("10:30", 45)] }
   })
 }

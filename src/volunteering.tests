@@ -1,6 +1,6 @@
 import test_tabs { css, open_tab }
 import extra/data_table { Query }
-import server/scenarios { TestClient }
+import server/scenarios
 import ./account
 import ./answers
 import ./checklist

@@ -1,11 +1,17 @@
 // Reading what a screen says.
 import test_tabs { BrowserTab, css }
 
-// What each slot says, without its date, its "Running late" button or any line breaks.
+// What each of a round's slots says, without its "Running late" button.
 pub fn slot_texts(tab: BrowserTab) -> List<Text> {
-  tab.texts(css(".timetable > li")).map(
-    text => text.replace("Mar 5, 2027, ", "").replace("Running late", "").words().list().join(" ")
-  )
+  friday_texts(tab, ".timetable > li").map(text => text.replace(" Running late", ""))
+}
+
+// Each move that "Running late" lists.
+pub fn move_texts(tab: BrowserTab) -> List<Text> { friday_texts(tab, "dialog li") }
+
+// These leave out Friday's date, and any line breaks.
+fn friday_texts(tab: BrowserTab, selector: Str) -> List<Text> {
+  tab.texts(css(selector)).map(text => text.replace("Mar 5, 2027, ", "").words().list().join(" "))
 }
 
 // Whether this says all that taking someone out of the study does and doesn't erase.

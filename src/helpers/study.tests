@@ -1,11 +1,11 @@
 // The studies that scenes start from, and what a researcher does in one.
-import calls { Edit, ExportCall }
+import calls { Edit, ExportCall, Seen }
 import server/scenarios { TestClient, anonymous }
-import ../../share/plan { Plan }
+import ../../share/plan { Plan, Stage }
 import ../../share/wording { Answer }
 import ../checklist { ItemKey }
 import ../expressions
-import ../interviews
+import ../interviews { Summary }
 import ../planning { Settings, Target }
 import ../rounds
 import ../sending { Booking }
@@ -123,6 +123,25 @@ pub fn Study.rearrange(self, id: Str, plan: Plan) {
   _ = @admin.send(Server.interviews.rearrange(id, Edit.of(saved, plan)))
 }
 
+// `seen` is the stage that the researcher's screen shows.
+pub fn Study.cancel(self, id: Str, seen: Stage) {
+  @admin.send(Server.interviews.cancel(id, Seen.of(seen)))
+}
+
+// Returns the call that would tick off this expression.
+pub fn Study.ticking(self, interview_id: Str, phrase: Str) -> ExportCall<()> {
+  item_key = ItemKey { interview_id, expression_id: question_about(@di, phrase).id }
+  Server.checklist.set_covered(item_key, true)
+}
+
+// In the order that they were made.
+pub fn Study.interviews(self) -> List<Summary> { @admin.send(Server.interviews.list()).reversed() }
+
+// The lines of a file such as "answers.csv", beginning with its heading.
+pub fn Study.download(self, file: Str) -> List<Text> {
+  @admin.get("/downloads/{file}").body.lines().map(line => Text(line))
+}
+
 // Runs `step` while these expressions are retired. An invitation lapses if its second acceptance
 // comes then, and the pair differ on no others.
 pub fn Study.while_retired(self, phrases: [Str], step: fn()) {
@@ -135,10 +154,6 @@ pub fn Study.while_retired(self, phrases: [Str], step: fn()) {
   for it in listed {
     @admin.send(Server.expressions.set_retired(it.entry.id, false))
   }
-}
-
-pub fn key_of(study: Study, interview_id: Str, phrase: Str) -> ItemKey {
-  ItemKey { interview_id, expression_id: question_about(study.di, phrase).id }
 }
 
 // Returns why the admin's call is refused, and then any reasons for each pair. It first sees that
@@ -161,8 +176,8 @@ pub fn Study.refused<T: Owned>(self, call: ExportCall<T>) -> List<Text> {
 // ## Rounds
 
 // Each slot of a proposal, as in "10:00 Ann & Bo 4".
-pub fn proposed(study: Study, settings: Settings, target: Target = the_round()) -> List<Text> {
-  study.admin.send(Server.planning.propose(target, settings)).map(slot => {
+pub fn Study.proposed(self, settings: Settings, target: Target = the_round()) -> List<Text> {
+  @admin.send(Server.planning.propose(target, settings)).map(slot => {
     use = match slot.use {
       :proposed(pair) => "{pair.first.name} & {pair.second.name} {pair.differences}"
       :empty => "empty"
@@ -176,12 +191,8 @@ pub fn proposed(study: Study, settings: Settings, target: Target = the_round()) 
 }
 
 // Proposes now, and returns the call that would send that.
-pub fn prepared(
-  study: Study,
-  settings: Settings,
-  target: Target = the_round(),
-) -> ExportCall<Text> {
-  bookings = study.admin.send(Server.planning.propose(target, settings)).filter_map(slot => {
+pub fn Study.prepared(self, settings: Settings, target: Target = the_round()) -> ExportCall<Text> {
+  bookings = @admin.send(Server.planning.propose(target, settings)).filter_map(slot => {
     :proposed(pair) = slot.use else return none
     Booking { start: slot.start, first_id: pair.first.id, second_id: pair.second.id }
   })
@@ -205,10 +216,10 @@ pub fn Study.filling(
 }
 
 // Sends the round with a minimum of 2. Cy and Di accept, and Bo declines. Returns its id.
-pub fn round_that_bo_declines(study: Study) -> Text {
-  id = study.admin.send(prepared(study, Settings { minimum: 2 }))
-  accept_newest(study.cy)
-  accept_newest(study.di)
-  decline_newest(study.bo)
+pub fn Study.round_that_bo_declines(self) -> Text {
+  id = @admin.send(@prepared(Settings { minimum: 2 }))
+  accept_newest(@cy)
+  accept_newest(@di)
+  decline_newest(@bo)
   id
 }

@@ -1,5 +1,5 @@
 // What a volunteer does in a scene: answering, and replying to invitations.
-import calls { Seen }
+import calls { ExportCall, Seen }
 import server/scenarios { TestClient }
 import ../../share/wording { Answer }
 import ../answers { Question }
@@ -10,11 +10,17 @@ pub fn question_about(volunteer: TestClient, phrase: Str) -> Question {
   copy (asked.first_where(question => question.wording.phrase == phrase) else panic("not asked"))
 }
 
-pub fn choose(volunteer: TestClient, phrase: Str, answer: Answer) {
+// Returns the call that would give this answer.
+pub fn answering(volunteer: TestClient, phrase: Str, answer: Answer) -> ExportCall<()> {
   question = question_about(volunteer, phrase)
-  volunteer.send(Server.answers.give(question.id, Seen.of(question.wording), answer))
+  Server.answers.give(question.id, Seen.of(question.wording), answer)
 }
 
+pub fn choose(volunteer: TestClient, phrase: Str, answer: Answer) {
+  volunteer.send(answering(volunteer, phrase, answer))
+}
+
+// The sheet has their answers to salty, bet, dead and extra, or to the first few.
 pub fn fill_in(volunteer: TestClient, sheet: [Answer?]) {
   phrases = ["salty", "bet", "dead", "extra"]
   for i, given in sheet {
