@@ -102,7 +102,8 @@ test "no volunteer can tell which other meaning Cy chose, even with the list" wi
   })
 }
 
-test "until both accept, Ann learns nothing of Cy's answers by changing her own" with scenarios {
+test "until both accept, Ann can't change her answer, and trying tells her nothing of Cy's"
+    with scenarios {
   set_time_limit(5m)
   two_worlds.run(play, worlds => {
     study = Study()
@@ -114,7 +115,7 @@ test "until both accept, Ann learns nothing of Cy's answers by changing her own"
     _ = study.invite("Ann", "Cy")
     ask_about_pairs([study.ann], study.id("Ann"), study.id("Cy"))
     for meaning in 1..=3 {
-      _ = study.ann.post_call(answering(study.ann, "salty", :means(meaning)))
+      expect study.ann.post_call(answering(study.ann, "salty", :means(meaning))).contains("held")
       accept_newest(study.ann)
     }
 
@@ -212,7 +213,7 @@ test "a volunteer who is moved can't tell who ran late, or who else has moved" w
   })
 }
 
-// ## The users for the first two tests
+// ## The set-up for the test of each route, and for the search for bad requests
 
 // Every volunteer is asked about the same expressions, so this one is neither user's. The round is
 // sent here, since the test can only have everyone try a sending that comes last in the set-up.

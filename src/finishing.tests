@@ -40,7 +40,7 @@ test "an interview that was held can be marked as finished after Bo has left the
 
 type WayOff = leaving | withdrawing | disabling | canceling
 
-test "it then counts as finished everywhere, mails nobody, and keeps its list, ticks and notes"
+test "finishing one that's off counts everywhere, mails nobody, and keeps its list, ticks and notes"
     with test_tabs {
   play(() => {
     (morning, way) = (morning_with_ann_and_bo_agreed(), each(WayOff.all))

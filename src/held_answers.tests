@@ -19,13 +19,13 @@ import ./volunteering
 
 with scenarios
 
-test "Fay gets the same list whichever other meaning Ed chose, though she tries one of them" {
+test "Fay gets the same list whichever other meaning Ed chose, since she can't try one of them" {
   play(() => {
     study = Study.of_six()
     choose(study.ed, "salty", :means(each(2, 3)))
     _ = study.invite("Ed", "Fay")
     accept_newest(study.ed)
-    _ = study.fay.post_call(answering(study.fay, "salty", :means(2)))
+    expect choose(study.fay, "salty", :means(2)) fails e and e.message == why_answers_are_held
     accept_newest(study.fay)
     expect list_of(study.fay) == ["salty"]
   })

@@ -64,7 +64,7 @@ test "two who accept at once both get the list, even if the server crashes" {
   })
 }
 
-test "a volunteer can't find their partner's meaning by accepting with one answer after another" {
+test "an answer is held until an invitation lapses, and changing it then gives no second try" {
   play(() => {
     study = Study()
     _ = study.invite("Bo", "Di")

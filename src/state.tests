@@ -87,7 +87,7 @@ fn set_on_break(edit db: State, id: Str, is_on_break: Bool) {
   db.volunteers.put(id, Volunteer { declared_adult_at: Moment.epoch(), is_on_break })
 }
 
-test "only you end your break or take yourself out of the study" {
+test "no researcher or other volunteer ends your break or takes you out of the study" {
   rule = "only you end your break"
   expect broken_rule("eve", db => set_on_break(edit db, "eve", false)) == ""
   expect broken_rule(each("ann", "rae"), db => set_on_break(edit db, "eve", false)).contains(rule)
@@ -262,7 +262,8 @@ test "an invitation or interview is never deleted" {
 
 const in_the_cafe = Plan { starts_at: none, place: "The cafe" }
 
-test "once an interview is over or off, only its ticks change" {
+// The one change of stage that's allowed, finishing it after all, has tests of its own.
+test "an interview that's over or off isn't reopened, rearranged or replied to, but can be ticked" {
   (user_id, saved) = (each("ann", "rae"), closed()[each(0..4)])
   reopened = Interview { ..saved, stage: if saved.both_accepted() { :agreed } else { :invited } }
   moved = Interview { ..saved, plan: in_the_cafe }
@@ -324,7 +325,7 @@ test "no invitation, and no new time or length, double-books a volunteer" {
   expect broken_beside_ten("agreed", Interview { ..agreed(), plan }).contains("double-books")
 }
 
-test "only a researcher cancels or finishes, and only an agreed interview is finished" {
+test "only a researcher cancels or finishes, and an invitation that's still waiting isn't finished" {
   ended = each(agreed().canceled(), agreed().finished())
   expect broken_by_saving("rae", "agreed", ended) == ""
   expect broken_by_saving(each("ann", "bo"), "agreed", ended).contains("a stage follows")
@@ -332,7 +333,7 @@ test "only a researcher cancels or finishes, and only an agreed interview is fin
     .contains("a stage follows")
 }
 
-test "any other stage follows from the pair's replies" {
+test "an interview is only agreed, declined or lapsed if the pair's replies make it so" {
   (rule, stage) = ("a stage follows", each(Stage.agreed, :declined, :lapsed))
   expect broken_by_saving(each("ann", "rae"), "halfway", Interview { ..halfway(), stage })
     .contains(rule)
@@ -345,7 +346,7 @@ test "any other stage follows from the pair's replies" {
   expect broken_by_saving("bo", "halfway", lapsed_with_list).contains(rule)
 }
 
-test "the answers behind a list are true copies, which only their owner can erase" {
+test "the answers behind a list are true copies, which a researcher can't erase" {
   expect broken_rule("rae", db => db.agreed_answers.remove(("ann", "agreed", "salty")))
     .contains("kept until their owner leaves")
   var with_stray = sample_state()
