@@ -93,6 +93,21 @@ test "finishing one that's off counts everywhere, mails nobody, and keeps its li
   })
 }
 
+test "the screen of one that's finished after Cy has left says that he withdrew" with test_tabs {
+  play(() => {
+    study = Study.of_six()
+    id = study.agree("Ann", "Cy")
+    study.cy.send(Server.volunteering.leave())
+    tab = study.admin.open_tab("/interviews/{id}")
+    tab.click("Mark as finished")
+    tab.click("Yes, finish")
+    expect tab.texts(css("h1")) == ["Ann & Cy"] and tab.texts(css(".stage")) == ["Finished"]
+    expect tab.texts(css(".status")) == ["Accepted", "Withdrew"]
+    expect tab.texts(css(".voice span"))
+      == ["bitter", "(erased)", "okay", "(erased)", "hilarious", "(erased)"]
+  })
+}
+
 test "one that's off isn't finished before its start, by a volunteer, or twice" with test_tabs {
   play(() => {
     morning = morning_with_ann_and_bo_agreed()

@@ -8,6 +8,7 @@ import ./helpers/samples { in_room_four, worded }
 import ./helpers/study { Study }
 import ./helpers/volunteers { accept_newest, choose, list_of, newest_invitation, question_about }
 import ./main { play }
+import ./volunteering
 
 with scenarios
 
@@ -101,6 +102,39 @@ test "an invitation whose time has passed can't be accepted" with test_tabs {
     expect accept_newest(study.ann) fails e and e.message.contains("That time has passed")
     tab = study.ann.open_tab("/my-interviews")
     expect tab.is_visible("Decline") and not tab.is_visible("Accept")
+  })
+}
+
+test "a place is a link only if it's an https address and nothing else" with test_tabs {
+  play(() => {
+    study = Study.of_six()
+    (place, is_link) = each(
+      ("https://meet.example/abc", true),
+      ("http://meet.example/abc", false),
+      ("https://meet.example/abc or Room 4", false),
+    )
+    _ = study.invite("Ann", "Bo", Plan { starts_at: none, place })
+    tab = study.ann.open_tab("/my-interviews")
+    expect tab.is_visible(place) and tab.count(css(".plan a")) == if is_link { 1 } else { 0 }
+    if is_link { expect tab.attribute(css(".plan a"), "href") == place }
+  })
+}
+
+test "the badge counts invitations to reply to, and open ones come first, newest on top"
+    with test_tabs {
+  play(() => {
+    study = Study.of_six()
+    for partner in ["Bo", "Cy"] { _ = study.invite("Ann", partner) }
+    tab = study.ann.open_tab("/my-interviews")
+    expect tab.texts(css("nav .badge")) == ["2"]
+    expect tab.texts(css("article h2")) == ["You & Cy", "You & Bo"]
+
+    accept_newest(study.ann)
+    study.cy.send(Server.volunteering.leave())
+    tab.reload()
+    expect tab.texts(css("nav .badge")) == ["1"]
+    expect tab.texts(css("article h2")) == ["You & Bo", "You & Cy"]
+    expect tab.texts(css(".stage")) == ["Awaiting replies", "Declined"]
   })
 }
 

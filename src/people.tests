@@ -1,5 +1,6 @@
 import tasks
 import test_tabs { BrowserTab, css }
+import extra/data_table { Query }
 import server/scenarios { anonymous, becomes_true, checkpoint, start }
 import ./account
 import ./expressions
@@ -10,9 +11,11 @@ import ./helpers/study { Study }
 import ./helpers/volunteers { accept_newest, fill_in, newest_invitation }
 import ./interviews
 import ./main { play }
+import ./pairs
 import ./people
 import ./reset
 import ./volunteering
+import ./answers
 
 test "an admin invites someone as a researcher, demotes them, and disables them"
     with scenarios, test_tabs {
@@ -87,6 +90,32 @@ test "a disabled volunteer's interviews are canceled, and they can't be invited"
       == ["Not taking part", "Taking part", "Taking part", "Disabled", "Taking part"]
     expect tab.texts(css("tbody tr > :nth-child(5)")) == ["0", "4", "4", "4", "3"]
   })
+}
+
+test "a volunteer who is enabled again has their answers, and is on a break until they end it"
+    with scenarios {
+  play(() => {
+    study = Study.of_six()
+    _ = study.invite("Ann", "Bo")
+    for is_disabled in [true, false] {
+      study.admin.send(Server.people.set_disabled(study.id("Bo"), is_disabled))
+    }
+
+    bo = signed_in("Bo")
+    expect bo.send(Server.answers.questions()).map(it => it.answer) == meanings([2, 2, 2, 2])
+    me = bo.send(Server.account.me())
+    expect me.is_on_break and not me.are_answers_held
+    expect newest_invitation(bo).stage is :canceled and ranked_pairs_with(study, "Bo") == 0
+
+    bo.send(Server.volunteering.set_on_break(false))
+    expect ranked_pairs_with(study, "Bo") == 5
+    _ = study.invite("Ann", "Bo")
+  })
+}
+
+fn ranked_pairs_with(study: Study, name: Str) -> Int {
+  rows = study.admin.send(Server.pairs.ranking(Query {})).page.rows
+  rows.count(pair => pair.first.name == name or pair.second.name == name)
 }
 
 test "a volunteer can't be made a researcher, and so see their partner's answers" with scenarios {

@@ -3,13 +3,14 @@ import tasks
 import test_tabs { css }
 import server/scenarios { wait }
 import ./helpers/accounts { invited }
-import ./helpers/morning { Morning }
+import ./helpers/morning { Morning, wait_until }
 import ./helpers/samples { anyone, booked, in_room_four, round_at }
 import ./helpers/screens { slot_texts }
 import ./helpers/volunteers { accept_newest, decline_newest }
 import ./interviews
 import ./main { play }
-import ./planning { Settings }
+import ./planning { Settings, Target }
+import ./volunteering
 
 with scenarios
 
@@ -91,6 +92,24 @@ test "a sending is refused while its slot is in use, even in another room" {
     study.cancel(morning.ann_bo, :invited)
     _ = study.admin.send(sending)
     expect morning.study.interviews()[3].plan == booked("10:45", 45)
+  })
+}
+
+test "a pair is given one reason: a slot that has passed, then one in use, and only then a break" {
+  play(() => {
+    morning = Morning()
+    (study, target) = (copy morning.study, Target.saved(morning.round_id))
+    study.cancel(morning.ann_bo, :invited)
+    expect study.proposed(Settings {}, target)[0] == "10:00 Ann & Bo 4"
+    sending = study.prepared(Settings {}, target)
+    study.rearrange(morning.cy_di, booked("10:30", 45))
+    study.ann.send(Server.volunteering.set_on_break(true))
+    expect study.refused(sending)[1..] == [in_use]
+    expect study.proposed(Settings {}, target)[0] == "10:00 in use"
+
+    wait_until("10:01")
+    expect study.refused(sending)[1..] == ["Their slot has passed."]
+    expect study.proposed(Settings {}, target)[0] == "10:00 passed"
   })
 }
 
