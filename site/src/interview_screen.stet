@@ -5,19 +5,21 @@ import ../../src/interviews { Summary }
 import ../../src/people
 import ./interview_sidebar { Arrangements, NotesForm }
 import ./layout { Shell }
-import ./parts { HideMeaningsSwitch, Label, PairNames, StageBadge, Voices, discreet_label }
+import ./names { Label, Names, guest_labels }
+import ./parts { HideMeaningsSwitch, StageBadge, Voices, discreet }
 
 view InterviewScreen(id: Text) at "/interviews/{id}" in Shell {
   live list = await Server.checklist.of_interview(id)
   live addresses = await Server.people.namesakes()
   live summary = @list.summary
-  live first = discreet_label(@summary.first.name, @addresses.get(@summary.first_id))
-  live second = discreet_label(@summary.second.name, @addresses.get(@summary.second_id))
+  live guests = guest_labels(@summary, @addresses)
+  live first = discreet(@guests[0])
+  live second = discreet(@guests[1])
 
   <title>"{@summary.first.name} & {@summary.second.name}"</title>
   <header>
     <hgroup>
-      <h1><PairNames first={@first} second={@second}/></h1>
+      <h1><Names labels={[@first, @second]}/></h1>
       <p><StageBadge stage={@summary.stage}/></p>
     </hgroup>
     <HideMeaningsSwitch/>

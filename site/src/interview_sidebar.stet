@@ -8,7 +8,8 @@ import widgets/toasts
 import ../../src/checklist { Notes }
 import ../../src/interviews { NamedGuest, Summary }
 import ./layout { Field }
-import ./parts { Label, Name, PlanLines }
+import ./names { Label, Names }
+import ./parts { PlanLines }
 
 pub view Arrangements(summary: Summary, first: Label, second: Label) {
   var is_editing = false
@@ -54,7 +55,7 @@ view PlanForm(summary: Summary, on.close) {
 
 view GuestLine(guest: NamedGuest, label: Label) {
   <div class="row">
-    <span class="person"><Avatar name={guest.name}/><span><Name label={label}/></span></span>
+    <span class="person"><Avatar name={guest.name}/><span><Names labels={[label]}/></span></span>
     if guest.has_dropped_out {
       <span class="status danger end">
         if guest.has_accepted { "Withdrew" } else { "Declined" }

@@ -4,7 +4,8 @@ import ../../share/plan { Stage }
 import ../../src/interviews { Summary }
 import ../../src/people
 import ./layout { Shell }
-import ./parts { DownloadLink, Label, PairAvatars, PairNames, StageBadge, stage_label, when_text }
+import ./names { Addresses, Names, guest_labels }
+import ./parts { DownloadLink, PairAvatars, StageBadge, stage_label, when_text }
 
 view InterviewsScreen() at "/interviews" in Shell {
   live summaries = await Server.interviews.list()
@@ -49,21 +50,13 @@ view InterviewsScreen() at "/interviews" in Shell {
   }
 }
 
-view SummaryCell(summary: Summary, field: Str, addresses: Map<Text, Text>) {
+view SummaryCell(summary: Summary, field: Str, addresses: Addresses) {
   match field {
     "first.name" => {
       <span class="person">
         <PairAvatars first={summary.first.name} second={summary.second.name}/>
         <a class="row-link" href="/interviews/{summary.id}">
-          <strong>
-            <PairNames
-              first={Label { name: summary.first.name, address: addresses.get(summary.first_id) }}
-              second={Label {
-                name: summary.second.name,
-                address: addresses.get(summary.second_id),
-              }}
-            />
-          </strong>
+          <strong><Names labels={guest_labels(summary, addresses)}/></strong>
         </a>
       </span>
     }

@@ -6,20 +6,19 @@ import ../../src/comparison { Comparison }
 import ../../src/interviews
 import ../../src/people
 import ./layout { Field, Shell }
-import ./parts {
-  HideMeaningsSwitch, Label, PairNames, StageBadge, UnlessHidden, Voices, discreet_label,
-}
+import ./names { Label, Names }
+import ./parts { HideMeaningsSwitch, StageBadge, UnlessHidden, Voices, discreet }
 
 view PairScreen(first_id: Text, second_id: Text) at "/pairs/{first_id}/{second_id}" in Shell {
   live pair = await Server.comparison.of_pair(first_id, second_id)
   live addresses = await Server.people.namesakes()
-  live first = discreet_label(@pair.first_name, @addresses.get(first_id))
-  live second = discreet_label(@pair.second_name, @addresses.get(second_id))
+  live first = discreet(Label(first_id, @pair.first_name, @addresses))
+  live second = discreet(Label(second_id, @pair.second_name, @addresses))
 
   <title>"{@pair.first_name} & {@pair.second_name}"</title>
   <header>
     <hgroup>
-      <h1><PairNames first={@first} second={@second}/></h1>
+      <h1><Names labels={[@first, @second]}/></h1>
       <p>"They use {@pair.differing.size.with_noun("expression", "expressions")} differently."</p>
     </hgroup>
     <HideMeaningsSwitch/>

@@ -3,7 +3,8 @@ import extra/data_table { DataTable, Query }
 import ../../src/pairs { RankedPair, Ranking }
 import ../../src/people
 import ./layout { Shell }
-import ./parts { Label, PairAvatars, PairNames, StageBadge }
+import ./names { Addresses, Names, labels_of }
+import ./parts { PairAvatars, StageBadge }
 
 view PairsScreen(
   edit search: Text = "",
@@ -67,19 +68,14 @@ view NoPairs(ranking: Ranking) {
 
 const most_phrases_shown = 6
 
-view PairCell(pair: RankedPair, field: Str, addresses: Map<Text, Text>) {
+view PairCell(pair: RankedPair, field: Str, addresses: Addresses) {
   match field {
     "pair" => {
       <span class="person">
         <span class="place">"{pair.place}"</span>
         <PairAvatars first={pair.first.name} second={pair.second.name}/>
         <a class="row-link" href="/pairs/{pair.first.id}/{pair.second.id}">
-          <strong>
-            <PairNames
-              first={Label { name: pair.first.name, address: addresses.get(pair.first.id) }}
-              second={Label { name: pair.second.name, address: addresses.get(pair.second.id) }}
-            />
-          </strong>
+          <strong><Names labels={labels_of([pair.first, pair.second], addresses)}/></strong>
         </a>
       </span>
     }

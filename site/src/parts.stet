@@ -7,29 +7,10 @@ import storage
 import ../../share/plan { Plan, Stage }
 import ../../share/round { Round }
 import ../../src/comparison { Usage }
-import ../../src/interviews { Summary }
+import ./names { Label, Names }
 
 pub view PairAvatars(first: Str, second: Str) {
   <span class="pair-avatars" aria-hidden="true"><Avatar name={first}/><Avatar name={second}/></span>
-}
-
-// Someone as a researcher is shown them. Only a namesake has an address.
-pub data Label { name: Text, address: Text? }
-
-pub view Name(label: Label) {
-  {label.name}
-  if label.address is some(address) { " " <small class="address">{address}</small> }
-}
-
-pub view PairNames(first: Label, second: Label) {
-  <Name label={first}/> " & " <Name label={second}/>
-}
-
-pub view SummaryNames(summary: Summary, addresses: Map<Text, Text>) {
-  <PairNames
-    first={Label { name: summary.first.name, address: addresses.get(summary.first_id) }}
-    second={Label { name: summary.second.name, address: addresses.get(summary.second_id) }}
-  />
 }
 
 // For a researcher whose screen the pair can see. It's kept on the device, so that no reload, new
@@ -54,8 +35,8 @@ pub view UnlessHidden(children: view()) {
 }
 
 // For the screens that the pair may be looking at.
-pub fn discreet_label(name: Str, address: Text?) -> Label {
-  Label { name, address: if @hides_meanings.value { none } else { address } }
+pub fn discreet(label: Label) -> Label {
+  if @hides_meanings.value { label.without_address() } else { label }
 }
 
 // Stet's own notices quote the notes, on any screen, if their form goes, or a save fails or
@@ -81,10 +62,10 @@ pub view Voices(usage: Usage, first: Label, second: Label) {
   <UnlessHidden>
     <div class="voices">
       <p class="voice">
-        <small><Name label={first}/></small><span>{usage.first else "(erased)"}</span>
+        <small><Names labels={[first]}/></small><span>{usage.first else "(erased)"}</span>
       </p>
       <p class="voice">
-        <small><Name label={second}/></small><span>{usage.second else "(erased)"}</span>
+        <small><Names labels={[second]}/></small><span>{usage.second else "(erased)"}</span>
       </p>
     </div>
   </UnlessHidden>

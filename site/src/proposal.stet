@@ -10,7 +10,7 @@ import ../../src/pairs { Named }
 import ../../src/planning { ProposedPair, ProposedSlot, Settings, Target }
 import ../../src/sending { Booking }
 import ./layout { Field }
-import ./parts { Label, Name, PairNames }
+import ./names { Addresses, Names, labels_of, spoken }
 
 data Request { target: Target, settings: Settings }
 
@@ -27,11 +27,13 @@ fn Shown.pairs(self) -> List<(Moment, ProposedPair)> {
 // One person, or a pair if there's a partner.
 data Struck { person: Named, partner: Named? = none }
 
+fn Struck.people(self) -> List<Named> { [some(@person), @partner].filter_map(it => it) }
+
 // Why a pair stopped the sending.
 data Objection { start: Moment, pair: ProposedPair, reason: Text }
 
 // `target` is none while the round's form doesn't fit.
-pub view Proposal(target: Target?, addresses: Map<Text, Text>, edit attempt: Int) {
+pub view Proposal(target: Target?, addresses: Addresses, edit attempt: Int) {
   var minimum = Settings {}.minimum, first_timers_only = Settings {}.first_timers_only
   var struck: List<Struck> = []
   var shown: Shown? = none
@@ -151,13 +153,14 @@ fn objections_in(error: CallError, pairs: [(Moment, ProposedPair)]) -> List<Obje
   found
 }
 
-view Refusal(problem: Str, objections: [Objection], addresses: Map<Text, Text>) {
+view Refusal(problem: Str, objections: [Objection], addresses: Addresses) {
   <div class="alert danger" role="alert">
     <div class="stack">
       <p>{problem}</p>
       for objection in objections key objection.start {
+        ProposedPair { first, second, .. } = objection.pair
         <p class="objection">
-          <strong><Names pair={objection.pair} addresses={addresses}/></strong>
+          <strong><Names labels={labels_of([first, second], addresses)}/></strong>
           ", {locale.date_time(objection.start)}: {objection.reason}"
         </p>
       }
@@ -165,14 +168,15 @@ view Refusal(problem: Str, objections: [Objection], addresses: Map<Text, Text>) 
   </div>
 }
 
-view StruckOut(edit struck: List<Struck>, addresses: Map<Text, Text>) {
+view StruckOut(edit struck: List<Struck>, addresses: Addresses) {
   <ul class="list" aria-label="Struck out">
     for it in @struck key (it.person.id, it.partner?.id else "") {
+      labels = labels_of(it.people(), addresses)
       <li class="struck">
-        <del><StruckNames struck={it} addresses={addresses}/></del>
+        <del><Names labels={labels}/></del>
         <button
           class="ghost small end"
-          aria-label="Undo striking out {it.spoken(addresses)}"
+          aria-label="Undo striking out {spoken(labels)}"
           on.click={@struck.retain(other => other != it)}
         >
           "Undo"
@@ -182,38 +186,26 @@ view StruckOut(edit struck: List<Struck>, addresses: Map<Text, Text>) {
   </ul>
 }
 
-view StruckNames(struck: Struck, addresses: Map<Text, Text>) {
-  <Name label={label_of(struck.person, addresses)}/>
-  if struck.partner is some(partner) { " & " <Name label={label_of(partner, addresses)}/> }
-}
-
-fn Struck.spoken(self, addresses: Map<Text, Text>) -> Text {
-  [some(@person), @partner]
-    .filter_map(it => it)
-    .map(it => if addresses.get(it.id) is some(address) { "{it.name} {address}" } else { it.name })
-    .join(" & ")
-}
-
-view StrikeMenu(pair: ProposedPair, addresses: Map<Text, Text>, on.strike: Struck) {
+view StrikeMenu(pair: ProposedPair, addresses: Addresses, on.strike: Struck) {
   live both = Struck { person: pair.first, partner: pair.second }
 
-  <menus.Menu class="small" aria-label="Strike out {@both.spoken(addresses)}">
+  <menus.Menu class="small" aria-label="Strike out {spoken(labels_of(@both.people(), addresses))}">
     view label() { "Strike out" }
     <menus.MenuItem on.click={on.strike(@both)}>"Just this pair"</menus.MenuItem>
     for person in [pair.first, pair.second] key person.id {
       <menus.MenuItem on.click={on.strike(Struck { person })}>
-        <span><Name label={label_of(person, addresses)}/></span>
+        <span><Names labels={labels_of([person], addresses)}/></span>
       </menus.MenuItem>
     }
   </menus.Menu>
 }
 
-view SlotLine(slot: ProposedSlot, addresses: Map<Text, Text>, on.strike: Struck) {
+view SlotLine(slot: ProposedSlot, addresses: Addresses, on.strike: Struck) {
   match slot.use {
     :proposed(pair) => {
       <div class="slot-line">
         <div>
-          <strong><Names pair={pair} addresses={addresses}/></strong>
+          <strong><Names labels={labels_of([pair.first, pair.second], addresses)}/></strong>
           <p class="muted">{pair.differences.with_noun("difference", "differences")}</p>
         </div>
         <StrikeMenu pair={pair} addresses={addresses} on.strike={on.strike(value)}/>
@@ -224,12 +216,4 @@ view SlotLine(slot: ProposedSlot, addresses: Map<Text, Text>, on.strike: Struck)
     :passed => <p class="muted">"Empty, and has passed"</p>
     :in_use => <p class="muted">"In use: another of this round's interviews overlaps it"</p>
   }
-}
-
-view Names(pair: ProposedPair, addresses: Map<Text, Text>) {
-  <PairNames first={label_of(pair.first, addresses)} second={label_of(pair.second, addresses)}/>
-}
-
-fn label_of(person: Named, addresses: Map<Text, Text>) -> Label {
-  Label { name: person.name, address: addresses.get(person.id) }
 }

@@ -6,7 +6,8 @@ import ../../src/interviews { Summary }
 import ../../src/people
 import ../../src/rounds
 import ./layout { Shell }
-import ./parts { StageBadge, SummaryNames, round_text, when_text }
+import ./names { Addresses, Names, guest_labels, spoken }
+import ./parts { StageBadge, round_text, when_text }
 import ./running_late { RunningLate }
 
 view RoundScreen(id: Text) at "/rounds/{id}" in Shell {
@@ -51,11 +52,13 @@ view RoundScreen(id: Text) at "/rounds/{id}" in Shell {
   }
 }
 
-view SlotInterview(summary: Summary, as_sent: Plan, addresses: Map<Text, Text>, on.late) {
+view SlotInterview(summary: Summary, as_sent: Plan, addresses: Addresses, on.late) {
+  live guests = guest_labels(summary, addresses)
+
   <div class="slot-line">
     <div>
       <a href="/interviews/{summary.id}">
-        <strong><SummaryNames summary={summary} addresses={addresses}/></strong>
+        <strong><Names labels={@guests}/></strong>
       </a>
       if summary.plan != as_sent {
         <p class="muted">"Rearranged: {when_text(summary.plan)} · {summary.plan.place}"</p>
@@ -64,21 +67,11 @@ view SlotInterview(summary: Summary, as_sent: Plan, addresses: Map<Text, Text>, 
     <div class="slot-state">
       <StageBadge stage={summary.stage}/>
       if summary.stage.is_open() and summary.plan.starts_at is not none {
-        <button
-          class="small"
-          aria-label="Running late: {spoken_pair(summary, addresses)}"
-          on.click={on.late()}
-        >
+        <button class="small" aria-label="Running late: {spoken(@guests)}" on.click={on.late()}>
           <Icon name={icons.clock}/>
           "Running late"
         </button>
       }
     </div>
   </div>
-}
-
-fn spoken_pair(summary: Summary, addresses: Map<Text, Text>) -> Text {
-  [(summary.first.name, summary.first_id), (summary.second.name, summary.second_id)]
-    .map(((name, id)) => if addresses.get(id) is some(address) { "{name} {address}" } else { name })
-    .join(" & ")
 }

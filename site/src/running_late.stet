@@ -9,13 +9,13 @@ import ../../src/delays { ListedMove }
 import ../../src/interviews { Summary }
 import ../../src/knock_on { Move }
 import ./layout { Field }
-import ./parts { SummaryNames }
+import ./names { Addresses, Names, guest_labels }
 
 data Typed { delay: Delay = usual_delay }
 
 data Listing { delay: Delay, moves: List<ListedMove> }
 
-pub view RunningLate(late: Summary, addresses: Map<Text, Text>, on.close) {
+pub view RunningLate(late: Summary, addresses: Addresses, on.close) {
   var draft = Draft<Typed>.blank()
 
   // This isn't a live query, since other people's changes mustn't swap the moves that are about to
@@ -62,7 +62,7 @@ pub view RunningLate(late: Summary, addresses: Map<Text, Text>, on.close) {
     <div class="stack">
       <hgroup>
         <h2>"Running late"</h2>
-        <p><SummaryNames summary={late} addresses={addresses}/></p>
+        <p><Names labels={guest_labels(late, addresses)}/></p>
       </hgroup>
       <form
         data-never-store=""
@@ -99,10 +99,10 @@ pub view RunningLate(late: Summary, addresses: Map<Text, Text>, on.close) {
   </dialog.Dialog>
 }
 
-view MoveLine(listed: ListedMove, addresses: Map<Text, Text>) {
+view MoveLine(listed: ListedMove, addresses: Addresses) {
   <li>
     <div>
-      <strong><SummaryNames summary={listed.summary} addresses={addresses}/></strong>
+      <strong><Names labels={guest_labels(listed.summary, addresses)}/></strong>
       <p>{times_text(listed.move)}</p>
       if listed.refusal is some(reason) { <p class="danger">{reason}</p> }
     </div>
