@@ -5,7 +5,7 @@ import widgets/toasts
 import ../../src/account
 import ../../src/volunteering
 import ./layout { Field, Shell }
-import ./parts { calling_off_is_final, what_leaving_erases }
+import ./leaving { calling_off_is_final, what_leaving_erases }
 
 view AccountScreen() at "/account" in Shell {
   live me = await Server.account.me()

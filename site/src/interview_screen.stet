@@ -3,10 +3,11 @@ import widgets/dialog
 import ../../src/checklist { Checklist, Item, ItemKey }
 import ../../src/interviews { Summary }
 import ../../src/people
-import ./interview_sidebar { Arrangements, NotesForm }
+import ./hide_meanings { HideMeaningsSwitch, NotesForm, Voices, discreet }
+import ./interview_sidebar { Arrangements }
 import ./layout { Shell }
 import ./names { Label, Names, guest_labels }
-import ./parts { HideMeaningsSwitch, StageBadge, Voices, discreet }
+import ./stages { StageBadge }
 
 view InterviewScreen(id: Text) at "/interviews/{id}" in Shell {
   live list = await Server.checklist.of_interview(id)

@@ -1,15 +1,12 @@
-// What's beside a researcher's checklist.
+// An interview's replies, time and place, which are beside a researcher's checklist.
 import avatar { Avatar }
 import calls
-import drafts
 import editing { Draft }
 import widgets/dialog
-import widgets/toasts
-import ../../src/checklist { Notes }
 import ../../src/interviews { NamedGuest, Summary }
 import ./layout { Field }
 import ./names { Label, Names }
-import ./parts { PlanLines }
+import ./plans { PlanLines }
 
 pub view Arrangements(summary: Summary, first: Label, second: Label) {
   var is_editing = false
@@ -85,32 +82,4 @@ view CancelButton(summary: Summary) {
   }
 
   <button class="ghost small" on.click={await cancel()}>"Cancel the interview"</button>
-}
-
-// The form stays on the page while it's hidden, so that it keeps what has been typed. Without
-// Autosave, a reload would lose a hidden field's text, or quote it in a notice.
-pub view NotesForm(id: Str, notes: Notes) {
-  var draft = Draft.of(notes)
-
-  if parts.hides_meanings.value {
-    <p class="card muted">"The notes are hidden while “Hide meanings” is on."</p>
-  }
-  <form
-    class="card"
-    hidden={parts.hides_meanings.value}
-    edits={edit @draft}
-    key={id}
-    on.submit={
-      await Server.checklist.save_notes(id, form)
-      toasts.show("Your notes are saved.", kind: :success)
-    }
-  >
-    <label>
-      "Notes"
-      <textarea aria-label="Notes" rows="5" value={edit @draft}></textarea>
-      <small>"Only researchers see these."</small>
-    </label>
-    <drafts.Autosave name="notes"/>
-    <button>"Save notes"</button>
-  </form>
 }

@@ -5,7 +5,9 @@ import ../../src/interviews { Summary }
 import ../../src/people
 import ./layout { Shell }
 import ./names { Addresses, Names, guest_labels }
-import ./parts { DownloadLink, PairAvatars, StageBadge, stage_label, when_text }
+import ./parts { DownloadLink, PairAvatars }
+import ./plans { when_text }
+import ./stages { StageBadge, stage_label }
 
 view InterviewsScreen() at "/interviews" in Shell {
   live summaries = await Server.interviews.list()

@@ -5,7 +5,9 @@ import widgets/dialog
 import ../../src/account
 import ../../src/invitations { Invitation, ListItem }
 import ./layout { Shell }
-import ./parts { PairAvatars, PlanLines, StageBadge }
+import ./parts { PairAvatars }
+import ./plans { PlanLines }
+import ./stages { StageBadge }
 
 view InvitationsScreen() at "/my-interviews" in Shell {
   live mine = await Server.invitations.mine()

@@ -6,7 +6,7 @@ import widgets/dialog
 import widgets/toasts
 import ../../src/account
 import ../../src/invitations
-import ./parts { HiddenQuotes }
+import ./hide_meanings { HiddenQuotes }
 import ./sign_in { SignInAgain }
 
 // Goes around every screen.

@@ -5,9 +5,10 @@ import ../../share/plan { usual_minutes }
 import ../../src/comparison { Comparison }
 import ../../src/interviews
 import ../../src/people
+import ./hide_meanings { HideMeaningsSwitch, UnlessHidden, Voices, discreet }
 import ./layout { Field, Shell }
 import ./names { Label, Names }
-import ./parts { HideMeaningsSwitch, StageBadge, UnlessHidden, Voices, discreet }
+import ./stages { StageBadge }
 
 view PairScreen(first_id: Text, second_id: Text) at "/pairs/{first_id}/{second_id}" in Shell {
   live pair = await Server.comparison.of_pair(first_id, second_id)

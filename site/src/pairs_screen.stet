@@ -4,7 +4,8 @@ import ../../src/pairs { RankedPair, Ranking }
 import ../../src/people
 import ./layout { Shell }
 import ./names { Addresses, Names, labels_of }
-import ./parts { PairAvatars, StageBadge }
+import ./parts { PairAvatars }
+import ./stages { StageBadge }
 
 view PairsScreen(
   edit search: Text = "",

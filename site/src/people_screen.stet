@@ -8,7 +8,7 @@ import ../../src/account
 import ../../src/people { Person }
 import ../../src/roles { Role }
 import ./layout { Field, Shell }
-import ./parts { calling_off_is_final, what_leaving_erases }
+import ./leaving { calling_off_is_final, what_leaving_erases }
 
 view PeopleScreen() at "/people" in Shell {
   live everyone = await Server.people.list()

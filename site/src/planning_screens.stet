@@ -7,7 +7,7 @@ import ../../src/people
 import ../../src/planning { Target }
 import ../../src/rounds
 import ./layout { Field, Shell }
-import ./parts { round_text }
+import ./plans { round_text }
 import ./proposal { Proposal }
 
 // A round as it's typed, in which each slot has a row that can be removed.

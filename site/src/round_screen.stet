@@ -7,8 +7,9 @@ import ../../src/people
 import ../../src/rounds
 import ./layout { Shell }
 import ./names { Addresses, Names, guest_labels, spoken }
-import ./parts { StageBadge, round_text, when_text }
+import ./plans { round_text, when_text }
 import ./running_late { RunningLate }
+import ./stages { StageBadge }
 
 view RoundScreen(id: Text) at "/rounds/{id}" in Shell {
   live timetable = await Server.rounds.one(id)
