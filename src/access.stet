@@ -89,7 +89,7 @@ pub fn own_interviews(db: State, me: Participant) -> List<(Text, Interview)> {
     if db.interviews.row(id) is some(saved) and saved.has_guest(me.id) { result.has((id, saved)) }
   }
 
-  db.interviews.all_with_key(it => it.guest, me.id).to_list()
+  db.interviews_of(me.id)
 }
 
 pub fn own_interview(db: State, me: Participant, id: Str) -> Interview {

@@ -140,7 +140,7 @@ export mutation set_disabled(
 ) {
   if is_disabled {
     members.disable(edit tx, id, members.as_staff(staff), database)
-    stop_pairing(edit db, id)
+    stop_pairing(edit db, staff, id)
   } else {
     members.enable(edit tx, id, members.as_staff(staff), database)
   }
@@ -172,9 +172,9 @@ export mutation take_out(_: Staff, edit db: State, edit tx: Tx, id: Text) {
 }
 
 // Nobody should be left waiting for a partner who can't sign in.
-fn stop_pairing(edit db: State, volunteer_id: Text) {
+fn stop_pairing(edit db: State, staff: Staff, volunteer_id: Text) {
   _ = db.volunteers.update(volunteer_id, volunteer => { volunteer.is_on_break = true })
-  for (id, saved) in db.interviews.all_with_key(it => it.guest, volunteer_id).to_list() {
+  for (id, saved) in access.interviews_of(db, staff, volunteer_id) {
     if saved.stage.is_open() { db.interviews.put(id, saved.canceled()) }
   }
 }

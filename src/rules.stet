@@ -204,16 +204,6 @@ inline fn volunteer_rules(before: State, after: State, edit tx: Tx) {
   proved require kept_copies_erased
 }
 
-pub fn State.has_open_interview(self, id: Text) -> Bool {
-  claim result == (any key: Text {
-    @interviews.row(key) is some(saved)
-      and (saved.first.id == id or saved.second.id == id)
-      and saved.stage is :invited | :agreed
-  })
-
-  @interviews.all_with_key(it => it.guest, id).to_list().any(((_, saved)) => saved.stage.is_open())
-}
-
 inline fn answer_rules(before: State, after: State, edit tx: Tx) {
   kept_own_answers = tx.keeps_rule(
     "only you give your answers, and only as a volunteer",
