@@ -3,6 +3,7 @@ import server/backend { Staff }
 import ./access
 import ./interviews { Summary }
 import ./matching
+import ./refusals
 import ./state { State }
 
 // An expression, and what each of a pair means by it.
@@ -24,7 +25,7 @@ export query of_pair(staff: Staff, db: State, first_id: Text, second_id: Text) -
     second_name: access.volunteer_name(db, staff, second_id),
     interviews: access.interviews_of_pair(db, staff, first_id, second_id)
       .map(((id, saved)) => Summary(db, id, saved)),
-    refusal: access.invitation_refusal(db, staff, first_id, second_id),
+    refusal: refusals.invitation_refusal(db, staff, first_id, second_id),
   }
 
   for (expression_id, expression) in db.current_expressions() {

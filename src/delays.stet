@@ -7,6 +7,7 @@ import ./access
 import ./interview { Interview }
 import ./interviews { Summary }
 import ./knock_on { Move, Turn }
+import ./refusals
 import ./state { Slot, State }
 
 // `refusal` says why this move can't be made, which stops them all.
@@ -204,7 +205,8 @@ fn moves_for(db: State, staff: Staff, id: Text, delay: Delay) -> List<Move> {
     fail calls.invalid("This interview has no time to put back.")
   }
 
-  turns = turns_in(db, staff, access.slot_of(db, staff, id).round_id)
+  slot = access.slot_of(db, staff, id) else fail calls.not_found("That interview isn't in a round.")
+  turns = turns_in(db, staff, slot.round_id)
   knock_on.moves(knock_on.queue_from(turns, id), delay)
 }
 
@@ -248,5 +250,5 @@ fn refusal(db: State, staff: Staff, now: Moment, move: Move) -> Text? {
   if (move.to + length) - move.to != length { return "The new start is too far in the future." }
 
   plan = Plan { ..saved.plan, starts_at: move.to }
-  access.clash_refusal(db, staff, saved.first.id, saved.second.id, plan, move.id)
+  refusals.clash_refusal(db, staff, saved.first.id, saved.second.id, plan, move.id)
 }

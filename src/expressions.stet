@@ -41,7 +41,7 @@ export query one(staff: Staff, db: State, id: Text) -> Results {
 
 export mutation add(staff: Staff, edit db: State, edit tx: Tx, wording: Wording) -> Text {
   id = tx.new_id()
-  check_wording(db, staff, id, wording)
+  check_wording(db, staff, id, wording, none)
   db.expressions.insert(id, Expression { wording })
   id
 }
@@ -53,14 +53,14 @@ export mutation reword(staff: Staff, edit db: State, id: Text, change: Edit<Word
     fail calls.invalid("A volunteer has answered this, so you can only add meanings to it.")
   }
 
-  check_wording(db, staff, id, wording)
+  check_wording(db, staff, id, wording, saved)
   db.expressions.put(id, Expression { ..saved, wording })
   wording
 }
 
 export mutation set_retired(staff: Staff, edit db: State, id: Text, is_retired: Bool) {
   saved = access.expression(db, staff, id)
-  if not is_retired { check_wording(db, staff, id, saved.wording) }
+  if not is_retired { check_wording(db, staff, id, saved.wording, saved) }
   db.expressions.put(id, Expression { ..saved, is_retired })
 }
 
@@ -76,10 +76,9 @@ export mutation delete(staff: Staff, edit db: State, seen: Seen<Entry>) {
 
 // An expression that was listed twice would count twice, and two people who chose twin meanings
 // would seem to differ. Twins in older data are let be, since an answered one can't be reworded.
-fn check_wording(db: State, staff: Staff, id: Str, wording: Wording) {
+fn check_wording(db: State, staff: Staff, id: Str, wording: Wording, saved: Expression?) {
   claim if succeeds { wording.meanings.all_distinct(meaning => meaning.id) }
 
-  saved = db.expressions.get(id)
   is_listed = saved is some(it) and not it.is_retired and it.wording.phrase == wording.phrase
   if not is_listed { check_unlisted(db, staff, id, wording.phrase) }
 

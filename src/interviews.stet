@@ -6,6 +6,7 @@ import ../share/plan { Plan, Stage }
 import ./access
 import ./account { name_of }
 import ./interview { Guest, Interview }
+import ./refusals
 import ./state { State }
 
 pub data NamedGuest { name: Text, has_accepted: Bool, has_dropped_out: Bool }
@@ -57,7 +58,7 @@ export mutation invite(
   plan: Plan,
 ) -> Text {
   claim succeeds
-    == (access.invitation_refusal(old db, staff, first_id, second_id) is none
+    == (refusals.invitation_refusal(old db, staff, first_id, second_id) is none
       and not plan.has_passed(tx.now)
       and (old db).clash(first_id, plan) is none
       and (old db).clash(second_id, plan) is none)
@@ -68,12 +69,12 @@ export mutation invite(
       and saved.plan == plan
   }
 
-  if access.invitation_refusal(db, staff, first_id, second_id) is some(reason) {
+  if refusals.invitation_refusal(db, staff, first_id, second_id) is some(reason) {
     fail calls.invalid(reason)
   }
 
   check_time(plan, tx.now)
-  if access.clash_refusal(db, staff, first_id, second_id, plan) is some(reason) {
+  if refusals.clash_refusal(db, staff, first_id, second_id, plan) is some(reason) {
     fail calls.invalid(reason)
   }
 
@@ -97,7 +98,7 @@ export mutation rearrange(
 
   // An overlap in older data doesn't stop a change of place.
   if not plan.has_same_times(saved.plan)
-      and access.clash_refusal(db, staff, saved.first.id, saved.second.id, plan, id)
+      and refusals.clash_refusal(db, staff, saved.first.id, saved.second.id, plan, id)
         is some(reason) {
     fail calls.invalid(reason)
   }
@@ -137,15 +138,15 @@ export mutation finish(staff: Staff, edit db: State, edit tx: Tx, id: Text) {
       )
     }
 
-    check_no_rival(db, id, saved)
+    check_no_rival(db, staff, id, saved)
   }
 
   db.interviews.put(id, finished)
 }
 
 // Calling an interview off freed its slot and its pair, which its round may have used since.
-fn check_no_rival(db: State, id: Text, saved: Interview) {
-  slot = db.slots.get(id) else return
+fn check_no_rival(db: State, staff: Staff, id: Text, saved: Interview) {
+  slot = access.slot_of(db, staff, id) else return
   if db.is_filled(slot, id) {
     fail calls.invalid("Its slot now has another open or finished interview.")
   }

@@ -7,6 +7,7 @@ import ./account { name_of }
 import ./matching { Pair }
 import ./pairs { Named }
 import ./slot_filling { Candidate }
+import ./refusals
 import ./state { Slot, State }
 
 // A round that's yet to be sent, or the id of one whose empty slots are to be filled.
@@ -77,12 +78,12 @@ pub fn Planner.pair_refusal(self, db: State, staff: Staff, a: Text, b: Text) -> 
   }
 
   claim (result is none)
-    == (access.invitation_refusal(db, staff, a, b) is none
+    == (refusals.invitation_refusal(db, staff, a, b) is none
       and not has_dropout
       and db.topics_for(a, b).size >= @settings.minimum
       and every pair in @settings.struck_pairs { pair != (a, b) and pair != (b, a) })
 
-  if access.invitation_refusal(db, staff, a, b) is some(reason) { return reason }
+  if refusals.invitation_refusal(db, staff, a, b) is some(reason) { return reason }
   if @settings.struck_pairs.has((a, b)) or @settings.struck_pairs.has((b, a)) {
     return "They've been struck out."
   }

@@ -7,6 +7,7 @@ import ./access
 import ./account { name_of }
 import ./interview { Guest, Interview }
 import ./planning { Planner, Settings, Target }
+import ./refusals
 import ./state { SavedRound, Slot, State }
 
 // A pair who were shown in the slot that begins at `start`.
@@ -251,7 +252,7 @@ fn refusal(planner: Planner, db: State, staff: Staff, now: Moment, booking: Book
   if planner.pair_refusal(db, staff, first_id, second_id) is some(reason) { return reason }
   if planner.person_refusal(db, staff, first_id) is some(reason) { return reason }
   if planner.person_refusal(db, staff, second_id) is some(reason) { return reason }
-  access.clash_refusal(db, staff, first_id, second_id, planner.round.plan_at(start))
+  refusals.clash_refusal(db, staff, first_id, second_id, planner.round.plan_at(start))
 }
 
 // The message names the pairs. Each one's reason follows, under its position in `bookings`, so that
