@@ -124,10 +124,14 @@ spec fn is_made(before: State, after: State, move: Move) -> Bool {
       == Interview { ..was, plan: Plan { ..was.plan, starts_at: move.to } }
 }
 
+// The last time that a Moment can hold, in about 18,000 years. A sum of times stops there, so an
+// interview that would end later could be moved by less than was asked.
+const last_moment_in_micros = 1 << 59
+
 spec fn may_make(db: State, now: Moment, move: Move) -> Bool {
   db.interviews.row(move.id) is some(saved)
     and move.to >= now
-    and move.to.micros() + saved.plan.minutes * 60_000_000 <= 1 << 59
+    and move.to.micros() + saved.plan.minutes * 60_000_000 <= last_moment_in_micros
     and has_no_clash(db, move.id, saved, Plan { ..saved.plan, starts_at: move.to })
 }
 

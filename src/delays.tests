@@ -186,7 +186,7 @@ test "nothing moves if any move would double-book someone outside the round" {
 test "a start at the end of time isn't moved by less than was asked" {
   play(() => {
     morning = Morning()
-    last = Moment.checked_from_micros(1 << 59) else panic("that's a Moment")
+    last = Moment.checked_from_micros(1 << 59) else panic("that's the last Moment")
     morning.study.rearrange(morning.ann_bo, Plan { starts_at: last - 5m, place: "Room 4" })
     expect morning.study.refused(morning.confirmation(morning.ann_bo, 15))
       == ["The new start is too far in the future."]

@@ -74,31 +74,42 @@ export mutation delete(staff: Staff, edit db: State, seen: Seen<Entry>) {
   db.expressions.remove(id)
 }
 
-// An expression that was listed twice would count twice, and two people who chose twin meanings
-// would seem to differ. Twins in older data are let be, since an answered one can't be reworded.
+// `saved` is the expression as it stands, or none for a new one. Older data may have look-alikes,
+// and an answered expression can't be reworded, so only new look-alikes are refused.
 fn check_wording(db: State, staff: Staff, id: Str, wording: Wording, saved: Expression?) {
   claim if succeeds { wording.meanings.all_distinct(meaning => meaning.id) }
 
-  is_listed = saved is some(it) and not it.is_retired and it.wording.phrase == wording.phrase
-  if not is_listed { check_unlisted(db, staff, id, wording.phrase) }
-
-  kept: List<Meaning> = if saved is some(it) { it.wording.meanings } else { [] }
+  if is_new_to_the_list(wording.phrase, saved) { check_unlisted(db, staff, id, wording.phrase) }
   for i, meaning in wording.meanings {
-    if wording.meanings[..i].any(other => {
-      other.id == meaning.id
-        or (is_same(other.text, meaning.text) and not (kept.has(other) and kept.has(meaning)))
-    }) {
+    earlier = wording.meanings[..i]
+    repeats_an_id = earlier.any(other => other.id == meaning.id)
+    if repeats_an_id or earlier.any(other => are_new_look_alikes(other, meaning, saved)) {
       fail calls.invalid("That meaning is listed twice.", field: "meanings[{i}].text")
     }
   }
 }
 
+// A retired expression isn't on the list, so restoring it is like adding it.
+fn is_new_to_the_list(phrase: Str, saved: Expression?) -> Bool {
+  expression = saved else return true
+  expression.is_retired or expression.wording.phrase != phrase
+}
+
+// An expression that was listed twice would count twice.
 fn check_unlisted(db: State, staff: Staff, id: Str, phrase: Str) {
   for (other_id, other) in access.all_expressions(db, staff) {
     if other_id != id and not other.is_retired and is_same(other.wording.phrase, phrase) {
       fail calls.invalid("“{other.wording.phrase}” is already on the list.", field: "phrase")
     }
   }
+}
+
+// Two people who chose these would seem to differ.
+fn are_new_look_alikes(a: Meaning, b: Meaning, saved: Expression?) -> Bool {
+  if not is_same(a.text, b.text) { return false }
+  wording = saved?.wording else return true
+  were_both_saved = wording.meanings.has(a) and wording.meanings.has(b)
+  not were_both_saved
 }
 
 fn is_same(a: Str, b: Str) -> Bool { plain_form(a) == plain_form(b) }

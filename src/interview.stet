@@ -52,13 +52,16 @@ pub fn Interview.seen_by(self, id: Str) -> (Guest, Guest) {
   if @first.id == id { (@first, @second) } else { (@second, @first) }
 }
 
+const already_held = "This interview has already been held."
+const has_lapsed = "This invitation has lapsed, since nothing was left to discuss."
+
 pub fn Interview.check_open(self) {
   match @stage {
     :invited | :agreed => {}
-    :finished => fail calls.invalid("This interview has already been held.")
+    :finished => fail calls.invalid(already_held)
     :declined => fail calls.invalid("This interview is off, since one of the pair has dropped out.")
     :canceled => fail calls.invalid("A researcher has canceled this interview.")
-    :lapsed => fail calls.invalid("This invitation has lapsed, since nothing was left to discuss.")
+    :lapsed => fail calls.invalid(has_lapsed)
   }
 }
 
@@ -103,13 +106,17 @@ pub fn Interview.canceled(self) -> Interview {
 // One that's declined or canceled may have been held first, as when someone leaves the study just
 // after their talk.
 pub fn Interview.finished(self) -> Interview {
-  if not @stage.is_called_off() { @check_open() }
-  if not @both_accepted() {
-    if @stage.is_open() { fail calls.invalid("Both volunteers have to accept first.") }
-    fail calls.invalid("This was called off before both had accepted, so it can't be finished.")
+  match @stage {
+    :invited | :agreed | :declined | :canceled if @both_accepted() => Interview {
+      ..self,
+      stage: :finished,
+    }
+    :invited | :agreed => fail calls.invalid("Both volunteers have to accept first.")
+    :declined | :canceled =>
+      fail calls.invalid("This was called off before both had accepted, so it can't be finished.")
+    :finished => fail calls.invalid(already_held)
+    :lapsed => fail calls.invalid(has_lapsed)
   }
-
-  Interview { ..self, stage: :finished }
 }
 
 // Ticks can be changed at any later stage, as when a researcher goes back over a recording.

@@ -93,6 +93,8 @@ spec fn may_send(
     and every booking in bookings { refusal(planner, db, staff, now, booking) is none }
 }
 
+// This never panics, since an id is never given twice. But the prover doesn't know that no slot has
+// the new id already, and without the test it couldn't show that a new round's slots are empty.
 inline fn new_round_id(db: State, edit tx: Tx) -> Text {
   id = tx.new_id()
   if db.slots.count_by(it => it.round, id) > 0 { panic("a new id has no interviews") }
